@@ -1,0 +1,131 @@
+// A game's dated list of captures, and the rules on which are trusted, pinned and kept.
+//
+// Slots change as they're learned, so the rules go file by file, and never name a slot.
+import json { Json }
+import ./contents { Contents, FileSet, Loss, Version }
+
+pub data Warning { file: Text, loss: Loss }
+
+pub data Capture { number: Int, taken: Moment, files: FileSet, warnings: List<Warning> = [] }
+
+pub fn Capture.is_trusted(self) -> Bool { @warnings.is_empty() }
+
+// Returns none if the file was absent, or isn't part of this capture.
+pub fn Capture.contents_of(self, name: Str) -> Contents? {
+  if @files.get(name) is some(:present(held)) { held } else { none }
+}
+
+// The oldest capture is first. The order never depends on the dates, since a handheld's clock may
+// be reset.
+pub type History {
+  pub readonly captures: List<Capture> = [],
+  pub readonly pinned: Set<Int> = Set(),
+  pub readonly next_number: Int = 1,
+}
+
+pub History is Json
+
+pub fn History.new() -> History { History {} }
+
+pub fn History.find(self, number: Int) -> read Capture? {
+  @captures.first_where(capture => capture.number == number)
+}
+
+// Returns the position of the newest capture that the file is part of.
+pub fn History.previous(self, name: Str) -> Int? {
+  @captures.find_last_where(capture => capture.files.has(name))
+}
+
+// Returns the position of the newest trusted capture that the file is part of.
+pub fn History.last_trusted(self, name: Str) -> Int? {
+  @captures.find_last_where(capture => capture.is_trusted() and capture.files.has(name))
+}
+
+// Whether the slot's newest capture already has all of these files as they are.
+pub fn History.is_up_to_date(self, files: FileSet) -> Bool {
+  newest = @captures.last_where(capture => files.any((name, _) => capture.files.has(name)))
+    else return false
+  files.all((name, version) => newest.files.get(name) == version)
+}
+
+// A game removes or empties these files in the normal course of things.
+const scratch_endings: List<Text> = [
+  ".tmp", ".temp", "~", ".lock", ".pid", "-wal", "-shm", "-journal",
+]
+
+fn is_scratch(name: Str) -> Bool {
+  scratch_endings.any(ending => name.lower_ascii().ends_with(ending))
+}
+
+fn without_digits(name: Str) -> List<u8> { name.bytes.filter(byte => not byte.is_digit()) }
+
+// Whether a sound new file has taken this one's place, as auto-8.sav does for auto-7.sav. A new
+// file with any other name won't do, since a game that's killed may have just renamed its save to
+// .bak.
+fn is_succeeded(earlier: Capture, name: Str, was: Contents, files: FileSet) -> Bool {
+  files.any((other, version) => {
+    contents.loss(was, version) is none
+      and earlier.contents_of(other) is none
+      and without_digits(other) == without_digits(name)
+  })
+}
+
+// Returns what the file has lost since an earlier capture.
+fn loss_since(earlier: Capture, name: Str, files: FileSet) -> Loss? {
+  // Only a scratch file, or one that has a successor, is let off.
+  claim if earlier.files.get(name) is some(:present(was)) and files.get(name) is some(now) {
+    result == contents.loss(was, now)
+      or is_scratch(name)
+      or (now is :absent and is_succeeded(earlier, name, was, files))
+  }
+
+  was = try earlier.contents_of(name)
+  now = try files.get(name)
+  if is_scratch(name) or (now is :absent and is_succeeded(earlier, name, was, files)) {
+    return none
+  }
+
+  contents.loss(was, now)
+}
+
+// Adds a capture, and returns its number. It's judged against the last trusted one, so that writing
+// a damaged save twice doesn't make it trusted.
+pub fn History.add(edit self, taken: Moment, take files: FileSet) -> Int {
+  claim @captures.size == old @captures.size + 1
+  claim identical(@captures[..@captures.size - 1], old @captures[..])
+  claim @captures.last() is some(new) and new.number == result and identical(new.files, old files)
+  claim every number in old @pinned { @pinned.has(number) }
+
+  // A loss makes the new capture suspicious, and pins the capture that it was measured against.
+  claim every name, _ in old files {
+    if (old self).last_trusted(name) is some(at)
+        and loss_since(@captures[at], name, old files) is not none {
+      @pinned.has(@captures[at].number) and not @captures[@captures.size - 1].is_trusted()
+    }
+  }
+
+  claim every name, _ in old files {
+    if (old self).previous(name) is some(at)
+        and loss_since(@captures[at], name, old files) is not none {
+      @pinned.has(@captures[at].number)
+    }
+  }
+
+  var warnings = List<Warning>()
+  for name, _ in files {
+    if @last_trusted(name) is some(at) and loss_since(@captures[at], name, files) is some(loss) {
+      warnings.push(Warning { file: name, loss })
+      @pinned.add(@captures[at].number)
+    }
+
+    // The previous capture may be suspicious, and still be all there is of a new game.
+    if @previous(name) is some(at) and loss_since(@captures[at], name, files) is not none {
+      @pinned.add(@captures[at].number)
+    }
+  }
+
+  number = @next_number
+  @captures.push(Capture { number, taken, files, warnings })
+  @next_number += 1
+  number
+}
