@@ -129,3 +129,21 @@ pub fn History.add(edit self, taken: Moment, take files: FileSet) -> Int {
   @next_number += 1
   number
 }
+
+// Returns the digests of all the copies that the captures need.
+pub fn History.digests(self) -> Set<Text> {
+  claim every capture in @captures {
+    every _, version in capture.files {
+      if version is :present(held) { result.has(held.digest) }
+    }
+  }
+
+  var digests = Set<Text>()
+  for capture in @captures {
+    for _, version in capture.files {
+      if version is :present(held) { digests.add(held.digest) }
+    }
+  }
+
+  digests
+}

@@ -1,0 +1,67 @@
+// Copies a slot's files into the vault, and checks that nothing moved meanwhile.
+import io
+import ./contents { Contents, FileSet }
+import ./game { Stamp }
+import ./vault { Mismatch, Vault }
+
+// A file changed during the copy, so the copy may be a mix of two saves.
+pub data Moved {}
+
+// Returns the files as they were at one moment, once their copies are durable.
+pub fn copy_slot(vault: Vault, source: io.Folder, names: [Text]) -> FileSet {
+  // The whole slot is looked at before any of it is read, and again after all of it has been.
+  claim before stamp_all(_, looked_at) { looked_at == names }
+  claim before copy_files { stamp_all.calls.size == 1 }
+  claim if succeeds { stamp_all.calls.size == 2 }
+  claim if succeeds {
+    every stamp_all returned first {
+      every stamp_all returned second { first == second }
+    }
+  }
+
+  before = stamp_all(source, names)
+  files = copy_files(vault, source, names) catch e {
+    fail_if_moved(source, names, before)
+    match e {
+      Mismatch(_) => fail Moved {}
+      io.Error(cause) => fail cause
+    }
+  }
+
+  fail_if_moved(source, names, before)
+  files
+}
+
+fn stamp_all(source: io.Folder, names: [Text]) -> List<Stamp?> {
+  names.map(name => game.stamp(source, name))
+}
+
+fn fail_if_moved(source: io.Folder, names: [Text], before: [Stamp?]) {
+  if stamp_all(source, names) != before { fail Moved {} }
+}
+
+// Reads all of the files, and then all of them again. That catches what the stamps miss: a write
+// through a mapping, or within one tick of the disk's clock, which is 2 s on some memory cards.
+fn copy_files(vault: Vault, source: io.Folder, names: [Text]) -> FileSet {
+  var files: FileSet = Map()
+  for name in names {
+    is_there = game.stamp(source, name) is not none
+    files[name] = if is_there { :present(game.measure(source, name)) } else { :absent }
+  }
+
+  // A copy that no capture names may be left from a failed sync, so it's written again.
+  in_use = vault.catalog.history.digests()
+  var stored = List<Contents>()
+  for name, version in files {
+    :present(expected) = version else continue
+    if in_use.has(expected.digest) and vault.has_sound_copy(expected) {
+      if game.measure(source, name) != expected { fail Mismatch {} }
+    } else {
+      vault.store(source, name, expected)
+      stored.push(expected)
+    }
+  }
+
+  if not stored.is_empty() { vault.sync_copies(stored) }
+  files
+}
