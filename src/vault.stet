@@ -66,6 +66,11 @@ pub fn catalog_of(top: Path, game_path: Str) -> Catalog? {
   read_catalog(top, folder_name(game_path))
 }
 
+pub fn all_catalogs(top: Path) -> List<Catalog> {
+  names = io.list_names(top) catch io.Error { reason: :missing, .. } { return [] }
+  names.filter_map(name => read_catalog(top, name))
+}
+
 pub fn Vault.save(self) { @folder.save(catalog_name, json.encode(@catalog)) }
 
 pub fn Vault.has_sound_copy(self, held: Contents) -> Bool {
