@@ -147,3 +147,91 @@ pub fn History.digests(self) -> Set<Text> {
 
   digests
 }
+
+pub type Keep = Int where it >= 1
+
+// Proposes the captures to keep: for each file, the newest few of one kind that it's part of. A
+// file that no capture has a copy of doesn't count, or names that are long gone would pile up.
+fn History.newest_numbers(self, is_trusted: Bool, keep: Keep) -> Set<Int> {
+  held = @held_names()
+  var counts = Map<Text, Int>(), numbers = Set<Int>()
+  for _, capture in reverse @captures {
+    if capture.is_trusted() != is_trusted { continue }
+    for name, _ in capture.files {
+      edit count = counts.get_or_insert(name, 0)
+      count += 1
+      if count <= keep and held.has(name) { numbers.add(capture.number) }
+    }
+  }
+
+  numbers
+}
+
+// Returns the files that some capture has a copy of.
+pub fn History.held_names(self) -> Set<Text> {
+  var names = Set<Text>()
+  for capture in @captures {
+    for name, version in capture.files {
+      if version is not :absent { names.add(name) }
+    }
+  }
+
+  names
+}
+
+fn History.is_last_trusted_copy(self, at: Int) -> Bool {
+  claim every name: Text {
+    if @last_trusted(name) == at and @captures[at].contents_of(name) is not none { result }
+  }
+
+  @captures[at].files.any((name, version) => version is not :absent and @last_trusted(name) == at)
+}
+
+// Makes room for the newest capture, by dropping old ones of its own kind, trusted or suspicious.
+pub fn History.make_room(edit self, keep: Keep) {
+  claim @pinned == old @pinned
+  claim every capture in old @captures {
+    if @pinned.has(capture.number) { @has(capture) }
+  }
+
+  // A suspicious save pushes out no trusted one at all.
+  claim if (old @captures).last() is some(newest) and not newest.is_trusted() {
+    every capture in old @captures {
+      if capture.is_trusted() { @has(capture) }
+    }
+  }
+
+  // Whatever was saved, each file's last trusted copy stays.
+  claim every name: Text {
+    if (old self).last_trusted(name) is some(at)
+        and (old @captures)[at].contents_of(name) is not none {
+      @has((old @captures)[at])
+    }
+  }
+
+  is_trusted = @captures.last()?.is_trusted() else return
+  newest = @newest_numbers(is_trusted, keep)
+  var kept = List<Capture>()
+  for at, capture in @captures {
+    invariant every name: Text {
+      if @last_trusted(name) is some(last)
+          and last < at
+          and @captures[last].contents_of(name) is not none {
+        any one in kept { identical(one, @captures[last]) }
+      }
+    }
+
+    if capture.is_trusted() != is_trusted
+        or newest.has(capture.number)
+        or @pinned.has(capture.number)
+        or @is_last_trusted_copy(at) {
+      kept.push(capture)
+    }
+  }
+
+  @captures = kept
+}
+
+spec fn History.has(self, capture: Capture) -> Bool {
+  any kept in @captures { identical(kept, capture) }
+}

@@ -7,12 +7,14 @@ import zone
 import ./capturing
 import ./copying { Moved }
 import ./game
+import ./history { Keep }
 import ./vault
 import ./wording
 
 // Captures saved games, and protects the last good one when progress seems to vanish.
 data Guardian {
   vault: cli.File?,  // where captures are kept (default: ~/.local/share/guardian)
+  keep: Keep = 10,   // how many trusted captures to keep of each slot, and how many suspicious ones
   command: Command,
 }
 
@@ -37,10 +39,10 @@ fn check_apart(top: Path, folder: cli.File) {
   }
 }
 
-fn capture(top: Path, folder: cli.File) {
+fn capture(top: Path, folder: cli.File, keep: Keep) {
   check_apart(top, folder)
   var is_unchanged = true
-  capturing.capture_now(top, folder.path(), identify(folder), made => {
+  capturing.capture_now(top, folder.path(), identify(folder), keep, made => {
     is_unchanged = false
     wording.print(wording.announcement(made))
   }) catch Moved(_) {
@@ -68,7 +70,7 @@ fn list(top: Path, folder: cli.File?) {
 fn run(options: Guardian) {
   top = options.vault?.path() else default_vault()
   match options.command {
-    :capture(folder) => capture(top, folder)
+    :capture(folder) => capture(top, folder, options.keep)
     :list(folder) => list(top, folder)
   }
 }

@@ -58,3 +58,19 @@ test "mistakes are explained" with scenarios {
     expect run_command("").exit_code == 2
   })
 }
+
+fn count_copies() -> Int {
+  scenarios.main_host().edit_disk(disk => disk.files.count((path, _) => path.contains("/copies/")))
+}
+
+test "old captures make way, and their copies go with them" with scenarios {
+  with_game(() => {
+    for level in 1..=5 {
+      save_level(level)
+      _ = output_of("--keep 2 capture /game")
+    }
+
+    expect output_of("list /game").lines().size == 3 and count_copies() == 4
+    expect run_command("--keep 0 capture /game").exit_code == 2
+  })
+}
