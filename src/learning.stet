@@ -1,0 +1,118 @@
+// Learns which of a game's files make up a slot, from the bursts in which they changed.
+import graph { UnionFind }
+import json { Json }
+
+// How many of a file's latest bursts decide its slot, so that a coincidence wears off.
+const bursts_remembered = 5
+
+data FileNotes {
+  known_since: Int,  // the number that the next capture had when the file was first seen
+}
+
+pub type Learner { files: Map<Text, FileNotes> = Map(), bursts: List<List<Text>> = [] }
+
+pub Learner is Json
+
+// The files that have never been seen to change share one slot, which isn't `is_learned`.
+pub data Slot { files: List<Text>, is_learned: Bool }
+
+pub fn Learner.new() -> Learner { Learner {} }
+
+pub fn Learner.notice(edit self, name: Str, next_capture: Int) {
+  if not @files.has(name) { @files[name] = FileNotes { known_since: next_capture } }
+}
+
+pub fn Learner.forget_all_but(edit self, names: Set<Text>) {
+  @files.retain((name, _) => names.has(name))
+  @drop_stale_bursts()
+}
+
+// Whether the file first appeared after that capture was taken.
+pub fn Learner.is_newer_than(self, name: Str, capture: Int) -> Bool {
+  @files.get(name) is some(notes) and notes.known_since > capture
+}
+
+pub fn Learner.learn_burst(edit self, names: [Text]) {
+  @bursts.push(names.sorted())
+  @drop_stale_bursts()
+}
+
+// Returns the positions of each file's latest bursts, newest first.
+fn Learner.recent_bursts(self) -> Map<Text, List<Int>> {
+  var recent = Map<Text, List<Int>>()
+  for at, burst in reverse @bursts {
+    for name in burst {
+      edit positions = recent.get_or_insert(name, [])
+      if positions.size < bursts_remembered { positions.push(at) }
+    }
+  }
+
+  recent
+}
+
+fn Learner.drop_stale_bursts(edit self) {
+  for edit burst in @bursts { burst.retain(name => @files.has(name)) }
+  in_use = Set.of(@recent_bursts().values().flat_map(positions => copy positions))
+  @bursts = in_use.keys().sorted().map(at => @bursts[at])
+}
+
+// Returns the files that belong with one whose latest bursts were these.
+fn Learner.companions(self, positions: [Int], recent: Map<Text, List<Int>>) -> List<Text> {
+  // One sighting isn't enough to tie two slots together, so such a file joins just one.
+  if positions is [only] {
+    burst = @bursts[only]
+    return [burst.first_where(name => recent[name].size > 1) else burst[0]]
+  }
+
+  var counts = Map<Text, Int>()
+  for at in positions {
+    for name in @bursts[at] { counts.increment(name) }
+  }
+
+  counts.filter_map((name, count) => if count * 2 >= positions.size { copy name } else { none })
+}
+
+// SQLite replays these beside a database, whichever version of it they came from.
+const journal_endings: List<Text> = ["-wal", "-shm", "-journal"]
+
+fn Learner.database_of(self, name: Str) -> Text? {
+  ending = try journal_endings.first_where(ending => name.ends_with(ending))
+  database = name.trim_suffix(ending)
+  if @files.has(database) { copy database } else { none }
+}
+
+// Names that are joined into groups.
+type Groups { numbers: Map<Text, Size> = Map(), sets: UnionFind }
+
+fn Groups.number_of(edit self, name: Str) -> Size {
+  next = @numbers.size
+  @numbers.get_or_insert(name, next)
+}
+
+fn Groups.join(edit self, first: Str, second: Str) {
+  (one, other) = (@number_of(first), @number_of(second))
+  _ = @sets.union(one, other)
+}
+
+// Returns none for a name that was never joined to anything, even itself.
+fn Groups.group_of(edit self, name: Str) -> Size? { @sets.find(try @numbers.get(name)) }
+
+// Puts each file in a slot with those that changed in at least half of its latest bursts.
+pub fn Learner.slots(self) -> List<Slot> {
+  var groups = Groups { sets: UnionFind.new() }
+  recent = @recent_bursts()
+
+  // Files with the same bursts have the same companions, and a save may have thousands.
+  for positions, alike in recent.keys().group_by(name => recent[name]) {
+    for name in alike + @companions(positions, recent) { groups.join(alike[0], name) }
+  }
+
+  names = @files.keys().sorted()
+  for name in names {
+    if @database_of(name) is some(database) { groups.join(name, database) }
+  }
+
+  var members = Map<Size?, List<Text>>()
+  for name in names { members.get_or_insert(groups.group_of(name), []).push(name) }
+  members.map((group, files) => Slot { files, is_learned: group is not none })
+}
