@@ -1,0 +1,84 @@
+// Decides when a burst of writes has settled.
+//
+// A file that never stops changing mustn't hold up the others, so after a while it counts as
+// restless, and leaves the burst.
+
+type Activity { first: MonotonicTime, last: MonotonicTime }
+
+// A pending path is a file, a folder, or "" for the whole game.
+pub type Bursts { settle: Duration, pending: Map<Text, Activity> = Map() }
+
+pub fn Bursts.new(settle: Duration) -> Bursts { Bursts { settle } }
+
+// How long a file may keep changing before it's restless.
+pub fn Bursts.patience(self) -> Duration { @settle * 10 }
+
+pub fn Bursts.note(edit self, path: Str, now: MonotonicTime) {
+  @pending.get_or_insert(path, Activity { first: now, last: now }).last = now
+}
+
+fn Bursts.is_restless(self, activity: Activity) -> Bool {
+  activity.last - activity.first >= @patience()
+}
+
+pub fn Bursts.restless_paths(self) -> List<Text> {
+  @pending.filter_map((path, activity) => if @is_restless(activity) { copy path } else { none })
+}
+
+// Returns the file's own path and those of the folders above it.
+pub fn paths_covering(name: Str) -> List<Text> {
+  var paths: List<Text> = ["", name]
+  for at, byte in name.bytes {
+    if byte == '/' { paths.push(name.first_bytes(at)) }
+  }
+
+  paths
+}
+
+pub fn Bursts.is_unsettled(self, name: Str) -> Bool {
+  paths_covering(name).any(path => @pending.has(path))
+}
+
+// A burst ends when it has gone quiet. One that keeps finding new files to change, as a cache does,
+// is cut off once its oldest file has had time to settle.
+fn Bursts.burst_end(self) -> MonotonicTime? {
+  calm = @pending.values().filter(activity => not @is_restless(activity))
+  began = try calm.map(activity => activity.first).min()
+  latest = try calm.map(activity => activity.last).max()
+  min(latest, began + @patience()) + @settle
+}
+
+// Returns when something will next have settled, if nothing else changes.
+pub fn Bursts.deadline(self) -> MonotonicTime? {
+  var times = @pending.values()
+    .filter(activity => @is_restless(activity))
+    .map(activity => activity.last + @settle)
+  if @burst_end() is some(end) { times.push(end) }
+  times.min()
+}
+
+// `together` changed in one burst. `apart` were restless, and have stopped.
+pub data Settled { together: List<Text> = [], apart: List<Text> = [] }
+
+pub fn Bursts.take_settled(edit self, now: MonotonicTime) -> Settled {
+  // A path stays pending until it has been quiet for the whole settling time.
+  claim every path, activity in old @pending {
+    if now < activity.last + @settle { @pending.has(path) }
+  }
+
+  has_ended = @burst_end() is some(end) and end <= now
+  var settled = Settled {}, waiting = Map<Text, Activity>()
+  for path, activity in @pending {
+    is_quiet = activity.last + @settle <= now
+    if is_quiet and @is_restless(activity) {
+      settled.apart.push(path)
+    } else if is_quiet and has_ended {
+      settled.together.push(path)
+    } else {
+      waiting[path] = activity
+    }
+  }
+
+  @pending = waiting
+  settled
+}
