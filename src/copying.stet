@@ -7,6 +7,10 @@ import ./vault { Mismatch, Vault }
 // A file changed during the copy, so the copy may be a mix of two saves.
 pub data Moved {}
 
+pub Moved is Shown {
+  fn text(self) -> LogLine { "the files changed during the copy, so it was thrown away" }
+}
+
 // Returns the files as they were at one moment, once their copies are durable.
 pub fn copy_slot(vault: Vault, source: io.Folder, names: [Text]) -> FileSet {
   // The whole slot is looked at before any of it is read, and again after all of it has been.

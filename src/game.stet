@@ -18,9 +18,23 @@ pub fn identify(path: Path, as_typed: Str) -> Text {
   }
 }
 
-// Returns the paths of the regular files below the folder.
-pub fn file_names(folder: io.Folder) -> List<Text> {
-  folder.walk(enter: _ => true).filter(entry => entry.stat.kind is :file).map(entry => entry.name)
+// `files` has the regular files. `skipped` has the links, and the folders that this user can't
+// read.
+pub data Listing { files: Map<Text, io.Stat> = Map(), skipped: List<Text> = [] }
+
+pub fn list(folder: io.Folder) -> Listing {
+  var listing = Listing {}
+  entries = folder.walk(enter: _ => true, on_failure: (name, cause) => {
+    if cause.reason is not :denied { fail cause }
+    listing.skipped.push(name)
+  })
+
+  for entry in entries {
+    if entry.stat.kind is :file { listing.files[entry.name] = entry.stat }
+    if entry.stat.kind is :link { listing.skipped.push(entry.name) }
+  }
+
+  listing
 }
 
 // What the system says about a file. It has the time of the last change as well as the modification

@@ -48,6 +48,20 @@ pub fn History.is_up_to_date(self, files: FileSet) -> Bool {
   files.all((name, version) => newest.files.get(name) == version)
 }
 
+// When files join a slot, its last trusted capture doesn't have them. This adds them as they were
+// then, so that a pin protects the whole set.
+pub fn History.widen(edit self, slot: [Text]) {
+  at = @captures.find_last_where(capture => {
+    capture.is_trusted() and slot.any(name => capture.files.has(name))
+  }) else return
+
+  for name in slot {
+    if @captures[at].files.has(name) { continue }
+    earlier = @captures[..at].last_where(capture => capture.files.has(name)) else continue
+    if earlier.is_trusted() { @captures[at].files[name] = earlier.files[name] }
+  }
+}
+
 // A game removes or empties these files in the normal course of things.
 const scratch_endings: List<Text> = [
   ".tmp", ".temp", "~", ".lock", ".pid", "-wal", "-shm", "-journal",

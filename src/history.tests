@@ -134,3 +134,20 @@ test "a long adventure can always be restored, and the newest save is always lis
     expect history.find(history.next_number - 1) is not none
   }
 }
+
+test "when a file joins a slot, the pin protects the whole of the last good set" {
+  var history = History.new()
+  history.save([("a", "level 1"), ("b", "level 1")])
+  history.save([("a", "level 2")])
+  history.widen(["a", "b"])
+  history.save([("a", "level 3"), ("b", "")])
+  expect history.summary() == "1 2* 3?"
+  expect history.captures[1].files == file_set([("a", "level 2"), ("b", "level 1")])
+}
+
+test "a suspicious file isn't carried into a trusted capture" {
+  var history = history_of(["level 1", ""])
+  history.save([("b", "level 1")])
+  history.widen(["a", "b"])
+  expect history.last_trusted("a") == 0
+}

@@ -5,10 +5,9 @@ import settings
 import system
 import zone
 import ./capturing
-import ./copying { Moved }
 import ./game
 import ./history { Keep }
-import ./vault
+import ./vault { Vault }
 import ./wording
 
 // Captures saved games, and protects the last good one when progress seems to vanish.
@@ -41,14 +40,26 @@ fn check_apart(top: Path, folder: cli.File) {
 
 fn capture(top: Path, folder: cli.File, keep: Keep) {
   check_apart(top, folder)
-  var is_unchanged = true
-  capturing.capture_now(top, folder.path(), identify(folder), keep, made => {
-    is_unchanged = false
-    wording.print(wording.announcement(made))
-  }) catch Moved(_) {
-    fail error.other("the files kept changing, so the copy was thrown away")
+  source = io.Folder.open_to_read(folder.path())
+  var turn = Vault.open(top, identify(folder))
+  for name in capturing.survey(edit turn, source).skipped { wording.print(wording.skipped(name)) }
+
+  // A slot that fails doesn't stop the others from being protected.
+  var is_unchanged = true, failure: error.Error? = none
+  for slot in turn.catalog.learner.slots() {
+    made = capturing.capture_with_retries(edit turn, source, slot.files, keep) catch e {
+      failure = error.other("{slot.files[0]} wasn't captured: {e}")
+      continue
+    }
+
+    if made is some(new) {
+      is_unchanged = false
+      wording.print(wording.announcement(new))
+    }
   }
 
+  turn.close()
+  if failure is some(cause) { fail cause }
   if is_unchanged { wording.print("nothing new to capture") }
 }
 

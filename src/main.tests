@@ -33,7 +33,11 @@ test "a capture is listed with its date, and isn't repeated" with scenarios {
     expect output_of("list") == "there are no captures yet\n"
     expect output_of("capture /game") == "capture 1: hero.sav, world.sav\n"
     expect output_of("capture /game/") == "nothing new to capture\n"
-    expect output_of("list /game") == "/game\n  1  2027-03-01 09:00:00  13 B  trusted\n"
+    expect output_of("list /game").lines() == [
+      "/game",
+      "  not sorted into slots yet: hero.sav, world.sav",
+      "    1  2027-03-01 09:00:00  13 B  trusted",
+    ]
     expect output_of("list") == output_of("list /game")
   })
 }
@@ -59,8 +63,17 @@ test "mistakes are explained" with scenarios {
   })
 }
 
-fn count_copies() -> Int {
-  scenarios.main_host().edit_disk(disk => disk.files.count((path, _) => path.contains("/copies/")))
+// Returns the text of each copy in the vault, sorted.
+fn copies() -> List<Text> {
+  scenarios.main_host()
+    .edit_disk(disk => {
+      disk.files.filter_map((path, bytes) => if path.contains("/copies/") {
+        bytes.utf8_lossy()
+      } else {
+        none
+      })
+    })
+    .sorted()
 }
 
 test "old captures make way, and their copies go with them" with scenarios {
@@ -70,7 +83,27 @@ test "old captures make way, and their copies go with them" with scenarios {
       _ = output_of("--keep 2 capture /game")
     }
 
-    expect output_of("list /game").lines().size == 3 and count_copies() == 4
+    expect output_of("list /game").lines().size == 4
+      and copies() == ["hero 4", "hero 5", "world 4", "world 5"]
     expect run_command("--keep 0 capture /game").exit_code == 2
+  })
+}
+
+// So many that every command here ends first.
+const most_operations = 400
+
+test "a save during a capture is never mixed with the one before" with scenarios {
+  with_game(() => {
+    operation = each(1..=most_operations)
+    (ran, saved) = sim.pause_at_file_operation(
+      operation,
+      1m,
+      () => run_command("capture /game"),
+      _ => save_level(2),
+    )
+
+    if operation == most_operations { expect saved is none }
+    expect ran == CommandResult { stdout: "capture 1: hero.sav, world.sav\n" }
+    expect copies() is ["hero 1", "world 1"] | ["hero 2", "world 2"]
   })
 }

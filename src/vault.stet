@@ -9,15 +9,16 @@ import json { Json }
 import ./contents { Contents }
 import ./game
 import ./history { History }
+import ./learning { Learner }
 
-pub data Catalog { game: Text, history: History }
+pub data Catalog { game: Text, history: History, learner: Learner }
 
 pub Catalog is Json { is_saved = true }
 
 const catalog_name = "catalog.json"
 
 // One run's turn at a game's vault. Other runs wait until it's dropped.
-pub type Vault { folder: io.Folder, _lock: io.Lock, pub catalog: Catalog }
+pub type Vault { folder: io.Folder, _lock: io.Lock, saved: List<u8>, pub catalog: Catalog }
 
 // The digest tells apart the many games whose folder is called "saves".
 fn folder_name(game_path: Str) -> Text {
@@ -38,15 +39,17 @@ pub fn Vault.open(top: Path, game_path: Str) -> Vault {
   lock = folder.lock()
   if not folder.exists("copies") {
     if not folder.exists(catalog_name) {
-      folder.save(catalog_name, json.encode(Catalog { game: game_path, history: History.new() }))
+      empty = Catalog { game: game_path, history: History.new(), learner: Learner.new() }
+      folder.save(catalog_name, json.encode(empty))
     }
 
     folder.make_folders("copies")
   }
 
   // With copies/ there, a missing catalog is damage. To start afresh would discard the copies.
-  catalog = decode(folder.read(catalog_name), folder.name)
-  Vault { folder, _lock: lock, catalog }
+  saved = folder.read(catalog_name)
+  catalog = decode(saved, folder.name)
+  Vault { folder, _lock: lock, saved, catalog }
 }
 
 fn decode(saved: [u8], place: Str) -> Catalog {
@@ -71,7 +74,13 @@ pub fn all_catalogs(top: Path) -> List<Catalog> {
   names.filter_map(name => read_catalog(top, name))
 }
 
-pub fn Vault.save(self) { @folder.save(catalog_name, json.encode(@catalog)) }
+// Makes the catalog durable, if it has changed.
+pub fn Vault.save(edit self) {
+  encoded = json.encode(@catalog).into_bytes()
+  if encoded == @saved { return }
+  @folder.save(catalog_name, encoded)
+  @saved = encoded
+}
 
 pub fn Vault.has_sound_copy(self, held: Contents) -> Bool {
   game.stamp(@folder, copy_name(held)) is not none
@@ -94,11 +103,15 @@ pub fn Vault.sync_copies(self, stored: [Contents]) {
   @folder.sync("copies")
 }
 
-// Removes the copies that no capture needs, and whatever an interrupted run left among them. The
-// catalog mustn't have changes that aren't saved.
-pub fn Vault.remove_unused_copies(self) {
+// Saves the catalog, and removes the copies that no capture needs, along with whatever an
+// interrupted run left among them.
+pub fn Vault.close(take self) {
+  @save()
   needed = @catalog.history.digests()
-  for name in @folder.list_names("copies") {
-    if not needed.has(name) { @folder.remove("copies/{name}", durable: false) }
-  }
+  unused = @folder.list_names("copies").filter(name => not needed.has(name))
+  if unused.is_empty() { return }
+
+  // The run that saved this catalog may have been killed before it was durable.
+  @folder.sync()
+  for name in unused { @folder.remove("copies/{name}", durable: false) }
 }

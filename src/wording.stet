@@ -2,7 +2,8 @@
 import printf
 import unicode
 import zone { Zone }
-import ./history { Capture }
+import ./history { Capture, History }
+import ./learning { Slot }
 import ./vault { Catalog }
 
 const most_names_shown = 3
@@ -29,24 +30,35 @@ pub fn announcement(capture: Capture) -> Text {
   "{line} - SUSPICIOUS: {warnings_of(capture)}. The last good capture is pinned."
 }
 
-// Returns the lines of a game's list, with the newest capture first.
-pub fn dated_list(catalog: Catalog, local: Zone) -> List<Text> {
-  rows = catalog.history.captures.reversed().map(capture => {
-    size = capture.files.keys().sum(name => capture.contents_of(name)?.size else 0)
-    var remarks: List<Text> = [
-      if capture.is_trusted() { "trusted" } else { "SUSPICIOUS: {warnings_of(capture)}" },
-    ]
-    if catalog.history.pinned.has(capture.number) { remarks.push("pinned") }
-    cells: List<Text> = [
-      "{capture.number}",
-      local.format("%Y-%m-%d %H:%M:%S", capture.taken),
-      printf.format_size(size, :decimal),
-      remarks.join("; "),
-    ]
-    cells
-  })
+pub fn skipped(name: Str) -> Text { "{name} isn't protected, since it's a link or can't be read" }
 
+fn row(past: History, capture: Capture, slot: Slot, local: Zone) -> List<Text> {
+  var remarks = List<Text>()
+  remarks.push(if capture.is_trusted() { "trusted" } else { "SUSPICIOUS: {warnings_of(capture)}" })
+  if past.pinned.has(capture.number) { remarks.push("pinned") }
+  [
+    "{capture.number}",
+    local.format("%Y-%m-%d %H:%M:%S", capture.taken),
+    printf.format_size(slot.files.sum(name => capture.contents_of(name)?.size else 0), :decimal),
+    remarks.join("; "),
+  ]
+}
+
+// Returns the lines of a game's list: each slot, and then its captures with the newest first.
+pub fn dated_list(catalog: Catalog, local: Zone) -> List<Text> {
   var lines: List<Text> = [catalog.game]
-  for row in unicode.format_table(rows, [:right, :left, :right]).lines() { lines.push("  {row}") }
+  for slot in catalog.learner.slots() {
+    title = if slot.is_learned { "slot" } else { "not sorted into slots yet" }
+    lines.push("  {title}: {abridged(slot.files)}")
+    rows = catalog.history.captures.filter_map(capture => {
+      is_of_slot = slot.files.any(name => capture.files.has(name))
+      if is_of_slot { row(catalog.history, capture, slot, local) } else { none }
+    })
+
+    for line in unicode.format_table(rows.reversed(), [:right, :left, :right]).lines() {
+      lines.push("    {line}")
+    }
+  }
+
   lines
 }
