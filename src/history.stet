@@ -36,6 +36,10 @@ pub fn History.previous(self, name: Str) -> Int? {
   @captures.find_last_where(capture => capture.files.has(name))
 }
 
+pub fn History.latest_contents(self, name: Str) -> Contents? {
+  @captures[try @previous(name)].contents_of(name)
+}
+
 // Returns the position of the newest trusted capture that the file is part of.
 pub fn History.last_trusted(self, name: Str) -> Int? {
   @captures.find_last_where(capture => capture.is_trusted() and capture.files.has(name))

@@ -22,6 +22,8 @@ pub fn Learner.notice(edit self, name: Str, next_capture: Int) {
   if not @files.has(name) { @files[name] = FileNotes { known_since: next_capture } }
 }
 
+pub fn Learner.knows(self, name: Str) -> Bool { @files.has(name) }
+
 pub fn Learner.forget_all_but(edit self, names: Set<Text>) {
   @files.retain((name, _) => names.has(name))
   @drop_stale_bursts()

@@ -3,11 +3,13 @@ import error
 import io
 import settings
 import system
+import tasks
 import zone
 import ./capturing
 import ./game
 import ./history { Keep }
 import ./vault { Vault }
+import ./watching
 import ./wording
 
 // Captures saved games, and protects the last good one when progress seems to vanish.
@@ -18,9 +20,18 @@ data Guardian {
 }
 
 type Command =
-  | capture(folder: cli.File)  // capture what has changed in a game's folder, once
-  | list(folder: cli.File?)    // print the dated list of a game's captures, or of every game's
+  | watch(folders: Folders, Watch)  // keep capturing these games' folders as they change
+  | capture(folder: cli.File)       // capture what has changed in a game's folder, once
+  | list(folder: cli.File?)         // print the dated list of a game's captures, or of every game's
 
+data Watch {
+  settle: Settle = 3s,  // how long a game has to be quiet before its save is captured
+}
+
+type Folders = List<cli.File> where it.size > 0
+type Settle = Duration where it > 0s, "has to be above zero"
+
+Watch is cli.Cli
 Guardian is cli.Cli { vault as "--vault FOLDER", command as "COMMAND" }
 
 fn default_vault() -> Path {
@@ -36,6 +47,11 @@ fn check_apart(top: Path, folder: cli.File) {
   if io.is_within(top, folder.path()) or io.is_within(folder.path(), top) {
     fail error.other("the vault and {folder} have to be separate folders")
   }
+}
+
+fn watch(folders: Folders, options: watching.Options) {
+  for folder in folders { check_apart(options.vault, folder) }
+  _ = tasks.map(folders, folder => watching.watch(folder.path(), options))
 }
 
 fn capture(top: Path, folder: cli.File, keep: Keep) {
@@ -81,6 +97,9 @@ fn list(top: Path, folder: cli.File?) {
 fn run(options: Guardian) {
   top = options.vault?.path() else default_vault()
   match options.command {
+    :watch(folders, Watch { settle }) => {
+      watch(folders, watching.Options { vault: top, settle, keep: options.keep })
+    }
     :capture(folder) => capture(top, folder, options.keep)
     :list(folder) => list(top, folder)
   }

@@ -1,6 +1,11 @@
 // These tests run the real main on a simulated machine, whose game has saved once.
+import json
 import sim
-import server/scenarios { CommandResult, remove_file, run_command, write_file }
+import server/scenarios {
+  CommandResult, HostProcess, remove_file, run_command, start_command, wait, write_file,
+}
+
+import ./helpers { file_set }
 
 fn with_game(scene: fn()) {
   scenarios.run(
@@ -105,5 +110,144 @@ test "a save during a capture is never mixed with the one before" with scenarios
     if operation == most_operations { expect saved is none }
     expect ran == CommandResult { stdout: "capture 1: hero.sav, world.sav\n" }
     expect copies() is ["hero 1", "world 1"] | ["hero 2", "world 2"]
+  })
+}
+
+// Starts a watcher, and lets it take its first capture.
+fn start_watching(arguments: Str = "/game") -> HostProcess {
+  watcher = start_command("watch {arguments}")
+  wait(10s)
+  watcher
+}
+
+// Returns what the watcher has said about /game since its first capture.
+fn news(watcher: HostProcess) -> List<Text> {
+  watcher.stdout()
+    .lines()
+    .filter_map(line => line.strip_prefix("/game: ").map(rest => copy rest))
+    .split_off(2)
+}
+
+test "a slow save is captured once, after it settles" with scenarios {
+  with_game(() => {
+    watcher = start_watching()
+    write_file("/game/hero.sav", "hero 2")
+    wait(2s)
+    write_file("/game/world.sav", "world 2")
+    wait(2s)
+    expect news(watcher) == []
+    wait(2s)
+    expect news(watcher) == ["capture 2: hero.sav, world.sav"]
+    wait(5m)
+    expect news(watcher).size == 1 and watcher.stderr() == ""
+  })
+}
+
+test "two slots are learned, and trouble in one leaves the other alone" with scenarios {
+  with_game(() => {
+    watcher = start_watching()
+    save_level(2)
+    wait(10s)
+    write_file("/game/other/hero.sav", "other 1")
+    wait(10s)
+    write_file("/game/hero.sav", "")
+    wait(10s)
+    write_file("/game/other/hero.sav", "other 2")
+    wait(10s)
+    expect news(watcher) == [
+      "capture 2: hero.sav, world.sav",
+      "capture 3: other/hero.sav",
+      "capture 4: hero.sav, world.sav - SUSPICIOUS: hero.sav is blank. The last good capture is pinned.",
+      "capture 5: other/hero.sav",
+    ]
+    expect output_of("list /game").contains("  slot: hero.sav, world.sav\n")
+  })
+}
+
+test "the watcher never mixes two saves, even if the game pauses between its files" with scenarios {
+  with_game(() => {
+    watcher = start_watching()
+    save_level(2)
+    operation = each(1..=most_operations)
+    (_, began) = sim.pause_at_file_operation(
+      operation,
+      1m,
+      () => wait(4s),
+      _ => write_file("/game/hero.sav", "hero 3"),
+    )
+
+    if operation == most_operations { expect began is none }
+    if began is none { return }
+    write_file("/game/world.sav", "world 3")
+    wait(10s)
+    watcher.signal(:kill)
+    expect copies().has("hero 2") == copies().has("world 2")
+    expect captured_levels() is [1, 3] | [1, 2, 3]
+  })
+}
+
+// Returns the level in each of the game's captures, or none for one that's a mix.
+fn captured_levels() -> List<Int?> {
+  catalog = scenarios.main_host().edit_disk(disk => {
+    saved = disk.files.filter_map((path, bytes) => if path.ends_with("/catalog.json") {
+      copy bytes
+    } else {
+      none
+    })
+
+    json.try_decode<vault.Catalog>(saved[0].utf8_lossy())
+  }) else panic("the catalog is damaged")
+
+  catalog.history.captures.map(made => {
+    List.filled_by(10, level => level).find_where(level => {
+      made.files == file_set([("hero.sav", "hero {level}"), ("world.sav", "world {level}")])
+    })
+  })
+}
+
+test "a watcher catches up with what it missed, and remembers what it learned" with scenarios {
+  with_game(() => {
+    first = start_watching()
+    save_level(2)
+    wait(10s)
+    first.signal(:kill)
+    write_file("/game/hero.sav", "hero 3")
+    write_file("/game/new.sav", "new")
+    expect start_watching().stdout().lines()[1..]
+      == ["/game: capture 3: hero.sav, world.sav", "/game: capture 4: new.sav"]
+  })
+}
+
+test "a write that isn't reported is found within a minute or so" with scenarios {
+  with_game(() => {
+    watcher = start_watching()
+    scenarios.main_host().edit_disk(disk => disk.files["/game/hero.sav"] = copy "hero 22".bytes)
+    wait(30s)
+    expect news(watcher) == []
+    wait(30s)
+    expect news(watcher) == ["capture 2: hero.sav"]
+  })
+}
+
+test "a folder that's missing is waited for, while other games are watched" with scenarios {
+  with_game(() => {
+    watcher = start_watching("/card/game /game")
+    wait(1m)
+    write_file("/card/game/a.sav", "level 1")
+    wait(10s)
+    expect watcher.stdout().contains("/game: capture 1: hero.sav")
+    expect watcher.stdout().ends_with("/card/game: capture 1: a.sav\n")
+    expect watcher.stderr().lines().size == 1
+  })
+}
+
+test "a second watcher stands by until the first has gone" with scenarios {
+  with_game(() => {
+    first = start_watching()
+    second = start_watching()
+    expect second.stdout() == "" and second.stderr().contains("another guardian is watching it")
+    first.signal(:term)
+    wait(10s)
+    expect second.stdout() == "/game: watching\n"
   })
 }

@@ -28,14 +28,25 @@ fn folder_name(game_path: Str) -> Text {
 
 fn copy_name(held: Contents) -> Text { "copies/{held.digest}" }
 
-pub fn Vault.open(top: Path, game_path: Str) -> Vault {
+fn make_folder(top: Path, game_path: Str) -> Path {
   path: Path = "{top}/{folder_name(game_path)}"
   if not io.exists("{path}/copies") {
     io.make_private_folders(top)
     io.make_private_folders(path)
   }
 
-  folder = io.Folder.open_to_edit(path)
+  path
+}
+
+// Two watchers of one game would each teach every burst.
+pub fn lock_for_watching(top: Path, game_path: Str) -> io.Lock {
+  io.lock("{make_folder(top, game_path)}/watching.lock", 0s) catch io.Error { reason: :busy, .. } {
+    fail error.other("another guardian is watching it")
+  }
+}
+
+pub fn Vault.open(top: Path, game_path: Str) -> Vault {
+  folder = io.Folder.open_to_edit(make_folder(top, game_path))
   lock = folder.lock()
   if not folder.exists("copies") {
     if not folder.exists(catalog_name) {

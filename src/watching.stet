@@ -1,0 +1,205 @@
+// Watches one game's folder, and captures its slots as they settle.
+import file_watch { TreeWatch }
+import io
+import system
+import tasks
+import unix
+import ./bursts { Bursts }
+import ./capturing
+import ./copying { Moved }
+import ./game
+import ./history { Keep }
+import ./vault { Vault }
+import ./wording
+
+pub data Options { vault: Path, settle: Duration, keep: Keep }
+
+// Linux doesn't report a write through a mapping, or a new mount, so the folder is also listed.
+const check_interval = 1m
+
+// How soon to start again after a failure, as when a memory card has been taken out.
+const restart_interval = 5s
+
+// How long to collect the events that came during a copy.
+const catch_up_time = 10ms
+
+// The folder was removed, or its path now leads somewhere else.
+data Gone {}
+
+Gone is Shown {
+  fn text(self) -> LogLine { "the folder has gone" }
+}
+
+type Watcher {
+  options: Options,
+  path: Path,
+  game_path: Text,
+  top: io.Stat,
+  events: TreeWatch,
+  bursts: Bursts,
+  listed: Map<Text, io.Stat>,  // the files at the last check
+  owed: Set<Text> = Set(),     // the paths that have settled, and whose slots aren't captured yet
+  next_check: MonotonicTime,
+  next_study: MonotonicTime,
+  retry_at: MonotonicTime? = none,
+}
+
+// Runs until the task is canceled. A failure is reported once, however often it's met in a row.
+pub fn watch(path: Path, options: Options) {
+  var last_complaint = ""
+  loop {
+    watch_until_failure(path, options, () => last_complaint.clear()) catch e {
+      if "{e}" != last_complaint { Log.line("guardian: waiting to watch {path.display()}: {e}") }
+      last_complaint = "{e}"
+    }
+
+    if tasks.sleep(restart_interval) is not :woke { return }
+  }
+}
+
+fn watch_until_failure(path: Path, options: Options, on_start: fn()) {
+  game_path = io.real_path(path)
+  _lock = vault.lock_for_watching(options.vault, game_path)
+
+  // The watch begins before the first listing, so that nothing can change unseen between the two.
+  top = io.stat(path) else fail Gone {}
+  events = file_watch.watch_tree(path, [])
+  listing = game.list(io.Folder.open_to_read(path))
+  now = Clock.monotonic()
+  var watcher = Watcher {
+    options,
+    path,
+    game_path,
+    top,
+    events,
+    bursts: Bursts.new(options.settle),
+    listed: listing.files,
+    next_check: now + check_interval,
+    next_study: now,
+  }
+
+  on_start()
+  watcher.say("watching")
+  for name in listing.skipped { watcher.say(wording.skipped(name)) }
+
+  // The game may have saved while nobody was watching.
+  watcher.bursts.note("", now)
+  while not tasks.is_canceled() { watcher.step() }
+}
+
+fn Watcher.say(self, line: Str) { wording.print("{@game_path}: {line}") }
+
+fn Watcher.step(edit self) {
+  wake_at = min(@next_check, min(@bursts.deadline() else @next_check, @retry_at else @next_check))
+  _ = tasks.limit_waits(max(wake_at - Clock.monotonic(), catch_up_time), () => @take_events())
+
+  now = Clock.monotonic()
+  is_check_due = @next_check <= now
+  if is_check_due { @check_listing(now) }
+
+  // Restless files may never settle, so they're looked at from time to time.
+  restless = if @next_study <= now { @bursts.restless_paths() } else { [] }
+  if not restless.is_empty() { @next_study = now + @bursts.patience() }
+
+  settled = @bursts.take_settled(now)
+  @owed.extend(settled.together + settled.apart)
+  is_retry_due = is_check_due or (@retry_at is some(time) and time <= now)
+  if settled == bursts.Settled {}
+      and restless.is_empty()
+      and not (is_retry_due and not @owed.is_empty()) {
+    return
+  }
+
+  @retry_at = none
+  @take_turn([settled.together, restless]) catch e {
+    Log.line("guardian: {@game_path} wasn't captured, and will be tried again: {e}")
+  }
+}
+
+// Waits for some events and notes them. Returns false if none came in time.
+fn Watcher.take_events(edit self) -> Bool {
+  changes = @events.next() else return false
+  for change in changes { @note(change) }
+  true
+}
+
+fn Watcher.note(edit self, change: unix.Change) {
+  match change.kind {
+    :watch_ended => fail Gone {}
+    :events_lost => @bursts.note("", Clock.monotonic())
+    :metadata_changed | :unreadable => {}
+    :created | :removed | :written | :closed_after_write | :moved_away | :moved_here => {
+      @bursts.note(system.decode_file_name(change.name), Clock.monotonic())
+    }
+  }
+}
+
+// The folder is only held open while it's in use, so that its disk can be unmounted.
+fn Watcher.open_folder(self) -> io.Folder {
+  folder = io.Folder.open_to_read(@path)
+  if not (folder.stat() is some(top) and top.is_same_file(@top)) { fail Gone {} }
+  folder
+}
+
+fn Watcher.check_listing(edit self, now: MonotonicTime) {
+  files = game.list(@open_folder()).files
+  for name in files.keys() + @listed.keys() {
+    if files.get(name) != @listed.get(name) { @bursts.note(name, now) }
+  }
+
+  @listed = files
+  @next_check = now + check_interval
+}
+
+// Learns from each of the bursts, and captures the slots that are owed.
+fn Watcher.take_turn(edit self, lessons: [List<Text>]) {
+  var turn = Vault.open(@options.vault, @game_path)
+  source = @open_folder()
+  _ = capturing.survey(edit turn, source)
+  for burst in lessons { capturing.learn(edit turn, source, burst) }
+
+  owed_slots = turn.catalog.learner.slots().filter(slot => {
+    slot.files.any(name => bursts.paths_covering(name).any(path => @owed.has(path)))
+  })
+
+  var still_owed = Set<Text>()
+  for slot in owed_slots {
+    if not @try_capture(edit turn, source, slot.files) { still_owed.extend(slot.files) }
+  }
+
+  @owed = still_owed
+  turn.close()
+}
+
+fn Watcher.is_unsettled(self, slot: [Text]) -> Bool { slot.any(name => @bursts.is_unsettled(name)) }
+
+// This also sees a save that began just before the copy, and paused between two files.
+fn Watcher.was_disturbed(edit self, slot: [Text]) -> Bool {
+  // If the watch has failed, nothing vouches for the copy. The next step meets the failure again.
+  tasks.limit_waits(catch_up_time, () => while @take_events() {}) catch _ { return true }
+  @is_unsettled(slot)
+}
+
+// Returns false if the slot has to be tried again later.
+fn Watcher.try_capture(edit self, edit turn: Vault, source: io.Folder, slot: [Text]) -> Bool {
+  if @is_unsettled(slot) { return false }
+  made = capturing.capture_slot(
+    edit turn,
+    source,
+    slot,
+    @options.keep,
+    () => @was_disturbed(slot),
+  ) catch e {
+    if e is Moved(_) {
+      @say("{slot[0]}: {e}")
+      @retry_at = Clock.monotonic() + @options.settle
+    } else {
+      Log.line("guardian: {@game_path}: {slot[0]} wasn't captured, and will be tried again: {e}")
+    }
+
+    return false
+  }
+
+  if made is some(capture) { @say(wording.announcement(capture)) }
+  true
+}
