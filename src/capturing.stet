@@ -1,10 +1,11 @@
 // Captures a game's slots.
 import io
 import tasks
-import ./contents { Contents }
 import ./copying { Moved }
 import ./game { Listing }
 import ./history { Capture, History, Keep }
+import ./learning { Learner }
+import ./logs { Sighting }
 import ./vault { Vault }
 
 // Brings the learner up to date with which files there are. One that has gone stays in its slot for
@@ -13,33 +14,39 @@ pub fn survey(edit turn: Vault, source: io.Folder) -> Listing {
   listing = game.list(source)
   var names = turn.catalog.history.held_names()
   names.extend(listing.files.keys())
-  for name in names {
-    turn.catalog.learner.notice(name, turn.catalog.history.next_number)
-  }
+  edit learner = turn.catalog.learner
+  for name in names { learner.notice(name, turn.catalog.history.next_number) }
+  learner.forget_all_but(names)
 
-  turn.catalog.learner.forget_all_but(names)
+  // A file that's named like a log needn't be seen to change. Its contents settle the matter.
+  suspects = listing.files.keys().filter(name => logs.has_log_name(name) and learner.is_save(name))
+  learner.weigh(suspects.filter_map(name => look_at(learner, source, name) catch _ { none }))
   listing
 }
 
-fn current_contents(source: io.Folder, name: Str) -> Contents? {
-  if game.stamp(source, name) is none { none } else { game.measure(source, name) }
-}
-
-// Teaches the learner which of a burst's files really changed. A burst that only removes files says
-// nothing about slots, since a wipe takes them all.
+// Teaches the learner which of a burst's files really changed, and how. A burst that only removes
+// files says nothing about slots, since a wipe takes them all.
 pub fn learn(edit turn: Vault, source: io.Folder, burst: [Text]) {
-  var changed = List<Text>(), has_written = false
+  edit learner = turn.catalog.learner
+  var changed = List<Text>(), sightings = List<Sighting>()
   for name in burst {
-    if not turn.catalog.learner.knows(name) { continue }
+    if not learner.is_save(name) { continue }
 
     // A file that can't be read teaches nothing. Its slot's capture reports the failure.
-    now = current_contents(source, name) catch _ { continue }
-    if now == turn.catalog.history.latest_contents(name) { continue }
+    seen = look_at(learner, source, name) catch _ { continue }
+    if seen?.contents == turn.catalog.history.latest_contents(name) { continue }
     changed.push(name)
-    has_written = has_written or now is not none
+    if seen is some(written) { sightings.push(written) }
   }
 
-  if has_written { turn.catalog.learner.learn_burst(changed) }
+  if sightings.is_empty() { return }
+  learner.weigh(sightings)
+  learner.learn_burst(changed)
+}
+
+fn look_at(learner: Learner, source: io.Folder, name: Str) -> Sighting? {
+  if game.stamp(source, name) is none { return none }
+  game.look_at(source, name, learner.last_text(name))
 }
 
 // Captures one slot, or returns none if it's as it was in its last capture. `was_disturbed` says

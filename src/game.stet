@@ -3,6 +3,7 @@ import file_details
 import io
 import system { FileTime }
 import ./contents { Contents, Meter }
+import ./logs { Sighting, TextTest }
 
 // Returns the absolute path by which the vault knows a game. The folder may have been deleted,
 // which is when its captures matter most.
@@ -61,4 +62,20 @@ pub fn read(folder: io.Folder, name: Str, pass_on: fn([u8]) fails io.Error) -> C
 
 pub fn measure(folder: io.Folder, name: Str) -> Contents {
   read(folder, name, _ => {})
+}
+
+// Measures a file, and finds out whether it's `last_text` with more text after it.
+pub fn look_at(folder: io.Folder, name: Str, last_text: Contents?) -> Sighting {
+  var text_test = TextTest.new()
+  found = read(folder, name, piece => text_test.add(piece))
+  is_text = text_test.is_text()
+  was_appended =
+    is_text and last_text is some(was) and was.size < found.size and begins_with(folder, name, was)
+  Sighting { name, contents: found, is_text, was_appended }
+}
+
+fn begins_with(folder: io.Folder, name: Str, start: Contents) -> Bool {
+  var meter = Meter.new()
+  folder.open(name).read_with(max_bytes: start.size, piece => meter.add(piece))
+  meter.contents() == start
 }

@@ -1,12 +1,16 @@
-// Learns which of a game's files make up a slot, from the bursts in which they changed.
+// Learns which of a game's files make up a slot and which are logs, from the bursts in which they
+// changed.
 import graph { UnionFind }
 import json { Json }
+import ./contents { Contents }
+import ./logs { Evidence, Sighting }
 
 // How many of a file's latest bursts decide its slot, so that a coincidence wears off.
 const bursts_remembered = 5
 
 data FileNotes {
   known_since: Int,  // the number that the next capture had when the file was first seen
+  evidence: Evidence,
 }
 
 pub type Learner { files: Map<Text, FileNotes> = Map(), bursts: List<List<Text>> = [] }
@@ -19,10 +23,26 @@ pub data Slot { files: List<Text>, is_learned: Bool }
 pub fn Learner.new() -> Learner { Learner {} }
 
 pub fn Learner.notice(edit self, name: Str, next_capture: Int) {
-  if not @files.has(name) { @files[name] = FileNotes { known_since: next_capture } }
+  if not @files.has(name) {
+    @files[name] = FileNotes { known_since: next_capture, evidence: Evidence.new() }
+  }
 }
 
-pub fn Learner.knows(self, name: Str) -> Bool { @files.has(name) }
+// Whether this is a known file that isn't a log.
+pub fn Learner.is_save(self, name: Str) -> Bool { @files.get(name)?.evidence.role == :save }
+
+pub fn Learner.log_names(self) -> List<Text> {
+  @files.keys().filter(name => not @is_save(name)).sorted()
+}
+
+pub fn Learner.last_text(self, name: Str) -> Contents? { (try @files.get(name)).evidence.last_text }
+
+// Weighs the evidence on files that were seen together.
+pub fn Learner.weigh(edit self, sightings: [Sighting]) {
+  has_save = sightings.any(seen => not seen.is_growing_text() and not logs.has_log_name(seen.name))
+  for seen in sightings { @files[seen.name].evidence.weigh(seen, has_save) }
+  @drop_stale_bursts()
+}
 
 pub fn Learner.forget_all_but(edit self, names: Set<Text>) {
   @files.retain((name, _) => names.has(name))
@@ -53,7 +73,7 @@ fn Learner.recent_bursts(self) -> Map<Text, List<Int>> {
 }
 
 fn Learner.drop_stale_bursts(edit self) {
-  for edit burst in @bursts { burst.retain(name => @files.has(name)) }
+  @bursts = @bursts.map(burst => burst.filter(name => @is_save(name)))
   in_use = Set.of(@recent_bursts().values().flat_map(positions => copy positions))
   @bursts = in_use.keys().sorted().map(at => @bursts[at])
 }
@@ -80,7 +100,7 @@ const journal_endings: List<Text> = ["-wal", "-shm", "-journal"]
 fn Learner.database_of(self, name: Str) -> Text? {
   ending = try journal_endings.first_where(ending => name.ends_with(ending))
   database = name.trim_suffix(ending)
-  if @files.has(database) { copy database } else { none }
+  if @is_save(database) { copy database } else { none }
 }
 
 // Names that are joined into groups.
@@ -99,7 +119,7 @@ fn Groups.join(edit self, first: Str, second: Str) {
 // Returns none for a name that was never joined to anything, even itself.
 fn Groups.group_of(edit self, name: Str) -> Size? { @sets.find(try @numbers.get(name)) }
 
-// Puts each file in a slot with those that changed in at least half of its latest bursts.
+// Puts each save file in a slot with those that changed in at least half of its latest bursts.
 pub fn Learner.slots(self) -> List<Slot> {
   var groups = Groups { sets: UnionFind.new() }
   recent = @recent_bursts()
@@ -109,7 +129,7 @@ pub fn Learner.slots(self) -> List<Slot> {
     for name in alike + @companions(positions, recent) { groups.join(alike[0], name) }
   }
 
-  names = @files.keys().sorted()
+  names = @files.keys().filter(name => @is_save(name)).sorted()
   for name in names {
     if @database_of(name) is some(database) { groups.join(name, database) }
   }

@@ -251,3 +251,45 @@ test "a second watcher stands by until the first has gone" with scenarios {
     expect second.stdout() == "/game: watching\n"
   })
 }
+
+test "a chatty log is found out, and then neither delays a capture nor raises an alarm"
+    with scenarios {
+  with_game(() => {
+    watcher = start_watching()
+    var chatter = ""
+    for second in 0..200 {
+      chatter.add("frame {second}\n")
+      write_file("/game/out.txt", chatter)
+      if second == 190 { save_level(2) }
+      wait(1s)
+    }
+
+    write_file("/game/out.txt", "")
+    wait(2m)
+    expect news(watcher)
+      == ["out.txt is a log, so it isn't captured", "capture 2: hero.sav, world.sav"]
+    expect output_of("list").ends_with("  logs, which aren't captured: out.txt\n")
+  })
+}
+
+test "a file that never rests doesn't keep a save from being captured" with scenarios {
+  with_game(() => {
+    watcher = start_watching()
+    for second in 10..70 {
+      write_file("/game/clock.dat", "{second}")
+      if second == 60 { save_level(2) }
+      wait(1s)
+    }
+
+    expect news(watcher) == ["capture 2: hero.sav, world.sav"]
+    wait(3s)
+    expect news(watcher)[1..] == ["capture 3: clock.dat"]
+  })
+}
+
+test "a log that's named like one is never captured" with scenarios {
+  with_game(() => {
+    write_file("/game/Player.log", "started\n")
+    expect output_of("capture /game") == "capture 1: hero.sav, world.sav\n"
+  })
+}

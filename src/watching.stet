@@ -39,6 +39,7 @@ type Watcher {
   bursts: Bursts,
   listed: Map<Text, io.Stat>,  // the files at the last check
   owed: Set<Text> = Set(),     // the paths that have settled, and whose slots aren't captured yet
+  logs: Set<Text> = Set(),
   next_check: MonotonicTime,
   next_study: MonotonicTime,
   retry_at: MonotonicTime? = none,
@@ -82,8 +83,11 @@ fn watch_until_failure(path: Path, options: Options, on_start: fn()) {
   watcher.say("watching")
   for name in listing.skipped { watcher.say(wording.skipped(name)) }
 
+  // This first turn only finds out which files are logs.
+  watcher.take_turn([])
+
   // The game may have saved while nobody was watching.
-  watcher.bursts.note("", now)
+  watcher.note_path("")
   while not tasks.is_canceled() { watcher.step() }
 }
 
@@ -126,12 +130,16 @@ fn Watcher.take_events(edit self) -> Bool {
 fn Watcher.note(edit self, change: unix.Change) {
   match change.kind {
     :watch_ended => fail Gone {}
-    :events_lost => @bursts.note("", Clock.monotonic())
+    :events_lost => @note_path("")
     :metadata_changed | :unreadable => {}
     :created | :removed | :written | :closed_after_write | :moved_away | :moved_here => {
-      @bursts.note(system.decode_file_name(change.name), Clock.monotonic())
+      @note_path(system.decode_file_name(change.name))
     }
   }
+}
+
+fn Watcher.note_path(edit self, path: Str) {
+  if not @logs.has(path) { @bursts.note(path, Clock.monotonic()) }
 }
 
 // The folder is only held open while it's in use, so that its disk can be unmounted.
@@ -144,7 +152,7 @@ fn Watcher.open_folder(self) -> io.Folder {
 fn Watcher.check_listing(edit self, now: MonotonicTime) {
   files = game.list(@open_folder()).files
   for name in files.keys() + @listed.keys() {
-    if files.get(name) != @listed.get(name) { @bursts.note(name, now) }
+    if files.get(name) != @listed.get(name) { @note_path(name) }
   }
 
   @listed = files
@@ -157,7 +165,12 @@ fn Watcher.take_turn(edit self, lessons: [List<Text>]) {
   source = @open_folder()
   _ = capturing.survey(edit turn, source)
   for burst in lessons { capturing.learn(edit turn, source, burst) }
+  log_names = turn.catalog.learner.log_names()
+  for name in log_names {
+    if not @logs.has(name) { @say("{name} is a log, so it isn't captured") }
+  }
 
+  @logs = Set.of(log_names)
   owed_slots = turn.catalog.learner.slots().filter(slot => {
     slot.files.any(name => bursts.paths_covering(name).any(path => @owed.has(path)))
   })

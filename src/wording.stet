@@ -60,5 +60,10 @@ pub fn dated_list(catalog: Catalog, local: Zone) -> List<Text> {
     }
   }
 
+  log_names = catalog.learner.log_names()
+  if not log_names.is_empty() {
+    lines.push("  logs, which aren't captured: {log_names.join(", ")}")
+  }
+
   lines
 }
