@@ -43,11 +43,12 @@ pub fn measure(bytes: [u8]) -> Contents {
 // A torn write leaves zeros, and an emulator's erased cartridge is all 0xff.
 fn is_filler(byte: u8) -> Bool { byte is 0 | 0xff | ' ' | '\t' | '\r' | '\n' }
 
-pub table Loss | phrase: Str {
-  vanished     | "is gone"
-  blank        | "is blank"
-  shrank       | "shrank"
-  partly_blank | "is partly blank"
+pub table Loss  | phrase: Str {
+  vanished      | "is gone"
+  blank         | "is blank"
+  shrank        | "shrank"
+  partly_blank  | "is partly blank"
+  half_restored | "is in an unfinished restore"
 }
 
 pub Loss is Json

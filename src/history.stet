@@ -6,7 +6,15 @@ import ./contents { Contents, FileSet, Loss, Version }
 
 pub data Warning { file: Text, loss: Loss }
 
-pub data Capture { number: Int, taken: Moment, files: FileSet, warnings: List<Warning> = [] }
+pub type Origin = saved | before_restore | restored(from: Int)
+
+pub data Capture {
+  number: Int,
+  taken: Moment,
+  origin: Origin,
+  files: FileSet,
+  warnings: List<Warning> = [],
+}
 
 pub fn Capture.is_trusted(self) -> Bool { @warnings.is_empty() }
 
@@ -20,6 +28,8 @@ pub fn Capture.contents_of(self, name: Str) -> Contents? {
 pub type History {
   pub readonly captures: List<Capture> = [],
   pub readonly pinned: Set<Int> = Set(),
+  // The files that a restore has begun to replace, each with the capture that it comes from.
+  pub readonly restoring: Map<Text, Int> = Map(),
   pub readonly next_number: Int = 1,
 }
 
@@ -108,7 +118,7 @@ fn loss_since(earlier: Capture, name: Str, files: FileSet) -> Loss? {
 
 // Adds a capture, and returns its number. It's judged against the last trusted one, so that writing
 // a damaged save twice doesn't make it trusted.
-pub fn History.add(edit self, taken: Moment, take files: FileSet) -> Int {
+pub fn History.add(edit self, taken: Moment, take files: FileSet, origin: Origin = :saved) -> Int {
   claim @captures.size == old @captures.size + 1
   claim identical(@captures[..@captures.size - 1], old @captures[..])
   claim @captures.last() is some(new) and new.number == result and identical(new.files, old files)
@@ -131,6 +141,7 @@ pub fn History.add(edit self, taken: Moment, take files: FileSet) -> Int {
 
   var warnings = List<Warning>()
   for name, _ in files {
+    if @restoring.has(name) { warnings.push(Warning { file: name, loss: :half_restored }) }
     if @last_trusted(name) is some(at) and loss_since(@captures[at], name, files) is some(loss) {
       warnings.push(Warning { file: name, loss })
       @pinned.add(@captures[at].number)
@@ -143,9 +154,41 @@ pub fn History.add(edit self, taken: Moment, take files: FileSet) -> Int {
   }
 
   number = @next_number
-  @captures.push(Capture { number, taken, files, warnings })
+  @captures.push(Capture { number, taken, origin, files, warnings })
   @next_number += 1
   number
+}
+
+// Adds and pins what a slot holds before a restore, and returns its number. Until `finish_restore`
+// the files may be a mix of two saves, so no capture of them is trusted.
+pub fn History.begin_restore(
+  edit self,
+  now: Moment,
+  current: FileSet,
+  source: Int,
+  targets: FileSet,
+) -> Int {
+  claim @pinned.has(result) and @pinned.has(source)
+  claim @captures.last() is some(new) and new.number == result and identical(new.files, current)
+
+  preserved = @add(now, current, :before_restore)
+  @pinned.add(preserved)
+  @pinned.add(source)
+  for name, _ in targets { @restoring[name] = source }
+  preserved
+}
+
+// A trusted save that the player has chosen is the new yardstick, even if it's smaller.
+pub fn History.finish_restore(edit self, now: Moment, source: Capture, targets: FileSet) {
+  @restoring.retain((name, _) => not targets.has(name))
+  number = @add(now, targets, :restored(source.number))
+  if source.is_trusted() { @trust(number) }
+}
+
+pub fn History.trust(edit self, number: Int) {
+  for edit capture in @captures {
+    if capture.number == number { capture.warnings.clear() }
+  }
 }
 
 // Returns the digests of all the copies that the captures need.

@@ -151,3 +151,27 @@ test "a suspicious file isn't carried into a trusted capture" {
   history.widen(["a", "b"])
   expect history.last_trusted("a") == 0
 }
+
+test "a restore pins what it replaces, and a smaller save that's chosen is trusted" {
+  var history = history_of(["new", "a long adventure"])
+  source = copy history.captures[0]
+  _ = history.begin_restore(Moment.epoch(), history.captures[1].files, 1, source.files)
+  history.finish_restore(Moment.epoch(), source, source.files)
+  history.save([("a", "now")])
+  expect history.summary() == "1* 2 3* 4 5"
+}
+
+test "restoring a suspicious save doesn't make it trusted" {
+  var history = history_of(["level 1", "", "level 2"])
+  source = copy history.captures[1]
+  _ = history.begin_restore(Moment.epoch(), history.captures[2].files, 2, source.files)
+  history.finish_restore(Moment.epoch(), source, source.files)
+  expect history.summary() == "1* 2?* 3 4* 5?"
+}
+
+test "nothing is trusted while a restore is unfinished" {
+  var history = history_of(["level 1", "level 2"])
+  _ = history.begin_restore(Moment.epoch(), history.captures[1].files, 1, history.captures[0].files)
+  history.save([("a", "level 1")])
+  expect history.captures[3].warnings == [Warning { file: "a", loss: :half_restored }]
+}

@@ -36,6 +36,12 @@ fn row(past: History, capture: Capture, slot: Slot, local: Zone) -> List<Text> {
   var remarks = List<Text>()
   remarks.push(if capture.is_trusted() { "trusted" } else { "SUSPICIOUS: {warnings_of(capture)}" })
   if past.pinned.has(capture.number) { remarks.push("pinned") }
+  match capture.origin {
+    :saved => {}
+    :before_restore => remarks.push("preserved before a restore")
+    :restored(from) => remarks.push("restored from {from}")
+  }
+
   [
     "{capture.number}",
     local.format("%Y-%m-%d %H:%M:%S", capture.taken),
@@ -47,6 +53,10 @@ fn row(past: History, capture: Capture, slot: Slot, local: Zone) -> List<Text> {
 // Returns the lines of a game's list: each slot, and then its captures with the newest first.
 pub fn dated_list(catalog: Catalog, local: Zone) -> List<Text> {
   var lines: List<Text> = [catalog.game]
+  for source in Set.of(catalog.history.restoring.values()) {
+    lines.push("  The restore of capture {source} didn't finish. Run it again.")
+  }
+
   for slot in catalog.learner.slots() {
     title = if slot.is_learned { "slot" } else { "not sorted into slots yet" }
     lines.push("  {title}: {abridged(slot.files)}")

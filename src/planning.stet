@@ -1,0 +1,64 @@
+// Works out which files a restore changes.
+import error
+import ./contents { FileSet }
+import ./history { Capture }
+import ./learning { Learner, Slot }
+
+// A capture may have been taken before its files were sorted into slots, and so span several.
+pub type Choice = the_only_slot | slot_of(file: Text) | every_slot
+
+pub data Plan {
+  members: List<Text> = [],  // all of the chosen slots' files, which are preserved first
+  targets: FileSet = Map(),
+  left_alone: List<Text> = [],  // members that existed at the time, but not as part of the slot
+}
+
+pub fn choose_slots(learner: Learner, capture: Capture, choice: Choice) -> List<Slot> {
+  claim if succeeds and choice is :slot_of(file) {
+    every slot in result { slot.files.has(file) }
+  }
+
+  claim if succeeds and choice is :the_only_slot { result.size == 1 }
+
+  slots = learner.slots().filter(slot => slot.files.any(name => capture.files.has(name)))
+  if slots.is_empty() { fail error.other("capture {capture.number} has only logs") }
+  match choice {
+    :every_slot => slots
+    :slot_of(file) => {
+      slot = slots.first_where(slot => slot.files.has(file))
+        else fail error.other("{file} isn't in any of capture {capture.number}'s slots")
+      [slot]
+    }
+    :the_only_slot => {
+      if slots.size == 1 { return slots }
+      fail error.other(
+        "capture {capture.number} spans {slots.size} slots, so add --slot FILE or --all"
+      )
+    }
+  }
+}
+
+pub fn plan(learner: Learner, capture: Capture, slots: [Slot]) -> Plan {
+  // Nothing is touched that's outside the chosen slots.
+  claim every name, _ in result.targets { result.members.has(name) }
+  claim every name in result.members {
+    any slot in slots { slot.files.has(name) }
+  }
+
+  var made = Plan {}
+  for slot in slots {
+    for name in slot.files {
+      made.members.push(name)
+      if capture.files.get(name) is some(version) {
+        made.targets[name] = version
+      } else if slot.is_learned and learner.is_newer_than(name, capture.number) {
+        // Beside the older files, it would make a mix of two saves.
+        made.targets[name] = :absent
+      } else {
+        made.left_alone.push(name)
+      }
+    }
+  }
+
+  made
+}
