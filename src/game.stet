@@ -5,6 +5,9 @@ import system { FileTime }
 import ./contents { Contents, Meter }
 import ./logs { Sighting, TextTest }
 
+// Where a restore writes its files, inside the game's folder, before it renames them into place.
+pub const staging_folder = ".guardian-restore"
+
 // Returns the absolute path by which the vault knows a game. The folder may have been deleted,
 // which is when its captures matter most.
 pub fn identify(path: Path, as_typed: Str) -> Text {
@@ -25,7 +28,7 @@ pub data Listing { files: Map<Text, io.Stat> = Map(), skipped: List<Text> = [] }
 
 pub fn list(folder: io.Folder) -> Listing {
   var listing = Listing {}
-  entries = folder.walk(enter: _ => true, on_failure: (name, cause) => {
+  entries = folder.walk(enter: below => below != staging_folder, on_failure: (name, cause) => {
     if cause.reason is not :denied { fail cause }
     listing.skipped.push(name)
   })

@@ -7,7 +7,9 @@ import tasks
 import zone
 import ./capturing
 import ./game
-import ./history { Keep }
+import ./history { Capture, Keep }
+import ./planning { Choice }
+import ./restoring
 import ./vault { Vault }
 import ./watching
 import ./wording
@@ -23,15 +25,23 @@ type Command =
   | watch(folders: Folders, Watch)  // keep capturing these games' folders as they change
   | capture(folder: cli.File)       // capture what has changed in a game's folder, once
   | list(folder: cli.File?)         // print the dated list of a game's captures, or of every game's
+  // put a capture back, after preserving what's there
+  | restore(folder: cli.File, number: Int, Restore)
 
 data Watch {
   settle: Settle = 3s,  // how long a game has to be quiet before its save is captured
 }
 
+data Restore {
+  slot: Text?,  // if the capture spans several slots, restore the one that has this file
+  all: Bool,    // or restore all of them
+} where slot is none or not all, "--slot and --all don't go together"
+
 type Folders = List<cli.File> where it.size > 0
 type Settle = Duration where it > 0s, "has to be above zero"
 
 Watch is cli.Cli
+Restore is cli.Cli { slot as "--slot FILE" }
 Guardian is cli.Cli { vault as "--vault FOLDER", command as "COMMAND" }
 
 fn default_vault() -> Path {
@@ -94,6 +104,31 @@ fn list(top: Path, folder: cli.File?) {
   }
 }
 
+fn open_known(top: Path, folder: cli.File) -> Vault {
+  Vault.open(top, known_catalog(top, folder).game)
+}
+
+fn find_capture(turn: Vault, number: Int) -> Capture {
+  turn.catalog.history.find(number) else fail error.other("there's no capture {number}")
+}
+
+fn restore(top: Path, folder: cli.File, number: Int, options: Restore) {
+  check_apart(top, folder)
+  choice: Choice = if options.slot is some(file) {
+    :slot_of(file)
+  } else if options.all {
+    :every_slot
+  } else {
+    :the_only_slot
+  }
+
+  var turn = open_known(top, folder)
+  source = find_capture(turn, number)
+  done = restoring.restore(edit turn, io.Folder.open_or_create(folder.path()), source, choice)
+  for line in wording.restored(number, done) { wording.print(line) }
+  turn.close()
+}
+
 fn run(options: Guardian) {
   top = options.vault?.path() else default_vault()
   match options.command {
@@ -102,6 +137,7 @@ fn run(options: Guardian) {
     }
     :capture(folder) => capture(top, folder, options.keep)
     :list(folder) => list(top, folder)
+    :restore(folder, number, choice) => restore(top, folder, number, choice)
   }
 }
 

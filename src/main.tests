@@ -2,7 +2,7 @@
 import json
 import sim
 import server/scenarios {
-  CommandResult, HostProcess, remove_file, run_command, start_command, wait, write_file,
+  CommandResult, HostProcess, read_file, remove_file, run_command, start_command, wait, write_file,
 }
 
 import ./helpers { file_set }
@@ -291,5 +291,71 @@ test "a log that's named like one is never captured" with scenarios {
   with_game(() => {
     write_file("/game/Player.log", "started\n")
     expect output_of("capture /game") == "capture 1: hero.sav, world.sav\n"
+  })
+}
+
+fn game_files() -> (Text?, Text?) { (read_file("/game/hero.sav"), read_file("/game/world.sav")) }
+
+test "a restore preserves what's there, even if it was never captured, so it can be undone"
+    with scenarios {
+  with_game(() => {
+    _ = output_of("capture /game")
+    save_level(2)
+    expect output_of("restore /game 1")
+      == "preserved what was there as capture 2\nrestored capture 1: hero.sav, world.sav\n"
+    expect game_files() == ("hero 1", "world 1")
+    expect output_of("list").contains("trusted; pinned; preserved before a restore\n")
+    _ = output_of("restore /game 2")
+    expect game_files() == ("hero 2", "world 2")
+    expect run_command("restore /game 9") == refusal("there's no capture 9")
+  })
+}
+
+test "one slot is restored beside a watcher, and the other keeps its progress" with scenarios {
+  with_game(() => {
+    write_file("/game/other.sav", "other 1")
+    watcher = start_watching()
+    write_file("/game/other.sav", "other 2")
+    wait(10s)
+    write_file("/game/hero.sav", "h")
+    write_file("/game/world.sav", "world 2")
+    wait(10s)
+    expect run_command("restore /game 1")
+      == refusal("capture 1 spans 2 slots, so add --slot FILE or --all")
+    _ = output_of("restore /game 1 --slot hero.sav")
+    wait(2m)
+    expect game_files() == ("hero 1", "world 1") and read_file("/game/other.sav") == "other 2"
+    expect news(watcher).size == 2 and watcher.stderr() == ""
+  })
+}
+
+fn edit_vault(change: nonblocking fn(Str, List<u8>) -> List<u8>?) {
+  scenarios.main_host().edit_disk(disk => {
+    for path in disk.files.keys().filter(path => path.starts_with("/home/")) {
+      if change(path, disk.files[path]) is some(bytes) {
+        disk.files[path] = bytes
+      } else {
+        _ = disk.files.swap_remove(path)
+      }
+    }
+  })
+}
+
+test "a damaged copy stops the restore before it changes anything" with scenarios {
+  with_game(() => {
+    _ = output_of("capture /game")
+    save_level(2)
+    edit_vault((_, bytes) => if bytes == "world 1" { copy "world ?".bytes } else { bytes })
+    expect run_command("restore /game 1") == refusal("the vault's copy of world.sav is damaged")
+    expect game_files() == ("hero 2", "world 2")
+  })
+}
+
+test "if the catalog is lost, the copies aren't thrown away" with scenarios {
+  with_game(() => {
+    _ = output_of("capture /game")
+    save_level(2)
+    edit_vault((path, bytes) => if path.ends_with("catalog.json") { none } else { bytes })
+    expect run_command("capture /game").exit_code == 1 and copies() == ["hero 1", "world 1"]
   })
 }

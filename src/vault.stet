@@ -109,6 +109,13 @@ pub fn Vault.store(self, source: io.Folder, name: Str, expected: Contents) {
   })
 }
 
+// Passes a copy on in pieces, and fails at the end if it's damaged.
+pub fn Vault.fetch(self, held: Contents, add: fn([u8]) fails io.Error) {
+  claim if succeeds { last game.read returned found and found == held }
+
+  if game.read(@folder, copy_name(held), add) != held { fail Mismatch {} }
+}
+
 pub fn Vault.sync_copies(self, stored: [Contents]) {
   @folder.sync_all(stored.map(held => copy_name(held)))
   @folder.sync("copies")

@@ -64,7 +64,7 @@ fn watch_until_failure(path: Path, options: Options, on_start: fn()) {
 
   // The watch begins before the first listing, so that nothing can change unseen between the two.
   top = io.stat(path) else fail Gone {}
-  events = file_watch.watch_tree(path, [])
+  events = file_watch.watch_tree(path, ["/{game.staging_folder}"])
   listing = game.list(io.Folder.open_to_read(path))
   now = Clock.monotonic()
   var watcher = Watcher {

@@ -4,6 +4,7 @@ import unicode
 import zone { Zone }
 import ./history { Capture, History }
 import ./learning { Slot }
+import ./restoring { Restored }
 import ./vault { Catalog }
 
 const most_names_shown = 3
@@ -31,6 +32,18 @@ pub fn announcement(capture: Capture) -> Text {
 }
 
 pub fn skipped(name: Str) -> Text { "{name} isn't protected, since it's a link or can't be read" }
+
+pub fn restored(number: Int, done: Restored) -> List<Text> {
+  var lines: List<Text> = [
+    "preserved what was there as capture {done.preserved_as}",
+    "restored capture {number}: {abridged(done.plan.targets.keys())}",
+  ]
+  for name in done.plan.left_alone {
+    lines.push("{name} isn't in that capture, so it's as it was")
+  }
+
+  lines
+}
 
 fn row(past: History, capture: Capture, slot: Slot, local: Zone) -> List<Text> {
   var remarks = List<Text>()

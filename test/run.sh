@@ -26,3 +26,16 @@ expect 0 'SUSPICIOUS: hero.sav shrank' capture game
 
 rm -r game
 expect 0 'trusted; pinned' list game
+expect 0 'restored capture 1' restore game 1
+diff -r game good
+
+# A restore keeps a file's mode, and refuses a file that's open or is a link.
+chmod 640 game/hero.sav
+expect 0 'restored capture 2' restore game 2
+test "$(stat -c '%a %s' game/hero.sav)" = '640 1000'
+expect 1 '"hero.sav" is open for writing' restore game 1 3>> game/hero.sav
+echo 'private' > outside
+ln -sf ../outside game/hero.sav
+expect 1 '"hero.sav" is a link' restore game 1
+expect 0 "hero.sav isn't protected" capture game
+test "$(cat outside)" = private

@@ -1,0 +1,129 @@
+// Puts a capture back. This is the only module that writes in a game's folder.
+import error
+import io
+import ./capturing
+import ./contents { FileSet, Version }
+import ./copying
+import ./game { staging_folder }
+import ./history { Capture, History }
+import ./planning { Choice, Plan }
+import ./vault { Mismatch, Vault }
+
+pub data Restored { plan: Plan, preserved_as: Int }
+
+pub fn restore(edit turn: Vault, folder: io.Folder, source: Capture, choice: Choice) -> Restored {
+  _ = capturing.survey(edit turn, folder)
+  learner = turn.catalog.learner
+  plan = planning.plan(learner, source, planning.choose_slots(learner, source, choice))
+  for name in plan.members { check_is_free(folder, name) }
+
+  folder.remove_tree(staging_folder)
+  preserved_as = carry_out(edit turn, folder, source, plan) catch e {
+    // The failure that matters is the first. The next restore removes the folder if this can't.
+    folder.remove_tree(staging_folder) catch _ {}
+    fail e
+  }
+
+  folder.remove_tree(staging_folder)
+  Restored { plan, preserved_as }
+}
+
+fn carry_out(edit turn: Vault, folder: io.Folder, source: Capture, plan: Plan) -> Int {
+  // A file is replaced only once it's preserved, and only if it still is as it was then.
+  claim before replace_file(_, name, _, expected, _) {
+    any preserve returned (_, current) { current.get(name) == expected }
+  }
+
+  claim before replace_file(_, name, _, _, target) { plan.targets.get(name) == target }
+
+  stage(turn, folder, plan.targets)
+  (preserved_as, current) = preserve(edit turn, folder, source, plan)
+  for name, target in plan.targets {
+    expected = current.get(name) else panic("each target is a member, and so was preserved")
+    replace_file(folder, name, staged_name(name), expected, target) catch e {
+      fail error.other(
+        "the restore didn't finish: {e}. What was there is in capture {preserved_as}"
+      )
+    }
+  }
+
+  for parent in Set.of(plan.targets.keys().map(name => copy parent_of(name))) {
+    folder.sync(parent)
+  }
+
+  turn.catalog.history.finish_restore(Clock.now(), source, plan.targets)
+  turn.save()
+  preserved_as
+}
+
+fn parent_of(name: Str) -> Str { name[..name.find_last('/') else 0] }
+
+fn staged_name(name: Str) -> Text { "{staging_folder}/{contents.measure(name).digest}" }
+
+fn check_is_free(folder: io.Folder, name: Str) {
+  if folder.stat(name) is some(found) and found.kind is not :file {
+    fail error.other("{name} is a link or a folder, which can't be preserved, so move it away")
+  }
+
+  if folder.is_open_for_writing(name) == true {
+    fail error.other("{name} is open for writing, so quit the game")
+  }
+}
+
+// Writes and checks all the new files beforehand, so that a damaged vault or a full disk stops the
+// restore before it has changed any.
+fn stage(turn: Vault, folder: io.Folder, targets: FileSet) {
+  folder.make_folders(staging_folder, durable: false)
+  for name, target in targets {
+    :present(held) = target else continue
+    if not folder.exists(parent_of(name)) { folder.make_folders(parent_of(name)) }
+    folder.stage_with(
+      name,
+      at: staged_name(name),
+      durable: false,
+      add => turn.fetch(held, add),
+    ) catch Mismatch(_) {
+      fail error.other("the vault's copy of {name} is damaged")
+    }
+  }
+
+  folder.sync_tree(staging_folder)
+}
+
+// Returns the number of the new capture, and what it holds.
+fn preserve(edit turn: Vault, folder: io.Folder, source: Capture, plan: Plan) -> (Int, FileSet) {
+  claim before History.begin_restore(_, _, current, _, _) {
+    last copying.copy_slot returned copied and identical(copied, current)
+  }
+
+  claim before Vault.save { History.begin_restore returned _ }
+  claim if succeeds { Vault.save returned _ }
+  claim if succeeds {
+    last copying.copy_slot returned copied and identical(copied, result.1)
+  }
+
+  current = copying.copy_slot(turn, folder, plan.members)
+  number = turn.catalog.history.begin_restore(Clock.now(), current, source.number, plan.targets)
+  turn.save()
+  (number, current)
+}
+
+fn replace_file(folder: io.Folder, name: Str, staged: Str, expected: Version, target: Version) {
+  claim before io.Folder.rename { last is_still(_, name, expected) returned true }
+  claim before io.Folder.remove { last is_still(_, name, expected) returned true }
+
+  check_is_free(folder, name)
+  if not is_still(folder, name, expected) { fail error.other("{name} has just changed") }
+  match (expected, target) {
+    (:absent, :absent) => {}
+    (:absent, :present(_)) => folder.rename_new(staged, name, durable: false)
+    (:present(_), :present(_)) => folder.rename(staged, name, durable: false)
+    (:present(_), :absent) => folder.remove(name, durable: false)
+  }
+}
+
+fn is_still(folder: io.Folder, name: Str, expected: Version) -> Bool {
+  before = game.stamp(folder, name)
+  if before is none { return expected is :absent }
+  expected == :present(game.measure(folder, name)) and game.stamp(folder, name) == before
+}
