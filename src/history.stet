@@ -32,6 +32,10 @@ pub type History {
   pub readonly restoring: Map<Text, Int> = Map(),
   pub readonly next_number: Int = 1,
 }
+  // Only the player releases a pin.
+  claim every method except [unpin] {
+    every number in old @pinned { @pinned.has(number) }
+  }
 
 pub History is Json
 
@@ -122,7 +126,6 @@ pub fn History.add(edit self, taken: Moment, take files: FileSet, origin: Origin
   claim @captures.size == old @captures.size + 1
   claim identical(@captures[..@captures.size - 1], old @captures[..])
   claim @captures.last() is some(new) and new.number == result and identical(new.files, old files)
-  claim every number in old @pinned { @pinned.has(number) }
 
   // A loss makes the new capture suspicious, and pins the capture that it was measured against.
   claim every name, _ in old files {
@@ -185,10 +188,22 @@ pub fn History.finish_restore(edit self, now: Moment, source: Capture, targets: 
   if source.is_trusted() { @trust(number) }
 }
 
+// The player vouches for a capture, as after starting a new game on purpose. If it's a file's
+// newest, that also ends the file's unfinished restore.
 pub fn History.trust(edit self, number: Int) {
-  for edit capture in @captures {
-    if capture.number == number { capture.warnings.clear() }
+  at = @captures.find_where(capture => capture.number == number) else return
+  @captures[at].warnings.clear()
+  for name in @restoring.keys() {
+    if @previous(name) == at { _ = @restoring.swap_remove(name) }
   }
+}
+
+pub fn History.unpin(edit self, number: Int) {
+  claim every other: Int {
+    @pinned.has(other) == (other != number and (old @pinned).has(other))
+  }
+
+  @pinned.swap_remove(number)
 }
 
 // Returns the digests of all the copies that the captures need.

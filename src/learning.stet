@@ -3,7 +3,7 @@
 import graph { UnionFind }
 import json { Json }
 import ./contents { Contents }
-import ./logs { Evidence, Sighting }
+import ./logs { Evidence, Role, Sighting }
 
 // How many of a file's latest bursts decide its slot, so that a coincidence wears off.
 const bursts_remembered = 5
@@ -13,7 +13,11 @@ data FileNotes {
   evidence: Evidence,
 }
 
-pub type Learner { files: Map<Text, FileNotes> = Map(), bursts: List<List<Text>> = [] }
+pub type Learner {
+  files: Map<Text, FileNotes> = Map(),
+  bursts: List<List<Text>> = [],
+  marks: Map<Text, Role> = Map(),  // the player's word, which outweighs the evidence
+}
 
 pub Learner is Json
 
@@ -29,7 +33,18 @@ pub fn Learner.notice(edit self, name: Str, next_capture: Int) {
 }
 
 // Whether this is a known file that isn't a log.
-pub fn Learner.is_save(self, name: Str) -> Bool { @files.get(name)?.evidence.role == :save }
+pub fn Learner.is_save(self, name: Str) -> Bool {
+  notes = @files.get(name) else return false
+  (@marks.get(name) else notes.evidence.role) is :save
+}
+
+// Returns false if there's no such file.
+pub fn Learner.mark(edit self, name: Str, role: Role) -> Bool {
+  if not @files.has(name) { return false }
+  @marks[name] = role
+  @drop_stale_bursts()
+  true
+}
 
 pub fn Learner.log_names(self) -> List<Text> {
   @files.keys().filter(name => not @is_save(name)).sorted()

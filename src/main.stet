@@ -7,7 +7,8 @@ import tasks
 import zone
 import ./capturing
 import ./game
-import ./history { Capture, Keep }
+import ./history { Capture, History, Keep }
+import ./logs { Role }
 import ./planning { Choice }
 import ./restoring
 import ./vault { Vault }
@@ -27,6 +28,9 @@ type Command =
   | list(folder: cli.File?)         // print the dated list of a game's captures, or of every game's
   // put a capture back, after preserving what's there
   | restore(folder: cli.File, number: Int, Restore)
+  | trust(folder: cli.File, number: Int)  // accept a suspicious capture, such as a new game
+  | unpin(folder: cli.File, number: Int)  // let a pinned capture be dropped when it's old
+  | mark(folder: cli.File, file: Text, role: Role)  // say whether a file is a save or a log
 
 data Watch {
   settle: Settle = 3s,  // how long a game has to be quiet before its save is captured
@@ -129,6 +133,25 @@ fn restore(top: Path, folder: cli.File, number: Int, options: Restore) {
   turn.close()
 }
 
+fn change_capture(top: Path, folder: cli.File, number: Int, change: fn(edit History)) {
+  var turn = open_known(top, folder)
+  _ = find_capture(turn, number)
+  change(edit turn.catalog.history)
+  turn.close()
+}
+
+fn mark(top: Path, folder: cli.File, file: Str, role: Role) {
+  check_apart(top, folder)
+  source = io.Folder.open_to_read(folder.path())
+  var turn = Vault.open(top, identify(folder))
+  _ = capturing.survey(edit turn, source)
+  if not turn.catalog.learner.mark(file, role) {
+    fail error.other("there's no file {file} in {folder}")
+  }
+
+  turn.close()
+}
+
 fn run(options: Guardian) {
   top = options.vault?.path() else default_vault()
   match options.command {
@@ -138,6 +161,9 @@ fn run(options: Guardian) {
     :capture(folder) => capture(top, folder, options.keep)
     :list(folder) => list(top, folder)
     :restore(folder, number, choice) => restore(top, folder, number, choice)
+    :trust(folder, number) => change_capture(top, folder, number, (edit past) => past.trust(number))
+    :unpin(folder, number) => change_capture(top, folder, number, (edit past) => past.unpin(number))
+    :mark(folder, file, role) => mark(top, folder, file, role)
   }
 }
 

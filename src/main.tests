@@ -359,3 +359,36 @@ test "if the catalog is lost, the copies aren't thrown away" with scenarios {
     expect run_command("capture /game").exit_code == 1 and copies() == ["hero 1", "world 1"]
   })
 }
+
+test "a new game is trusted once the player says so, and the old one stays until it's unpinned"
+    with scenarios {
+  with_game(() => {
+    _ = output_of("capture /game")
+    write_file("/game/hero.sav", "h1")
+    expect output_of("capture /game").contains("SUSPICIOUS")
+    _ = output_of("trust /game 2")
+    write_file("/game/hero.sav", "h2")
+    expect output_of("--keep 1 capture /game") == "capture 3: hero.sav, world.sav\n"
+    expect copies() == ["h2", "hero 1", "world 1"]
+    _ = output_of("unpin /game 1")
+    write_file("/game/hero.sav", "h3")
+    _ = output_of("--keep 1 capture /game")
+    expect copies() == ["h3", "world 1"]
+    expect run_command("{each("trust", "unpin")} /game 1") == refusal("there's no capture 1")
+  })
+}
+
+test "the player's marks reach a watcher that's running" with scenarios {
+  with_game(() => {
+    write_file("/game/quests.log", "found the sword\n")
+    watcher = start_watching()
+    _ = output_of("mark /game quests.log save")
+    _ = output_of("mark /game world.sav log")
+    wait(2m)
+    expect watcher.stdout().ends_with("/game: capture 2: hero.sav, quests.log\n")
+    save_level(2)
+    wait(10s)
+    expect watcher.stdout().ends_with("/game: capture 3: hero.sav\n")
+    expect run_command("mark /game typo log").exit_code == 1
+  })
+}

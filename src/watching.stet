@@ -107,13 +107,11 @@ fn Watcher.step(edit self) {
 
   settled = @bursts.take_settled(now)
   @owed.extend(settled.together + settled.apart)
-  is_retry_due = is_check_due or (@retry_at is some(time) and time <= now)
-  if settled == bursts.Settled {}
-      and restless.is_empty()
-      and not (is_retry_due and not @owed.is_empty()) {
-    return
-  }
+  is_retry_due = @retry_at is some(time) and time <= now
+  has_news = settled != bursts.Settled {} or not restless.is_empty()
 
+  // Each check has a turn too, which retries what has failed and takes up the player's marks.
+  if not (has_news or is_retry_due or is_check_due) { return }
   @retry_at = none
   @take_turn([settled.together, restless]) catch e {
     Log.line("guardian: {@game_path} wasn't captured, and will be tried again: {e}")
@@ -165,12 +163,7 @@ fn Watcher.take_turn(edit self, lessons: [List<Text>]) {
   source = @open_folder()
   _ = capturing.survey(edit turn, source)
   for burst in lessons { capturing.learn(edit turn, source, burst) }
-  log_names = turn.catalog.learner.log_names()
-  for name in log_names {
-    if not @logs.has(name) { @say("{name} is a log, so it isn't captured") }
-  }
-
-  @logs = Set.of(log_names)
+  @update_logs(Set.of(turn.catalog.learner.log_names()))
   owed_slots = turn.catalog.learner.slots().filter(slot => {
     slot.files.any(name => bursts.paths_covering(name).any(path => @owed.has(path)))
   })
@@ -182,6 +175,12 @@ fn Watcher.take_turn(edit self, lessons: [List<Text>]) {
 
   @owed = still_owed
   turn.close()
+}
+
+fn Watcher.update_logs(edit self, take latest: Set<Text>) {
+  for name in latest.difference(@logs) { @say("{name} is a log, so it isn't captured") }
+  @owed.add_all(@logs.difference(latest))
+  @logs = latest
 }
 
 fn Watcher.is_unsettled(self, slot: [Text]) -> Bool { slot.any(name => @bursts.is_unsettled(name)) }
