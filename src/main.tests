@@ -392,3 +392,116 @@ test "the player's marks reach a watcher that's running" with scenarios {
     expect run_command("mark /game typo log").exit_code == 1
   })
 }
+
+// Restores each capture in the list, and returns what that put in the game's folder.
+fn restore_each() -> List<(Text?, Text?)> {
+  numbers = output_of("list /game").lines().filter_map(line => line.words().first()?.to_int())
+  numbers.map(number => {
+    _ = output_of("restore /game {number}")
+    game_files()
+  })
+}
+
+test "whatever fails during a capture, the list has a whole save that can be restored"
+    with scenarios {
+  with_game(() => {
+    _ = output_of("capture /game")
+    save_level(2)
+    ran = simulate(() => run_command("--keep 1 capture /game"))
+    scenarios.power_loss()
+    restored = restore_each()
+    expect restored == [("hero 2", "world 2")]
+      or (ran.exit_code != 0 and restored == [("hero 1", "world 1")])
+  })
+}
+
+test "whatever fails during the first capture, the next one works" with scenarios {
+  with_game(() => {
+    _ = simulate(() => run_command("capture /game"))
+    _ = output_of("capture /game")
+    scenarios.power_loss()
+    expect restore_each() == [("hero 1", "world 1")]
+  })
+}
+
+test "whatever fails during a restore, nothing is lost, and a mix is owned up to" with scenarios {
+  with_game(() => {
+    _ = output_of("capture /game")
+    save_level(2)
+    ran = simulate(() => run_command("restore /game 1"))
+    scenarios.power_loss()
+    left = game_files()
+    if ran.exit_code == 0 { expect left == ("hero 1", "world 1") }
+    if left != ("hero 1", "world 1") and left != ("hero 2", "world 2") {
+      expect output_of("list").contains("The restore of capture 1 didn't finish")
+      expect output_of("capture /game").contains("SUSPICIOUS")
+    }
+
+    _ = output_of("restore /game 1")
+    expect game_files() == ("hero 1", "world 1") and not output_of("list").contains("didn't finish")
+    expect restore_each().has(("hero 2", "world 2"))
+  })
+}
+
+test "a watcher captures what a full disk held up, once there's room" with scenarios {
+  with_game(() => {
+    watcher = start_watching()
+    save_level(2)
+    scenarios.main_host().edit_disk(disk => disk.free_bytes = 0)
+    wait(10s)
+    expect news(watcher) == [] and watcher.stderr().contains("will be tried again")
+    scenarios.main_host().edit_disk(disk => disk.free_bytes = 1_000_000)
+    wait(1m)
+    expect news(watcher) == ["capture 2: hero.sav, world.sav"]
+  })
+}
+
+test "a save during a restore is never lost" with scenarios {
+  with_game(() => {
+    // The restore either replaces the file or removes it.
+    _ = output_of("capture /game")
+    remove_file("/game/world.sav")
+    _ = output_of("capture /game")
+    save_level(2)
+    number = each(1, 2)
+    operation = each(1..=most_operations)
+    (_, saved) = sim.pause_at_file_operation(
+      operation,
+      1m,
+      () => run_command("restore /game {number}"),
+      _ => write_file("/game/world.sav", "world 3"),
+    )
+
+    if operation == most_operations { expect saved is none }
+    expect saved is none or read_file("/game/world.sav") == "world 3" or copies().has("world 3")
+  })
+}
+
+test "a restore works on a disk that can't swap names" with scenarios {
+  with_game(() => {
+    scenarios.main_host().edit_disk(disk => disk.supports_swaps = false)
+    _ = output_of("capture /game")
+    save_level(2)
+    expect restore_each() == [("hero 1", "world 1")]
+  })
+}
+
+table Concurrent | arguments: Str {
+  capture        | "capture /game"
+  restore        | "restore /game 1"
+  trust          | "trust /game 2"
+  unpin          | "unpin /game 1"
+}
+
+test "two commands at once act as if one ran after the other" (
+  first: Concurrent,
+  second: Concurrent,
+) with scenarios {
+  with_game(() => {
+    _ = output_of("capture /game")
+    write_file("/game/hero.sav", "h")
+    _ = output_of("capture /game")
+    save_level(2)
+    scenarios.check_concurrent(first.arguments, second.arguments, reads: ["list"])
+  })
+}

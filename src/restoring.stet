@@ -108,19 +108,36 @@ fn preserve(edit turn: Vault, folder: io.Folder, source: Capture, plan: Plan) ->
   (number, current)
 }
 
+// The old file is moved to `staged` and looked at once more, so that a save in the last instant can
+// be put back. On a disk that can't swap two names, such a save is lost.
 fn replace_file(folder: io.Folder, name: Str, staged: Str, expected: Version, target: Version) {
-  claim before io.Folder.rename { last is_still(_, name, expected) returned true }
-  claim before io.Folder.remove { last is_still(_, name, expected) returned true }
+  claim before io.Folder.rename { is_still(_, name, expected) returned true }
+  claim before io.Folder.swap { is_still(_, name, expected) returned true }
 
   check_is_free(folder, name)
-  if not is_still(folder, name, expected) { fail error.other("{name} has just changed") }
+  if not is_still(folder, name, expected) { fail just_changed(name) }
   match (expected, target) {
     (:absent, :absent) => {}
     (:absent, :present(_)) => folder.rename_new(staged, name, durable: false)
-    (:present(_), :present(_)) => folder.rename(staged, name, durable: false)
-    (:present(_), :absent) => folder.remove(name, durable: false)
+    (:present(_), :present(_)) => {
+      if not folder.swap(staged, name, durable: false) {
+        folder.rename(staged, name, durable: false)
+      } else if not is_still(folder, staged, expected) {
+        _ = folder.swap(staged, name)
+        fail just_changed(name)
+      }
+    }
+    (:present(_), :absent) => {
+      folder.rename(name, staged, durable: false)
+      if not is_still(folder, staged, expected) {
+        folder.rename_new(staged, name)
+        fail just_changed(name)
+      }
+    }
   }
 }
+
+fn just_changed(name: Str) -> error.Error { error.other("{name} has just changed") }
 
 fn is_still(folder: io.Folder, name: Str, expected: Version) -> Bool {
   before = game.stamp(folder, name)

@@ -57,6 +57,9 @@ pub fn Vault.open(top: Path, game_path: Str) -> Vault {
     folder.make_folders("copies")
   }
 
+  // The run that saved the catalog may have been killed before that was durable.
+  folder.sync()
+
   // With copies/ there, a missing catalog is damage. To start afresh would discard the copies.
   saved = folder.read(catalog_name)
   catalog = decode(saved, folder.name)
@@ -127,9 +130,5 @@ pub fn Vault.close(take self) {
   @save()
   needed = @catalog.history.digests()
   unused = @folder.list_names("copies").filter(name => not needed.has(name))
-  if unused.is_empty() { return }
-
-  // The run that saved this catalog may have been killed before it was durable.
-  @folder.sync()
   for name in unused { @folder.remove("copies/{name}", durable: false) }
 }
