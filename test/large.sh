@@ -1,0 +1,14 @@
+#!/bin/sh
+# Captures and restores a world of 5,000 files, one of which has 50 MB.
+set -eu
+
+mkdir -p game/regions
+head -c 50000000 /dev/urandom > game/world.db
+head -c 20000000 /dev/urandom | split -b 4000 -a 4 - game/regions/r
+cp -r game good
+
+"$PROGRAM" --vault vault capture game
+rm -r game/regions
+"$PROGRAM" --vault vault capture game | grep -F SUSPICIOUS
+"$PROGRAM" --vault vault restore game 1
+diff -r game good

@@ -1,0 +1,58 @@
+#!/bin/sh
+# Watches a real folder, while a pretend game saves, is killed halfway, and then never lets up.
+set -eu
+
+# Waits up to a minute for the watcher to print some text.
+await() {
+  for _ in $(seq 600); do
+    if grep -qF -- "$1" said; then return; fi
+    sleep 0.1
+  done
+  echo "expected '$1', but the watcher said: $(cat said)"
+  exit 1
+}
+
+# Saves as a careful game does, by renaming each file into place.
+save() {
+  for name in hero world; do
+    echo "level $1" > "game/$name.tmp"
+    mv "game/$name.tmp" "game/$name.sav"
+  done
+}
+
+mkdir game
+save 1
+echo started > game/game.log
+timeout 300 "$PROGRAM" --vault vault watch game --settle 2s > said 2>&1 &
+watcher=$!
+trap 'kill "$watcher"' EXIT
+await 'game.log is a log'
+await 'capture 1: hero.sav, world.sav'
+
+save 2
+echo saved >> game/game.log
+await 'capture 2: hero.sav, world.sav'
+
+echo 'level 3' > game/hero.sav
+: > game/world.sav
+await 'SUSPICIOUS: world.sav is blank'
+"$PROGRAM" --vault vault restore game 2
+test "$(cat game/hero.sav game/world.sav)" = "$(printf 'level 2\nlevel 2')"
+test "$(echo $(ls -A game))" = 'game.log hero.sav world.sav'
+
+# While a large file is rewritten in place without a break, no capture of it may be a mix.
+mkdir busy
+head -c 20000000 /dev/zero | tr '\0' a > a
+tr a b < a > b
+cp a busy/big.sav
+timeout 6 sh -c 'while :; do for f in b a; do dd if=$f of=busy/big.sav bs=64k conv=notrunc status=none; done; done' &
+writer=$!
+sleep 0.5
+if "$PROGRAM" --vault busy-vault capture busy 2> refusal; then
+  # The writer was held up for the whole copy, so the file is some of one letter and then the other.
+  test "$(cat busy-vault/*/copies/* | tr -s ab | wc -c)" -le 2
+else
+  grep -qF 'changed during the copy' refusal
+  test -z "$(ls -A busy-vault/*/copies)"
+fi
+wait "$writer" || true
