@@ -69,6 +69,12 @@ pub fn History.is_up_to_date(self, files: FileSet) -> Bool {
 // When files join a slot, its last trusted capture doesn't have them. This adds them as they were
 // then, so that a pin protects the whole set.
 pub fn History.widen(edit self, slot: [Text]) {
+  // No capture loses or changes a file that it had.
+  claim @captures.size == old @captures.size
+  claim every at, capture in old @captures {
+    every name, version in capture.files { @captures[at].files.get(name) == version }
+  }
+
   at = @captures.find_last_where(capture => {
     capture.is_trusted() and slot.any(name => capture.files.has(name))
   }) else return

@@ -48,6 +48,20 @@ Watch is cli.Cli
 Restore is cli.Cli { slot as "--slot FILE" }
 Guardian is cli.Cli { vault as "--vault FOLDER", command as "COMMAND" }
 
+// Apart from a restore, only these functions of the vault's write anything.
+claim never uses files except [
+  files.read,
+  restoring.restore,
+  vault.lock_for_watching,
+  Vault.open,
+  Vault.store,
+  Vault.sync_copies,
+  Vault.save,
+  Vault.close,
+]
+
+claim never uses restoring.restore except [restore]
+
 fn default_vault() -> Path {
   settings.path("XDG_DATA_HOME/guardian")
     else settings.path("HOME/.local/share/guardian")
@@ -128,7 +142,7 @@ fn restore(top: Path, folder: cli.File, number: Int, options: Restore) {
 
   var turn = open_known(top, folder)
   source = find_capture(turn, number)
-  done = restoring.restore(edit turn, io.Folder.open_or_create(folder.path()), source, choice)
+  done = restoring.restore(edit turn, folder.path(), source, choice)
   for line in wording.restored(number, done) { wording.print(line) }
   turn.close()
 }

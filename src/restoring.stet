@@ -11,7 +11,8 @@ import ./vault { Mismatch, Vault }
 
 pub data Restored { plan: Plan, preserved_as: Int }
 
-pub fn restore(edit turn: Vault, folder: io.Folder, source: Capture, choice: Choice) -> Restored {
+pub fn restore(edit turn: Vault, path: Path, source: Capture, choice: Choice) -> Restored {
+  folder = io.Folder.open_or_create(path)
   _ = capturing.survey(edit turn, folder)
   learner = turn.catalog.learner
   plan = planning.plan(learner, source, planning.choose_slots(learner, source, choice))

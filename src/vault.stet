@@ -127,6 +127,8 @@ pub fn Vault.sync_copies(self, stored: [Contents]) {
 // Saves the catalog, and removes the copies that no capture needs, along with whatever an
 // interrupted run left among them.
 pub fn Vault.close(take self) {
+  claim before io.Folder.remove { Vault.save returned _ }
+
   @save()
   needed = @catalog.history.digests()
   unused = @folder.list_names("copies").filter(name => not needed.has(name))
