@@ -7,8 +7,38 @@
 
 ## Rules that must always hold
 1. A capture is never a mix of two saves: if any of its files is seen to change during the copy, it's thrown away and tried again.
-2. When my save suddenly shrinks, goes blank or vanishes, the capture before it is pinned, and it stays until I release it.
+2. When a file of my save suddenly shrinks, goes blank or vanishes, the capture before it is pinned, and it stays until I release it.
 3. A suspicious save never pushes out my last trusted one.
 4. Restoring never costs me what I have now: that's safely in the vault before any file is touched.
 5. A capture in the list gives back exactly the bytes that were captured, even after a kill or a power cut. If the vault is damaged, the restore is refused.
 6. Only a restore writes in my game's folder, and only to the slot that I asked for.
+
+## Other rules
+### Slots and logs
+- A file shares a slot with those that changed in at least half of its last five bursts. So slots that share an index file are one slot. A file that has changed only once joins just one slot.
+- Files that have never been seen to change are captured together, as "not sorted into slots yet". Only the watcher learns slots, and not from a restore or from a burst that only removes files.
+- X-wal, X-shm and X-journal are always in X's slot.
+- When a file joins a slot, the slot's last trusted capture gains that file as it was then.
+- A text file is a log if it's named \*.log, \*.log.\*, log.txt or \*_log.txt. So is one without "sav" in its name that has been appended to three times while no save changed, with no rewrite in between. It stays a log until it's marked otherwise. Logs are neither captured nor restored.
+- Links inside a game's folder aren't followed, and folders that can't be read are left out. Both are reported by `capture`, and when a watch starts. A file that can't be read stops its slot from being captured, until it's marked as a log.
+
+### Capturing
+- A file that keeps changing for ten settling times no longer holds up other slots. Its own slot waits until it rests.
+- The watcher retries a thrown-away copy once the slot has settled again, and any other failure each minute. `capture` tries five times, a second apart, and then fails.
+- The watcher also lists the folder each minute, to find writes that Linux doesn't report, and captures at its start whatever it missed.
+- A folder that's missing is waited for, and nothing is captured or dropped meanwhile. A second watcher of a game stands by until the first has gone.
+- A game is known by its folder's real path, so a folder that moves starts a new list. The vault and a game's folder can't be inside each other.
+- A save that's the same as the slot's newest capture isn't captured again. Captures are ordered by number, whatever the clock says.
+- If a game's catalog is damaged or lost, commands on it fail, and its copies are left as they are.
+
+### Suspicion
+- Blank means nothing but zeros, 0xff and whitespace. A file that had at least 64 other bytes and loses a third of them is "partly blank", which is suspicious too.
+- A save is compared with the last trusted one, so it stays suspicious until it has grown back or the player trusts it.
+- Scratch files never raise an alarm. Their names end in .tmp, .temp, ~, .lock, .pid, -wal, -shm or -journal. Nor does a file that gives way to a sound new one whose name differs only in its digits.
+
+### Restoring
+- A restore pins both the capture that it restores and the one that it preserves. The restored save is trusted if its capture was, even if it's smaller than the one that it replaces.
+- A file that has appeared in a learned slot since the capture is removed, after it's preserved. Any other file that the capture doesn't have is left, and named.
+- A restore is refused if one of the slot's files is open for writing, or has become a link or a folder. It recreates a folder that has been deleted.
+- A restored file keeps the permissions of the one that it replaces, and has the time of the restore.
+- An interrupted restore may leave a mix of old and new files, and a folder called .guardian-restore. The list says so, and the slot's captures are suspicious until the restore is run again or the newest of them is trusted.
