@@ -41,6 +41,14 @@ pub History is Json
 
 pub fn History.new() -> History { History {} }
 
+// Only damage could reach this, and it leaves room to go on counting.
+const impossible_number = 1 << 62
+
+// Whether the next captures will get numbers of their own.
+pub fn History.is_well_numbered(self) -> Bool {
+  1 <= @next_number < impossible_number and @captures.all(capture => capture.number < @next_number)
+}
+
 pub fn History.find(self, number: Int) -> read Capture? {
   @captures.first_where(capture => capture.number == number)
 }

@@ -37,7 +37,11 @@ pub fn Evidence.weigh(edit self, seen: Sighting, is_beside_a_save: Bool) {
   }
 
   @last_text = if seen.is_text { seen.contents } else { none }
-  if not seen.is_growing_text() { @appends = 0 } else if not is_beside_a_save { @appends += 1 }
+  if not seen.is_growing_text() {
+    @appends = 0
+  } else if not is_beside_a_save {
+    @appends = min(@appends + 1, appends_to_be_a_log)
+  }
 
   acts_like_log = @appends >= appends_to_be_a_log and not has_save_name(seen.name)
   if seen.is_text and (has_log_name(seen.name) or acts_like_log) { @role = :log }

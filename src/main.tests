@@ -505,3 +505,14 @@ test "two commands at once act as if one ran after the other" (
     scenarios.check_concurrent(first.arguments, second.arguments, reads: ["list"])
   })
 }
+
+test "a catalog with an impossible count is refused" with scenarios {
+  with_game(() => {
+    _ = output_of("capture /game")
+    count = each(1, Int.max_value())
+    edit_vault((_, bytes) => bytes.replace(`"next_number":2`, "\"next_number\":{count}"))
+    save_level(2)
+    ran = run_command("capture /game")
+    expect ran.exit_code == 1 and ran.stderr.contains("its captures are misnumbered")
+  })
+}

@@ -67,9 +67,15 @@ pub fn Vault.open(top: Path, game_path: Str) -> Vault {
 }
 
 fn decode(saved: [u8], place: Str) -> Catalog {
-  json.decode_saved<Catalog>(saved) catch e {
+  catalog = json.decode_saved<Catalog>(saved) catch e {
     fail error.other("the catalog in {place} is damaged: {e}")
   }
+
+  if not catalog.history.is_well_numbered() {
+    fail error.other("the catalog in {place} is damaged: its captures are misnumbered")
+  }
+
+  catalog
 }
 
 fn read_catalog(top: Path, name: Str) -> Catalog? {
