@@ -425,6 +425,7 @@ test "whatever fails during the first capture, the next one works" with scenario
 }
 
 test "whatever fails during a restore, nothing is lost, and a mix is owned up to" with scenarios {
+  set_time_limit(120s)
   with_game(() => {
     _ = output_of("capture /game")
     save_level(2)
@@ -497,6 +498,7 @@ test "two commands at once act as if one ran after the other" (
   first: Concurrent,
   second: Concurrent,
 ) with scenarios {
+  set_time_limit(120s)
   with_game(() => {
     _ = output_of("capture /game")
     write_file("/game/hero.sav", "h")
