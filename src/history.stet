@@ -16,10 +16,19 @@ pub data Capture {
   warnings: List<Warning> = [],
 }
 
-pub fn Capture.is_trusted(self) -> Bool { @warnings.is_empty() }
+pub fn Capture.is_trusted(self) -> Bool {
+  claim result == (@warnings.size == 0)
+
+  @warnings.is_empty()
+}
 
 // Returns none if the file was absent, or isn't part of this capture.
 pub fn Capture.contents_of(self, name: Str) -> Contents? {
+  claim match result {
+    some(held) => @files.get(name) == :present(held)
+    none => not @files.has(name) or @files[name] is :absent
+  }
+
   if @files.get(name) is some(:present(held)) { held } else { none }
 }
 
@@ -50,11 +59,21 @@ pub fn History.is_well_numbered(self) -> Bool {
 }
 
 pub fn History.find(self, number: Int) -> read Capture? {
+  claim match result {
+    some(found) => found.number == number and @has(found)
+    none => every capture in @captures { capture.number != number }
+  }
+
   @captures.first_where(capture => capture.number == number)
 }
 
 // Returns the position of the newest capture that the file is part of.
 pub fn History.previous(self, name: Str) -> Int? {
+  claim if result is some(at) { 0 <= at < @captures.size and @captures[at].files.has(name) }
+  claim every other, capture in @captures {
+    if capture.files.has(name) { result is some(at) and other <= at }
+  }
+
   @captures.find_last_where(capture => capture.files.has(name))
 }
 
@@ -64,11 +83,26 @@ pub fn History.latest_contents(self, name: Str) -> Contents? {
 
 // Returns the position of the newest trusted capture that the file is part of.
 pub fn History.last_trusted(self, name: Str) -> Int? {
+  claim if result is some(at) {
+    0 <= at < @captures.size and @captures[at].is_trusted() and @captures[at].files.has(name)
+  }
+
+  claim every other, capture in @captures {
+    if capture.is_trusted() and capture.files.has(name) { result is some(at) and other <= at }
+  }
+
   @captures.find_last_where(capture => capture.is_trusted() and capture.files.has(name))
 }
 
 // Whether the slot's newest capture already has all of these files as they are.
 pub fn History.is_up_to_date(self, files: FileSet) -> Bool {
+  // No change is passed over, not even one back to how the file was in an older capture.
+  claim if result {
+    every name, version in files {
+      @previous(name) is some(at) and @captures[at].files.get(name) == version
+    }
+  }
+
   newest = @captures.last_where(capture => files.any((name, _) => capture.files.has(name)))
     else return false
   files.all((name, version) => newest.files.get(name) == version)
