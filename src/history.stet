@@ -41,10 +41,35 @@ pub type History {
   pub readonly restoring: Map<Text, Int> = Map(),
   pub readonly next_number: Int = 1,
 }
+  // A number names one capture, and is never used again.
+  claim every method {
+    if (old self).is_in_order() { @is_in_order() }
+  }
+
   // Only the player releases a pin.
   claim every method except [unpin] {
     every number in old @pinned { @pinned.has(number) }
   }
+
+  // Whatever happens, a pinned capture stays in the list, with all that it had.
+  claim every method {
+    every was in old @captures {
+      if (old @pinned).has(was.number) {
+        any now in @captures { keeps_files(was, now) }
+      }
+    }
+  }
+
+pub spec fn History.is_in_order(self) -> Bool {
+  every at, capture in @captures {
+    capture.number < @next_number
+      and every earlier in 0..at { @captures[earlier].number < capture.number }
+  }
+}
+
+spec fn keeps_files(was: Capture, now: Capture) -> Bool {
+  now.number == was.number and every name, version in was.files { now.files.get(name) == version }
+}
 
 pub History is Json
 
@@ -53,9 +78,14 @@ pub fn History.new() -> History { History {} }
 // Only damage could reach this, and it leaves room to go on counting.
 const impossible_number = 1 << 62
 
-// Whether the next captures will get numbers of their own.
+// Whether each capture has a number of its own, and the next ones will too.
 pub fn History.is_well_numbered(self) -> Bool {
-  1 <= @next_number < impossible_number and @captures.all(capture => capture.number < @next_number)
+  claim if result { @is_in_order() }
+
+  1 <= @next_number < impossible_number and every at, capture in @captures {
+    capture.number < @next_number
+      and @captures[..at].all(earlier => earlier.number < capture.number)
+  }
 }
 
 pub fn History.find(self, number: Int) -> read Capture? {

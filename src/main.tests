@@ -518,3 +518,15 @@ test "a catalog with an impossible count is refused" with scenarios {
     expect ran.exit_code == 1 and ran.stderr.contains("its captures are misnumbered")
   })
 }
+
+test "a catalog that gives one number to two captures is refused" with scenarios {
+  with_game(() => {
+    _ = output_of("capture /game")
+    save_level(2)
+    _ = output_of("capture /game")
+    edit_vault((_, bytes) => bytes.replace(`"number":2`, `"number":1`))
+    ran = run_command(each("capture /game", "restore /game 1", "trust /game 1", "list"))
+    expect ran.exit_code == 1 and ran.stderr.contains("its captures are misnumbered")
+    expect game_files() == ("hero 2", "world 2") and copies().size == 4
+  })
+}

@@ -67,6 +67,8 @@ pub fn Vault.open(top: Path, game_path: Str) -> Vault {
 }
 
 fn decode(saved: [u8], place: Str) -> Catalog {
+  claim if succeeds { result.history.is_in_order() }
+
   catalog = json.decode_saved<Catalog>(saved) catch e {
     fail error.other("the catalog in {place} is damaged: {e}")
   }
