@@ -47,6 +47,23 @@ fn fail_if_moved(source: io.Folder, names: [Text], before: [Stamp?]) {
 // Reads all of the files, and then all of them again. That catches what the stamps miss: a write
 // through a mapping, or within one tick of the disk's clock, which is 2 s on some memory cards.
 fn copy_files(vault: Vault, source: io.Folder, names: [Text]) -> FileSet {
+  // The whole slot is there. Each file's copy was found sound, or else was stored and synced.
+  claim if succeeds {
+    every name in names { result.has(name) }
+  }
+
+  claim if succeeds {
+    every _, version in result {
+      if version is :present(held) {
+        Vault.has_sound_copy(_, held) returned true
+          or (Vault.store(_, _, _, held) returned _
+            and any Vault.sync_copies(_, synced) returned _ { synced.has(held) })
+      }
+    }
+  }
+
+  claim before Vault.store { Vault.sync_copies never called }
+
   var files: FileSet = Map()
   for name in names {
     is_there = game.stamp(source, name) is not none
@@ -57,6 +74,13 @@ fn copy_files(vault: Vault, source: io.Folder, names: [Text]) -> FileSet {
   in_use = vault.catalog.history.digests()
   var stored = List<Contents>()
   for name, version in files {
+    invariant every done, copied in files {
+      if not _rest.has(done) and copied is :present(held) {
+        Vault.has_sound_copy(_, held) returned true
+          or (Vault.store(_, _, _, held) returned _ and stored.has(held))
+      }
+    }
+
     :present(expected) = version else continue
     if in_use.has(expected.digest) and vault.has_sound_copy(expected) {
       if game.measure(source, name) != expected { fail Mismatch {} }

@@ -98,6 +98,15 @@ pub fn all_catalogs(top: Path) -> List<Catalog> {
 
 // Makes the catalog durable, if it has changed.
 pub fn Vault.save(edit self) {
+  claim identical(@catalog, old @catalog)
+  claim before io.Folder.save(_, name, bytes, _, durable) {
+    name == catalog_name and bytes == json.encode(old @catalog).bytes and durable
+  }
+
+  // `saved` is only ever what's on the disk, so a save that failed is tried again.
+  claim if succeeds { @saved == json.encode(@catalog).bytes }
+  claim @saved == old @saved or io.Folder.save returned _
+
   encoded = json.encode(@catalog).into_bytes()
   if encoded == @saved { return }
   @folder.save(catalog_name, encoded)
@@ -115,6 +124,9 @@ pub data Mismatch {}
 // Copies a file in, and fails unless it has the expected bytes. It isn't durable until
 // `sync_copies`.
 pub fn Vault.store(self, source: io.Folder, name: Str, expected: Contents) {
+  claim before io.Folder.save_with(_, path, _, _, _) { path == copy_name(expected) }
+  claim if succeeds { last game.read returned found and found == expected }
+
   @folder.save_with(copy_name(expected), durable: false, add => {
     if game.read(source, name, add) != expected { fail Mismatch {} }
   })
@@ -128,6 +140,12 @@ pub fn Vault.fetch(self, held: Contents, add: fn([u8]) fails io.Error) {
 }
 
 pub fn Vault.sync_copies(self, stored: [Contents]) {
+  claim if succeeds {
+    any io.Folder.sync_all(_, paths) returned _ {
+      every held in stored { paths.has(copy_name(held)) }
+    }
+  }
+
   @folder.sync_all(stored.map(held => copy_name(held)))
   @folder.sync("copies")
 }
@@ -135,10 +153,19 @@ pub fn Vault.sync_copies(self, stored: [Contents]) {
 // Saves the catalog, and removes the copies that no capture needs, along with whatever an
 // interrupted run left among them.
 pub fn Vault.close(take self) {
+  // The catalog is on the disk first, and neither it nor a copy that it lists is ever removed.
   claim before io.Folder.remove { Vault.save returned _ }
+  claim before io.Folder.remove(_, path, _) { not is_needed(old @catalog, path) }
+  claim never uses files except [files.read, Vault.save, io.Folder.remove]
 
   @save()
   needed = @catalog.history.digests()
   unused = @folder.list_names("copies").filter(name => not needed.has(name))
   for name in unused { @folder.remove("copies/{name}", durable: false) }
+}
+
+spec fn is_needed(catalog: Catalog, path: Str) -> Bool {
+  path == catalog_name or any capture in catalog.history.captures {
+    any _, version in capture.files { version is :present(held) and path == copy_name(held) }
+  }
 }
