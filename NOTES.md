@@ -20,7 +20,7 @@
 - X-wal, X-shm and X-journal are always in X's slot.
 - When a file joins a slot, the slot's last trusted capture gains that file as it was then.
 - A text file is a log if it's named \*.log, \*.log.\*, log.txt or \*_log.txt. So is one without "sav" in its name that has been appended to three times while no save changed, with no rewrite in between. It stays a log until it's marked otherwise. Logs are neither captured nor restored.
-- Links inside a game's folder aren't followed, and folders that can't be read are left out. Both are reported by `capture`, and when a watch starts. A file that can't be read stops its slot from being captured, until it's marked as a log.
+- Links inside a game's folder aren't followed, and folders that can't be read are left out. Both are reported by `capture`, and when a watch starts. A file that can't be read stops its slot from being captured or restored, until it's marked as a log. So does a captured file whose folder can no longer be read. Neither counts as vanished.
 
 ### Capturing
 - A file that keeps changing for ten settling times no longer holds up other slots. Its own slot waits until it rests.

@@ -1,4 +1,5 @@
 // These tests run the real main on a simulated machine, whose game has saved once.
+import file_details
 import json
 import sim
 import server/scenarios {
@@ -528,5 +529,155 @@ test "a catalog that gives one number to two captures is refused" with scenarios
     ran = run_command(each("capture /game", "restore /game 1", "trust /game 1", "list"))
     expect ran.exit_code == 1 and ran.stderr.contains("its captures are misnumbered")
     expect game_files() == ("hero 2", "world 2") and copies().size == 4
+  })
+}
+
+// The fake disk enforces modes, which a real one doesn't for root.
+fn set_mode(path: Path, mode: Int) {
+  scenarios.main_host().run_function(() => file_details.chmod(path, mode))
+}
+
+const no_access = 0
+const full_access = 0x1c0
+
+test "a file that can't be read stops its slot, and isn't taken for lost, until it's marked as a log"
+    with scenarios {
+  with_game(() => {
+    _ = output_of("capture /game")
+    listed = output_of("list")
+    save_level(2)
+    set_mode("/game/world.sav", no_access)
+    expect run_command("capture /game")
+      == refusal(`"hero.sav" wasn't captured: "/game/world.sav": access is denied`)
+    expect output_of("list") == listed and copies() == ["hero 1", "world 1"]
+    _ = output_of("mark /game world.sav log")
+    expect output_of("capture /game") == "capture 2: hero.sav\n"
+  })
+}
+
+test "a file that can't be read isn't taken for a log by its name" with scenarios {
+  with_game(() => {
+    write_file("/game/000003.log", "\u{1}")
+    set_mode("/game/000003.log", no_access)
+    expect run_command("capture /game").exit_code == 1
+    set_mode("/game/000003.log", full_access)
+    expect output_of("capture /game") == "capture 1: 000003.log, hero.sav, world.sav\n"
+  })
+}
+
+test "a slot that can't be read doesn't stop another, and is captured once it can be"
+    with scenarios {
+  with_game(() => {
+    watcher = start_watching()
+    save_level(2)
+    wait(10s)
+    save_level(3)
+    set_mode("/game/hero.sav", no_access)
+    wait(10s)
+    write_file("/game/other.sav", "other 1")
+    wait(10s)
+    expect news(watcher)[1..] == ["capture 3: other.sav"]
+    expect watcher.stderr().contains("hero.sav wasn't captured, and will be tried again")
+
+    set_mode("/game/hero.sav", full_access)
+    wait(1m)
+    expect news(watcher)[2..] == ["capture 4: hero.sav, world.sav"]
+
+    watcher.signal(:kill)
+    write_file("/game/other.sav", "other 2")
+    set_mode("/game/hero.sav", no_access)
+    ran = run_command("capture /game")
+    expect ran.exit_code == 1 and ran.stdout == "capture 5: other.sav\n"
+  })
+}
+
+// A folder can't be read if it can't be listed, or can't be entered.
+fn unreadable_folder_mode() -> Int { each(no_access, 0x40, 0x100) }
+
+test "a folder that can't be read is reported and left out" with scenarios {
+  with_game(() => {
+    write_file("/game/locked/a.sav", "a 1")
+    set_mode("/game/locked", unreadable_folder_mode())
+    expect output_of("capture /game").lines() == [
+      "locked isn't protected, since it's a link or can't be read",
+      "capture 1: hero.sav, world.sav",
+    ]
+  })
+}
+
+test "a watcher reports a folder that can't be read, and takes it up once it can be"
+    with scenarios {
+  with_game(() => {
+    write_file("/game/locked/a.sav", "a 1")
+    set_mode("/game/locked", unreadable_folder_mode())
+    watcher = start_watching()
+    expect watcher.stdout().contains("/game: locked isn't protected")
+    expect watcher.stdout().ends_with("/game: capture 1: hero.sav, world.sav\n")
+    set_mode("/game/locked", full_access)
+    wait(1m)
+    expect watcher.stdout().ends_with("/game: capture 2: locked/a.sav\n")
+    write_file("/game/locked/a.sav", "")
+    wait(70s)
+    expect watcher.stdout().contains("SUSPICIOUS: locked/a.sav is blank") and watcher.stderr() == ""
+  })
+}
+
+test "a captured file hasn't vanished just because its folder can't be read" with scenarios {
+  with_game(() => {
+    write_file("/game/locked/a.sav", "a 1")
+    _ = output_of("capture /game")
+    listed = output_of("list")
+    save_level(2)
+    set_mode("/game/locked", no_access)
+    ran = run_command("capture /game")
+    expect ran.exit_code == 1 and ran.stdout.starts_with("locked isn't protected")
+    expect output_of("list") == listed and copies() == ["a 1", "hero 1", "world 1"]
+  })
+}
+
+test "a restore is refused if what's there can't be read, and so can't be preserved"
+    with scenarios {
+  with_game(() => {
+    write_file("/game/locked/a.sav", "a 1")
+    _ = output_of("capture /game")
+    save_level(2)
+    write_file("/game/locked/a.sav", "a 2")
+    path: Path = if each(false, true) { "/game/world.sav" } else { "/game/locked" }
+    set_mode(path, no_access)
+    ran = run_command("restore /game 1")
+    expect ran.exit_code == 1 and ran.stderr.ends_with("access is denied\n")
+    set_mode(path, full_access)
+    expect game_files() == ("hero 2", "world 2") and read_file("/game/locked/a.sav") == "a 2"
+    expect not output_of("list").contains("didn't finish")
+  })
+}
+
+test "a game's folder that can't be read isn't taken for empty" with scenarios {
+  with_game(() => {
+    _ = output_of("capture /game")
+    listed = output_of("list")
+    set_mode("/game", unreadable_folder_mode())
+    expect run_command("capture /game").exit_code == 1
+    expect output_of("list") == listed
+  })
+}
+
+test "a file has vanished if its folder has become a file or a link" with scenarios {
+  with_game(() => {
+    write_file("/game/profile/a.sav", "a 1")
+    _ = output_of("capture /game")
+    is_link = each(false, true)
+    scenarios.main_host().run_function(() => {
+      io.rename("/game/profile", "/elsewhere")
+      if is_link {
+        file_details.make_symlink("/elsewhere", "/game/profile")
+      } else {
+        io.save("/game/profile", "junk")
+      }
+    })
+
+    expect output_of("capture /game").contains("SUSPICIOUS: profile/a.sav is gone")
+    write_file("/elsewhere/a.sav", "a 2")
+    expect run_command("restore /game 1").exit_code == 1 and read_file("/elsewhere/a.sav") == "a 2"
   })
 }
