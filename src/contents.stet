@@ -69,9 +69,18 @@ pub fn loss(was: Contents, now: Version) -> Loss? {
     if was.size > 0 and (was.size - new.size) * 3 >= was.size { result is not none }
   }
 
+  claim if now is :present(new) {
+    if was.filled >= 64 and (was.filled - new.filled) * 3 >= was.filled { result is not none }
+  }
+
   // A save that keeps all that it had never raises an alarm.
   claim if now is :present(new) {
     if new.size >= was.size and new.filled >= was.filled { result is none }
+  }
+
+  // Nor does one that keeps over two thirds of it.
+  claim if now is :present(new) {
+    if new.size * 3 > was.size * 2 and new.filled * 3 > was.filled * 2 { result is none }
   }
 
   :present(new) = now else return :vanished

@@ -220,6 +220,20 @@ pub fn History.add(edit self, taken: Moment, take files: FileSet, origin: Origin
     }
   }
 
+  // A healthy save is trusted, and pins nothing.
+  claim if (old self).is_healthy(old files) {
+    @pinned == old @pinned
+      and if every name, _ in old files { not @restoring.has(name) } {
+        @captures[@captures.size - 1].is_trusted()
+      }
+  }
+
+  // Files that may be halfway through a restore are never trusted.
+  claim identical(@restoring, old @restoring)
+  claim every name, _ in old files {
+    if @restoring.has(name) { not @captures[@captures.size - 1].is_trusted() }
+  }
+
   var warnings = List<Warning>()
   for name, _ in files {
     if @restoring.has(name) { warnings.push(Warning { file: name, loss: :half_restored }) }
@@ -238,6 +252,18 @@ pub fn History.add(edit self, taken: Moment, take files: FileSet, origin: Origin
   @captures.push(Capture { number, taken, origin, files, warnings })
   @next_number += 1
   number
+}
+
+// No file has lost anything since its previous capture, or since its last trusted one.
+spec fn History.is_healthy(self, files: FileSet) -> Bool {
+  every name, now in files {
+    every at, capture in @captures {
+      if (@previous(name) == at or @last_trusted(name) == at)
+          and capture.files.get(name) is some(:present(was)) {
+        contents.loss(was, now) is none
+      }
+    }
+  }
 }
 
 // Adds and pins what a slot holds before a restore, and returns its number. Until `finish_restore`
