@@ -37,7 +37,7 @@
 - Scratch files never raise an alarm. Their names end in .tmp, .temp, ~, .lock, .pid, -wal, -shm or -journal. Nor does a file that gives way to a sound new one whose name differs only in its digits.
 
 ### Restoring
-- A restore pins both the capture that it restores and the one that it preserves. The restored save is trusted if its capture was, even if it's smaller than the one that it replaces.
+- A restore pins both the capture that it restores and the one that it preserves. The restored save is trusted if its capture was, even if it's smaller than the one that it replaces. It's suspicious if that capture had a warning about any of its files, even if it has lost nothing since the last trusted one.
 - A file that has appeared in a learned slot since the capture is removed, after it's preserved. Any other file that the capture doesn't have is left, and named.
 - A restore is refused if one of the slot's files is open for writing, or has become a link or a folder. It recreates a folder that has been deleted.
 - A restored file keeps the permissions of the one that it replaces, and has the time of the restore.

@@ -277,6 +277,7 @@ pub fn History.begin_restore(
 ) -> Int {
   claim @pinned.has(result) and @pinned.has(source)
   claim @captures.last() is some(new) and new.number == result and identical(new.files, current)
+  claim every name, _ in targets { @restoring.has(name) }
 
   preserved = @add(now, current, :before_restore)
   @pinned.add(preserved)
@@ -285,11 +286,27 @@ pub fn History.begin_restore(
   preserved
 }
 
-// A trusted save that the player has chosen is the new yardstick, even if it's smaller.
+// A trusted save that the player has chosen is the new yardstick, even if it's smaller. A
+// suspicious one stays so, even if it shows no loss, as a mix of two saves doesn't.
 pub fn History.finish_restore(edit self, now: Moment, source: Capture, targets: FileSet) {
+  claim @captures.size == old @captures.size + 1
+  claim identical(@captures[..@captures.size - 1], old @captures[..])
+  claim @captures.last() is some(new) and identical(new.files, targets)
+  claim if source.is_trusted() { @captures[@captures.size - 1].is_trusted() }
+  claim every warning in source.warnings {
+    if targets.has(warning.file) { not @captures[@captures.size - 1].is_trusted() }
+  }
+
+  claim every name: Text {
+    @restoring.has(name) == ((old @restoring).has(name) and not targets.has(name))
+  }
+
   @restoring.retain((name, _) => not targets.has(name))
-  number = @add(now, targets, :restored(source.number))
-  if source.is_trusted() { @trust(number) }
+  _ = @add(now, targets, :restored(source.number))
+  edit restored = @captures[@captures.size - 1]
+  if source.is_trusted() or restored.is_trusted() {
+    restored.warnings = source.warnings.filter(warning => targets.has(warning.file))
+  }
 }
 
 // The player vouches for a capture, as after starting a new game on purpose. If it's a file's

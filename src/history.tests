@@ -175,3 +175,24 @@ test "nothing is trusted while a restore is unfinished" {
   history.save([("a", "level 1")])
   expect history.captures[3].warnings == [Warning { file: "a", loss: :half_restored }]
 }
+
+test "restoring the mix that an unfinished restore left doesn't make it trusted" {
+  var history = history_of(["level 1", "level 2"])
+  _ = history.begin_restore(Moment.epoch(), history.captures[1].files, 1, history.captures[0].files)
+  history.save([("a", "level ?")])
+  mix = copy history.captures[3]
+  _ = history.begin_restore(Moment.epoch(), mix.files, 4, mix.files)
+  history.finish_restore(Moment.epoch(), mix, mix.files)
+  expect history.summary() == "1* 2 3* 4?* 5?* 6?"
+}
+
+test "a sound slot that's restored from a suspicious capture is judged by itself" {
+  var history = History.new()
+  history.save([("a", "level 1"), ("b", "level 1")])
+  history.save([("a", "level 2"), ("b", "")])
+  source = copy history.captures[1]
+  targets = file_set([("a", "level 2")])
+  _ = history.begin_restore(Moment.epoch(), targets, 2, targets)
+  history.finish_restore(Moment.epoch(), source, targets)
+  expect history.summary() == "1* 2?* 3* 4"
+}
