@@ -51,6 +51,22 @@ pub type History {
     every number in old @pinned { @pinned.has(number) }
   }
 
+  // Only the player makes a suspicious capture trusted.
+  claim every method except [trust] {
+    if (old self).is_in_order() {
+      every was in old @captures {
+        every now in @captures {
+          if now.number == was.number { now.warnings == was.warnings }
+        }
+      }
+    }
+  }
+
+  // Nothing else ends an unfinished restore.
+  claim every method except [trust, finish_restore] {
+    every name, _ in old @restoring { @restoring.has(name) }
+  }
+
   // Whatever happens, a pinned capture stays in the list, with all that it had.
   claim every method {
     every was in old @captures {
@@ -309,11 +325,31 @@ pub fn History.finish_restore(edit self, now: Moment, source: Capture, targets: 
   }
 }
 
-// The player vouches for a capture, as after starting a new game on purpose. If it's a file's
-// newest, that also ends the file's unfinished restore.
+// The player vouches for a capture, as after starting a new game on purpose. If it shows what an
+// unfinished restore has left of a file, that restore is over. One that was preserved beforehand
+// doesn't show that.
 pub fn History.trust(edit self, number: Int) {
+  // That capture loses its warnings, and no other changes.
+  claim @captures.size == old @captures.size
+  claim if (old self).is_in_order() {
+    every at, was in old @captures {
+      identical(
+        @captures[at],
+        if was.number == number { Capture { ..was, warnings: [] } } else { was },
+      )
+    }
+  }
+
+  claim every name, _ in old @restoring {
+    @restoring.has(name)
+      or ((old self).previous(name) is some(at)
+        and @captures[at].number == number
+        and @captures[at].origin is :saved)
+  }
+
   at = @captures.find_where(capture => capture.number == number) else return
   @captures[at].warnings.clear()
+  if @captures[at].origin is not :saved { return }
   for name in @restoring.keys() {
     if @previous(name) == at { _ = @restoring.swap_remove(name) }
   }

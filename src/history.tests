@@ -196,3 +196,27 @@ test "a sound slot that's restored from a suspicious capture is judged by itself
   history.finish_restore(Moment.epoch(), source, targets)
   expect history.summary() == "1* 2?* 3* 4"
 }
+
+test "trusting what was there before a restore doesn't vouch for what the restore left" {
+  var history = history_of(["level 1", "new"])
+  _ = history.begin_restore(Moment.epoch(), history.captures[1].files, 1, history.captures[0].files)
+  history.trust(3)
+  history.save([("a", "level ?")])
+  expect history.summary() == "1* 2? 3* 4?"
+}
+
+test "trusting the newest capture since an unfinished restore ends it, and an older one doesn't" {
+  (number, expected) = each((3, "1* 2* 3 4? 5?"), (4, "1* 2* 3? 4 5"))
+  var history = history_of(["level 1"])
+  _ = history.begin_restore(
+    Moment.epoch(),
+    file_set([("a", "level 2")]),
+    1,
+    history.captures[0].files,
+  )
+  history.save([("a", "level 3")])
+  history.save([("a", "level 4")])
+  history.trust(number)
+  history.save([("a", "level 5")])
+  expect history.summary() == expected
+}

@@ -62,6 +62,12 @@ claim never uses files except [
 
 claim never uses restoring.restore except [restore]
 
+// Only the player's own commands trust a capture or release a pin, and no history is started afresh
+// but a new vault's.
+claim never uses History.trust except [trust]
+claim never uses History.unpin except [unpin]
+claim never uses History.new except [Vault.open]
+
 fn default_vault() -> Path {
   settings.path("XDG_DATA_HOME/guardian")
     else settings.path("HOME/.local/share/guardian")
@@ -154,6 +160,14 @@ fn change_capture(top: Path, folder: cli.File, number: Int, change: fn(edit Hist
   turn.close()
 }
 
+fn trust(top: Path, folder: cli.File, number: Int) {
+  change_capture(top, folder, number, (edit past) => past.trust(number))
+}
+
+fn unpin(top: Path, folder: cli.File, number: Int) {
+  change_capture(top, folder, number, (edit past) => past.unpin(number))
+}
+
 fn mark(top: Path, folder: cli.File, file: Str, role: Role) {
   check_apart(top, folder)
   source = io.Folder.open_to_read(folder.path())
@@ -175,8 +189,8 @@ fn run(options: Guardian) {
     :capture(folder) => capture(top, folder, options.keep)
     :list(folder) => list(top, folder)
     :restore(folder, number, choice) => restore(top, folder, number, choice)
-    :trust(folder, number) => change_capture(top, folder, number, (edit past) => past.trust(number))
-    :unpin(folder, number) => change_capture(top, folder, number, (edit past) => past.unpin(number))
+    :trust(folder, number) => trust(top, folder, number)
+    :unpin(folder, number) => unpin(top, folder, number)
     :mark(folder, file, role) => mark(top, folder, file, role)
   }
 }
