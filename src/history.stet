@@ -188,26 +188,40 @@ fn without_digits(name: Str) -> List<u8> { name.bytes.filter(byte => not byte.is
 // Whether a sound new file has taken this one's place, as auto-8.sav does for auto-7.sav. A new
 // file with any other name won't do, since a game that's killed may have just renamed its save to
 // .bak.
-fn is_succeeded(earlier: Capture, name: Str, was: Contents, files: FileSet) -> Bool {
+fn is_succeeded(captures: [Capture], at: Int, name: Str, was: Contents, files: FileSet) -> Bool {
   files.any((other, version) => {
     contents.loss(was, version) is none
-      and earlier.contents_of(other) is none
+      and captures[at].contents_of(other) is none
       and without_digits(other) == without_digits(name)
+      and not is_from_another_slot(captures, at, name, other)
   })
 }
 
-// Returns what the file has lost since an earlier capture.
-fn loss_since(earlier: Capture, name: Str, files: FileSet) -> Loss? {
-  // Only a scratch file, or one that has a successor, is let off.
-  claim if earlier.files.get(name) is some(:present(was)) and files.get(name) is some(now) {
-    result == contents.loss(was, now)
-      or is_scratch(name)
-      or (now is :absent and is_succeeded(earlier, name, was, files))
+// A file that the capture at `at` doesn't have needn't be new, since slots can join.
+fn is_from_another_slot(captures: [Capture], at: Int, name: Str, other: Str) -> Bool {
+  for position, capture in reverse captures {
+    if capture.files.has(other) and (position <= at or not capture.files.has(name)) {
+      return capture.contents_of(other) is not none
+    }
   }
 
-  was = try earlier.contents_of(name)
+  false
+}
+
+// Returns what the file has lost since the capture at `at`.
+fn loss_since(captures: [Capture], at: Int, name: Str, files: FileSet) -> Loss? {
+  require 0 <= at < captures.size
+
+  // Only a scratch file, or one that has a successor, is let off.
+  claim if captures[at].files.get(name) is some(:present(was)) and files.get(name) is some(now) {
+    result == contents.loss(was, now)
+      or is_scratch(name)
+      or (now is :absent and is_succeeded(captures, at, name, was, files))
+  }
+
+  was = try captures[at].contents_of(name)
   now = try files.get(name)
-  if is_scratch(name) or (now is :absent and is_succeeded(earlier, name, was, files)) {
+  if is_scratch(name) or (now is :absent and is_succeeded(captures, at, name, was, files)) {
     return none
   }
 
@@ -224,14 +238,14 @@ pub fn History.add(edit self, taken: Moment, take files: FileSet, origin: Origin
   // A loss makes the new capture suspicious, and pins the capture that it was measured against.
   claim every name, _ in old files {
     if (old self).last_trusted(name) is some(at)
-        and loss_since(@captures[at], name, old files) is not none {
+        and loss_since(old @captures, at, name, old files) is not none {
       @pinned.has(@captures[at].number) and not @captures[@captures.size - 1].is_trusted()
     }
   }
 
   claim every name, _ in old files {
     if (old self).previous(name) is some(at)
-        and loss_since(@captures[at], name, old files) is not none {
+        and loss_since(old @captures, at, name, old files) is not none {
       @pinned.has(@captures[at].number)
     }
   }
@@ -253,13 +267,13 @@ pub fn History.add(edit self, taken: Moment, take files: FileSet, origin: Origin
   var warnings = List<Warning>()
   for name, _ in files {
     if @restoring.has(name) { warnings.push(Warning { file: name, loss: :half_restored }) }
-    if @last_trusted(name) is some(at) and loss_since(@captures[at], name, files) is some(loss) {
+    if @last_trusted(name) is some(at) and loss_since(@captures, at, name, files) is some(loss) {
       warnings.push(Warning { file: name, loss })
       @pinned.add(@captures[at].number)
     }
 
     // The previous capture may be suspicious, and still be all there is of a new game.
-    if @previous(name) is some(at) and loss_since(@captures[at], name, files) is not none {
+    if @previous(name) is some(at) and loss_since(@captures, at, name, files) is not none {
       @pinned.add(@captures[at].number)
     }
   }

@@ -50,6 +50,27 @@ test "a save that moves on to the next number hasn't vanished, unless the new on
   expect history.summary() == expected
 }
 
+test "a save from another slot is no successor, however it's numbered" {
+  var history = History.new()
+  names: [Str; 2] = each(["game1.sav", "game2.sav"], ["game2.sav", "game1.sav"])
+  for name in names { history.save([(name, "level 1")]) }
+  history.save([("game1.sav", none), ("game2.sav", "level 2")])
+  expect history.captures[2].warnings == [Warning { file: "game1.sav", loss: :vanished }]
+}
+
+test "numbered saves may go round in a circle" {
+  var history = History.new()
+  for turn in 0..7 {
+    history.save([
+      ("auto-{turn % 3}", none),
+      ("auto-{(turn + 1) % 3}", "level"),
+      ("auto-{(turn + 2) % 3}", "level"),
+    ])
+  }
+
+  expect history.summary() == "1 2 3 4 5 6 7"
+}
+
 test "a save that was only renamed to a backup has vanished" {
   var history = History.new()
   history.save([("a.sav", "level 1")])
