@@ -1,11 +1,13 @@
 // Captures a game's slots.
 import io
 import tasks
+import ./contents { FileSet }
 import ./copying { Moved }
 import ./game { Listing }
 import ./history { Capture, History, Keep }
 import ./learning { Learner }
 import ./logs { Sighting }
+import ./stillness { Stillness }
 import ./vault { Vault }
 
 // Brings the learner up to date with which files there are. One that has gone stays in its slot for
@@ -14,6 +16,7 @@ pub fn survey(edit turn: Vault, source: io.Folder) -> Listing {
   listing = game.list(source)
   var names = turn.catalog.history.held_names()
   names.extend(listing.files.keys())
+  turn.catalog.stillness.forget_all_but(names)
   edit learner = turn.catalog.learner
   for name in names { learner.notice(name, turn.catalog.history.next_number) }
   learner.forget_all_but(names)
@@ -33,8 +36,17 @@ pub fn learn(edit turn: Vault, source: io.Folder, burst: [Text]) {
     if not learner.is_save(name) { continue }
 
     // A file that can't be read teaches nothing. Its slot's capture reports the failure.
+    stamp = game.stamp(source, name) catch _ { continue }
     seen = look_at(learner, source, name) catch _ { continue }
-    if seen?.contents == turn.catalog.history.latest_contents(name) { continue }
+    if seen?.contents == turn.catalog.history.latest_contents(name) {
+      // The game wrote the same bytes again, so only the stamp is new.
+      if seen is some(same) {
+        turn.catalog.stillness.note(name, :present(same.contents), stamp)
+      }
+
+      continue
+    }
+
     changed.push(name)
     if seen is some(written) { sightings.push(written) }
   }
@@ -63,15 +75,37 @@ pub fn capture_slot(
     last copying.copy_slot(_, _, slot) returned copied and identical(copied, added)
   }
 
+  // What's remembered for `widen` is what was copied, and what the system said after this capture.
+  claim before Stillness.note(_, name, version, _) {
+    last copying.copy_slot returned copied and copied.get(name) == version
+  }
+
+  claim before Stillness.witness(_, name, stamp, number) {
+    last game.stamp(_, name) returned stamp and last History.add returned number
+  }
+
+  stamps = copying.stamp_all(source, slot)
   files = copying.copy_slot(turn, source, slot)
   if was_disturbed() { fail Moved {} }
   edit past = turn.catalog.history
-  past.widen(slot)
+  edit seen = turn.catalog.stillness
+  past.widen(slot, seen)
+  for at, name in slot { seen.note(name, files[name], stamps[at]) }
   if past.is_up_to_date(files) { return none }
   number = past.add(Clock.now(), files)
+  witness_others(edit seen, source, files, number)
   past.make_room(keep)
   turn.save()
   turn.catalog.history.find(number)
+}
+
+// Notes which of the files outside a new capture are still as they were when they were last read.
+fn witness_others(edit seen: Stillness, source: io.Folder, captured: FileSet, number: Int) {
+  for name in seen.names() {
+    if captured.has(name) { continue }
+    stamp = game.stamp(source, name) catch _ { continue }
+    seen.witness(name, stamp, number)
+  }
 }
 
 const max_attempts = 5

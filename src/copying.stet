@@ -36,7 +36,7 @@ pub fn copy_slot(vault: Vault, source: io.Folder, names: [Text]) -> FileSet {
   files
 }
 
-fn stamp_all(source: io.Folder, names: [Text]) -> List<Stamp?> {
+pub fn stamp_all(source: io.Folder, names: [Text]) -> List<Stamp?> {
   names.map(name => game.stamp(source, name))
 }
 

@@ -1,6 +1,7 @@
 // Reads a game's folder. No link inside it is followed.
 import file_details
 import io
+import json { Json }
 import system { FileTime }
 import ./contents { Contents, Meter }
 import ./logs { Sighting, TextTest }
@@ -44,6 +45,8 @@ pub fn list(folder: io.Folder) -> Listing {
 // What the system says about a file. It has the time of the last change as well as the modification
 // time, since a program can put that one back.
 pub data Stamp { size: Int, inode: Int, modified: FileTime, changed: FileTime }
+
+pub Stamp is Json
 
 // Returns none unless there's a regular file of that name.
 pub fn stamp(folder: io.Folder, name: Str) -> Stamp? {

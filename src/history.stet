@@ -3,6 +3,7 @@
 // Slots change as they're learned, so the rules go file by file, and never name a slot.
 import json { Json }
 import ./contents { Contents, FileSet, Loss, Version }
+import ./stillness { Stillness }
 
 pub data Warning { file: Text, loss: Loss }
 
@@ -155,12 +156,27 @@ pub fn History.is_up_to_date(self, files: FileSet) -> Bool {
 }
 
 // When files join a slot, its last trusted capture doesn't have them. This adds them as they were
-// then, so that a pin protects the whole set.
-pub fn History.widen(edit self, slot: [Text]) {
+// then, where that's known, so that a pin protects the whole set.
+pub fn History.widen(edit self, slot: [Text], seen: Stillness) {
   // No capture loses or changes a file that it had.
   claim @captures.size == old @captures.size
   claim every at, capture in old @captures {
     every name, version in capture.files { @captures[at].files.get(name) == version }
+  }
+
+  // A capture gains only a file of the slot, as it was when that capture was taken. That version
+  // was already trusted, so the vault has its copy.
+  claim every at, capture in @captures {
+    every name, version in capture.files {
+      if not (old @captures)[at].files.has(name) {
+        slot.has(name)
+          and seen.version_at(name, capture.number) == version
+          and not @restoring.has(name)
+          and any earlier in 0..at {
+            @captures[earlier].is_trusted() and @captures[earlier].files.get(name) == version
+          }
+      }
+    }
   }
 
   at = @captures.find_last_where(capture => {
@@ -168,9 +184,12 @@ pub fn History.widen(edit self, slot: [Text]) {
   }) else return
 
   for name in slot {
-    if @captures[at].files.has(name) { continue }
+    if @captures[at].files.has(name) or @restoring.has(name) { continue }
+    version = seen.version_at(name, @captures[at].number) else continue
     earlier = @captures[..at].last_where(capture => capture.files.has(name)) else continue
-    if earlier.is_trusted() { @captures[at].files[name] = earlier.files[name] }
+    if earlier.is_trusted() and earlier.files[name] == version {
+      @captures[at].files[name] = version
+    }
   }
 }
 

@@ -156,20 +156,37 @@ test "a long adventure can always be restored, and the newest save is always lis
   }
 }
 
+// Says that a file had this text as one capture was taken.
+fn seen_at(number: Int, name: Str, text: Str) -> Stillness {
+  var seen = Stillness.new()
+  seen.note(name, :present(contents.measure(text)), none)
+  seen.witness(name, none, number)
+  seen
+}
+
 test "when a file joins a slot, the pin protects the whole of the last good set" {
   var history = History.new()
   history.save([("a", "level 1"), ("b", "level 1")])
   history.save([("a", "level 2")])
-  history.widen(["a", "b"])
+  history.widen(["a", "b"], seen_at(2, "b", "level 1"))
   history.save([("a", "level 3"), ("b", "")])
   expect history.summary() == "1 2* 3?"
   expect history.captures[1].files == file_set([("a", "level 2"), ("b", "level 1")])
 }
 
+test "a file isn't added to a capture unless it's known to have been the same then" {
+  (number, text) = each((1, "level 1"), (3, "level 1"), (2, "level 2"))
+  var history = History.new()
+  history.save([("a", "level 1"), ("b", "level 1")])
+  history.save([("a", "level 2")])
+  history.widen(["a", "b"], seen_at(number, "b", text))
+  expect history.captures[1].files == file_set([("a", "level 2")])
+}
+
 test "a suspicious file isn't carried into a trusted capture" {
   var history = history_of(["level 1", ""])
   history.save([("b", "level 1")])
-  history.widen(["a", "b"])
+  history.widen(["a", "b"], seen_at(3, "a", ""))
   expect history.last_trusted("a") == 0
 }
 

@@ -681,3 +681,75 @@ test "a file has vanished if its folder has become a file or a link" with scenar
     expect run_command("restore /game 1").exit_code == 1 and read_file("/elsewhere/a.sav") == "a 2"
   })
 }
+
+// Restores a capture over a later save, and returns what's then in the game's folder.
+fn restored_over_level_9(number: Int) -> (Text?, Text?) {
+  save_level(9)
+  _ = output_of("restore /game {number}")
+  game_files()
+}
+
+test "a file that joins a slot is added to its last good capture, if it was the same then"
+    with scenarios {
+  with_game(() => {
+    watcher = start_watching()
+    write_file("/game/hero.sav", "hero 2")
+
+    // Many games write all of their files at each save, changed or not.
+    if each(false, true) { write_file("/game/world.sav", "world 1") }
+    wait(10s)
+    write_file("/game/hero.sav", "hero 3")
+    write_file("/game/world.sav", "")
+    wait(10s)
+    expect news(watcher)[0] == "capture 2: hero.sav"
+    watcher.signal(:kill)
+    expect restored_over_level_9(2) == ("hero 2", "world 1")
+  })
+}
+
+test "a file that changed while it was marked as a log isn't added as it was before"
+    with scenarios {
+  with_game(() => {
+    _ = output_of("capture /game")
+    _ = output_of("mark /game world.sav log")
+    save_level(2)
+    expect output_of("capture /game") == "capture 2: hero.sav\n"
+    _ = output_of("mark /game world.sav save")
+    _ = output_of("capture /game")
+    save_level(9)
+    expect output_of("restore /game 2")
+      .ends_with("world.sav isn't in that capture, so it's as it was\n")
+  })
+}
+
+test "a file that was already damaged isn't added as it was before" with scenarios {
+  with_game(() => {
+    first = start_watching()
+    write_file("/game/hero.sav", "hero 2")
+    wait(10s)
+    first.signal(:kill)
+    write_file("/game/hero.sav", "hero 3")
+    write_file("/game/world.sav", "")
+    second = start_watching()
+    save_level(4)
+    wait(10s)
+    expect second.stdout().contains("capture 3: hero.sav\n")
+    expect second.stdout().ends_with("capture 5: hero.sav, world.sav\n")
+    second.signal(:kill)
+    expect restored_over_level_9(3) == ("hero 3", "world 9")
+  })
+}
+
+test "a catalog from before files were witnessed is still read" with scenarios {
+  with_game(() => {
+    _ = output_of("capture /game")
+    edit_vault((_, bytes) => match bytes.cut_bytes(`,"stillness"`) {
+      (before, some(_)) => concat([before, "}"])
+      (_, none) => bytes
+    })
+
+    save_level(2)
+    expect output_of("capture /game") == "capture 2: hero.sav, world.sav\n"
+    expect restored_over_level_9(1) == ("hero 1", "world 1")
+  })
+}

@@ -10,8 +10,14 @@ import ./contents { Contents }
 import ./game
 import ./history { History }
 import ./learning { Learner }
+import ./stillness { Stillness }
 
-pub data Catalog { game: Text, history: History, learner: Learner }
+pub data Catalog {
+  game: Text,
+  history: History,
+  learner: Learner,
+  stillness: Stillness = Stillness.new(),
+}
 
 pub Catalog is Json { is_saved = true }
 
