@@ -45,6 +45,20 @@ pub fn plan(learner: Learner, capture: Capture, slots: [Slot]) -> Plan {
     any slot in slots { slot.files.has(name) }
   }
 
+  // All that the capture has of those slots is put back as it has it.
+  claim every slot in slots {
+    every name in slot.files {
+      result.members.has(name)
+        and if capture.files.has(name) { result.targets.get(name) == capture.files.get(name) }
+    }
+  }
+
+  // The only other change is to remove a file that has appeared since.
+  claim every name, target in result.targets {
+    capture.files.get(name) == target
+      or (target is :absent and learner.is_newer_than(name, capture.number))
+  }
+
   var made = Plan {}
   for slot in slots {
     for name in slot.files {

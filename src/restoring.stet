@@ -12,6 +12,27 @@ import ./vault { Mismatch, Vault }
 pub data Restored { plan: Plan, preserved_as: Int }
 
 pub fn restore(edit turn: Vault, path: Path, source: Capture, choice: Choice) -> Restored {
+  // The plan is for this capture and the player's choice. Outside it, only staged files are
+  // removed.
+  claim before carry_out(_, _, _, followed) {
+    any planning.choose_slots(_, _, asked) returned chosen {
+      any planning.plan(_, planned, slots) returned made {
+        asked == choice
+          and identical(planned, source)
+          and slots == chosen
+          and identical(made, followed)
+      }
+    }
+  }
+
+  claim before io.Folder.remove_tree(_, removed, _) { removed == staging_folder }
+  claim never uses files except [
+    files.read,
+    io.Folder.open_or_create,
+    io.Folder.remove_tree,
+    carry_out,
+  ]
+
   folder = io.Folder.open_or_create(path)
   _ = capturing.survey(edit turn, folder)
   learner = turn.catalog.learner
@@ -36,6 +57,24 @@ fn carry_out(edit turn: Vault, folder: io.Folder, source: Capture, plan: Plan) -
   }
 
   claim before replace_file(_, name, _, _, target) { plan.targets.get(name) == target }
+  claim never uses files except [
+    files.read,
+    stage,
+    preserve,
+    replace_file,
+    io.Folder.sync,
+    Vault.save,
+  ]
+
+  // Every copy is checked before any file is replaced, and the restore is over only once all are.
+  claim before replace_file(_, name, staged, _, _) {
+    staged == staged_name(name)
+      and any stage(_, _, checked) returned _ { identical(checked, plan.targets) }
+  }
+
+  claim before History.finish_restore {
+    every name, _ in plan.targets { replace_file(_, name, _, _, _) returned _ }
+  }
 
   stage(turn, folder, plan.targets)
   (preserved_as, current) = preserve(edit turn, folder, source, plan)
@@ -74,6 +113,13 @@ fn check_is_free(folder: io.Folder, name: Str) {
 // Writes and checks all the new files beforehand, so that a damaged vault or a full disk stops the
 // restore before it has changed any.
 fn stage(turn: Vault, folder: io.Folder, targets: FileSet) {
+  claim before io.Folder.stage_with(_, name, at, _, _, _, _) { at == staged_name(name) }
+  claim if succeeds {
+    every _, target in targets {
+      if target is :present(held) { Vault.fetch(_, held, _) returned _ }
+    }
+  }
+
   folder.make_folders(staging_folder, durable: false)
   for name, target in targets {
     :present(held) = target else continue
@@ -93,8 +139,11 @@ fn stage(turn: Vault, folder: io.Folder, targets: FileSet) {
 
 // Returns the number of the new capture, and what it holds.
 fn preserve(edit turn: Vault, folder: io.Folder, source: Capture, plan: Plan) -> (Int, FileSet) {
-  claim before History.begin_restore(_, _, current, _, _) {
-    last copying.copy_slot returned copied and identical(copied, current)
+  claim before copying.copy_slot(_, _, names) { names == plan.members }
+  claim before History.begin_restore(_, _, current, _, targets) {
+    last copying.copy_slot returned copied
+      and identical(copied, current)
+      and identical(targets, plan.targets)
   }
 
   claim before Vault.save { History.begin_restore returned _ }
@@ -114,6 +163,12 @@ fn preserve(edit turn: Vault, folder: io.Folder, source: Capture, plan: Plan) ->
 fn replace_file(folder: io.Folder, name: Str, staged: Str, expected: Version, target: Version) {
   claim before io.Folder.rename { is_still(_, name, expected) returned true }
   claim before io.Folder.swap { is_still(_, name, expected) returned true }
+
+  // No other file is touched.
+  claim before io.Folder.rename(_, from, to, _, _) { is_between(from, to, name, staged) }
+  claim before io.Folder.rename_new(_, from, to, _, _) { is_between(from, to, name, staged) }
+  claim before io.Folder.swap(_, from, to, _) { is_between(from, to, name, staged) }
+  claim never uses files except [files.read, io.Folder.rename, io.Folder.rename_new, io.Folder.swap]
 
   check_is_free(folder, name)
   if not is_still(folder, name, expected) { fail just_changed(name) }
@@ -136,6 +191,10 @@ fn replace_file(folder: io.Folder, name: Str, staged: Str, expected: Version, ta
       }
     }
   }
+}
+
+spec fn is_between(from: Str, to: Str, one: Str, other: Str) -> Bool {
+  (from == one and to == other) or (from == other and to == one)
 }
 
 fn just_changed(name: Str) -> error.Error { error.other("{name} has just changed") }
