@@ -75,6 +75,17 @@ pub fn capture_slot(
     last copying.copy_slot(_, _, slot) returned copied and identical(copied, added)
   }
 
+  // A slot that has changed is judged and saved, and room is made only after its pins are set.
+  claim if succeeds {
+    last copying.copy_slot returned copied
+      and (any History.is_up_to_date(_, compared) returned is_same {
+        is_same and identical(compared, copied)
+      } or (History.add returned _ and Vault.save returned _))
+  }
+
+  claim before History.make_room { History.add returned _ }
+  claim before Vault.save { History.add returned _ }
+
   // What's remembered for `widen` is what was copied, and what the system said after this capture.
   claim before Stillness.note(_, name, version, _) {
     last copying.copy_slot returned copied and copied.get(name) == version

@@ -16,6 +16,11 @@ pub fn copy_slot(vault: Vault, source: io.Folder, names: [Text]) -> FileSet {
   // The whole slot is looked at before any of it is read, and again after all of it has been.
   claim before stamp_all(_, looked_at) { looked_at == names }
   claim before copy_files { stamp_all.calls.size == 1 }
+  claim before stamp_all { stamp_all never called or copy_files called }
+  claim if succeeds {
+    last copy_files(_, _, names) returned copied and identical(copied, result)
+  }
+
   claim if succeeds { stamp_all.calls.size == 2 }
   claim if succeeds {
     every stamp_all returned first {
@@ -37,6 +42,12 @@ pub fn copy_slot(vault: Vault, source: io.Folder, names: [Text]) -> FileSet {
 }
 
 pub fn stamp_all(source: io.Folder, names: [Text]) -> List<Stamp?> {
+  claim if succeeds {
+    result.size == names.size and every at, name in names {
+      any game.stamp(_, asked) returned found { asked == name and found == result[at] }
+    }
+  }
+
   names.map(name => game.stamp(source, name))
 }
 

@@ -419,11 +419,36 @@ pub type Keep = Int where it >= 1
 // Proposes the captures to keep: for each file, the newest few of one kind that it's part of. A
 // file that no capture has a copy of doesn't count, or names that are long gone would pile up.
 fn History.newest_numbers(self, is_trusted: Bool, keep: Keep) -> Set<Int> {
+  claim if @captures.last() is some(newest) and newest.is_trusted() == is_trusted {
+    every _, version in newest.files {
+      if version is not :absent { result.has(newest.number) }
+    }
+  }
+
   held = @held_names()
   var counts = Map<Text, Int>(), numbers = Set<Int>()
-  for _, capture in reverse @captures {
+  for at, capture in reverse @captures {
+    invariant if at == @captures.size { counts.is_empty() }
+    invariant if at < @captures.size and @captures[@captures.size - 1].is_trusted() == is_trusted {
+      every _, version in @captures[@captures.size - 1].files {
+        if version is not :absent { numbers.has(@captures[@captures.size - 1].number) }
+      }
+    }
+
     if capture.is_trusted() != is_trusted { continue }
+    spec earlier = numbers
     for name, _ in capture.files {
+      invariant every number in earlier { numbers.has(number) }
+      invariant if at == @captures.size - 1 {
+        every file, version in capture.files {
+          if _rest.has(file) {
+            not counts.has(file)
+          } else {
+            version is :absent or numbers.has(capture.number)
+          }
+        }
+      }
+
       edit count = counts.get_or_insert(name, 0)
       count += 1
       if count <= keep and held.has(name) { numbers.add(capture.number) }
@@ -435,6 +460,12 @@ fn History.newest_numbers(self, is_trusted: Bool, keep: Keep) -> Set<Int> {
 
 // Returns the files that some capture has a copy of.
 pub fn History.held_names(self) -> Set<Text> {
+  claim every capture in @captures {
+    every name, version in capture.files {
+      if version is not :absent { result.has(name) }
+    }
+  }
+
   var names = Set<Text>()
   for capture in @captures {
     for name, version in capture.files {
@@ -458,6 +489,13 @@ pub fn History.make_room(edit self, keep: Keep) {
   claim @pinned == old @pinned
   claim every capture in old @captures {
     if @pinned.has(capture.number) { @has(capture) }
+  }
+
+  // It only drops captures, and never the newest if that has a copy of anything.
+  claim every capture in @captures { (old self).has(capture) }
+  claim if (old @captures).last() is some(newest)
+      and any _, version in newest.files { version is not :absent } {
+    @has(newest)
   }
 
   // A suspicious save pushes out no trusted one at all.

@@ -68,6 +68,15 @@ claim never uses History.trust except [trust]
 claim never uses History.unpin except [unpin]
 claim never uses History.new except [Vault.open]
 
+// Nothing else adds a capture or drops one.
+claim never uses History.add except [
+  capturing.capture_slot,
+  History.begin_restore,
+  History.finish_restore,
+]
+
+claim never uses History.make_room except [capturing.capture_slot]
+
 fn default_vault() -> Path {
   settings.path("XDG_DATA_HOME/guardian")
     else settings.path("HOME/.local/share/guardian")
