@@ -6,6 +6,7 @@ import server/scenarios {
   CommandResult, HostProcess, read_file, remove_file, run_command, start_command, wait, write_file,
 }
 
+import ./contents { FileSet }
 import ./helpers { file_set }
 
 fn with_game(scene: fn()) {
@@ -187,8 +188,7 @@ test "the watcher never mixes two saves, even if the game pauses between its fil
   })
 }
 
-// Returns the level in each of the game's captures, or none for one that's a mix.
-fn captured_levels() -> List<Int?> {
+fn saved_history() -> History {
   catalog = scenarios.main_host().edit_disk(disk => {
     saved = disk.files.filter_map((path, bytes) => if path.ends_with("/catalog.json") {
       copy bytes
@@ -199,7 +199,12 @@ fn captured_levels() -> List<Int?> {
     json.try_decode<vault.Catalog>(saved[0].utf8_lossy())
   }) else panic("the catalog is damaged")
 
-  catalog.history.captures.map(made => {
+  catalog.history
+}
+
+// Returns the level in each of the game's captures, or none for one that's a mix.
+fn captured_levels() -> List<Int?> {
+  saved_history().captures.map(made => {
     List.filled_by(10, level => level).find_where(level => {
       made.files == file_set([("hero.sav", "hero {level}"), ("world.sav", "world {level}")])
     })
@@ -752,4 +757,151 @@ test "a catalog from before files were witnessed is still read" with scenarios {
     expect output_of("capture /game") == "capture 2: hero.sav, world.sav\n"
     expect restored_over_level_9(1) == ("hero 1", "world 1")
   })
+}
+
+table SaveFile | path: Str {
+  hero         | "hero.sav"
+  world        | "world.sav"
+  map          | "maps/map.sav"
+}
+
+type Age = newest | previous | oldest
+
+type Action =
+  | play(SaveFile, SaveFile)
+  | crash(written: SaveFile, blanked: SaveFile)
+  | delete(SaveFile)
+  | mark(SaveFile, Role)
+  | start_or_kill_watcher
+  | capture
+  | restore(Age, SaveFile)
+  | trust(Age)
+  | unpin(Age)
+
+type Actions = List<Action> where it.size <= 14
+
+fn on_disk() -> FileSet {
+  texts = SaveFile.all.map(file => read_file("/game/{file.path}"))
+  file_set(SaveFile.all.map(file => (file.path, texts[Int(file)].map(text => text[..]))))
+}
+
+fn is_part_of(part: FileSet, whole: FileSet) -> Bool {
+  part.all((name, version) => whole.get(name) == version)
+}
+
+fn History.at_age(self, age: Age) -> Capture {
+  match age {
+    :newest => @captures[@captures.size - 1]
+    :previous => @captures[max(@captures.size - 2, 0)]
+    :oldest => @captures[0]
+  }
+}
+
+fn History.has_pinned(self, name: Str, version: contents.Version) -> Bool {
+  @captures.any(made => @pinned.has(made.number) and made.files.get(name) == version)
+}
+
+// Each file that the restore changed is as in the capture or is gone, and can be had back.
+fn restore_and_check(source: Capture, file: SaveFile) {
+  was = on_disk()
+  ran = run_command("restore /game {source.number} --slot {file.path}")
+  now = on_disk()
+  if ran.exit_code != 0 {
+    expect ran.stderr.contains("isn't in any of") or ran.stderr.contains("has only logs")
+    expect now == was
+    return
+  }
+
+  if source.files.has(file.path) { expect now[file.path] == source.files[file.path] }
+  for name, version in now {
+    if version == was[name] { continue }
+    expect version == (source.files.get(name) else :absent)
+    expect saved_history().has_pinned(name, was[name])
+  }
+}
+
+fn Action.perform(self, turn: Int, past: History, edit watcher: HostProcess?) {
+  match self {
+    :play(first, second) => for file in [first, second] {
+      write_file("/game/{file.path}", "{file.name} {turn}")
+    }
+    :crash(written, blanked) => {
+      write_file("/game/{written.path}", "{written.name} {turn}")
+      write_file("/game/{blanked.path}", "")
+    }
+    :delete(file) => if read_file("/game/{file.path}") is not none {
+      remove_file("/game/{file.path}")
+    }
+    :mark(file, role) => _ = output_of("mark /game {file.path} {role.name}")
+    :start_or_kill_watcher => if watcher.take() is some(running) {
+      running.signal(:kill)
+    } else {
+      watcher = start_command("--keep 2 watch /game")
+    }
+    :capture => _ = output_of("--keep 2 capture /game")
+    :restore(age, file) => restore_and_check(past.at_age(age), file)
+    :trust(age) => _ = output_of("trust /game {past.at_age(age).number}")
+    :unpin(age) => _ = output_of("unpin /game {past.at_age(age).number}")
+  }
+}
+
+// Checks the six rules in NOTES.md after each action, against what has been on the disk.
+fn play_out(actions: [Action]) {
+  with_game(() => {
+    write_file("/game/maps/map.sav", "map 1")
+    _ = output_of("capture /game")
+    var watcher: HostProcess? = start_command("--keep 2 watch /game")
+    wait(10s)
+    var states: List<FileSet> = [on_disk()]
+    for turn, action in actions {
+      past = saved_history()
+      action.perform(turn + 2, past, edit watcher)
+      state = on_disk()
+      if action is not :play(_, _) | :crash(_, _) | :delete(_) | :restore(_, _) {
+        expect state == states[states.size - 1]
+      }
+
+      wait(10s)
+      expect on_disk() == state
+      states.push(state)
+      check_change(past, saved_history(), action)
+      held = Set.of(copies().map(text => contents.measure(text)))
+      for made in saved_history().captures {
+        expect states.any(whole => is_part_of(made.files, whole))
+        expect made.files.all((_, version) => version is not :present(copied) or held.has(copied))
+      }
+    }
+
+    if watcher is some(running) { expect running.stderr() == "" }
+  })
+}
+
+fn check_change(past: History, now: History, action: Action) {
+  for was in past.captures {
+    is_released = action is :unpin(age) and past.at_age(age).number == was.number
+    if past.pinned.has(was.number) and not is_released {
+      expect now.pinned.has(was.number)
+      expect now.find(was.number) is some(kept) and is_part_of(was.files, kept.files)
+    }
+  }
+
+  // If a new capture shows that a file has been lost, its last good version is pinned.
+  for made in now.captures.filter(
+    made => made.number >= past.next_number and made.origin is :saved
+  ) {
+    for name, _ in made.files {
+      good = past.captures.last_where(was => was.is_trusted() and was.files.has(name)) else continue
+      if (good.contents_of(name)?.size else 0) > 0
+          and (made.contents_of(name)?.size else 0) == 0
+          and action is not :trust(_) | :restore(_, _) {
+        expect not made.is_trusted() and now.has_pinned(name, good.files[name])
+      }
+    }
+  }
+}
+
+test "the rules hold through any mix of play, crashes and commands" (actions: Actions)
+    with scenarios {
+  set_time_limit(120s)
+  play_out(actions)
 }
