@@ -57,6 +57,26 @@ test "whenever the game writes, the copy is the old save, the new one, or thrown
   expect outcomes.has(none) and outcomes.has(older)
 }
 
+test "files that the vault already has are read twice too" {
+  older = file_set([("a", "a1"), ("b", "b1")])
+  newer = file_set([("a", "a2"), ("b", "b2")])
+  var vault = Vault.open("vault", "/game")
+  for (a, b) in [("a1", "b1"), ("a2", "b2")] {
+    Fs.write_file("game/a", a)
+    Fs.write_file("game/b", b)
+    files = copy_slot(vault, io.Folder.open_to_read("game"), ["a", "b"])
+    _ = vault.catalog.history.add(Moment.epoch(), files)
+  }
+
+  vault.close()
+  outcomes = List.filled_by(40, step => {
+    copy_during(1ms * step, () => Interference.keep_the_stamps.apply())
+  })
+
+  expect outcomes.all(files => files is none or files == older or files == newer)
+  expect outcomes.has(none) and outcomes.has(older)
+}
+
 test "a damaged copy is made again" {
   Fs.files["game/a"] = copy "level 1".bytes
   var vault = Vault.open("vault", "/game")

@@ -759,6 +759,84 @@ test "a catalog from before files were witnessed is still read" with scenarios {
   })
 }
 
+test "a folder that's taken away loses nothing, and is watched again when it's back"
+    with scenarios {
+  with_game(() => {
+    watcher = start_watching()
+    listed = output_of("list")
+    scenarios.main_host().run_function(() => io.rename("/game", "/away"))
+    wait(3m)
+    expect output_of("list") == listed and copies() == ["hero 1", "world 1"]
+    write_file("/away/hero.sav", "")
+    scenarios.main_host().run_function(() => io.rename("/away", "/game"))
+    wait(10s)
+    expect watcher.stdout().ends_with("hero.sav is blank. The last good capture is pinned.\n")
+  })
+}
+
+test "a clock that's reset doesn't change which capture is the last good one" with scenarios {
+  with_game(() => {
+    _ = output_of("capture /game")
+    scenarios.move_clock(-24h * 3650)
+    save_level(2)
+    _ = output_of("--keep 1 capture /game")
+    write_file("/game/hero.sav", "")
+    _ = output_of("--keep 1 capture /game")
+    expect saved_history().pinned == Set.of([2]) and captured_levels() == [2, none]
+  })
+}
+
+test "a restore removes a file that has joined the slot since, and undoing it brings that back"
+    with scenarios {
+  with_game(() => {
+    watcher = start_watching()
+    save_level(2)
+    write_file("/game/pets.sav", "pets 2")
+    write_file("/game/game.log", "saved\n")
+    wait(10s)
+    watcher.signal(:kill)
+    _ = output_of("restore /game 1")
+    expect game_files() == ("hero 1", "world 1") and read_file("/game/pets.sav") is none
+    expect read_file("/game/game.log") == "saved\n"
+    _ = output_of("restore /game 3")
+    expect game_files() == ("hero 2", "world 2") and read_file("/game/pets.sav") == "pets 2"
+  })
+}
+
+test "a catalog that's cut short is refused, and neither it nor a copy is replaced" with scenarios {
+  with_game(() => {
+    _ = output_of("capture /game")
+    save_level(2)
+    edit_vault((path, bytes) => if path.ends_with("catalog.json") {
+      copy bytes[..40]
+    } else {
+      bytes
+    })
+
+    for command in ["capture /game", "restore /game 1", "mark /game hero.sav log", "list"] {
+      ran = run_command(command)
+      expect ran.exit_code == 1 and ran.stderr.contains("is damaged")
+    }
+
+    expect copies() == ["hero 1", "world 1"] and game_files() == ("hero 2", "world 2")
+  })
+}
+
+test "whatever fails as a loss is captured, the last good save ends up pinned" with scenarios {
+  set_time_limit(120s)
+  with_game(() => {
+    _ = output_of("capture /game")
+    write_file("/game/hero.sav", "")
+    _ = simulate(() => run_command("--keep 1 capture /game"))
+    _ = output_of("--keep 1 capture /game")
+    scenarios.power_loss()
+    save_level(2)
+    _ = output_of("--keep 1 capture /game")
+    expect saved_history().pinned == Set.of([1])
+    expect restored_over_level_9(1) == ("hero 1", "world 1")
+  })
+}
+
 table SaveFile | path: Str {
   hero         | "hero.sav"
   world        | "world.sav"
