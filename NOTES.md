@@ -4,6 +4,7 @@
 - **How much is "sudden shrinkage"?** The spec gives no figure. A file that loses a third or more of its size counts. A false alarm only costs a pin, while a miss can cost a save.
 - **How long does a pin last?** Until the player releases it, even if later saves look healthy. They may belong to a new game that was started because the old one had vanished.
 - **Is a save suspicious if the game wrote only some of its files, each of them whole?** No, since games also do that on purpose. The capture before it stays in the list like any other.
+- **Can one new numbered save stand in for several that vanish?** For now it does, since a game may clear out several old autosaves at once. But so, if game1.sav and game2.sav vanish in the very burst in which a new game3.sav of about their size appears, nothing is pinned. Their last trusted copies are then kept only as long as any other old capture.
 
 ## Rules that must always hold
 1. A capture is never a mix of two saves: if any of its files is seen to change during the copy, it's thrown away and tried again.
