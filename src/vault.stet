@@ -52,6 +52,18 @@ pub fn lock_for_watching(top: Path, game_path: Str) -> io.Lock {
 }
 
 pub fn Vault.open(top: Path, game_path: Str) -> Vault {
+  // It removes nothing, and never writes over a catalog.
+  claim before io.Folder.save(_, name, _, _, _) { last io.Folder.exists(_, name) returned false }
+  claim never uses files except [
+    files.read,
+    make_folder,
+    io.Folder.open_to_edit,
+    io.Folder.lock,
+    io.Folder.save,
+    io.Folder.make_folders,
+    io.Folder.sync,
+  ]
+
   folder = io.Folder.open_to_edit(make_folder(top, game_path))
   lock = folder.lock()
   if not folder.exists("copies") {
@@ -105,6 +117,7 @@ pub fn all_catalogs(top: Path) -> List<Catalog> {
 // Makes the catalog durable, if it has changed.
 pub fn Vault.save(edit self) {
   claim identical(@catalog, old @catalog)
+  claim never uses files except [io.Folder.save]
   claim before io.Folder.save(_, name, bytes, _, durable) {
     name == catalog_name and bytes == json.encode(old @catalog).bytes and durable
   }
@@ -120,6 +133,8 @@ pub fn Vault.save(edit self) {
 }
 
 pub fn Vault.has_sound_copy(self, held: Contents) -> Bool {
+  claim if succeeds and result { game.measure(_, copy_name(held)) returned held }
+
   game.stamp(@folder, copy_name(held)) is not none
     and game.measure(@folder, copy_name(held)) == held
 }
@@ -131,6 +146,7 @@ pub data Mismatch {}
 // `sync_copies`.
 pub fn Vault.store(self, source: io.Folder, name: Str, expected: Contents) {
   claim before io.Folder.save_with(_, path, _, _, _) { path == copy_name(expected) }
+  claim never uses files except [files.read, io.Folder.save_with]
   claim if succeeds { last game.read returned found and found == expected }
 
   @folder.save_with(copy_name(expected), durable: false, add => {
@@ -146,6 +162,7 @@ pub fn Vault.fetch(self, held: Contents, add: fn([u8]) fails io.Error) {
 }
 
 pub fn Vault.sync_copies(self, stored: [Contents]) {
+  claim never uses files except [io.Folder.sync_all, io.Folder.sync]
   claim if succeeds {
     any io.Folder.sync_all(_, paths) returned _ {
       every held in stored { paths.has(copy_name(held)) }
