@@ -33,6 +33,14 @@ test "a new game that's still suspicious is pinned when it's lost in its turn" {
   expect history_of(["a long adventure", "new", "newer", ""]).summary() == "1* 2? 3?* 4?"
 }
 
+test "a file that's lost raises an alarm even if it has never been in a trusted capture" {
+  var history = history_of(["level 1"])
+  history.save([("a", ""), ("b", "level 1")])
+  history.save([("a", "level 2"), ("b", "")])
+  expect history.summary() == "1* 2?* 3?"
+  expect history.captures[2].warnings == [Warning { file: "b", loss: :blank }]
+}
+
 test "one bad file makes the whole capture suspicious, and leaves other slots alone" {
   var history = History.new()
   history.save([("a", "first"), ("b", "first")])
