@@ -265,7 +265,7 @@ pub fn History.add(edit self, taken: Moment, take files: FileSet, origin: Origin
   claim every name, _ in old files {
     if (old self).previous(name) is some(at)
         and loss_since(old @captures, at, name, old files) is not none {
-      @pinned.has(@captures[at].number)
+      @pinned.has(@captures[at].number) and not @captures[@captures.size - 1].is_trusted()
     }
   }
 
