@@ -34,7 +34,7 @@
 
 ### Suspicion
 - Blank means nothing but zeros, 0xff and whitespace. A file that had at least 64 other bytes and loses a third of them is "partly blank", which is suspicious too.
-- A save is compared with the last trusted one, so it stays suspicious until it has grown back or the player trusts it.
+- A save is compared with the last trusted one, so it stays suspicious until it has grown back or the player trusts it. It's compared with the previous one too, so losing what only suspicious captures have makes one capture suspicious.
 - Scratch files never raise an alarm. Their names end in .tmp, .temp, ~, .lock, .pid, -wal, -shm or -journal. Nor does a file that gives way to a sound new one whose name differs only in its digits. One that was already a save in another slot isn't new.
 
 ### Restoring

@@ -33,7 +33,7 @@ Captures are kept in `$XDG_DATA_HOME/guardian` or `~/.local/share/guardian`, unl
 
 ## What's proved
 The proofs are about one run of the program, and take the disk at its word.
-- **Losses.** A file that has vanished, gone blank or lost a third of its size since its last trusted capture makes the new capture suspicious, and pins that one. A loss since its previous capture pins that one too. The exceptions are scratch files and numbered saves that have a successor (NOTES.md). Measuring the files and recognizing those exceptions are only tested.
+- **Losses.** A file that has vanished, gone blank or lost a third of its size since its last trusted capture, or since its previous one, makes the new capture suspicious, and pins the one that it's measured against. The exceptions are scratch files and numbered saves that have a successor (NOTES.md). Measuring the files and recognizing those exceptions are only tested.
 - **Healthy saves.** A save pins nothing if each file keeps over two thirds of the size, and of the bytes that aren't blank, that it had in those two captures. It's trusted unless a restore of it is unfinished.
 - **Trust.** Only the `trust` command makes a suspicious capture trusted, and only the one that it names. A restored save is trusted if its capture was, and suspicious if that had a warning about any of its files. Files in an unfinished restore are captured as suspicious, until a restore of them finishes or the player trusts their newest ordinary capture.
 - **Keeping.** Only the `unpin` command releases a pin, and a pinned capture stays in the list with all of its files. Making room never drops a file's last trusted copy, or the new capture if that has a copy of anything. Making room for a suspicious capture drops no trusted one at all. How many others are kept is only tested.

@@ -247,8 +247,8 @@ fn loss_since(captures: [Capture], at: Int, name: Str, files: FileSet) -> Loss? 
   contents.loss(was, now)
 }
 
-// Adds a capture, and returns its number. It's judged against the last trusted one, so that writing
-// a damaged save twice doesn't make it trusted.
+// Adds a capture, and returns its number. It's judged against the last trusted one as well as the
+// previous one, so that writing a damaged save twice doesn't make it trusted.
 pub fn History.add(edit self, taken: Moment, take files: FileSet, origin: Origin = :saved) -> Int {
   claim @captures.size == old @captures.size + 1
   claim identical(@captures[..@captures.size - 1], old @captures[..])
@@ -292,7 +292,8 @@ pub fn History.add(edit self, taken: Moment, take files: FileSet, origin: Origin
     }
 
     // The previous capture may be suspicious, and still be all there is of a new game.
-    if @previous(name) is some(at) and loss_since(@captures, at, name, files) is not none {
+    if @previous(name) is some(at) and loss_since(@captures, at, name, files) is some(loss) {
+      if warnings.last()?.file != name { warnings.push(Warning { file: name, loss }) }
       @pinned.add(@captures[at].number)
     }
   }
