@@ -66,6 +66,14 @@ test "a save from another slot is no successor, however it's numbered" {
   expect history.captures[2].warnings == [Warning { file: "game1.sav", loss: :vanished }]
 }
 
+test "one new numbered save doesn't stand in for two that vanish" {
+  var history = History.new()
+  history.save([("game1.sav", "level 1")])
+  history.save([("game2.sav", "level 2")])
+  history.save([("game1.sav", none), ("game2.sav", none), ("game3.sav", "level 3")])
+  expect not history.captures[2].is_trusted() and not history.pinned.is_empty()
+}
+
 test "numbered saves may go round in a circle" {
   var history = History.new()
   for turn in 0..7 {
