@@ -87,6 +87,49 @@ test "numbered saves may go round in a circle" {
   expect history.summary() == "1 2 3 4 5 6 7"
 }
 
+type Length = short | medium | long
+
+type Lengths = List<Length> where it.size <= 6
+
+// Each length is over twice the one before, so a save that's a length shorter has shrunk.
+fn numbered_saves(first_number: Int, lengths: [Length]) -> FileSet {
+  var files: FileSet = Map()
+  for at, length in lengths {
+    text = "level {first_number + at}".repeat(3.pow(Int(length)))
+    files["auto-{first_number + at}.sav"] = :present(contents.measure(text))
+  }
+
+  files
+}
+
+test "numbered saves are trusted if and only if as many of each length are left" (
+  kept: Lengths,
+  gone: Lengths,
+  new: Lengths,
+  were_captured_apart: Bool,
+) {
+  var history = History.new(), was = numbered_saves(10, kept + gone)
+  if were_captured_apart {
+    for name, version in was {
+      _ = history.add(Moment.epoch(), Map.of_pairs([(name, version)]))
+    }
+  } else {
+    _ = history.add(Moment.epoch(), was)
+  }
+
+  var now = numbered_saves(30, new)
+  for name, _ in was { now[name] = :absent }
+  for name, version in numbered_saves(10, kept) { now[name] = version }
+  _ = history.add(Moment.epoch(), now)
+  has_enough = Length.all.all(least => {
+    new.count(length => Int(length) >= Int(least))
+      >= gone.count(length => Int(length) >= Int(least))
+  })
+
+  expect history.captures.last()?.is_trusted() == has_enough
+  expect history.pinned.is_empty() == has_enough
+}
+
 test "a save that was only renamed to a backup has vanished" {
   var history = History.new()
   history.save([("a.sav", "level 1")])
