@@ -4,7 +4,7 @@
 - **How much is "sudden shrinkage"?** The spec gives no figure. A file that loses a third or more of its size counts. A false alarm only costs a pin, while a miss can cost a save.
 - **How long does a pin last?** Until the player releases it, even if later saves look healthy. They may belong to a new game that was started because the old one had vanished.
 - **Is a save suspicious if the game wrote only some of its files, each of them whole?** No, since games also do that on purpose. The capture before it stays in the list like any other.
-- **Can one new numbered save stand in for several that vanish?** For now it does, since a game may clear out several old autosaves at once. But so, if game1.sav and game2.sav vanish in the very burst in which a new game3.sav of about their size appears, nothing is pinned. Their last trusted copies are then kept only as long as any other old capture.
+- **Has a numbered save been lost if another takes its place?** No, or rotating autosaves would be pinned at every save. So if game1.sav vanishes just as a new game2.sav of about its size appears, nothing is pinned. If more vanish than appear, as when a game clears out several old autosaves at once, that's suspicious.
 
 ## Rules that must always hold
 1. A capture is never a mix of two saves: if any of its files is seen to change during the copy, it's thrown away and tried again.
@@ -35,7 +35,7 @@
 ### Suspicion
 - Blank means nothing but zeros, 0xff and whitespace. A file that had at least 64 other bytes and loses a third of them is "partly blank", which is suspicious too.
 - A save is compared with the last trusted one, so it stays suspicious until it has grown back or the player trusts it. It's compared with the previous one too, so losing what only suspicious captures have makes one capture suspicious.
-- Scratch files never raise an alarm. Their names end in .tmp, .temp, ~, .lock, .pid, -wal, -shm or -journal. Nor does a file that gives way to a sound new one whose name differs only in its digits. One that was already a save in another slot isn't new.
+- Scratch files never raise an alarm. Their names end in .tmp, .temp, ~, .lock, .pid, -wal, -shm or -journal. Nor does a file that gives way to a sound new one whose name differs only in its digits. Each new file stands in for just one, and one that was already a save in another slot isn't new.
 
 ### Restoring
 - A restore pins both the capture that it restores and the one that it preserves. The restored save is trusted if its capture was, even if it's smaller than the one that it replaces. It's suspicious if that capture had a warning about any of its files, even if it has lost nothing since the last trusted one.

@@ -4,6 +4,7 @@
 import json { Json }
 import ./contents { Contents, FileSet, Loss, Version }
 import ./stillness { Stillness }
+import ./succession
 
 pub data Warning { file: Text, loss: Loss }
 
@@ -202,18 +203,31 @@ fn is_scratch(name: Str) -> Bool {
   scratch_endings.any(ending => name.lower_ascii().ends_with(ending))
 }
 
-fn without_digits(name: Str) -> List<u8> { name.bytes.filter(byte => not byte.is_digit()) }
+// Which of a file's captures a new version is compared with.
+type Yardstick = previous | last_trusted
 
-// Whether a sound new file has taken this one's place, as auto-8.sav does for auto-7.sav. A new
-// file with any other name won't do, since a game that's killed may have just renamed its save to
-// .bak.
-fn is_succeeded(captures: [Capture], at: Int, name: Str, was: Contents, files: FileSet) -> Bool {
-  files.any((other, version) => {
-    contents.loss(was, version) is none
-      and captures[at].contents_of(other) is none
-      and without_digits(other) == without_digits(name)
-      and not is_from_another_slot(captures, at, name, other)
-  })
+fn History.position_of(self, name: Str, yardstick: Yardstick) -> Int? {
+  match yardstick {
+    :previous => @previous(name)
+    :last_trusted => @last_trusted(name)
+  }
+}
+
+// Returns the vanished files that each have a successor of their own.
+fn History.succeeded(self, files: FileSet, yardstick: Yardstick) -> Set<Text> {
+  var was = Map<Text, Contents>()
+  for name, _ in files {
+    at = @position_of(name, yardstick) else continue
+    if @captures[at].contents_of(name) is some(held) { was[name] = held }
+  }
+
+  var names = Set<Text>()
+  for successor, name in succession.predecessors(was, files) {
+    at = @position_of(name, yardstick) else panic("a file that has vanished was captured")
+    if not is_from_another_slot(@captures, at, name, successor) { names.add(name) }
+  }
+
+  names
 }
 
 // A file that the capture at `at` doesn't have needn't be new, since slots can join.
@@ -228,22 +242,25 @@ fn is_from_another_slot(captures: [Capture], at: Int, name: Str, other: Str) -> 
 }
 
 // Returns what the file has lost since the capture at `at`.
-fn loss_since(captures: [Capture], at: Int, name: Str, files: FileSet) -> Loss? {
+fn loss_since(
+  captures: [Capture],
+  at: Int,
+  name: Str,
+  files: FileSet,
+  succeeded: Set<Text>,
+) -> Loss? {
   require 0 <= at < captures.size
 
   // Only a scratch file, or one that has a successor, is let off.
   claim if captures[at].files.get(name) is some(:present(was)) and files.get(name) is some(now) {
     result == contents.loss(was, now)
       or is_scratch(name)
-      or (now is :absent and is_succeeded(captures, at, name, was, files))
+      or (now is :absent and succeeded.has(name))
   }
 
   was = try captures[at].contents_of(name)
   now = try files.get(name)
-  if is_scratch(name) or (now is :absent and is_succeeded(captures, at, name, was, files)) {
-    return none
-  }
-
+  if is_scratch(name) or (now is :absent and succeeded.has(name)) { return none }
   contents.loss(was, now)
 }
 
@@ -256,16 +273,17 @@ pub fn History.add(edit self, taken: Moment, take files: FileSet, origin: Origin
 
   // A loss makes the new capture suspicious, and pins the capture that it was measured against.
   claim every name, _ in old files {
-    if (old self).last_trusted(name) is some(at)
-        and loss_since(old @captures, at, name, old files) is not none {
-      @pinned.has(@captures[at].number) and not @captures[@captures.size - 1].is_trusted()
-    }
-  }
-
-  claim every name, _ in old files {
-    if (old self).previous(name) is some(at)
-        and loss_since(old @captures, at, name, old files) is not none {
-      @pinned.has(@captures[at].number) and not @captures[@captures.size - 1].is_trusted()
+    every yardstick: Yardstick {
+      if (old self).position_of(name, yardstick) is some(at)
+          and loss_since(
+            old @captures,
+            at,
+            name,
+            old files,
+            (old self).succeeded(old files, yardstick),
+          ) is not none {
+        @pinned.has(@captures[at].number) and not @captures[@captures.size - 1].is_trusted()
+      }
     }
   }
 
@@ -283,16 +301,20 @@ pub fn History.add(edit self, taken: Moment, take files: FileSet, origin: Origin
     if @restoring.has(name) { not @captures[@captures.size - 1].is_trusted() }
   }
 
+  since_trusted = @succeeded(files, :last_trusted)
+  since_previous = @succeeded(files, :previous)
   var warnings = List<Warning>()
   for name, _ in files {
     if @restoring.has(name) { warnings.push(Warning { file: name, loss: :half_restored }) }
-    if @last_trusted(name) is some(at) and loss_since(@captures, at, name, files) is some(loss) {
+    if @last_trusted(name) is some(at)
+        and loss_since(@captures, at, name, files, since_trusted) is some(loss) {
       warnings.push(Warning { file: name, loss })
       @pinned.add(@captures[at].number)
     }
 
     // The previous capture may be suspicious, and still be all there is of a new game.
-    if @previous(name) is some(at) and loss_since(@captures, at, name, files) is some(loss) {
+    if @previous(name) is some(at)
+        and loss_since(@captures, at, name, files, since_previous) is some(loss) {
       if warnings.last()?.file != name { warnings.push(Warning { file: name, loss }) }
       @pinned.add(@captures[at].number)
     }
