@@ -137,6 +137,13 @@ test "a save that was only renamed to a backup has vanished" {
   expect history.summary() == "1* 2?"
 }
 
+test "so has one that was only renamed to a numbered backup" {
+  var history = History.new()
+  history.save([("save.dat", "level 1")])
+  history.save([("save.dat", none), ("save1.dat", "level 1")])
+  expect history.summary() == "1* 2?"
+}
+
 test "a database's journal may come and go" {
   var history = History.new()
   history.save([("a.db", "level 1"), ("a.db-wal", "level 2")])
