@@ -144,6 +144,33 @@ test "so has one that was only renamed to a numbered backup" {
   expect history.summary() == "1* 2?"
 }
 
+table Place | file: Str   | text: Str {
+  current   | "save.dat"  | "level 4"
+  first     | "save1.dat" | "level 3"
+  second    | "save2.dat" | "level 2"
+  third     | "save3.dat" | "level 1"
+  backup    | "save.bak"  | "level 0"
+}
+
+test "a game that has only moved its files about has lost any that's no longer there" (
+  used: List<Place>,
+  moves: List<(Place, Place)>,
+) {
+  var history = History.new()
+  was = file_set(used.map(place => (place.file, place.text)))
+  _ = history.add(Moment.epoch(), was)
+  var now = copy was
+  for (from, to) in moves {
+    if now.get(from.file) is some(:present(_)) {
+      now[to.file] = replace(edit now[from.file], :absent)
+    }
+  }
+
+  _ = history.add(Moment.epoch(), now)
+  is_any_gone = used.any(place => now[place.file] is :absent)
+  expect history.summary() == if is_any_gone { "1* 2?" } else { "1 2" }
+}
+
 test "a database's journal may come and go" {
   var history = History.new()
   history.save([("a.db", "level 1"), ("a.db-wal", "level 2")])
