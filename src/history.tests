@@ -66,6 +66,13 @@ test "a save from another slot is no successor, however it's numbered" {
   expect history.captures[2].warnings == [Warning { file: "game1.sav", loss: :vanished }]
 }
 
+test "a numbered folder may have a file that's the same in every save" {
+  var history = History.new()
+  history.save([("1/game", "level 1"), ("1/version", "v1")])
+  history.save([("1/game", none), ("1/version", none), ("2/game", "level 2"), ("2/version", "v1")])
+  expect history.summary() == "1 2"
+}
+
 test "one new numbered save doesn't stand in for two that vanish" {
   var history = History.new()
   history.save([("game1.sav", "level 1")])
@@ -79,8 +86,8 @@ test "numbered saves may go round in a circle" {
   for turn in 0..7 {
     history.save([
       ("auto-{turn % 3}", none),
-      ("auto-{(turn + 1) % 3}", "level"),
-      ("auto-{(turn + 2) % 3}", "level"),
+      ("auto-{(turn + 1) % 3}", "level {turn + 1}"),
+      ("auto-{(turn + 2) % 3}", "level {turn + 2}"),
     ])
   }
 
@@ -220,7 +227,7 @@ test "a busy slot doesn't push out a quiet one" {
 test "numbered saves don't pile up" {
   var history = History.new()
   for number in 1..=20 {
-    history.save([("auto-{number - 1}", none), ("auto-{number}", "level")])
+    history.save([("auto-{number - 1}", none), ("auto-{number}", "level {number}")])
     history.make_room(1)
   }
 

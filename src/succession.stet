@@ -31,16 +31,20 @@ fn fullest_first(members: [Member]) -> List<Member> {
 // Returns the sound new files, each with the one vanished file whose place it has taken. `was` has
 // the files that there were before.
 pub fn predecessors(was: Map<Text, Contents>, now: FileSet) -> Map<Text, Text> {
-  var pairs = Map<Text, Text>()
+  old_digests = Set.of(was.map((_, held) => copy held.digest))
+  var pairs = Map<Text, Text>(), has_saved = false
   for family in families(was, now) {
     successors = fullest_first(family.new)
     for at, vanished in fullest_first(family.vanished) {
       if successors.get(at) is some(new)
           and contents.loss(vanished.held, :present(new.held)) is none {
         pairs[new.name] = vanished.name
+        has_saved = has_saved or not old_digests.has(new.held.digest)
       }
     }
   }
 
-  pairs
+  // If none of them has new bytes, the game may have got no further than making backups. One is
+  // enough, since a numbered folder may have files that are the same in every save.
+  if has_saved { pairs } else { Map() }
 }
