@@ -185,6 +185,13 @@ test "a database's journal may come and go" {
   expect history.summary() == "1 2"
 }
 
+test "a save that's only named like a database's journal is protected" {
+  var history = History.new()
+  history.save([("quest-journal", "level 1")])
+  history.save([("quest-journal", "")])
+  expect history.summary() == "1* 2?"
+}
+
 test "a slot is up to date only if one capture has all of it" {
   var history = History.new()
   history.save([("a", "1"), ("b", "1")])
