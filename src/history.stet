@@ -195,11 +195,16 @@ pub fn History.widen(edit self, slot: [Text], seen: Stillness) {
 }
 
 // A game removes or empties these files in the normal course of things.
-const scratch_endings: List<Text> = [
-  ".tmp", ".temp", "~", ".lock", ".pid", "-wal", "-shm", "-journal",
-]
+const temporary_endings: List<Text> = [".tmp", ".temp", "~", ".lock", ".pid"]
+const scratch_endings: List<Text> = temporary_endings + ["-wal", "-shm", "-journal"]
 
-fn is_scratch(name: Str) -> Bool {
+fn is_scratch(name: Str, files: FileSet) -> Bool {
+  // A save isn't let off for its name alone, unless that plainly says that it's temporary.
+  claim if result {
+    any ending in temporary_endings { name.lower_ascii().ends_with(ending) }
+      or any other, _ in files { name.starts_with(other) and other.size < name.size }
+  }
+
   scratch_endings.any(ending => name.lower_ascii().ends_with(ending))
 }
 
@@ -254,13 +259,13 @@ fn loss_since(
   // Only a scratch file, or one that has a successor, is let off.
   claim if captures[at].files.get(name) is some(:present(was)) and files.get(name) is some(now) {
     result == contents.loss(was, now)
-      or is_scratch(name)
+      or is_scratch(name, files)
       or (now is :absent and succeeded.has(name))
   }
 
   was = try captures[at].contents_of(name)
   now = try files.get(name)
-  if is_scratch(name) or (now is :absent and succeeded.has(name)) { return none }
+  if is_scratch(name, files) or (now is :absent and succeeded.has(name)) { return none }
   contents.loss(was, now)
 }
 
