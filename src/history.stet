@@ -3,6 +3,7 @@
 // Slots change as they're learned, so the rules go file by file, and never name a slot.
 import json { Json }
 import ./contents { Contents, FileSet, Loss, Version }
+import ./learning
 import ./stillness { Stillness }
 import ./succession
 
@@ -196,7 +197,6 @@ pub fn History.widen(edit self, slot: [Text], seen: Stillness) {
 
 // A game removes or empties these files in the normal course of things.
 const temporary_endings: List<Text> = [".tmp", ".temp", "~", ".lock", ".pid"]
-const scratch_endings: List<Text> = temporary_endings + ["-wal", "-shm", "-journal"]
 
 fn is_scratch(name: Str, files: FileSet) -> Bool {
   // A save isn't let off for its name alone, unless that plainly says that it's temporary.
@@ -205,7 +205,8 @@ fn is_scratch(name: Str, files: FileSet) -> Bool {
       or any other, _ in files { name.starts_with(other) and other.size < name.size }
   }
 
-  scratch_endings.any(ending => name.lower_ascii().ends_with(ending))
+  temporary_endings.any(ending => name.lower_ascii().ends_with(ending))
+    or (learning.database_of(name) is some(database) and files.has(database))
 }
 
 // Which of a file's captures a new version is compared with.

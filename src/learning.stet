@@ -112,10 +112,10 @@ fn Learner.companions(self, positions: [Int], recent: Map<Text, List<Int>>) -> L
 // SQLite replays these beside a database, whichever version of it they came from.
 const journal_endings: List<Text> = ["-wal", "-shm", "-journal"]
 
-fn Learner.database_of(self, name: Str) -> Text? {
+// Returns the name that a file's database would have, if it's a journal.
+pub fn database_of(name: Str) -> Str? {
   ending = try journal_endings.first_where(ending => name.ends_with(ending))
-  database = name.trim_suffix(ending)
-  if @is_save(database) { copy database } else { none }
+  name.strip_suffix(ending)
 }
 
 // Names that are joined into groups.
@@ -146,7 +146,7 @@ pub fn Learner.slots(self) -> List<Slot> {
 
   names = @files.keys().filter(name => @is_save(name)).sorted()
   for name in names {
-    if @database_of(name) is some(database) { groups.join(name, database) }
+    if database_of(name) is some(database) and @is_save(database) { groups.join(name, database) }
   }
 
   var members = Map<Size?, List<Text>>()
