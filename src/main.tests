@@ -115,6 +115,25 @@ test "a save during a capture is never mixed with the one before" with scenarios
   })
 }
 
+test "a save that adds a file during a capture isn't captured without it" with scenarios {
+  with_game(() => {
+    operation = each(1..=most_operations)
+    (ran, saved) = sim.pause_at_file_operation(
+      operation,
+      1m,
+      () => run_command("capture /game"),
+      _ => {
+        save_level(2)
+        write_file("/game/pets.sav", "pets 2")
+      },
+    )
+
+    if operation == most_operations { expect saved is none }
+    expect ran.exit_code == 0
+    expect copies() is ["hero 1", "world 1"] | ["hero 2", "pets 2", "world 2"]
+  })
+}
+
 // Starts a watcher, and lets it take its first capture.
 fn start_watching(arguments: Str = "/game") -> HostProcess {
   watcher = start_command("watch {arguments}")
