@@ -185,6 +185,44 @@ test "two slots are learned, and trouble in one leaves the other alone" with sce
   })
 }
 
+table Newcomer    | path: Str {
+  beside          | "pets.sav"
+  in_a_new_folder | "pets/cat.sav"
+  journal         | "world.sav-wal"
+}
+
+table Copier | arguments: Str {
+  capture    | "capture /game"
+  restore    | "restore /game 1"
+}
+
+test "whichever command copies a save, and whatever file that adds, no capture has only part of it"
+    with scenarios {
+  set_time_limit(120s)
+  with_game(() => {
+    _ = output_of("capture /game")
+    save_level(2)
+    (copier, newcomer) = (each(Copier.all), each(Newcomer.all))
+    operation = each(1..=most_operations)
+    (_, saved) = sim.pause_at_file_operation(
+      operation,
+      1m,
+      () => run_command(copier.arguments),
+      _ => {
+        save_level(3)
+        write_file("/game/{newcomer.path}", "new")
+      },
+    )
+
+    if operation == most_operations { expect saved is none }
+    for made in saved_history().captures {
+      if made.contents_of("world.sav") == contents.measure("world 3") {
+        expect made.contents_of(newcomer.path) == contents.measure("new")
+      }
+    }
+  })
+}
+
 test "the watcher never mixes two saves, even if the game pauses between its files" with scenarios {
   with_game(() => {
     watcher = start_watching()
