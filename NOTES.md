@@ -25,6 +25,7 @@
 
 ### Capturing
 - A file that keeps changing for ten settling times no longer holds up other slots. Its own slot waits until it rests.
+- A copy is also thrown away if a new file has appeared in its slot meanwhile. A restore is then refused.
 - The watcher retries a thrown-away copy once the slot has settled again, and any other failure each minute. `capture` tries five times, a second apart, and then fails.
 - The watcher also lists the folder each minute, to find writes that Linux doesn't report, and captures at its start whatever it missed.
 - A folder that's missing is waited for, and nothing is captured or dropped meanwhile. A second watcher of a game stands by until the first has gone.

@@ -61,6 +61,14 @@ fn look_at(learner: Learner, source: io.Folder, name: Str) -> Sighting? {
   game.look_at(source, name, learner.last_text(name))
 }
 
+// Fails if a file that belongs with these has appeared since they were listed. It may be part of
+// the save that has just been copied.
+pub fn fail_if_joined(turn: Vault, source: io.Folder, names: [Text]) {
+  var learner = copy turn.catalog.learner
+  for name, _ in game.list(source).files { learner.notice(name, turn.catalog.history.next_number) }
+  if not Set.of(names).has_all(Set.of(learner.whole_slots_of(names))) { fail Moved {} }
+}
+
 // Captures one slot, or returns none if it's as it was in its last capture. `was_disturbed` says
 // whether the caller has seen any of its files change during the copy.
 pub fn capture_slot(
@@ -74,6 +82,9 @@ pub fn capture_slot(
   claim before History.add(_, _, added) {
     last copying.copy_slot(_, _, slot) returned copied and identical(copied, added)
   }
+
+  claim before History.add { fail_if_joined(_, _, slot) returned _ }
+  claim before fail_if_joined { copying.copy_slot returned _ }
 
   // A slot that has changed is judged and saved, and room is made only after its pins are set.
   claim if succeeds {
@@ -103,9 +114,10 @@ pub fn capture_slot(
   past.widen(slot, seen)
   for at, name in slot { seen.note(name, files[name], stamps[at]) }
   if past.is_up_to_date(files) { return none }
-  number = past.add(Clock.now(), files)
-  witness_others(edit seen, source, files, number)
-  past.make_room(keep)
+  fail_if_joined(turn, source, slot)
+  number = turn.catalog.history.add(Clock.now(), files)
+  witness_others(edit turn.catalog.stillness, source, files, number)
+  turn.catalog.history.make_room(keep)
   turn.save()
   turn.catalog.history.find(number)
 }
@@ -128,12 +140,18 @@ pub fn capture_with_retries(
   slot: [Text],
   keep: Keep,
 ) -> Capture? {
+  var names = copy slot
   for _ in 1..max_attempts {
-    return capture_slot(edit turn, source, slot, keep, () => false) catch Moved(_) {
+    return capture_slot(edit turn, source, names, keep, () => false) catch Moved(_) {
       _ = tasks.sleep(pause_between_attempts)
+
+      // The save that got in the way may have added or removed files.
+      _ = survey(edit turn, source)
+      names = turn.catalog.learner.whole_slots_of(names)
+      if names.is_empty() { return none }
       continue
     }
   }
 
-  capture_slot(edit turn, source, slot, keep, () => false)
+  capture_slot(edit turn, source, names, keep, () => false)
 }

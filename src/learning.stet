@@ -153,3 +153,11 @@ pub fn Learner.slots(self) -> List<Slot> {
   for name in names { members.get_or_insert(groups.group_of(name), []).push(name) }
   members.map((group, files) => Slot { files, is_learned: group is not none })
 }
+
+// Returns all the files of the slots that any of these are in.
+pub fn Learner.whole_slots_of(self, names: [Text]) -> List<Text> {
+  wanted = Set.of(names)
+  @slots()
+    .filter(slot => slot.files.any(name => wanted.has(name)))
+    .flat_map(slot => copy slot.files)
+}

@@ -153,6 +153,7 @@ fn preserve(edit turn: Vault, folder: io.Folder, source: Capture, plan: Plan) ->
   }
 
   current = copying.copy_slot(turn, folder, plan.members)
+  capturing.fail_if_joined(turn, folder, plan.members)
   number = turn.catalog.history.begin_restore(Clock.now(), current, source.number, plan.targets)
   turn.save()
   (number, current)
