@@ -879,6 +879,27 @@ test "a catalog that's cut short is refused, and neither it nor a copy is replac
   })
 }
 
+test "one game's damaged catalog doesn't hide another's list" with scenarios {
+  with_game(() => {
+    write_file("/art/a.sav", "a 1")
+    _ = output_of("capture /art")
+    _ = output_of("capture /game")
+    edit_vault((path, bytes) => if path.contains("/art-") { copy bytes[..1] } else { bytes })
+    ran = run_command("list")
+    expect ran.exit_code == 1 and ran.stdout == output_of("list /game")
+  })
+}
+
+test "each slot that can't be captured is reported" with scenarios {
+  with_game(() => {
+    write_file("/game/world.sav-wal", "world 2")
+    set_mode("/game/hero.sav", no_access)
+    set_mode("/game/world.sav", no_access)
+    ran = run_command("capture /game")
+    expect ran.exit_code == 1 and ran.stderr.count("wasn't captured") == 2
+  })
+}
+
 test "whatever fails as a loss is captured, the last good save ends up pinned" with scenarios {
   set_time_limit(120s)
   with_game(() => {
