@@ -900,6 +900,52 @@ test "each slot that can't be captured is reported" with scenarios {
   })
 }
 
+type Fate = sound | cut_short | lost
+
+type Fates = List<Fate> where 1 <= it.size <= 4
+
+test "every game is either listed or reported" (fates: Fates) with scenarios {
+  with_game(() => {
+    for number, fate in fates {
+      write_file("/game{number}/a.sav", "a 1")
+      _ = output_of("capture /game{number}")
+      edit_vault((path, bytes) => {
+        if not (path.contains("/game{number}-") and path.ends_with("catalog.json")) { return bytes }
+        match fate {
+          :sound => bytes
+          :cut_short => copy bytes[..40]
+          :lost => none
+        }
+      })
+    }
+
+    ran = run_command("list")
+    expect ran.exit_code == if fates.all(fate => fate is :sound) { 0 } else { 1 }
+    for number, fate in fates {
+      expect ran.stdout.contains("/game{number}\n") == (fate is :sound)
+      expect ran.stderr.contains("the catalog in game{number}-") == (fate is not :sound)
+    }
+  })
+}
+
+test "every slot is either captured or reported" with scenarios {
+  with_game(() => {
+    are_readable = [each(false, true), each(false, true), each(false, true)]
+    for number, is_readable in are_readable {
+      write_file("/game/{number}.db", "level 1")
+      write_file("/game/{number}.db-wal", "level 2")
+      if not is_readable { set_mode("/game/{number}.db", no_access) }
+    }
+
+    ran = run_command("capture /game")
+    expect ran.exit_code == if are_readable.has(false) { 1 } else { 0 }
+    for number, is_readable in are_readable {
+      expect ran.stdout.contains("{number}.db") == is_readable
+      expect ran.stderr.contains("{number}.db") != is_readable
+    }
+  })
+}
+
 test "whatever fails as a loss is captured, the last good save ends up pinned" with scenarios {
   set_time_limit(120s)
   with_game(() => {
