@@ -31,7 +31,7 @@
 - A folder that's missing is waited for, and nothing is captured or dropped meanwhile. A second watcher of a game stands by until the first has gone.
 - A game is known by its folder's real path, so a folder that moves starts a new list. The vault and a game's folder can't be inside each other.
 - A save that's the same as the slot's newest capture isn't captured again. Captures are ordered by number, whatever the clock says.
-- If a game's catalog is damaged or lost, commands on it fail, and its copies are left as they are.
+- If a game's catalog is lost or can't be parsed, commands on it fail, and its copies are left as they are. `list` reports it, and still shows the other games.
 
 ### Suspicion
 - Blank means nothing but zeros, 0xff and whitespace. A file that had at least 64 other bytes and loses a third of them is "partly blank", which is suspicious too.

@@ -97,17 +97,19 @@ fn watch(folders: Folders, options: watching.Options) {
   _ = tasks.map(folders, folder => watching.watch(folder.path(), options))
 }
 
-fn capture(top: Path, folder: cli.File, keep: Keep) {
+// Returns the exit code.
+fn capture(top: Path, folder: cli.File, keep: Keep) -> u8 {
   check_apart(top, folder)
   source = io.Folder.open_to_read(folder.path())
   var turn = Vault.open(top, identify(folder))
   for name in capturing.survey(edit turn, source).skipped { wording.print(wording.skipped(name)) }
 
   // A slot that fails doesn't stop the others from being protected.
-  var is_unchanged = true, failure: error.Error? = none
+  var is_unchanged = true, code: u8 = 0
   for slot in turn.catalog.learner.slots() {
     made = capturing.capture_with_retries(edit turn, source, slot.files, keep) catch e {
       failure = error.other("{slot.files[0]} wasn't captured: {e}")
+      code = io.report(1, "guardian: {failure}")
       continue
     }
 
@@ -118,8 +120,8 @@ fn capture(top: Path, folder: cli.File, keep: Keep) {
   }
 
   turn.close()
-  if failure is some(cause) { fail cause }
-  if is_unchanged { wording.print("nothing new to capture") }
+  if is_unchanged and code == 0 { wording.print("nothing new to capture") }
+  code
 }
 
 fn known_catalog(top: Path, folder: cli.File) -> vault.Catalog {
@@ -128,13 +130,23 @@ fn known_catalog(top: Path, folder: cli.File) -> vault.Catalog {
   )
 }
 
-fn list(top: Path, folder: cli.File?) {
-  catalogs = if folder is some(one) { [known_catalog(top, one)] } else { vault.all_catalogs(top) }
-  if catalogs.is_empty() { wording.print("there are no captures yet") }
+// Returns the exit code.
+fn list(top: Path, folder: cli.File?) -> u8 {
+  catalogs = if folder is some(one) {
+    vault.Catalogs { sound: [known_catalog(top, one)] }
+  } else {
+    vault.all_catalogs(top)
+  }
+
   local = zone.local(system.time_zone())
-  for catalog in catalogs {
+  for catalog in catalogs.sound {
     for line in wording.dated_list(catalog, local) { wording.print(line) }
   }
+
+  var code: u8 = 0
+  for failure in catalogs.failures { code = io.report(1, "guardian: {failure}") }
+  if catalogs.sound.is_empty() and code == 0 { wording.print("there are no captures yet") }
+  code
 }
 
 fn open_known(top: Path, folder: cli.File) -> Vault {
@@ -189,23 +201,24 @@ fn mark(top: Path, folder: cli.File, file: Str, role: Role) {
   turn.close()
 }
 
-fn run(options: Guardian) {
+fn run(options: Guardian) -> u8 {
   top = options.vault?.path() else default_vault()
   match options.command {
     :watch(folders, Watch { settle }) => {
       watch(folders, watching.Options { vault: top, settle, keep: options.keep })
     }
-    :capture(folder) => capture(top, folder, options.keep)
-    :list(folder) => list(top, folder)
+    :capture(folder) => return capture(top, folder, options.keep)
+    :list(folder) => return list(top, folder)
     :restore(folder, number, choice) => restore(top, folder, number, choice)
     :trust(folder, number) => trust(top, folder, number)
     :unpin(folder, number) => unpin(top, folder, number)
     :mark(folder, file, role) => mark(top, folder, file, role)
   }
+
+  0
 }
 
 fn main() -> u8 {
   options = cli.read<Guardian>("guardian") catch e { return cli.report(e) }
-  run(options) catch e { return io.report(1, "guardian: {e}") }
-  0
+  run(options) catch e { io.report(1, "guardian: {e}") }
 }

@@ -99,8 +99,14 @@ fn decode(saved: [u8], place: Str) -> Catalog {
 }
 
 fn read_catalog(top: Path, name: Str) -> Catalog? {
+  // This is asked first, since a new vault gets its catalog first.
+  has_copies = io.exists("{top}/{name}/copies")
   path: Path = "{top}/{name}/catalog.json"
-  saved = io.read(path) catch io.Error { reason: :missing | :not_folder, .. } { return none }
+  saved = io.read(path) catch io.Error { reason: :missing | :not_folder, .. } {
+    if has_copies { fail error.other("the catalog in {name} is missing") }
+    return none
+  }
+
   decode(saved, name)
 }
 
@@ -109,9 +115,22 @@ pub fn catalog_of(top: Path, game_path: Str) -> Catalog? {
   read_catalog(top, folder_name(game_path))
 }
 
-pub fn all_catalogs(top: Path) -> List<Catalog> {
-  names = io.list_names(top) catch io.Error { reason: :missing, .. } { return [] }
-  names.filter_map(name => read_catalog(top, name))
+// `failures` has one entry for each game whose catalog couldn't be read.
+pub data Catalogs { sound: List<Catalog> = [], failures: List<error.Error> = [] }
+
+pub fn all_catalogs(top: Path) -> Catalogs {
+  var found = Catalogs {}
+  names = io.list_names(top) catch io.Error { reason: :missing, .. } { return found }
+  for name in names {
+    catalog = read_catalog(top, name) catch e {
+      found.failures.push(error.other("{e}"))
+      continue
+    }
+
+    if catalog is some(sound) { found.sound.push(sound) }
+  }
+
+  found
 }
 
 // Makes the catalog durable, if it has changed.
