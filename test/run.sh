@@ -39,3 +39,13 @@ ln -sf ../outside game/hero.sav
 expect 1 '"hero.sav" is a link' restore game 1
 expect 0 "hero.sav isn't protected" capture game
 test "$(cat outside)" = private
+
+# A deleted folder is found through a link above it, and isn't taken for another of the same name.
+mkdir -p card/quest elsewhere
+ln -s card saves
+echo 'level 1' > card/quest/a.sav
+expect 0 'capture 1' capture saves/quest
+rm -r card/quest
+expect 0 'restored capture 1' restore saves/quest 1
+test "$(cat card/quest/a.sav)" = 'level 1'
+(cd elsewhere && PWD=$(dirname "$PWD") expect 1 'there are no captures' restore game 1)
