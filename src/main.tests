@@ -831,6 +831,38 @@ test "a folder that's taken away loses nothing, and is watched again when it's b
   })
 }
 
+test "any path that led to a game still finds it, and no other, once its folder is deleted"
+    with scenarios {
+  with_game(() => {
+    write_file("/card/quest/a.sav", "on the card")
+    write_file("/disk/quest/a.sav", "on the disk")
+    scenarios.main_host().run_function(() => {
+      file_details.make_symlink("/card", "/saves")
+      file_details.make_symlink("/card/quest", "/shortcut")
+      file_details.make_symlink("/card/quest", "/disk/card-quest")
+    })
+
+    path = each(
+      "/card/quest",
+      "/card//quest/",
+      "card/quest",
+      "/saves/quest",
+      "saves/quest",
+      "/shortcut",
+      "/disk/card-quest/",
+    )
+    stale = each("", "PWD=/disk")
+    _ = output_of("capture /disk/quest")
+    _ = output_of("capture {path}")
+    listed = output_of("list /card/quest")
+    scenarios.main_host().run_function(() => io.remove_tree("/card/quest"))
+    expect run_command("PWD=/disk restore quest 1").stderr.contains("there are no captures")
+    expect run_command("{stale} list {path}").stdout == listed
+    expect run_command("{stale} restore {path} 1").exit_code == 0
+    expect read_file("/card/quest/a.sav") == "on the card"
+  })
+}
+
 test "a clock that's reset doesn't change which capture is the last good one" with scenarios {
   with_game(() => {
     _ = output_of("capture /game")
