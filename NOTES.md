@@ -29,7 +29,7 @@
 - The watcher retries a thrown-away copy once the slot has settled again, and any other failure each minute. `capture` tries five times, a second apart, and then fails.
 - The watcher also lists the folder each minute, to find writes that Linux doesn't report, and captures at its start whatever it missed.
 - A folder that's missing is waited for, and nothing is captured or dropped meanwhile. A second watcher of a game stands by until the first has gone.
-- A game is known by its folder's real path, so a folder that moves starts a new list. The vault and a game's folder can't be inside each other.
+- A game is known by its folder's real path, so a folder that moves starts a new list. One that has been deleted is still found through a link. The vault and a game's folder can't be inside each other.
 - A save that's the same as the slot's newest capture isn't captured again. Captures are ordered by number, whatever the clock says.
 - If a game's catalog is lost or can't be parsed, commands on it fail, and its copies are left as they are. `list` reports it, and still shows the other games.
 

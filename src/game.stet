@@ -9,17 +9,31 @@ import ./logs { Sighting, TextTest }
 // Where a restore writes its files, inside the game's folder, before it renames them into place.
 pub const staging_folder = ".guardian-restore"
 
-// Returns the absolute path by which the vault knows a game. The folder may have been deleted,
-// which is when its captures matter most.
-pub fn identify(path: Path, as_typed: Str) -> Text {
-  io.real_path(path) catch io.Error { reason: :missing, .. } {
-    start = if as_typed.starts_with("/") { "" } else { "{Env.get("PWD") else ""}" }
-    var names = List<Text>()
-    for name in "{start}/{as_typed}".split('/') {
-      if name == ".." { _ = names.pop() } else if name != "" and name != "." { names.push(name) }
-    }
+// Returns where a game's folder is or was. That's `path`, unless it's a link to a deleted folder.
+pub fn place_of(path: Path) -> Path {
+  if io.stat(path) is not none { path } else { file_details.resolve_link(path) }
+}
 
-    "/{names.join("/")}"
+// Returns the absolute path as it's spelled, which is only a guess at the real one. It takes no
+// account of links, and PWD may be stale.
+pub fn guess_real_path(path: Path) -> Text {
+  spelled = path.display()
+  start = if spelled.starts_with("/") { "" } else { "{Env.get("PWD") else ""}" }
+  var names = List<Text>()
+  for name in "{start}/{spelled}".split('/') {
+    if name == ".." { _ = names.pop() } else if name != "" and name != "." { names.push(name) }
+  }
+
+  "/{names.join("/")}"
+}
+
+// Whether a game whose real path is `game_path` was at this place. Neither has to exist.
+pub fn was_at(game_path: Str, place: Path) -> Bool {
+  // The limits deny any path that doesn't lead to a place that the player named.
+  known = system.any_path(game_path)
+  (io.is_within(known, place)
+      and io.is_within(place, known)) catch io.Error { reason: :denied, .. } {
+    false
   }
 }
 

@@ -83,8 +83,6 @@ fn default_vault() -> Path {
     else fail error.other("HOME isn't set, so name a folder with --vault")
 }
 
-fn identify(folder: cli.File) -> Text { game.identify(folder.path(), folder.text()) }
-
 // Otherwise each capture would change the folder that's being captured.
 fn check_apart(top: Path, folder: cli.File) {
   if io.is_within(top, folder.path()) or io.is_within(folder.path(), top) {
@@ -101,7 +99,7 @@ fn watch(folders: Folders, options: watching.Options) {
 fn capture(top: Path, folder: cli.File, keep: Keep) -> u8 {
   check_apart(top, folder)
   source = io.Folder.open_to_read(folder.path())
-  var turn = Vault.open(top, identify(folder))
+  var turn = Vault.open(top, io.real_path(folder.path()))
   for name in capturing.survey(edit turn, source).skipped { wording.print(wording.skipped(name)) }
 
   // A slot that fails doesn't stop the others from being protected.
@@ -125,7 +123,7 @@ fn capture(top: Path, folder: cli.File, keep: Keep) -> u8 {
 }
 
 fn known_catalog(top: Path, folder: cli.File) -> vault.Catalog {
-  vault.catalog_of(top, identify(folder)) else fail error.other(
+  vault.catalog_at(top, game.place_of(folder.path())) else fail error.other(
     "there are no captures of {folder}. To see every game, run: guardian list"
   )
 }
@@ -169,7 +167,7 @@ fn restore(top: Path, folder: cli.File, number: Int, options: Restore) {
 
   var turn = open_known(top, folder)
   source = find_capture(turn, number)
-  done = restoring.restore(edit turn, folder.path(), source, choice)
+  done = restoring.restore(edit turn, game.place_of(folder.path()), source, choice)
   for line in wording.restored(number, done) { wording.print(line) }
   turn.close()
 }
@@ -192,7 +190,7 @@ fn unpin(top: Path, folder: cli.File, number: Int) {
 fn mark(top: Path, folder: cli.File, file: Str, role: Role) {
   check_apart(top, folder)
   source = io.Folder.open_to_read(folder.path())
-  var turn = Vault.open(top, identify(folder))
+  var turn = Vault.open(top, io.real_path(folder.path()))
   _ = capturing.survey(edit turn, source)
   if not turn.catalog.learner.mark(file, role) {
     fail error.other("there's no file {file} in {folder}")

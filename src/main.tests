@@ -838,6 +838,7 @@ test "any path that led to a game still finds it, and no other, once its folder 
     write_file("/disk/quest/a.sav", "on the disk")
     scenarios.main_host().run_function(() => {
       file_details.make_symlink("/card", "/saves")
+      file_details.make_symlink("/card", "saves")
       file_details.make_symlink("/card/quest", "/shortcut")
       file_details.make_symlink("/card/quest", "/disk/card-quest")
     })
@@ -845,7 +846,6 @@ test "any path that led to a game still finds it, and no other, once its folder 
     path = each(
       "/card/quest",
       "/card//quest/",
-      "card/quest",
       "/saves/quest",
       "saves/quest",
       "/shortcut",

@@ -26,10 +26,11 @@ const catalog_name = "catalog.json"
 // One run's turn at a game's vault. Other runs wait until it's dropped.
 pub type Vault { folder: io.Folder, _lock: io.Lock, saved: List<u8>, pub catalog: Catalog }
 
+fn last_name(game_path: Str) -> Str { game_path.cut_last('/').1 else "" }
+
 // The digest tells apart the many games whose folder is called "saves".
 fn folder_name(game_path: Str) -> Text {
-  (_, last_name) = game_path.cut_last('/')
-  "{(last_name else "").first_bytes(60)}-{contents.measure(game_path).digest.first_bytes(12)}"
+  "{last_name(game_path).first_bytes(60)}-{contents.measure(game_path).digest.first_bytes(12)}"
 }
 
 fn copy_name(held: Contents) -> Text { "copies/{held.digest}" }
@@ -111,8 +112,19 @@ fn read_catalog(top: Path, name: Str) -> Catalog? {
 }
 
 // Reads a game's catalog without taking a turn. Returns none if the vault doesn't know the game.
-pub fn catalog_of(top: Path, game_path: Str) -> Catalog? {
-  read_catalog(top, folder_name(game_path))
+pub fn catalog_at(top: Path, place: Path) -> Catalog? {
+  if io.stat(place) is not none { return read_catalog(top, folder_name(io.real_path(place))) }
+
+  // The folder has been deleted, which is when its captures matter most. The likeliest game is
+  // tried first, since the limits log each wrong one.
+  guess = game.guess_real_path(place)
+  if read_catalog(top, folder_name(guess)) is some(catalog) and game.was_at(guess, place) {
+    return catalog
+  }
+
+  all_catalogs(top).sound.first_where(catalog => {
+    last_name(catalog.game) == last_name(guess) and game.was_at(catalog.game, place)
+  })
 }
 
 // `failures` has one entry for each game whose catalog couldn't be read.
