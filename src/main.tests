@@ -541,6 +541,42 @@ test "a save during a restore is never lost" with scenarios {
   })
 }
 
+test "a save during a restore isn't lost on a disk that can't swap names" with scenarios {
+  with_game(() => {
+    scenarios.main_host().edit_disk(disk => disk.supports_swaps = false)
+    _ = output_of("capture /game")
+    save_level(2)
+    operation = each(1..=most_operations)
+    (_, saved) = sim.pause_at_file_operation(
+      operation,
+      1m,
+      () => run_command("restore /game 1"),
+      _ => write_file("/game/world.sav", "world 3"),
+    )
+
+    expect saved is none or read_file("/game/world.sav") == "world 3" or copies().has("world 3")
+  })
+}
+
+test "a restore doesn't take a file away from a game that has just opened it" with scenarios {
+  with_game(() => {
+    _ = output_of("capture /game")
+    save_level(2)
+    operation = each(1..=most_operations)
+    (_, opened) = sim.pause_at_file_operation(
+      operation,
+      1m,
+      () => run_command("restore /game 1"),
+      _ => scenarios.main_host().run_function(() => io.open_to_write("/game/world.sav")),
+    )
+
+    if opened is some(file) {
+      scenarios.main_host().run_function(() => file.write_at(0, "world 3"))
+      expect read_file("/game/world.sav") == "world 3"
+    }
+  })
+}
+
 test "a restore works on a disk that can't swap names" with scenarios {
   with_game(() => {
     scenarios.main_host().edit_disk(disk => disk.supports_swaps = false)
