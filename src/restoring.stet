@@ -165,6 +165,17 @@ fn replace_file(folder: io.Folder, name: Str, staged: Str, expected: Version, ta
   claim before io.Folder.rename { is_still(_, name, expected) returned true }
   claim before io.Folder.swap { is_still(_, name, expected) returned true }
 
+  // A file is given up only once it's out of the game's reach, and is then found to be closed and
+  // as it was preserved.
+  claim if succeeds and expected is :present(_) {
+    last is_still(_, moved, expected) returned true
+      and (io.Folder.swap(_, moved, name, _) returned true
+        or io.Folder.rename(_, name, moved, _, _) returned _)
+      and any io.Folder.is_open_for_writing(_, asked) returned is_open {
+        asked == moved and is_open != true
+      }
+  }
+
   // No other file is touched.
   claim before io.Folder.rename(_, from, to, _, _) { is_between(from, to, name, staged) }
   claim before io.Folder.rename_new(_, from, to, _, _) { is_between(from, to, name, staged) }
