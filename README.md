@@ -40,7 +40,7 @@ The proofs are about one run of the program, and take the disk at its word.
 - **Capturing.** A slot is captured only if what the system says of each of its files is the same before and after the copy. Unless that fails, the files are then as in their newest captures, or else a new one is saved. Reading each file twice, and heeding the watcher's events during the copy, are only tested.
 - **Joining slots.** An earlier capture gains a file only in a version that was already trusted, and only if, when that capture was taken, the system said the same of the file as in the note that records that version. That each note pairs a version with what the system said just before it was read, and that a capture does gain a file when it may, are only tested.
 - **The vault.** Before a slot is captured or preserved, each of its copies has been found sound, or else stored and synced. Copies are removed only after the catalog has been saved, and never one that a listed capture needs.
-- **Restoring.** A restore starts to replace a file only after the slot has been copied, pinned and saved in the catalog. Its plan has all the files that the capture has of the chosen slots, as it has them, and otherwise only removes newer files of those slots. It replaces no file outside the plan, and is recorded as finished only once it has been through all of it. That each file is still as it was preserved, and that each copy has its digest, are checked on every restore. That each copy lands under the right name is only tested.
+- **Restoring.** A restore starts to replace a file only after the slot has been copied, pinned and saved in the catalog. Its plan has all the files that the capture has of the chosen slots, as it has them, and otherwise only removes newer files of those slots. It replaces no file outside the plan, and is recorded as finished only once it has been through all of it. That each file is closed and still as it was preserved, even after it has been moved away, and that each copy has its digest, are checked on every restore. That each copy lands under the right name is only tested.
 - **Writing.** Nothing writes to a file except the `restore` command and the vault's own functions. That those stay inside the vault isn't proved.
 
 The rules on pins and trust rely on each capture having a number of its own. That's checked whenever a catalog is read, and proved to stay so.
@@ -48,4 +48,4 @@ The rules on pins and trust rely on each capture having a number of its own. Tha
 ## What's only tested
 Learning slots and logs, the watcher's timing and which slots it captures, the list, files and folders that can't be read, and everything that the disk does. The tests let a game write at each step of a capture and of a restore, run two commands at once, try kills, power cuts and a failing disk, and check the rules after each step of generated mixes of play, crashes and commands, all on a simulated machine. The scripts in test/ use real files and real events.
 
-FAT and exFAT cards promise less than other disks. A power cut there can damage the catalog, so keep the vault on another kind. And since they can't always swap two names, a save that a running game makes in the very instant that a restore replaces that file can be lost.
+FAT and exFAT cards promise less than other disks. A power cut there can damage the catalog, so keep the vault on another kind.

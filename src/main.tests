@@ -490,6 +490,8 @@ test "whatever fails during the first capture, the next one works" with scenario
 test "whatever fails during a restore, nothing is lost, and a mix is owned up to" with scenarios {
   set_time_limit(120s)
   with_game(() => {
+    can_swap = each(true, false)
+    scenarios.main_host().edit_disk(disk => disk.supports_swaps = can_swap)
     _ = output_of("capture /game")
     save_level(2)
     ran = simulate(() => run_command("restore /game 1"))
@@ -560,6 +562,8 @@ test "a save during a restore isn't lost on a disk that can't swap names" with s
 
 test "a restore doesn't take a file away from a game that has just opened it" with scenarios {
   with_game(() => {
+    can_swap = each(true, false)
+    scenarios.main_host().edit_disk(disk => disk.supports_swaps = can_swap)
     _ = output_of("capture /game")
     save_level(2)
     operation = each(1..=most_operations)

@@ -159,8 +159,8 @@ fn preserve(edit turn: Vault, folder: io.Folder, source: Capture, plan: Plan) ->
   (number, current)
 }
 
-// The old file is moved to `staged` and looked at once more, so that a save in the last instant can
-// be put back. On a disk that can't swap two names, such a save is lost.
+// The old file is moved into the staging folder and looked at once more, so that a save in the last
+// instant can be put back. On a disk that can't swap two names, the file is missing meanwhile.
 fn replace_file(folder: io.Folder, name: Str, staged: Str, expected: Version, target: Version) {
   claim before io.Folder.rename { is_still(_, name, expected) returned true }
   claim before io.Folder.swap { is_still(_, name, expected) returned true }
@@ -184,29 +184,33 @@ fn replace_file(folder: io.Folder, name: Str, staged: Str, expected: Version, ta
 
   check_is_free(folder, name)
   if not is_still(folder, name, expected) { fail just_changed(name) }
-  match (expected, target) {
-    (:absent, :absent) => {}
-    (:absent, :present(_)) => folder.rename_new(staged, name, durable: false)
-    (:present(_), :present(_)) => {
-      if not folder.swap(staged, name, durable: false) {
-        folder.rename(staged, name, durable: false)
-      } else if not is_still(folder, staged, expected) {
-        _ = folder.swap(staged, name)
-        fail just_changed(name)
-      }
+  if expected is :present(_) {
+    if target is :present(_) and folder.swap(staged, name, durable: false) {
+      if can_give_up(folder, staged, expected) { return }
+      _ = folder.swap(staged, name)
+      fail just_changed(name)
     }
-    (:present(_), :absent) => {
-      folder.rename(name, staged, durable: false)
-      if not is_still(folder, staged, expected) {
-        folder.rename_new(staged, name)
-        fail just_changed(name)
-      }
+
+    folder.rename(name, aside_name(staged), durable: false)
+    if not can_give_up(folder, aside_name(staged), expected) {
+      folder.rename_new(aside_name(staged), name)
+      fail just_changed(name)
     }
   }
+
+  if target is :present(_) { folder.rename_new(staged, name, durable: false) }
 }
 
-spec fn is_between(from: Str, to: Str, one: Str, other: Str) -> Bool {
-  (from == one and to == other) or (from == other and to == one)
+fn aside_name(staged: Str) -> Text { "{staged}.old" }
+
+// It's read only once it's closed, so that nothing can write to it afterward.
+fn can_give_up(folder: io.Folder, moved: Str, expected: Version) -> Bool {
+  folder.is_open_for_writing(moved) != true and is_still(folder, moved, expected)
+}
+
+spec fn is_between(from: Str, to: Str, name: Str, staged: Str) -> Bool {
+  (from == name and (to == staged or to == aside_name(staged)))
+    or (to == name and (from == staged or from == aside_name(staged)))
 }
 
 fn just_changed(name: Str) -> error.Error { error.other("{name} has just changed") }
