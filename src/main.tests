@@ -784,6 +784,18 @@ test "a file has vanished if its folder has become a file or a link" with scenar
   })
 }
 
+test "a save can be restored after the game has made a folder of one of its files" with scenarios {
+  with_game(() => {
+    _ = output_of("capture /game")
+    remove_file("/game/world.sav")
+    write_file("/game/world.sav/east", "east 2")
+    _ = output_of("capture /game")
+    write_file("/game/world.sav/east", "")
+    _ = output_of("restore /game 2")
+    expect read_file("/game/world.sav/east") == "east 2"
+  })
+}
+
 // Restores a capture over a later save, and returns what's then in the game's folder.
 fn restored_over_level_9(number: Int) -> (Text?, Text?) {
   save_level(9)
