@@ -796,6 +796,40 @@ test "a save can be restored after the game has made a folder of one of its file
   })
 }
 
+// Where a game keeps its map, if anywhere.
+table Layout | path: Str? {
+  nowhere    | none
+  file       | "/game/map"
+  folder     | "/game/map/east"
+  deeper     | "/game/map/east/cave"
+}
+
+type Layouts = List<Layout> where it.size <= 4
+
+fn remove_tree(path: Path) {
+  scenarios.main_host().run_function(() => io.remove_tree(path))
+}
+
+test "however a game has rearranged its files, each capture can be restored to an empty folder" (
+  layouts: Layouts,
+) with scenarios {
+  with_game(() => {
+    for level, layout in layouts {
+      save_level(level)
+      remove_tree("/game/map")
+      if layout.path is some(path) { write_file(path, "map {level}") }
+      _ = output_of("capture /game")
+    }
+
+    for level, layout in layouts {
+      remove_tree("/game")
+      _ = output_of("restore /game {level + 1}")
+      expect game_files() == ("hero {level}", "world {level}")
+      if layout.path is some(path) { expect read_file(path) == "map {level}" }
+    }
+  })
+}
+
 // Restores a capture over a later save, and returns what's then in the game's folder.
 fn restored_over_level_9(number: Int) -> (Text?, Text?) {
   save_level(9)
