@@ -41,6 +41,6 @@
 ### Restoring
 - A restore pins both the capture that it restores and the one that it preserves. The restored save is trusted if its capture was, even if it's smaller than the one that it replaces. It's suspicious if that capture had a warning about any of its files, even if it has lost nothing since the last trusted one.
 - A file that has appeared in a learned slot since the capture is removed, after it's preserved. Any other file that the capture doesn't have is left, and named.
-- A restore is refused if one of the slot's files is open for writing, or has become a link or a folder. It recreates a folder that has been deleted.
+- A restore is refused if one of the slot's files is open for writing or has become a link, or if there's a folder where the capture has a file, or a file where it has a folder. It recreates a folder that has been deleted.
 - A restored file keeps the permissions of the one that it replaces, and has the time of the restore.
 - An interrupted restore may leave a mix of old and new files, and a folder called .guardian-restore. On a disk that can't swap two names, such as an exFAT card, one file may be missing too. The list says so, and the slot's captures are suspicious until the restore is run again or the newest of them is trusted. Trusting the capture that was preserved before it doesn't count.

@@ -37,7 +37,7 @@ pub fn restore(edit turn: Vault, path: Path, source: Capture, choice: Choice) ->
   _ = capturing.survey(edit turn, folder)
   learner = turn.catalog.learner
   plan = planning.plan(learner, source, planning.choose_slots(learner, source, choice))
-  for name in plan.members { check_is_free(folder, name) }
+  for name in plan.members { check_is_free(folder, name, plan.targets.get(name)) }
 
   folder.remove_tree(staging_folder)
   preserved_as = carry_out(edit turn, folder, source, plan) catch e {
@@ -100,8 +100,10 @@ fn parent_of(name: Str) -> Str { name[..name.find_last('/') else 0] }
 
 fn staged_name(name: Str) -> Text { "{staging_folder}/{contents.measure(name).digest}" }
 
-fn check_is_free(folder: io.Folder, name: Str) {
+fn check_is_free(folder: io.Folder, name: Str, target: Version?) {
   if folder.stat(name) is some(found) and found.kind is not :file {
+    // The game may keep a folder where it once had a file, and that's in nobody's way.
+    if found.kind is :folder and target is not some(:present(_)) { return }
     fail error.other("{name} is a link or a folder, which can't be preserved, so move it away")
   }
 
@@ -182,7 +184,7 @@ fn replace_file(folder: io.Folder, name: Str, staged: Str, expected: Version, ta
   claim before io.Folder.swap(_, from, to, _) { is_between(from, to, name, staged) }
   claim never uses files except [files.read, io.Folder.rename, io.Folder.rename_new, io.Folder.swap]
 
-  check_is_free(folder, name)
+  check_is_free(folder, name, target)
   if not is_still(folder, name, expected) { fail just_changed(name) }
   if expected is :present(_) {
     if target is :present(_) and folder.swap(staged, name, durable: false) {
