@@ -978,6 +978,21 @@ test "a restore removes a file that has joined the slot since, and undoing it br
   })
 }
 
+test "a restore says which files it has removed" with scenarios {
+  with_game(() => {
+    watcher = start_watching()
+    save_level(2)
+    write_file("/game/pets.sav", "pets 2")
+    wait(10s)
+    watcher.signal(:kill)
+    expect output_of("restore /game 1").lines() == [
+      "preserved what was there as capture 3",
+      "restored capture 1: hero.sav, world.sav",
+      "removed what that capture doesn't have: pets.sav",
+    ]
+  })
+}
+
 test "a catalog that's cut short is refused, and neither it nor a copy is replaced" with scenarios {
   with_game(() => {
     _ = output_of("capture /game")
