@@ -1136,7 +1136,8 @@ fn History.has_pinned(self, name: Str, version: contents.Version) -> Bool {
   @captures.any(made => @pinned.has(made.number) and made.files.get(name) == version)
 }
 
-// Each file that the restore changed is as in the capture or is gone, and can be had back.
+// Each file that the restore changed is as in the capture or is gone, and can be had back. What the
+// restore says of a file is true.
 fn restore_and_check(source: Capture, file: SaveFile) {
   was = on_disk()
   ran = run_command("restore /game {source.number} --slot {file.path}")
@@ -1149,6 +1150,10 @@ fn restore_and_check(source: Capture, file: SaveFile) {
 
   if source.files.has(file.path) { expect now[file.path] == source.files[file.path] }
   for name, version in now {
+    mentions = ran.stdout.lines().filter(line => line.contains(name))
+    if mentions.any(line => line.starts_with("restored")) { expect version is :present(_) }
+    expect mentions.any(line => line.starts_with("removed"))
+      == (version is :absent and was[name] is not :absent)
     if version == was[name] { continue }
     expect version == (source.files.get(name) else :absent)
     expect saved_history().has_pinned(name, was[name])
