@@ -9,7 +9,7 @@ import ./history { Capture, History }
 import ./planning { Choice, Plan }
 import ./vault { Mismatch, Vault }
 
-pub data Restored { plan: Plan, preserved_as: Int }
+pub data Restored { plan: Plan, preserved: Capture }
 
 pub fn restore(edit turn: Vault, path: Path, source: Capture, choice: Choice) -> Restored {
   // The plan is for this capture and the player's choice. Outside it, only staged files are
@@ -47,7 +47,8 @@ pub fn restore(edit turn: Vault, path: Path, source: Capture, choice: Choice) ->
   }
 
   folder.remove_tree(staging_folder)
-  Restored { plan, preserved_as }
+  preserved = turn.catalog.history.find(preserved_as) else panic("it has just been pinned")
+  Restored { plan, preserved }
 }
 
 fn carry_out(edit turn: Vault, folder: io.Folder, source: Capture, plan: Plan) -> Int {

@@ -34,10 +34,23 @@ pub fn announcement(capture: Capture) -> Text {
 pub fn skipped(name: Str) -> Text { "{name} isn't protected, since it's a link or can't be read" }
 
 pub fn restored(number: Int, done: Restored) -> List<Text> {
+  var put_back = List<Text>(), removed = List<Text>()
+  for name, target in done.plan.targets {
+    if target is :present(_) {
+      put_back.push(name)
+    } else if done.preserved.contents_of(name) is not none {
+      removed.push(name)
+    }
+  }
+
   var lines: List<Text> = [
-    "preserved what was there as capture {done.preserved_as}",
-    "restored capture {number}: {abridged(done.plan.targets.keys())}",
+    "preserved what was there as capture {done.preserved.number}",
+    "restored capture {number}: {if put_back.is_empty() { "no files" } else { abridged(put_back) }}",
   ]
+  if not removed.is_empty() {
+    lines.push("removed what that capture doesn't have: {abridged(removed)}")
+  }
+
   for name in done.plan.left_alone {
     lines.push("{name} isn't in that capture, so it's as it was")
   }
