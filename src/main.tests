@@ -509,6 +509,33 @@ test "whatever fails during a restore, nothing is lost, and a mix is owned up to
   })
 }
 
+// Kills a restore of capture 1 as soon as it has been recorded as begun.
+fn interrupt_restore() {
+  for operation in 1..=most_operations {
+    _ = sim.pause_at_file_operation(
+      operation,
+      1m,
+      () => run_command("restore /game 1"),
+      caller => sim.kill(caller),
+    )
+    if not saved_history().restoring.is_empty() { return }
+  }
+
+  panic("no restore was left unfinished")
+}
+
+test "a restore that's run again is finished, even if one of its files has turned out to be a log"
+    with scenarios {
+  with_game(() => {
+    write_file("/game/game.log", "")
+    _ = output_of("capture /game")
+    interrupt_restore()
+    write_file("/game/game.log", "started\n")
+    _ = output_of("restore /game 1")
+    expect not output_of("list").contains("didn't finish")
+  })
+}
+
 test "a watcher captures what a full disk held up, once there's room" with scenarios {
   with_game(() => {
     watcher = start_watching()
