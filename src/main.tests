@@ -1267,6 +1267,27 @@ fn check_change(past: History, now: History, action: Action) {
   }
 }
 
+test "whatever follows an interrupted restore, running it again finishes it" (actions: Actions)
+    with scenarios {
+  set_time_limit(120s)
+  with_game(() => {
+    write_file("/game/maps/map.sav", "map 1")
+    _ = output_of("capture /game")
+    interrupt_restore()
+    var watcher: HostProcess? = none
+    for turn, action in actions {
+      action.perform(turn + 2, saved_history(), edit watcher)
+      wait(10s)
+    }
+
+    // The player may have unpinned the capture, or marked all of its files as logs.
+    ran = run_command("restore /game 1 --all")
+    if ran.stderr.contains("there's no capture 1") { return }
+    expect ran.exit_code == 0 or ran.stderr.contains("has only logs")
+    expect not output_of("list").contains("didn't finish")
+  })
+}
+
 test "the rules hold through any mix of play, crashes and commands" (actions: Actions)
     with scenarios {
   set_time_limit(120s)
