@@ -79,7 +79,13 @@ fn row(past: History, capture: Capture, slot: Slot, local: Zone) -> List<Text> {
 // Returns the lines of a game's list: each slot, and then its captures with the newest first.
 pub fn dated_list(catalog: Catalog, local: Zone) -> List<Text> {
   var lines: List<Text> = [catalog.game]
-  for source in Set.of(catalog.history.restoring.values()) {
+
+  // No restore would touch a file that has become a log, so that one isn't waiting for it.
+  unfinished = catalog.history.restoring.filter_map((name, source) => {
+    if catalog.learner.is_save(name) { source } else { none }
+  })
+
+  for source in Set.of(unfinished) {
     lines.push("  The restore of capture {source} didn't finish. Run it again.")
   }
 
