@@ -18,7 +18,8 @@ pub fn choose_slots(learner: Learner, capture: Capture, choice: Choice) -> List<
     every slot in result { slot.files.has(file) }
   }
 
-  claim if succeeds and choice is :the_only_slot { result.size == 1 }
+  claim if succeeds and choice is not :every_slot { result.size == 1 }
+  claim if succeeds { result.size > 0 }
 
   slots = learner.slots().filter(slot => slot.files.any(name => capture.files.has(name)))
   if slots.is_empty() { fail error.other("capture {capture.number} has only logs") }

@@ -149,6 +149,7 @@ fn preserve(edit turn: Vault, folder: io.Folder, source: Capture, plan: Plan) ->
       and identical(targets, plan.targets)
   }
 
+  claim before History.begin_restore { capturing.fail_if_joined(_, _, plan.members) returned _ }
   claim before Vault.save { History.begin_restore returned _ }
   claim if succeeds { Vault.save returned _ }
   claim if succeeds {
@@ -219,6 +220,13 @@ spec fn is_between(from: Str, to: Str, name: Str, staged: Str) -> Bool {
 fn just_changed(name: Str) -> error.Error { error.other("{name} has just changed") }
 
 fn is_still(folder: io.Folder, name: Str, expected: Version) -> Bool {
+  claim if succeeds and result {
+    match expected {
+      :present(held) => game.measure(_, name) returned held
+      :absent => game.stamp(_, name) returned none
+    }
+  }
+
   before = game.stamp(folder, name)
   if before is none { return expected is :absent }
   expected == :present(game.measure(folder, name)) and game.stamp(folder, name) == before

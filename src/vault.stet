@@ -194,6 +194,7 @@ pub fn Vault.fetch(self, held: Contents, add: fn([u8]) fails io.Error) {
 
 pub fn Vault.sync_copies(self, stored: [Contents]) {
   claim never uses files except [io.Folder.sync_all, io.Folder.sync]
+  claim if succeeds { io.Folder.sync(_, "copies") returned _ }
   claim if succeeds {
     any io.Folder.sync_all(_, paths) returned _ {
       every held in stored { paths.has(copy_name(held)) }
