@@ -73,6 +73,13 @@ test "a numbered folder may have a file that's the same in every save" {
   expect history.summary() == "1 2"
 }
 
+test "a game may keep numbered backups of its earlier saves, and drop the oldest" {
+  var history = History.new()
+  history.save([("save", "level 2"), ("backup-1", "level 1")])
+  history.save([("save", "level 3"), ("backup-1", none), ("backup-2", "level 2")])
+  expect history.summary() == "1 2"
+}
+
 test "one new numbered save doesn't stand in for two that vanish" {
   var history = History.new()
   history.save([("game1.sav", "level 1")])
