@@ -36,7 +36,7 @@
 ### Suspicion
 - Blank means nothing but zeros, 0xff and whitespace. A file that had at least 64 other bytes and loses a third of them is "partly blank", which is suspicious too.
 - A save is compared with the last trusted one, so it stays suspicious until it has grown back or the player trusts it. It's compared with the previous one too, so losing what only suspicious captures have makes one capture suspicious.
-- Scratch files never raise an alarm. Their names end in .tmp, .temp, ~, .lock or .pid, or are X-wal, X-shm or X-journal where X is a save. Nor does a file that gives way to a sound new one whose name differs only in its digits. Each new file stands in for just one, and one that was already a save in another slot isn't new. At least one of them needs bytes that the slot didn't have, or the game has only renamed its files.
+- Scratch files never raise an alarm. Their names end in .tmp, .temp, ~, .lock or .pid, or are X-wal, X-shm or X-journal where X is a save. Nor does a file that gives way to a sound new one whose name differs only in its digits. Each new file stands in for just one, and one that was already a save in another slot isn't new. A file that has only been renamed has vanished, unless some successor has bytes that the slot didn't have.
 
 ### Restoring
 - A restore pins both the capture that it restores and the one that it preserves. The restored save is trusted if its capture was, even if it's smaller than the one that it replaces. It's suspicious if that capture had a warning about any of its files, even if it has lost nothing since the last trusted one.

@@ -32,19 +32,21 @@ fn fullest_first(members: [Member]) -> List<Member> {
 // the files that there were before.
 pub fn predecessors(was: Map<Text, Contents>, now: FileSet) -> Map<Text, Text> {
   old_digests = Set.of(was.map((_, held) => copy held.digest))
-  var pairs = Map<Text, Text>(), has_saved = false
+  new_digests = Set.of(now.filter_map((_, version) => if version is :present(held) { copy held.digest } else { none }))
+  var pairs = Map<Text, Text>(), has_moved = false, has_saved = false
   for family in families(was, now) {
     successors = fullest_first(family.new)
     for at, vanished in fullest_first(family.vanished) {
       if successors.get(at) is some(new)
           and contents.loss(vanished.held, :present(new.held)) is none {
         pairs[new.name] = vanished.name
+        has_moved = has_moved or new_digests.has(vanished.held.digest)
         has_saved = has_saved or not old_digests.has(new.held.digest)
       }
     }
   }
 
-  // If none of them has new bytes, the game may have got no further than making backups. One is
-  // enough, since a numbered folder may have files that are the same in every save.
-  if has_saved { pairs } else { Map() }
+  // A game that has moved a save aside may have got no further than that. One successor with new
+  // bytes shows that it has, since a numbered folder may have files that are the same in every save.
+  if has_moved and not has_saved { Map() } else { pairs }
 }
