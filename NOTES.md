@@ -5,6 +5,11 @@
 - **How long does a pin last?** Until the player releases it, even if later saves look healthy. They may belong to a new game that was started because the old one had vanished.
 - **Is a save suspicious if the game wrote only some of its files, each of them whole?** No, since games also do that on purpose. The capture before it stays in the list like any other.
 - **Has a numbered save been lost if another takes its place?** No, or rotating autosaves would be pinned at every save. So if game1.sav vanishes just as a new game2.sav of about its size appears, nothing is pinned. If more vanish than appear, as when a game clears out several old autosaves at once, that's suspicious.
+- **Should a save that never rests be captured?** It isn't, since the spec waits for a burst to settle. So if an emulator rewrites its save every second or two, and is killed, the last capture is from before that session, and the watcher gives no warning. A shorter `--settle` helps. Capturing between writes would protect more, at the risk of a mix of two saves.
+- **Should `capture` wait for a save to settle?** It doesn't. If it's run while a game pauses between two files, that mix is captured and trusted. Only the watcher waits.
+- **Is a text save that only grows a log?** It's taken for one, unless "sav" is in its name. So a moves.txt stops being protected, and leaves the list, until it's marked as a save. Going by names alone would avoid that, but would let an unnamed log raise false alarms.
+- **Should a restore remove the folders that it empties?** It leaves them, and captures don't record folders. A game that loads its highest-numbered folder would find that one empty.
+- **Should the catalog have a checksum?** It has none, so damage that leaves it well formed isn't noticed. A changed digest gets the real copy removed as unneeded, and a changed name is restored as it stands. With a checksum, one wrong byte would instead lock the player out of all of that game's captures.
 
 ## Rules that must always hold
 1. A capture is never a mix of two saves: if any of its files is seen to change during the copy, it's thrown away and tried again.

@@ -33,19 +33,19 @@ Captures are kept in `$XDG_DATA_HOME/guardian` or `~/.local/share/guardian`, unl
 
 ## What's proved
 The proofs are about one run of the program, and take the disk at its word.
-- **Losses.** A file that has vanished, gone blank or lost a third of its size since its last trusted capture, or since its previous one, makes the new capture suspicious, and pins the one that it's measured against. The exceptions are scratch files and numbered saves that have a successor (NOTES.md). Measuring the files and recognizing those exceptions are only tested.
+- **Losses.** A file that has vanished, gone blank or lost a third of its size since its last trusted capture, or since its previous one, makes the new capture suspicious, and pins the one that it's measured against. The exceptions are scratch files and numbered saves that have a successor (NOTES.md). Measuring the files, keeping a vanished one in its slot and recognizing those exceptions are only tested.
 - **Healthy saves.** A save pins nothing if each file keeps over two thirds of the size, and of the bytes that aren't blank, that it had in those two captures. It's trusted unless a restore of it is unfinished.
 - **Trust.** Only the `trust` command makes a suspicious capture trusted, and only the one that it names. A restored save is trusted if its capture was, and suspicious if that had a warning about any of its files. Files in an unfinished restore are captured as suspicious, until a restore of them finishes or the player trusts their newest ordinary capture.
 - **Keeping.** Only the `unpin` command releases a pin, and a pinned capture stays in the list with all of its files. Making room never drops a file's last trusted copy, or the new capture if that has a copy of anything. Making room for a suspicious capture drops no trusted one at all. How many others are kept is only tested.
-- **Capturing.** A slot is captured only if what the system says of each of its files is the same before and after the copy. Unless that fails, the files are then as in their newest captures, or else a new one is saved. Reading each file twice, and heeding the watcher's events during the copy, are only tested.
+- **Capturing.** A slot is captured only if what the system says of each of its files is the same before and after the copy. Unless that fails, the files are then as in their newest captures, or else a new one is saved. Reading each file twice, noticing a file that joins the slot meanwhile, and heeding the watcher's events during the copy, are only tested.
 - **Joining slots.** An earlier capture gains a file only in a version that was already trusted, and only if, when that capture was taken, the system said the same of the file as in the note that records that version. That each note pairs a version with what the system said just before it was read, and that a capture does gain a file when it may, are only tested.
 - **The vault.** Before a slot is captured or preserved, each of its copies has been found sound, or else stored and synced. Copies are removed only after the catalog has been saved, and never one that a listed capture needs.
-- **Restoring.** A restore starts to replace a file only after the slot has been copied, pinned and saved in the catalog. Its plan has all the files that the capture has of the chosen slots, as it has them, and otherwise only removes newer files of those slots. It replaces no file outside the plan, and is recorded as finished only once it has been through all of it. That each file is closed and still as it was preserved, even after it has been moved away, and that each copy has its digest, are checked on every restore. That each copy lands under the right name is only tested.
+- **Restoring.** A restore starts to replace a file only after the slot has been copied, pinned and saved in the catalog. Its plan has all the files that the capture has of the chosen slots, as it has them, and otherwise only removes newer files of those slots. It replaces no file outside the plan, and is recorded as finished only once it has been through all of it. That each file is still as it was preserved, even after it has been moved away, that it's then closed (where the system can tell), and that each copy has its digest, are checked on every restore. Which files count as newer, and that each copy lands under the right name, are only tested.
 - **Writing.** Nothing writes to a file except the `restore` command and the vault's own functions. That those stay inside the vault isn't proved.
 
 The rules on pins and trust rely on each capture having a number of its own. That's checked whenever a catalog is read, and proved to stay so.
 
 ## What's only tested
-Learning slots and logs, the watcher's timing and which slots it captures, the list, files and folders that can't be read, and everything that the disk does. The tests let a game write at each step of a capture and of a restore, run two commands at once, try kills, power cuts and a failing disk, and check the rules after each step of generated mixes of play, crashes and commands, all on a simulated machine. The scripts in test/ use real files and real events.
+Learning slots and logs, the watcher's timing and which slots it captures, the list, finding a deleted folder's game, files and folders that can't be read, and everything that the disk does. The tests let a game write at each step of a capture and of a restore, run two commands at once, try kills, power cuts and a failing disk, and check the rules after each step of generated mixes of play, crashes and commands, all on a simulated machine. The scripts in test/ use real files and real events.
 
-FAT and exFAT cards promise less than other disks. A power cut there can damage the catalog, so keep the vault on another kind.
+FAT and exFAT cards promise less than other disks. A power cut there can damage the catalog, so keep the vault on another kind. On any disk, quit the game before a restore: if it saves in the very instant that its file is replaced, and the restore is killed or can't read that file just then, that save is lost.
