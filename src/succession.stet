@@ -32,7 +32,12 @@ fn fullest_first(members: [Member]) -> List<Member> {
 // the files that there were before.
 pub fn predecessors(was: Map<Text, Contents>, now: FileSet) -> Map<Text, Text> {
   old_digests = Set.of(was.map((_, held) => copy held.digest))
-  new_digests = Set.of(now.filter_map((_, version) => if version is :present(held) { copy held.digest } else { none }))
+  new_digests = Set.of(now.filter_map((_, version) => if version is :present(held) {
+    copy held.digest
+  } else {
+    none
+  }))
+
   var pairs = Map<Text, Text>(), has_moved = false, has_saved = false
   for family in families(was, now) {
     successors = fullest_first(family.new)
@@ -47,6 +52,7 @@ pub fn predecessors(was: Map<Text, Contents>, now: FileSet) -> Map<Text, Text> {
   }
 
   // A game that has moved a save aside may have got no further than that. One successor with new
-  // bytes shows that it has, since a numbered folder may have files that are the same in every save.
+  // bytes shows that it has, since a numbered folder may have files that are the same in every
+  // save.
   if has_moved and not has_saved { Map() } else { pairs }
 }
