@@ -1293,3 +1293,34 @@ test "the rules hold through any mix of play, crashes and commands" (actions: Ac
   set_time_limit(120s)
   play_out(actions)
 }
+
+// Changes the first mention of some text in catalog.json.
+fn garble_catalog(from: Str, to: Str) {
+  edit_vault((path, bytes) => match bytes.cut_bytes(from) {
+    (before, some(after)) if path.ends_with("/catalog.json") => concat([before, to, after])
+    else => bytes
+  })
+}
+
+test "a name that's damaged in the catalog isn't restored as it stands" with scenarios {
+  with_game(() => {
+    _ = output_of("capture /game")
+    save_level(2)
+    _ = output_of("capture /game")
+    garble_catalog("hero.sav", "herm.sav")
+    ran = run_command("restore /game 1")
+    expect game_files() == ("hero 1", "world 1") and read_file("/game/herm.sav") is none
+    expect ran.exit_code == 0 and ran.stderr.contains("damaged")
+  })
+}
+
+test "a digest that's damaged in the catalog doesn't get the real copy removed" with scenarios {
+  with_game(() => {
+    _ = output_of("capture /game")
+    digest = contents.measure("hero 1").digest
+    garble_catalog(digest, "{digest.first_bytes(63)}{if digest.ends_with("0") { 1 } else { 0 }}")
+    save_level(2)
+    expect run_command("capture /game").stdout == "capture 2: hero.sav, world.sav\n"
+    expect copies() == ["hero 1", "hero 2", "world 1", "world 2"]
+  })
+}
