@@ -1324,3 +1324,137 @@ test "a digest that's damaged in the catalog doesn't get the real copy removed" 
     expect copies() == ["hero 1", "hero 2", "world 1", "world 2"]
   })
 }
+
+// Returns the paths of a game's files in the vault that hold anything, apart from its copies.
+fn records_of(name: Str) -> List<Text> {
+  scenarios.main_host()
+    .edit_disk(disk => disk.files.filter_map((path, bytes) => {
+      is_record = path.contains("/guardian/{name}-") and not path.contains("/copies/")
+      if is_record and not bytes.is_empty() { copy path } else { none }
+    }))
+    .sorted()
+}
+
+fn bytes_at(path: Str) -> List<u8> {
+  scenarios.read_file_bytes(path) else panic("there's no such file")
+}
+
+type Damage =
+  | flip(at: u16, bit: u8)
+  | cut(at: u16)
+  | grow(u8)
+  | zero
+  | lose
+  | lock_out
+  | make_a_folder
+  | take_another_games
+
+fn Damage.apply(self, path: Str) {
+  var bytes = bytes_at(path)
+  match self {
+    :flip(at, bit) => bytes[Int(at) % bytes.size] ^= u8(1 << (bit % 8))
+    :cut(at) => bytes.truncate(Int(at) % bytes.size)
+    :grow(byte) => bytes.push(byte)
+    :zero => bytes = List.filled(bytes.size, u8(0))
+    :lose => return remove_file(path)
+    :lock_out => return set_mode(system.any_path(path), no_access)
+    :make_a_folder => {
+      remove_file(path)
+      return write_file("{path}/junk", bytes)
+    }
+    :take_another_games => {
+      for level in 1..=9 {
+        write_file("/other/a.sav", "level {level}")
+        _ = output_of("capture /other")
+      }
+
+      bytes = bytes_at(records_of("other")[0])
+    }
+  }
+
+  write_file(path, bytes)
+}
+
+table Errand | arguments: Str             | changes_the_vault: Bool {
+  list       | "list /game"               | false
+  capture    | "capture /game"            | true
+  restore    | "restore /game 1"          | true
+  trust      | "trust /game 2"            | true
+  unpin      | "unpin /game 1"            | true
+  mark       | "mark /game world.sav log" | true
+}
+
+// Leaves a pinned capture, a suspicious one, and a save that hasn't been captured.
+fn capture_a_loss() {
+  _ = output_of("capture /game")
+  write_file("/game/hero.sav", "h")
+  _ = output_of("capture /game")
+  save_level(2)
+  wait(10s)
+}
+
+// Returns the list without the captures' times.
+fn undated_list() -> List<Text> {
+  output_of("list /game")
+    .lines()
+    .map(line => { line.words().filter(word => word.count(":") != 2).join(" ") })
+}
+
+// Runs a command after damage to each of the game's records in turn, and checks that it ends as it
+// does with no damage.
+test "damage to any one record is reported, costs nothing, and is repaired by the next change" (
+  damage: Damage,
+  errand: Errand,
+) with scenarios {
+  set_time_limit(120s)
+  var expected = CommandResult {}, listed = List<Text>(), count = 0
+  var files: (Text?, Text?) = (none, none), held = List<Text>()
+  with_game(() => {
+    capture_a_loss()
+    count = records_of("game").size
+    expected = run_command(errand.arguments)
+    (listed, files, held) = (undated_list(), game_files(), copies())
+  })
+
+  for at in 0..count {
+    with_game(() => {
+      capture_a_loss()
+      damage.apply(records_of("game")[at])
+      ran = run_command(errand.arguments)
+      expect ran.exit_code == 0 and ran.stdout == expected.stdout
+      expect ran.stderr.lines() is [line] and line.contains("damaged")
+      if not errand.changes_the_vault { _ = run_command("unpin /game 2") }
+      expect undated_list() == listed and game_files() == files
+      expect copies().filter(text => not text.starts_with("level")) == held
+
+      // The repair has brought back the protection too.
+      remove_file(records_of("game")[(at + 1) % count])
+      expect run_command("list /game").exit_code == 0
+    })
+  }
+}
+
+test "a record that has gone back to an older version costs nothing" with scenarios {
+  with_game(() => {
+    _ = output_of("capture /game")
+    path = copy records_of("game")[each(0..records_of("game").size)]
+    older = bytes_at(path)
+    save_level(2)
+    _ = output_of("--keep 1 capture /game")
+    write_file(path, older)
+    expect restore_each() == [("hero 2", "world 2")]
+  })
+}
+
+test "if every record is damaged, commands fail and change nothing" (damage: Damage, errand: Errand)
+    with scenarios {
+  set_time_limit(120s)
+  with_game(() => {
+    capture_a_loss()
+    for path in records_of("game") { damage.apply(path) }
+    was = scenarios.main_host().edit_disk(disk => copy disk.files)
+    ran = run_command(errand.arguments)
+    expect ran.exit_code == 1 and ran.stdout == "" and ran.stderr.contains("the catalog in")
+    expect scenarios.main_host().edit_disk(disk => copy disk.files) == was
+  })
+}
