@@ -9,15 +9,15 @@
 - **Should `capture` wait for a save to settle?** It doesn't. If it's run while a game pauses between two files, that mix is captured and trusted. Only the watcher waits.
 - **Is a text save that only grows a log?** It's taken for one, unless "sav" is in its name. So a moves.txt stops being protected, and leaves the list, until it's marked as a save. Going by names alone would avoid that, but would let an unnamed log raise false alarms.
 - **Should a restore remove the folders that it empties?** It leaves them, and captures don't record folders. A game that loads its highest-numbered folder would find that one empty.
-- **Should the catalog have a checksum?** It has none, so damage that leaves it well formed isn't noticed. A changed digest gets the real copy removed as unneeded, and a changed name is restored as it stands. With a checksum, one wrong byte would instead lock the player out of all of that game's captures.
 
 ## Rules that must always hold
 1. A capture is never a mix of two saves: if any of its files is seen to change during the copy, it's thrown away and tried again.
 2. When a file of my save suddenly shrinks, goes blank or vanishes, the capture before it is pinned, and it stays until I release it.
 3. A suspicious save never pushes out my last trusted one.
 4. Restoring never costs me what I have now: that's safely in the vault before any file is touched.
-5. A capture in the list gives back exactly the bytes that were captured, even after a kill or a power cut. If the vault is damaged, the restore is refused.
+5. A capture in the list gives back exactly the bytes that were captured, even after a kill or a power cut. If a copy is damaged, the restore is refused.
 6. Only a restore writes in my game's folder, and only to the slot that I asked for.
+7. One damaged record in the vault never loses me a capture, or gives me a wrong one.
 
 ## Other rules
 ### Slots and logs
@@ -36,7 +36,13 @@
 - A folder that's missing is waited for, and nothing is captured or dropped meanwhile. A second watcher of a game stands by until the first has gone.
 - A game is known by its folder's real path, so a folder that moves starts a new list. One that has been deleted is still found through a link. The vault and a game's folder can't be inside each other.
 - A save that's the same as the slot's newest capture isn't captured again. Captures are ordered by number, whatever the clock says.
-- If a game's catalog is lost or can't be parsed, commands on it fail, and its copies are left as they are. `list` reports it, and still shows the other games.
+
+### The vault
+- A game's catalog is kept in two records, catalog.json and spare.json, each with a checksum that also covers the name of their folder. If one is damaged, lost or unreadable, commands answer from the other, and say so on standard error. Any command but `list` then repairs it if it succeeds, and so does a watcher, within a minute.
+- If both are sound but differ, as after a kill between their saves, the newer counts. The older is brought up to date in the same way, without a report.
+- If neither is sound, commands on that game fail, and nothing is removed. `list` reports it, and still shows the other games.
+- A vault from before checksums has a bare catalog.json, which is believed if it parses. It gets both records when a repair would be made, and older builds then refuse it.
+- watching.lock holds nothing, so its damage or loss isn't reported.
 
 ### Suspicion
 - Blank means nothing but zeros, 0xff and whitespace. A file that had at least 64 other bytes and loses a third of them is "partly blank", which is suspicious too.

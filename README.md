@@ -31,6 +31,8 @@ To undo that, restore capture 4. A capture from before the slots were learned ma
 
 Captures are kept in `$XDG_DATA_HOME/guardian` or `~/.local/share/guardian`, unless you pass `--vault FOLDER`. Each slot keeps its pinned captures, its newest 10 trusted ones and its newest 10 suspicious ones (`--keep N`). A save has settled after 3 quiet seconds, so for a game that pauses longer between its files, pass something like `--settle 10s` to `watch`. NOTES.md has the finer rules.
 
+Each game's catalog is kept twice, with checksums. If one of the two is damaged or lost, commands say so on standard error and carry on, and the next change repairs it.
+
 ## What's proved
 The proofs are about one run of the program, and take the disk at its word.
 - **Losses.** A file that has vanished, gone blank or lost a third of its size since its last trusted capture, or since its previous one, makes the new capture suspicious, and pins the one that it's measured against. The exceptions are scratch files and numbered saves that have a successor (NOTES.md). Measuring the files, keeping a vanished one in its slot and recognizing those exceptions are only tested.

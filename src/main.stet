@@ -122,7 +122,7 @@ fn capture(top: Path, folder: cli.File, keep: Keep) -> u8 {
   code
 }
 
-fn known_catalog(top: Path, folder: cli.File) -> vault.Catalog {
+fn known_catalog(top: Path, folder: cli.File) -> vault.Reading {
   vault.catalog_at(top, game.place_of(folder.path())) else fail error.other(
     "there are no captures of {folder}. To see every game, run: guardian list"
   )
@@ -137,8 +137,9 @@ fn list(top: Path, folder: cli.File?) -> u8 {
   }
 
   local = zone.local(system.time_zone())
-  for catalog in catalogs.sound {
-    for line in wording.dated_list(catalog, local) { wording.print(line) }
+  for found in catalogs.sound {
+    found.report_damage()
+    for line in wording.dated_list(found.catalog, local) { wording.print(line) }
   }
 
   var code: u8 = 0
@@ -148,7 +149,7 @@ fn list(top: Path, folder: cli.File?) -> u8 {
 }
 
 fn open_known(top: Path, folder: cli.File) -> Vault {
-  Vault.open(top, known_catalog(top, folder).game)
+  Vault.open(top, known_catalog(top, folder).catalog.game)
 }
 
 fn find_capture(turn: Vault, number: Int) -> Capture {

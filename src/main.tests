@@ -245,17 +245,15 @@ test "the watcher never mixes two saves, even if the game pauses between its fil
   })
 }
 
+// Returns the catalog that a record holds.
+fn unsealed(record: [u8]) -> List<u8> {
+  copy record.cut_bytes(`"catalog":`).1?.strip_suffix("}") else panic("that isn't a record")
+}
+
+// Reads the spare, which is saved first.
 fn saved_history() -> History {
-  catalog = scenarios.main_host().edit_disk(disk => {
-    saved = disk.files.filter_map((path, bytes) => if path.ends_with("/catalog.json") {
-      copy bytes
-    } else {
-      none
-    })
-
-    json.try_decode<vault.Catalog>(saved[0].utf8_lossy())
-  }) else panic("the catalog is damaged")
-
+  saved = unsealed(bytes_at(records_of("game").last() else panic("there's no record")))
+  catalog = json.try_decode<vault.Catalog>(saved.utf8_lossy()) else panic("the catalog is damaged")
   catalog.history
 }
 
@@ -404,6 +402,17 @@ fn edit_vault(change: nonblocking fn(Str, List<u8>) -> List<u8>?) {
   })
 }
 
+// Leaves the vault as a build from before checksums wrote it.
+fn make_vault_bare() {
+  edit_vault((path, bytes) => if path.ends_with("/spare.json") {
+    none
+  } else if path.ends_with("/catalog.json") {
+    unsealed(bytes)
+  } else {
+    bytes
+  })
+}
+
 test "a damaged copy stops the restore before it changes anything" with scenarios {
   with_game(() => {
     _ = output_of("capture /game")
@@ -418,7 +427,7 @@ test "if the catalog is lost, the copies aren't thrown away" with scenarios {
   with_game(() => {
     _ = output_of("capture /game")
     save_level(2)
-    edit_vault((path, bytes) => if path.ends_with("catalog.json") { none } else { bytes })
+    edit_vault((path, bytes) => if path.ends_with(".json") { none } else { bytes })
     expect run_command("capture /game").exit_code == 1 and copies() == ["hero 1", "world 1"]
   })
 }
@@ -642,6 +651,7 @@ test "a catalog with an impossible count is refused" with scenarios {
   with_game(() => {
     _ = output_of("capture /game")
     count = each(1, Int.max_value())
+    make_vault_bare()
     edit_vault((_, bytes) => bytes.replace(`"next_number":2`, "\"next_number\":{count}"))
     save_level(2)
     ran = run_command("capture /game")
@@ -654,6 +664,7 @@ test "a catalog that gives one number to two captures is refused" with scenarios
     _ = output_of("capture /game")
     save_level(2)
     _ = output_of("capture /game")
+    make_vault_bare()
     edit_vault((_, bytes) => bytes.replace(`"number":2`, `"number":1`))
     ran = run_command(each("capture /game", "restore /game 1", "trust /game 1", "list"))
     expect ran.exit_code == 1 and ran.stderr.contains("its captures are misnumbered")
@@ -918,6 +929,7 @@ test "a file that was already damaged isn't added as it was before" with scenari
 test "a catalog from before files were witnessed is still read" with scenarios {
   with_game(() => {
     _ = output_of("capture /game")
+    make_vault_bare()
     edit_vault((_, bytes) => match bytes.cut_bytes(`,"stillness"`) {
       (before, some(_)) => concat([before, "}"])
       (_, none) => bytes
@@ -1024,11 +1036,8 @@ test "a catalog that's cut short is refused, and neither it nor a copy is replac
   with_game(() => {
     _ = output_of("capture /game")
     save_level(2)
-    edit_vault((path, bytes) => if path.ends_with("catalog.json") {
-      copy bytes[..40]
-    } else {
-      bytes
-    })
+    if each(false, true) { make_vault_bare() }
+    edit_vault((path, bytes) => if path.ends_with(".json") { copy bytes[..40] } else { bytes })
 
     for command in ["capture /game", "restore /game 1", "mark /game hero.sav log", "list"] {
       ran = run_command(command)
@@ -1070,7 +1079,7 @@ test "every game is either listed or reported" (fates: Fates) with scenarios {
       write_file("/game{number}/a.sav", "a 1")
       _ = output_of("capture /game{number}")
       edit_vault((path, bytes) => {
-        if not (path.contains("/game{number}-") and path.ends_with("catalog.json")) { return bytes }
+        if not (path.contains("/game{number}-") and path.ends_with(".json")) { return bytes }
         match fate {
           :sound => bytes
           :cut_short => copy bytes[..40]
@@ -1330,6 +1339,9 @@ fn records_of(name: Str) -> List<Text> {
   scenarios.main_host()
     .edit_disk(disk => disk.files.filter_map((path, bytes) => {
       is_record = path.contains("/guardian/{name}-") and not path.contains("/copies/")
+
+      // A save that was killed may have left a hidden draft.
+      if path.cut_last('/').1?.starts_with(".") == true { return none }
       if is_record and not bytes.is_empty() { copy path } else { none }
     }))
     .sorted()
@@ -1456,5 +1468,48 @@ test "if every record is damaged, commands fail and change nothing" (damage: Dam
     ran = run_command(errand.arguments)
     expect ran.exit_code == 1 and ran.stdout == "" and ran.stderr.contains("the catalog in")
     expect scenarios.main_host().edit_disk(disk => copy disk.files) == was
+  })
+}
+
+test "a vault from before checksums opens quietly, and is protected from its next change on"
+    with scenarios {
+  set_time_limit(120s)
+  with_game(() => {
+    capture_a_loss()
+    listed = output_of("list")
+    make_vault_bare()
+    expect output_of("list") == listed
+
+    // A change that's interrupted doesn't look like damage.
+    _ = simulate(() => run_command("unpin /game 2"))
+    scenarios.power_loss()
+    expect output_of("list") == listed
+    _ = output_of("unpin /game 2")
+    remove_file(records_of("game")[each(0, 1)])
+    expect run_command("list").stdout == listed
+  })
+}
+
+test "after a capture is interrupted, the next one leaves it in both records" with scenarios {
+  set_time_limit(120s)
+  with_game(() => {
+    _ = output_of("capture /game")
+    save_level(2)
+    wait(10s)
+    _ = simulate(() => run_command("--keep 1 capture /game"))
+    _ = output_of("--keep 1 capture /game")
+    scenarios.power_loss()
+    remove_file(records_of("game")[each(0, 1)])
+    expect run_command("restore /game 2").exit_code == 0
+  })
+}
+
+test "a watcher reports a damaged record once, and repairs it" with scenarios {
+  with_game(() => {
+    watcher = start_watching()
+    garble_catalog("hero.sav", "herm.sav")
+    wait(5m)
+    expect watcher.stderr().lines() is [line] and line.contains("catalog.json in game-")
+    expect news(watcher) == [] and restore_each() == [("hero 1", "world 1")]
   })
 }

@@ -25,13 +25,8 @@ pub fn restore(edit turn: Vault, path: Path, source: Capture, choice: Choice) ->
     }
   }
 
-  claim before io.Folder.remove_tree(_, removed, _) { removed == staging_folder }
-  claim never uses files except [
-    files.read,
-    io.Folder.open_or_create,
-    io.Folder.remove_tree,
-    carry_out,
-  ]
+  claim never uses io.Folder.remove_tree except [clear_staging, Vault.save]
+  claim never uses files except [files.read, io.Folder.open_or_create, clear_staging, carry_out]
 
   folder = io.Folder.open_or_create(path)
   _ = capturing.survey(edit turn, folder)
@@ -39,16 +34,23 @@ pub fn restore(edit turn: Vault, path: Path, source: Capture, choice: Choice) ->
   plan = planning.plan(learner, source, planning.choose_slots(learner, source, choice))
   for name in plan.members { check_is_free(folder, name, plan.targets.get(name)) }
 
-  folder.remove_tree(staging_folder)
+  clear_staging(folder)
   preserved_as = carry_out(edit turn, folder, source, plan) catch e {
     // The failure that matters is the first. The next restore removes the folder if this can't.
-    folder.remove_tree(staging_folder) catch _ {}
+    clear_staging(folder) catch _ {}
     fail e
   }
 
-  folder.remove_tree(staging_folder)
+  clear_staging(folder)
   preserved = turn.catalog.history.find(preserved_as) else panic("it has just been pinned")
   Restored { plan, preserved }
+}
+
+fn clear_staging(folder: io.Folder) {
+  claim before io.Folder.remove_tree(_, removed, _) { removed == staging_folder }
+  claim never uses files except [io.Folder.remove_tree]
+
+  folder.remove_tree(staging_folder)
 }
 
 fn carry_out(edit turn: Vault, folder: io.Folder, source: Capture, plan: Plan) -> Int {
