@@ -1513,3 +1513,27 @@ test "a watcher reports a damaged record once, and repairs it" with scenarios {
     expect news(watcher) == [] and restore_each() == [("hero 1", "world 1")]
   })
 }
+
+test "a save that never rests is captured as unsettled, and that's pinned when it's lost"
+    with scenarios {
+  with_game(() => {
+    watcher = start_watching()
+    for second in 100..220 {
+      write_file("/game/game.srm", "level {second}")
+      wait(1s)
+    }
+
+    write_file("/game/game.srm", "")
+    wait(10s)
+    expect news(watcher) == [
+      "game.srm keeps changing, so it's captured in its pauses, as unsettled",
+      "capture 2: game.srm - unsettled",
+      "capture 3: game.srm - unsettled",
+      "capture 4: game.srm - unsettled",
+      "capture 5: game.srm - SUSPICIOUS: game.srm is blank. The last good capture is pinned.",
+    ]
+    expect undated_list().has("4 9 B unsettled; pinned") and undated_list().has("3 9 B unsettled")
+    _ = output_of("restore /game 4")
+    expect read_file("/game/game.srm")?.starts_with("level ") == true
+  })
+}
