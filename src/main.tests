@@ -1537,3 +1537,60 @@ test "a save that never rests is captured as unsettled, and that's pinned when i
     expect read_file("/game/game.srm")?.starts_with("level ") == true
   })
 }
+
+// The time between two writes, in tenths of a second. It's over a tenth of the settling time, and
+// under the whole of it.
+type Gap = Int where 6 <= it <= 29
+
+data Beat { writes_hero: Bool, writes_world: Bool, gap: Gap } where writes_hero or writes_world
+
+// A game writes these over and over.
+type Rhythm = List<Beat> where 1 <= it.size <= 4
+
+// Plays for a while, and returns what was on the disk after each write.
+fn play_restlessly(rhythm: Rhythm, time: Duration) -> List<FileSet> {
+  var played = 0s, states = List<FileSet>()
+  while played < time {
+    beat = rhythm[states.size % rhythm.size]
+    if beat.writes_hero { write_file("/game/hero.sav", "hero {100 + states.size}") }
+    if beat.writes_world { write_file("/game/world.sav", "world {100 + states.size}") }
+    states.push(on_disk())
+    wait(100ms * beat.gap)
+    played += 100ms * beat.gap
+  }
+
+  states
+}
+
+test "whatever its rhythm, a slot that doesn't rest is captured on time, and trusted once it does" (
+  rhythm: Rhythm,
+) with scenarios {
+  set_time_limit(120s)
+  with_game(() => {
+    watcher = start_watching()
+    save_level(2)
+    wait(10s)
+    began = Clock.now()
+    states = play_restlessly(rhythm, 200s)
+    expect news(watcher).count(line => line.contains("keeps changing")) == 1
+    expect news(watcher)[2..].all(line => line.ends_with(" - unsettled"))
+
+    // A file that the game leaves alone may come to be a slot of its own.
+    writes_hero = rhythm.any(beat => beat.writes_hero)
+    writes_world = rhythm.any(beat => beat.writes_world)
+    var last = began
+    for made in saved_history().captures[2..] {
+      expect 30s <= made.taken - last <= 60s and not made.is_trusted()
+      expect made.files.has("hero.sav") or not writes_hero
+      expect made.files.has("world.sav") or not writes_world
+      expect states.any(whole => is_part_of(made.files, whole))
+      last = made.taken
+    }
+
+    expect Clock.now() - last <= 60s
+    wait(10s)
+    past = saved_history()
+    expect past.at_age(:newest).is_trusted() and is_part_of(past.at_age(:newest).files, on_disk())
+    expect past.pinned.is_empty() and watcher.stderr() == ""
+  })
+}
