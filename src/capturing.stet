@@ -38,7 +38,7 @@ pub fn learn(edit turn: Vault, source: io.Folder, burst: [Text]) {
     // A file that can't be read teaches nothing. Its slot's capture reports the failure.
     stamp = game.stamp(source, name) catch _ { continue }
     seen = look_at(learner, source, name) catch _ { continue }
-    if seen?.contents == turn.catalog.history.latest_contents(name) {
+    if seen?.contents == turn.catalog.history.contents_at_last_rest(name) {
       // The game wrote the same bytes again, so only the stamp is new.
       if seen is some(same) {
         turn.catalog.stillness.note(name, :present(same.contents), stamp)

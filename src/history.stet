@@ -11,18 +11,31 @@ pub data Warning { file: Text, loss: Loss }
 
 pub type Origin = saved | before_restore | restored(from: Int)
 
+// Whether a save had settled. Any but a settled one may be a mix of two saves.
+pub type Rest =
+  | settled
+  | restless  // it was copied in a pause, and is captured again once it rests
+  | put_back  // it's what a restore of an unsettled capture left, so its resting shows nothing
+
 pub data Capture {
   number: Int,
   taken: Moment,
   origin: Origin,
   files: FileSet,
   warnings: List<Warning> = [],
+  rest: Rest = :settled,
+}
+
+pub fn Capture.is_suspicious(self) -> Bool {
+  claim result == (@warnings.size > 0)
+
+  not @warnings.is_empty()
 }
 
 pub fn Capture.is_trusted(self) -> Bool {
-  claim result == (@warnings.size == 0)
+  claim result == (@warnings.size == 0 and @rest is :settled)
 
-  @warnings.is_empty()
+  not @is_suspicious() and @rest is :settled
 }
 
 // Returns none if the file was absent, or isn't part of this capture.
@@ -54,12 +67,12 @@ pub type History {
     every number in old @pinned { @pinned.has(number) }
   }
 
-  // Only the player makes a suspicious capture trusted.
+  // Only the player makes a suspicious or unsettled capture trusted.
   claim every method except [trust] {
     if (old self).is_in_order() {
       every was in old @captures {
         every now in @captures {
-          if now.number == was.number { now.warnings == was.warnings }
+          if now.number == was.number { now.warnings == was.warnings and now.rest == was.rest }
         }
       }
     }
@@ -126,8 +139,13 @@ pub fn History.previous(self, name: Str) -> Int? {
   @captures.find_last_where(capture => capture.files.has(name))
 }
 
-pub fn History.latest_contents(self, name: Str) -> Contents? {
-  @captures[try @previous(name)].contents_of(name)
+// Passes over the captures that were taken in the middle of a burst.
+pub fn History.contents_at_last_rest(self, name: Str) -> Contents? {
+  newest = try @captures.last_where(capture => {
+    capture.files.has(name) and capture.rest is not :restless
+  })
+
+  newest.contents_of(name)
 }
 
 // Returns the position of the newest trusted capture that the file is part of.
@@ -144,7 +162,7 @@ pub fn History.last_trusted(self, name: Str) -> Int? {
 }
 
 // Whether the slot's newest capture already has all of these files as they are.
-pub fn History.is_up_to_date(self, files: FileSet) -> Bool {
+pub fn History.is_up_to_date(self, files: FileSet, is_settled: Bool = true) -> Bool {
   // No change is passed over, not even one back to how the file was in an older capture.
   claim if result {
     every name, version in files {
@@ -152,8 +170,16 @@ pub fn History.is_up_to_date(self, files: FileSet) -> Bool {
     }
   }
 
+  // Nor is a save that has come to rest since it was captured.
+  claim if result and is_settled {
+    every name, _ in files {
+      @previous(name) is some(at) and @captures[at].rest is not :restless
+    }
+  }
+
   newest = @captures.last_where(capture => files.any((name, _) => capture.files.has(name)))
     else return false
+  if is_settled and newest.rest is :restless { return false }
   files.all((name, version) => newest.files.get(name) == version)
 }
 
@@ -270,9 +296,34 @@ fn loss_since(
   contents.loss(was, now)
 }
 
+// Whether some of these files are still just what a restore of an unsettled capture left.
+fn History.holds_what_was_put_back(self, files: FileSet) -> Bool {
+  claim result == any at, capture in @captures {
+    capture.rest is :put_back
+      and (any name, _ in files { @previous(name) == at })
+      and every name, version in capture.files { not files.has(name) or files[name] == version }
+  }
+
+  for at, capture in @captures {
+    if capture.rest is :put_back
+        and files.any((name, _) => @previous(name) == at)
+        and capture.files.all((name, version) => not files.has(name) or files[name] == version) {
+      return true
+    }
+  }
+
+  false
+}
+
 // Adds a capture, and returns its number. It's judged against the last trusted one as well as the
 // previous one, so that writing a damaged save twice doesn't make it trusted.
-pub fn History.add(edit self, taken: Moment, take files: FileSet, origin: Origin = :saved) -> Int {
+pub fn History.add(
+  edit self,
+  taken: Moment,
+  take files: FileSet,
+  origin: Origin = :saved,
+  is_settled: Bool = true,
+) -> Int {
   claim @captures.size == old @captures.size + 1
   claim identical(@captures[..@captures.size - 1], old @captures[..])
   claim @captures.last() is some(new) and new.number == result and identical(new.files, old files)
@@ -288,23 +339,35 @@ pub fn History.add(edit self, taken: Moment, take files: FileSet, origin: Origin
             old files,
             (old self).succeeded(old files, yardstick),
           ) is not none {
-        @pinned.has(@captures[at].number) and not @captures[@captures.size - 1].is_trusted()
+        @pinned.has(@captures[at].number) and @captures[@captures.size - 1].is_suspicious()
       }
     }
   }
 
-  // A healthy save is trusted, and pins nothing.
+  // A save that hadn't settled isn't trusted, and nor is one that a restore has put back.
+  claim (@captures[@captures.size - 1].rest is :settled)
+    == (is_settled and not (old self).holds_what_was_put_back(old files))
+
+  // A healthy save raises no alarm and pins nothing, whether or not it had settled.
   claim if (old self).is_healthy(old files) {
     @pinned == old @pinned
       and if every name, _ in old files { not @restoring.has(name) } {
-        @captures[@captures.size - 1].is_trusted()
+        not @captures[@captures.size - 1].is_suspicious()
       }
   }
 
   // Files that may be halfway through a restore are never trusted.
   claim identical(@restoring, old @restoring)
   claim every name, _ in old files {
-    if @restoring.has(name) { not @captures[@captures.size - 1].is_trusted() }
+    if @restoring.has(name) { @captures[@captures.size - 1].is_suspicious() }
+  }
+
+  rest: Rest = if @holds_what_was_put_back(files) {
+    :put_back
+  } else if is_settled {
+    :settled
+  } else {
+    :restless
   }
 
   since_trusted = @succeeded(files, :last_trusted)
@@ -327,7 +390,7 @@ pub fn History.add(edit self, taken: Moment, take files: FileSet, origin: Origin
   }
 
   number = @next_number
-  @captures.push(Capture { number, taken, origin, files, warnings })
+  @captures.push(Capture { number, taken, origin, files, warnings, rest })
   @next_number += 1
   number
 }
@@ -365,16 +428,17 @@ pub fn History.begin_restore(
 }
 
 // A trusted save that the player has chosen is the new yardstick, even if it's smaller. A
-// suspicious one stays so, even if it shows no loss, as a mix of two saves doesn't.
+// suspicious or unsettled one stays so, even if it shows no loss, as a mix of two saves doesn't.
 pub fn History.finish_restore(edit self, now: Moment, source: Capture, targets: FileSet) {
   claim @captures.size == old @captures.size + 1
   claim identical(@captures[..@captures.size - 1], old @captures[..])
   claim @captures.last() is some(new) and identical(new.files, targets)
   claim if source.is_trusted() { @captures[@captures.size - 1].is_trusted() }
   claim every warning in source.warnings {
-    if targets.has(warning.file) { not @captures[@captures.size - 1].is_trusted() }
+    if targets.has(warning.file) { @captures[@captures.size - 1].is_suspicious() }
   }
 
+  claim if source.rest is not :settled { @captures[@captures.size - 1].rest is :put_back }
   claim every name: Text {
     @restoring.has(name) == ((old @restoring).has(name) and not targets.has(name))
   }
@@ -382,7 +446,8 @@ pub fn History.finish_restore(edit self, now: Moment, source: Capture, targets: 
   @restoring.retain((name, _) => not targets.has(name))
   _ = @add(now, targets, :restored(source.number))
   edit restored = @captures[@captures.size - 1]
-  if source.is_trusted() or restored.is_trusted() {
+  restored.rest = if source.rest is :settled { :settled } else { :put_back }
+  if source.is_trusted() or not restored.is_suspicious() {
     restored.warnings = source.warnings.filter(warning => targets.has(warning.file))
   }
 }
@@ -391,13 +456,13 @@ pub fn History.finish_restore(edit self, now: Moment, source: Capture, targets: 
 // unfinished restore has left of a file, that restore is over. One that was preserved beforehand
 // doesn't show that.
 pub fn History.trust(edit self, number: Int) {
-  // That capture loses its warnings, and no other changes.
+  // That capture loses its warnings and counts as settled, and no other changes.
   claim @captures.size == old @captures.size
   claim if (old self).is_in_order() {
     every at, was in old @captures {
       identical(
         @captures[at],
-        if was.number == number { Capture { ..was, warnings: [] } } else { was },
+        if was.number == number { Capture { ..was, warnings: [], rest: :settled } } else { was },
       )
     }
   }
@@ -411,6 +476,7 @@ pub fn History.trust(edit self, number: Int) {
 
   at = @captures.find_where(capture => capture.number == number) else return
   @captures[at].warnings.clear()
+  @captures[at].rest = :settled
   if @captures[at].origin is not :saved { return }
   for name in @restoring.keys() {
     if @previous(name) == at { _ = @restoring.swap_remove(name) }
@@ -513,7 +579,7 @@ fn History.is_last_trusted_copy(self, at: Int) -> Bool {
   @captures[at].files.any((name, version) => version is not :absent and @last_trusted(name) == at)
 }
 
-// Makes room for the newest capture, by dropping old ones of its own kind, trusted or suspicious.
+// Makes room for the newest capture, by dropping old ones of its own kind, trusted or not.
 pub fn History.make_room(edit self, keep: Keep) {
   claim @pinned == old @pinned
   claim every capture in old @captures {
@@ -527,7 +593,7 @@ pub fn History.make_room(edit self, keep: Keep) {
     @has(newest)
   }
 
-  // A suspicious save pushes out no trusted one at all.
+  // A suspicious or unsettled save pushes out no trusted one at all.
   claim if (old @captures).last() is some(newest) and not newest.is_trusted() {
     every capture in old @captures {
       if capture.is_trusted() { @has(capture) }

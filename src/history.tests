@@ -2,11 +2,12 @@ import ./helpers { file_set }
 
 fn History.save(edit self, files: [(Str, Str?)]) { _ = @add(Moment.epoch(), file_set(files)) }
 
-// Returns the captures' numbers, with ? after one that's suspicious and * after one that's pinned.
+// Returns the captures' numbers, with ? after one that's suspicious, ~ after one that's unsettled
+// and * after one that's pinned.
 fn History.summary(self) -> Text {
   @captures
     .map(capture => {
-      doubt = if capture.is_trusted() { "" } else { "?" }
+      doubt = if capture.is_suspicious() { "?" } else if capture.is_trusted() { "" } else { "~" }
       pin = if @pinned.has(capture.number) { "*" } else { "" }
       "{capture.number}{doubt}{pin}"
     })
@@ -371,4 +372,65 @@ test "trusting the newest capture since an unfinished restore ends it, and an ol
   history.trust(number)
   history.save([("a", "level 5")])
   expect history.summary() == expected
+}
+
+fn History.save_unsettled(edit self, text: Str) {
+  _ = @add(Moment.epoch(), file_set([("a", text)]), is_settled: false)
+}
+
+test "being unsettled pins nothing, but a loss before or after it does" {
+  var history = history_of(["level 1"])
+  history.save_unsettled("a long adventure")
+  expect history.summary() == "1 2~"
+  history.save_unsettled("level 3")
+  expect history.summary() == "1 2~* 3?"
+  history.save_unsettled("")
+  expect history.summary() == "1* 2~* 3?* 4?"
+}
+
+test "unsettled captures share their room with suspicious ones" {
+  var history = history_of(["level 1", "level 2", "", "level 3"])
+  for level in 4..=6 {
+    history.save_unsettled("level {level}")
+    history.make_room(2)
+  }
+
+  expect history.summary() == "1 2* 4 6~ 7~"
+}
+
+test "an unsettled save is captured again once it rests, unless the player has trusted it" {
+  var history = History.new()
+  history.save_unsettled("level 1")
+  files = file_set([("a", "level 1")])
+  expect history.is_up_to_date(files, is_settled: false) and not history.is_up_to_date(files)
+  history.trust(1)
+  expect history.summary() == "1" and history.is_up_to_date(files)
+}
+
+test "an unsettled save that's restored stays unsettled, until the game changes it" {
+  var history = history_of(["level 1"])
+  history.save_unsettled("level 2")
+  source = copy history.captures[1]
+  _ = history.begin_restore(Moment.epoch(), file_set([("a", "level 3")]), 2, source.files)
+  history.finish_restore(Moment.epoch(), source, source.files)
+  expect history.is_up_to_date(source.files)
+
+  // The slot may have another file, which the restore left alone.
+  history.save([("a", "level 2"), ("b", "level 1")])
+  expect history.is_up_to_date(file_set([("a", "level 2"), ("b", "level 1")]))
+  history.save([("a", "level 4"), ("b", "level 1")])
+  expect history.summary() == "1 2~* 3* 4~ 5~ 6"
+}
+
+test "preserving what such a restore left doesn't make it trusted" {
+  var history = history_of(["level 1"])
+  history.save_unsettled("level 2")
+  for number in [2, 1] {
+    source = copy history.captures[number - 1]
+    current = copy history.captures[history.captures.size - 1].files
+    _ = history.begin_restore(Moment.epoch(), current, number, source.files)
+    history.finish_restore(Moment.epoch(), source, source.files)
+  }
+
+  expect history.summary().ends_with("4~ 5~* 6")
 }

@@ -18,7 +18,7 @@ import ./wording
 // Captures saved games, and protects the last good one when progress seems to vanish.
 data Guardian {
   vault: cli.File?,  // where captures are kept (default: ~/.local/share/guardian)
-  keep: Keep = 10,   // how many trusted captures to keep of each slot, and how many suspicious ones
+  keep: Keep = 10,   // how many trusted captures to keep of each slot, and how many others
   command: Command,
 }
 
@@ -28,7 +28,7 @@ type Command =
   | list(folder: cli.File?)         // print the dated list of a game's captures, or of every game's
   // put a capture back, after preserving what's there
   | restore(folder: cli.File, number: Int, Restore)
-  | trust(folder: cli.File, number: Int)  // accept a suspicious capture, such as a new game
+  | trust(folder: cli.File, number: Int)  // accept a suspicious or unsettled capture
   | unpin(folder: cli.File, number: Int)  // let a pinned capture be dropped when it's old
   | mark(folder: cli.File, file: Text, role: Role)  // say whether a file is a save or a log
 

@@ -28,6 +28,7 @@ pub fn print(line: Str) { Console.print(printf.replace_control_chars(line)) }
 pub fn announcement(capture: Capture) -> Text {
   line = "capture {capture.number}: {abridged(capture.files.keys())}"
   if capture.is_trusted() { return line }
+  if not capture.is_suspicious() { return "{line} - unsettled" }
   "{line} - SUSPICIOUS: {warnings_of(capture)}. The last good capture is pinned."
 }
 
@@ -58,9 +59,14 @@ pub fn restored(number: Int, done: Restored) -> List<Text> {
   lines
 }
 
+fn standing(capture: Capture) -> Text {
+  if capture.is_suspicious() { return "SUSPICIOUS: {warnings_of(capture)}" }
+  if capture.is_trusted() { "trusted" } else { "unsettled" }
+}
+
 fn row(past: History, capture: Capture, slot: Slot, local: Zone) -> List<Text> {
   var remarks = List<Text>()
-  remarks.push(if capture.is_trusted() { "trusted" } else { "SUSPICIOUS: {warnings_of(capture)}" })
+  remarks.push(standing(capture))
   if past.pinned.has(capture.number) { remarks.push("pinned") }
   match capture.origin {
     :saved => {}
