@@ -5,19 +5,19 @@
 - **How long does a pin last?** Until the player releases it, even if later saves look healthy. They may belong to a new game that was started because the old one had vanished.
 - **Is a save suspicious if the game wrote only some of its files, each of them whole?** No, since games also do that on purpose. The capture before it stays in the list like any other.
 - **Has a numbered save been lost if another takes its place?** No, or rotating autosaves would be pinned at every save. So if game1.sav vanishes just as a new game2.sav of about its size appears, nothing is pinned. If more vanish than appear, as when a game clears out several old autosaves at once, that's suspicious.
-- **Should a save that never rests be captured?** It isn't, since the spec waits for a burst to settle. So if an emulator rewrites its save every second or two, and is killed, the last capture is from before that session, and the watcher gives no warning. A shorter `--settle` helps. Capturing between writes would protect more, at the risk of a mix of two saves.
 - **Should `capture` wait for a save to settle?** It doesn't. If it's run while a game pauses between two files, that mix is captured and trusted. Only the watcher waits.
 - **Is a text save that only grows a log?** It's taken for one, unless "sav" is in its name. So a moves.txt stops being protected, and leaves the list, until it's marked as a save. Going by names alone would avoid that, but would let an unnamed log raise false alarms.
 - **Should a restore remove the folders that it empties?** It leaves them, and captures don't record folders. A game that loads its highest-numbered folder would find that one empty.
 
 ## Rules that must always hold
-1. A capture is never a mix of two saves: if any of its files is seen to change during the copy, it's thrown away and tried again.
+1. A settled capture is never a mix of two saves. Any copy is thrown away and tried again if one of its files is seen to change meanwhile.
 2. When a file of my save suddenly shrinks, goes blank or vanishes, the capture before it is pinned, and it stays until I release it.
 3. A suspicious save never pushes out my last trusted one.
 4. Restoring never costs me what I have now: that's safely in the vault before any file is touched.
 5. A capture in the list gives back exactly the bytes that were captured, even after a kill or a power cut. If a copy is damaged, the restore is refused.
 6. Only a restore writes in my game's folder, and only to the slot that I asked for.
 7. One damaged record in the vault never loses me a capture, or gives me a wrong one.
+8. A save that hadn't settled is never trusted unless I say so, and never pushes out a trusted one.
 
 ## Other rules
 ### Slots and logs
@@ -29,13 +29,20 @@
 - Links inside a game's folder aren't followed, and folders that can't be read are left out. Both are reported by `capture`, and when a watch starts. A file that can't be read stops its slot from being captured or restored, until it's marked as a log. So does a captured file whose folder can no longer be read. Neither counts as vanished.
 
 ### Capturing
-- A file that keeps changing for ten settling times no longer holds up other slots. Its own slot waits until it rests.
+- A file that keeps changing for ten settling times no longer holds up other slots.
 - A copy is also thrown away if a new file has appeared in its slot meanwhile. A restore is then refused.
 - The watcher retries a thrown-away copy once the slot has settled again, and any other failure each minute. `capture` tries five times, a second apart, and then fails.
 - The watcher also lists the folder each minute, to find writes that Linux doesn't report, and captures at its start whatever it missed.
 - A folder that's missing is waited for, and nothing is captured or dropped meanwhile. A second watcher of a game stands by until the first has gone.
 - A game is known by its folder's real path, so a folder that moves starts a new list. One that has been deleted is still found through a link. The vault and a game's folder can't be inside each other.
 - A save that's the same as the slot's newest capture isn't captured again. Captures are ordered by number, whatever the clock says.
+
+### Saves that don't rest
+- A slot has rested if none of its files has changed for a settling time. When one hasn't for ten, the watcher says so, once until it next rests. It captures the slot as unsettled in the next pause of a tenth of a settling time, and again in the first pause after each ten more, if it has changed. A copy that's thrown away is tried again in the next pause, without a word. Any other failure is reported, and tried again after ten settling times.
+- An unsettled capture is kept, compared, pinned and trusted as a suspicious one is, and they share their room. Being unsettled pins nothing. If it has lost something, it's shown only as SUSPICIOUS.
+- Once the slot rests it's captured again, even with the same bytes, unless the player has trusted the unsettled capture.
+- What's restored from an unsettled capture stays unsettled, however long it rests, until one of its files changes or the player trusts it.
+- Two files of a slot that both keep changing stay in one slot, even if they take turns. A chatty log is captured as unsettled until it's found out.
 
 ### The vault
 - A game's catalog is kept in two records, catalog.json and spare.json, each with a checksum that also covers the name of their folder. If one is damaged, lost or unreadable, commands answer from the other, and say so on standard error. Any command but `list` then repairs it if it succeeds, and so does a watcher, within a minute.

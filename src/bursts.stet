@@ -11,7 +11,12 @@ pub type Bursts { settle: Duration, pending: Map<Text, Activity> = Map() }
 pub fn Bursts.new(settle: Duration) -> Bursts { Bursts { settle } }
 
 // How long a file may keep changing before it's restless.
-pub fn Bursts.patience(self) -> Duration { @settle * 10 }
+pub fn patience_for(settle: Duration) -> Duration { settle * 10 }
+
+// How long a restless slot has to be quiet before it's copied.
+pub fn pause_for(settle: Duration) -> Duration { settle / 10 }
+
+pub fn Bursts.patience(self) -> Duration { patience_for(@settle) }
 
 pub fn Bursts.note(edit self, path: Str, now: MonotonicTime) {
   @pending.get_or_insert(path, Activity { first: now, last: now }).last = now

@@ -75,12 +75,15 @@ pub fn capture_slot(
   edit turn: Vault,
   source: io.Folder,
   slot: [Text],
+  is_settled: Bool,
   keep: Keep,
   was_disturbed: fn() -> Bool,
 ) -> Capture? {
   // Nothing enters the history unless its copy held still.
-  claim before History.add(_, _, added) {
-    last copying.copy_slot(_, _, slot) returned copied and identical(copied, added)
+  claim before History.add(_, _, added, _, settled) {
+    last copying.copy_slot(_, _, slot) returned copied
+      and identical(copied, added)
+      and settled == is_settled
   }
 
   claim before History.add { fail_if_joined(_, _, slot) returned _ }
@@ -89,8 +92,8 @@ pub fn capture_slot(
   // A slot that has changed is judged and saved, and room is made only after its pins are set.
   claim if succeeds {
     last copying.copy_slot returned copied
-      and (any History.is_up_to_date(_, compared) returned is_same {
-        is_same and identical(compared, copied)
+      and (any History.is_up_to_date(_, compared, settled) returned is_same {
+        is_same and identical(compared, copied) and settled == is_settled
       } or (History.add returned _ and Vault.save returned _))
   }
 
@@ -113,9 +116,9 @@ pub fn capture_slot(
   edit seen = turn.catalog.stillness
   past.widen(slot, seen)
   for at, name in slot { seen.note(name, files[name], stamps[at]) }
-  if past.is_up_to_date(files) { return none }
+  if past.is_up_to_date(files, is_settled) { return none }
   fail_if_joined(turn, source, slot)
-  number = turn.catalog.history.add(Clock.now(), files)
+  number = turn.catalog.history.add(Clock.now(), files, :saved, is_settled)
   witness_others(edit turn.catalog.stillness, source, files, number)
   turn.catalog.history.make_room(keep)
   turn.save()
@@ -142,7 +145,7 @@ pub fn capture_with_retries(
 ) -> Capture? {
   var names = copy slot
   for _ in 1..max_attempts {
-    return capture_slot(edit turn, source, names, keep, () => false) catch Moved(_) {
+    return capture_slot(edit turn, source, names, true, keep, () => false) catch Moved(_) {
       _ = tasks.sleep(pause_between_attempts)
 
       // The save that got in the way may have added or removed files.
@@ -153,5 +156,5 @@ pub fn capture_with_retries(
     }
   }
 
-  capture_slot(edit turn, source, names, keep, () => false)
+  capture_slot(edit turn, source, names, true, keep, () => false)
 }

@@ -28,8 +28,8 @@ type Command =
   | list(folder: cli.File?)         // print the dated list of a game's captures, or of every game's
   // put a capture back, after preserving what's there
   | restore(folder: cli.File, number: Int, Restore)
-  | trust(folder: cli.File, number: Int)  // accept a suspicious or unsettled capture
-  | unpin(folder: cli.File, number: Int)  // let a pinned capture be dropped when it's old
+  | trust(folder: cli.File, number: Int)            // accept a suspicious or unsettled capture
+  | unpin(folder: cli.File, number: Int)            // let a pinned capture be dropped when it's old
   | mark(folder: cli.File, file: Text, role: Role)  // say whether a file is a save or a log
 
 data Watch {

@@ -149,6 +149,10 @@ fn news(watcher: HostProcess) -> List<Text> {
     .split_off(2)
 }
 
+fn keeps_changing(names: Str) -> Text {
+  "the save in {names} keeps changing, so it's copied in its pauses, and may be a mix"
+}
+
 test "a slow save is captured once, after it settles" with scenarios {
   with_game(() => {
     watcher = start_watching()
@@ -327,8 +331,14 @@ test "a chatty log is found out, and then neither delays a capture nor raises an
 
     write_file("/game/out.txt", "")
     wait(2m)
-    expect news(watcher)
-      == ["out.txt is a log, so it isn't captured", "capture 2: hero.sav, world.sav"]
+    expect news(watcher) == [
+      keeps_changing("out.txt"),
+      "capture 2: out.txt - unsettled",
+      "capture 3: out.txt - unsettled",
+      "capture 4: out.txt - unsettled",
+      "out.txt is a log, so it isn't captured",
+      "capture 5: hero.sav, world.sav",
+    ]
     expect output_of("list").ends_with("  logs, which aren't captured: out.txt\n")
   })
 }
@@ -342,9 +352,13 @@ test "a file that never rests doesn't keep a save from being captured" with scen
       wait(1s)
     }
 
-    expect news(watcher) == ["capture 2: hero.sav, world.sav"]
+    expect news(watcher) == [
+      keeps_changing("clock.dat"),
+      "capture 2: clock.dat - unsettled",
+      "capture 3: hero.sav, world.sav",
+    ]
     wait(3s)
-    expect news(watcher)[1..] == ["capture 3: clock.dat"]
+    expect news(watcher)[3..] == ["capture 4: clock.dat - unsettled", "capture 5: clock.dat"]
   })
 }
 
@@ -1405,11 +1419,11 @@ fn capture_a_loss() {
   wait(10s)
 }
 
-// Returns the list without the captures' times.
+// Returns the list without the captures' dates and times.
 fn undated_list() -> List<Text> {
-  output_of("list /game")
-    .lines()
-    .map(line => { line.words().filter(word => word.count(":") != 2).join(" ") })
+  output_of("list /game").lines().map(line => {
+    line.words().filter(word => word.count(":") != 2 and word.count("-") != 2).join(" ")
+  })
 }
 
 // Runs a command after damage to each of the game's records in turn, and checks that it ends as it
@@ -1517,6 +1531,7 @@ test "a watcher reports a damaged record once, and repairs it" with scenarios {
 test "a save that never rests is captured as unsettled, and that's pinned when it's lost"
     with scenarios {
   with_game(() => {
+    write_file("/game/game.srm", "level 1")
     watcher = start_watching()
     for second in 100..220 {
       write_file("/game/game.srm", "level {second}")
@@ -1526,15 +1541,22 @@ test "a save that never rests is captured as unsettled, and that's pinned when i
     write_file("/game/game.srm", "")
     wait(10s)
     expect news(watcher) == [
-      "game.srm keeps changing, so it's captured in its pauses, as unsettled",
+      keeps_changing("game.srm"),
       "capture 2: game.srm - unsettled",
       "capture 3: game.srm - unsettled",
       "capture 4: game.srm - unsettled",
       "capture 5: game.srm - SUSPICIOUS: game.srm is blank. The last good capture is pinned.",
+      "capture 6: game.srm - SUSPICIOUS: game.srm is blank. The last good capture is pinned.",
     ]
     expect undated_list().has("4 9 B unsettled; pinned") and undated_list().has("3 9 B unsettled")
     _ = output_of("restore /game 4")
-    expect read_file("/game/game.srm")?.starts_with("level ") == true
+    expect read_file("/game/game.srm") == "level 190"
+
+    // The restored files rest, but that doesn't show that they're one save.
+    wait(2m)
+    expect news(watcher).size == 6 and undated_list().has("8 9 B unsettled; restored from 4")
+    _ = output_of("trust /game 8")
+    expect undated_list().has("8 9 B trusted; restored from 4")
   })
 }
 
@@ -1592,5 +1614,81 @@ test "whatever its rhythm, a slot that doesn't rest is captured on time, and tru
     past = saved_history()
     expect past.at_age(:newest).is_trusted() and is_part_of(past.at_age(:newest).files, on_disk())
     expect past.pinned.is_empty() and watcher.stderr() == ""
+  })
+}
+
+// Rewrites hero.sav and then world.sav, over and over.
+fn save_every(gap: Duration, count: Int) {
+  for level in 100..100 + count {
+    write_file("/game/hero.sav", "hero {level}")
+    wait(gap / 10)
+    write_file("/game/world.sav", "world {level}")
+    wait(gap - gap / 10)
+  }
+}
+
+test "files that are restless from the start stay in one slot, and each unrest is reported once"
+    with scenarios {
+  with_game(() => {
+    watcher = start_watching()
+    for _ in 0..2 {
+      save_every(1s, 35)
+      wait(10s)
+    }
+
+    expect news(watcher) == [
+      keeps_changing("hero.sav, world.sav"),
+      "capture 2: hero.sav, world.sav - unsettled",
+      "capture 3: hero.sav, world.sav",
+      keeps_changing("hero.sav, world.sav"),
+      "capture 4: hero.sav, world.sav - unsettled",
+      "capture 5: hero.sav, world.sav",
+    ]
+  })
+}
+
+test "a restless slot isn't captured if it never pauses, or if it's as it was" with scenarios {
+  with_game(() => {
+    watcher = start_watching()
+    if each(false, true) {
+      save_every(250ms, 300)
+    } else {
+      for _ in 0..75 {
+        write_file("/game/hero.sav", "hero 1")
+        wait(1s)
+      }
+    }
+
+    expect news(watcher) == [keeps_changing("hero.sav, world.sav")] and watcher.stderr() == ""
+  })
+}
+
+test "a copy in a pause is thrown away if the game writes during it" with scenarios {
+  set_time_limit(120s)
+  with_game(() => {
+    watcher = start_watching()
+    save_every(1s, 30)
+    save_level(2)
+    operation = each(1..=most_operations)
+    (_, began) = sim.pause_at_file_operation(operation, 1m, () => wait(1s), _ => save_level(3))
+    if operation == most_operations { expect began is none }
+    wait(10s)
+    expect news(watcher).any(line => line.ends_with(" - unsettled"))
+    expect captured_levels() is [1, 2, 2] | [1, 2, 3] | [1, 3, 3]
+  })
+}
+
+test "a restless slot that can't be captured is tried again, and not at every pause"
+    with scenarios {
+  with_game(() => {
+    watcher = start_watching()
+    vault_folder = copy records_of("game")[0].trim_suffix("/catalog.json")
+    locked = system.any_path(each(vault_folder, "{vault_folder}/copies"))
+    set_mode(locked, no_access)
+    save_every(1s, 100)
+    expect 1 <= watcher.stderr().lines().size <= 10
+    set_mode(locked, full_access)
+    save_every(1s, 40)
+    expect news(watcher).last()?.ends_with("hero.sav, world.sav - unsettled") == true
   })
 }

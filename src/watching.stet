@@ -1,4 +1,5 @@
-// Watches one game's folder, and captures its slots as they settle.
+// Watches one game's folder, and captures its slots as they settle, or in their pauses if they
+// never do.
 import file_watch { TreeWatch }
 import io
 import system
@@ -9,6 +10,8 @@ import ./capturing
 import ./copying { Moved }
 import ./game
 import ./history { Keep }
+import ./learning { Learner }
+import ./unrest { Unrest }
 import ./vault { Vault }
 import ./wording
 
@@ -37,11 +40,14 @@ type Watcher {
   top: io.Stat,
   events: TreeWatch,
   bursts: Bursts,
-  listed: Map<Text, io.Stat>,  // the files at the last check
-  owed: Set<Text> = Set(),     // the paths that have settled, and whose slots aren't captured yet
+  unrest: Unrest,
+  slots: List<List<Text>> = [],  // as they were in the last turn
+  listed: Map<Text, io.Stat>,    // the files at the last check
+  owed: Set<Text> = Set(),       // the paths that have settled, and whose slots aren't captured yet
   logs: Set<Text> = Set(),
   next_check: MonotonicTime,
   next_study: MonotonicTime,
+  next_review: MonotonicTime,
   retry_at: MonotonicTime? = none,
 }
 
@@ -74,9 +80,11 @@ fn watch_until_failure(path: Path, options: Options, on_start: fn()) {
     top,
     events,
     bursts: Bursts.new(options.settle),
+    unrest: Unrest.new(options.settle),
     listed: listing.files,
     next_check: now + check_interval,
     next_study: now,
+    next_review: now,
   }
 
   on_start()
@@ -87,15 +95,24 @@ fn watch_until_failure(path: Path, options: Options, on_start: fn()) {
   watcher.take_turn([])
 
   // The game may have saved while nobody was watching.
-  watcher.note_path("")
+  watcher.bursts.note("", Clock.monotonic())
   while not tasks.is_canceled() { watcher.step() }
 }
 
 fn Watcher.say(self, line: Str) { wording.print("{@game_path}: {line}") }
 
+// With a short settling time, waiting for all of `catch_up_time` would use up a pause.
+fn Watcher.least_wait(self) -> Duration {
+  max(min(catch_up_time, bursts.pause_for(@options.settle) / 4), 1ms)
+}
+
 fn Watcher.step(edit self) {
-  wake_at = min(@next_check, min(@bursts.deadline() else @next_check, @retry_at else @next_check))
-  _ = tasks.limit_waits(max(wake_at - Clock.monotonic(), catch_up_time), () => @take_events())
+  var wake_at = @next_check
+  for deadline in [@bursts.deadline(), @unrest.deadline(), @retry_at] {
+    if deadline is some(time) { wake_at = min(wake_at, time) }
+  }
+
+  _ = tasks.limit_waits(max(wake_at - Clock.monotonic(), @least_wait()), () => @take_events())
 
   now = Clock.monotonic()
   is_check_due = @next_check <= now
@@ -107,15 +124,31 @@ fn Watcher.step(edit self) {
 
   settled = @bursts.take_settled(now)
   @owed.extend(settled.together + settled.apart)
+  @unrest.forget_rested(now)
   is_retry_due = @retry_at is some(time) and time <= now
   has_news = settled != bursts.Settled {} or not restless.is_empty()
 
   // Each check has a turn too, which retries what has failed and takes up the player's marks.
-  if not (has_news or is_retry_due or is_check_due) { return }
+  if not (has_news or is_retry_due or is_check_due or not @unrest.ready(now).is_empty()) {
+    if @next_review <= now { @review_slots() }
+    return
+  }
+
   @retry_at = none
   @take_turn([settled.together, restless]) catch e {
     Log.line("guardian: {@game_path} wasn't captured, and will be tried again: {e}")
+    for slot in @unrest.ready(Clock.monotonic()) { @put_off(slot, @bursts.patience()) }
   }
+}
+
+fn Watcher.review_slots(edit self) {
+  now = Clock.monotonic()
+  for slot in @unrest.review(@slots, now) { @say(wording.restless(slot)) }
+  @next_review = now + @options.settle
+}
+
+fn Watcher.put_off(edit self, slot: [Text], delay: Duration) {
+  @unrest.put_off(slot, Clock.monotonic() + delay)
 }
 
 // Waits for some events and notes them. Returns false if none came in time.
@@ -137,7 +170,10 @@ fn Watcher.note(edit self, change: unix.Change) {
 }
 
 fn Watcher.note_path(edit self, path: Str) {
-  if not @logs.has(path) { @bursts.note(path, Clock.monotonic()) }
+  if @logs.has(path) { return }
+  now = Clock.monotonic()
+  @bursts.note(path, now)
+  @unrest.note(path, now)
 }
 
 // The folder is only held open while it's in use, so that its disk can be unmounted.
@@ -157,24 +193,41 @@ fn Watcher.check_listing(edit self, now: MonotonicTime) {
   @next_check = now + check_interval
 }
 
-// Learns from each of the bursts, and captures the slots that are owed.
+// Learns from each of the bursts, and captures the slots that are owed or are restless and ready.
 fn Watcher.take_turn(edit self, lessons: [List<Text>]) {
   var turn = Vault.open(@options.vault, @game_path)
   source = @open_folder()
   _ = capturing.survey(edit turn, source)
-  for burst in lessons { capturing.learn(edit turn, source, burst) }
+  for burst in lessons {
+    capturing.learn(edit turn, source, @whole_burst(burst, turn.catalog.learner))
+  }
+
   @update_logs(Set.of(turn.catalog.learner.log_names()))
-  owed_slots = turn.catalog.learner.slots().filter(slot => {
-    slot.files.any(name => bursts.paths_covering(name).any(path => @owed.has(path)))
+  @slots = turn.catalog.learner.slots().map(slot => copy slot.files)
+  @review_slots()
+  now = Clock.monotonic()
+  for slot in @unrest.ready(now) { @capture_in_pause(edit turn, source, slot, now) }
+
+  owed_slots = @slots.filter(slot => {
+    slot.any(name => bursts.paths_covering(name).any(path => @owed.has(path)))
   })
 
   var still_owed = Set<Text>()
   for slot in owed_slots {
-    if not @try_capture(edit turn, source, slot.files) { still_owed.extend(slot.files) }
+    if not @try_capture(edit turn, source, slot) { still_owed.extend(slot) }
   }
 
   @owed = still_owed
   turn.close()
+}
+
+// A long burst is cut off between one file's write and another's. That mustn't part two files of a
+// slot that are both busy, or each might then seem to rest.
+fn Watcher.whole_burst(self, burst: [Text], learner: Learner) -> List<Text> {
+  now = Clock.monotonic()
+  busy = burst.filter(name => @unrest.is_busy(name, now))
+  if busy.is_empty() { return burst }
+  Set.of(burst + learner.whole_slots_of(busy).filter(name => @unrest.is_busy(name, now))).keys()
 }
 
 fn Watcher.update_logs(edit self, take latest: Set<Text>) {
@@ -185,28 +238,57 @@ fn Watcher.update_logs(edit self, take latest: Set<Text>) {
 
 fn Watcher.is_unsettled(self, slot: [Text]) -> Bool { slot.any(name => @bursts.is_unsettled(name)) }
 
-// This also sees a save that began just before the copy, and paused between two files.
-fn Watcher.was_disturbed(edit self, slot: [Text]) -> Bool {
-  // If the watch has failed, nothing vouches for the copy. The next step meets the failure again.
-  tasks.limit_waits(catch_up_time, () => while @take_events() {}) catch _ { return true }
-  @is_unsettled(slot)
+// Notes the events that came during a copy. They also show a save that began just before it, and
+// paused between two files. Returns false if the watch has failed, so that nothing vouches for the
+// copy. The next step meets the failure again.
+fn Watcher.catch_up(edit self, time: Duration) -> Bool {
+  tasks.limit_waits(time, () => while @take_events() {}) catch _ { return false }
+  true
+}
+
+fn Watcher.report_failure(self, slot: [Text], cause: io.Error) {
+  Log.line("guardian: {@game_path}: {slot[0]} wasn't captured, and will be tried again: {cause}")
+}
+
+// Captures a restless slot that was ready at `paused`. A copy that's thrown away isn't worth
+// saying, since that may happen in every pause.
+fn Watcher.capture_in_pause(
+  edit self,
+  edit turn: Vault,
+  source: io.Folder,
+  slot: [Text],
+  paused: MonotonicTime,
+) {
+  // A save that hasn't settled is never passed off as one that has.
+  claim before capturing.capture_slot(_, _, _, is_settled, _, _) { not is_settled }
+
+  made = capturing.capture_slot(edit turn, source, slot, false, @options.keep, () => {
+    not (@catch_up(@least_wait()) and @unrest.was_ready(slot, paused))
+  }) catch e {
+    match e {
+      Moved(_) => return @put_off(slot, bursts.pause_for(@options.settle))
+      io.Error(cause) => @report_failure(slot, cause)
+    }
+
+    none
+  }
+
+  if made is some(capture) { @say(wording.announcement(capture)) }
+  @put_off(slot, @bursts.patience())
 }
 
 // Returns false if the slot has to be tried again later.
 fn Watcher.try_capture(edit self, edit turn: Vault, source: io.Folder, slot: [Text]) -> Bool {
   if @is_unsettled(slot) { return false }
-  made = capturing.capture_slot(
-    edit turn,
-    source,
-    slot,
-    @options.keep,
-    () => @was_disturbed(slot),
-  ) catch e {
-    if e is Moved(_) {
-      @say("{slot[0]}: {e}")
-      @retry_at = Clock.monotonic() + @options.settle
-    } else {
-      Log.line("guardian: {@game_path}: {slot[0]} wasn't captured, and will be tried again: {e}")
+  made = capturing.capture_slot(edit turn, source, slot, true, @options.keep, () => {
+    not @catch_up(catch_up_time) or @is_unsettled(slot)
+  }) catch e {
+    match e {
+      Moved(moved) => {
+        @say("{slot[0]}: {moved}")
+        @retry_at = Clock.monotonic() + @options.settle
+      }
+      io.Error(cause) => @report_failure(slot, cause)
     }
 
     return false

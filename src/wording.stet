@@ -32,6 +32,10 @@ pub fn announcement(capture: Capture) -> Text {
   "{line} - SUSPICIOUS: {warnings_of(capture)}. The last good capture is pinned."
 }
 
+pub fn restless(slot: [Text]) -> Text {
+  "the save in {abridged(slot)} keeps changing, so it's copied in its pauses, and may be a mix"
+}
+
 pub fn skipped(name: Str) -> Text { "{name} isn't protected, since it's a link or can't be read" }
 
 pub fn restored(number: Int, done: Restored) -> List<Text> {
