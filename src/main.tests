@@ -1692,3 +1692,21 @@ test "a restless slot that can't be captured is tried again, and not at every pa
     expect news(watcher).last()?.ends_with("hero.sav, world.sav - unsettled") == true
   })
 }
+
+test "a log that's marked as a save while it's being written isn't taken to have settled"
+    with scenarios {
+  with_game(() => {
+    write_file("/game/quests.log", "quest 0\n")
+    watcher = start_watching()
+    wait(100ms * each(0..10))
+    for second in 100..170 {
+      write_file("/game/quests.log", "quest {second}\n")
+      if second == 140 { _ = output_of("mark /game quests.log save") }
+      wait(1s)
+    }
+
+    expect saved_history().captures[1..].all(made => not made.is_trusted())
+    wait(10s)
+    expect saved_history().at_age(:newest).is_trusted() and watcher.stderr() == ""
+  })
+}
