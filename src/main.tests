@@ -1710,3 +1710,47 @@ test "a log that's marked as a save while it's being written isn't taken to have
     expect saved_history().at_age(:newest).is_trusted() and watcher.stderr() == ""
   })
 }
+
+table Meddling | arguments: Str {
+  mark_as_log  | "mark /game world.sav log"
+  mark_as_save | "mark /game world.sav save"
+  watch_again  | "watch /game"
+}
+
+// The player does something after the game has saved this many more times.
+data Interruption { saves: Saves, delay: Delay, meddling: Meddling }
+
+type Saves = Int where 1 <= it <= 70
+type Delay = Int where 0 <= it <= 9
+type Interruptions = List<Interruption> where it.size <= 3
+
+fn keep_saving(edit level: Int, count: Int) {
+  for _ in 0..count {
+    level += 1
+    wait(1s)
+    save_level(level)
+  }
+}
+
+test "whatever the player does while a game keeps saving, none of its saves is trusted" (
+  interruptions: Interruptions,
+) with scenarios {
+  set_time_limit(120s)
+  with_game(() => {
+    watcher = start_watching()
+    _ = output_of("mark /game world.sav log")
+    wait(1m)
+    var level = 100
+    for step in interruptions {
+      keep_saving(edit level, step.saves)
+      wait(100ms * step.delay)
+      if step.meddling is :watch_again { watcher.signal(:kill) }
+      _ = start_command(step.meddling.arguments)
+    }
+
+    keep_saving(edit level, 70)
+    for made in saved_history().captures {
+      expect made.number == 1 or not made.is_trusted() or made.origin == :restored(1)
+    }
+  })
+}
