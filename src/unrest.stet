@@ -36,6 +36,10 @@ pub fn Unrest.note(edit self, path: Str, now: MonotonicTime) {
   }
 }
 
+fn paths_of(slot: [Text]) -> Set<Text> {
+  Set.of(slot.flat_map(name => bursts.paths_covering(name)))
+}
+
 fn Unrest.latest_stretch(self, paths: Set<Text>) -> Stretch? {
   var all = List<Stretch>(), joined = List<Stretch>()
   for path in paths {
@@ -44,6 +48,11 @@ fn Unrest.latest_stretch(self, paths: Set<Text>) -> Stretch? {
 
   for stretch in all.sorted_by(stretch => stretch.first) { extend(edit joined, stretch, @settle) }
   joined.last()
+}
+
+pub fn Unrest.has_rested(self, slot: [Text], now: MonotonicTime) -> Bool {
+  stretch = @latest_stretch(paths_of(slot)) else return true
+  stretch.last + @settle <= now
 }
 
 // Takes up the slots as they are now, and returns those that have just turned out to be restless.
@@ -55,7 +64,7 @@ pub fn Unrest.review(edit self, slots: [List<Text>], now: MonotonicTime) -> List
 
   var restless = List<Restless>(), new = List<List<Text>>()
   for slot in slots {
-    paths = Set.of(slot.flat_map(name => bursts.paths_covering(name)))
+    paths = paths_of(slot)
     stretch = @latest_stretch(paths) else continue
     var entry = Restless { slot, paths, last_write: stretch.last, due: now }
     has_rested = stretch.last + @settle <= now

@@ -170,10 +170,9 @@ fn Watcher.note(edit self, change: unix.Change) {
 }
 
 fn Watcher.note_path(edit self, path: Str) {
-  if @logs.has(path) { return }
   now = Clock.monotonic()
-  @bursts.note(path, now)
   @unrest.note(path, now)
+  if not @logs.has(path) { @bursts.note(path, now) }
 }
 
 // The folder is only held open while it's in use, so that its disk can be unmounted.
@@ -280,6 +279,13 @@ fn Watcher.capture_in_pause(
 // Returns false if the slot has to be tried again later.
 fn Watcher.try_capture(edit self, edit turn: Vault, source: io.Folder, slot: [Text]) -> Bool {
   if @is_unsettled(slot) { return false }
+
+  // A log's writes are in no burst, and it may just have been marked as a save.
+  if not @unrest.has_rested(slot, Clock.monotonic()) {
+    @retry_at = Clock.monotonic() + @options.settle
+    return false
+  }
+
   made = capturing.capture_slot(edit turn, source, slot, true, @options.keep, () => {
     not @catch_up(catch_up_time) or @is_unsettled(slot)
   }) catch e {
