@@ -1754,3 +1754,15 @@ test "whatever the player does while a game keeps saving, none of its saves is t
     }
   })
 }
+
+test "`capture` waits for the rest of a save" with scenarios {
+  with_game(() => {
+    wait(10s)
+    write_file("/game/hero.sav", "hero 2")
+    command = start_command("capture /game")
+    wait(1s)
+    write_file("/game/world.sav", "world 2")
+    expect command.wait_for_exit(1m) == 0 and captured_levels() == [2]
+    expect command.stdout() == "capture 1: hero.sav, world.sav\n"
+  })
+}
