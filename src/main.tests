@@ -1715,6 +1715,7 @@ table Meddling | arguments: Str {
   mark_as_log  | "mark /game world.sav log"
   mark_as_save | "mark /game world.sav save"
   watch_again  | "watch /game"
+  capture      | "capture /game"
 }
 
 // The player does something after the game has saved this many more times.
@@ -1764,5 +1765,53 @@ test "`capture` waits for the rest of a save" with scenarios {
     write_file("/game/world.sav", "world 2")
     expect command.wait_for_exit(1m) == 0 and captured_levels() == [2]
     expect command.stdout() == "capture 1: hero.sav, world.sav\n"
+  })
+}
+
+// One step of a save. `new_file` and `delete` leave no trace in the other files.
+type Stroke = hero | world | new_file | rename | delete
+
+data Step { stroke: Stroke, gap: Gap }
+
+type Steps = List<Step> where 1 <= it.size <= 5
+
+fn Stroke.apply(self, level: Int) {
+  match self {
+    :hero => write_file("/game/hero.sav", "hero {level}")
+    :world => write_file("/game/world.sav", "world {level}")
+    :new_file => write_file("/game/maps/map.sav", "map {level}")
+    :rename => {
+      write_file("/draft", "hero {level}")
+      scenarios.main_host().run_function(() => io.rename("/draft", "/game/hero.sav"))
+    }
+    :delete => {
+      if read_file("/game/world.sav") is none { write_file("/game/world.sav", "") }
+      remove_file("/game/world.sav")
+    }
+  }
+}
+
+test "whenever `capture` is run during a save, it captures the whole of it, a settling time later" (
+  steps: Steps,
+  start: Size,
+) with scenarios {
+  set_time_limit(120s)
+  with_game(() => {
+    _ = output_of("capture /game")
+    wait(10s)
+    var command: HostProcess? = none, ended = Clock.now()
+    for at, step in steps {
+      step.stroke.apply(at + 2)
+      ended = Clock.now()
+      wait(100ms * (step.gap / 2))
+      if at == start % steps.size { command = start_command("capture /game") }
+      wait(100ms * (step.gap - step.gap / 2))
+    }
+
+    expect command?.wait_for_exit(1m) == 0
+    expect saved_history().captures is [_, made]
+      and made.rest is :settled
+      and 3s <= made.taken - ended <= 3.5s
+      and on_disk().all((name, version) => (made.files.get(name) else :absent) == version)
   })
 }
