@@ -5,7 +5,6 @@
 - **How long does a pin last?** Until the player releases it, even if later saves look healthy. They may belong to a new game that was started because the old one had vanished.
 - **Is a save suspicious if the game wrote only some of its files, each of them whole?** No, since games also do that on purpose. The capture before it stays in the list like any other.
 - **Has a numbered save been lost if another takes its place?** No, or rotating autosaves would be pinned at every save. So if game1.sav vanishes just as a new game2.sav of about its size appears, nothing is pinned. If more vanish than appear, as when a game clears out several old autosaves at once, that's suspicious.
-- **Should `capture` wait for a save to settle?** It doesn't. If it's run while a game pauses between two files, that mix is captured and trusted. Only the watcher waits.
 - **Is a text save that only grows a log?** It's taken for one, unless "sav" is in its name. So a moves.txt stops being protected, and leaves the list, until it's marked as a save. Going by names alone would avoid that, but would let an unnamed log raise false alarms.
 - **Should a restore remove the folders that it empties?** It leaves them, and captures don't record folders. A game that loads its highest-numbered folder would find that one empty.
 
@@ -31,7 +30,9 @@
 ### Capturing
 - A file that keeps changing for ten settling times no longer holds up other slots.
 - A copy is also thrown away if a new file has appeared in its slot meanwhile. A restore is then refused.
-- The watcher retries a thrown-away copy once the slot has settled again, and any other failure each minute. `capture` tries five times, a second apart, and then fails.
+- The watcher retries a thrown-away copy once the slot has settled again, and any other failure each minute.
+- `capture` goes by the files' own times for how long a slot has rested already, or by its folders' times if a file has gone. Setting a file's modification time back doesn't shorten the wait. Each slot is captured as soon as it has rested, and other commands can run meanwhile.
+- After ten settling times, `capture` takes a slot in its next pause, as unsettled. If it has no copy after twenty, that slot fails. A long copy counts as one settling time at most.
 - The watcher also lists the folder each minute, to find writes that Linux doesn't report, and captures at its start whatever it missed.
 - A folder that's missing is waited for, and nothing is captured or dropped meanwhile. A second watcher of a game stands by until the first has gone.
 - A game is known by its folder's real path, so a folder that moves starts a new list. One that has been deleted is still found through a link. The vault and a game's folder can't be inside each other.

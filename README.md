@@ -26,12 +26,12 @@ Some emulators rewrite their save so often that it never settles. The watcher th
 | Command | What it does |
 |-|-|
 | `guardian list` | Lists every game's captures |
-| `guardian capture FOLDER` | Captures what has changed, once, without a watcher |
+| `guardian capture FOLDER` | Waits for the save to settle, and captures what has changed, once, without a watcher |
 | `guardian trust FOLDER NUMBER` | Accepts a suspicious or unsettled capture, as when you started a new game on purpose |
 | `guardian unpin FOLDER NUMBER` | Lets a pinned capture be dropped when it's old |
 | `guardian mark FOLDER FILE save` (or `log`) | Corrects what it has learned. FILE is named as in the list |
 
-Captures are kept in `$XDG_DATA_HOME/guardian` or `~/.local/share/guardian`, unless you pass `--vault FOLDER`. Each slot keeps its pinned captures, its newest 10 trusted ones and its newest 10 suspicious or unsettled ones (`--keep N`). A save has settled after 3 quiet seconds, so for a game that pauses longer between its files, pass something like `--settle 10s` to `watch`. NOTES.md has the finer rules.
+Captures are kept in `$XDG_DATA_HOME/guardian` or `~/.local/share/guardian`, unless you pass `--vault FOLDER`. Each slot keeps its pinned captures, its newest 10 trusted ones and its newest 10 suspicious or unsettled ones (`--keep N`). A save has settled after 3 quiet seconds, so for a game that pauses longer between its files, pass something like `--settle 10s` to `watch` or `capture`. NOTES.md has the finer rules.
 
 Each game's catalog is kept twice, with checksums. If one of the two is damaged or lost, commands say so on standard error and carry on, and the next change repairs it.
 

@@ -1,9 +1,8 @@
 // Captures a game's slots.
 import io
-import tasks
 import ./contents { FileSet }
 import ./copying { Moved }
-import ./game { Listing }
+import ./game { Listing, Stamp }
 import ./history { Capture, History, Keep }
 import ./learning { Learner }
 import ./logs { Sighting }
@@ -69,12 +68,13 @@ pub fn fail_if_joined(turn: Vault, source: io.Folder, names: [Text]) {
   if not Set.of(names).has_all(Set.of(learner.whole_slots_of(names))) { fail Moved {} }
 }
 
-// Captures one slot, or returns none if it's as it was in its last capture. `was_disturbed` says
-// whether the caller has seen any of its files change during the copy.
+// Captures one slot, or returns none if it's as it was in its last capture. `stamps` are from when
+// the caller found it still, and `was_disturbed` says whether the caller has seen it change since.
 pub fn capture_slot(
   edit turn: Vault,
   source: io.Folder,
   slot: [Text],
+  stamps: [Stamp?],
   is_settled: Bool,
   keep: Keep,
   was_disturbed: fn() -> Bool,
@@ -84,6 +84,10 @@ pub fn capture_slot(
     last copying.copy_slot(_, _, slot) returned copied
       and identical(copied, added)
       and settled == is_settled
+  }
+
+  claim before History.add {
+    last copying.stamp_all(_, slot) returned now and now == stamps
   }
 
   claim before History.add { fail_if_joined(_, _, slot) returned _ }
@@ -109,9 +113,8 @@ pub fn capture_slot(
     last game.stamp(_, name) returned stamp and last History.add returned number
   }
 
-  stamps = copying.stamp_all(source, slot)
   files = copying.copy_slot(turn, source, slot)
-  if was_disturbed() { fail Moved {} }
+  if copying.stamp_all(source, slot) != stamps or was_disturbed() { fail Moved {} }
   edit past = turn.catalog.history
   edit seen = turn.catalog.stillness
   past.widen(slot, seen)
@@ -132,29 +135,4 @@ fn witness_others(edit seen: Stillness, source: io.Folder, captured: FileSet, nu
     stamp = game.stamp(source, name) catch _ { continue }
     seen.witness(name, stamp, number)
   }
-}
-
-const max_attempts = 5
-const pause_between_attempts = 1s
-
-pub fn capture_with_retries(
-  edit turn: Vault,
-  source: io.Folder,
-  slot: [Text],
-  keep: Keep,
-) -> Capture? {
-  var names = copy slot
-  for _ in 1..max_attempts {
-    return capture_slot(edit turn, source, names, true, keep, () => false) catch Moved(_) {
-      _ = tasks.sleep(pause_between_attempts)
-
-      // The save that got in the way may have added or removed files.
-      _ = survey(edit turn, source)
-      names = turn.catalog.learner.whole_slots_of(names)
-      if names.is_empty() { return none }
-      continue
-    }
-  }
-
-  capture_slot(edit turn, source, names, true, keep, () => false)
 }

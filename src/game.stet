@@ -69,6 +69,11 @@ pub fn stamp(folder: io.Folder, name: Str) -> Stamp? {
   Stamp { size: found.size, inode: found.inode, modified: found.modified, changed: found.changed }
 }
 
+// A file that can't be looked at has none too. That's reported when its slot is copied.
+pub fn stamps_of(folder: io.Folder, slot: [Text]) -> List<Stamp?> {
+  slot.map(name => stamp(folder, name) catch _ { none })
+}
+
 // Passes a file on in pieces, and returns what they added up to.
 pub fn read(folder: io.Folder, name: Str, pass_on: fn([u8]) fails io.Error) -> Contents {
   var meter = Meter.new()

@@ -12,6 +12,7 @@ import ./logs { Role }
 import ./planning { Choice }
 import ./restoring
 import ./vault { Vault }
+import ./waiting
 import ./watching
 import ./wording
 
@@ -23,16 +24,16 @@ data Guardian {
 }
 
 type Command =
-  | watch(folders: Folders, Watch)  // keep capturing these games' folders as they change
-  | capture(folder: cli.File)       // capture what has changed in a game's folder, once
-  | list(folder: cli.File?)         // print the dated list of a game's captures, or of every game's
+  | watch(folders: Folders, Timing)  // keep capturing these games' folders as they change
+  | capture(folder: cli.File, Timing)  // capture what has changed in a game's folder, once
+  | list(folder: cli.File?)  // print the dated list of a game's captures, or of every game's
   // put a capture back, after preserving what's there
   | restore(folder: cli.File, number: Int, Restore)
   | trust(folder: cli.File, number: Int)            // accept a suspicious or unsettled capture
   | unpin(folder: cli.File, number: Int)            // let a pinned capture be dropped when it's old
   | mark(folder: cli.File, file: Text, role: Role)  // say whether a file is a save or a log
 
-data Watch {
+data Timing {
   settle: Settle = 3s,  // how long a game has to be quiet before its save is captured
 }
 
@@ -44,7 +45,7 @@ data Restore {
 type Folders = List<cli.File> where it.size > 0
 type Settle = Duration where it > 0s, "has to be above zero"
 
-Watch is cli.Cli
+Timing is cli.Cli
 Restore is cli.Cli { slot as "--slot FILE" }
 Guardian is cli.Cli { vault as "--vault FOLDER", command as "COMMAND" }
 
@@ -96,30 +97,9 @@ fn watch(folders: Folders, options: watching.Options) {
 }
 
 // Returns the exit code.
-fn capture(top: Path, folder: cli.File, keep: Keep) -> u8 {
-  check_apart(top, folder)
-  source = io.Folder.open_to_read(folder.path())
-  var turn = Vault.open(top, io.real_path(folder.path()))
-  for name in capturing.survey(edit turn, source).skipped { wording.print(wording.skipped(name)) }
-
-  // A slot that fails doesn't stop the others from being protected.
-  var is_unchanged = true, code: u8 = 0
-  for slot in turn.catalog.learner.slots() {
-    made = capturing.capture_with_retries(edit turn, source, slot.files, keep) catch e {
-      failure = error.other("{slot.files[0]} wasn't captured: {e}")
-      code = io.report(1, "guardian: {failure}")
-      continue
-    }
-
-    if made is some(new) {
-      is_unchanged = false
-      wording.print(wording.announcement(new))
-    }
-  }
-
-  turn.close()
-  if is_unchanged and code == 0 { wording.print("nothing new to capture") }
-  code
+fn capture(folder: cli.File, options: watching.Options) -> u8 {
+  check_apart(options.vault, folder)
+  waiting.capture(folder.path(), options)
 }
 
 fn known_catalog(top: Path, folder: cli.File) -> vault.Reading {
@@ -203,10 +183,12 @@ fn mark(top: Path, folder: cli.File, file: Str, role: Role) {
 fn run(options: Guardian) -> u8 {
   top = options.vault?.path() else default_vault()
   match options.command {
-    :watch(folders, Watch { settle }) => {
+    :watch(folders, Timing { settle }) => {
       watch(folders, watching.Options { vault: top, settle, keep: options.keep })
     }
-    :capture(folder) => return capture(top, folder, options.keep)
+    :capture(folder, Timing { settle }) => {
+      return capture(folder, watching.Options { vault: top, settle, keep: options.keep })
+    }
     :list(folder) => return list(top, folder)
     :restore(folder, number, choice) => restore(top, folder, number, choice)
     :trust(folder, number) => trust(top, folder, number)

@@ -43,7 +43,7 @@ test "a capture is listed with its date, and isn't repeated" with scenarios {
     expect output_of("list /game").lines() == [
       "/game",
       "  not sorted into slots yet: hero.sav, world.sav",
-      "    1  2027-03-01 09:00:00  13 B  trusted",
+      "    1  2027-03-01 09:00:03  13 B  trusted",
     ]
     expect output_of("list") == output_of("list /game")
   })
@@ -1412,6 +1412,7 @@ table Errand | arguments: Str             | changes_the_vault: Bool {
 
 // Leaves a pinned capture, a suspicious one, and a save that hasn't been captured.
 fn capture_a_loss() {
+  wait(10s)
   _ = output_of("capture /game")
   write_file("/game/hero.sav", "h")
   _ = output_of("capture /game")
@@ -1786,7 +1787,9 @@ fn Stroke.apply(self, level: Int) {
     }
     :delete => {
       if read_file("/game/world.sav") is none { write_file("/game/world.sav", "") }
-      remove_file("/game/world.sav")
+
+      // Unlike `remove_file`, this sets the folder's time there and then, as Linux does.
+      scenarios.main_host().run_function(() => io.remove("/game/world.sav"))
     }
   }
 }
@@ -1813,5 +1816,74 @@ test "whenever `capture` is run during a save, it captures the whole of it, a se
       and made.rest is :settled
       and 3s <= made.taken - ended <= 3.5s
       and on_disk().all((name, version) => (made.files.get(name) else :absent) == version)
+  })
+}
+
+// Runs a command that has to succeed, and returns how long it took.
+fn time_of(arguments: Str) -> Duration {
+  began = Clock.monotonic()
+  _ = output_of(arguments)
+  Clock.monotonic() - began
+}
+
+test "`capture` waits for what's left of the settling time, for all of the slots at once"
+    with scenarios {
+  with_game(() => {
+    for name in ["a.db", "a.db-wal", "b.db", "b.db-wal"] { write_file("/game/{name}", "level 1") }
+    (age, option, left) = each((0s, "", 3s), (2s, "", 1s), (3s, "", 0s), (3s, "--settle 10s", 7s))
+    wait(age)
+    expect left - 100ms <= time_of("capture /game {option}") <= left + 500ms
+    expect saved_history().captures.size == 3
+    expect saved_history().captures.all(made => made.is_trusted())
+    expect run_command("capture /game --settle 0s").stderr.contains("zero")
+  })
+}
+
+test "a wrong clock costs `capture` one settling time at most" with scenarios {
+  with_game(() => {
+    wait(10s)
+    scenarios.move_clock(each(-24h * 3650, -11s, 24h * 3650))
+    expect time_of("capture /game") <= 3.5s and saved_history().captures[0].is_trusted()
+  })
+}
+
+test "a slot that doesn't rest is captured as unsettled, and holds up no other slot or command"
+    with scenarios {
+  with_game(() => {
+    for name in ["a.db", "a.db-wal"] { write_file("/game/{name}", "level 1") }
+    command = start_command("capture /game")
+    save_every(1s, 5)
+    expect command.stdout() == "capture 1: a.db, a.db-wal\n" and time_of("unpin /game 1") < 500ms
+    save_every(1s, 24)
+    expect command.exit_code() is none
+    save_every(1s, 3)
+    expect command.exit_code() == 0
+    expect command.stdout().ends_with("capture 2: hero.sav, world.sav - unsettled\n")
+    expect output_of("capture /game") == "capture 3: hero.sav, world.sav\n"
+  })
+}
+
+test "`capture` fails if a slot never pauses" with scenarios {
+  with_game(() => {
+    command = start_command("capture /game")
+    save_every(250ms, 250)
+    expect command.exit_code() == 1 and command.stdout() == "" and copies() == []
+    expect command.stderr().contains("wasn't captured: the files changed during the copy")
+  })
+}
+
+test "`capture` follows a first save from its draft to its real name, and doesn't wait for a log"
+    with scenarios {
+  with_game(() => {
+    write_file("/quest/save.tmp", "level 1")
+    command = start_command("capture /quest")
+    wait(1s)
+    scenarios.main_host().run_function(() => io.rename("/quest/save.tmp", "/quest/save.dat"))
+    for second in 0..5 {
+      write_file("/quest/game.log", "second {second}\n")
+      wait(1s)
+    }
+
+    expect command.exit_code() == 0 and command.stdout() == "capture 1: save.dat\n"
   })
 }

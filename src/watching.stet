@@ -259,9 +259,10 @@ fn Watcher.capture_in_pause(
   paused: MonotonicTime,
 ) {
   // A save that hasn't settled is never passed off as one that has.
-  claim before capturing.capture_slot(_, _, _, is_settled, _, _) { not is_settled }
+  claim before capturing.capture_slot(_, _, _, _, is_settled, _, _) { not is_settled }
 
-  made = capturing.capture_slot(edit turn, source, slot, false, @options.keep, () => {
+  stamps = game.stamps_of(source, slot)
+  made = capturing.capture_slot(edit turn, source, slot, stamps, false, @options.keep, () => {
     not (@catch_up(@least_wait()) and @unrest.was_ready(slot, paused))
   }) catch e {
     match e {
@@ -286,7 +287,8 @@ fn Watcher.try_capture(edit self, edit turn: Vault, source: io.Folder, slot: [Te
     return false
   }
 
-  made = capturing.capture_slot(edit turn, source, slot, true, @options.keep, () => {
+  stamps = game.stamps_of(source, slot)
+  made = capturing.capture_slot(edit turn, source, slot, stamps, true, @options.keep, () => {
     not @catch_up(catch_up_time) or @is_unsettled(slot)
   }) catch e {
     match e {

@@ -48,7 +48,7 @@ cp a busy/big.sav
 timeout 6 sh -c 'while :; do for f in b a; do dd if=$f of=busy/big.sav bs=64k conv=notrunc status=none; done; done' &
 writer=$!
 sleep 0.5
-if "$PROGRAM" --vault busy-vault capture busy 2> refusal; then
+if "$PROGRAM" --vault busy-vault capture busy --settle 100ms 2> refusal; then
   # The writer was held up for the whole copy, so the file is some of one letter and then the other.
   test "$(cat busy-vault/*/copies/* | tr -s ab | wc -c)" -le 2
 else
