@@ -1887,3 +1887,15 @@ test "`capture` follows a first save from its draft to its real name, and doesn'
     expect command.exit_code() == 0 and command.stdout() == "capture 1: save.dat\n"
   })
 }
+
+test "a restore doesn't trust the half of a save that it preserves" with scenarios {
+  with_game(() => {
+    _ = output_of("capture /game")
+    write_file("/game/hero.sav", "hero 2")
+    command = start_command("restore /game 1")
+    wait(1s)
+    write_file("/game/world.sav", "world 2")
+    expect command.wait_for_exit(1m) == 0
+    expect undated_list().has("2 13 B unsettled; pinned; preserved before a restore")
+  })
+}
