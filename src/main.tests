@@ -1717,6 +1717,7 @@ table Meddling | arguments: Str {
   mark_as_save | "mark /game world.sav save"
   watch_again  | "watch /game"
   capture      | "capture /game"
+  restore      | "restore /game 1 --all"
 }
 
 // The player does something after the game has saved this many more times.
