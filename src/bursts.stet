@@ -10,6 +10,8 @@ pub type Bursts { settle: Duration, pending: Map<Text, Activity> = Map() }
 
 pub fn Bursts.new(settle: Duration) -> Bursts { Bursts { settle } }
 
+pub const default_settle = 3s
+
 // How long a file may keep changing before it's restless.
 pub fn patience_for(settle: Duration) -> Duration { settle * 10 }
 

@@ -183,6 +183,13 @@ pub fn History.is_up_to_date(self, files: FileSet, is_settled: Bool = true) -> B
   files.all((name, version) => newest.files.get(name) == version)
 }
 
+// Whether these files were once captured, just as they are, after they had settled.
+pub fn History.has_settled_as(self, files: FileSet) -> Bool {
+  @captures.any(capture => {
+    capture.rest is :settled and files.all((name, version) => capture.files.get(name) == version)
+  })
+}
+
 // When files join a slot, its last trusted capture doesn't have them. This adds them as they were
 // then, where that's known, so that a pin protects the whole set.
 pub fn History.widen(edit self, slot: [Text], seen: Stillness) {
@@ -415,12 +422,14 @@ pub fn History.begin_restore(
   current: FileSet,
   source: Int,
   targets: FileSet,
+  is_settled: Bool = true,
 ) -> Int {
+  claim if not is_settled { @captures.last() is some(new) and not new.is_trusted() }
   claim @pinned.has(result) and @pinned.has(source)
   claim @captures.last() is some(new) and new.number == result and identical(new.files, current)
   claim every name, _ in targets { @restoring.has(name) }
 
-  preserved = @add(now, current, :before_restore)
+  preserved = @add(now, current, :before_restore, is_settled)
   @pinned.add(preserved)
   @pinned.add(source)
   for name, _ in targets { @restoring[name] = source }

@@ -5,6 +5,7 @@ import settings
 import system
 import tasks
 import zone
+import ./bursts { default_settle }
 import ./capturing
 import ./game
 import ./history { Capture, History, Keep }
@@ -34,7 +35,7 @@ type Command =
   | mark(folder: cli.File, file: Text, role: Role)  // say whether a file is a save or a log
 
 data Timing {
-  settle: Settle = 3s,  // how long a game has to be quiet before its save is captured
+  settle: Settle = default_settle,  // how long a game has to be quiet before its save is captured
 }
 
 data Restore {

@@ -1900,3 +1900,15 @@ test "a restore doesn't trust the half of a save that it preserves" with scenari
     expect undated_list().has("2 13 B unsettled; pinned; preserved before a restore")
   })
 }
+
+test "a restore waits only for a save that's fresh and hasn't been captured" with scenarios {
+  with_game(() => {
+    _ = output_of("capture /game")
+    save_level(2)
+    (age, left) = each((0s, 3s), (2s, 1s), (3s, 0s))
+    wait(age)
+    expect left - 100ms <= time_of("restore /game 1") <= left + 500ms
+    expect time_of("restore /game 2") <= 500ms
+    expect saved_history().captures.all(made => made.is_trusted())
+  })
+}

@@ -1,6 +1,7 @@
 // Puts a capture back. This is the only module that writes in a game's folder.
 import error
 import io
+import ./bursts { default_settle }
 import ./capturing
 import ./contents { FileSet, Version }
 import ./copying
@@ -8,6 +9,7 @@ import ./game { staging_folder }
 import ./history { Capture, History }
 import ./planning { Choice, Plan }
 import ./vault { Mismatch, Vault }
+import ./vigils { Vigil }
 
 pub data Restored { plan: Plan, preserved: Capture }
 
@@ -145,10 +147,14 @@ fn stage(turn: Vault, folder: io.Folder, targets: FileSet) {
 // Returns the number of the new capture, and what it holds.
 fn preserve(edit turn: Vault, folder: io.Folder, source: Capture, plan: Plan) -> (Int, FileSet) {
   claim before copying.copy_slot(_, _, names) { names == plan.members }
-  claim before History.begin_restore(_, _, current, _, targets) {
+  claim before History.begin_restore(_, _, current, _, targets, _) {
     last copying.copy_slot returned copied
       and identical(copied, current)
       and identical(targets, plan.targets)
+  }
+
+  claim before History.begin_restore(_, _, _, _, _, is_settled) {
+    not is_settled or History.has_settled_as returned true or Vigil.wait_for_rest returned true
   }
 
   claim before History.begin_restore { capturing.fail_if_joined(_, _, plan.members) returned _ }
@@ -158,9 +164,21 @@ fn preserve(edit turn: Vault, folder: io.Folder, source: Capture, plan: Plan) ->
     last copying.copy_slot returned copied and identical(copied, result.1)
   }
 
-  current = copying.copy_slot(turn, folder, plan.members)
+  var vigil = Vigil.begin(folder, plan.members, default_settle)
+  var current = copying.copy_slot(turn, folder, plan.members)
+  is_settled =
+    turn.catalog.history.has_settled_as(current) or vigil.wait_for_rest(folder, default_settle)
+
+  // The game is still saving, so that copy is out of date.
+  if not is_settled { current = copying.copy_slot(turn, folder, plan.members) }
   capturing.fail_if_joined(turn, folder, plan.members)
-  number = turn.catalog.history.begin_restore(Clock.now(), current, source.number, plan.targets)
+  number = turn.catalog.history.begin_restore(
+    Clock.now(),
+    current,
+    source.number,
+    plan.targets,
+    is_settled,
+  )
   turn.save()
   (number, current)
 }

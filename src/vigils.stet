@@ -1,6 +1,7 @@
 // Finds out how long a slot has rested from what the system says of its files.
 import io
 import system { FileTime }
+import tasks
 import ./bursts
 import ./game { Stamp, stamps_of }
 
@@ -64,3 +65,17 @@ pub fn Vigil.look(edit self, source: io.Folder) {
 
 // Counts the slot as still only from then on.
 pub fn Vigil.restart(edit self, at: MonotonicTime) { @still_since = max(@still_since, at) }
+
+// Waits until the slot has rested, or returns false as soon as it's seen to change.
+pub fn Vigil.wait_for_rest(edit self, source: io.Folder, settle: Duration) -> Bool {
+  claim if result { @quiet_time() >= settle and @stamps == old @stamps }
+
+  stamps = copy @stamps
+  loop {
+    @look(source)
+    if @stamps != stamps { return false }
+    if @quiet_time() >= settle { return true }
+    delay = min(bursts.pause_for(settle), settle - @quiet_time())
+    if tasks.sleep(delay) is not :woke { return false }
+  }
+}
