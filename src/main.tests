@@ -1912,3 +1912,26 @@ test "a restore waits only for a save that's fresh and hasn't been captured" wit
     expect saved_history().captures.all(made => made.is_trusted())
   })
 }
+
+// Returns the folders inside the game's.
+fn game_folders() -> List<Text> {
+  scenarios.main_host()
+    .run_function(() => io.walk("/game", _ => true))
+    .filter_map(entry => if entry.stat.kind is :folder { copy entry.name } else { none })
+    .sorted()
+}
+
+test "a restore doesn't leave a newer save's folder empty" with scenarios {
+  with_game(() => {
+    watcher = start_watching()
+    for number in 1..=3 {
+      write_file("/game/index", "latest {number}")
+      write_file("/game/save{number}/a", "level {number}")
+      wait(10s)
+    }
+
+    expect news(watcher)[1] == "capture 3: index, save1/a, save2/a"
+    _ = output_of("restore /game 3")
+    expect game_folders() == ["save1", "save2"] and read_file("/game/index") == "latest 2"
+  })
+}
