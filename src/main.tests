@@ -1935,3 +1935,83 @@ test "a restore doesn't leave a newer save's folder empty" with scenarios {
     expect game_folders() == ["save1", "save2"] and read_file("/game/index") == "latest 2"
   })
 }
+
+table Spot | folder: Str {
+  top      | ""
+  save     | "save/"
+  deep     | "save/deep/"
+  deeper   | "save/deep/er/"
+  other    | "other/"
+}
+
+// `gone` is a file that the restored capture doesn't have, and that the game has already removed.
+type Thing = older | newer | gone | log | empty_folder
+
+type Things = List<(Spot, Thing)> where it.size <= 5
+
+// Leaves a game whose capture 2 has the older things, and returns the folders that should be left
+// after that's restored: those that have anything in them but newer files.
+fn lay_out(things: Things) -> List<Text> {
+  watcher = start_watching()
+  for level, kinds in [[Thing.older, Thing.older], [Thing.newer, Thing.gone]] {
+    save_level(level + 2)
+    for (spot, thing) in things {
+      if kinds.has(thing) { write_file("/game/{spot.folder}{thing.name}.sav", "level 1") }
+    }
+
+    wait(10s)
+  }
+
+  watcher.signal(:kill)
+  var staying = Set<Text>()
+  for (spot, thing) in things {
+    match thing {
+      :older | :newer => {}
+      :gone => remove_file("/game/{spot.folder}gone.sav")
+      :log => write_file("/game/{spot.folder}game.log", "started\n")
+      :empty_folder => scenarios.main_host()
+        .run_function(() => { io.make_folders(system.any_path("/game/{spot.folder}empty")) })
+    }
+
+    was_emptied = thing is :newer
+      or (thing is :gone and things.any(((place, kind)) => {
+        kind is :newer and place.folder.starts_with(spot.folder)
+      }))
+
+    if not was_emptied { staying.add(spot.folder) }
+    if thing is :empty_folder { staying.add("{spot.folder}empty/") }
+  }
+
+  wait(10s)
+  game_folders().filter(folder => staying.any(kept => kept.starts_with("{folder}/")))
+}
+
+test "a restore removes the folders that it has emptied, and no others" (things: Things)
+    with scenarios {
+  set_time_limit(120s)
+  with_game(() => {
+    staying = lay_out(things)
+    _ = output_of("restore /game 2")
+    expect game_folders() == staying
+  })
+}
+
+test "so does one that's killed twice, and then run again" with scenarios {
+  set_time_limit(120s)
+  with_game(() => {
+    staying = lay_out([(:deeper, :newer), (:other, :gone)])
+    operation = each(1..=most_operations)
+    for _ in 0..2 {
+      (_, killed) = sim.pause_at_file_operation(
+        operation,
+        1m,
+        () => run_command("restore /game 2"),
+        caller => sim.kill(caller),
+      )
+      if operation == most_operations { expect killed is none }
+    }
+
+    _ = output_of("restore /game 2")
+    expect game_folders() == staying and staying == ["other"]
+  })
+}
