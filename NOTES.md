@@ -6,7 +6,6 @@
 - **Is a save suspicious if the game wrote only some of its files, each of them whole?** No, since games also do that on purpose. The capture before it stays in the list like any other.
 - **Has a numbered save been lost if another takes its place?** No, or rotating autosaves would be pinned at every save. So if game1.sav vanishes just as a new game2.sav of about its size appears, nothing is pinned. If more vanish than appear, as when a game clears out several old autosaves at once, that's suspicious.
 - **Is a text save that only grows a log?** It's taken for one, unless "sav" is in its name. So a moves.txt stops being protected, and leaves the list, until it's marked as a save. Going by names alone would avoid that, but would let an unnamed log raise false alarms.
-- **Should a restore remove the folders that it empties?** It leaves them, and captures don't record folders. A game that loads its highest-numbered folder would find that one empty.
 
 ## Rules that must always hold
 1. A settled capture is never a mix of two saves. Any copy is thrown away and tried again if one of its files is seen to change meanwhile.
@@ -61,6 +60,7 @@
 - A restore pins both the capture that it restores and the one that it preserves. The restored save is trusted if its capture was, even if it's smaller than the one that it replaces. It's suspicious if that capture had a warning about any of its files, even if it has lost nothing since the last trusted one.
 - If the slot was written in the last 3 s, and isn't just as in a settled capture, a restore first waits out those 3 s. If the game writes meanwhile, it goes on at once, and what it preserves is unsettled.
 - A file that has appeared in a learned slot since the capture is removed, after it's preserved. Any other file that the capture doesn't have is left, and named.
+- A restore removes the folders that its own removals emptied, even if it was interrupted in between, but never the game's folder. One that was empty already stays. One that the system won't let it remove is reported, and the restore still succeeds.
 - A restore is refused if one of the slot's files is open for writing or has become a link, or if there's a folder where the capture has a file, or a file where it has a folder. It recreates a folder that has been deleted.
 - A restored file keeps the permissions of the one that it replaces, and has the time of the restore.
 - An interrupted restore may leave a mix of old and new files, and a folder called .guardian-restore. On a disk that can't swap two names, such as an exFAT card, one file may be missing too. The list says so, and the slot's captures are suspicious until the restore is run again or the newest of them is trusted. Trusting the capture that was preserved before it doesn't count.

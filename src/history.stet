@@ -436,6 +436,23 @@ pub fn History.begin_restore(
   preserved
 }
 
+// Returns the files of an unfinished restore that were there when it began, or when it was run
+// again.
+pub fn History.found_by_restore(self) -> Set<Text> {
+  var open = Set.of(@restoring.keys()), found = Set<Text>()
+  for capture in reverse @captures {
+    if capture.origin is not :before_restore { continue }
+    found.add_all(open.filter(name => capture.contents_of(name) is not none))
+    begun_earlier = Set.of(capture.warnings.filter_map(warning => {
+      if warning.loss is :half_restored { copy warning.file } else { none }
+    }))
+
+    open.retain(name => not capture.files.has(name) or begun_earlier.has(name))
+  }
+
+  found
+}
+
 // A trusted save that the player has chosen is the new yardstick, even if it's smaller. A
 // suspicious or unsettled one stays so, even if it shows no loss, as a mix of two saves doesn't.
 pub fn History.finish_restore(edit self, now: Moment, source: Capture, targets: FileSet) {

@@ -2015,3 +2015,25 @@ test "so does one that's killed twice, and then run again" with scenarios {
     expect game_folders() == staying and staying == ["other"]
   })
 }
+
+test "a restore that leaves no file at all keeps the game's folder" with scenarios {
+  with_game(() => {
+    _ = output_of("capture /game")
+    for name in ["hero.sav", "world.sav"] { remove_file("/game/{name}") }
+    _ = output_of("capture /game")
+    save_level(2)
+    _ = output_of("restore /game 2")
+    expect scenarios.main_host().run_function(() => io.list_names("/game")) == []
+  })
+}
+
+test "an emptied folder that can't be removed is reported, and doesn't stop the restore"
+    with scenarios {
+  with_game(() => {
+    _ = lay_out([(:deep, :newer)])
+    set_mode("/game/save", 0x140)
+    ran = run_command("restore /game 2")
+    expect ran.exit_code == 0 and ran.stderr.contains("save/deep") and ran.stderr.lines().size == 1
+    expect not output_of("list").contains("didn't finish")
+  })
+}

@@ -68,6 +68,7 @@ fn carry_out(edit turn: Vault, folder: io.Folder, source: Capture, plan: Plan) -
     preserve,
     replace_file,
     io.Folder.sync,
+    remove_emptied_folders,
     Vault.save,
   ]
 
@@ -96,9 +97,29 @@ fn carry_out(edit turn: Vault, folder: io.Folder, source: Capture, plan: Plan) -
     folder.sync(parent)
   }
 
+  found = turn.catalog.history.found_by_restore()
+  removed = plan.targets.keys().filter(name => plan.targets[name] is :absent and found.has(name))
+  remove_emptied_folders(folder, removed)
   turn.catalog.history.finish_restore(Clock.now(), source, plan.targets)
   turn.save()
   preserved_as
+}
+
+// A game that loads its highest-numbered folder would otherwise find that one empty.
+fn remove_emptied_folders(folder: io.Folder, removed: [Text]) {
+  claim never uses files except [io.Folder.remove_folder_if_empty]
+  claim before io.Folder.remove_folder_if_empty(_, path, _) { path != "" }
+
+  above = Set.of(removed.flat_map(name => bursts.paths_covering(parent_of(name))))
+  for path in reverse above.keys().sorted() {
+    if path == "" { continue }
+
+    // The files are all in place, and running the restore again wouldn't help with a mount point.
+    _ = folder.remove_folder_if_empty(path) catch e {
+      if e.reason is not :denied | :busy { fail e }
+      Log.line("guardian: an empty folder was left: {e}")
+    }
+  }
 }
 
 fn parent_of(name: Str) -> Str { name[..name.find_last('/') else 0] }
