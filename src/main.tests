@@ -2037,3 +2037,22 @@ test "an emptied folder that can't be removed is reported, and doesn't stop the 
     expect not output_of("list").contains("didn't finish")
   })
 }
+
+test "a save that was captured while another was marked as a log isn't that one's successor"
+    with scenarios {
+  with_game(() => {
+    write_file("/quest/game1.sav", "level 1")
+    write_file("/quest/map.sav", "map 1")
+    _ = output_of("capture /quest")
+    _ = output_of("mark /quest game1.sav log")
+    write_file("/quest/map.sav", "")
+    write_file("/quest/game2.sav", "level 2")
+    _ = output_of("capture /quest")
+    _ = output_of("mark /quest game1.sav save")
+    remove_file("/quest/game1.sav")
+    write_file("/quest/map.sav", "map 2")
+    expect output_of("capture /quest").contains("game1.sav is gone")
+    write_file("/quest/game2.sav", "level 3")
+    expect output_of("capture /quest").contains("game1.sav is gone")
+  })
+}
