@@ -2056,3 +2056,32 @@ test "a save that was captured while another was marked as a log isn't that one'
     expect output_of("capture /quest").contains("game1.sav is gone")
   })
 }
+
+test "a loss is captured, restored and then left alone, with either settling time" with scenarios {
+  with_game(() => {
+    expect output_of("capture /game --settle 50ms") == "capture 1: hero.sav, world.sav\n"
+    write_file("/game/world.sav", "")
+    expect output_of("capture /game")
+      == "capture 2: hero.sav, world.sav - SUSPICIOUS: world.sav is blank. The last good capture is pinned.\n"
+    expect output_of("restore /game 1")
+      == "preserved what was there as capture 3\nrestored capture 1: hero.sav, world.sav\n"
+    expect output_of("capture /game --settle 50ms") == "nothing new to capture\n"
+    expect run_command("capture /game --settle 0s").exit_code == 2
+  })
+}
+
+// The last build before checksums wrote this.
+const bare_catalog = `{"game":"/games/quest","history":{"captures":[{"number":1,"taken":"2027-01-08T12:00:00Z","origin":"saved","files":{"hero.sav":{"present":{"digest":"6c647455742adb4b2dda1708f8796e54e5047f241f25785357d786080115e5ab","size":7,"filled":6}}},"warnings":[]}],"pinned":[1],"restoring":{},"next_number":2},"learner":{"files":{"hero.sav":{"known_since":1,"evidence":{"role":"save","appends":0}}},"bursts":[],"marks":{}},"stillness":{"spells":{}}}`
+
+test "an earlier build's catalog still opens, unless it's cut short" with scenarios {
+  with_game(() => {
+    folder = "/vault/quest-5b4df153a797"
+    write_file("{folder}/copies/{contents.measure("level 9").digest}", "level 9")
+    write_file("{folder}/catalog.json", bare_catalog.first_bytes(100))
+    ran = run_command("--vault /vault list")
+    expect ran.exit_code == 1 and ran.stdout == "" and ran.stderr.contains("damaged")
+    write_file("{folder}/catalog.json", bare_catalog)
+    expect output_of("--vault /vault unpin /games/quest 1") == ""
+    expect output_of("--vault /vault list").ends_with("7 B  trusted\n") and copies() == ["level 9"]
+  })
+}

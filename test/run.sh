@@ -29,6 +29,13 @@ expect 0 'trusted; pinned' list game
 expect 0 'restored capture 1' restore game 1
 diff -r game good
 
+# Either record stands in for the other.
+sed -i 's/hero.sav/herm.sav/' data/guardian/*/catalog.json
+expect 0 'is damaged' restore game 1
+rm data/guardian/*/spare.json
+expect 0 'is damaged or missing' restore game 1
+diff -r game good
+
 # A restore keeps a file's mode, and refuses a file that's open or is a link.
 chmod 640 game/hero.sav
 expect 0 'restored capture 2' restore game 2
@@ -39,6 +46,16 @@ ln -sf ../outside game/hero.sav
 expect 1 '"hero.sav" is a link' restore game 1
 expect 0 "hero.sav isn't protected" capture game
 test "$(cat outside)" = private
+
+# A file that has gone takes its folder with it, when that capture is restored.
+mkdir -p racer/save1
+echo 'lap 1' | tee racer/index > racer/save1/a
+expect 0 'capture 1' capture racer --settle 50ms
+rm -r racer/save1
+expect 0 'save1/a is gone' capture racer --settle 50ms
+expect 0 'restored capture 1' restore racer 1
+expect 0 'removed' restore racer 2
+test "$(ls -A racer)" = index
 
 # A deleted folder is found through a link above it, and isn't taken for another of the same name.
 mkdir -p card/quest elsewhere

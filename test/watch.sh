@@ -23,7 +23,7 @@ save() {
 mkdir game
 save 1
 echo started > game/game.log
-timeout 300 "$PROGRAM" --vault vault watch game --settle 2s > said 2>&1 &
+timeout 300 "$PROGRAM" --vault vault watch game --settle 2s >> said 2>&1 &
 watcher=$!
 trap 'kill "$watcher"' EXIT
 await 'game.log is a log'
@@ -39,6 +39,22 @@ await 'SUSPICIOUS: world.sav is blank'
 "$PROGRAM" --vault vault restore game 2
 test "$(cat game/hero.sav game/world.sav)" = "$(printf 'level 2\nlevel 2')"
 test "$(echo $(ls -A game))" = 'game.log hero.sav world.sav'
+
+# An emulator rewrites its save many times in each settling time, until it's told to stop.
+mkdir emulator
+echo 'frame 1000' > emulator/game.srm
+timeout 300 "$PROGRAM" --vault vault watch emulator --settle 500ms >> said 2>&1 &
+second_watcher=$!
+trap 'touch stop; kill "$watcher" "$second_watcher"' EXIT
+await 'capture 1: game.srm'
+timeout 120 sh -c 'n=1000; until [ -e stop ]; do n=$((n + 1)); echo "frame $n" 1<> emulator/game.srm; sleep 0.15; done' &
+emulator=$!
+await 'game.srm keeps changing'
+await 'game.srm - unsettled'
+touch stop
+wait "$emulator"
+"$PROGRAM" --vault vault capture emulator --settle 500ms
+"$PROGRAM" --vault vault list emulator | sed -n 3p | grep -F trusted
 
 # While a large file is rewritten in place without a break, no capture of it may be a mix.
 mkdir busy
