@@ -1,11 +1,10 @@
 # Notes
 
 ## Open questions about the spec
-- **How much is "sudden shrinkage"?** The spec gives no figure. A file that loses a third or more of its size counts. A false alarm only costs a pin, while a miss can cost a save.
-- **How long does a pin last?** Until the player releases it, even if later saves look healthy. They may belong to a new game that was started because the old one had vanished.
-- **Is a save suspicious if the game wrote only some of its files, each of them whole?** No, since games also do that on purpose. The capture before it stays in the list like any other.
-- **Has a numbered save been lost if another takes its place?** No, or rotating autosaves would be pinned at every save. So if game1.sav vanishes just as a new game2.sav of about its size appears, nothing is pinned. If more vanish than appear, as when a game clears out several old autosaves at once, that's suspicious.
-- **Is a text save that only grows a log?** It's taken for one, unless "sav" is in its name. So a moves.txt stops being protected, and leaves the list, until it's marked as a save. Going by names alone would avoid that, but would let an unnamed log raise false alarms.
+- **Should a restore wait for a save to settle?** It does, for up to 3 s, if the save is that fresh and hasn't been captured. Otherwise it could preserve half a save as trusted, against rule 8. It has no `--settle`, so a game that pauses longer between its files can still get past that.
+- **Does a restored unsettled save count as having rested?** No. It stays unsettled until the game changes it or the player trusts it. Otherwise the watcher would trust that mix a settling time after the restore.
+- **Should a loss that's first seen in an unsettled capture stay suspicious once the slot rests?** It's judged as usual, against that capture and the last trusted one. So if only unsettled captures had what was lost, the capture at rest is trusted, even if it's blank. The alarm has been raised by then, and the fuller capture stays pinned.
+- **How long should `capture` look for a pause?** Until twenty settling times have passed, which is a minute by default.
 
 ## Rules that must always hold
 1. A settled capture is never a mix of two saves. Any copy is thrown away and tried again if one of its files is seen to change meanwhile.
@@ -46,15 +45,17 @@
 
 ### The vault
 - A game's catalog is kept in two records, catalog.json and spare.json, each with a checksum that also covers the name of their folder. If one is damaged, lost or unreadable, commands answer from the other, and say so on standard error. Any command but `list` then repairs it if it succeeds, and so does a watcher, within a minute.
-- If both are sound but differ, as after a kill between their saves, the newer counts. The older is brought up to date in the same way, without a report.
+- If both are sound but differ, as after a kill between their saves, the newer counts. The older is brought up to date in the same way, without a report. Until then, the change that the kill interrupted is in one record only.
 - If neither is sound, commands on that game fail, and nothing is removed. `list` reports it, and still shows the other games.
 - A vault from before checksums has a bare catalog.json, which is believed if it parses. It gets both records when a repair would be made, and older builds then refuse it.
 - watching.lock holds nothing, so its damage or loss isn't reported.
 
 ### Suspicion
+- A file has shrunk if it has lost a third or more of its size. A pin lasts until the player releases it, even if later saves look healthy.
+- A save isn't suspicious just because the game wrote only some of its files, each of them whole.
 - Blank means nothing but zeros, 0xff and whitespace. A file that had at least 64 other bytes and loses a third of them is "partly blank", which is suspicious too.
 - A save is compared with the last trusted one, so it stays suspicious until it has grown back or the player trusts it. It's compared with the previous one too, so losing what only suspicious captures have makes one capture suspicious.
-- Scratch files never raise an alarm. Their names end in .tmp, .temp, ~, .lock or .pid, or are X-wal, X-shm or X-journal where X is a save. Nor does a file that gives way to a sound new one whose name differs only in its digits. Each new file stands in for just one, and one that was already a save in another slot isn't new. A file that has only been renamed has vanished, unless some successor has bytes that the slot didn't have.
+- Scratch files never raise an alarm. Their names end in .tmp, .temp, ~, .lock or .pid, or are X-wal, X-shm or X-journal where X is a save. Nor does a file that gives way to a sound new one whose name differs only in its digits. Each new file stands in for just one, so it's suspicious if more vanish than appear, and one that was already a save in another slot isn't new. A file that has only been renamed has vanished, unless some successor has bytes that the slot didn't have.
 
 ### Restoring
 - A restore pins both the capture that it restores and the one that it preserves. The restored save is trusted if its capture was, even if it's smaller than the one that it replaces. It's suspicious if that capture had a warning about any of its files, even if it has lost nothing since the last trusted one.

@@ -33,23 +33,30 @@ Some emulators rewrite their save so often that it never settles. The watcher th
 
 Captures are kept in `$XDG_DATA_HOME/guardian` or `~/.local/share/guardian`, unless you pass `--vault FOLDER`. Each slot keeps its pinned captures, its newest 10 trusted ones and its newest 10 suspicious or unsettled ones (`--keep N`). A save has settled after 3 quiet seconds, so for a game that pauses longer between its files, pass something like `--settle 10s` to `watch` or `capture`. NOTES.md has the finer rules.
 
+A text save that only grows, such as a list of moves, is taken for a log after three additions, unless "sav" is in its name. It then stops being protected, and its captures leave the list, until you run `guardian mark FOLDER FILE save`.
+
 Each game's catalog is kept twice, with checksums. If one of the two is damaged or lost, commands say so on standard error and carry on, and the next change repairs it.
 
 ## What's proved
 The proofs are about one run of the program, and take the disk at its word.
 - **Losses.** A file that has vanished, gone blank or lost a third of its size since its last trusted capture, or since its previous one, makes the new capture suspicious, and pins the one that it's measured against. The exceptions are scratch files and numbered saves that have a successor (NOTES.md). Measuring the files, keeping a vanished one in its slot and recognizing those exceptions are only tested.
-- **Healthy saves.** A save pins nothing if each file keeps over two thirds of the size, and of the bytes that aren't blank, that it had in those two captures. It's trusted unless a restore of it is unfinished.
-- **Trust.** Only the `trust` command makes a suspicious capture trusted, and only the one that it names. A restored save is trusted if its capture was, and suspicious if that had a warning about any of its files. Files in an unfinished restore are captured as suspicious, until a restore of them finishes or the player trusts their newest ordinary capture.
-- **Keeping.** Only the `unpin` command releases a pin, and a pinned capture stays in the list with all of its files. Making room never drops a file's last trusted copy, or the new capture if that has a copy of anything. Making room for a suspicious capture drops no trusted one at all. How many others are kept is only tested.
+- **Healthy saves.** A save pins nothing if each file keeps over two thirds of the size, and of the bytes that aren't blank, that it had in those two captures. It's trusted unless it hadn't settled, it's what a restore of an unsettled capture left, or a restore of it is unfinished.
+- **Trust.** Only the `trust` command makes a suspicious or unsettled capture trusted, and only the one that it names. A restored save is trusted if its capture was, unsettled if that was, and suspicious if that had a warning about any of its files. Files in an unfinished restore are captured as suspicious, until a restore of them finishes or the player trusts their newest ordinary capture.
+- **Keeping.** Only the `unpin` command releases a pin, and a pinned capture stays in the list with all of its files. Making room never drops a file's last trusted copy, or the new capture if that has a copy of anything. Making room for a suspicious or unsettled capture drops no trusted one at all. How many others are kept is only tested.
 - **Capturing.** A slot is captured only if what the system says of each of its files is the same before and after the copy. Unless that fails, the files are then as in their newest captures, or else a new one is saved. Reading each file twice, noticing a file that joins the slot meanwhile, and heeding the watcher's events during the copy, are only tested.
+- **Settling.** A copy that's taken in a pause of a restless slot isn't trusted until the player says so. `capture` takes a slot as settled only if it has counted a whole settling time of rest, and what the system says of its files is still the same after the copy. A restore preserves a save as settled only if it has waited for it to rest, or has found it in a settled capture. A slot at rest isn't passed over for being the same as a copy from a pause. Counting that rest, from the files' times and from events, is only tested, and so is finding that capture.
 - **Joining slots.** An earlier capture gains a file only in a version that was already trusted, and only if, when that capture was taken, the system said the same of the file as in the note that records that version. That each note pairs a version with what the system said just before it was read, and that a capture does gain a file when it may, are only tested.
-- **The vault.** Before a slot is captured or preserved, each of its copies has been found sound, or else stored and synced. Copies are removed only after the catalog has been saved, and never one that a listed capture needs.
-- **Restoring.** A restore starts to replace a file only after the slot has been copied, pinned and saved in the catalog. Its plan has all the files that the capture has of the chosen slots, as it has them, and otherwise only removes newer files of those slots. It replaces no file outside the plan, and is recorded as finished only once it has been through all of it. That each file is still as it was preserved, even after it has been moved away, that it's then closed (where the system can tell), and that each copy has its digest, are checked on every restore. Which files count as newer, and that each copy lands under the right name, are only tested.
+- **The vault.** Before a slot is captured or preserved, each of its copies has been found sound, or else stored and synced. Copies are removed only after the catalog has been saved, and never one that a listed capture needs. A save of the catalog writes both records, unless they were found to have it already. That damage to one is noticed, and that the other then stands in for it, are only tested.
+- **Restoring.** A restore starts to replace a file only after the slot has been copied, pinned and saved in the catalog. Its plan has all the files that the capture has of the chosen slots, as it has them, and otherwise only removes newer files of those slots. It replaces no file outside the plan, and is recorded as finished only once it has been through all of it. That each file is still as it was preserved, even after it has been moved away, that it's then closed (where the system can tell), and that each copy has its digest, are checked on every restore. It never removes the game's folder as an emptied one. Which files count as newer, which other folders it has emptied, and that each copy lands under the right name, are only tested.
 - **Writing.** Nothing writes to a file except the `restore` command and the vault's own functions. That those stay inside the vault isn't proved.
 
 The rules on pins and trust rely on each capture having a number of its own. That's checked whenever a catalog is read, and proved to stay so.
 
 ## What's only tested
-Learning slots and logs, the watcher's timing and which slots it captures, the list, finding a deleted folder's game, files and folders that can't be read, and everything that the disk does. The tests let a game write at each step of a capture and of a restore, run two commands at once, try kills, power cuts and a failing disk, and check the rules after each step of generated mixes of play, crashes and commands, all on a simulated machine. The scripts in test/ use real files and real events.
+Learning slots and logs, the watcher's timing and which slots it captures, the list, finding a deleted folder's game, files and folders that can't be read, and everything that the disk does. The tests let a game write at each step of a capture and of a restore, run two commands at once, try kills, power cuts and a failing disk, damage each record in generated ways, play generated rhythms of writes that never rest, and check the rules after each step of generated mixes of play, crashes and commands, all on a simulated machine. The scripts in test/ use real files and real events.
 
-FAT and exFAT cards promise less than other disks. A power cut there can damage the catalog, so keep the vault on another kind. On any disk, quit the game before a restore: if it saves in the very instant that its file is replaced, and the restore is killed or can't read that file just then, that save is lost.
+FAT and exFAT cards promise less than other disks. A power cut there can damage the vault, so keep it on another kind. On any disk, quit the game before a restore: if it saves in the very instant that its file is replaced, and the restore is killed or can't read that file just then, that save is lost.
+
+A save can seem to have rested when it hasn't. Linux doesn't report writes through a mapping, and `capture` and `restore` believe the files' times, which FAT rounds down by up to 2 s, and which look older if the clock has just been put forward.
+
+Damage that a catalog had before it gained its checksum can't be noticed, if it still parses. If a command is killed between saving the two records, and the newer is damaged before the next change, that command's own change is lost.
