@@ -305,12 +305,6 @@ fn loss_since(
 
 // Whether some of these files are still just what a restore of an unsettled capture left.
 fn History.holds_what_was_put_back(self, files: FileSet) -> Bool {
-  claim result == any at, capture in @captures {
-    capture.rest is :put_back
-      and (any name, _ in files { @previous(name) == at })
-      and every name, version in capture.files { not files.has(name) or files[name] == version }
-  }
-
   for at, capture in @captures {
     if capture.rest is :put_back
         and files.any((name, _) => @previous(name) == at)
