@@ -517,6 +517,7 @@ test "whatever fails during a restore, nothing is lost, and a mix is owned up to
     scenarios.main_host().edit_disk(disk => disk.supports_swaps = can_swap)
     _ = output_of("capture /game")
     save_level(2)
+    wait(10s)
     ran = simulate(() => run_command("restore /game 1"))
     scenarios.power_loss()
     left = game_files()
@@ -1752,8 +1753,11 @@ test "whatever the player does while a game keeps saving, none of its saves is t
     }
 
     keep_saving(edit level, 70)
+
+    // A restore puts the first save back, and another restore may then preserve it.
+    first = file_set([("hero.sav", "hero 1"), ("world.sav", "world 1")])
     for made in saved_history().captures {
-      expect made.number == 1 or not made.is_trusted() or made.origin == :restored(1)
+      expect not made.is_trusted() or is_part_of(made.files, first)
     }
   })
 }
