@@ -1,10 +1,12 @@
 # Notes
 
 ## Open questions about the spec
-- **Should a restore wait for a save to settle?** It does, for up to 3 s, if the save is that fresh and hasn't been captured. Otherwise it could preserve half a save as trusted, against rule 8. It has no `--settle`, so a game that pauses longer between its files can still get past that.
-- **Does a restored unsettled save count as having rested?** No. It stays unsettled until the game changes it or the player trusts it. Otherwise the watcher would trust that mix a settling time after the restore.
-- **Should a loss that's first seen in an unsettled capture stay suspicious once the slot rests?** It's judged as usual, against that capture and the last trusted one. So if only unsettled captures had what was lost, the capture at rest is trusted, even if it's blank. The alarm has been raised by then, and the fuller capture stays pinned.
-- **How long should `capture` look for a pause?** Until twenty settling times have passed, which is a minute by default.
+- **Is a save still "cut short" once its capture is trusted?** No. Every remembered save of exactly those files is then taken like any other. So after trusting a.sav and b.sav, a save of a.sav alone leaves only b.sav behind.
+- **Which cut-short save has to be rewritten, if two left the same file behind?** Both. The warning stays while either stands.
+- **May the watcher split a slot by a save that's cut short?** No, or the files that were left behind would be in another slot, and the mix would be trusted, against rule 9.
+- **What if the player trusts an unsettled capture, and its save then turns out to be cut short?** The slot is captured again, as suspicious, since the player hadn't been told. The pin goes to the capture that they trusted.
+- **How long does a loss from a pause count?** For the capture at rest. If no trusted capture had what was lost, the one after that is judged as usual, and may be trusted.
+- **May saves of files that are long gone be forgotten?** They aren't, since a name may come back. So a game that gives each save a new name adds that save's names to the catalog for good.
 
 ## Rules that must always hold
 1. A settled capture is never a mix of two saves. Any copy is thrown away and tried again if one of its files is seen to change meanwhile.
@@ -15,6 +17,8 @@
 6. Only a restore writes in my game's folder, and only to the slot that I asked for.
 7. One damaged record in the vault never loses me a capture, or gives me a wrong one.
 8. A save that hadn't settled is never trusted unless I say so, and never pushes out a trusted one.
+9. While a file is left behind, no new capture of its slot is trusted unless I say so, even after a restart or a kill.
+10. The last whole save before one that was cut short stays until I release it.
 
 ## Other rules
 ### Slots and logs
@@ -34,7 +38,7 @@
 - The watcher also lists the folder each minute, to find writes that Linux doesn't report, and captures at its start whatever it missed.
 - A folder that's missing is waited for, and nothing is captured or dropped meanwhile. A second watcher of a game stands by until the first has gone.
 - A game is known by its folder's real path, so a folder that moves starts a new list. One that has been deleted is still found through a link. The vault and a game's folder can't be inside each other.
-- A save that's the same as the slot's newest capture isn't captured again. Captures are ordered by number, whatever the clock says.
+- A save that's the same as the slot's newest capture isn't captured again, unless a `left behind` warning begins or ends. Captures are ordered by number, whatever the clock says.
 
 ### Saves that don't rest
 - A slot has rested if none of its files has changed for a settling time. When one hasn't for ten, the watcher says so, once until it next rests. It captures the slot as unsettled in the next pause of a tenth of a settling time, and again in the first pause after each ten more, if it has changed. A copy that's thrown away is tried again in the next pause, without a word. Any other failure is reported, and tried again after ten settling times.
@@ -44,7 +48,7 @@
 - Two files of a slot that both keep changing stay in one slot, even if they take turns. A chatty log is captured as unsettled until it's found out.
 
 ### The vault
-- A game's catalog is kept in two records, catalog.json and spare.json, each with a checksum that also covers the name of their folder. If one is damaged, lost or unreadable, commands answer from the other, and say so on standard error. Any command but `list` then repairs it if it succeeds, and so does a watcher, within a minute.
+- A game's catalog is kept in two records, catalog.json and spare.json, each with a checksum that also covers the name of their folder. If one is damaged, lost or unreadable, commands answer from the other, and say so on standard error. Any command but `list` and `show` then repairs it if it succeeds, and so does a watcher, within a minute.
 - If both are sound but differ, as after a kill between their saves, the newer counts. The older is brought up to date in the same way, without a report. Until then, the change that the kill interrupted is in one record only.
 - If neither is sound, commands on that game fail, and nothing is removed. `list` reports it, and still shows the other games.
 - A vault from before checksums has a bare catalog.json, which is believed if it parses. It gets both records when a repair would be made, and older builds then refuse it.
@@ -52,10 +56,22 @@
 
 ### Suspicion
 - A file has shrunk if it has lost a third or more of its size. A pin lasts until the player releases it, even if later saves look healthy.
-- A save isn't suspicious just because the game wrote only some of its files, each of them whole.
 - Blank means nothing but zeros, 0xff and whitespace. A file that had at least 64 other bytes and loses a third of them is "partly blank", which is suspicious too.
 - A save is compared with the last trusted one, so it stays suspicious until it has grown back or the player trusts it. It's compared with the previous one too, so losing what only suspicious captures have makes one capture suspicious.
+- A loss that's first seen in a pause makes the capture at rest suspicious too, unless the file has recovered or has a successor by then, or the player has trusted the slot's newest capture.
 - Scratch files never raise an alarm. Their names end in .tmp, .temp, ~, .lock or .pid, or are X-wal, X-shm or X-journal where X is a save. Nor does a file that gives way to a sound new one whose name differs only in its digits. Each new file stands in for just one, so it's suspicious if more vanish than appear, and one that was already a save in another slot isn't new. A file that has only been renamed has vanished, unless some successor has bytes that the slot didn't have.
+
+### Saves that are cut short
+- A save is what the game wrote in one slot before it rested, whether the watcher, `capture` or a restore finds it. Writes that were seen in its pauses count, if the file is still there. It's a save only if one of the files that it wrote is new or has other bytes.
+- A file is written if it's new, has other bytes or another modification time, or has been replaced. A change of its permissions isn't a write. Scratch files don't count, nor do a restore's own writes, even if it was interrupted, nor what was written to a captured file while it was a log.
+- Saves are remembered across restarts, whatever `--keep` is. An earlier build's vault begins with none.
+- Of the last twenty saves that wrote any of a new save's files, those that wrote them all are taken. One that was cut short is taken only if three of the twenty wrote exactly its files. If at least three are taken, any other file of the slot that they all wrote, and that's still there, is left behind, and the new save is cut short.
+- A file isn't left behind by a save that wrote one whose name differs only in its digits. A save isn't cut short if it writes only files that were left behind when it began.
+- A cut-short save pins the slot's last trusted capture, and its newest settled one with nothing left behind. Making room never drops the latter, so a save's own pauses can't push it out. A capture that only keeps a warning pins nothing.
+- A file that's left behind has that warning unless it has another, and is left behind either way. That lasts until the game writes or removes it, or makes a save that isn't cut short and rewrites all that the cut-short one wrote.
+- A restore leaves behind what its capture did, and nothing else of the slot. Trusting the slot's newest capture leaves nothing behind.
+- Trusting the capture that found a cut-short save says, for good, that exactly those files make a whole save. Trusting a later or a restored one doesn't.
+- `show` marks an unsettled capture's files as written if its save had written them so far. It marks none so in a capture that found no save, such as a restored one, or one that a rewrite of the same bytes caused.
 
 ### Restoring
 - A restore pins both the capture that it restores and the one that it preserves. The restored save is trusted if its capture was, even if it's smaller than the one that it replaces. It's suspicious if that capture had a warning about any of its files, even if it has lost nothing since the last trusted one.
