@@ -24,6 +24,8 @@ pub data Capture {
   files: FileSet,
   warnings: List<Warning> = [],
   rest: Rest = :settled,
+  // If it was taken in a pause, what each file had before a loss since the slot last rested.
+  lost: Map<Text, Contents> = Map(),
 }
 
 pub fn Capture.is_suspicious(self) -> Bool {
@@ -252,9 +254,14 @@ fn History.position_of(self, name: Str, yardstick: Yardstick) -> Int? {
   }
 }
 
-// Returns the vanished files that each have a successor of their own.
-fn History.succeeded(self, files: FileSet, yardstick: Yardstick) -> Set<Text> {
-  var was = Map<Text, Contents>()
+// Returns the vanished files that each have a successor of their own. `was` has any that had
+// vanished before the yardstick, and still need one.
+fn History.succeeded(
+  self,
+  files: FileSet,
+  yardstick: Yardstick,
+  take was: Map<Text, Contents> = Map(),
+) -> Set<Text> {
   for name, _ in files {
     at = @position_of(name, yardstick) else continue
     if @captures[at].contents_of(name) is some(held) { was[name] = held }
@@ -303,6 +310,42 @@ fn loss_since(
   contents.loss(was, now)
 }
 
+// Returns what each file had before a loss in a pause, unless it has recovered or has a successor.
+fn History.unrecovered(self, files: FileSet) -> Map<Text, Contents> {
+  claim every name, had in result {
+    files.get(name) is some(now)
+      and contents.loss(had, now) is not none
+      and @previous(name) is some(at)
+      and @captures[at].lost.get(name) == had
+  }
+
+  claim every name, now in files {
+    if now is :present(_)
+        and @previous(name) is some(at)
+        and @captures[at].lost.get(name) is some(had)
+        and contents.loss(had, now) is not none {
+      result.has(name)
+    }
+  }
+
+  var lost = Map<Text, Contents>()
+  for name, now in files {
+    if @previous(name) is some(at)
+        and @captures[at].lost.get(name) is some(had)
+        and contents.loss(had, now) is not none {
+      lost[name] = had
+    }
+  }
+
+  if lost.is_empty() { return lost }
+  var succeeded = @succeeded(files, :last_trusted)
+  late = @succeeded(files, :previous, copy lost)
+
+  // A new file can't also stand in for one that has only just vanished.
+  if late.has_all(@succeeded(files, :previous)) { succeeded.add_all(late) }
+  lost.filter((name, _) => not (files[name] is :absent and succeeded.has(name)))
+}
+
 // Whether some of these files are still just what a restore of an unsettled capture left.
 fn History.holds_what_was_put_back(self, files: FileSet) -> Bool {
   for at, capture in @captures {
@@ -345,6 +388,30 @@ pub fn History.add(
     }
   }
 
+  // A loss in a pause is remembered until the file recovers, and makes the capture at rest
+  // suspicious too.
+  claim every name, _ in old files {
+    if not is_settled
+        and (old self).previous(name) is some(at)
+        and loss_since(
+          old @captures,
+          at,
+          name,
+          old files,
+          (old self).succeeded(old files, :previous),
+        ) is not none {
+      @captures[@captures.size - 1].lost.has(name)
+    }
+  }
+
+  claim every name, had in (old self).unrecovered(old files) {
+    if is_settled {
+      @captures[@captures.size - 1].is_suspicious()
+    } else {
+      @captures[@captures.size - 1].lost.get(name) == had
+    }
+  }
+
   // A save that hadn't settled isn't trusted, and nor is one that a restore has put back.
   claim (@captures[@captures.size - 1].rest is :settled)
     == (is_settled and not (old self).holds_what_was_put_back(old files))
@@ -373,7 +440,8 @@ pub fn History.add(
 
   since_trusted = @succeeded(files, :last_trusted)
   since_previous = @succeeded(files, :previous)
-  var warnings = List<Warning>()
+  unrecovered = @unrecovered(files)
+  var warnings = List<Warning>(), lost = copy unrecovered
   for name, _ in files {
     if @restoring.has(name) { warnings.push(Warning { file: name, loss: :half_restored }) }
     if @last_trusted(name) is some(at)
@@ -385,20 +453,32 @@ pub fn History.add(
     // The previous capture may be suspicious, and still be all there is of a new game.
     if @previous(name) is some(at)
         and loss_since(@captures, at, name, files, since_previous) is some(loss) {
-      if warnings.last()?.file != name { warnings.push(Warning { file: name, loss }) }
+      warn_once(edit warnings, name, loss)
       @pinned.add(@captures[at].number)
+      if not lost.has(name) and @captures[at].contents_of(name) is some(had) { lost[name] = had }
+    }
+
+    if is_settled
+        and unrecovered.get(name) is some(had)
+        and contents.loss(had, files[name]) is some(loss) {
+      warn_once(edit warnings, name, loss)
     }
   }
 
+  if is_settled { lost.clear() }
   number = @next_number
-  @captures.push(Capture { number, taken, origin, files, warnings, rest })
+  @captures.push(Capture { number, taken, origin, files, warnings, rest, lost })
   @next_number += 1
   number
 }
 
-// No file has lost anything since its previous capture, or since its last trusted one.
+fn warn_once(edit warnings: List<Warning>, file: Str, loss: Loss) {
+  if warnings.last()?.file != file { warnings.push(Warning { file, loss }) }
+}
+
+// No file has lost anything since its previous capture, since its last trusted one or in a pause.
 spec fn History.is_healthy(self, files: FileSet) -> Bool {
-  every name, now in files {
+  @unrecovered(files).is_empty() and every name, now in files {
     every at, capture in @captures {
       if (@previous(name) == at or @last_trusted(name) == at)
           and capture.files.get(name) is some(:present(was)) {
@@ -482,7 +562,11 @@ pub fn History.trust(edit self, number: Int) {
     every at, was in old @captures {
       identical(
         @captures[at],
-        if was.number == number { Capture { ..was, warnings: [], rest: :settled } } else { was },
+        if was.number == number {
+          Capture { ..was, warnings: [], rest: :settled, lost: Map() }
+        } else {
+          was
+        },
       )
     }
   }
@@ -497,6 +581,7 @@ pub fn History.trust(edit self, number: Int) {
   at = @captures.find_where(capture => capture.number == number) else return
   @captures[at].warnings.clear()
   @captures[at].rest = :settled
+  @captures[at].lost = Map()
   if @captures[at].origin is not :saved { return }
   for name in @restoring.keys() {
     if @previous(name) == at { _ = @restoring.swap_remove(name) }

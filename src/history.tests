@@ -434,3 +434,39 @@ test "preserving what such a restore left doesn't make it trusted" {
 
   expect history.summary().ends_with("4~ 5~* 6")
 }
+
+test "a loss in a pause makes the capture at rest suspicious, unless the file has recovered" {
+  (at_rest, expected) = each(("", "1~* 4?"), ("new", "1~* 4?"), ("a long journey", "1~* 3~ 4"))
+  var history = History.new()
+  for text in ["a long adventure", "", " "] {
+    history.save_unsettled(text)
+    history.make_room(1)
+  }
+
+  history.save([("a", "{at_rest} ")])
+  history.make_room(1)
+  expect history.summary() == expected
+}
+
+test "a loss in a pause is over once the player has trusted it" {
+  var history = History.new()
+  for text in ["a long adventure", "new"] { history.save_unsettled(text) }
+  history.trust(2)
+  history.save([("a", "now")])
+  expect history.summary() == "1~* 2 3"
+}
+
+test "a numbered save that vanishes in a pause needs a successor of its own by the time it rests" {
+  (second, third, is_trusted) = each<(Str?, Str?, Bool)>(
+    ("level 2", "level 3", true),
+    ("level 2", none, false),
+    (none, "level 3", false),
+  )
+  var history = History.new()
+  for first in [some("level 1"), none] {
+    _ = history.add(Moment.epoch(), file_set([("1", first), ("2", "level 2")]), is_settled: false)
+  }
+
+  history.save([("1", none), ("2", second), ("3", third)])
+  expect history.captures[2].is_trusted() == is_trusted
+}

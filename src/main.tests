@@ -2089,3 +2089,21 @@ test "an earlier build's catalog still opens, unless it's cut short" with scenar
     expect output_of("--vault /vault list").ends_with("7 B  trusted\n") and copies() == ["level 9"]
   })
 }
+
+test "a save that goes blank in a pause isn't trusted at rest, though no trusted capture had it"
+    with scenarios {
+  with_game(() => {
+    watcher = start_watching()
+    for second in 100..200 {
+      write_file("/game/game.srm", if second < 140 { "level {second}" } else { "" })
+      wait(1s)
+    }
+
+    wait(10s)
+    expect news(watcher)[1..] == [
+      "capture 2: game.srm - unsettled",
+      "capture 3: game.srm - SUSPICIOUS: game.srm is blank. The last good capture is pinned.",
+      "capture 4: game.srm - SUSPICIOUS: game.srm is blank. The last good capture is pinned.",
+    ]
+  })
+}
