@@ -12,7 +12,7 @@ import ./history { Capture, History, Keep }
 import ./logs { Role }
 import ./planning { Choice }
 import ./restoring
-import ./vault { Vault }
+import ./vault { Catalog, Vault }
 import ./waiting
 import ./watching
 import ./wording
@@ -28,6 +28,7 @@ type Command =
   | watch(folders: Folders, Timing)  // keep capturing these games' folders as they change
   | capture(folder: cli.File, Timing)  // capture what has changed in a game's folder, once
   | list(folder: cli.File?)  // print the dated list of a game's captures, or of every game's
+  | show(folder: cli.File, number: Int)  // print a capture's files
   // put a capture back, after preserving what's there
   | restore(folder: cli.File, number: Int, Restore)
   | trust(folder: cli.File, number: Int)            // accept a suspicious or unsettled capture
@@ -133,8 +134,17 @@ fn open_known(top: Path, folder: cli.File) -> Vault {
   Vault.open(top, known_catalog(top, folder).catalog.game)
 }
 
-fn find_capture(turn: Vault, number: Int) -> Capture {
-  turn.catalog.history.find(number) else fail error.other("there's no capture {number}")
+fn find_capture(catalog: Catalog, number: Int) -> Capture {
+  catalog.history.find(number) else fail error.other("there's no capture {number}")
+}
+
+fn show(top: Path, folder: cli.File, number: Int) {
+  claim never uses files except [files.read]
+
+  found = known_catalog(top, folder)
+  found.report_damage()
+  shown = find_capture(found.catalog, number)
+  for line in wording.file_list(shown, found.catalog.learner) { wording.print(line) }
 }
 
 fn restore(top: Path, folder: cli.File, number: Int, options: Restore) {
@@ -148,7 +158,7 @@ fn restore(top: Path, folder: cli.File, number: Int, options: Restore) {
   }
 
   var turn = open_known(top, folder)
-  source = find_capture(turn, number)
+  source = find_capture(turn.catalog, number)
   done = restoring.restore(edit turn, game.place_of(folder.path()), source, choice)
   for line in wording.restored(number, done) { wording.print(line) }
   turn.close()
@@ -156,7 +166,7 @@ fn restore(top: Path, folder: cli.File, number: Int, options: Restore) {
 
 fn change_capture(top: Path, folder: cli.File, number: Int, change: fn(edit History)) {
   var turn = open_known(top, folder)
-  _ = find_capture(turn, number)
+  _ = find_capture(turn.catalog, number)
   change(edit turn.catalog.history)
   turn.close()
 }
@@ -191,6 +201,7 @@ fn run(options: Guardian) -> u8 {
       return capture(folder, watching.Options { vault: top, settle, keep: options.keep })
     }
     :list(folder) => return list(top, folder)
+    :show(folder, number) => show(top, folder, number)
     :restore(folder, number, choice) => restore(top, folder, number, choice)
     :trust(folder, number) => trust(top, folder, number)
     :unpin(folder, number) => unpin(top, folder, number)

@@ -1404,6 +1404,7 @@ fn Damage.apply(self, path: Str) {
 
 table Errand | arguments: Str             | changes_the_vault: Bool {
   list       | "list /game"               | false
+  show       | "show /game 2"             | false
   capture    | "capture /game"            | true
   restore    | "restore /game 1"          | true
   trust      | "trust /game 2"            | true
@@ -2105,5 +2106,23 @@ test "a save that goes blank in a pause isn't trusted at rest, though no trusted
       "capture 3: game.srm - SUSPICIOUS: game.srm is blank. The last good capture is pinned.",
       "capture 4: game.srm - SUSPICIOUS: game.srm is blank. The last good capture is pinned.",
     ]
+  })
+}
+
+test "`show` prints a capture's copies but no logs, beside a watcher or for a deleted folder"
+    with scenarios {
+  with_game(() => {
+    write_file("/game/a.sav", "a".repeat(4100))
+    write_file("/game/notes", "hello")
+    _ = output_of("capture /game")
+    remove_file("/game/hero.sav")
+    _ = output_of("capture /game")
+    _ = output_of("mark /game notes log")
+    if each(false, true) { _ = start_watching() } else { remove_tree("/game") }
+    was = scenarios.main_host().edit_disk(disk => copy disk.files)
+    expect output_of("show /game 2") == "a.sav: 4.1 kB\nworld.sav: 7 B\n"
+    expect run_command("show /game 3") == refusal("there's no capture 3")
+    expect run_command("show /none 1") == run_command("trust /none 1")
+    expect scenarios.main_host().edit_disk(disk => copy disk.files) == was
   })
 }

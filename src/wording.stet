@@ -3,7 +3,7 @@ import printf
 import unicode
 import zone { Zone }
 import ./history { Capture, History }
-import ./learning { Slot }
+import ./learning { Learner, Slot }
 import ./restoring { Restored }
 import ./vault { Catalog }
 
@@ -63,6 +63,19 @@ pub fn restored(number: Int, done: Restored) -> List<Text> {
   lines
 }
 
+fn size_text(size: Int) -> Text { printf.format_size(size, :decimal) }
+
+// Returns a line for each file that the capture has a copy of, except logs.
+pub fn file_list(capture: Capture, learner: Learner) -> List<Text> {
+  var lines = List<Text>()
+  for name in capture.files.keys().filter(name => learner.is_save(name)).sorted() {
+    held = capture.contents_of(name) else continue
+    lines.push("{name}: {size_text(held.size)}")
+  }
+
+  lines
+}
+
 fn standing(capture: Capture) -> Text {
   if capture.is_suspicious() { return "SUSPICIOUS: {warnings_of(capture)}" }
   if capture.is_trusted() { "trusted" } else { "unsettled" }
@@ -81,7 +94,7 @@ fn row(past: History, capture: Capture, slot: Slot, local: Zone) -> List<Text> {
   [
     "{capture.number}",
     local.format("%Y-%m-%d %H:%M:%S", capture.taken),
-    printf.format_size(slot.files.sum(name => capture.contents_of(name)?.size else 0), :decimal),
+    size_text(slot.files.sum(name => capture.contents_of(name)?.size else 0)),
     remarks.join("; "),
   ]
 }
