@@ -6,8 +6,9 @@ import ./game { Listing, Stamp }
 import ./history { Capture, History, Keep }
 import ./learning { Learner }
 import ./logs { Sighting }
-import ./stillness { Stillness }
-import ./vault { Vault }
+import ./saves { Finding }
+import ./stillness { Look, Stillness }
+import ./vault { Catalog, Vault }
 
 // Brings the learner up to date with which files there are. One that has gone stays in its slot for
 // as long as a capture has a copy of it.
@@ -16,6 +17,7 @@ pub fn survey(edit turn: Vault, source: io.Folder) -> Listing {
   var names = turn.catalog.history.held_names()
   names.extend(listing.files.keys())
   turn.catalog.stillness.forget_all_but(names)
+  turn.catalog.writes.forget_all_but(names)
   edit learner = turn.catalog.learner
   for name in names { learner.notice(name, turn.catalog.history.next_number) }
   learner.forget_all_but(names)
@@ -29,18 +31,17 @@ pub fn survey(edit turn: Vault, source: io.Folder) -> Listing {
 // Teaches the learner which of a burst's files really changed, and how. A burst that only removes
 // files says nothing about slots, since a wipe takes them all.
 pub fn learn(edit turn: Vault, source: io.Folder, burst: [Text]) {
-  edit learner = turn.catalog.learner
   var changed = List<Text>(), sightings = List<Sighting>()
   for name in burst {
-    if not learner.is_save(name) { continue }
+    if not turn.catalog.learner.is_save(name) { continue }
 
     // A file that can't be read teaches nothing. Its slot's capture reports the failure.
     stamp = game.stamp(source, name) catch _ { continue }
-    seen = look_at(learner, source, name) catch _ { continue }
+    seen = look_at(turn.catalog.learner, source, name) catch _ { continue }
     if seen?.contents == turn.catalog.history.contents_at_last_rest(name) {
       // The game wrote the same bytes again, so only the stamp is new.
       if seen is some(same) {
-        turn.catalog.stillness.note(name, :present(same.contents), stamp)
+        note(edit turn.catalog, name, Look { version: :present(same.contents), stamp })
       }
 
       continue
@@ -51,8 +52,23 @@ pub fn learn(edit turn: Vault, source: io.Folder, burst: [Text]) {
   }
 
   if sightings.is_empty() { return }
+  edit learner = turn.catalog.learner
   learner.weigh(sightings)
   learner.learn_burst(changed)
+}
+
+// Each look at a file replaces the last, so a write that it shows has to be noted now.
+pub fn note(edit catalog: Catalog, name: Str, now: Look) {
+  last = catalog.stillness.last_look(name)
+  catalog.writes.note(name, last, now, catalog.history.newest_contents(name))
+  catalog.stillness.note(name, now.version, now.stamp)
+}
+
+// Sums up what the game has written in a slot whose files have all been noted.
+pub fn find_save(edit catalog: Catalog, slot: FileSet, is_settled: Bool) -> Finding {
+  found = Finding { written: catalog.writes.save_in(slot) }
+  if is_settled { catalog.writes.start_afresh(slot) }
+  found
 }
 
 fn look_at(learner: Learner, source: io.Folder, name: Str) -> Sighting? {
@@ -80,7 +96,7 @@ pub fn capture_slot(
   was_disturbed: fn() -> Bool,
 ) -> Capture? {
   // Nothing enters the history unless its copy held still.
-  claim before History.add(_, _, added, _, settled) {
+  claim before History.add(_, _, added, _, settled, _) {
     last copying.copy_slot(_, _, slot) returned copied
       and identical(copied, added)
       and settled == is_settled
@@ -115,13 +131,16 @@ pub fn capture_slot(
 
   files = copying.copy_slot(turn, source, slot)
   if copying.stamp_all(source, slot) != stamps or was_disturbed() { fail Moved {} }
-  edit past = turn.catalog.history
-  edit seen = turn.catalog.stillness
-  past.widen(slot, seen)
-  for at, name in slot { seen.note(name, files[name], stamps[at]) }
-  if past.is_up_to_date(files, is_settled) { return none }
-  fail_if_joined(turn, source, slot)
-  number = turn.catalog.history.add(Clock.now(), files, :saved, is_settled)
+  turn.catalog.history.widen(slot, turn.catalog.stillness)
+  for at, name in slot {
+    note(edit turn.catalog, name, Look { version: files[name], stamp: stamps[at] })
+  }
+
+  is_news = not turn.catalog.history.is_up_to_date(files, is_settled)
+  if is_news { fail_if_joined(turn, source, slot) }
+  save = find_save(edit turn.catalog, files, is_settled)
+  if not is_news { return none }
+  number = turn.catalog.history.add(Clock.now(), files, :saved, is_settled, save)
   witness_others(edit turn.catalog.stillness, source, files, number)
   turn.catalog.history.make_room(keep)
   turn.save()

@@ -3,9 +3,10 @@
 // Slots change as they're learned, so the rules go file by file, and never name a slot.
 import json { Json }
 import ./contents { Contents, FileSet, Loss, Version }
-import ./learning
+import ./saves { Finding }
 import ./stillness { Stillness }
 import ./succession
+import ./scratch
 
 pub data Warning { file: Text, loss: Loss }
 
@@ -26,6 +27,7 @@ pub data Capture {
   rest: Rest = :settled,
   // If it was taken in a pause, what each file had before a loss since the slot last rested.
   lost: Map<Text, Contents> = Map(),
+  save: Finding = Finding {},
 }
 
 pub fn Capture.is_suspicious(self) -> Bool {
@@ -141,6 +143,10 @@ pub fn History.previous(self, name: Str) -> Int? {
   @captures.find_last_where(capture => capture.files.has(name))
 }
 
+pub fn History.newest_contents(self, name: Str) -> Contents? {
+  @captures[try @previous(name)].contents_of(name)
+}
+
 // Passes over the captures that were taken in the middle of a burst.
 pub fn History.contents_at_last_rest(self, name: Str) -> Contents? {
   newest = try @captures.last_where(capture => {
@@ -230,20 +236,6 @@ pub fn History.widen(edit self, slot: [Text], seen: Stillness) {
   }
 }
 
-// A game removes or empties these files in the normal course of things.
-const temporary_endings: List<Text> = [".tmp", ".temp", "~", ".lock", ".pid"]
-
-fn is_scratch(name: Str, files: FileSet) -> Bool {
-  // A save isn't let off for its name alone, unless that plainly says that it's temporary.
-  claim if result {
-    any ending in temporary_endings { name.lower_ascii().ends_with(ending) }
-      or any other, _ in files { name.starts_with(other) and other.size < name.size }
-  }
-
-  temporary_endings.any(ending => name.lower_ascii().ends_with(ending))
-    or (learning.database_of(name) is some(database) and files.has(database))
-}
-
 // Which of a file's captures a new version is compared with.
 type Yardstick = previous | last_trusted
 
@@ -300,13 +292,13 @@ fn loss_since(
   // Only a scratch file, or one that has a successor, is let off.
   claim if captures[at].files.get(name) is some(:present(was)) and files.get(name) is some(now) {
     result == contents.loss(was, now)
-      or is_scratch(name, files)
+      or scratch.is_scratch(name, files)
       or (now is :absent and succeeded.has(name))
   }
 
   was = try captures[at].contents_of(name)
   now = try files.get(name)
-  if is_scratch(name, files) or (now is :absent and succeeded.has(name)) { return none }
+  if scratch.is_scratch(name, files) or (now is :absent and succeeded.has(name)) { return none }
   contents.loss(was, now)
 }
 
@@ -367,6 +359,7 @@ pub fn History.add(
   take files: FileSet,
   origin: Origin = :saved,
   is_settled: Bool = true,
+  take save: Finding = Finding {},
 ) -> Int {
   claim @captures.size == old @captures.size + 1
   claim identical(@captures[..@captures.size - 1], old @captures[..])
@@ -467,7 +460,7 @@ pub fn History.add(
 
   if is_settled { lost.clear() }
   number = @next_number
-  @captures.push(Capture { number, taken, origin, files, warnings, rest, lost })
+  @captures.push(Capture { number, taken, origin, files, warnings, rest, lost, save })
   @next_number += 1
   number
 }
@@ -497,13 +490,14 @@ pub fn History.begin_restore(
   source: Int,
   targets: FileSet,
   is_settled: Bool = true,
+  take save: Finding = Finding {},
 ) -> Int {
   claim if not is_settled { @captures.last() is some(new) and not new.is_trusted() }
   claim @pinned.has(result) and @pinned.has(source)
   claim @captures.last() is some(new) and new.number == result and identical(new.files, current)
   claim every name, _ in targets { @restoring.has(name) }
 
-  preserved = @add(now, current, :before_restore, is_settled)
+  preserved = @add(now, current, :before_restore, is_settled, save)
   @pinned.add(preserved)
   @pinned.add(source)
   for name, _ in targets { @restoring[name] = source }

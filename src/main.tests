@@ -2126,3 +2126,100 @@ test "`show` prints a capture's copies but no logs, beside a watcher or for a de
     expect scenarios.main_host().edit_disk(disk => copy disk.files) == was
   })
 }
+
+// Writes a.sav, b.sav and so on in /quest, for each of the letters, and lets them rest.
+fn write_letters(letters: Str, level: Int) {
+  wait(1s)
+  for letter in letters.chars { write_file("/quest/{letter}.sav", "{letter} {100 + level}") }
+  wait(10s)
+}
+
+fn capture_quest() -> Text { output_of("--keep 1 capture /quest") }
+
+// Returns what `capture` says of the save.
+fn save_letters(letters: Str, level: Int) -> Text {
+  write_letters(letters, level)
+  capture_quest()
+}
+
+// Returns the first letter of each file that `show` says that of.
+fn shown_as(remark: Str, number: Int) -> Text {
+  output_of("show /quest {number}")
+    .lines()
+    .filter_map(line => if line.ends_with(", {remark}") { copy line[..1] } else { none })
+    .join("")
+}
+
+test "a file is written if it's new or rewritten, but not if only its mode changed" with scenarios {
+  with_game(() => {
+    _ = save_letters("abc", 1)
+    set_mode("/quest/c.sav", full_access)
+    write_file("/quest/game.log", "saved\n")
+    write_file("/quest/work.tmp", "draft")
+    write_letters("b", 1)
+    _ = save_letters("ad", 2)
+    expect shown_as("written", 2) == "abd"
+  })
+}
+
+test "writes that changed nothing, or a removal, don't count toward the next save" with scenarios {
+  with_game(() => {
+    _ = save_letters("abcd", 1)
+    expect save_letters("b", 1) == "nothing new to capture\n"
+    remove_file("/quest/d.sav")
+    _ = capture_quest()
+    expect shown_as("written", 2) == ""
+    _ = save_letters("a", 2)
+    expect shown_as("written", 3) == "a"
+  })
+}
+
+test "a restore finds the save before it, and its own writes don't count, even if it's killed"
+    with scenarios {
+  set_time_limit(120s)
+  with_game(() => {
+    _ = save_letters("abc", 1)
+    write_letters("bc", 2)
+    operation = each(1..=most_operations)
+    (_, killed) = sim.pause_at_file_operation(
+      operation,
+      1m,
+      () => run_command("restore /quest 1"),
+      caller => sim.kill(caller),
+    )
+
+    if operation == most_operations { expect killed is none }
+    if not output_of("list").contains("preserved") { return }
+    expect shown_as("written", 2) == "bc"
+    is_unfinished = output_of("list").contains("didn't finish")
+    _ = save_letters("a", 2)
+    expect shown_as("written", if is_unfinished { 3 } else { 4 }) == "a"
+  })
+}
+
+fn watch_quest() -> HostProcess {
+  watcher = start_command("--keep 1 watch /quest")
+  wait(10s)
+  watcher
+}
+
+// Rewrites one file each second, for long enough that it's captured in a pause.
+fn keep_writing(letter: Str) {
+  for second in 500..535 {
+    write_file("/quest/{letter}.sav", "{letter} {second}")
+    wait(1s)
+  }
+}
+
+test "writes that were seen in pauses count toward the save that ends at rest" with scenarios {
+  with_game(() => {
+    write_letters("abc", 1)
+    _ = watch_quest()
+    write_letters("abc", 2)
+    keep_writing("a")
+    expect shown_as("written", 3) == "a"
+    write_file("/quest/a.sav", "a 102")
+    write_letters("b", 2)
+    expect shown_as("written", 4) == "ab"
+  })
+}

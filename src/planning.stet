@@ -8,7 +8,8 @@ import ./learning { Learner, Slot }
 pub type Choice = the_only_slot | slot_of(file: Text) | every_slot
 
 pub data Plan {
-  members: List<Text> = [],  // all of the chosen slots' files, which are preserved first
+  members: List<Text> = [],      // all of the chosen slots' files, which are preserved first
+  slots: List<List<Text>> = [],  // the same files, slot by slot
   targets: FileSet = Map(),
   left_alone: List<Text> = [],  // members that existed at the time, but not as part of the slot
 }
@@ -60,7 +61,7 @@ pub fn plan(learner: Learner, capture: Capture, slots: [Slot]) -> Plan {
       or (target is :absent and learner.is_newer_than(name, capture.number))
   }
 
-  var made = Plan {}
+  var made = Plan { slots: slots.map(slot => copy slot.files) }
   for slot in slots {
     for name in slot.files {
       made.members.push(name)

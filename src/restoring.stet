@@ -5,10 +5,12 @@ import ./bursts { default_settle }
 import ./capturing
 import ./contents { FileSet, Version }
 import ./copying
-import ./game { staging_folder }
+import ./game { Stamp, staging_folder }
 import ./history { Capture, History }
 import ./planning { Choice, Plan }
-import ./vault { Mismatch, Vault }
+import ./saves { Finding }
+import ./stillness { Look }
+import ./vault { Catalog, Mismatch, Vault }
 import ./vigils { Vigil }
 
 pub data Restored { plan: Plan, preserved: Capture }
@@ -168,13 +170,13 @@ fn stage(turn: Vault, folder: io.Folder, targets: FileSet) {
 // Returns the number of the new capture, and what it holds.
 fn preserve(edit turn: Vault, folder: io.Folder, source: Capture, plan: Plan) -> (Int, FileSet) {
   claim before copying.copy_slot(_, _, names) { names == plan.members }
-  claim before History.begin_restore(_, _, current, _, targets, _) {
+  claim before History.begin_restore(_, _, current, _, targets, _, _) {
     last copying.copy_slot returned copied
       and identical(copied, current)
       and identical(targets, plan.targets)
   }
 
-  claim before History.begin_restore(_, _, _, _, _, is_settled) {
+  claim before History.begin_restore(_, _, _, _, _, is_settled, _) {
     not is_settled or History.has_settled_as returned true or Vigil.wait_for_rest returned true
   }
 
@@ -193,15 +195,49 @@ fn preserve(edit turn: Vault, folder: io.Folder, source: Capture, plan: Plan) ->
   // The game is still saving, so that copy is out of date.
   if not is_settled { current = copying.copy_slot(turn, folder, plan.members) }
   capturing.fail_if_joined(turn, folder, plan.members)
+  save = find_saves(edit turn.catalog, plan, current, vigil.stamps, is_settled)
+  expect_staged(edit turn.catalog, folder, plan.targets)
   number = turn.catalog.history.begin_restore(
     Clock.now(),
     current,
     source.number,
     plan.targets,
     is_settled,
+    save,
   )
   turn.save()
   (number, current)
+}
+
+// A restore may be the first to come across a save, in any of its slots.
+fn find_saves(
+  edit catalog: Catalog,
+  plan: Plan,
+  current: FileSet,
+  stamps: [Stamp?],
+  is_settled: Bool,
+) -> Finding {
+  for at, name in plan.members {
+    capturing.note(edit catalog, name, Look { version: current[name], stamp: stamps[at] })
+  }
+
+  var found = Finding {}
+  for slot in plan.slots {
+    files = Map.of(slot, name => (copy name, copy current[name]))
+    found.add(capturing.find_save(edit catalog, files, is_settled))
+  }
+
+  found
+}
+
+// Keeps the restore's own writes from being taken for the game's.
+fn expect_staged(edit catalog: Catalog, folder: io.Folder, targets: FileSet) {
+  for name, target in targets {
+    :present(held) = target else continue
+    staged =
+      game.stamp(folder, staged_name(name)) else fail folder.error(staged_name(name), :missing)
+    catalog.writes.expect_restored(name, held, staged.modified)
+  }
 }
 
 // The old file is moved into the staging folder and looked at once more, so that a save in the last

@@ -10,6 +10,9 @@ import ./game { Stamp }
 // The file had this version as each of the captures in `first..end` was taken.
 data Spell { version: Version, stamp: Stamp?, first: Int = 0, end: Int = 0 } where first <= end
 
+// What a file held when it was read, with the stamp that it had before that.
+pub data Look { version: Version, stamp: Stamp? }
+
 pub type Stillness { spells: Map<Text, Spell> = Map() }
 
 pub Stillness is Json
@@ -17,6 +20,11 @@ pub Stillness is Json
 pub fn Stillness.new() -> Stillness { Stillness {} }
 
 pub fn Stillness.names(self) -> List<Text> { @spells.keys() }
+
+pub fn Stillness.last_look(self, name: Str) -> Look? {
+  spell = try @spells.get(name)
+  Look { version: spell.version, stamp: spell.stamp }
+}
 
 // Returns none unless it's known what the file held as that capture was taken.
 pub fn Stillness.version_at(self, name: Str, number: Int) -> Version? {

@@ -15,12 +15,14 @@ import ./history { History }
 import ./learning { Learner }
 import ./records { Record }
 import ./stillness { Stillness }
+import ./writes { Writes }
 
 pub data Catalog {
   game: Text,
   history: History,
   learner: Learner,
   stillness: Stillness = Stillness.new(),
+  writes: Writes = Writes.new(),
 }
 
 pub Catalog is Json { is_saved = true }
