@@ -1,0 +1,54 @@
+// Remembers which files a game's saves wrote, and so which it always writes together.
+import json { Json }
+
+const saves_considered = 20
+const saves_to_be_a_habit = 3
+
+// A save's files are always in order of name.
+data Save { files: List<Text>, was_cut_short: Bool }
+
+// The oldest save is first.
+pub type Habits { saves: List<Save> = [] }
+
+pub Habits is Json
+
+pub fn Habits.new() -> Habits { Habits {} }
+
+// Forgets the saves that are no longer among the last twenty of any file.
+pub fn Habits.remember(edit self, files: [Text], was_cut_short: Bool) {
+  @saves.push(Save { files, was_cut_short })
+  var counts = Map<Text, Int>()
+  for at in reverse 0..@saves.size {
+    for name in @saves[at].files { counts.increment(name) }
+    if @saves[at].files.all(name => counts[name] > saves_considered) { _ = @saves.remove(at) }
+  }
+}
+
+// Returns the files that the game has always written when it wrote these, including themselves, or
+// none if it has no such habit.
+pub fn Habits.always_with(self, written: Set<Text>) -> Set<Text> {
+  latest = @latest_with_any(written)
+  taken = latest.filter(save => {
+    save.files.count(name => written.has(name)) == written.size
+      and (not save.was_cut_short
+        or latest.count(other => other.files == save.files) >= saves_to_be_a_habit)
+  })
+
+  if taken.size < saves_to_be_a_habit { return Set() }
+  var common = Set.of(taken[0].files)
+  for save in taken[1..] {
+    if save.files != taken[0].files { common.retain_all(Set.of(save.files)) }
+  }
+
+  common
+}
+
+fn Habits.latest_with_any(self, names: Set<Text>) -> List<Save> {
+  var latest = List<Save>()
+  for save in reverse @saves {
+    if save.files.any(name => names.has(name)) { latest.push(save) }
+    if latest.size == saves_considered { break }
+  }
+
+  latest
+}
