@@ -66,7 +66,7 @@ pub fn note(edit catalog: Catalog, name: Str, now: Look) {
 
 // Sums up what the game has written in a slot whose files have all been noted.
 pub fn find_save(edit catalog: Catalog, slot: FileSet, is_settled: Bool) -> Finding {
-  found = Finding { written: catalog.writes.save_in(slot) }
+  found = catalog.history.judge_save(slot, catalog.writes, is_settled)
   if is_settled { catalog.writes.start_afresh(slot) }
   found
 }
@@ -84,8 +84,9 @@ pub fn fail_if_joined(turn: Vault, source: io.Folder, names: [Text]) {
   if not Set.of(names).has_all(Set.of(learner.whole_slots_of(names))) { fail Moved {} }
 }
 
-// Captures one slot, or returns none if it's as it was in its last capture. `stamps` are from when
-// the caller found it still, and `was_disturbed` says whether the caller has seen it change since.
+// Captures one slot, or returns none if it's as it was in its last capture, with the same files
+// left behind. `stamps` are from when the caller found it still, and `was_disturbed` says whether
+// the caller has seen it change since.
 pub fn capture_slot(
   edit turn: Vault,
   source: io.Folder,
@@ -137,6 +138,7 @@ pub fn capture_slot(
   }
 
   is_news = not turn.catalog.history.is_up_to_date(files, is_settled)
+    or turn.catalog.history.saves.has_news(files, turn.catalog.writes, is_settled)
   if is_news { fail_if_joined(turn, source, slot) }
   save = find_save(edit turn.catalog, files, is_settled)
   if not is_news { return none }

@@ -49,6 +49,7 @@ pub table Loss  | phrase: Str {
   shrank        | "shrank"
   partly_blank  | "is partly blank"
   half_restored | "is in an unfinished restore"
+  left_behind   | "was left behind"
 }
 
 pub Loss is Json

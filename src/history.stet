@@ -3,9 +3,10 @@
 // Slots change as they're learned, so the rules go file by file, and never name a slot.
 import json { Json }
 import ./contents { Contents, FileSet, Loss, Version }
-import ./saves { Finding }
+import ./saves { Cut, Finding, Saves }
 import ./stillness { Stillness }
 import ./succession
+import ./writes { Writes }
 import ./scratch
 
 pub data Warning { file: Text, loss: Loss }
@@ -28,6 +29,7 @@ pub data Capture {
   // If it was taken in a pause, what each file had before a loss since the slot last rested.
   lost: Map<Text, Contents> = Map(),
   save: Finding = Finding {},
+  cuts: List<Cut> = [],  // its files that were left behind, even those that have another warning
 }
 
 pub fn Capture.is_suspicious(self) -> Bool {
@@ -41,6 +43,9 @@ pub fn Capture.is_trusted(self) -> Bool {
 
   not @is_suspicious() and @rest is :settled
 }
+
+// Whether it had settled with nothing left behind, even if it's suspicious.
+fn Capture.is_whole(self) -> Bool { @rest is :settled and @cuts.is_empty() }
 
 // Returns none if the file was absent, or isn't part of this capture.
 pub fn Capture.contents_of(self, name: Str) -> Contents? {
@@ -60,6 +65,7 @@ pub type History {
   // The files that a restore has begun to replace, each with the capture that it comes from.
   pub readonly restoring: Map<Text, Int> = Map(),
   pub readonly next_number: Int = 1,
+  pub readonly saves: Saves = Saves.new(),
 }
   // A number names one capture, and is never used again.
   claim every method {
@@ -168,6 +174,13 @@ pub fn History.last_trusted(self, name: Str) -> Int? {
 
   @captures.find_last_where(capture => capture.is_trusted() and capture.files.has(name))
 }
+
+// Returns the position of the newest whole capture that the file is part of.
+fn History.last_whole(self, name: Str) -> Int? {
+  @captures.find_last_where(capture => capture.is_whole() and capture.files.has(name))
+}
+
+fn History.is_left_behind(self, name: Str) -> Bool { saves.is_left_behind(@saves.cuts, name) }
 
 // Whether the slot's newest capture already has all of these files as they are.
 pub fn History.is_up_to_date(self, files: FileSet, is_settled: Bool = true) -> Bool {
@@ -351,6 +364,18 @@ fn History.holds_what_was_put_back(self, files: FileSet) -> Bool {
   false
 }
 
+// Takes in what the game has written in one slot, before that's added as a capture.
+pub fn History.judge_save(edit self, slot: FileSet, writes: Writes, is_settled: Bool) -> Finding {
+  found = @saves.judge(slot, writes, is_settled)
+  if found.cut_short.is_empty() { return found }
+  for name, _ in slot {
+    if @last_trusted(name) is some(at) { @pinned.add(@captures[at].number) }
+    if @last_whole(name) is some(at) { @pinned.add(@captures[at].number) }
+  }
+
+  found
+}
+
 // Adds a capture, and returns its number. It's judged against the last trusted one as well as the
 // previous one, so that writing a damaged save twice doesn't make it trusted.
 pub fn History.add(
@@ -456,11 +481,14 @@ pub fn History.add(
         and contents.loss(had, files[name]) is some(loss) {
       warn_once(edit warnings, name, loss)
     }
+
+    if @is_left_behind(name) { warn_once(edit warnings, name, :left_behind) }
   }
 
   if is_settled { lost.clear() }
+  cuts = saves.within(@saves.cuts, files)
   number = @next_number
-  @captures.push(Capture { number, taken, origin, files, warnings, rest, lost, save })
+  @captures.push(Capture { number, taken, origin, files, warnings, rest, lost, save, cuts })
   @next_number += 1
   number
 }

@@ -2223,3 +2223,115 @@ test "writes that were seen in pauses count toward the save that ends at rest" w
     expect shown_as("written", 4) == "ab"
   })
 }
+
+test "a save that's cut short is suspicious until its other files are written" with scenarios {
+  with_game(() => {
+    capture = "--vault vault --keep 1 capture quest --settle 50ms"
+    files = "hero.sav, map.sav, world.sav"
+    for level in 1..=3 {
+      write_file("quest/hero.sav", "level {level}")
+      write_file("quest/map.sav", "harbor")
+      write_file("quest/world.sav", "day {level}")
+      write_file("quest/debug.log", "saved\n".repeat(level))
+      expect output_of(capture) == "capture {level}: {files}\n"
+    }
+
+    write_file("quest/hero.sav", "level 4")
+    expect output_of(capture)
+      == "capture 4: {files} - SUSPICIOUS: map.sav was left behind, world.sav was left behind. The last good capture is pinned.\n"
+    write_file("quest/world.sav", "day 4")
+    expect output_of(capture)
+      == "capture 5: {files} - SUSPICIOUS: map.sav was left behind. The last good capture is pinned.\n"
+    expect output_of("--vault vault show quest 5")
+      == "hero.sav: 7 B\nmap.sav: 6 B, left behind\nworld.sav: 5 B, written\n"
+    write_file("quest/map.sav", "harbor")
+    expect output_of(capture) == "capture 6: {files}\n"
+    expect output_of("--vault vault --keep 1 restore quest 3")
+      == "preserved what was there as capture 7\nrestored capture 3: {files}\n"
+  })
+}
+
+// The game in /quest has written a.sav, b.sav and c.sav three times.
+fn with_habit(scene: fn()) {
+  with_game(() => {
+    for level in 1..=3 { _ = save_letters("abc", level) }
+    scene()
+  })
+}
+
+// Returns the numbers of /quest's captures whose row in the list has that word.
+fn listed_as(word: Str) -> List<Int> {
+  rows = output_of("list /quest").lines().filter(line => line.contains(word))
+  Set.of(rows.filter_map(row => row.words().first()?.to_int())).keys().sorted()
+}
+
+test "a watcher keeps the set from before a kill, across restarts and any number of saves"
+    with scenarios {
+  with_game(() => {
+    write_letters("abc", 1)
+    first = watch_quest()
+    for level in 2..=3 { write_letters("abc", level) }
+    write_letters("a", 4)
+    first.signal(:kill)
+    expect watch_quest().stdout() == "/quest: watching\n" and shown_as("left behind", 4) == "bc"
+    write_letters("b", 3)
+    expect shown_as("left behind", 5) == "c" and listed_as("trusted") == [3]
+    for level in 6..=30 { write_letters("abc", level) }
+    expect listed_as("trusted") == [3, 30] and listed_as("pinned") == [3]
+  })
+}
+
+test "a file's other warning takes the place of `left behind`, and a removal ends that"
+    with scenarios {
+  with_habit(() => {
+    write_file("/quest/b.sav", "b")
+    _ = save_letters("ac", 4)
+    expect save_letters("a", 5).contains("SUSPICIOUS: b.sav shrank, c.sav was left behind.")
+    expect listed_as("pinned") == [3, 4]
+    remove_file("/quest/c.sav")
+    expect save_letters("a", 6).contains("SUSPICIOUS: b.sav shrank, c.sav is gone.")
+  })
+}
+
+test "a game that keeps saving the same few files is believed the fourth time" with scenarios {
+  with_habit(() => {
+    for level in 4..=7 {
+      expect save_letters("a", level).contains("SUSPICIOUS") == (level < 7)
+    }
+  })
+}
+
+test "a world's regions don't leave each other behind" with scenarios {
+  with_game(() => {
+    for level in 1..=3 { _ = save_letters("12a", level) }
+    (letters, behind) = each(("1a", ""), ("1", "a"), ("a", "12"))
+    _ = save_letters(letters, 4)
+    expect shown_as("left behind", 4) == behind
+  })
+}
+
+test "a save that only catches up isn't cut short, even if it was seen in a pause" with scenarios {
+  with_habit(() => {
+    _ = watch_quest()
+    write_letters("abc", 4)
+    write_letters("ab", 5)
+    keep_writing("c")
+    expect listed_as("unsettled") == [6]
+    wait(10s)
+    expect listed_as("trusted") == [4, 7]
+  })
+}
+
+test "whatever fails as a cut-short save is captured, it isn't trusted, and the last whole one stays"
+    with scenarios {
+  set_time_limit(120s)
+  with_habit(() => {
+    write_letters("a", 4)
+    _ = simulate(() => run_command("--keep 1 capture /quest"))
+    _ = capture_quest()
+    scenarios.power_loss()
+    _ = save_letters("b", 4)
+    expect shown_as("left behind", 5) == "c"
+    expect listed_as("trusted") == [3] and listed_as("pinned") == [3]
+  })
+}

@@ -1,10 +1,113 @@
-// What's known of a game's saves.
+// Judges whether a save was cut short, and keeps track of the files that are left behind.
 import json { Json }
+import ./contents { FileSet }
+import ./habits { Habits }
+import ./scratch
+import ./succession { without_digits }
+import ./writes { Writes }
 
 // What a capture found of the save that led to it. One that's preserved before a restore may span
 // several slots, and so several saves.
-pub data Finding { written: List<Text> = [] }
+pub data Finding {
+  written: List<Text> = [],
+  cut_short: List<List<Text>> = [],  // the files of each save that was cut short
+}
 
 pub Finding is Json
 
-pub fn Finding.add(edit self, take other: Finding) { @written.extend(other.written) }
+pub fn Finding.add(edit self, other: Finding) {
+  @written.extend(other.written)
+  @cut_short.extend(other.cut_short)
+}
+
+// A save that was cut short, and the files that it still leaves behind.
+pub data Cut { written: List<Text>, behind: Set<Text> }
+
+pub Cut is Json
+
+pub fn is_left_behind(cuts: [Cut], name: Str) -> Bool {
+  claim result == any cut in cuts { cut.behind.has(name) }
+
+  cuts.any(cut => cut.behind.has(name))
+}
+
+// Returns the cuts as far as they leave these files behind.
+pub fn within(cuts: [Cut], files: FileSet) -> List<Cut> {
+  claim every name: Text {
+    is_left_behind(result, name) == (is_left_behind(cuts, name) and files.has(name))
+  }
+
+  narrowed(cuts, name => files.has(name))
+}
+
+fn narrowed(cuts: [Cut], stays: fn(Text) -> Bool) -> List<Cut> {
+  cuts
+    .map(cut => Cut { written: cut.written, behind: cut.behind.filter(stays) })
+    .filter(cut => not cut.behind.is_empty())
+}
+
+pub type Saves {
+  habits: Habits = Habits.new(),
+  pub readonly cuts: List<Cut> = [],
+  caught_up: Set<Text> = Set(),  // files that were left behind until a save that's still going on
+}
+
+pub Saves is Json
+
+pub fn Saves.new() -> Saves { Saves {} }
+
+// Returns the files of the slot that a save of these would leave behind.
+fn Saves.left_behind_by(self, written: [Text], slot: FileSet) -> Set<Text> {
+  if written.all(name => is_left_behind(@cuts, name) or @caught_up.has(name)) { return Set() }
+  families = Set.of(written.map(name => without_digits(name)))
+  @habits.always_with(Set.of(written)).filter(name => {
+    slot.get(name) is some(:present(_))
+      and not families.has(without_digits(name))
+      and not scratch.is_scratch(name, slot)
+  })
+}
+
+// Returns the files that were left behind, and that the game has now written or removed.
+fn Saves.touched(self, slot: FileSet, writes: Writes) -> Set<Text> {
+  var names = Set<Text>()
+  for name, version in slot {
+    if is_left_behind(@cuts, name) and (version is :absent or writes.has(name)) { names.add(name) }
+  }
+
+  names
+}
+
+// Whether `judge` would leave other files behind than are now.
+pub fn Saves.has_news(self, slot: FileSet, writes: Writes, is_settled: Bool) -> Bool {
+  not @touched(slot, writes).is_empty()
+    or (is_settled and not @left_behind_by(writes.save_in(slot), slot).is_empty())
+}
+
+// Takes in what the game has written in a slot. A save is judged and remembered only at rest.
+pub fn Saves.judge(edit self, slot: FileSet, writes: Writes, is_settled: Bool) -> Finding {
+  written = writes.save_in(slot)
+  behind = if is_settled { @left_behind_by(written, slot) } else { Set<Text>() }
+  touched = @touched(slot, writes)
+  @release(touched)
+  if not is_settled {
+    @caught_up.add_all(touched)
+    return Finding { written }
+  }
+
+  @caught_up.retain(name => not slot.has(name))
+  if written.is_empty() { return Finding {} }
+  @habits.remember(written, was_cut_short: not behind.is_empty())
+  if behind.is_empty() {
+    rewritten = Set.of(written)
+    @cuts.retain(cut => not cut.written.all(name => rewritten.has(name)))
+    return Finding { written }
+  }
+
+  @cuts.push_unique(Cut { written, behind })
+  Finding { written, cut_short: [written] }
+}
+
+// These files are no longer left behind.
+pub fn Saves.release(edit self, names: Set<Text>) {
+  @cuts = narrowed(@cuts, name => not names.has(name))
+}

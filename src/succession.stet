@@ -9,7 +9,7 @@ data Member { name: Text, held: Contents }
 // Files whose names differ only in their digits.
 data Family { vanished: List<Member> = [], new: List<Member> = [] }
 
-fn without_digits(name: Str) -> List<u8> { name.bytes.filter(byte => not byte.is_digit()) }
+pub fn without_digits(name: Str) -> List<u8> { name.bytes.filter(byte => not byte.is_digit()) }
 
 fn families(was: Map<Text, Contents>, now: FileSet) -> List<Family> {
   var found = Map<List<u8>, Family>()

@@ -67,12 +67,16 @@ fn size_text(size: Int) -> Text { printf.format_size(size, :decimal) }
 
 // Returns a line for each file that the capture has a copy of, except logs.
 pub fn file_list(capture: Capture, learner: Learner) -> List<Text> {
-  written = Set.of(capture.save.written)
+  var remarks = Map<Text, Text>()
+  for name in capture.save.written { remarks[name] = ", written" }
+  for warning in capture.warnings {
+    if warning.loss is :left_behind { remarks[warning.file] = ", left behind" }
+  }
+
   var lines = List<Text>()
   for name in capture.files.keys().filter(name => learner.is_save(name)).sorted() {
     held = capture.contents_of(name) else continue
-    remark = if written.has(name) { ", written" } else { "" }
-    lines.push("{name}: {size_text(held.size)}{remark}")
+    lines.push("{name}: {size_text(held.size)}{remarks.get(name) else ""}")
   }
 
   lines

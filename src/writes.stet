@@ -51,6 +51,8 @@ pub fn Writes.expect_restored(edit self, name: Str, held: Contents, modified: Fi
   @staged[name] = Staged { contents: held, modified }
 }
 
+pub fn Writes.has(self, name: Str) -> Bool { @pending.has(name) }
+
 // Returns the files that the slot's save has written so far, in order of name, or none of them if
 // its writes don't make a save.
 pub fn Writes.save_in(self, slot: FileSet) -> List<Text> {
