@@ -7,8 +7,10 @@ const saves_to_be_a_habit = 3
 // A save's files are always in order of name.
 data Save { files: List<Text>, was_cut_short: Bool }
 
-// The oldest save is first.
-pub type Habits { saves: List<Save> = [] }
+pub type Habits {
+  saves: List<Save> = [],        // the oldest is first
+  whole: List<List<Text>> = [],  // the files that make a whole save, since the player says so
+}
 
 pub Habits is Json
 
@@ -21,6 +23,18 @@ pub fn Habits.remember(edit self, files: [Text], was_cut_short: Bool) {
   for at in reverse 0..@saves.size {
     for name in @saves[at].files { counts.increment(name) }
     if @saves[at].files.all(name => counts[name] > saves_considered) { _ = @saves.remove(at) }
+  }
+}
+
+pub fn Habits.is_vouched_for(self, files: [Text]) -> Bool { @whole.any(whole => whole == files) }
+
+// The player says that exactly these files make a whole save.
+pub fn Habits.vouch_for(edit self, files: [Text]) {
+  claim @is_vouched_for(files)
+
+  if not @is_vouched_for(files) { @whole.push(files) }
+  for edit save in @saves {
+    if save.files == files { save.was_cut_short = false }
   }
 }
 

@@ -576,7 +576,7 @@ pub fn History.finish_restore(edit self, now: Moment, source: Capture, targets: 
 
 // The player vouches for a capture, as after starting a new game on purpose. If it shows what an
 // unfinished restore has left of a file, that restore is over. One that was preserved beforehand
-// doesn't show that.
+// doesn't show that. A file is no longer left behind if this is its newest capture.
 pub fn History.trust(edit self, number: Int) {
   // That capture loses its warnings and counts as settled, and no other changes.
   claim @captures.size == old @captures.size
@@ -585,7 +585,7 @@ pub fn History.trust(edit self, number: Int) {
       identical(
         @captures[at],
         if was.number == number {
-          Capture { ..was, warnings: [], rest: :settled, lost: Map() }
+          Capture { ..was, warnings: [], rest: :settled, lost: Map(), cuts: [] }
         } else {
           was
         },
@@ -604,6 +604,9 @@ pub fn History.trust(edit self, number: Int) {
   @captures[at].warnings.clear()
   @captures[at].rest = :settled
   @captures[at].lost = Map()
+  @captures[at].cuts.clear()
+  @saves.vouch_for(@captures[at].save)
+  @saves.release(Set.of(@captures[at].files.keys().filter(name => @previous(name) == at)))
   if @captures[at].origin is not :saved { return }
   for name in @restoring.keys() {
     if @previous(name) == at { _ = @restoring.swap_remove(name) }

@@ -2335,3 +2335,29 @@ test "whatever fails as a cut-short save is captured, it isn't trusted, and the 
     expect listed_as("trusted") == [3] and listed_as("pinned") == [3]
   })
 }
+
+test "trusting the newest capture ends the warnings, and trusting an older one doesn't"
+    with scenarios {
+  with_habit(() => {
+    _ = save_letters("a", 4)
+    write_letters("b", 4)
+    _ = output_of("capture /quest")
+    (number, behind) = each((4, "c"), (5, ""))
+    _ = output_of("trust /quest {number}")
+    expect capture_quest() == "nothing new to capture\n" and shown_as("left behind", number) == ""
+    _ = save_letters("d", 4)
+    expect shown_as("left behind", 6) == behind
+  })
+}
+
+test "trusting a cut-short save says for good that exactly its files are a whole save"
+    with scenarios {
+  with_habit(() => {
+    _ = save_letters("ab", 4)
+    _ = output_of("trust /quest 4")
+    for level in 5..=29 { _ = save_letters("abc", level) }
+    (letters, behind) = each(("ab", ""), ("a", "bc"), ("ac", "b"))
+    _ = save_letters(letters, 30)
+    expect shown_as("left behind", 30) == behind and listed_as("pinned").has(3)
+  })
+}

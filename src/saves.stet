@@ -59,6 +59,7 @@ pub fn Saves.new() -> Saves { Saves {} }
 // Returns the files of the slot that a save of these would leave behind.
 fn Saves.left_behind_by(self, written: [Text], slot: FileSet) -> Set<Text> {
   if written.all(name => is_left_behind(@cuts, name) or @caught_up.has(name)) { return Set() }
+  if @habits.is_vouched_for(written) { return Set() }
   families = Set.of(written.map(name => without_digits(name)))
   @habits.always_with(Set.of(written)).filter(name => {
     slot.get(name) is some(:present(_))
@@ -105,6 +106,10 @@ pub fn Saves.judge(edit self, slot: FileSet, writes: Writes, is_settled: Bool) -
 
   @cuts.push_unique(Cut { written, behind })
   Finding { written, cut_short: [written] }
+}
+
+pub fn Saves.vouch_for(edit self, found: Finding) {
+  for files in found.cut_short { @habits.vouch_for(files) }
 }
 
 // These files are no longer left behind.
