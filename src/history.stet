@@ -551,7 +551,13 @@ pub fn History.found_by_restore(self) -> Set<Text> {
 
 // A trusted save that the player has chosen is the new yardstick, even if it's smaller. A
 // suspicious or unsettled one stays so, even if it shows no loss, as a mix of two saves doesn't.
-pub fn History.finish_restore(edit self, now: Moment, source: Capture, targets: FileSet) {
+pub fn History.finish_restore(
+  edit self,
+  now: Moment,
+  source: Capture,
+  targets: FileSet,
+  left_alone: [Text] = [],
+) {
   claim @captures.size == old @captures.size + 1
   claim identical(@captures[..@captures.size - 1], old @captures[..])
   claim @captures.last() is some(new) and identical(new.files, targets)
@@ -566,10 +572,11 @@ pub fn History.finish_restore(edit self, now: Moment, source: Capture, targets: 
   }
 
   @restoring.retain((name, _) => not targets.has(name))
+  @saves.put_back(Set.of(targets.keys() + left_alone), saves.within(source.cuts, targets))
   _ = @add(now, targets, :restored(source.number))
   edit restored = @captures[@captures.size - 1]
   restored.rest = if source.rest is :settled { :settled } else { :put_back }
-  if source.is_trusted() or not restored.is_suspicious() {
+  if source.is_trusted() or restored.warnings.all(warning => warning.loss is :left_behind) {
     restored.warnings = source.warnings.filter(warning => targets.has(warning.file))
   }
 }

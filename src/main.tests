@@ -2361,3 +2361,46 @@ test "trusting a cut-short save says for good that exactly its files are a whole
     expect shown_as("left behind", 30) == behind and listed_as("pinned").has(3)
   })
 }
+
+test "a restore finds a cut-short save and ends its warnings, and undoing it brings them back"
+    with scenarios {
+  with_habit(() => {
+    write_letters("a", 4)
+    _ = output_of("restore /quest 3")
+    expect shown_as("left behind", 4) == "bc" and listed_as("trusted") == [3, 5]
+    _ = output_of("restore /quest 4")
+    expect shown_as("left behind", 7) == "bc" and shown_as("written", 7) == ""
+    expect capture_quest() == "nothing new to capture\n"
+    _ = save_letters("b", 3)
+    expect shown_as("left behind", 8) == "c"
+  })
+}
+
+test "a restore also ends the warning of a file that it leaves alone" with scenarios {
+  with_game(() => {
+    for level, letters in ["a", "abc", "abc", "abc", "ac"] {
+      write_letters(letters, level)
+      _ = output_of("capture /quest")
+    }
+
+    expect shown_as("left behind", 5) == "b"
+    expect output_of("restore /quest 1").contains("b.sav isn't in that capture")
+    expect capture_quest() == "capture 8: a.sav, b.sav, c.sav\n"
+  })
+}
+
+test "a restore of several slots judges each one's save by itself" with scenarios {
+  with_game(() => {
+    write_letters("abcd", 1)
+    watcher = start_watching("/quest")
+    for level in 2..=3 {
+      for letters in ["ab", "cd"] { write_letters(letters, level) }
+    }
+
+    watcher.signal(:kill)
+    write_letters("acd", 4)
+    _ = output_of("restore /quest 1 --all")
+    expect shown_as("written", 6) == "acd" and shown_as("left behind", 6) == "b"
+    expect listed_as("pinned") == [1, 4, 6]
+  })
+}

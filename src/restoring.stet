@@ -102,7 +102,7 @@ fn carry_out(edit turn: Vault, folder: io.Folder, source: Capture, plan: Plan) -
   found = turn.catalog.history.found_by_restore()
   removed = plan.targets.keys().filter(name => plan.targets[name] is :absent and found.has(name))
   remove_emptied_folders(folder, removed)
-  turn.catalog.history.finish_restore(Clock.now(), source, plan.targets)
+  turn.catalog.history.finish_restore(Clock.now(), source, plan.targets, plan.left_alone)
   turn.save()
   preserved_as
 }

@@ -112,6 +112,13 @@ pub fn Saves.vouch_for(edit self, found: Finding) {
   for files in found.cut_short { @habits.vouch_for(files) }
 }
 
+// A restore leaves behind what its capture did, and none of the slot's other files.
+pub fn Saves.put_back(edit self, slot: Set<Text>, cuts: [Cut]) {
+  @release(slot)
+  @caught_up.retain(name => not slot.has(name))
+  @cuts.extend(cuts)
+}
+
 // These files are no longer left behind.
 pub fn Saves.release(edit self, names: Set<Text>) {
   @cuts = narrowed(@cuts, name => not names.has(name))
