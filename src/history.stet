@@ -716,6 +716,11 @@ fn History.is_last_trusted_copy(self, at: Int) -> Bool {
   @captures[at].files.any((name, version) => version is not :absent and @last_trusted(name) == at)
 }
 
+// A save that's still going on may turn out to be cut short, and then this capture is pinned.
+fn History.is_last_whole_copy(self, at: Int) -> Bool {
+  @captures[at].files.any((name, version) => version is not :absent and @last_whole(name) == at)
+}
+
 // Makes room for the newest capture, by dropping old ones of its own kind, trusted or not.
 pub fn History.make_room(edit self, keep: Keep) {
   claim @pinned == old @pinned
@@ -760,7 +765,8 @@ pub fn History.make_room(edit self, keep: Keep) {
     if capture.is_trusted() != is_trusted
         or newest.has(capture.number)
         or @pinned.has(capture.number)
-        or @is_last_trusted_copy(at) {
+        or @is_last_trusted_copy(at)
+        or @is_last_whole_copy(at) {
       kept.push(capture)
     }
   }

@@ -2404,3 +2404,16 @@ test "a restore of several slots judges each one's save by itself" with scenario
     expect listed_as("pinned") == [1, 4, 6]
   })
 }
+
+test "a cut-short save's own pauses don't push out the last whole one, even if that's suspicious"
+    with scenarios {
+  with_habit(() => {
+    _ = watch_quest()
+    for letter in ["a", "b", "c"] { write_file("/quest/{letter}.sav", "new") }
+    wait(10s)
+    keep_writing("a")
+    expect listed_as("SUSPICIOUS") == [4, 5] and listed_as("pinned") == [3]
+    wait(10s)
+    expect listed_as("pinned") == [3, 4]
+  })
+}
