@@ -31,13 +31,14 @@ pub fn survey(edit turn: Vault, source: io.Folder) -> Listing {
 // Teaches the learner which of a burst's files really changed, and how. A burst that only removes
 // files says nothing about slots, since a wipe takes them all.
 pub fn learn(edit turn: Vault, source: io.Folder, burst: [Text]) {
-  var changed = List<Text>(), sightings = List<Sighting>()
+  var written = List<Text>(), changed = List<Text>(), sightings = List<Sighting>()
   for name in burst {
     if not turn.catalog.learner.is_save(name) { continue }
 
     // A file that can't be read teaches nothing. Its slot's capture reports the failure.
     stamp = game.stamp(source, name) catch _ { continue }
     seen = look_at(turn.catalog.learner, source, name) catch _ { continue }
+    if seen is not none { written.push(name) }
     if seen?.contents == turn.catalog.history.contents_at_last_rest(name) {
       // The game wrote the same bytes again, so only the stamp is new.
       if seen is some(same) {
@@ -48,13 +49,18 @@ pub fn learn(edit turn: Vault, source: io.Folder, burst: [Text]) {
     }
 
     changed.push(name)
-    if seen is some(written) { sightings.push(written) }
+    if seen is some(sighting) { sightings.push(sighting) }
   }
 
   if sightings.is_empty() { return }
   edit learner = turn.catalog.learner
   learner.weigh(sightings)
-  learner.learn_burst(changed)
+
+  // If a cut-short save split its slot, the files that it left behind would go unnoticed.
+  past = turn.catalog.history
+  written.retain(name => learner.is_save(name))
+  slot = past.newest_versions(learner.whole_slots_of(written))
+  learner.learn_without_parting(changed, past.saves.tied_to(written, slot))
 }
 
 // Each look at a file replaces the last, so a write that it shows has to be noted now.

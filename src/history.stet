@@ -153,6 +153,16 @@ pub fn History.newest_contents(self, name: Str) -> Contents? {
   @captures[try @previous(name)].contents_of(name)
 }
 
+// Leaves out the files that have never been captured.
+pub fn History.newest_versions(self, names: [Text]) -> FileSet {
+  var files: FileSet = Map()
+  for name in names {
+    if @previous(name) is some(at) { files[name] = @captures[at].files[name] }
+  }
+
+  files
+}
+
 // Passes over the captures that were taken in the middle of a burst.
 pub fn History.contents_at_last_rest(self, name: Str) -> Contents? {
   newest = try @captures.last_where(capture => {

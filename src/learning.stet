@@ -74,6 +74,14 @@ pub fn Learner.learn_burst(edit self, names: [Text]) {
   @drop_stale_bursts()
 }
 
+// Learns a burst as if it also had those of the `tied` files that it would otherwise part from it.
+pub fn Learner.learn_without_parting(edit self, names: [Text], tied: Set<Text>) {
+  if tied.is_empty() { return @learn_burst(names) }
+  var trial = copy self
+  trial.learn_burst(names)
+  @learn_burst(names + tied.difference(Set.of(trial.whole_slots_of(names))).keys())
+}
+
 // Returns the positions of each file's latest bursts, newest first.
 fn Learner.recent_bursts(self) -> Map<Text, List<Int>> {
   var recent = Map<Text, List<Int>>()

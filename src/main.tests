@@ -2417,3 +2417,23 @@ test "a cut-short save's own pauses don't push out the last whole one, even if t
     expect listed_as("pinned") == [3, 4]
   })
 }
+
+test "a cut-short save doesn't split its slot, even as the first burst that a watcher sees"
+    with scenarios {
+  with_habit(() => {
+    _ = watch_quest()
+    if each(false, true) { write_file("/quest/b.tmp", "draft") }
+    write_letters("a", 4)
+    expect shown_as("left behind", 4) == "bc" and listed_as("pinned") == [3]
+  })
+}
+
+test "nor does a save that writes some of the files that were left behind" with scenarios {
+  with_habit(() => {
+    _ = save_letters("a", 4)
+    _ = watch_quest()
+    write_letters("b", 4)
+    expect output_of("show /quest 5")
+      == "a.sav: 5 B\nb.sav: 5 B, written\nc.sav: 5 B, left behind\n"
+  })
+}

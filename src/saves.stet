@@ -68,6 +68,20 @@ fn Saves.left_behind_by(self, written: [Text], slot: FileSet) -> Set<Text> {
   })
 }
 
+// Returns the files of any cut-short save that a burst makes or follows up, whether they were
+// written or left behind. `slot` has the files that may be left behind.
+pub fn Saves.tied_to(self, burst: [Text], slot: FileSet) -> Set<Text> {
+  written = burst.filter(name => not scratch.is_scratch(name, slot)).sorted()
+  var tied = @left_behind_by(written, slot)
+  if not tied.is_empty() { tied.extend(written) }
+  for cut in @cuts {
+    files = Set.of(cut.written).union(cut.behind)
+    if written.any(name => files.has(name)) { tied.add_all(files) }
+  }
+
+  tied
+}
+
 // Returns the files that were left behind, and that the game has now written or removed.
 fn Saves.touched(self, slot: FileSet, writes: Writes) -> Set<Text> {
   var names = Set<Text>()
