@@ -70,6 +70,19 @@ pub fn note(edit catalog: Catalog, name: Str, now: Look) {
   catalog.stillness.note(name, now.version, now.stamp)
 }
 
+// Call this when a log is marked as a save again. What was written to it meanwhile would look like
+// a save of that file alone. One that has never been captured is simply new.
+pub fn discount_log_writes(edit catalog: Catalog, source: io.Folder, name: Str) {
+  if catalog.history.previous(name) is none { return }
+
+  // If it can't be read, its slot's capture reports the failure.
+  stamp = game.stamp(source, name) catch _ { return }
+  if stamp is none { return }
+  held = game.measure(source, name) catch _ { return }
+  note(edit catalog, name, Look { version: :present(held), stamp })
+  catalog.writes.discount(name)
+}
+
 // Sums up what the game has written in a slot whose files have all been noted.
 pub fn find_save(edit catalog: Catalog, slot: FileSet, is_settled: Bool) -> Finding {
   found = catalog.history.judge_save(slot, catalog.writes, is_settled)

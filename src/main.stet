@@ -184,8 +184,13 @@ fn mark(top: Path, folder: cli.File, file: Str, role: Role) {
   source = io.Folder.open_to_read(folder.path())
   var turn = Vault.open(top, io.real_path(folder.path()))
   _ = capturing.survey(edit turn, source)
+  was_log = not turn.catalog.learner.is_save(file)
   if not turn.catalog.learner.mark(file, role) {
     fail error.other("there's no file {file} in {folder}")
+  }
+
+  if was_log and role is :save {
+    capturing.discount_log_writes(edit turn.catalog, source, file)
   }
 
   turn.close()

@@ -2437,3 +2437,25 @@ test "nor does a save that writes some of the files that were left behind" with 
       == "a.sav: 5 B\nb.sav: 5 B, written\nc.sav: 5 B, left behind\n"
   })
 }
+
+test "what was written to a file while it was a log is no save" with scenarios {
+  with_habit(() => {
+    _ = output_of("mark /quest b.sav log")
+    expect save_letters("abc", 4) == "capture 4: a.sav, c.sav\n"
+    _ = output_of("mark /quest b.sav save")
+    expect capture_quest() == "capture 5: a.sav, b.sav, c.sav\n"
+  })
+}
+
+test "marking a file as a log and back doesn't end its warning, unless the game wrote it"
+    with scenarios {
+  with_habit(() => {
+    _ = save_letters("ac", 4)
+    _ = output_of("mark /quest b.sav log")
+    (letters, trusted) = each(("", 3), ("b", 5))
+    write_letters(letters, 3)
+    _ = output_of("mark /quest b.sav save")
+    _ = capture_quest()
+    expect listed_as("trusted").last() == trusted
+  })
+}

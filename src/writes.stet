@@ -7,7 +7,10 @@ import ./contents { Contents, FileSet }
 import ./scratch
 import ./stillness { Look }
 
-type Write = same_bytes | new_bytes
+type Write =
+  | same_bytes
+  | new_bytes
+  | to_a_log  // it's part of no save, though the file is no longer left behind
 
 // A file that a restore puts in place, which keeps its time when it's renamed.
 data Staged { contents: Contents, modified: FileTime }
@@ -51,12 +54,20 @@ pub fn Writes.expect_restored(edit self, name: Str, held: Contents, modified: Fi
   @staged[name] = Staged { contents: held, modified }
 }
 
+// What has been written to the file so far was written while it was a log.
+pub fn Writes.discount(edit self, name: Str) {
+  if @pending.has(name) { @pending[name] = :to_a_log }
+}
+
 pub fn Writes.has(self, name: Str) -> Bool { @pending.has(name) }
 
 // Returns the files that the slot's save has written so far, in order of name, or none of them if
 // its writes don't make a save.
 pub fn Writes.save_in(self, slot: FileSet) -> List<Text> {
-  written = slot.keys().filter(name => @pending.has(name) and not scratch.is_scratch(name, slot))
+  written = slot.keys().filter(
+    name => @pending.get(name) is some(:same_bytes | :new_bytes)
+      and not scratch.is_scratch(name, slot)
+  )
   if written.any(name => @pending[name] is :new_bytes) { written.sorted() } else { [] }
 }
 
