@@ -38,3 +38,29 @@ test "saves of the same files don't pile up" {
   for _ in 0..50 { habits.remember(names("ab"), false) }
   expect habits.saves.size == 20
 }
+
+type Files = abc | ab | bc | a | c
+type Times = Int where 1 <= it <= 12
+
+data Run { files: Files, was_cut_short: Bool, times: Times }
+
+test "it answers as if no save were ever forgotten" (runs: List<Run>, new: Files) {
+  var habits = Habits.new(), all = List<Run>()
+  for run in runs {
+    for _ in 0..run.times {
+      habits.remember(names(run.files.name), run.was_cut_short)
+      all.push(run)
+    }
+  }
+
+  wrote_any = all.filter(save => new.name.bytes.any(file => save.files.name.has(file)))
+  twenty = wrote_any.last_items(20)
+  taken = twenty
+    .filter(save => new.name.bytes.all(file => save.files.name.has(file)))
+    .filter(save => not save.was_cut_short or twenty.count(other => other.files == save.files) >= 3)
+  found = habits.always_with(Set.of(names(new.name)))
+  for file in names("abc") {
+    expect found.has(file)
+      == (taken.size >= 3 and taken.all(save => save.files.name.contains(file)))
+  }
+}
