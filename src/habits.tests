@@ -35,8 +35,10 @@ test "only the last twenty saves that wrote any of the files count" {
 
 test "saves of the same files don't pile up" {
   var habits = Habits.new()
-  for _ in 0..50 { habits.remember(names("ab"), false) }
+  for turn in 0..50 { habits.remember(names("ab"), was_cut_short: turn % 2 == 0) }
   expect habits.saves.size == 20
+  for _ in 0..50 { habits.remember(names("ab"), false) }
+  expect habits.saves.size == 1
 }
 
 type Files = abc | ab | bc | a | c
