@@ -137,6 +137,12 @@ pub fn capture_slot(
       } or (History.add returned _ and Vault.save returned _))
   }
 
+  claim before History.add(_, _, added, _, _, _) {
+    any History.judge_save(_, judged, _, settled) returned _ {
+      identical(judged, added) and settled == is_settled
+    }
+  }
+
   claim before History.make_room { History.add returned _ }
   claim before Vault.save { History.add returned _ }
 

@@ -93,6 +93,9 @@ pub type History {
     every name, _ in old @restoring { @restoring.has(name) }
   }
 
+  // Nothing else changes which files are left behind.
+  claim every method except [judge_save, trust, finish_restore] { identical(@saves, old @saves) }
+
   // Whatever happens, a pinned capture stays in the list, with all that it had.
   claim every method {
     every was in old @captures {
@@ -187,6 +190,14 @@ pub fn History.last_trusted(self, name: Str) -> Int? {
 
 // Returns the position of the newest whole capture that the file is part of.
 fn History.last_whole(self, name: Str) -> Int? {
+  claim if result is some(at) {
+    0 <= at < @captures.size and @captures[at].is_whole() and @captures[at].files.has(name)
+  }
+
+  claim every other, capture in @captures {
+    if capture.is_whole() and capture.files.has(name) { result is some(at) and other <= at }
+  }
+
   @captures.find_last_where(capture => capture.is_whole() and capture.files.has(name))
 }
 
@@ -361,6 +372,33 @@ fn History.unrecovered(self, files: FileSet) -> Map<Text, Contents> {
   lost.filter((name, _) => not (files[name] is :absent and succeeded.has(name)))
 }
 
+// Adds the losses since the previous capture to the earlier ones.
+fn History.lost_so_far(
+  self,
+  files: FileSet,
+  succeeded: Set<Text>,
+  earlier: Map<Text, Contents>,
+) -> Map<Text, Contents> {
+  claim every name, had in earlier { result.get(name) == had }
+  claim every name, _ in files {
+    if @previous(name) is some(at)
+        and loss_since(@captures, at, name, files, succeeded) is not none {
+      result.has(name)
+    }
+  }
+
+  var lost = copy earlier
+  for name, _ in files {
+    at = @previous(name) else continue
+    had = @captures[at].contents_of(name) else continue
+    if not earlier.has(name) and loss_since(@captures, at, name, files, succeeded) is not none {
+      lost[name] = had
+    }
+  }
+
+  lost
+}
+
 // Whether some of these files are still just what a restore of an unsettled capture left.
 fn History.holds_what_was_put_back(self, files: FileSet) -> Bool {
   for at, capture in @captures {
@@ -376,6 +414,18 @@ fn History.holds_what_was_put_back(self, files: FileSet) -> Bool {
 
 // Takes in what the game has written in one slot, before that's added as a capture.
 pub fn History.judge_save(edit self, slot: FileSet, writes: Writes, is_settled: Bool) -> Finding {
+  claim identical(@captures, old @captures)
+
+  // A save that's cut short pins each file's last trusted capture and its last whole one.
+  claim if result.cut_short.is_empty() {
+    @pinned == old @pinned
+  } else {
+    every name, _ in slot {
+      (if (old self).last_trusted(name) is some(at) { @pinned.has(@captures[at].number) })
+        and if (old self).last_whole(name) is some(at) { @pinned.has(@captures[at].number) }
+    }
+  }
+
   found = @saves.judge(slot, writes, is_settled)
   if found.cut_short.is_empty() { return found }
   for name, _ in slot {
@@ -447,7 +497,7 @@ pub fn History.add(
   // A healthy save raises no alarm and pins nothing, whether or not it had settled.
   claim if (old self).is_healthy(old files) {
     @pinned == old @pinned
-      and if every name, _ in old files { not @restoring.has(name) } {
+      and if every name, _ in old files { not @restoring.has(name) and not @is_left_behind(name) } {
         not @captures[@captures.size - 1].is_suspicious()
       }
   }
@@ -456,6 +506,14 @@ pub fn History.add(
   claim identical(@restoring, old @restoring)
   claim every name, _ in old files {
     if @restoring.has(name) { @captures[@captures.size - 1].is_suspicious() }
+  }
+
+  // Nor are files that are left behind, and their capture doesn't count as whole.
+  claim every name, _ in old files {
+    if @is_left_behind(name) {
+      @captures[@captures.size - 1].is_suspicious()
+        and saves.is_left_behind(@captures[@captures.size - 1].cuts, name)
+    }
   }
 
   rest: Rest = if @holds_what_was_put_back(files) {
@@ -469,8 +527,28 @@ pub fn History.add(
   since_trusted = @succeeded(files, :last_trusted)
   since_previous = @succeeded(files, :previous)
   unrecovered = @unrecovered(files)
-  var warnings = List<Warning>(), lost = copy unrecovered
+  lost = if is_settled {
+    Map<Text, Contents>()
+  } else {
+    @lost_so_far(files, since_previous, unrecovered)
+  }
+
+  cuts = saves.within(@saves.cuts, files)
+  spec is_healthy = @is_healthy(files)
+  var warnings = List<Warning>()
   for name, _ in files {
+    invariant every done, _ in files {
+      if not _rest.has(done)
+          and ((is_settled and unrecovered.has(done)) or saves.is_left_behind(cuts, done)) {
+        warnings.size > 0
+      }
+    }
+
+    invariant if is_healthy { @pinned == old @pinned }
+    invariant if is_healthy and warnings.size > 0 {
+      any file, _ in files { @restoring.has(file) or saves.is_left_behind(cuts, file) }
+    }
+
     if @restoring.has(name) { warnings.push(Warning { file: name, loss: :half_restored }) }
     if @last_trusted(name) is some(at)
         and loss_since(@captures, at, name, files, since_trusted) is some(loss) {
@@ -483,7 +561,6 @@ pub fn History.add(
         and loss_since(@captures, at, name, files, since_previous) is some(loss) {
       warn_once(edit warnings, name, loss)
       @pinned.add(@captures[at].number)
-      if not lost.has(name) and @captures[at].contents_of(name) is some(had) { lost[name] = had }
     }
 
     if is_settled
@@ -492,11 +569,9 @@ pub fn History.add(
       warn_once(edit warnings, name, loss)
     }
 
-    if @is_left_behind(name) { warn_once(edit warnings, name, :left_behind) }
+    if saves.is_left_behind(cuts, name) { warn_once(edit warnings, name, :left_behind) }
   }
 
-  if is_settled { lost.clear() }
-  cuts = saves.within(@saves.cuts, files)
   number = @next_number
   @captures.push(Capture { number, taken, origin, files, warnings, rest, lost, save, cuts })
   @next_number += 1
@@ -504,6 +579,8 @@ pub fn History.add(
 }
 
 fn warn_once(edit warnings: List<Warning>, file: Str, loss: Loss) {
+  claim warnings.size > 0
+
   if warnings.last()?.file != file { warnings.push(Warning { file, loss }) }
 }
 
@@ -581,6 +658,16 @@ pub fn History.finish_restore(
     @restoring.has(name) == ((old @restoring).has(name) and not targets.has(name))
   }
 
+  // Of the slot's files, just those that the capture left behind are left behind now.
+  claim every name: Text {
+    @is_left_behind(name)
+      == if targets.has(name) {
+        saves.is_left_behind(source.cuts, name)
+      } else {
+        (old self).is_left_behind(name) and not left_alone.has(name)
+      }
+  }
+
   @restoring.retain((name, _) => not targets.has(name))
   @saves.put_back(Set.of(targets.keys() + left_alone), saves.within(source.cuts, targets))
   _ = @add(now, targets, :restored(source.number))
@@ -617,13 +704,19 @@ pub fn History.trust(edit self, number: Int) {
         and @captures[at].origin is :saved)
   }
 
+  claim every name: Text {
+    if (old self).is_left_behind(name) and not @is_left_behind(name) {
+      (old self).previous(name) is some(at) and @captures[at].number == number
+    }
+  }
+
   at = @captures.find_where(capture => capture.number == number) else return
+  @saves.release(Set.of(@captures[at].files.keys().filter(name => @previous(name) == at)))
+  @saves.vouch_for(@captures[at].save)
   @captures[at].warnings.clear()
   @captures[at].rest = :settled
   @captures[at].lost = Map()
   @captures[at].cuts.clear()
-  @saves.vouch_for(@captures[at].save)
-  @saves.release(Set.of(@captures[at].files.keys().filter(name => @previous(name) == at)))
   if @captures[at].origin is not :saved { return }
   for name in @restoring.keys() {
     if @previous(name) == at { _ = @restoring.swap_remove(name) }
@@ -728,6 +821,10 @@ fn History.is_last_trusted_copy(self, at: Int) -> Bool {
 
 // A save that's still going on may turn out to be cut short, and then this capture is pinned.
 fn History.is_last_whole_copy(self, at: Int) -> Bool {
+  claim every name: Text {
+    if @last_whole(name) == at and @captures[at].contents_of(name) is not none { result }
+  }
+
   @captures[at].files.any((name, version) => version is not :absent and @last_whole(name) == at)
 }
 
@@ -760,12 +857,28 @@ pub fn History.make_room(edit self, keep: Keep) {
     }
   }
 
+  // So does its last whole one.
+  claim every name: Text {
+    if (old self).last_whole(name) is some(at)
+        and (old @captures)[at].contents_of(name) is not none {
+      @has((old @captures)[at])
+    }
+  }
+
   is_trusted = @captures.last()?.is_trusted() else return
   newest = @newest_numbers(is_trusted, keep)
   var kept = List<Capture>()
   for at, capture in @captures {
     invariant every name: Text {
       if @last_trusted(name) is some(last)
+          and last < at
+          and @captures[last].contents_of(name) is not none {
+        any one in kept { identical(one, @captures[last]) }
+      }
+    }
+
+    invariant every name: Text {
+      if @last_whole(name) is some(last)
           and last < at
           and @captures[last].contents_of(name) is not none {
         any one in kept { identical(one, @captures[last]) }

@@ -58,6 +58,12 @@ pub fn Saves.new() -> Saves { Saves {} }
 
 // Returns the files of the slot that a save of these would leave behind.
 fn Saves.left_behind_by(self, written: [Text], slot: FileSet) -> Set<Text> {
+  claim every name in result {
+    slot.get(name) is some(:present(_)) and not written.has(name)
+  }
+
+  claim if written.is_empty() or @habits.is_vouched_for(written) { result.is_empty() }
+
   if written.all(name => is_left_behind(@cuts, name) or @caught_up.has(name)) { return Set() }
   if @habits.is_vouched_for(written) { return Set() }
   families = Set.of(written.map(name => without_digits(name)))
@@ -82,8 +88,16 @@ pub fn Saves.tied_to(self, burst: [Text], slot: FileSet) -> Set<Text> {
   tied
 }
 
+pub spec fn is_touched(name: Str, slot: FileSet, writes: Writes) -> Bool {
+  slot.get(name) is some(version) and (version is :absent or writes.has(name))
+}
+
 // Returns the files that were left behind, and that the game has now written or removed.
 fn Saves.touched(self, slot: FileSet, writes: Writes) -> Set<Text> {
+  claim every name: Text {
+    result.has(name) == (is_left_behind(@cuts, name) and is_touched(name, slot, writes))
+  }
+
   var names = Set<Text>()
   for name, version in slot {
     if is_left_behind(@cuts, name) and (version is :absent or writes.has(name)) { names.add(name) }
@@ -100,6 +114,34 @@ pub fn Saves.has_news(self, slot: FileSet, writes: Writes, is_settled: Bool) -> 
 
 // Takes in what the game has written in a slot. A save is judged and remembered only at rest.
 pub fn Saves.judge(edit self, slot: FileSet, writes: Writes, is_settled: Bool) -> Finding {
+  // A file stays left behind until it's written or removed, or a whole save replaces the cut one.
+  claim every cut in old @cuts {
+    every name in cut.behind {
+      is_left_behind(@cuts, name)
+        or is_touched(name, slot, writes)
+        or (is_settled
+          and result.cut_short.is_empty()
+          and not result.written.is_empty()
+          and every file in cut.written { result.written.has(file) })
+    }
+  }
+
+  // A save is cut short if and only if it leaves a file behind at rest.
+  claim result.cut_short.is_empty()
+    == (not is_settled or (old self).left_behind_by(writes.save_in(slot), slot).is_empty())
+  claim if is_settled {
+    every name in (old self).left_behind_by(writes.save_in(slot), slot) {
+      is_left_behind(@cuts, name)
+    }
+  }
+
+  // No other save leaves anything behind.
+  claim every name: Text {
+    if result.cut_short.is_empty() and is_left_behind(@cuts, name) {
+      is_left_behind(old @cuts, name) and not is_touched(name, slot, writes)
+    }
+  }
+
   written = writes.save_in(slot)
   behind = if is_settled { @left_behind_by(written, slot) } else { Set<Text>() }
   touched = @touched(slot, writes)
@@ -113,13 +155,36 @@ pub fn Saves.judge(edit self, slot: FileSet, writes: Writes, is_settled: Bool) -
   if written.is_empty() { return Finding {} }
   @habits.remember(written, was_cut_short: not behind.is_empty())
   if behind.is_empty() {
-    rewritten = Set.of(written)
-    @cuts.retain(cut => not cut.written.all(name => rewritten.has(name)))
+    @supersede(written)
     return Finding { written }
   }
 
-  @cuts.push_unique(Cut { written, behind })
+  @leave_behind(Cut { written, behind })
   Finding { written, cut_short: [written] }
+}
+
+fn Saves.leave_behind(edit self, cut: Cut) {
+  claim every name: Text {
+    is_left_behind(@cuts, name) == (is_left_behind(old @cuts, name) or cut.behind.has(name))
+  }
+
+  @cuts.push(cut)
+}
+
+// A whole save of these files ends each cut-short one whose files it has all rewritten.
+fn Saves.supersede(edit self, written: [Text]) {
+  claim every cut in old @cuts {
+    every name in cut.behind {
+      is_left_behind(@cuts, name) or every file in cut.written { written.has(file) }
+    }
+  }
+
+  claim every name: Text {
+    if is_left_behind(@cuts, name) { is_left_behind(old @cuts, name) }
+  }
+
+  rewritten = Set.of(written)
+  @cuts.retain(cut => not cut.written.all(name => rewritten.has(name)))
 }
 
 pub fn Saves.vouch_for(edit self, found: Finding) {
@@ -128,6 +193,11 @@ pub fn Saves.vouch_for(edit self, found: Finding) {
 
 // A restore leaves behind what its capture did, and none of the slot's other files.
 pub fn Saves.put_back(edit self, slot: Set<Text>, cuts: [Cut]) {
+  claim every name: Text {
+    is_left_behind(@cuts, name)
+      == (is_left_behind(cuts, name) or (is_left_behind(old @cuts, name) and not slot.has(name)))
+  }
+
   @release(slot)
   @caught_up.retain(name => not slot.has(name))
   @cuts.extend(cuts)
@@ -135,5 +205,15 @@ pub fn Saves.put_back(edit self, slot: Set<Text>, cuts: [Cut]) {
 
 // These files are no longer left behind.
 pub fn Saves.release(edit self, names: Set<Text>) {
+  claim every name: Text {
+    is_left_behind(@cuts, name) == (is_left_behind(old @cuts, name) and not names.has(name))
+  }
+
+  claim every cut in old @cuts {
+    every name in cut.behind {
+      names.has(name) or any kept in @cuts { kept.written == cut.written and kept.behind.has(name) }
+    }
+  }
+
   @cuts = narrowed(@cuts, name => not names.has(name))
 }
