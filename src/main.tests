@@ -2602,3 +2602,36 @@ test "saves, restores and trust leave behind just what a plain model does" (even
     }
   })
 }
+
+test "a save that's cut short is reported even if the player trusted a pause of it" with scenarios {
+  with_habit(() => {
+    _ = watch_quest()
+    for _ in 0..35 {
+      write_file("/quest/a.sav", "a 104")
+      wait(1s)
+    }
+
+    _ = output_of("trust /quest 4")
+    wait(10s)
+    expect shown_as("left behind", 5) == "bc" and listed_as("pinned") == [4]
+  })
+}
+
+// Removes both pieces of text, and all that's between them.
+fn remove_from_catalog(first: Str, last: Str) {
+  edit_vault((_, bytes) => match bytes.cut_bytes(first) {
+    (before, some(rest)) => concat([before, rest.cut_bytes(last).1 else panic("it has no end")])
+    (_, none) => bytes
+  })
+}
+
+test "an earlier build's vault begins with no saves" with scenarios {
+  with_habit(() => {
+    make_vault_bare()
+    remove_from_catalog(`,"lost":`, `"cuts":[]`)
+    remove_from_catalog(`,"saves":`, `"caught_up":[]}`)
+    remove_from_catalog(`,"writes":`, `"staged":{}}`)
+    expect save_letters("a", 4) == "capture 4: a.sav, b.sav, c.sav\n"
+    expect shown_as("written", 4) == "a"
+  })
+}

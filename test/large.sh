@@ -12,3 +12,13 @@ rm -r game/regions
 "$PROGRAM" --vault vault capture game | grep -F SUSPICIOUS
 "$PROGRAM" --vault vault restore game 1
 diff -r game good
+
+# After three whole saves, one of the large file alone leaves every region behind.
+for level in 2 3; do
+  echo "$level" >> game/world.db
+  touch game/regions/*
+  "$PROGRAM" --vault vault capture game --settle 50ms
+done
+echo 4 >> game/world.db
+"$PROGRAM" --vault vault capture game --settle 50ms | grep -F 'was left behind and 4997 more'
+test "$("$PROGRAM" --vault vault show game 7 | grep -c ', left behind$')" = 5000

@@ -66,3 +66,20 @@ rm -r card/quest
 expect 0 'restored capture 1' restore saves/quest 1
 test "$(cat card/quest/a.sav)" = 'level 1'
 (cd elsewhere && PWD=$(dirname "$PWD") expect 1 'there are no captures' restore game 1)
+
+# A save that's cut short is found by the files' real times. A chmod or a restore isn't a write.
+mkdir quest
+for level in 1 2 3; do
+  echo "level $level" | tee quest/a.sav > quest/b.sav
+  echo harbor > quest/c.sav
+  expect 0 "capture $level" capture quest --settle 50ms
+done
+echo 'level 4' > quest/a.sav
+chmod 600 quest/b.sav
+expect 0 'b.sav was left behind, c.sav was left behind.' capture quest --settle 50ms
+expect 0 'restored capture 4' restore quest 4
+echo 'level 4' > quest/b.sav
+expect 0 'SUSPICIOUS: c.sav was left behind.' capture quest --settle 50ms
+expect 0 'b.sav: 8 B, written' show quest 7
+echo harbor > quest/c.sav
+test "$("$PROGRAM" capture quest --settle 50ms)" = 'capture 8: a.sav, b.sav, c.sav'
