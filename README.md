@@ -1,6 +1,6 @@
 # Saved Game Guardian
 
-A Linux program that watches your games' save folders. It learns which files change together as a slot and which are mere logs, and captures each slot once a save has settled. If a save suddenly shrinks, goes blank or vanishes, it pins the capture before it, which you can restore from a dated list.
+A Linux program that watches your games' save folders. It learns which files change together as a slot and which are mere logs, and captures each slot once a save has settled. If a save suddenly shrinks, goes blank or vanishes, or is cut short between its files, it pins the capture before it, which you can restore from a dated list.
 
 ## Running it
 Build it with `stet release -o out/guardian`, and put out/ on your PATH. Then give it each game's own save folder, and leave it running:
@@ -26,6 +26,7 @@ Some emulators rewrite their save so often that it never settles. The watcher th
 | Command | What it does |
 |-|-|
 | `guardian list` | Lists every game's captures |
+| `guardian show FOLDER NUMBER` | Lists a capture's files, and says which its save wrote and which were left behind |
 | `guardian capture FOLDER` | Waits for the save to settle, and captures what has changed, once, without a watcher |
 | `guardian trust FOLDER NUMBER` | Accepts a suspicious or unsettled capture, as when you started a new game on purpose |
 | `guardian unpin FOLDER NUMBER` | Lets a pinned capture be dropped when it's old |
@@ -37,10 +38,36 @@ A text save that only grows, such as a list of moves, is taken for a log after t
 
 Each game's catalog is kept twice, with checksums. If one of the two is damaged or lost, commands say so on standard error and carry on, and the next change repairs it.
 
+## Saves that are cut short
+If a game has always written some files together, at least three times, and then writes only some of them, the others were *left behind*. That capture is suspicious, and the last whole one is pinned.
+
+    $ guardian show ~/saves/quest 4
+    a.sav: 4.1 kB, written
+    b.sav: 4.1 kB, left behind
+
+Later captures stay suspicious until the game writes or removes those files, or redoes that save without being cut short. If it was whole after all, `trust` its capture, and a save of exactly those files never raises this alarm again.
+
+This rule is a guess. **It misses** a save that's cut short:
+- among a game's first three saves, or the first three in an earlier build's vault;
+- before a file that the game doesn't always write with those. One whole save without it among the last twenty is enough, even one that only caught up on what was left behind;
+- after writing a file with a new name, as numbered saves do, or between files whose names differ only in their digits;
+- before a file of another slot. The watcher usually keeps a file out of the slot until it has seen its bytes change;
+- before any bytes had changed;
+- in the same place for a fourth time in twenty saves, or where you've trusted one;
+- if nothing looked at the resting slot between it and a whole save, as when no watcher is running. The two then count as one.
+
+**It raises a false alarm:**
+- the first three times that a game saves fewer files on purpose, such as only its settings, and when you change or put back one file by hand;
+- when a game pauses between its files for longer than `--settle`. The rest of the save ends the warnings, but the pin stays;
+- when a file is rewritten with the same bytes and keeps its modification time, as it may through a mapping or within FAT's 2 s.
+
+A `touch` counts as a write. So, once, may a restore by an earlier build that hadn't looked at the folder since. Earlier builds refuse a game's catalog once this one has saved it.
+
 ## What's proved
 The proofs are about one run of the program, and take the disk at its word.
-- **Losses.** A file that has vanished, gone blank or lost a third of its size since its last trusted capture, or since its previous one, makes the new capture suspicious, and pins the one that it's measured against. The exceptions are scratch files and numbered saves that have a successor (NOTES.md). Measuring the files, keeping a vanished one in its slot and recognizing those exceptions are only tested.
-- **Healthy saves.** A save pins nothing if each file keeps over two thirds of the size, and of the bytes that aren't blank, that it had in those two captures. It's trusted unless it hadn't settled, it's what a restore of an unsettled capture left, or a restore of it is unfinished.
+- **Losses.** A file that has vanished, gone blank or lost a third of its size since its last trusted capture, or since its previous one, makes the new capture suspicious, and pins the one that it's measured against. The exceptions are scratch files and numbered saves that have a successor (NOTES.md). Measuring the files, keeping a vanished one in its slot and recognizing those exceptions are only tested. A capture in a pause remembers a loss, and the capture at rest is suspicious if that file is there and hasn't recovered. The same for a file that's gone is only tested, and so is remembering the right size.
+- **Saves that are cut short.** No capture with a file that's left behind is trusted when it's taken or preserved. A cut-short save pins each file's last trusted capture, and its last settled one with nothing left behind, and making room never drops its copy in either. A file stays left behind until it's found written or gone, a save that isn't cut short rewrites all that the cut-short one wrote, the player trusts its newest capture, or its slot is restored. A restore leaves behind just those of the slot's files that its capture did. Finding what the game wrote, which files that leaves behind, keeping them in the slot, and capturing the same bytes again when a warning ends, are only tested.
+- **Healthy saves.** A save that isn't cut short, and has recovered from any loss in its pauses, pins nothing if each file keeps over two thirds of the size, and of the bytes that aren't blank, that it had in its previous and last trusted captures. It's trusted unless it hadn't settled, it's what a restore of an unsettled capture left, a restore of it is unfinished, or a file is still left behind.
 - **Trust.** Only the `trust` command makes a suspicious or unsettled capture trusted, and only the one that it names. A restored save is trusted if its capture was, unsettled if that was, and suspicious if that had a warning about any of its files. Files in an unfinished restore are captured as suspicious, until a restore of them finishes or the player trusts their newest ordinary capture.
 - **Keeping.** Only the `unpin` command releases a pin, and a pinned capture stays in the list with all of its files. Making room never drops a file's last trusted copy, or the new capture if that has a copy of anything. Making room for a suspicious or unsettled capture drops no trusted one at all. How many others are kept is only tested.
 - **Capturing.** A slot is captured only if what the system says of each of its files is the same before and after the copy. Unless that fails, the files are then as in their newest captures, or else a new one is saved. Reading each file twice, noticing a file that joins the slot meanwhile, and heeding the watcher's events during the copy, are only tested.
@@ -53,7 +80,7 @@ The proofs are about one run of the program, and take the disk at its word.
 The rules on pins and trust rely on each capture having a number of its own. That's checked whenever a catalog is read, and proved to stay so.
 
 ## What's only tested
-Learning slots and logs, the watcher's timing and which slots it captures, the list, finding a deleted folder's game, files and folders that can't be read, and everything that the disk does. The tests let a game write at each step of a capture and of a restore, run two commands at once, try kills, power cuts and a failing disk, damage each record in generated ways, play generated rhythms of writes that never rest, and check the rules after each step of generated mixes of play, crashes and commands, all on a simulated machine. The scripts in test/ use real files and real events.
+Learning slots and logs, the watcher's timing and which slots it captures, the list, finding a deleted folder's game, files and folders that can't be read, and everything that the disk does. The tests let a game write at each step of a capture and of a restore, run two commands at once, try kills, power cuts and a failing disk, damage each record in generated ways, play generated rhythms of writes that never rest, compare generated saves, restores and trust with a plain model of what's left behind, and check the rules after each step of generated mixes of play, crashes and commands, all on a simulated machine. The scripts in test/ use real files and real events.
 
 FAT and exFAT cards promise less than other disks. A power cut there can damage the vault, so keep it on another kind. On any disk, quit the game before a restore: if it saves in the very instant that its file is replaced, and the restore is killed or can't read that file just then, that save is lost.
 
