@@ -62,7 +62,12 @@ pub fn plan(learner: Learner, capture: Capture, slots: [Slot]) -> Plan {
   }
 
   var made = Plan { slots: slots.map(slot => copy slot.files) }
-  for slot in slots {
+  for at, slot in slots {
+    // Without this, the proof takes a long search.
+    invariant every done in slots[..at] {
+      every name in done.files { made.members.has(name) }
+    }
+
     for name in slot.files {
       made.members.push(name)
       if capture.files.get(name) is some(version) {
