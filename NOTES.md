@@ -1,12 +1,9 @@
 # Notes
 
 ## Open questions about the spec
-- **Is a save still "cut short" once its capture is trusted?** No. Every remembered save of exactly those files is then taken like any other. So after trusting a.sav and b.sav, a save of a.sav alone leaves only b.sav behind.
-- **Which cut-short save has to be rewritten, if two left the same file behind?** Both. The warning stays while either stands.
-- **May the watcher split a slot by a save that's cut short?** No, or the files that were left behind would be in another slot, and the mix would be trusted, against rule 9.
-- **What if the player trusts an unsettled capture, and its save then turns out to be cut short?** The slot is captured again, as suspicious, since the player hadn't been told. The pin goes to the capture that they trusted.
-- **How long does a loss from a pause count?** For the capture at rest. If no trusted capture had what was lost, the one after that is judged as usual, and may be trusted.
-- **May saves of files that are long gone be forgotten?** They aren't, since a name may come back. So a game that gives each save a new name adds that save's names to the catalog for good.
+- **Is what `--only` leaves trusted?** Only if a trusted capture has the slot just so. Otherwise it's a mix of two saves, which rule 1 doesn't allow in a settled capture. So it's listed as unsettled, until the game next saves or the player trusts it.
+- **Does putting back all that a cut-short save wrote end its warnings?** No. A file that `--only` doesn't name stays left behind, even if the slot is then as it was before that save.
+- **Does `--only` restore or remove a journal that's a log?** No. A log isn't preserved, so that couldn't be undone (rules 4 and 12).
 
 ## Rules that must always hold
 1. A settled capture is never a mix of two saves. Any copy is thrown away and tried again if one of its files is seen to change meanwhile.
@@ -19,6 +16,8 @@
 8. A save that hadn't settled is never trusted unless I say so, and never pushes out a trusted one.
 9. While a file is left behind, no new capture of its slot is trusted unless I say so, even after a restart or a kill.
 10. The last whole save before one that was cut short stays until I release it.
+11. `--only` changes none of my files but those that I name, and a named database's journals.
+12. I can undo `--only` by restoring the capture that it preserved.
 
 ## Other rules
 ### Slots and logs
@@ -58,19 +57,21 @@
 - A file has shrunk if it has lost a third or more of its size. A pin lasts until the player releases it, even if later saves look healthy.
 - Blank means nothing but zeros, 0xff and whitespace. A file that had at least 64 other bytes and loses a third of them is "partly blank", which is suspicious too.
 - A save is compared with the last trusted one, so it stays suspicious until it has grown back or the player trusts it. It's compared with the previous one too, so losing what only suspicious captures have makes one capture suspicious.
-- A loss that's first seen in a pause makes the capture at rest suspicious too, unless the file has recovered or has a successor by then, or the player has trusted the slot's newest capture.
+- A loss that's first seen in a pause makes the capture at rest suspicious too, unless the file has recovered or has a successor by then, or the player has trusted the slot's newest capture. If no trusted capture had what was lost, the one after that is judged as usual.
 - Scratch files never raise an alarm. Their names end in .tmp, .temp, ~, .lock or .pid, or are X-wal, X-shm or X-journal where X is a save. Nor does a file that gives way to a sound new one whose name differs only in its digits. Each new file stands in for just one, so it's suspicious if more vanish than appear, and one that was already a save in another slot isn't new. A file that has only been renamed has vanished, unless some successor has bytes that the slot didn't have.
 
 ### Saves that are cut short
 - A save is what the game wrote in one slot before it rested, whether the watcher, `capture` or a restore finds it. Writes that were seen in its pauses count, if the file is still there. It's a save only if one of the files that it wrote is new or has other bytes.
 - A file is written if it's new, has other bytes or another modification time, or has been replaced. A change of its permissions isn't a write. Scratch files don't count, nor do a restore's own writes, even if it was interrupted, nor what was written to a captured file while it was a log.
-- Saves are remembered across restarts, whatever `--keep` is. An earlier build's vault begins with none.
+- Saves are remembered across restarts, whatever `--keep` is, and even if their files are long gone. An earlier build's vault begins with none.
 - Of the last twenty saves that wrote any of a new save's files, those that wrote them all are taken. One that was cut short is taken only if three of the twenty wrote exactly its files. If at least three are taken, any other file of the slot that they all wrote, and that's still there, is left behind, and the new save is cut short.
 - A file isn't left behind by a save that wrote one whose name differs only in its digits. A save isn't cut short if it writes only files that were left behind when it began.
+- The watcher doesn't split a slot by a save that's cut short.
 - A cut-short save pins the slot's last trusted capture, and its newest settled one with nothing left behind. Making room never drops the latter, so a save's own pauses can't push it out. A capture that only keeps a warning pins nothing.
-- A file that's left behind has that warning unless it has another, and is left behind either way. That lasts until the game writes or removes it, or makes a save that isn't cut short and rewrites all that the cut-short one wrote.
+- If the player trusts an unsettled capture whose save then turns out to be cut short, the slot is captured again, as suspicious. The pin goes to the capture that they trusted.
+- A file that's left behind has that warning unless it has another, and is left behind either way. That lasts until the game writes or removes it, or makes a save that isn't cut short and rewrites all that the cut-short one wrote. If two left it behind, both have to be rewritten.
 - A restore leaves behind what its capture did, and nothing else of the slot. Trusting the slot's newest capture leaves nothing behind.
-- Trusting the capture that found a cut-short save says, for good, that exactly those files make a whole save. Trusting a later or a restored one doesn't.
+- Trusting the capture that found a cut-short save says, for good, that exactly those files make a whole save, and every remembered save of them is then taken like any other. Trusting a later or a restored one doesn't.
 - `show` marks an unsettled capture's files as written if its save had written them so far. It marks none so in a capture that found no save, such as a restored one, or one that a rewrite of the same bytes caused.
 
 ### Restoring
@@ -81,3 +82,12 @@
 - A restore is refused if one of the slot's files is open for writing or has become a link, or if there's a folder where the capture has a file, or a file where it has a folder. It recreates a folder that has been deleted.
 - A restored file keeps the permissions of the one that it replaces, and has the time of the restore.
 - An interrupted restore may leave a mix of old and new files, and a folder called .guardian-restore. On a disk that can't swap two names, such as an exFAT card, one file may be missing too. The list says so, and the slot's captures are suspicious until the restore is run again or the newest of them is trusted. Trusting the capture that was preserved before it doesn't count.
+
+### Restoring some files with `--only`
+- It puts back the named files, and their -wal, -shm and -journal files, and removes any of those journals that the capture has no copy of. Naming a journal doesn't name its database.
+- A name that's a log, or that the capture has no copy of, stops it before anything changes. Each such name is reported.
+- A file whose name can't be printed goes by its real name, or by the one that `show` prints, unless that fits several.
+- It preserves all the files of the names' slots, and its new capture has all of them too. So if the names are in several slots, undoing it takes `--all`.
+- The files that it puts back have their capture's warnings, and are left behind if they were there. The slot's other files are judged as in any capture, so one that's blank, left behind or in an unfinished restore makes the new capture suspicious.
+- A file that it puts back from a trusted capture raises no alarm for being smaller than before, and later saves are compared with it. Until that file is next in a trusted capture, making room keeps the new capture, and a loss or a cut-short save pins it.
+- If it's interrupted, it's finished by running it again with the same names, or by undoing it.
