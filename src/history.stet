@@ -17,7 +17,7 @@ pub type Origin = saved | before_restore | restored(from: Int)
 pub type Rest =
   | settled
   | restless  // it was copied in a pause, and is captured again once it rests
-  | put_back  // it's what a restore of an unsettled capture left, so its resting shows nothing
+  | put_back  // a restore made it from an unsettled capture or two saves, so resting shows nothing
 
 pub data Capture {
   number: Int,
@@ -26,7 +26,7 @@ pub data Capture {
   files: FileSet,
   warnings: List<Warning> = [],
   rest: Rest = :settled,
-  // If it was taken in a pause, what each file had before a loss since the slot last rested.
+  // If the slot hadn't rested, what each file had before a loss since it last did.
   lost: Map<Text, Contents> = Map(),
   save: Finding = Finding {},
   cuts: List<Cut> = [],  // its files that were left behind, even those that have another warning
@@ -232,6 +232,15 @@ pub fn History.has_settled_as(self, files: FileSet) -> Bool {
   })
 }
 
+// Whether a trusted capture has just these files. One from before a file appeared counts it as
+// absent.
+fn History.has_trusted_as(self, files: FileSet) -> Bool {
+  @captures.any(capture => {
+    capture.is_trusted()
+      and files.all((name, version) => (capture.files.get(name) else :absent) == version)
+  })
+}
+
 // When files join a slot, its last trusted capture doesn't have them. This adds them as they were
 // then, where that's known, so that a pin protects the whole set.
 pub fn History.widen(edit self, slot: [Text], seen: Stillness) {
@@ -399,7 +408,7 @@ fn History.lost_so_far(
   lost
 }
 
-// Whether some of these files are still just what a restore of an unsettled capture left.
+// Whether some of these files are still just what a restore left unsettled.
 fn History.holds_what_was_put_back(self, files: FileSet) -> Bool {
   for at, capture in @captures {
     if capture.rest is :put_back
@@ -638,17 +647,24 @@ pub fn History.found_by_restore(self) -> Set<Text> {
 
 // A trusted save that the player has chosen is the new yardstick, even if it's smaller. A
 // suspicious or unsettled one stays so, even if it shows no loss, as a mix of two saves doesn't.
+//
+// `kept` has the slot's other files as they were preserved, if only some were to be put back. The
+// source says nothing about those, so they're judged as in any capture.
 pub fn History.finish_restore(
   edit self,
   now: Moment,
   source: Capture,
   targets: FileSet,
   left_alone: [Text] = [],
+  kept: FileSet = Map(),
 ) {
   claim @captures.size == old @captures.size + 1
   claim identical(@captures[..@captures.size - 1], old @captures[..])
-  claim @captures.last() is some(new) and identical(new.files, targets)
-  claim if source.is_trusted() { @captures[@captures.size - 1].is_trusted() }
+  claim every name: Text {
+    @captures[@captures.size - 1].files.get(name) == (targets.get(name) else kept.get(name))
+  }
+
+  claim if source.is_trusted() and kept.is_empty() { @captures[@captures.size - 1].is_trusted() }
   claim every warning in source.warnings {
     if targets.has(warning.file) { @captures[@captures.size - 1].is_suspicious() }
   }
@@ -670,11 +686,19 @@ pub fn History.finish_restore(
 
   @restoring.retain((name, _) => not targets.has(name))
   @saves.put_back(Set.of(targets.keys() + left_alone), saves.within(source.cuts, targets))
-  _ = @add(now, targets, :restored(source.number))
+  var files = copy kept
+  for name, target in targets { files[name] = target }
+  is_mix = not kept.is_empty() and not @has_trusted_as(files)
+  lost = @unrecovered(files).filter((name, _) => not targets.has(name))
+  _ = @add(now, files, :restored(source.number))
   edit restored = @captures[@captures.size - 1]
-  restored.rest = if source.rest is :settled { :settled } else { :put_back }
-  if source.is_trusted() or restored.warnings.all(warning => warning.loss is :left_behind) {
+  restored.rest = if source.rest is :settled and not is_mix { :settled } else { :put_back }
+  restored.lost = lost
+  has_new_loss =
+    restored.warnings.any(warning => targets.has(warning.file) and warning.loss is not :left_behind)
+  if source.is_trusted() or not has_new_loss {
     restored.warnings = source.warnings.filter(warning => targets.has(warning.file))
+      + restored.warnings.filter(warning => not targets.has(warning.file))
   }
 }
 

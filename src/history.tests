@@ -470,3 +470,70 @@ test "a numbered save that vanishes in a pause needs a successor of its own by t
   history.save([("1", none), ("2", second), ("3", third)])
   expect history.captures[2].is_trusted() == is_trusted
 }
+
+// Puts back one file, and keeps the others as they are in the newest capture.
+fn History.restore_only(edit self, number: Int, name: Str) {
+  source = copy @find(number) else panic("there's no such capture")
+  newest = copy @captures[@captures.size - 1]
+  targets = source.files.filter((file, _) => file == name)
+  kept = newest.files.filter((file, _) => file != name)
+  _ = @begin_restore(Moment.epoch(), newest.files, number, targets, newest.rest is not :restless)
+  @finish_restore(Moment.epoch(), source, targets, kept: kept)
+}
+
+fn history_of_pairs(saves: [(Str?, Str?)]) -> History {
+  var history = History.new()
+  for (a, b) in saves { history.save([("a", a), ("b", b)]) }
+  history
+}
+
+test "one file that's put back beside a newer one is unsettled, until the game saves" {
+  var history = history_of_pairs([("level 1", "level 1"), ("", "level 2")])
+  history.restore_only(1, "a")
+  files = file_set([("a", "level 1"), ("b", "level 2")])
+  expect history.captures[3].files == files and history.is_up_to_date(files)
+  history.save([("a", "level 1"), ("b", "level 3")])
+  expect history.summary() == "1* 2? 3?* 4~ 5"
+}
+
+test "it's trusted if a trusted capture has the slot just so" {
+  var history = history_of_pairs([("level 1", "level 1"), ("level 1", "level 2"), ("", "level 2")])
+  history.restore_only(each(1, 2), "a")
+  expect history.captures[4].is_trusted()
+}
+
+test "putting back one file doesn't excuse another's loss" {
+  (now, loss) = each<(Str?, Loss)>(("", :blank), ("l", :shrank), (none, :vanished))
+  var history = history_of_pairs([("level 1", "level 1"), ("", now)])
+  history.restore_only(1, "a")
+  expect history.captures[3].warnings == [Warning { file: "b", loss }]
+  history.restore_only(1, "b")
+  expect history.summary() == "1* 2? 3?* 4? 5?* 6"
+}
+
+test "a file that's put back has its own warning, and not another's" {
+  (name, warnings) =
+    each<(Str, List<Warning>)>(("a", [Warning { file: "a", loss: :blank }]), ("b", []))
+  var history = history_of_pairs([("level 1", "level 1"), ("", "level 2"), ("level 3", "level 3")])
+  history.restore_only(2, name)
+  expect history.captures[4].warnings == warnings and not history.captures[4].is_trusted()
+}
+
+test "putting back one file doesn't finish the restore of another" {
+  var history = history_of_pairs([("level 1", "level 1"), ("level 2", "level 2")])
+  _ = history.begin_restore(Moment.epoch(), history.captures[1].files, 1, history.captures[0].files)
+  history.restore_only(2, "a")
+  expect history.captures[4].warnings == [Warning { file: "b", loss: :half_restored }]
+  expect history.restoring.keys() == ["b"]
+}
+
+test "putting back one file doesn't forget another's loss in a pause" {
+  var history = history_of(["level 1"])
+  for text in ["a long adventure", ""] {
+    _ = history.add(Moment.epoch(), file_set([("a", "level 2"), ("b", text)]), is_settled: false)
+  }
+
+  history.restore_only(1, "a")
+  history.save([("a", "level 1"), ("b", "new")])
+  expect history.summary() == "1* 2~* 3? 4~* 5? 6?"
+}
