@@ -40,15 +40,18 @@ data Timing {
 }
 
 data Restore {
-  slot: Text?,  // if the capture spans several slots, restore the one that has this file
-  all: Bool,    // or restore all of them
-} where slot is none or not all, "--slot and --all don't go together"
+  slot: Text?,       // if the capture spans several slots, restore the one that has this file
+  all: Bool,         // or restore all of them
+  only: List<Text>,  // put back just this file, as `show` names it (may be repeated)
+}
+  where slot is none or not all, "--slot and --all don't go together",
+    only.is_empty() or (slot is none and not all), "--only doesn't go with --slot or --all"
 
 type Folders = List<cli.File> where it.size > 0
 type Settle = Duration where it > 0s, "has to be above zero"
 
 Timing is cli.Cli
-Restore is cli.Cli { slot as "--slot FILE" }
+Restore is cli.Cli { slot as "--slot FILE", only as "--only FILE" }
 Guardian is cli.Cli { vault as "--vault FOLDER", command as "COMMAND" }
 
 // Apart from a restore, only these functions of the vault's write anything.
@@ -153,6 +156,8 @@ fn restore(top: Path, folder: cli.File, number: Int, options: Restore) {
     :slot_of(file)
   } else if options.all {
     :every_slot
+  } else if not options.only.is_empty() {
+    :only(Set.of(options.only))
   } else {
     :the_only_slot
   }

@@ -2635,3 +2635,154 @@ test "an earlier build's vault begins with no saves" with scenarios {
     expect shown_as("written", 4) == "a"
   })
 }
+
+test "one file of a slot is put back, and the others keep their progress" with scenarios {
+  with_game(() => {
+    (capture, restore) =
+      ("--vault vault capture quest --settle 50ms", "--vault vault restore quest")
+    files = "index.dat, slot1.sav, slot2.sav"
+    write_file("quest/index.dat", "2 slots")
+    write_file("quest/slot1.sav", "Ann, level 30")
+    write_file("quest/slot2.sav", "Bo, level 9")
+    expect output_of(capture) == "capture 1: {files}\n"
+    write_file("quest/slot2.sav", "Bo, level 10")
+    expect output_of(capture) == "capture 2: {files}\n"
+    write_file("quest/slot1.sav", "")
+    expect output_of(capture)
+      == "capture 3: {files} - SUSPICIOUS: slot1.sav is blank. The last good capture is pinned.\n"
+    expect run_command("{restore} 1 --only slot1.sav --only slot3.sav")
+      == refusal("capture 1 has no copy of slot3.sav")
+    misused = run_command("{restore} 1 --only slot1.sav {each("--all", "--slot slot1.sav")}")
+    expect misused.exit_code == 2 and misused.stdout == ""
+    expect output_of("{restore} 1 --only slot1.sav")
+      == "preserved what was there as capture 4\nrestored capture 1: slot1.sav\n"
+    expect read_file("quest/slot1.sav") == "Ann, level 30"
+    expect read_file("quest/slot2.sav") == "Bo, level 10"
+    expect output_of("--vault vault show quest 5")
+      == "index.dat: 7 B\nslot1.sav: 13 B\nslot2.sav: 12 B\n"
+    expect output_of("{restore} 1 --only slot2.sav --only slot1.sav --only slot2.sav")
+      == "preserved what was there as capture 6\nrestored capture 1: slot1.sav, slot2.sav\n"
+  })
+}
+
+test "`--only` leaves a newer file, lists the whole slot, and is undone by what it preserved"
+    with scenarios {
+  with_game(() => {
+    watcher = start_watching()
+    save_level(2)
+    write_file("/game/pets.sav", "pets 2")
+    wait(10s)
+    expect output_of("restore /game 1 --only hero.sav")
+      == "preserved what was there as capture 3\nrestored capture 1: hero.sav\n"
+    wait(2m)
+    expect game_files() == ("hero 1", "world 2") and read_file("/game/pets.sav") == "pets 2"
+    expect undated_list().last_items(4) == [
+      "4 19 B unsettled; restored from 1",
+      "3 19 B trusted; pinned; preserved before a restore",
+      "2 19 B trusted",
+      "1 13 B trusted; pinned",
+    ]
+    expect news(watcher).size == 1 and watcher.stderr() == ""
+    _ = output_of("restore /game 3")
+    expect game_files() == ("hero 2", "world 2") and read_file("/game/pets.sav") == "pets 2"
+  })
+}
+
+test "the names choose the slots, and are printed in order" with scenarios {
+  with_game(() => {
+    write_letters("abcde", 1)
+    _ = start_watching("/quest")
+    for letters in ["ac", "bd", "e"] { write_letters(letters, 2) }
+    expect output_of("restore /quest 1 --only c.sav --only b.sav").lines()[1..]
+      == ["restored capture 1: b.sav, c.sav"]
+    for number in [5, 6] {
+      expect output_of("show /quest {number}") == "a.sav: 5 B\nb.sav: 5 B\nc.sav: 5 B\nd.sav: 5 B\n"
+    }
+
+    expect "abcde".char_list().filter_map(letter => read_file("/quest/{letter}.sav"))
+      == ["a 102", "b 101", "c 101", "d 102", "e 102"]
+  })
+}
+
+fn journals() -> List<Text?> {
+  ["wal", "shm", "journal"].map(ending => read_file("/game/world.sav-{ending}"))
+}
+
+test "a database brings its journals, and loses those that the capture doesn't have"
+    with scenarios {
+  with_game(() => {
+    write_file("/game/world.sav-wal", "wal 1")
+    expect output_of("capture /game").ends_with("capture 2: world.sav, world.sav-wal\n")
+    save_level(2)
+    for ending in ["wal", "shm", "journal"] { write_file("/game/world.sav-{ending}", "new 2") }
+    write_file("/game/hero.sav-wal", "wal 2")
+    expect output_of("restore /game 2 --only world.sav").lines()[1..] == [
+      "restored capture 2: world.sav, world.sav-wal",
+      "removed what that capture doesn't have: world.sav-journal, world.sav-shm",
+    ]
+    expect game_files() == ("hero 2", "world 1") and journals() == ["wal 1", none, none]
+    expect read_file("/game/hero.sav-wal") == "wal 2"
+    _ = output_of("restore /game 3")
+    expect game_files() == ("hero 2", "world 2") and journals() == ["new 2", "new 2", "new 2"]
+    _ = output_of("restore /game 2 --only world.sav-wal")
+    expect game_files() == ("hero 2", "world 2") and journals() == ["wal 1", "new 2", "new 2"]
+  })
+}
+
+test "a journal that's a log isn't preserved, so it's left" with scenarios {
+  with_game(() => {
+    _ = output_of("capture /game")
+    write_file("/game/world.sav-journal", "day 1")
+    _ = output_of("mark /game world.sav-journal log")
+    _ = output_of("restore /game 1 --only world.sav")
+    expect journals() == [none, none, "day 1"]
+  })
+}
+
+test "a log, or a file that the capture has no copy of, is named, and nothing changes"
+    with scenarios {
+  with_game(() => {
+    write_file("/game/game.log", "")
+    write_file("/game/pets.sav", "pets 1")
+    _ = output_of("capture /game")
+    remove_file("/game/pets.sav")
+    _ = output_of("capture /game")
+    write_file("/game/game.log", "started\n")
+    write_file("/game/new.sav", "new")
+    _ = output_of("mark /game world.sav log")
+    if each(false, true) { remove_tree("/game") }
+    was = scenarios.main_host().edit_disk(disk => copy disk.files)
+    (names, message) = each(
+      ("world.sav", "world.sav is a log, so it isn't restored"),
+      ("game.log", "game.log is a log, so it isn't restored"),
+      ("pets.sav", "capture 2 has no copy of pets.sav"),
+      ("new.sav --only x", "capture 2 has no copy of new.sav, and capture 2 has no copy of x"),
+    )
+
+    had_folder = scenarios.main_host().run_function(() => io.exists("/game"))
+    expect run_command("restore /game 2 --only hero.sav --only {names}") == refusal(message)
+    expect scenarios.main_host().edit_disk(disk => copy disk.files) == was
+    expect scenarios.main_host().run_function(() => io.exists("/game")) == had_folder
+  })
+}
+
+test "a file that has only just turned out to be a log is refused too" with scenarios {
+  with_game(() => {
+    write_file("/game/game.log", "")
+    _ = output_of("capture /game")
+    write_file("/game/game.log", "started\n")
+    expect run_command("restore /game 1 --only hero.sav --only game.log")
+      == refusal("game.log is a log, so it isn't restored")
+  })
+}
+
+test "`--only` is refused if the game has another file of the slot open" with scenarios {
+  with_game(() => {
+    _ = output_of("capture /game")
+    save_level(2)
+    _file = scenarios.main_host().run_function(() => io.open_to_write("/game/world.sav"))
+    expect run_command("restore /game 1 --only hero.sav")
+      == refusal(`"world.sav" is open for writing, so quit the game`)
+    expect game_files() == ("hero 2", "world 2")
+  })
+}

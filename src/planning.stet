@@ -1,17 +1,36 @@
 // Works out which files a restore changes.
 import error
+import system
 import ./contents { FileSet }
 import ./history { Capture }
 import ./learning { Learner, Slot }
 
 // A capture may have been taken before its files were sorted into slots, and so span several.
-pub type Choice = the_only_slot | slot_of(file: Text) | every_slot
+pub type Choice = the_only_slot | slot_of(file: Text) | every_slot | only(names: Set<Text>)
 
 pub data Plan {
   members: List<Text> = [],      // all of the chosen slots' files, which are preserved first
   slots: List<List<Text>> = [],  // the same files, slot by slot
   targets: FileSet = Map(),
   left_alone: List<Text> = [],  // members that existed at the time, but not as part of the slot
+  kept: List<Text> = [],        // members that the player didn't name
+}
+
+// Fails unless the capture can put back each of these files.
+pub fn check_names(learner: Learner, capture: Capture, names: Set<Text>) {
+  logs = Set.of(learner.log_names())
+  var problems = List<Text>()
+  for name in names {
+    if logs.has(name) {
+      problems.push("{name} is a log, so it isn't restored")
+    } else if capture.contents_of(name) is none {
+      problems.push("capture {capture.number} has no copy of {name}")
+    }
+  }
+
+  if not problems.is_empty() {
+    fail error.other(system.unquoted_line(problems.join(", and ")))
+  }
 }
 
 pub fn choose_slots(learner: Learner, capture: Capture, choice: Choice) -> List<Slot> {
@@ -19,13 +38,15 @@ pub fn choose_slots(learner: Learner, capture: Capture, choice: Choice) -> List<
     every slot in result { slot.files.has(file) }
   }
 
-  claim if succeeds and choice is not :every_slot { result.size == 1 }
+  claim if succeeds and choice is :the_only_slot | :slot_of(_) { result.size == 1 }
   claim if succeeds { result.size > 0 }
 
+  if choice is :only(names) { check_names(learner, capture, names) }
   slots = learner.slots().filter(slot => slot.files.any(name => capture.files.has(name)))
   if slots.is_empty() { fail error.other("capture {capture.number} has only logs") }
   match choice {
     :every_slot => slots
+    :only(names) => slots.filter(slot => slot.files.any(name => names.has(name)))
     :slot_of(file) => {
       slot = slots.first_where(slot => slot.files.has(file))
         else fail error.other("{file} isn't in any of capture {capture.number}'s slots")
@@ -78,6 +99,24 @@ pub fn plan(learner: Learner, capture: Capture, slots: [Slot]) -> Plan {
       } else {
         made.left_alone.push(name)
       }
+    }
+  }
+
+  made
+}
+
+// Plans to put back just the named files of these slots, with their journals.
+pub fn plan_only(capture: Capture, slots: [Slot], names: Set<Text>) -> Plan {
+  var made = Plan {
+    members: slots.flat_map(slot => copy slot.files),
+    slots: slots.map(slot => copy slot.files),
+  }
+
+  for name in made.members.sorted() {
+    if names.has(name) or (learning.database_of(name) is some(database) and names.has(database)) {
+      made.targets[name] = capture.files.get(name) else :absent
+    } else {
+      made.kept.push(name)
     }
   }
 

@@ -20,22 +20,37 @@ pub fn restore(edit turn: Vault, path: Path, source: Capture, choice: Choice) ->
   // removed.
   claim before carry_out(_, _, _, followed) {
     any planning.choose_slots(_, _, asked) returned chosen {
-      any planning.plan(_, planned, slots) returned made {
-        asked == choice
-          and identical(planned, source)
-          and slots == chosen
-          and identical(made, followed)
-      }
+      asked == choice
+        and if choice is :only(names) {
+          any planning.plan_only(planned, slots, named) returned made {
+            identical(planned, source)
+              and slots == chosen
+              and named == names
+              and identical(made, followed)
+          }
+        } else {
+          any planning.plan(_, planned, slots) returned made {
+            identical(planned, source) and slots == chosen and identical(made, followed)
+          }
+        }
     }
   }
 
   claim never uses io.Folder.remove_tree except [clear_staging, Vault.save]
   claim never uses files except [files.read, io.Folder.open_or_create, clear_staging, carry_out]
 
+  // A wrong name mustn't even recreate the folder. The survey may then find another to be a log.
+  if choice is :only(names) { planning.check_names(turn.catalog.learner, source, names) }
   folder = io.Folder.open_or_create(path)
   _ = capturing.survey(edit turn, folder)
   learner = turn.catalog.learner
-  plan = planning.plan(learner, source, planning.choose_slots(learner, source, choice))
+  slots = planning.choose_slots(learner, source, choice)
+  plan = if choice is :only(names) {
+    planning.plan_only(source, slots, names)
+  } else {
+    planning.plan(learner, source, slots)
+  }
+
   for name in plan.members { check_is_free(folder, name, plan.targets.get(name)) }
 
   clear_staging(folder)
@@ -102,7 +117,8 @@ fn carry_out(edit turn: Vault, folder: io.Folder, source: Capture, plan: Plan) -
   found = turn.catalog.history.found_by_restore()
   removed = plan.targets.keys().filter(name => plan.targets[name] is :absent and found.has(name))
   remove_emptied_folders(folder, removed)
-  turn.catalog.history.finish_restore(Clock.now(), source, plan.targets, plan.left_alone)
+  kept = Map.of(plan.kept, name => (copy name, copy current[name]))
+  turn.catalog.history.finish_restore(Clock.now(), source, plan.targets, plan.left_alone, kept)
   turn.save()
   preserved_as
 }
