@@ -30,6 +30,7 @@ pub data Capture {
   lost: Map<Text, Contents> = Map(),
   save: Finding = Finding {},
   cuts: List<Cut> = [],  // its files that were left behind, even those that have another warning
+  chosen: Set<Text> = Set(),  // the files that were put back from a trusted capture, beside others
 }
 
 pub fn Capture.is_suspicious(self) -> Bool {
@@ -42,6 +43,11 @@ pub fn Capture.is_trusted(self) -> Bool {
   claim result == (@warnings.size == 0 and @rest is :settled)
 
   not @is_suspicious() and @rest is :settled
+}
+
+// Whether it has a version of the file that later ones can be held to.
+fn Capture.has_good(self, name: Str) -> Bool {
+  @files.has(name) and (@is_trusted() or @chosen.has(name))
 }
 
 // Whether it had settled with nothing left behind, even if it's suspicious.
@@ -188,6 +194,17 @@ pub fn History.last_trusted(self, name: Str) -> Int? {
   @captures.find_last_where(capture => capture.is_trusted() and capture.files.has(name))
 }
 
+// Returns the position of the file's last trusted capture, unless the player has since put the file
+// back from a trusted one. The capture of that may be a mix, and so not be trusted as a whole.
+fn History.last_good(self, name: Str) -> Int? {
+  claim if result is some(at) { 0 <= at < @captures.size and @captures[at].has_good(name) }
+  claim every other, capture in @captures {
+    if capture.has_good(name) { result is some(at) and other <= at }
+  }
+
+  @captures.find_last_where(capture => capture.has_good(name))
+}
+
 // Returns the position of the newest whole capture that the file is part of.
 fn History.last_whole(self, name: Str) -> Int? {
   claim if result is some(at) {
@@ -280,12 +297,12 @@ pub fn History.widen(edit self, slot: [Text], seen: Stillness) {
 }
 
 // Which of a file's captures a new version is compared with.
-type Yardstick = previous | last_trusted
+type Yardstick = previous | last_good
 
 fn History.position_of(self, name: Str, yardstick: Yardstick) -> Int? {
   match yardstick {
     :previous => @previous(name)
-    :last_trusted => @last_trusted(name)
+    :last_good => @last_good(name)
   }
 }
 
@@ -373,7 +390,7 @@ fn History.unrecovered(self, files: FileSet) -> Map<Text, Contents> {
   }
 
   if lost.is_empty() { return lost }
-  var succeeded = @succeeded(files, :last_trusted)
+  var succeeded = @succeeded(files, :last_good)
   late = @succeeded(files, :previous, copy lost)
 
   // A new file can't also stand in for one that has only just vanished.
@@ -425,12 +442,14 @@ fn History.holds_what_was_put_back(self, files: FileSet) -> Bool {
 pub fn History.judge_save(edit self, slot: FileSet, writes: Writes, is_settled: Bool) -> Finding {
   claim identical(@captures, old @captures)
 
-  // A save that's cut short pins each file's last trusted capture and its last whole one.
+  // A save that's cut short pins each file's last trusted capture, and its last good and whole
+  // ones.
   claim if result.cut_short.is_empty() {
     @pinned == old @pinned
   } else {
     every name, _ in slot {
       (if (old self).last_trusted(name) is some(at) { @pinned.has(@captures[at].number) })
+        and (if (old self).last_good(name) is some(at) { @pinned.has(@captures[at].number) })
         and if (old self).last_whole(name) is some(at) { @pinned.has(@captures[at].number) }
     }
   }
@@ -439,13 +458,14 @@ pub fn History.judge_save(edit self, slot: FileSet, writes: Writes, is_settled: 
   if found.cut_short.is_empty() { return found }
   for name, _ in slot {
     if @last_trusted(name) is some(at) { @pinned.add(@captures[at].number) }
+    if @last_good(name) is some(at) { @pinned.add(@captures[at].number) }
     if @last_whole(name) is some(at) { @pinned.add(@captures[at].number) }
   }
 
   found
 }
 
-// Adds a capture, and returns its number. It's judged against the last trusted one as well as the
+// Adds a capture, and returns its number. It's judged against the last good one as well as the
 // previous one, so that writing a damaged save twice doesn't make it trusted.
 pub fn History.add(
   edit self,
@@ -533,7 +553,7 @@ pub fn History.add(
     :restless
   }
 
-  since_trusted = @succeeded(files, :last_trusted)
+  since_good = @succeeded(files, :last_good)
   since_previous = @succeeded(files, :previous)
   unrecovered = @unrecovered(files)
   lost = if is_settled {
@@ -559,8 +579,8 @@ pub fn History.add(
     }
 
     if @restoring.has(name) { warnings.push(Warning { file: name, loss: :half_restored }) }
-    if @last_trusted(name) is some(at)
-        and loss_since(@captures, at, name, files, since_trusted) is some(loss) {
+    if @last_good(name) is some(at)
+        and loss_since(@captures, at, name, files, since_good) is some(loss) {
       warnings.push(Warning { file: name, loss })
       @pinned.add(@captures[at].number)
     }
@@ -593,11 +613,11 @@ fn warn_once(edit warnings: List<Warning>, file: Str, loss: Loss) {
   if warnings.last()?.file != file { warnings.push(Warning { file, loss }) }
 }
 
-// No file has lost anything since its previous capture, since its last trusted one or in a pause.
+// No file has lost anything since its previous capture, since its last good one or in a pause.
 spec fn History.is_healthy(self, files: FileSet) -> Bool {
   @unrecovered(files).is_empty() and every name, now in files {
     every at, capture in @captures {
-      if (@previous(name) == at or @last_trusted(name) == at)
+      if (@previous(name) == at or @last_good(name) == at)
           and capture.files.get(name) is some(:present(was)) {
         contents.loss(was, now) is none
       }
@@ -694,6 +714,7 @@ pub fn History.finish_restore(
   edit restored = @captures[@captures.size - 1]
   restored.rest = if source.rest is :settled and not is_mix { :settled } else { :put_back }
   restored.lost = lost
+  if source.is_trusted() and not kept.is_empty() { restored.chosen = Set.of(targets.keys()) }
   has_new_loss =
     restored.warnings.any(warning => targets.has(warning.file) and warning.loss is not :left_behind)
   if source.is_trusted() or not has_new_loss {
@@ -843,6 +864,10 @@ fn History.is_last_trusted_copy(self, at: Int) -> Bool {
   @captures[at].files.any((name, version) => version is not :absent and @last_trusted(name) == at)
 }
 
+fn History.is_last_good_copy(self, at: Int) -> Bool {
+  @captures[at].files.any((name, version) => version is not :absent and @last_good(name) == at)
+}
+
 // A save that's still going on may turn out to be cut short, and then this capture is pinned.
 fn History.is_last_whole_copy(self, at: Int) -> Bool {
   claim every name: Text {
@@ -913,6 +938,7 @@ pub fn History.make_room(edit self, keep: Keep) {
         or newest.has(capture.number)
         or @pinned.has(capture.number)
         or @is_last_trusted_copy(at)
+        or @is_last_good_copy(at)
         or @is_last_whole_copy(at) {
       kept.push(capture)
     }

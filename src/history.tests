@@ -537,3 +537,39 @@ test "putting back one file doesn't forget another's loss in a pause" {
   history.save([("a", "level 1"), ("b", "new")])
   expect history.summary() == "1* 2~* 3? 4~* 5? 6?"
 }
+
+test "later saves are compared with a file that's put back from a trusted capture" {
+  (chosen, next, expected) = each(
+    ("new", "now", "1* 2 3* 4~ 5 6"),
+    ("new", "", "1* 2 3* 4~* 5? 6?"),
+    ("a very long adventure indeed", "an adventure", "1* 2 3* 4~* 5? 6?"),
+  )
+  var history = history_of_pairs([(chosen, "level 1")])
+  history.save([("a", "an adventure"), ("b", "level 2")])
+  history.trust(2)
+  history.restore_only(1, "a")
+  for level in 3..=4 { history.save([("a", next), ("b", "level {level}")]) }
+  expect history.summary() == expected
+}
+
+test "they aren't compared with one from an unsettled capture" {
+  var history = History.new()
+  _ = history.add(Moment.epoch(), file_set([("a", "new"), ("b", "level 1")]), is_settled: false)
+  history.save([("a", "a long adventure"), ("b", "level 2")])
+  history.restore_only(1, "a")
+  history.save([("a", "now"), ("b", "level 3")])
+  expect history.summary() == "1~* 2 3* 4? 5?"
+}
+
+test "the capture of a smaller file that was put back stays until that's in a trusted one" {
+  var history =
+    history_of_pairs([("new", "level 1"), ("an adventure", "level 2"), ("an adventure", "")])
+  history.restore_only(1, "a")
+  for b in ["l", "le", "level 3", ""] {
+    history.save([("a", "new"), ("b", b)])
+    history.make_room(1)
+    if b == "level 3" { expect history.summary() == "1* 2* 4?* 5? 7? 8" }
+  }
+
+  expect history.summary() == "1* 2* 4?* 8* 9?"
+}

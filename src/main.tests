@@ -2786,3 +2786,12 @@ test "`--only` is refused if the game has another file of the slot open" with sc
     expect game_files() == ("hero 2", "world 2")
   })
 }
+
+test "a cut-short save pins what `--only` left before it" with scenarios {
+  with_habit(() => {
+    write_letters("abc", 4)
+    _ = output_of("restore /quest 3 --only a.sav")
+    _ = save_letters("b", 5)
+    expect listed_as("unsettled") == [5] and listed_as("pinned") == [3, 4, 5]
+  })
+}
