@@ -152,18 +152,18 @@ fn show(top: Path, folder: cli.File, number: Int) {
 
 fn restore(top: Path, folder: cli.File, number: Int, options: Restore) {
   check_apart(top, folder)
+  var turn = open_known(top, folder)
+  source = find_capture(turn.catalog, number)
   choice: Choice = if options.slot is some(file) {
     :slot_of(file)
   } else if options.all {
     :every_slot
   } else if not options.only.is_empty() {
-    :only(Set.of(options.only))
+    :only(wording.real_names(source, options.only))
   } else {
     :the_only_slot
   }
 
-  var turn = open_known(top, folder)
-  source = find_capture(turn.catalog, number)
   done = restoring.restore(edit turn, game.place_of(folder.path()), source, choice)
   for line in wording.restored(number, done) { wording.print(line) }
   turn.close()

@@ -2795,3 +2795,17 @@ test "a cut-short save pins what `--only` left before it" with scenarios {
     expect listed_as("unsettled") == [5] and listed_as("pinned") == [3, 4, 5]
   })
 }
+
+test "a name that can't be printed is given as `show` has it, unless that fits several"
+    with scenarios {
+  with_game(() => {
+    names: List<Text> = ["a\u{1}", "b\u{1}", "b\u{2}"]
+    for name in names { write_file("/game/{name}", "level 1") }
+    _ = output_of("capture /game")
+    for name in names { write_file("/game/{name}", "level 2") }
+    expect output_of("show /game 1").starts_with("a\u{fffd}: 7 B")
+    expect run_command("restore /game 1 --only b\u{fffd}").stderr.contains("several files")
+    _ = output_of("restore /game 1 --only a\u{fffd} --only b\u{2}")
+    expect names.filter_map(name => read_file("/game/{name}")) == ["level 1", "level 2", "level 1"]
+  })
+}

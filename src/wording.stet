@@ -1,4 +1,5 @@
 // Puts captures into words for the player.
+import error
 import printf
 import unicode
 import zone { Zone }
@@ -80,6 +81,18 @@ pub fn file_list(capture: Capture, learner: Learner) -> List<Text> {
   }
 
   lines
+}
+
+// Takes each name for one of the capture's files, by its real name or else as `print` shows it.
+pub fn real_names(capture: Capture, given: [Text]) -> Set<Text> {
+  held = capture.files.filter((_, version) => version is not :absent)
+  by_printed = held.keys().group_by(name => printf.replace_control_chars(name))
+  Set.of(given.map(name => {
+    if held.has(name) { return copy name }
+    files = by_printed.get(name) else return copy name
+    [file] = files else fail error.other("several files are shown as {name}, so give a real name")
+    copy file
+  }))
 }
 
 fn standing(capture: Capture) -> Text {
