@@ -644,6 +644,7 @@ test "a restore works on a disk that can't swap names" with scenarios {
 table Concurrent | arguments: Str {
   capture        | "capture /game"
   restore        | "restore /game 1"
+  restore_only   | "restore /game 1 --only hero.sav"
   trust          | "trust /game 2"
   unpin          | "unpin /game 1"
 }
@@ -1161,6 +1162,7 @@ type Action =
   | start_or_kill_watcher
   | capture
   | restore(Age, SaveFile)
+  | restore_only(Age, SaveFile, SaveFile, is_undone: Bool)
   | trust(Age)
   | unpin(Age)
 
@@ -1211,6 +1213,35 @@ fn restore_and_check(source: Capture, file: SaveFile) {
   }
 }
 
+// Just the named files change, that can be undone, and a new mix isn't taken to have settled.
+fn restore_only_and_check(source: Capture, names: [Str], is_undone: Bool) {
+  (was, past) = (on_disk(), saved_history())
+  ran = run_command("restore /game {source.number} --only {names.join(" --only ")}")
+  if ran.exit_code != 0 {
+    expect ran.stderr.contains("is a log") or names.any(name => source.contents_of(name) is none)
+    expect on_disk() == was
+    return
+  }
+
+  for name, version in on_disk() {
+    expect version == if names.has(name) { source.files[name] } else { was[name] }
+  }
+
+  restored = saved_history().find(past.next_number + 1) else panic("the restore isn't listed")
+  expect is_part_of(restored.files, on_disk()) and names.all(name => restored.files.has(name))
+  if restored.rest is :settled and not is_part_of(restored.files, source.files) {
+    expect saved_history().captures.any(made => {
+      made.number < restored.number
+        and made.is_trusted()
+        and restored.files.all((name, _) => made.contents_of(name) == restored.contents_of(name))
+    })
+  }
+
+  if not is_undone { return }
+  _ = output_of("restore /game {past.next_number} --all")
+  expect on_disk() == was
+}
+
 fn Action.perform(self, turn: Int, past: History, edit watcher: HostProcess?) {
   match self {
     :play(first, second) => for file in [first, second] {
@@ -1231,6 +1262,9 @@ fn Action.perform(self, turn: Int, past: History, edit watcher: HostProcess?) {
     }
     :capture => _ = output_of("--keep 2 capture /game")
     :restore(age, file) => restore_and_check(past.at_age(age), file)
+    :restore_only(age, first, second, is_undone) => {
+      restore_only_and_check(past.at_age(age), [first.path, second.path], is_undone)
+    }
     :trust(age) => _ = output_of("trust /game {past.at_age(age).number}")
     :unpin(age) => _ = output_of("unpin /game {past.at_age(age).number}")
   }
@@ -1248,7 +1282,11 @@ fn play_out(actions: [Action]) {
       past = saved_history()
       action.perform(turn + 2, past, edit watcher)
       state = on_disk()
-      if action is not :play(_, _) | :crash(_, _) | :delete(_) | :restore(_, _) {
+      if action is not :play(_, _)
+          | :crash(_, _)
+          | :delete(_)
+          | :restore(_, _)
+          | :restore_only(_, _, _, _) {
         expect state == states[states.size - 1]
       }
 
@@ -1281,7 +1319,10 @@ fn check_change(past: History, now: History, action: Action) {
     made => made.number >= past.next_number and made.origin is :saved
   ) {
     for name, _ in made.files {
-      good = past.captures.last_where(was => was.is_trusted() and was.files.has(name)) else continue
+      good = past.captures.last_where(was => {
+        (was.is_trusted() and was.files.has(name)) or was.chosen.has(name)
+      }) else continue
+
       if (good.contents_of(name)?.size else 0) > 0
           and (made.contents_of(name)?.size else 0) == 0
           and action is not :trust(_) | :restore(_, _) {
@@ -2468,6 +2509,7 @@ type Event =
   | rewrite(Letters)  // with the same bytes
   | remove(Letter)
   | restore(Age, after: Letters?)  // the restore is the first to find that save
+  | restore_only(Age, Letter, after: Letters?)
   | trust(Age)
 
 type Events = List<Event> where it.size <= 16
@@ -2475,7 +2517,13 @@ type Events = List<Event> where it.size <= 16
 // Each file that's left behind, with the files of the save that left it.
 type Behind = List<(Letter, Letters)>
 
-data ModelCapture { levels: [Int?; 3], behind: Behind, written: Letters?, is_cut_short: Bool }
+data ModelCapture {
+  levels: [Int?; 3],
+  behind: Behind,
+  written: Letters?,
+  is_cut_short: Bool,
+  is_settled: Bool = true,
+}
 
 // The rules on saves that are cut short, as plainly as they can be put. A test makes under twenty.
 data Model {
@@ -2513,7 +2561,9 @@ fn Model.save(edit self, written: Letters, level: Int) {
   })
 
   is_cut_short = not left.is_empty()
-  if is_cut_short and @captures.find_last_where(made => made.behind.is_empty()) is some(at) {
+  if is_cut_short
+      and @captures.find_last_where(made => made.is_settled and made.behind.is_empty())
+        is some(at) {
     @must_stay.push(at + 1)
   }
 
@@ -2525,6 +2575,13 @@ fn Model.save(edit self, written: Letters, level: Int) {
   for file in written.list() { @levels[Int(file)] = level }
   @saves.push((written, is_cut_short))
   @capture(written, is_cut_short)
+}
+
+// The game may save just before a restore.
+fn Model.preserve(edit self, after: Letters?, level: Int) {
+  files = after else return @capture()
+  write_letters(files.name, level)
+  @save(files, level)
 }
 
 // Does the same to the model and to /quest.
@@ -2553,15 +2610,20 @@ fn Model.play(edit self, event: Event, level: Int) {
     }
     :restore(age, after) => {
       number = saved_history("quest").at_age(age).number
-      if after is some(files) {
-        write_letters(files.name, level)
-        @save(files, level)
-      } else {
-        @capture()
-      }
-
+      @preserve(after, level)
       _ = output_of("restore /quest {number}")
       (@levels, @behind) = (@captures[number - 1].levels, @captures[number - 1].behind)
+      @capture()
+    }
+    :restore_only(age, file, after) => {
+      number = saved_history("quest").at_age(age).number
+      source = copy @captures[number - 1]
+      if source.levels[Int(file)] is none { return }
+      @preserve(after, level)
+      _ = output_of("restore /quest {number} --only {file.name}.sav")
+      @levels[Int(file)] = source.levels[Int(file)]
+      @behind = @behind.filter(((left, _)) => left != file)
+        + source.behind.filter(((left, _)) => left == file)
       @capture()
     }
     :trust(age) => {
@@ -2589,6 +2651,8 @@ test "saves, restores and trust leave behind just what a plain model does" (even
         number => past.pinned.has(number) and past.find(number) is not none
       )
       for made in past.captures {
+        // Which captures are mixes is tested elsewhere. None of those is a whole save.
+        model.captures[made.number - 1].is_settled = made.rest is :settled
         expected = model.captures[made.number - 1]
         expect made.save.written.map(name => copy name[..1]).join("")
           == (expected.written?.name else "")
@@ -2807,5 +2871,75 @@ test "a name that can't be printed is given as `show` has it, unless that fits s
     expect run_command("restore /game 1 --only b\u{fffd}").stderr.contains("several files")
     _ = output_of("restore /game 1 --only a\u{fffd} --only b\u{2}")
     expect names.filter_map(name => read_file("/game/{name}")) == ["level 1", "level 2", "level 1"]
+  })
+}
+
+test "a file that isn't named stays left behind, and one that is takes after its capture"
+    with scenarios {
+  with_habit(() => {
+    write_letters("a", 4)
+    (name, behind) = each(("a", "bc"), ("b", "c"))
+    _ = output_of("restore /quest 3 --only {name}.sav")
+    expect shown_as("left behind", 5) == behind and listed_as("trusted") == [3]
+    expect capture_quest() == "nothing new to capture\n"
+    _ = save_letters("d", 4)
+    expect shown_as("left behind", 6) == behind
+  })
+}
+
+test "`--only` doesn't trust the half of a save that it keeps" with scenarios {
+  with_game(() => {
+    _ = output_of("capture /game")
+    write_file("/game/hero.sav", "hero 2")
+    command = start_command("restore /game 1 --only hero.sav")
+    wait(1s)
+    write_file("/game/world.sav", "world 2")
+    expect command.wait_for_exit(1m) == 0
+    expect output_of("capture /game") == "nothing new to capture\n"
+    expect saved_history().captures.map(made => made.is_trusted()) == [true, false, false]
+  })
+}
+
+test "a save of another file during `--only` stays, and is captured" with scenarios {
+  set_time_limit(120s)
+  with_game(() => {
+    _ = output_of("capture /game")
+    save_level(2)
+    operation = each(1..=most_operations)
+    (_, saved) = sim.pause_at_file_operation(
+      operation,
+      1m,
+      () => run_command("restore /game 1 --only hero.sav"),
+      _ => write_file("/game/world.sav", "world 3"),
+    )
+
+    if operation == most_operations { expect saved is none }
+    if saved is none { return }
+    _ = output_of("capture /game")
+    expect read_file("/game/world.sav") == "world 3" and copies().has("world 3")
+  })
+}
+
+test "whatever fails during `--only`, no other file changes, and it can be finished or undone"
+    with scenarios {
+  set_time_limit(120s)
+  with_game(() => {
+    can_swap = each(true, false)
+    scenarios.main_host().edit_disk(disk => disk.supports_swaps = can_swap)
+    write_file("/game/pets.sav", "pets 1")
+    _ = output_of("capture /game")
+    save_level(2)
+    write_file("/game/pets.sav", "pets 2")
+    wait(10s)
+    command = "restore /game 1 --only hero.sav --only pets.sav"
+    ran = simulate(() => run_command(command))
+    scenarios.power_loss()
+    expect read_file("/game/world.sav") == "world 2"
+    if ran.exit_code != 0 { _ = output_of(command) }
+    expect game_files() == ("hero 1", "world 2") and read_file("/game/pets.sav") == "pets 1"
+    expect not output_of("list").contains("didn't finish")
+    expect not saved_history().at_age(:newest).is_trusted()
+    _ = output_of("restore /game 2")
+    expect game_files() == ("hero 2", "world 2") and read_file("/game/pets.sav") == "pets 2"
   })
 }

@@ -22,3 +22,11 @@ done
 echo 4 >> game/world.db
 "$PROGRAM" --vault vault capture game --settle 50ms | grep -F 'was left behind and 4997 more'
 test "$("$PROGRAM" --vault vault show game 7 | grep -c ', left behind$')" = 5000
+
+# The large file and 1,000 regions are put back, and the other regions are left as they are.
+echo 5 >> game/regions/raaaa
+cp game/regions/raaaa newer
+"$PROGRAM" --vault vault restore game 1 --only world.db $(cd game && ls regions/* | tail -n 1000 | sed 's/^/--only /')
+cmp game/world.db good/world.db
+cmp game/regions/raaaa newer
+test "$("$PROGRAM" --vault vault show game 9 | grep -c ', left behind$')" = 3999

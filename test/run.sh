@@ -83,3 +83,12 @@ expect 0 'SUSPICIOUS: c.sav was left behind.' capture quest --settle 50ms
 expect 0 'b.sav: 8 B, written' show quest 7
 echo harbor > quest/c.sav
 test "$("$PROGRAM" capture quest --settle 50ms)" = 'capture 8: a.sav, b.sav, c.sav'
+
+# `--only` doesn't so much as rewrite another file, and takes an odd name as `show` prints it.
+echo 'world 2' | tee game/profile/* > game/other.sav
+before=$(stat -c '%i %y %z' game/other.sav)
+rm game/hero.sav
+expect 0 'restored capture 1: profile/caf' restore game 1 --only "$("$PROGRAM" show game 1 | sed -n '2s/:.*//p')"
+test "$(cat game/profile/*)" = 'world 1'
+test "$(stat -c '%i %y %z' game/other.sav)" = "$before"
+test ! -e game/hero.sav
