@@ -478,6 +478,8 @@ pub fn History.add(
   claim @captures.size == old @captures.size + 1
   claim identical(@captures[..@captures.size - 1], old @captures[..])
   claim @captures.last() is some(new) and new.number == result and identical(new.files, old files)
+  claim @captures[@captures.size - 1].chosen.is_empty()
+  claim every warning in @captures[@captures.size - 1].warnings { (old files).has(warning.file) }
 
   // A loss makes the new capture suspicious, and pins the capture that it was measured against.
   claim every name, _ in old files {
@@ -534,13 +536,13 @@ pub fn History.add(
   // Files that may be halfway through a restore are never trusted.
   claim identical(@restoring, old @restoring)
   claim every name, _ in old files {
-    if @restoring.has(name) { @captures[@captures.size - 1].is_suspicious() }
+    if @restoring.has(name) { warns_of(@captures[@captures.size - 1].warnings, name) }
   }
 
   // Nor are files that are left behind, and their capture doesn't count as whole.
   claim every name, _ in old files {
     if @is_left_behind(name) {
-      @captures[@captures.size - 1].is_suspicious()
+      warns_of(@captures[@captures.size - 1].warnings, name)
         and saves.is_left_behind(@captures[@captures.size - 1].cuts, name)
     }
   }
@@ -567,12 +569,16 @@ pub fn History.add(
   var warnings = List<Warning>()
   for name, _ in files {
     invariant every done, _ in files {
-      if not _rest.has(done)
-          and ((is_settled and unrecovered.has(done)) or saves.is_left_behind(cuts, done)) {
-        warnings.size > 0
+      if not _rest.has(done) and is_settled and unrecovered.has(done) { warnings.size > 0 }
+    }
+
+    invariant every done, _ in files {
+      if not _rest.has(done) and (@restoring.has(done) or saves.is_left_behind(cuts, done)) {
+        warns_of(warnings, done)
       }
     }
 
+    invariant every warning in warnings { files.has(warning.file) }
     invariant if is_healthy { @pinned == old @pinned }
     invariant if is_healthy and warnings.size > 0 {
       any file, _ in files { @restoring.has(file) or saves.is_left_behind(cuts, file) }
@@ -607,8 +613,16 @@ pub fn History.add(
   number
 }
 
+spec fn warns_of(warnings: [Warning], file: Str) -> Bool {
+  any warning in warnings { warning.file == file }
+}
+
 fn warn_once(edit warnings: List<Warning>, file: Str, loss: Loss) {
-  claim warnings.size > 0
+  claim warns_of(warnings, file)
+  claim every warning in warnings { warning.file == file or (old warnings).has(warning) }
+  claim every other: Text {
+    if warns_of(old warnings, other) { warns_of(warnings, other) }
+  }
 
   if warnings.last()?.file != file { warnings.push(Warning { file, loss }) }
 }
@@ -689,6 +703,26 @@ pub fn History.finish_restore(
     if targets.has(warning.file) { @captures[@captures.size - 1].is_suspicious() }
   }
 
+  // A mix that no trusted capture has doesn't count as settled.
+  claim if not kept.is_empty() and @captures[@captures.size - 1].rest is :settled {
+    any was in old @captures {
+      was.is_trusted() and every name, version in @captures[@captures.size - 1].files {
+        (was.files.get(name) else :absent) == version
+      }
+    }
+  }
+
+  // Nor does a restore vouch for a file that it keeps.
+  claim every name, _ in kept {
+    if not targets.has(name) and (@is_left_behind(name) or @restoring.has(name)) {
+      @captures[@captures.size - 1].is_suspicious()
+    }
+  }
+
+  claim every name in @captures[@captures.size - 1].chosen {
+    source.is_trusted() and targets.has(name)
+  }
+
   claim if source.rest is not :settled { @captures[@captures.size - 1].rest is :put_back }
   claim every name: Text {
     @restoring.has(name) == ((old @restoring).has(name) and not targets.has(name))
@@ -715,12 +749,28 @@ pub fn History.finish_restore(
   restored.rest = if source.rest is :settled and not is_mix { :settled } else { :put_back }
   restored.lost = lost
   if source.is_trusted() and not kept.is_empty() { restored.chosen = Set.of(targets.keys()) }
-  has_new_loss =
-    restored.warnings.any(warning => targets.has(warning.file) and warning.loss is not :left_behind)
-  if source.is_trusted() or not has_new_loss {
-    restored.warnings = source.warnings.filter(warning => targets.has(warning.file))
-      + restored.warnings.filter(warning => not targets.has(warning.file))
+  restored.warnings = warnings_after_restore(restored.warnings, source, targets)
+}
+
+// `found` has the warnings that any capture of the files would get.
+fn warnings_after_restore(found: [Warning], source: Capture, targets: FileSet) -> List<Warning> {
+  claim every name: Text {
+    if warns_of(found, name) and not targets.has(name) { warns_of(result, name) }
   }
+
+  claim every warning in source.warnings {
+    if targets.has(warning.file) { result.size > 0 }
+  }
+
+  claim if source.is_trusted() and every warning in found { targets.has(warning.file) } {
+    result.size == 0
+  }
+
+  has_new_loss =
+    found.any(warning => targets.has(warning.file) and warning.loss is not :left_behind)
+  if has_new_loss and not source.is_trusted() { return found }
+  source.warnings.filter(warning => targets.has(warning.file))
+    + found.filter(warning => not targets.has(warning.file))
 }
 
 // The player vouches for a capture, as after starting a new game on purpose. If it shows what an

@@ -6,7 +6,9 @@ import ./history { Capture }
 import ./learning { Learner, Slot }
 
 // A capture may have been taken before its files were sorted into slots, and so span several.
-pub type Choice = the_only_slot | slot_of(file: Text) | every_slot | only(names: Set<Text>)
+pub type Choice = the_only_slot | slot_of(file: Text) | every_slot | only(names: Names)
+
+pub type Names = Set<Text> where it.size > 0
 
 pub data Plan {
   members: List<Text> = [],      // all of the chosen slots' files, which are preserved first
@@ -18,6 +20,10 @@ pub data Plan {
 
 // Fails unless the capture can put back each of these files.
 pub fn check_names(learner: Learner, capture: Capture, names: Set<Text>) {
+  claim if succeeds {
+    every name in names { capture.contents_of(name) is not none }
+  }
+
   logs = Set.of(learner.log_names())
   var problems = List<Text>()
   for name in names {
@@ -40,13 +46,23 @@ pub fn choose_slots(learner: Learner, capture: Capture, choice: Choice) -> List<
 
   claim if succeeds and choice is :the_only_slot | :slot_of(_) { result.size == 1 }
   claim if succeeds { result.size > 0 }
+  claim if succeeds and choice is :only(names) {
+    every name in names {
+      capture.contents_of(name) is not none and any slot in result { slot.files.has(name) }
+    }
+  }
 
   if choice is :only(names) { check_names(learner, capture, names) }
   slots = learner.slots().filter(slot => slot.files.any(name => capture.files.has(name)))
   if slots.is_empty() { fail error.other("capture {capture.number} has only logs") }
   match choice {
     :every_slot => slots
-    :only(names) => slots.filter(slot => slot.files.any(name => names.has(name)))
+    :only(names) => {
+      chosen = slots.filter(slot => slot.files.any(name => names.has(name)))
+      members = Set.of(chosen.flat_map(slot => copy slot.files))
+      if not members.has_all(names) { panic("a file that's captured and isn't a log has a slot") }
+      chosen
+    }
     :slot_of(file) => {
       slot = slots.first_where(slot => slot.files.has(file))
         else fail error.other("{file} isn't in any of capture {capture.number}'s slots")
@@ -105,15 +121,48 @@ pub fn plan(learner: Learner, capture: Capture, slots: [Slot]) -> Plan {
   made
 }
 
+pub spec fn is_asked_for(name: Str, names: Set<Text>) -> Bool {
+  names.has(name) or any database in names {
+    name == "{database}-wal" or name == "{database}-shm" or name == "{database}-journal"
+  }
+}
+
+fn is_named(name: Str, names: Set<Text>) -> Bool {
+  claim result == is_asked_for(name, names)
+
+  names.has(name) or (learning.database_of(name) is some(database) and names.has(database))
+}
+
 // Plans to put back just the named files of these slots, with their journals.
 pub fn plan_only(capture: Capture, slots: [Slot], names: Set<Text>) -> Plan {
+  // Nothing is touched but the named files and their journals, and those become as in the capture.
+  claim every name, target in result.targets {
+    is_asked_for(name, names)
+      and result.members.has(name)
+      and target == (capture.files.get(name) else :absent)
+  }
+
+  // All of the slots' files are preserved, each of those is put back, and the rest are kept.
+  claim every slot in slots {
+    every name in slot.files {
+      result.members.has(name)
+        and result.targets.has(name) == is_asked_for(name, names)
+        and result.kept.has(name) != result.targets.has(name)
+    }
+  }
+
   var made = Plan {
     members: slots.flat_map(slot => copy slot.files),
     slots: slots.map(slot => copy slot.files),
   }
 
-  for name in made.members.sorted() {
-    if names.has(name) or (learning.database_of(name) is some(database) and names.has(database)) {
+  in_order = made.members.sorted()
+  for at, name in in_order {
+    invariant every file in made.kept { not is_named(file, names) }
+    invariant every file, _ in made.targets { is_named(file, names) }
+    invariant every file in in_order[..at] { made.kept.has(file) or made.targets.has(file) }
+
+    if is_named(name, names) {
       made.targets[name] = capture.files.get(name) else :absent
     } else {
       made.kept.push(name)

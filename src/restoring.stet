@@ -36,6 +36,11 @@ pub fn restore(edit turn: Vault, path: Path, source: Capture, choice: Choice) ->
     }
   }
 
+  // With `--only`, no file is replaced or removed but the named ones and their journals.
+  claim before replace_file(_, name, _, _, _) {
+    if choice is :only(names) { planning.is_asked_for(name, names) }
+  }
+
   claim never uses io.Folder.remove_tree except [clear_staging, Vault.save]
   claim never uses files except [files.read, io.Folder.open_or_create, clear_staging, carry_out]
 
@@ -97,6 +102,13 @@ fn carry_out(edit turn: Vault, folder: io.Folder, source: Capture, plan: Plan) -
 
   claim before History.finish_restore {
     every name, _ in plan.targets { replace_file(_, name, _, _, _) returned _ }
+  }
+
+  // The files that are kept are listed as they were preserved, so the vault has their copies.
+  claim before History.finish_restore(_, _, _, _, _, others) {
+    last preserve returned (_, preserved)
+      and (every name in plan.kept { others.has(name) })
+      and every name, version in others { preserved.get(name) == version }
   }
 
   stage(turn, folder, plan.targets)
