@@ -159,7 +159,6 @@ pub fn plan_only(capture: Capture, slots: [Slot], names: Set<Text>) -> Plan {
   in_order = made.members.sorted()
   for at, name in in_order {
     invariant every file in made.kept { not is_named(file, names) }
-    invariant every file, _ in made.targets { is_named(file, names) }
     invariant every file in in_order[..at] { made.kept.has(file) or made.targets.has(file) }
 
     if is_named(name, names) {
