@@ -70,14 +70,14 @@
 - A cut-short save pins the slot's last trusted capture, and its newest settled one with nothing left behind. Making room never drops the latter, so a save's own pauses can't push it out. A capture that only keeps a warning pins nothing.
 - If the player trusts an unsettled capture whose save then turns out to be cut short, the slot is captured again, as suspicious. The pin goes to the capture that they trusted.
 - A file that's left behind has that warning unless it has another, and is left behind either way. That lasts until the game writes or removes it, or makes a save that isn't cut short and rewrites all that the cut-short one wrote. If two left it behind, both have to be rewritten.
-- A restore leaves behind what its capture did, and nothing else of the slot. Trusting the slot's newest capture leaves nothing behind.
+- A whole restore leaves behind what its capture did, and nothing else of the slot. Trusting the slot's newest capture leaves nothing behind.
 - Trusting the capture that found a cut-short save says, for good, that exactly those files make a whole save, and every remembered save of them is then taken like any other. Trusting a later or a restored one doesn't.
 - `show` marks an unsettled capture's files as written if its save had written them so far. It marks none so in a capture that found no save, such as a restored one, or one that a rewrite of the same bytes caused.
 
 ### Restoring
-- A restore pins both the capture that it restores and the one that it preserves. The restored save is trusted if its capture was, even if it's smaller than the one that it replaces. It's suspicious if that capture had a warning about any of its files, even if it has lost nothing since the last trusted one.
+- A restore pins both the capture that it restores and the one that it preserves. Without `--only`, the restored save is trusted if its capture was, even if it's smaller than the one that it replaces. It's suspicious if that capture had a warning about any of its files, even if it has lost nothing since the last trusted one.
 - If the slot was written in the last 3 s, and isn't just as in a settled capture, a restore first waits out those 3 s. If the game writes meanwhile, it goes on at once, and what it preserves is unsettled.
-- A file that has appeared in a learned slot since the capture is removed, after it's preserved. Any other file that the capture doesn't have is left, and named.
+- Without `--only`, a file that has appeared in a learned slot since the capture is removed, after it's preserved. Any other file that the capture doesn't have is left, and named.
 - A restore removes the folders that its own removals emptied, even if it was interrupted in between, but never the game's folder. One that was empty already stays. One that the system won't let it remove is reported, and the restore still succeeds.
 - A restore is refused if one of the slot's files is open for writing or has become a link, or if there's a folder where the capture has a file, or a file where it has a folder. It recreates a folder that has been deleted.
 - A restored file keeps the permissions of the one that it replaces, and has the time of the restore.
