@@ -750,6 +750,7 @@ pub fn History.finish_restore(
   restored.lost = lost
   if source.is_trusted() and not kept.is_empty() { restored.chosen = Set.of(targets.keys()) }
   restored.warnings = warnings_after_restore(restored.warnings, source, targets)
+  if not kept.is_empty() { restored.warnings.sort_by(warning => warning.file[..]) }
 }
 
 // `found` has the warnings that any capture of the files would get.

@@ -573,3 +573,9 @@ test "the capture of a smaller file that was put back stays until that's in a tr
 
   expect history.summary() == "1* 2* 4?* 8* 9?"
 }
+
+test "the warnings on files that are put back and kept are in order of name" {
+  var history = history_of_pairs([("level 1", "level 1"), ("", "")])
+  history.restore_only(2, each("a", "b"))
+  expect history.captures[3].warnings.map(warning => copy warning.file) == ["a", "b"]
+}
