@@ -1214,7 +1214,12 @@ fn restore_and_check(source: Capture, file: SaveFile) {
 }
 
 // Just the named files change, that can be undone, and a new mix isn't taken to have settled.
-fn restore_only_and_check(source: Capture, names: [Str], is_undone: Bool) {
+fn restore_only_and_check(
+  source: Capture,
+  names: [Str],
+  is_undone: Bool,
+  edit states: List<FileSet>,
+) {
   (was, past) = (on_disk(), saved_history())
   ran = run_command("restore /game {source.number} --only {names.join(" --only ")}")
   if ran.exit_code != 0 {
@@ -1238,11 +1243,19 @@ fn restore_only_and_check(source: Capture, names: [Str], is_undone: Bool) {
   }
 
   if not is_undone { return }
+  states.push(on_disk())
   _ = output_of("restore /game {past.next_number} --all")
   expect on_disk() == was
 }
 
-fn Action.perform(self, turn: Int, past: History, edit watcher: HostProcess?) {
+// Adds to `states` any that the files only pass through.
+fn Action.perform(
+  self,
+  turn: Int,
+  past: History,
+  edit watcher: HostProcess?,
+  edit states: List<FileSet>,
+) {
   match self {
     :play(first, second) => for file in [first, second] {
       write_file("/game/{file.path}", "{file.name} {turn}")
@@ -1263,7 +1276,7 @@ fn Action.perform(self, turn: Int, past: History, edit watcher: HostProcess?) {
     :capture => _ = output_of("--keep 2 capture /game")
     :restore(age, file) => restore_and_check(past.at_age(age), file)
     :restore_only(age, first, second, is_undone) => {
-      restore_only_and_check(past.at_age(age), [first.path, second.path], is_undone)
+      restore_only_and_check(past.at_age(age), [first.path, second.path], is_undone, edit states)
     }
     :trust(age) => _ = output_of("trust /game {past.at_age(age).number}")
     :unpin(age) => _ = output_of("unpin /game {past.at_age(age).number}")
@@ -1280,7 +1293,7 @@ fn play_out(actions: [Action]) {
     var states: List<FileSet> = [on_disk()]
     for turn, action in actions {
       past = saved_history()
-      action.perform(turn + 2, past, edit watcher)
+      action.perform(turn + 2, past, edit watcher, edit states)
       state = on_disk()
       if action is not :play(_, _)
           | :crash(_, _)
@@ -1339,9 +1352,9 @@ test "whatever follows an interrupted restore, running it again finishes it" (ac
     write_file("/game/maps/map.sav", "map 1")
     _ = output_of("capture /game")
     interrupt_restore()
-    var watcher: HostProcess? = none
+    var watcher: HostProcess? = none, states = List<FileSet>()
     for turn, action in actions {
-      action.perform(turn + 2, saved_history(), edit watcher)
+      action.perform(turn + 2, saved_history(), edit watcher, edit states)
       wait(10s)
     }
 
