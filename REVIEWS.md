@@ -1,0 +1,35 @@
+# Reviews
+
+## 2027-01-09, after `restore --only`
+Three bugs, none of which loses a captured save. I found none in `--only` itself.
+
+I ran the built program on ext4. 120 random games, half of them beside a watcher, made 1,858 restores and 1,098 undos, and the files were right after each. I also tried odd names and dates, links, a pipe, deleted folders, a damaged copy, a kill during `--only`, 1,000 slots and worlds of up to 40,000 files. I didn't try FAT, a power cut or files that can't be read.
+
+### Bugs
+**1. A large world gets slower with each save, until a restore takes over a minute.**
+- Input: a folder with level.dat and 40,000 files of 200 random bytes. Run `watch`. Then 20 times, rewrite level.dat and 8,000 of the others, chosen at random, and wait for the capture.
+- Right: a few seconds for each command. With the same files and a full list, in a vault that no watcher has used, `list` takes 0.2 s and `capture` 1.7 s.
+- Seen: the watcher's first capture came 4 s after the save, and its twentieth 49 s after. Two saves later, `list` took 26 s, `capture` of one changed file 51 s, and `restore --only level.dat` 66 s. With 10,000 files and 2,000 in each save, it levels off at about 8 s for a capture and 2 s for `list`.
+
+**2. A database's journal splits files that aren't sorted yet, and so hides a save that's cut short.**
+- Input, with no watcher: four times, rewrite world.db and player.json, and run `capture`. Then do as a game that's killed would: rewrite world.db alone, and leave a world.db-journal. Run `capture`.
+- Right: capture 5 is suspicious, since player.json was left behind, and 4 is pinned. That's what happens without the journal. NOTES.md says that only the watcher learns slots, and that the other files are captured together.
+- Seen: `capture 5: world.db, world.db-journal`, which is trusted. Nothing is pinned, and `restore 4` now asks for `--slot` or `--all`.
+- Likewise, if a world.db-wal is always there, `capture` takes each save as two captures. When player.json then went blank, restoring the pinned capture left player.json from save 2 beside world.db from save 3, without a word.
+
+**3. A restore that's refused leaves an empty save folder behind.**
+- Input: capture a folder that has save9/a. Remove save9, and add save1/b. Damage the vault's copy of save9/a, and restore capture 1.
+- Right: it's refused, and the game's folder is as it was. A game that loads its highest-numbered folder would find an empty one, which is why a restore removes those that it empties.
+- Seen: it's refused, but there's now an empty save9/.
+
+### For the owner to decide
+Each of these follows README.md or NOTES.md, and I saw each happen.
+- **A lost slot can pass for a numbered save.** If slot1.sav vanishes and a slot2.sav as large appears before the next capture, there's no alarm and no pin. Ten saves later, the vault has no copy of slot1.sav.
+- **A save that's taken for a log has no protection.** moves.txt became one after a few additions, and emptying it then raised no alarm. quest.log.sav and quest_log.txt are logs from the start, if they're text. Restoring a capture that has such a file leaves it as it is, and doesn't say so. If the game's folder is gone, `mark` fails until the player makes it again.
+- **After an interrupted `--only`, the list just says "Run it again".** Without the names, that rolls back the other files too. They're preserved first.
+- **A file that's cut to 70% of its size is trusted,** and nothing is pinned.
+- **Some cut-short saves are trusted:** one among a game's first three saves, and the fourth in the same place.
+- **`--keep` isn't remembered.** After 30 captures with `--keep 100`, one `capture` without it dropped all but 10, and didn't say so.
+- **A folder that has moved can't be restored to,** as when a card is mounted somewhere else. Its captures belong to the old path.
+- **A link that appears while the watcher runs isn't reported,** and the save behind it isn't protected.
+- **A private file (mode 600) that has vanished comes back as 644.**
