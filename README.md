@@ -75,18 +75,65 @@ This rule is a guess. **It misses** a save that's cut short:
 A `touch` counts as a write. So, once, may a restore by an earlier build that hadn't looked at the folder since. Earlier builds refuse a game's catalog once this one has saved it.
 
 ## What's proved
-The proofs are about one run of the program, and take the disk at its word.
-- **Losses.** A file that has vanished, gone blank or lost a third of its size since its last trusted capture, or since its previous one, makes the new capture suspicious, and pins the one that it's measured against. Here and under "Healthy saves", a capture in which `--only` put a file back from a trusted one counts as trusted for that file. The exceptions are scratch files, numbered saves that have a successor (NOTES.md), and a restore's own capture, which comes under "Trust". Measuring the files, keeping a vanished one in its slot and recognizing those exceptions are only tested. A capture in a pause remembers a loss, and the capture at rest is suspicious if that file is there and hasn't recovered. The same for a file that's gone is only tested, and so is remembering the right size.
-- **Saves that are cut short.** No capture with a file that's left behind is trusted when it's taken or preserved. A cut-short save pins each file's last trusted capture, and its last settled one with nothing left behind, and making room never drops its copy in either. A file stays left behind until it's found written or gone, a save that isn't cut short rewrites all that the cut-short one wrote, the player trusts its newest capture, or a restore puts it back or restores its whole slot. Of those files, a restore leaves behind just the ones that its capture did. Finding what the game wrote, which files that leaves behind, keeping them in the slot, and capturing the same bytes again when a warning ends, are only tested.
-- **Healthy saves.** A save that isn't cut short, and has recovered from any loss in its pauses, pins nothing if each file keeps over two thirds of the size, and of the bytes that aren't blank, that it had in its previous and last trusted captures. It's trusted unless it hadn't settled, it's still just what a restore left unsettled, a restore of it is unfinished, or a file is still left behind.
-- **Trust.** Only the `trust` command makes a suspicious or unsettled capture trusted, and only the one that it names. A restored save is unsettled if its capture was, and suspicious if that had a warning about a file that's put back. It's trusted if its capture was, unless `--only` kept some other file. Then it's settled only if a trusted capture has the very same files, and it's suspicious if a kept file is left behind or in an unfinished restore. That a kept file's loss makes it suspicious too, and that it is trusted when it may be, are only tested. Files in an unfinished restore are captured as suspicious, until a restore of them finishes or the player trusts their newest ordinary capture.
-- **Keeping.** Only the `unpin` command releases a pin, and a pinned capture stays in the list with all of its files. Making room never drops a file's last trusted copy, or the new capture if that has a copy of anything. Making room for a suspicious or unsettled capture drops no trusted one at all. How many others are kept is only tested.
-- **Capturing.** A slot is captured only if what the system says of each of its files is the same before and after the copy. Unless that fails, the files are then as in their newest captures, or else a new one is saved. Reading each file twice, noticing a file that joins the slot meanwhile, and heeding the watcher's events during the copy, are only tested.
-- **Settling.** A copy that's taken in a pause of a restless slot isn't trusted until the player says so. `capture` takes a slot as settled only if it has counted a whole settling time of rest, and what the system says of its files is still the same after the copy. A restore preserves a save as settled only if it has waited for it to rest, or has found it in a settled capture. A slot at rest isn't passed over for being the same as a copy from a pause. Counting that rest, from the files' times and from events, is only tested, and so is finding that capture.
-- **Joining slots.** An earlier capture gains a file only in a version that was already trusted, and only if, when that capture was taken, the system said the same of the file as in the note that records that version. That each note pairs a version with what the system said just before it was read, and that a capture does gain a file when it may, are only tested.
-- **The vault.** Before a slot is captured or preserved, each of its copies has been found sound, or else stored and synced. Copies are removed only after the catalog has been saved, and never one that a listed capture needs. A save of the catalog writes both records, unless they were found to have it already. That damage to one is noticed, and that the other then stands in for it, are only tested.
-- **Restoring.** A restore starts to replace a file only after the slot has been copied, pinned and saved in the catalog. Its plan has all the files that the capture has of the chosen slots, as it has them, and otherwise only removes newer files of those slots. With `--only`, its plan has just the named files and any of their journals that are in the slot, as the capture has them, and it goes ahead only if the capture has a copy of each named file. That each of those is in a slot is checked on every call. Refusing a log, matching a name that can't be printed, and undoing, are only tested. It replaces no file outside the plan, and is recorded as finished only once it has been through all of it. That each file is still as it was preserved, even after it has been moved away, that it's then closed (where the system can tell), and that each copy has its digest, are checked on every restore. It never removes the game's folder as an emptied one. Which files count as newer, which other folders it has emptied, and that each copy lands under the right name, are only tested.
-- **Writing.** Nothing writes to a file except the `restore` command and the vault's own functions. That those stay inside the vault isn't proved.
+The proofs are about one run of the program, and take the disk at its word. They cover only the files that it has put in a slot, and so none that it takes for a log.
+
+**Losses**
+- If a file has vanished, gone blank or lost a third of its size since its previous capture, or since its last trusted one, the new capture is suspicious and that earlier one is pinned. The exceptions are scratch files, numbered saves that have a successor (NOTES.md), and a restore's own capture, which comes under "Trust".
+- If a loss is seen in a pause, the capture at rest is suspicious too, as long as the file is there and hasn't recovered.
+- A healthy save pins nothing. That's one that isn't cut short, has recovered from any loss in its pauses, and in which each file keeps over two thirds of its size, and of its bytes that aren't blank.
+- A healthy save is trusted, unless it hadn't settled, it's still just what a restore left unsettled, a restore of it is unfinished, or a file is still left behind.
+- *Only tested:* picking the last trusted capture to compare with, which may also be one where `--only` put the file back from a trusted one. So are measuring the files, keeping a vanished one in its slot, recognizing the exceptions and what a restore left unsettled, and, after a pause, remembering the right size or a file that's gone.
+
+**Saves that are cut short**
+- A new capture isn't trusted if one of its files is left behind.
+- A cut-short save pins each file's last trusted capture.
+- A file stays left behind until one of these happens: it's found written or gone, a whole save rewrites all that the cut-short one wrote, you trust its newest capture, or you restore it or its whole slot.
+- Of the files that it restores, a restore leaves behind just those that its capture did.
+- *Only tested:* finding what the game wrote and which files that leaves behind, keeping those in the slot, and capturing the same bytes again when a warning ends. So is picking the last whole save, which is kept and pinned even if it's suspicious.
+
+**Trust**
+- Only the `trust` command makes a suspicious or unsettled capture trusted, and only the one that it names.
+- A restored save is unsettled if its capture was. It's suspicious if that had a warning about a file that's put back.
+- A restored save is trusted if its capture was, unless `--only` kept some other file. Then it's trusted only if a trusted capture has the very same files, and it's suspicious if a kept file is left behind or in an unfinished restore.
+- Files in an unfinished restore are captured as suspicious, until a restore of them finishes or you trust their newest ordinary capture.
+- *Only tested:* that what `--only` leaves is suspicious if a kept file has lost something, and is trusted when it may be.
+
+**Keeping**
+- Only the `unpin` command releases a pin, and a pinned capture stays in the vault with all of its files.
+- Making room never drops a file's last trusted capture, if that has a copy of it. But once a trusted capture shows the file as gone, as when a numbered save has taken its place, its older copies can be dropped unless they're pinned.
+- Making room never drops the new capture, if that has a copy of anything. Making room for a suspicious or unsettled one drops no trusted one at all.
+- *Only tested:* how many others are kept.
+
+**Capturing**
+- A slot is captured only if each file's size, times and inode are the same before and after the copy.
+- An attempt that succeeds passes over no change. It saves a new capture, unless the files are as in their newest ones.
+- When a file joins a slot, an earlier capture gains it only in a version that was already trusted, and only if the file looked unchanged when that capture was taken.
+- *Only tested:* reading each file twice, noticing a file that joins the slot meanwhile, and heeding the watcher's events during the copy. So are remembering how a file looked when it was read, and that a capture does gain a file when it may.
+
+**Settling**
+- A copy that's taken in a pause isn't trusted until you say so. When the slot rests, it isn't passed over for being the same as that copy.
+- `capture` takes a slot as settled only if it has counted a whole settling time of rest, and the files still look the same after the copy.
+- A restore preserves a save as settled only if it has waited for it to rest, or has found it in a settled capture.
+- *Only tested:* counting that rest, from the files' times and from events, and finding that capture.
+
+**The vault**
+- Before a slot is captured or preserved, each of its copies has been found sound, or else stored and synced.
+- Copies are removed only after the catalog has been saved, and never one that a capture needs.
+- Saving the catalog writes both of its records, unless they have it already.
+- *Only tested:* that damage to one record is noticed, and that the other then stands in for it.
+
+**Restoring**
+
+A restore makes a plan, gets its copies ready and preserves the slot, and then replaces the files.
+- The plan puts back all that the capture has of the chosen slots. Otherwise it only removes newer files of those slots.
+- With `--only`, the plan has just the named files and any of their journals that are in the slot, as the capture has them. It goes ahead only if the capture has a copy of each named file.
+- The replacing starts only after the slot has been copied, pinned and saved in the catalog. It touches no save outside the plan, and is recorded as finished only once it has been through all of it.
+- The game's own folder is never removed for being empty.
+- *Checked on every restore:* each copy has its digest, and each named file is in a slot. Each file that's replaced is still as it was preserved, even after it has been moved away, and is then closed, where the system can tell.
+- *Only tested:* that getting ready and preserving change none of your files, that each copy lands under the right name, and undoing. So are matching the names that you type, refusing a log, which files count as newer, and which folders it has emptied.
+
+**Writing**
+- Nothing writes to a file except the `restore` command and the vault's own functions. That the vault's functions stay inside the vault isn't proved.
 
 The rules on pins and trust rely on each capture having a number of its own. That's checked whenever a catalog is read, and proved to stay so.
 
