@@ -33,3 +33,38 @@ Each of these follows README.md or NOTES.md, and I saw each happen.
 - **A folder that has moved can't be restored to,** as when a card is mounted somewhere else. Its captures belong to the old path.
 - **A link that appears while the watcher runs isn't reported,** and the save behind it isn't protected.
 - **A private file (mode 600) that has vanished comes back as 644.**
+
+## 2027-01-09, a second look
+Three more bugs, none of which loses a captured save. The program hasn't changed since the review above.
+
+I ran the built program, mostly with a watcher. I tried numbered saves across restarts and restores, folders that are swapped or renamed, 200 games in one watcher, one game inside another, a log and a cache that never pause, SQLite, a 1.5 GB file, Shift-JIS names, owners and modes, files that can't be read, a read-only or deleted vault, and a copy that fails partway. I didn't try FAT or a real power cut.
+
+### Bugs
+**1. One numbered save that the watcher misses is split in two, and a restore then leaves a broken save in place.**
+
+Both cases begin alike. A folder has index.dat and auto-1.sav. Run `watch`, and save twice: rewrite index.dat, write the next auto-N.sav, and remove the one before. Then stop the watcher.
+- Input, as when the battery dies during a save: empty index.dat, and create an empty auto-4.sav. Start the watcher again, and restore the pinned capture, 3.
+  - Right: auto-4.sav is removed, as it is if the watcher never stopped. At the least it's named, since NOTES.md says that any other file that the capture doesn't have "is left, and named".
+  - Seen: `restored capture 3: auto-3.sav, index.dat`. The empty auto-4.sav stays, without a word, and is listed apart as trusted. A game that loads its highest-numbered save would load that.
+- Input, with nothing wrong: make a whole save of auto-4.sav. Start the watcher again, and make 15 more saves.
+  - Right: all are whole and trusted, as they are if the watcher never stopped. NOTES.md says that a file that gives way to a sound numbered successor raises no alarm.
+  - Seen: capture 4 has index.dat and is SUSPICIOUS, and capture 5 has auto-4.sav alone, so neither has that save. The later healthy saves are SUSPICIOUS too, and the twentieth capture still says `auto-4.sav is gone`. The newest trusted and pinned capture is 5. Restoring it removed auto-19.sav, and left save 19's index.dat beside auto-4.sav, which it did say.
+- If `capture` is used from then on, in place of the watcher, every save is split in that way.
+
+**2. If a game renames its old numbered folder, healthy saves raise alarms and are pinned for good.**
+- Input: a folder has save1/a and save1/b. Run `watch`. Then 15 times, write both files in the next saveN, rename the folder before it to `old`, remove `old`, and wait for the capture.
+- Right: one slot with ten trusted captures and no pins, by the same rule on successors. That's what happens if the old folder is removed without being renamed. With `capture` alone there's no alarm either.
+- Seen: 14 of the 15 saves raised an alarm, and left 14 slots and 14 pins, so the vault grows with each save. Restoring save14's capture left save16 in place, and didn't name it.
+- Renaming saveN to the next number, and then rewriting its files, raises the same alarms.
+
+**3. A deleted game isn't found through a link if the folder above it has gone too.**
+- Input: capture card/saves/quest. Make the links `saves` to card/saves and `q` to card/saves/quest. Remove card/saves, as when all of the saves are wiped.
+- Right: both links still find the game. NOTES.md says that a folder "that has been deleted is still found through a link", and they do if only quest is removed.
+- Seen: `list saves/quest` and `restore saves/quest 1` say that there are no captures of it, and `list q` says `access is denied`. The real path still works.
+
+### For the owner to decide
+Each of these follows README.md or NOTES.md, and I saw each happen.
+- **Progress that's lost from a database's -wal raises no alarm.** A SQLite game was killed with all of its rows still in save.db-wal, which I then emptied. The game found no rows, nothing was pinned, and eleven saves later the vault had no capture with the old ones.
+- **A small file that's rewritten every few seconds pushes out the saves.** With a play clock that ticks a little slower than `--settle`, the clock joined the saves' slot. Ten ticks after the last of four saves, all ten captures had that same save, and the earlier ones were gone.
+- **A binary save with a log's name becomes a log by being cut short.** When captain.log was cut to its first line, `SAVE 1`, `capture` said `nothing new to capture`. Restoring the capture before that left it cut, and didn't say so.
+- **Empty folders aren't captured.** A game that's restored after its folder was deleted comes back without them.
