@@ -1,3 +1,5 @@
+import random
+
 // Each burst is some names with spaces between them.
 fn taught(bursts: [Str], unchanging: [Str] = []) -> Learner {
   var learner = Learner.new()
@@ -71,4 +73,24 @@ test "every file is in exactly one slot, with any that it always changes with" (
     holders = slots.filter(slot => slot.files.has(name.name))
     expect holders is [slot] and slot.files.has("{name.name}2")
   }
+}
+
+// Each save is in the next of the worlds, and changes some of its regions, chosen at random.
+fn played(worlds: Int, regions: Size, changed: Size, saves: Int, has_level: Bool) -> Learner {
+  var learner = Learner.new(), rng = random.new(1)
+  for save in 0..saves * worlds {
+    world = save % worlds
+    var burst = Set.of(List.filled_by(changed, _ => "{world}/r{rng.below(regions)}")).keys()
+    if has_level { burst.push("{world}/level.dat") }
+    for name in burst { learner.notice(name, 1) }
+    learner.bursts.push(burst.sorted())
+  }
+
+  learner.drop_stale_bursts()
+  learner
+}
+
+test "a large world is sorted quickly after many saves" {
+  set_time_limit(30s)
+  expect played(1, regions: 40_000, changed: 9_000, saves: 30, has_level: true).slots().size == 1
 }
