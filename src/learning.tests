@@ -94,3 +94,49 @@ test "a large world is sorted quickly after many saves" {
   set_time_limit(30s)
   expect played(1, regions: 40_000, changed: 9_000, saves: 30, has_level: true).slots().size == 1
 }
+
+test "so are worlds of other shapes" {
+  set_time_limit(30s)
+  (worlds, regions, changed, saves) =
+    each((1, 20_000, 10_000, 20), (1, 20_000, 500, 200), (2, 10_000, 2_000, 40))
+  expect played(worlds, regions, changed, saves, has_level: each(false, true)).slots().size
+    == worlds
+}
+
+// Whether the rule in NOTES.md puts `other` with `name`.
+fn is_companion(bursts: [List<Text>], name: Str, other: Str) -> Bool {
+  latest = bursts.filter(burst => burst.has(name))
+  if latest is [only] {
+    repeated = only.filter(file => bursts.count(burst => burst.has(file)) > 1)
+    return other == (repeated.first() else only[0])
+  }
+
+  five = latest.last_items(5)
+  not five.is_empty() and five.count(burst => burst.has(other)) * 2 >= five.size
+}
+
+type Sparseness = Int where 2 <= it <= 8
+type BurstCount = Int where 1 <= it <= 30
+
+test "the slots are just what the rule gives, pair by pair" (
+  seed: u32,
+  sparseness: Sparseness,
+  count: BurstCount,
+) {
+  var rng = random.new(seed)
+  names = "abcdefghijkl".char_list().map(letter => "{letter}")
+  bursts = List.filled_by(count, _ => names.filter(_ => rng.below(sparseness) == 0))
+  lines = bursts.map(burst => burst.join(" "))
+  var labels = Map.of(bursts.flat_map(burst => copy burst), name => (copy name, copy name))
+  for name in labels.keys() {
+    for other in labels.keys().filter(other => is_companion(bursts, name, other)) {
+      (kept, merged) = (copy labels[name], copy labels[other])
+      for _, edit label in labels {
+        if label == merged { label = kept }
+      }
+    }
+  }
+
+  expect taught(lines.map(line => line[..])).slots().map(slot => copy slot.files)
+    == labels.keys().sorted().group_by(name => copy labels[name]).values()
+}
