@@ -1,8 +1,8 @@
 // Learns which of a game's files make up a slot and which are logs, from the bursts in which they
 // changed.
-import graph { UnionFind }
 import json { Json }
 import ./contents { Contents }
+import ./grouping { Groups }
 import ./logs { Evidence, Role, Sighting }
 
 // How many of a file's latest bursts decide its slot, so that a coincidence wears off.
@@ -101,22 +101,6 @@ fn Learner.drop_stale_bursts(edit self) {
   @bursts = in_use.keys().sorted().map(at => @bursts[at])
 }
 
-// Returns the files that belong with one whose latest bursts were these.
-fn Learner.companions(self, positions: [Int], recent: Map<Text, List<Int>>) -> List<Text> {
-  // One sighting isn't enough to tie two slots together, so such a file joins just one.
-  if positions is [only] {
-    burst = @bursts[only]
-    return [burst.first_where(name => recent[name].size > 1) else burst[0]]
-  }
-
-  var counts = Map<Text, Int>()
-  for at in positions {
-    for name in @bursts[at] { counts.increment(name) }
-  }
-
-  counts.filter_map((name, count) => if count * 2 >= positions.size { copy name } else { none })
-}
-
 // SQLite replays these beside a database, whichever version of it they came from.
 const journal_endings: List<Text> = ["-wal", "-shm", "-journal"]
 
@@ -126,32 +110,9 @@ pub fn database_of(name: Str) -> Str? {
   name.strip_suffix(ending)
 }
 
-// Names that are joined into groups.
-type Groups { numbers: Map<Text, Size> = Map(), sets: UnionFind }
-
-fn Groups.number_of(edit self, name: Str) -> Size {
-  next = @numbers.size
-  @numbers.get_or_insert(name, next)
-}
-
-fn Groups.join(edit self, first: Str, second: Str) {
-  (one, other) = (@number_of(first), @number_of(second))
-  _ = @sets.union(one, other)
-}
-
-// Returns none for a name that was never joined to anything, even itself.
-fn Groups.group_of(edit self, name: Str) -> Size? { @sets.find(try @numbers.get(name)) }
-
 // Puts each save file in a slot with those that changed in at least half of its latest bursts.
 pub fn Learner.slots(self) -> List<Slot> {
-  var groups = Groups { sets: UnionFind.new() }
-  recent = @recent_bursts()
-
-  // Files with the same bursts have the same companions, and a save may have thousands.
-  for positions, alike in recent.keys().group_by(name => recent[name]) {
-    for name in alike + @companions(positions, recent) { groups.join(alike[0], name) }
-  }
-
+  var groups = Groups.new(@bursts, @recent_bursts())
   names = @files.keys().filter(name => @is_save(name)).sorted()
   for name in names {
     if database_of(name) is some(database) and @is_save(database) { groups.join(name, database) }
