@@ -533,16 +533,18 @@ test "whatever fails during a restore, nothing is lost, and a mix is owned up to
   })
 }
 
-// Kills a restore of capture 1 as soon as it has been recorded as begun.
-fn interrupt_restore() {
+// Kills a restore as soon as it has been recorded as begun.
+fn interrupt_restore(arguments: Str = "1") {
+  next_number = saved_history().next_number
   for operation in 1..=most_operations {
     _ = sim.pause_at_file_operation(
       operation,
       1m,
-      () => run_command("restore /game 1"),
+      () => run_command("restore /game {arguments}"),
       caller => sim.kill(caller),
     )
-    if not saved_history().restoring.is_empty() { return }
+    past = saved_history()
+    if past.next_number > next_number and not past.restoring.is_empty() { return }
   }
 
   panic("no restore was left unfinished")
@@ -2955,4 +2957,29 @@ test "whatever fails during `--only`, no other file changes, and it can be finis
     _ = output_of("restore /game 2")
     expect game_files() == ("hero 2", "world 2") and read_file("/game/pets.sav") == "pets 2"
   })
+}
+
+// Returns what the list says about unfinished restores.
+fn advice() -> List<Text> {
+  output_of("list /game")
+    .lines()
+    .filter_map(line => line.strip_prefix("  The restore of ").map(rest => copy rest))
+}
+
+test "after an interrupted `--only`, the list says which files to name again" with scenarios {
+  with_game(() => {
+    for name in ["a", "b", "c"] { write_file("/game/{name}", "level 1") }
+    _ = output_of("capture /game")
+    (arguments, ending) = each(
+      ("", "."),
+      ("--only world.sav --only a", " with --only for: a, world.sav"),
+      ("--only world.sav --only c --only b --only a", " with --only for: a, b, c and 1 more"),
+    )
+    interrupt_restore("1 {arguments}")
+    expect advice() == ["capture 1 didn't finish. Run it again{ending}"]
+  })
+}
+
+test "the help says once that `--only` can be repeated" with scenarios {
+  with_game(() => { expect output_of("restore --help").count("repeated") == 1 })
 }
