@@ -2983,3 +2983,47 @@ test "after an interrupted `--only`, the list says which files to name again" wi
 test "the help says once that `--only` can be repeated" with scenarios {
   with_game(() => { expect output_of("restore --help").count("repeated") == 1 })
 }
+
+table Request | names: List<Text> {
+  whole       | []
+  hero        | ["hero.sav"]
+  database    | ["world.sav"]
+  journal     | ["world.sav-wal"]
+  both        | ["hero.sav", "world.sav"]
+}
+
+type Requests = List<Request> where 1 <= it.size <= 3
+
+fn only_options(names: [Text]) -> Text { names.map(name => " --only {name}").join("") }
+
+test "following the list's advice finishes what was asked for, and changes no other file" (
+  requests: Requests,
+) with scenarios {
+  set_time_limit(120s)
+  with_game(() => {
+    files: List<Text> = ["hero.sav", "pets.sav", "world.sav", "world.sav-wal"]
+    _ = output_of("capture /game")
+    for name in files { write_file("/game/{name}", "level 2") }
+    watcher = start_watching()
+    for name in files { write_file("/game/{name}", "level 3") }
+    wait(10s)
+    watcher.signal(:kill)
+    number = saved_history().next_number - 1
+    for name in files + ["world.sav-shm"] { write_file("/game/{name}", "level 4") }
+    wait(10s)
+    for request in requests { interrupt_restore("{number}{only_options(request.names)}") }
+    for line in advice() {
+      names = line.cut_text("--only for: ").1?.split_text(", ").map(name => copy name) else []
+      _ = output_of("restore /game {number}{only_options(names)}")
+    }
+
+    expect advice() == []
+    for name in files {
+      was_asked_for = requests.any(request => {
+        request is :whole or request.names.any(named => name.starts_with(named))
+      })
+
+      expect read_file("/game/{name}") == if was_asked_for { "level 3" } else { "level 4" }
+    }
+  })
+}
