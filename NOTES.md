@@ -90,4 +90,4 @@
 - It preserves all the files of the names' slots, and its new capture has all of them too. So if the names are in several slots, undoing it takes `--all`.
 - The files that it puts back have their capture's warnings, and are left behind if they were there. The slot's other files are judged as in any capture, so one that's blank, left behind or in an unfinished restore makes the new capture suspicious.
 - A file that it puts back from a trusted capture raises no alarm for being smaller than before, and later saves are compared with it. Until that file is next in a trusted capture, making room keeps the new capture, and a loss or a cut-short save pins it.
-- If it's interrupted, it's finished by running it again with the same names, or by undoing it.
+- If it's interrupted, it's finished by running it again with the same names, which the list gives, or by undoing it. One that an earlier build began is listed as a whole restore.

@@ -45,7 +45,7 @@ If a game's slots share an index file, they're captured as one. To bring back on
     preserved what was there as capture 9
     restored capture 6: slot1.sav
 
-Repeat `--only` for more files. A database brings its -wal, -shm and -journal files, and loses any that the capture doesn't have. Every other file stays as it is. To undo that, restore capture 9, with `--all` if the names were in several slots. If it's interrupted, run it again with the same names.
+Repeat `--only` for more files. A database brings its -wal, -shm and -journal files, and loses any that the capture doesn't have. Every other file stays as it is. To undo that, restore capture 9, with `--all` if the names were in several slots. If it's interrupted, run it again with the same names, as the list then says.
 
 The list gains a capture of the whole slot, marked `restored from 6`. Unless a trusted capture has the very same files, that's a mix of two saves, which the game may or may not accept. So it's listed as `unsettled`, and you can `trust` it, or just play on, and the game's next save is judged as usual. It's suspicious if a file that you didn't name is still blank or left behind.
 

@@ -72,6 +72,7 @@ pub type History {
   pub readonly restoring: Map<Text, Int> = Map(),
   pub readonly next_number: Int = 1,
   pub readonly saves: Saves = Saves.new(),
+  pub readonly named: Set<Text> = Set(),  // which files in `restoring` were named by `--only`
 }
   // A number names one capture, and is never used again.
   claim every method {
@@ -649,6 +650,7 @@ pub fn History.begin_restore(
   targets: FileSet,
   is_settled: Bool = true,
   take save: Finding = Finding {},
+  named: Set<Text> = Set(),
 ) -> Int {
   claim if not is_settled { @captures.last() is some(new) and not new.is_trusted() }
   claim @pinned.has(result) and @pinned.has(source)
@@ -658,6 +660,8 @@ pub fn History.begin_restore(
   preserved = @add(now, current, :before_restore, is_settled, save)
   @pinned.add(preserved)
   @pinned.add(source)
+  @named.retain(name => @restoring.has(name) and not targets.has(name))
+  @named.add_all(named)
   for name, _ in targets { @restoring[name] = source }
   preserved
 }

@@ -42,7 +42,7 @@ data Timing {
 data Restore {
   slot: Text?,       // if the capture spans several slots, restore the one that has this file
   all: Bool,         // or restore all of them
-  only: List<Text>,  // put back just this file, as `show` names it (may be repeated)
+  only: List<Text>,  // put back just this file, as `show` names it
 }
   where slot is none or not all, "--slot and --all don't go together",
     only.is_empty() or (slot is none and not all), "--only doesn't go with --slot or --all"

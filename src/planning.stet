@@ -16,6 +16,7 @@ pub data Plan {
   targets: FileSet = Map(),
   left_alone: List<Text> = [],  // members that existed at the time, but not as part of the slot
   kept: List<Text> = [],        // members that the player didn't name
+  named: Set<Text> = Set(),     // those that the player did, if any
 }
 
 // Fails unless the capture can put back each of these files.
@@ -127,7 +128,7 @@ pub spec fn is_asked_for(name: Str, names: Set<Text>) -> Bool {
   }
 }
 
-fn is_named(name: Str, names: Set<Text>) -> Bool {
+pub fn is_named(name: Str, names: Set<Text>) -> Bool {
   claim result == is_asked_for(name, names)
 
   names.has(name) or (learning.database_of(name) is some(database) and names.has(database))
@@ -154,6 +155,7 @@ pub fn plan_only(capture: Capture, slots: [Slot], names: Set<Text>) -> Plan {
   var made = Plan {
     members: slots.flat_map(slot => copy slot.files),
     slots: slots.map(slot => copy slot.files),
+    named: names,
   }
 
   in_order = made.members.sorted()

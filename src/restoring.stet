@@ -198,13 +198,13 @@ fn stage(turn: Vault, folder: io.Folder, targets: FileSet) {
 // Returns the number of the new capture, and what it holds.
 fn preserve(edit turn: Vault, folder: io.Folder, source: Capture, plan: Plan) -> (Int, FileSet) {
   claim before copying.copy_slot(_, _, names) { names == plan.members }
-  claim before History.begin_restore(_, _, current, _, targets, _, _) {
+  claim before History.begin_restore(_, _, current, _, targets, _, _, _) {
     last copying.copy_slot returned copied
       and identical(copied, current)
       and identical(targets, plan.targets)
   }
 
-  claim before History.begin_restore(_, _, _, _, _, is_settled, _) {
+  claim before History.begin_restore(_, _, _, _, _, is_settled, _, _) {
     not is_settled or History.has_settled_as returned true or Vigil.wait_for_rest returned true
   }
 
@@ -232,6 +232,7 @@ fn preserve(edit turn: Vault, folder: io.Folder, source: Capture, plan: Plan) ->
     plan.targets,
     is_settled,
     save,
+    plan.named,
   )
   turn.save()
   (number, current)

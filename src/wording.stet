@@ -5,6 +5,7 @@ import unicode
 import zone { Zone }
 import ./history { Capture, History }
 import ./learning { Learner, Slot }
+import ./planning
 import ./restoring { Restored }
 import ./vault { Catalog }
 
@@ -118,19 +119,27 @@ fn row(past: History, capture: Capture, slot: Slot, local: Zone) -> List<Text> {
   ]
 }
 
+// Returns a line for each restore that didn't finish, which says how to finish it.
+fn unfinished_restores(past: History, learner: Learner) -> List<Text> {
+  // No restore would touch a file that has become a log, so that one isn't waiting for it.
+  waiting = past.restoring.filter((name, _) => learner.is_save(name))
+  var lines = List<Text>()
+  for source, files in waiting.keys().group_by(name => waiting[name]) {
+    opening = "  The restore of capture {source} didn't finish. Run it again"
+    named = Set.of(files.filter(name => past.named.has(name)))
+    if not files.all(name => planning.is_named(name, past.named)) { lines.push("{opening}.") }
+    if not named.is_empty() {
+      lines.push("{opening} with --only for: {abridged(named.keys().sorted())}")
+    }
+  }
+
+  lines
+}
+
 // Returns the lines of a game's list: each slot, and then its captures with the newest first.
 pub fn dated_list(catalog: Catalog, local: Zone) -> List<Text> {
   var lines: List<Text> = [catalog.game]
-
-  // No restore would touch a file that has become a log, so that one isn't waiting for it.
-  unfinished = catalog.history.restoring.filter_map((name, source) => {
-    if catalog.learner.is_save(name) { source } else { none }
-  })
-
-  for source in Set.of(unfinished) {
-    lines.push("  The restore of capture {source} didn't finish. Run it again.")
-  }
-
+  lines.append(unfinished_restores(catalog.history, catalog.learner))
   for slot in catalog.learner.slots() {
     title = if slot.is_learned { "slot" } else { "not sorted into slots yet" }
     lines.push("  {title}: {abridged(slot.files)}")
