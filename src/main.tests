@@ -3027,3 +3027,54 @@ test "following the list's advice finishes what was asked for, and changes no ot
     }
   })
 }
+
+// Returns each of the files in /quest, with its text.
+fn quest_files(top: Path = "/quest") -> List<Text> {
+  scenarios.main_host()
+    .run_function(() => io.walk(top, _ => true))
+    .filter(entry => entry.stat.kind is :file)
+    .map(entry => "{entry.name}={read_file("{top.display()}/{entry.name}") else ""}")
+    .sorted()
+}
+
+test "a crash that leaves a journal is still cut short, and a restore removes the journal"
+    with scenarios {
+  with_game(() => {
+    capture = "--vault vault capture quest --settle 50ms"
+    for level in 1..=3 {
+      write_file("quest/player.json", "level {level}")
+      write_file("quest/world.db", "day {level}")
+      expect output_of(capture) == "capture {level}: player.json, world.db\n"
+    }
+
+    write_file("quest/world.db", "day 4")
+    write_file("quest/world.db-journal", "was day 3")
+    expect output_of(capture)
+      == "capture 4: player.json, world.db, world.db-journal - SUSPICIOUS: player.json was left behind. The last good capture is pinned.\n"
+    expect output_of("--vault vault restore quest 3").lines() == [
+      "preserved what was there as capture 5",
+      "restored capture 3: player.json, world.db",
+      "removed what that capture doesn't have: world.db-journal",
+    ]
+    expect quest_files("quest") == ["player.json=level 3", "world.db=day 3"]
+  })
+}
+
+test "a journal that's always there doesn't split a save" with scenarios {
+  with_game(() => {
+    capture = "--vault vault capture quest --settle 50ms"
+    files = "player.json, world.db, world.db-wal"
+    write_file("quest/player.json", "level 1")
+    write_file("quest/world.db", "day 1")
+    write_file("quest/world.db-wal", "noon 1")
+    expect output_of(capture) == "capture 1: {files}\n"
+    write_file("quest/player.json", "")
+    write_file("quest/world.db", "day 2")
+    write_file("quest/world.db-wal", "noon 2")
+    expect output_of(capture)
+      == "capture 2: {files} - SUSPICIOUS: player.json is blank. The last good capture is pinned.\n"
+    expect output_of("--vault vault restore quest 1")
+      == "preserved what was there as capture 3\nrestored capture 1: {files}\n"
+    expect quest_files("quest") == ["player.json=level 1", "world.db=day 1", "world.db-wal=noon 1"]
+  })
+}
