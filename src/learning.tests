@@ -140,3 +140,18 @@ test "the slots are just what the rule gives, pair by pair" (
   expect taught(lines.map(line => line[..])).slots().map(slot => copy slot.files)
     == labels.keys().sorted().group_by(name => copy labels[name]).values()
 }
+
+type Names = List<Name> where it.size <= 3
+
+test "a journal parts no files, whatever it changes with" (bursts: List<(Names, Names)>) {
+  files = Name.all.map(name => name.name)
+  plain = bursts.map(((names, _)) => Set.of(names.map(name => copy name.name)).keys().join(" "))
+  journaled = List.filled_by(bursts.size, at => {
+    "{plain[at]} {Set.of(bursts[at].1.map(name => "{name.name}-wal")).keys().join(" ")}"
+  })
+
+  slots = taught(journaled.map(line => line[..]), files).slots()
+  for slot in taught(plain.map(line => line[..]), files).slots() {
+    expect slots.any(whole => slot.files.all(name => whole.files.has(name)))
+  }
+}

@@ -255,11 +255,12 @@ fn unsealed(record: [u8]) -> List<u8> {
 }
 
 // Reads the spare, which is saved first.
-fn saved_history(name: Str = "game") -> History {
+fn saved_catalog(name: Str) -> vault.Catalog {
   saved = unsealed(bytes_at(records_of(name).last() else panic("there's no record")))
-  catalog = json.try_decode<vault.Catalog>(saved.utf8_lossy()) else panic("the catalog is damaged")
-  catalog.history
+  json.try_decode<vault.Catalog>(saved.utf8_lossy()) else panic("the catalog is damaged")
 }
+
+fn saved_history(name: Str = "game") -> History { saved_catalog(name).history }
 
 // Returns the level in each of the game's captures, or none for one that's a mix.
 fn captured_levels() -> List<Int?> {
@@ -3028,8 +3029,8 @@ test "following the list's advice finishes what was asked for, and changes no ot
   })
 }
 
-// Returns each of the files in /quest, with its text.
-fn quest_files(top: Path = "/quest") -> List<Text> {
+// Returns each of the files in a folder, with its text.
+fn files_in(top: Path) -> List<Text> {
   scenarios.main_host()
     .run_function(() => io.walk(top, _ => true))
     .filter(entry => entry.stat.kind is :file)
@@ -3056,7 +3057,7 @@ test "a crash that leaves a journal is still cut short, and a restore removes th
       "restored capture 3: player.json, world.db",
       "removed what that capture doesn't have: world.db-journal",
     ]
-    expect quest_files("quest") == ["player.json=level 3", "world.db=day 3"]
+    expect files_in("quest") == ["player.json=level 3", "world.db=day 3"]
   })
 }
 
@@ -3075,6 +3076,70 @@ test "a journal that's always there doesn't split a save" with scenarios {
       == "capture 2: {files} - SUSPICIOUS: player.json is blank. The last good capture is pinned.\n"
     expect output_of("--vault vault restore quest 1")
       == "preserved what was there as capture 3\nrestored capture 1: {files}\n"
-    expect quest_files("quest") == ["player.json=level 1", "world.db=day 1", "world.db-wal=noon 1"]
+    expect files_in("quest") == ["player.json=level 1", "world.db=day 1", "world.db-wal=noon 1"]
+  })
+}
+
+fn slots_of(name: Str) -> List<List<Text>> {
+  saved_catalog(name).learner.slots().map(slot => copy slot.files)
+}
+
+data Sitting { written: Letters?, removed: Letter?, journaled: Letters?, is_watched: Bool }
+
+type Sittings = List<Sitting> where it.size <= 6
+
+test "files that share a slot without journals share one with them" (sittings: Sittings)
+    with scenarios {
+  set_time_limit(120s)
+  with_game(() => {
+    games: List<Text> = ["plain", "quest"]
+    for name in games {
+      for file in Letter.all { write_file("/{name}/{file.name}.sav", "level 1") }
+      _ = output_of("capture /{name}")
+    }
+
+    for at, sitting in sittings {
+      watcher = if sitting.is_watched { start_watching("/plain /quest") } else { none }
+      for name in games {
+        if sitting.removed is some(file) and read_file("/{name}/{file.name}.sav") is not none {
+          remove_file("/{name}/{file.name}.sav")
+        }
+
+        for file in sitting.written?.list() else [] {
+          write_file("/{name}/{file.name}.sav", "level {at + 2}")
+        }
+      }
+
+      for file in sitting.journaled?.list() else [] {
+        write_file("/quest/{file.name}.sav-wal", "noon {at + 2}")
+      }
+
+      wait(10s)
+      if watcher is some(running) { running.signal(:kill) }
+      for name in games { _ = output_of("capture /{name}") }
+      for slot in slots_of("plain") {
+        expect slots_of("quest").any(whole => slot.all(file => whole.has(file)))
+      }
+    }
+  })
+}
+
+test "a restore removes a journal only with its database, and no file that isn't sorted yet"
+    with scenarios {
+  with_game(() => {
+    _ = output_of("capture /game")
+    for name in ["new.db", "new.db-wal", "world.sav-wal"] { write_file("/game/{name}", "level 1") }
+    if each(false, true) {
+      _ = start_watching()
+      for name in ["hero.sav", "new.db-wal", "world.sav-wal"] {
+        write_file("/game/{name}", "level 2")
+      }
+
+      wait(10s)
+    }
+
+    was = files_in("/game").filter(file => file.starts_with("new"))
+    _ = output_of("restore /game 1 --all")
+    expect files_in("/game") == ["hero.sav=hero 1"] + was + ["world.sav=world 1"]
   })
 }
