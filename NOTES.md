@@ -1,9 +1,7 @@
 # Notes
 
 ## Open questions about the spec
-- **Is what `--only` leaves trusted?** Only if a trusted capture has the slot just so. Otherwise it's a mix of two saves, which rule 1 doesn't allow in a settled capture. So it's listed as unsettled, until the game next saves or the player trusts it.
-- **Does putting back all that a cut-short save wrote end its warnings?** No. A file that `--only` doesn't name stays left behind, even if the slot is then as it was before that save.
-- **Does `--only` restore or remove a journal that's a log?** No. A log isn't preserved, so that couldn't be undone (rules 4 and 12).
+- **Does a change to a journal alone sort its database into a slot?** No, since that would part it from the other unsorted files (rule 13). So while a game writes only to its databases' -wal files, those databases are captured and restored together, with any other unsorted files and whatever changes with the journals.
 
 ## Rules that must always hold
 1. A settled capture is never a mix of two saves. Any copy is thrown away and tried again if one of its files is seen to change meanwhile.
@@ -18,12 +16,13 @@
 10. The last whole save before one that was cut short stays until I release it.
 11. `--only` changes none of my files but those that I name, and a named database's journals.
 12. I can undo `--only` by restoring the capture that it preserved.
+13. A journal never parts files that would be captured together without it.
 
 ## Other rules
 ### Slots and logs
 - A file shares a slot with those that changed in at least half of its last five bursts. So slots that share an index file are one slot. A file that has changed only once joins just one slot.
 - Files that have never been seen to change are captured together, as "not sorted into slots yet". Only the watcher learns slots, and not from a restore or from a burst that only removes files.
-- X-wal, X-shm and X-journal are always in X's slot.
+- X-wal, X-shm and X-journal are always in X's slot, even if X isn't sorted yet.
 - When a file joins a slot, the slot's last trusted capture gains that file as it was then, if it's known to have been as in a trusted capture of its own at the time. Otherwise that capture stays without it, and so does one that a restore made.
 - A text file is a log if it's named \*.log, \*.log.\*, log.txt or \*_log.txt. So is one without "sav" in its name that has been appended to three times while no save changed, with no rewrite in between. It stays a log until it's marked otherwise. Logs are neither captured nor restored.
 - Links inside a game's folder aren't followed, and folders that can't be read are left out. Both are reported by `capture`, and when a watch starts. A file that can't be read stops its slot from being captured or restored, until it's marked as a log. So does a captured file whose folder can no longer be read. Neither counts as vanished.
@@ -77,17 +76,19 @@
 ### Restoring
 - A restore pins both the capture that it restores and the one that it preserves. Without `--only`, the restored save is trusted if its capture was, even if it's smaller than the one that it replaces. It's suspicious if that capture had a warning about any of its files, even if it has lost nothing since the last trusted one.
 - If the slot was written in the last 3 s, and isn't just as in a settled capture, a restore first waits out those 3 s. If the game writes meanwhile, it goes on at once, and what it preserves is unsettled.
-- Without `--only`, a file that has appeared in a learned slot since the capture is removed, after it's preserved. Any other file that the capture doesn't have is left, and named.
+- Without `--only`, a file that has appeared in a learned slot since the capture is removed, after it's preserved, unless it isn't sorted yet. A journal that the capture lacks is removed if its database is put back or removed. Any other file that the capture doesn't have is left, and named.
 - A restore removes the folders that its own removals emptied, even if it was interrupted in between, but never the game's folder. One that was empty already stays. One that the system won't let it remove is reported, and the restore still succeeds.
 - A restore is refused if one of the slot's files is open for writing or has become a link, or if there's a folder where the capture has a file, or a file where it has a folder. It recreates a folder that has been deleted.
 - A restored file keeps the permissions of the one that it replaces, and has the time of the restore.
 - An interrupted restore may leave a mix of old and new files, and a folder called .guardian-restore. On a disk that can't swap two names, such as an exFAT card, one file may be missing too. The list says so, and the slot's captures are suspicious until the restore is run again or the newest of them is trusted. Trusting the capture that was preserved before it doesn't count.
 
 ### Restoring some files with `--only`
-- It puts back the named files, and their -wal, -shm and -journal files, and removes any of those journals that the capture has no copy of. Naming a journal doesn't name its database.
+- It puts back the named files, and their -wal, -shm and -journal files, and removes any of those journals that the capture has no copy of. Naming a journal doesn't name its database. A journal that's a log is left as it is, since it isn't preserved.
 - A name that's a log, or that the capture has no copy of, stops it before anything changes. Each such name is reported.
 - A file whose name can't be printed goes by its real name, or by the one that `show` prints, unless that fits several.
 - It preserves all the files of the names' slots, and its new capture has all of them too. So if the names are in several slots, undoing it takes `--all`.
+- What it leaves is trusted only if a trusted capture has the slot just so. Otherwise it's listed as unsettled, until the game next saves or the player trusts it.
+- A file that it doesn't name stays left behind, even if the slot is then as it was before the save that was cut short.
 - The files that it puts back have their capture's warnings, and are left behind if they were there. The slot's other files are judged as in any capture, so one that's blank, left behind or in an unfinished restore makes the new capture suspicious.
 - A file that it puts back from a trusted capture raises no alarm for being smaller than before, and later saves are compared with it. Until that file is next in a trusted capture, making room keeps the new capture, and a loss or a cut-short save pins it.
 - If it's interrupted, it's finished by running it again with the same names, which the list gives, or by undoing it. One that an earlier build began is listed as a whole restore.

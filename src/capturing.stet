@@ -29,7 +29,7 @@ pub fn survey(edit turn: Vault, source: io.Folder) -> Listing {
 }
 
 // Teaches the learner which of a burst's files really changed, and how. A burst that only removes
-// files says nothing about slots, since a wipe takes them all.
+// files says nothing about their slots, even if it writes journals, since a wipe takes them all.
 pub fn learn(edit turn: Vault, source: io.Folder, burst: [Text]) {
   var written = List<Text>(), changed = List<Text>(), sightings = List<Sighting>()
   for name in burst {
@@ -55,6 +55,9 @@ pub fn learn(edit turn: Vault, source: io.Folder, burst: [Text]) {
   if sightings.is_empty() { return }
   edit learner = turn.catalog.learner
   learner.weigh(sightings)
+  if sightings.all(seen => learner.owner_of(seen.name) != seen.name) {
+    changed.retain(name => learner.owner_of(name) != name)
+  }
 
   // If a cut-short save split its slot, the files that it left behind would go unnoticed.
   past = turn.catalog.history

@@ -17,8 +17,10 @@ pub fn Groups.join(edit self, first: Str, second: Str) {
   _ = @sets.union(one, other)
 }
 
-// Returns none for a name that's in no burst, and was never joined to anything.
-pub fn Groups.group_of(edit self, name: Str) -> Size? { @sets.find(try @numbers.get(name)) }
+pub fn Groups.group_of(edit self, name: Str) -> Size {
+  number = @number_of(name)
+  @sets.find(number)
+}
 
 // `recent` has the positions of each file's latest bursts.
 pub fn Groups.new(bursts: [List<Text>], recent: Map<Text, List<Int>>) -> Groups {

@@ -21,8 +21,9 @@ pub type Learner {
 
 pub Learner is Json
 
-// The files that have never been seen to change share one slot, which isn't `is_learned`.
-pub data Slot { files: List<Text>, is_learned: Bool }
+// The files that have never been seen to change share one slot. `learned` has those that have been,
+// apart from journals, which only follow their databases.
+pub data Slot { files: List<Text>, learned: Set<Text> }
 
 pub fn Learner.new() -> Learner { Learner {} }
 
@@ -70,7 +71,8 @@ pub fn Learner.is_newer_than(self, name: Str, capture: Int) -> Bool {
 }
 
 pub fn Learner.learn_burst(edit self, names: [Text]) {
-  @bursts.push(names.sorted())
+  // A file that changes only once goes with the first that it can, which mustn't be a journal.
+  @bursts.push(names.sorted_by(name => (database_of(name) is not none, name[..])))
   @drop_stale_bursts()
 }
 
@@ -110,17 +112,33 @@ pub fn database_of(name: Str) -> Str? {
   name.strip_suffix(ending)
 }
 
-// Puts each save file in a slot with those that changed in at least half of its latest bursts.
+// Returns the save that a file is a journal of, or else the file itself.
+pub fn Learner.owner_of(self, name: Str) -> Str {
+  if database_of(name) is some(database) and @is_save(database) { database } else { name }
+}
+
+// Stands for the files that aren't sorted yet, since no file has this name.
+const unsorted = ""
+
+// Puts each save file in a slot with those that changed in at least half of its latest bursts. A
+// journal may join its database's slot to another, but takes no file out of either.
 pub fn Learner.slots(self) -> List<Slot> {
-  var groups = Groups.new(@bursts, @recent_bursts())
+  recent = @recent_bursts()
+  var groups = Groups.new(@bursts, recent), learned = Set<Text>()
   names = @files.keys().filter(name => @is_save(name)).sorted()
   for name in names {
-    if database_of(name) is some(database) and @is_save(database) { groups.join(name, database) }
+    if @owner_of(name) != name {
+      groups.join(name, @owner_of(name))
+    } else if recent.has(name) {
+      learned.add(name)
+    } else {
+      groups.join(name, unsorted)
+    }
   }
 
-  var members = Map<Size?, List<Text>>()
-  for name in names { members.get_or_insert(groups.group_of(name), []).push(name) }
-  members.map((group, files) => Slot { files, is_learned: group is not none })
+  names
+    .group_by(name => groups.group_of(name))
+    .map((_, files) => Slot { files, learned: Set.of(files.filter(name => learned.has(name))) })
 }
 
 // Returns all the files of the slots that any of these are in.

@@ -14,7 +14,9 @@ fn taught(bursts: [Str], unchanging: [Str] = []) -> Learner {
 }
 
 fn Learner.summary(self) -> Text {
-  @slots().map(slot => slot.files.join(" ") + if slot.is_learned { "" } else { "?" }).join(", ")
+  @slots()
+    .map(slot => slot.files.join(" ") + if slot.learned.is_empty() { "?" } else { "" })
+    .join(", ")
 }
 
 test "files that change together are a slot, and the rest wait together" {
@@ -44,7 +46,9 @@ test "numbered saves that replace each other are one slot" {
 }
 
 test "a database and its journal are never apart" {
-  expect taught(["a.db-wal"], unchanging: ["a.db", "x"]).summary() == "a.db a.db-wal, x?"
+  expect taught(["a.db"], unchanging: ["a.db-wal", "x"]).summary() == "a.db a.db-wal, x?"
+  expect taught(["a.db-wal"], unchanging: ["a.db", "x"]).summary() == "a.db a.db-wal x?"
+  expect taught(["a.db", "a.db-wal b"], unchanging: ["x"]).summary() == "a.db a.db-wal b, x?"
 }
 
 test "what's remembered doesn't grow with time" {

@@ -1078,8 +1078,22 @@ test "one game's damaged catalog doesn't hide another's list" with scenarios {
   })
 }
 
+// Gives each of these files a slot, as if a watcher had seen it change, but captures nothing.
+fn set_apart(names: [Str]) {
+  scenarios.main_host().run_function(() => {
+    var turn = Vault.open("/home/ann/.local/share/guardian", "/game")
+    for name in names {
+      turn.catalog.learner.notice(name, 1)
+      turn.catalog.learner.learn_burst([name])
+    }
+
+    turn.close()
+  })
+}
+
 test "each slot that can't be captured is reported" with scenarios {
   with_game(() => {
+    set_apart(["world.sav"])
     write_file("/game/world.sav-wal", "world 2")
     set_mode("/game/hero.sav", no_access)
     set_mode("/game/world.sav", no_access)
@@ -1118,6 +1132,7 @@ test "every game is either listed or reported" (fates: Fates) with scenarios {
 
 test "every slot is either captured or reported" with scenarios {
   with_game(() => {
+    set_apart(["0.db", "1.db", "2.db"])
     are_readable = [each(false, true), each(false, true), each(false, true)]
     for number, is_readable in are_readable {
       write_file("/game/{number}.db", "level 1")
@@ -1892,6 +1907,7 @@ fn time_of(arguments: Str) -> Duration {
 test "`capture` waits for what's left of the settling time, for all of the slots at once"
     with scenarios {
   with_game(() => {
+    set_apart(["a.db", "b.db"])
     for name in ["a.db", "a.db-wal", "b.db", "b.db-wal"] { write_file("/game/{name}", "level 1") }
     (age, option, left) = each((0s, "", 3s), (2s, "", 1s), (3s, "", 0s), (3s, "--settle 10s", 7s))
     wait(age)
@@ -1913,6 +1929,7 @@ test "a wrong clock costs `capture` one settling time at most" with scenarios {
 test "a slot that doesn't rest is captured as unsettled, and holds up no other slot or command"
     with scenarios {
   with_game(() => {
+    set_apart(["a.db"])
     for name in ["a.db", "a.db-wal"] { write_file("/game/{name}", "level 1") }
     command = start_command("capture /game")
     save_every(1s, 5)
@@ -2791,6 +2808,7 @@ fn journals() -> List<Text?> {
 test "a database brings its journals, and loses those that the capture doesn't have"
     with scenarios {
   with_game(() => {
+    set_apart(["world.sav"])
     write_file("/game/world.sav-wal", "wal 1")
     expect output_of("capture /game").ends_with("capture 2: world.sav, world.sav-wal\n")
     save_level(2)
@@ -3034,8 +3052,8 @@ fn files_in(top: Path) -> List<Text> {
   scenarios.main_host()
     .run_function(() => io.walk(top, _ => true))
     .filter(entry => entry.stat.kind is :file)
+    .sorted_by(entry => entry.name[..])
     .map(entry => "{entry.name}={read_file("{top.display()}/{entry.name}") else ""}")
-    .sorted()
 }
 
 test "a crash that leaves a journal is still cut short, and a restore removes the journal"

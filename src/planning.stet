@@ -93,10 +93,13 @@ pub fn plan(learner: Learner, capture: Capture, slots: [Slot]) -> Plan {
     }
   }
 
-  // The only other change is to remove a file that has appeared since.
+  // The only other change is to remove a file that has appeared since, or a journal of a database
+  // that's put back or removed.
   claim every name, target in result.targets {
     capture.files.get(name) == target
-      or (target is :absent and learner.is_newer_than(name, capture.number))
+      or (target is :absent
+        and (capture.files.has(learner.owner_of(name))
+          or learner.is_newer_than(learner.owner_of(name), capture.number)))
   }
 
   var made = Plan { slots: slots.map(slot => copy slot.files) }
@@ -108,9 +111,11 @@ pub fn plan(learner: Learner, capture: Capture, slots: [Slot]) -> Plan {
 
     for name in slot.files {
       made.members.push(name)
+      owner = learner.owner_of(name)
       if capture.files.get(name) is some(version) {
         made.targets[name] = version
-      } else if slot.is_learned and learner.is_newer_than(name, capture.number) {
+      } else if capture.files.has(owner)
+          or (slot.learned.has(owner) and learner.is_newer_than(owner, capture.number)) {
         // Beside the older files, it would make a mix of two saves.
         made.targets[name] = :absent
       } else {

@@ -141,7 +141,7 @@ pub fn dated_list(catalog: Catalog, local: Zone) -> List<Text> {
   var lines: List<Text> = [catalog.game]
   lines.append(unfinished_restores(catalog.history, catalog.learner))
   for slot in catalog.learner.slots() {
-    title = if slot.is_learned { "slot" } else { "not sorted into slots yet" }
+    title = if slot.learned.is_empty() { "not sorted into slots yet" } else { "slot" }
     lines.push("  {title}: {abridged(slot.files)}")
     rows = catalog.history.captures.filter_map(capture => {
       is_of_slot = slot.files.any(name => capture.files.has(name))
