@@ -3161,3 +3161,48 @@ test "a restore removes a journal only with its database, and no file that isn't
     expect files_in("/game") == ["hero.sav=hero 1"] + was + ["world.sav=world 1"]
   })
 }
+
+fn rename(from: Str, to: Str) {
+  scenarios.main_host().run_function(() => io.rename(system.any_path(from), system.any_path(to)))
+}
+
+// How a game gets rid of the folder of its last save.
+type Clearing = removed | renamed_and_removed | moved_out | renamed_to_the_next
+
+fn Clearing.save(self, number: Int) {
+  (last, next) = ("/quest/save{number - 1}", "/quest/save{number}")
+  if self is :renamed_to_the_next { rename(last, next) }
+  for name in ["a", "b"] { write_file("{next}/{name}", "{name} {100 + number}") }
+  match self {
+    :removed => remove_tree(system.any_path(last))
+    :renamed_and_removed => {
+      rename(last, "/quest/old")
+      remove_tree("/quest/old")
+    }
+    :moved_out => rename(last, "/old{number}")
+    :renamed_to_the_next => {}
+  }
+
+  wait(10s)
+}
+
+// Captures save1 and then each later save, and checks that they're all one healthy slot.
+fn play_in_folders(clearings: [Clearing]) {
+  for name in ["a", "b"] { write_file("/quest/save1/{name}", "{name} 101") }
+  _ = start_watching("/quest")
+  for at, clearing in clearings { clearing.save(at + 2) }
+  newest = clearings.size + 1
+  oldest = max(newest - 9, 1)
+  expect listed_as("trusted") == List.filled_by(newest - oldest + 1, at => oldest + at)
+  expect listed_as("pinned") == [] and slots_of("quest").size == 1
+  _ = output_of("restore /quest {oldest}")
+  expect files_in("/quest") == ["a", "b"].map(name => "save{oldest}/{name}={name} {100 + oldest}")
+}
+
+test "renaming a numbered folder raises no alarm, and a restore removes the newer one"
+    with scenarios {
+  with_game(() => {
+    clearing = each(Clearing.renamed_and_removed, Clearing.renamed_to_the_next)
+    play_in_folders(List.filled(15, clearing))
+  })
+}
