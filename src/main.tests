@@ -3206,3 +3206,24 @@ test "renaming a numbered folder raises no alarm, and a restore removes the newe
     play_in_folders(List.filled(15, clearing))
   })
 }
+
+type Clearings = List<Clearing> where 1 <= it.size <= 12
+
+test "however each numbered folder goes, the saves are one healthy slot" (clearings: Clearings)
+    with scenarios {
+  set_time_limit(120s)
+  with_game(() => play_in_folders(clearings))
+}
+
+test "a numbered folder that goes with no sound successor is suspicious, and pins the one before"
+    with scenarios {
+  with_game(() => {
+    for name in ["a", "b"] { write_file("/quest/save1/{name}", "{name} 101") }
+    _ = start_watching("/quest")
+    Clearing.renamed_and_removed.save(2)
+    rename("/quest/save2", each("/quest/save3", "/quest/old", "/away"))
+    if each(false, true) { write_file("/quest/save3/a", "") }
+    wait(10s)
+    expect listed_as("SUSPICIOUS") == [3] and listed_as("pinned") == [2]
+  })
+}
