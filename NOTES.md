@@ -22,6 +22,7 @@
 ### Slots and logs
 - A file shares a slot with those that changed in at least half of its last five bursts. So slots that share an index file are one slot. A file that has changed only once joins just one slot.
 - Files that have never been seen to change are captured together, as "not sorted into slots yet". Only the watcher learns slots, and not from a restore or from a burst that only removes files.
+- A folder that's renamed or moved changes all of its files.
 - X-wal, X-shm and X-journal are always in X's slot, even if X isn't sorted yet.
 - When a file joins a slot, the slot's last trusted capture gains that file as it was then, if it's known to have been as in a trusted capture of its own at the time. Otherwise that capture stays without it, and so does one that a restore made.
 - A text file is a log if it's named \*.log, \*.log.\*, log.txt or \*_log.txt. So is one without "sav" in its name that has been appended to three times while no save changed, with no rewrite in between. It stays a log until it's marked otherwise. Logs are neither captured nor restored.

@@ -32,9 +32,7 @@ pub fn survey(edit turn: Vault, source: io.Folder) -> Listing {
 // files says nothing about their slots, even if it writes journals, since a wipe takes them all.
 pub fn learn(edit turn: Vault, source: io.Folder, burst: [Text]) {
   var written = List<Text>(), changed = List<Text>(), sightings = List<Sighting>()
-  for name in burst {
-    if not turn.catalog.learner.is_save(name) { continue }
-
+  for name in turn.catalog.learner.saves_at(burst) {
     // A file that can't be read teaches nothing. Its slot's capture reports the failure.
     stamp = game.stamp(source, name) catch _ { continue }
     seen = look_at(turn.catalog.learner, source, name) catch _ { continue }

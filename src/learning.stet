@@ -1,6 +1,7 @@
 // Learns which of a game's files make up a slot and which are logs, from the bursts in which they
 // changed.
 import json { Json }
+import ./bursts
 import ./contents { Contents }
 import ./grouping { Groups }
 import ./logs { Evidence, Role, Sighting }
@@ -37,6 +38,15 @@ pub fn Learner.notice(edit self, name: Str, next_capture: Int) {
 pub fn Learner.is_save(self, name: Str) -> Bool {
   notes = @files.get(name) else return false
   (@marks.get(name) else notes.evidence.role) is :save
+}
+
+// Returns the saves that have these paths, or are in these folders. Linux reports a folder that has
+// moved, and not its files. The whole game's path only says that changes were missed.
+pub fn Learner.saves_at(self, paths: [Text]) -> List<Text> {
+  wanted = Set.of(paths.filter(path => path != ""))
+  @files.keys().filter(name => {
+    @is_save(name) and bursts.paths_covering(name).any(path => wanted.has(path))
+  })
 }
 
 // Returns false if there's no such file.
