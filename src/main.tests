@@ -3227,3 +3227,50 @@ test "a numbered folder that goes with no sound successor is suspicious, and pin
     expect listed_as("SUSPICIOUS") == [3] and listed_as("pinned") == [2]
   })
 }
+
+// Writes the next numbered save and the index, and removes the last.
+fn autosave(number: Int) {
+  write_file("/quest/index.dat", "latest {100 + number}")
+  write_file("/quest/auto-{number}.sav", "level {100 + number}")
+  if number > 1 { remove_file("/quest/auto-{number - 1}.sav") }
+  wait(10s)
+}
+
+// A watcher has captured auto-1.sav, auto-2.sav and auto-3.sav, and has been stopped.
+fn with_autosaves(scene: fn()) {
+  with_game(() => {
+    autosave(1)
+    watcher = start_watching("/quest")
+    for number in 2..=3 { autosave(number) }
+    watcher.signal(:kill)
+    scene()
+  })
+}
+
+test "a restore removes the numbered save of a crash that wasn't watched" with scenarios {
+  with_autosaves(() => {
+    for name in ["index.dat", "auto-4.sav"] { write_file("/quest/{name}", "") }
+    if each(true, false) { _ = start_watching("/quest") }
+    expect output_of("restore /quest 3")
+      .ends_with("removed what that capture doesn't have: auto-4.sav\n")
+    expect files_in("/quest") == ["auto-3.sav=level 103", "index.dat=latest 103"]
+    expect listed_as("SUSPICIOUS").has(4)
+      and saved_history("quest").has_pinned("auto-4.sav", :present(contents.measure("")))
+  })
+}
+
+test "a numbered save that isn't watched is one trusted capture, and so is each later one"
+    with scenarios {
+  with_autosaves(() => {
+    autosave(4)
+    is_watched = each(true, false)
+    if is_watched { _ = start_watching("/quest") }
+    for number in 4..=19 {
+      if number > 4 { autosave(number) }
+      if not is_watched { _ = output_of("capture /quest") }
+      expect output_of("show /quest {number}")
+        == "auto-{number}.sav: 9 B, written\nindex.dat: 10 B, written\n"
+      expect listed_as("trusted").last() == number and listed_as("pinned") == []
+    }
+  })
+}
