@@ -3274,3 +3274,143 @@ test "a numbered save that isn't watched is one trusted capture, and so is each 
     }
   })
 }
+
+// How a game names the saves of its players, 1 and 2.
+type Naming = by_player | in_folders | twice_numbered | in_numbered_folders
+
+fn Naming.files(self, player: Int, number: Int) -> List<Text> {
+  match self {
+    :by_player => ["slot{player}-auto-{number}.sav"]
+    :in_folders => ["{player}/auto-{number}.sav"]
+    :twice_numbered => ["slot{player}-{number}-{number * 7}.sav"]
+    :in_numbered_folders => ["{player}/save{number}/r1", "{player}/save{number}/r2"]
+  }
+}
+
+type Player = Int where 1 <= it <= 2
+type Finder = watcher | next_watcher | capture
+
+data Series { naming: Naming, has_index: Bool }
+
+fn Series.save(self, player: Player, number: Int) {
+  if @has_index { write_file("/quest/index{player}", "latest {100 + number}") }
+  for name in @naming.files(player, number) { write_file("/quest/{name}", "level {100 + number}") }
+  if number > 1 {
+    for name in @naming.files(player, number - 1) { remove_file("/quest/{name}") }
+  }
+
+  wait(10s)
+}
+
+type Turns = List<(Player, Finder)> where it.size <= 10
+
+test "whoever finds each numbered save, it's whole and trusted, and a restore changes one player's" (
+  series: Series,
+  turns: Turns,
+) with scenarios {
+  set_time_limit(120s)
+  with_game(() => {
+    for player in 1..=2 { series.save(player, 1) }
+    first = watch_quest()
+    for player in 1..=2 { series.save(player, 2) }
+    first.signal(:kill)
+
+    // This pins player 1's save, which has to stay in its slot however many follow it.
+    early = files_in("/quest")
+    _ = output_of("restore /quest 2")
+    pinned = listed_as("pinned")
+    var numbers = [2, 2]
+    for (player, finder) in turns {
+      next_number = saved_history("quest").next_number
+      var watcher = if finder is :watcher { watch_quest() } else { none }
+      numbers[player - 1] += 1
+      series.save(player, numbers[player - 1])
+      if finder is :next_watcher { watcher = watch_quest() }
+      if watcher is some(running) { running.signal(:kill) } else { _ = capture_quest() }
+      made = saved_history("quest").at_age(:newest)
+      expect made.number == next_number and made.is_trusted() and listed_as("pinned") == pinned
+      expect made.files.count((_, version) => version is not :absent) * 2 == early.size
+    }
+
+    // Player 3 begins a game, and player 1 saves, with no watcher.
+    for name in series.naming.files(3, numbers[0]) { write_file("/quest/{name}", "level 100") }
+    series.save(1, numbers[0] + 1)
+    others = files_in("/quest").filter(file => not is_player_1s(file))
+    _ = output_of("restore /quest 2")
+    expect files_in("/quest").sorted()
+      == (early.filter(file => is_player_1s(file)) + others).sorted()
+  })
+}
+
+fn is_player_1s(name: Str) -> Bool { name.bytes.first_where(byte => byte.is_digit()) == '1' }
+
+test "a numbered save stays apart unless it's new, unwatched and like just one slot's replacements"
+    with scenarios {
+  with_game(() => {
+    for name in ["slot1.sav", "auto-10.sav", "auto-99.sav", "game-10", "game-50", "moved-1"] {
+      write_file("/quest/{name}", "level 1")
+    }
+
+    watcher = start_watching("/quest")
+    write_file("/quest/slot1.sav", "level 2")
+    for (last, next) in [
+      ("auto-10.sav", "auto-11.sav"),
+      ("game-10", "game-11"),
+      ("game-50", "game-51"),
+      ("moved-1", "moved-2"),
+    ] {
+      wait(10s)
+      rename("/quest/{last}", "/quest/{next}")
+      if last != "moved-1" { write_file("/quest/{next}", "level 2") }
+    }
+
+    wait(10s)
+    write_file("/quest/auto-50.sav", "level 1")
+    wait(10s)
+    watcher.signal(:kill)
+    for name in ["slot2.sav", "game-52", "moved-3"] { write_file("/quest/{name}", "level 1") }
+    _ = output_of("capture /quest")
+    expect slots_of("quest").map(slot => slot.join(" ")) == [
+      "auto-10.sav auto-11.sav",
+      "auto-50.sav",
+      "auto-99.sav game-52 moved-3 slot2.sav",
+      "game-10 game-11",
+      "game-50 game-51",
+      "moved-1 moved-2",
+      "slot1.sav",
+    ]
+  })
+}
+
+test "a numbered save that isn't watched is suspicious if it's no sound successor" with scenarios {
+  with_autosaves(() => {
+    rename("/quest/auto-3.sav", "/quest/auto-4.sav")
+    if each(false, true) { write_file("/quest/auto-4.sav", "lev") }
+    expect output_of("capture /quest").contains("SUSPICIOUS: auto-3.sav is gone")
+    expect listed_as("pinned") == [3] and listed_as("trusted") == [1, 2, 3]
+  })
+}
+
+test "a numbered save that appears during a copy isn't left out of it" with scenarios {
+  set_time_limit(120s)
+  with_autosaves(() => {
+    write_file("/quest/index.dat", "latest 104")
+    wait(10s)
+    operation = each(1..=most_operations)
+    (_, saved) = sim.pause_at_file_operation(
+      operation,
+      1m,
+      () => run_command("capture /quest"),
+      _ => {
+        write_file("/quest/auto-4.sav", "level 105")
+        write_file("/quest/index.dat", "latest 105")
+      },
+    )
+
+    if operation == most_operations { expect saved is none }
+    for made in saved_history("quest").captures {
+      expect (made.contents_of("index.dat") == contents.measure("latest 105"))
+        == made.files.has("auto-4.sav")
+    }
+  })
+}
