@@ -1,6 +1,7 @@
 # Notes
 
 ## Open questions about the spec
+- **Whose is an unwatched numbered save, if two slots number theirs alike?** Neither's, since a restore could then remove the other's save (rule 14). It stays unsorted, and the save that it replaced counts as vanished.
 - **Does a change to a journal alone sort its database into a slot?** No, since that would part it from the other unsorted files (rule 13). So while a game writes only to its databases' -wal files, those databases are captured and restored together, with any other unsorted files and whatever changes with the journals.
 
 ## Rules that must always hold
@@ -17,11 +18,14 @@
 11. `--only` changes none of my files but those that I name, and a named database's journals.
 12. I can undo `--only` by restoring the capture that it preserved.
 13. A journal never parts files that would be captured together without it.
+14. Restoring one slot never removes another slot's save.
+15. A save that vanishes with no sound successor is suspicious, and pins the capture before it.
 
 ## Other rules
 ### Slots and logs
 - A file shares a slot with those that changed in at least half of its last five bursts. So slots that share an index file are one slot. A file that has changed only once joins just one slot.
-- Files that have never been seen to change are captured together, as "not sorted into slots yet". Only the watcher learns slots, and not from a restore or from a burst that only removes files.
+- Files that have never been seen to change are captured together, as "not sorted into slots yet". Only the watcher learns slots, apart from the numbered saves below, and not from a restore or from a burst that only removes files.
+- A sorted file that gives way to a numbered successor (see Suspicion) hands it its bursts. From then on, a new file whose name differs from the successor's only in the number that changed joins that slot, unless a watcher sees it appear. If several numbers changed at once, as in a date, any of those may differ. A watcher's first settling time counts as unwatched, and so does a burst in which Linux drops events.
 - A folder that's renamed or moved changes all of its files.
 - X-wal, X-shm and X-journal are always in X's slot, even if X isn't sorted yet.
 - When a file joins a slot, the slot's last trusted capture gains that file as it was then, if it's known to have been as in a trusted capture of its own at the time. Otherwise that capture stays without it, and so does one that a restore made.

@@ -38,6 +38,11 @@ A text save that only grows, such as a list of moves, is taken for a log after t
 
 Each game's catalog is kept twice, with checksums. If one of the two is damaged or lost, commands say so on standard error and carry on, and the next change repairs it.
 
+## Numbered saves
+A game may write auto-8.sav and remove auto-7.sav, or do the same with folders, and that raises no alarm. Once a slot's files have replaced each other like that, a new one that differs only in that number belongs to the slot, even if no watcher saw it appear. A restore of an earlier capture then preserves and removes it.
+
+**The limit:** the watcher has to have learned the slot, and one replacement has to have been captured in it first. Until then, or if two slots number their saves alike, a file that appears unwatched is captured apart, and the one that it replaced counts as vanished. So a new slot2.sav stays apart from a slot1.sav that never replaced anything. But if slot2.sav once took slot1.sav's place, an unwatched slot3.sav joins it, whatever the game meant.
+
 ## Putting back only some files
 If a game's slots share an index file, they're captured as one. To bring back one that went blank, and keep your progress in the others, name it as `show` prints it:
 

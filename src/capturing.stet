@@ -11,8 +11,10 @@ import ./stillness { Look, Stillness }
 import ./vault { Catalog, Vault }
 
 // Brings the learner up to date with which files there are. One that has gone stays in its slot for
-// as long as a capture has a copy of it.
-pub fn survey(edit turn: Vault, source: io.Folder) -> Listing {
+// as long as a capture has a copy of it. If a watcher has seen every change, a new file is left for
+// its burst to sort.
+pub fn survey(edit turn: Vault, source: io.Folder, was_watched: Bool = false) -> Listing {
+  study_captures(edit turn.catalog)
   listing = game.list(source)
   var names = turn.catalog.history.held_names()
   names.extend(listing.files.keys())
@@ -25,7 +27,17 @@ pub fn survey(edit turn: Vault, source: io.Folder) -> Listing {
   // A file that's named like a log needn't be seen to change. Its contents settle the matter.
   suspects = listing.files.keys().filter(name => logs.has_log_name(name) and learner.is_save(name))
   learner.weigh(suspects.filter_map(name => look_at(learner, source, name) catch _ { none }))
+  if not was_watched { learner.adopt(listing.files.keys()) }
   listing
+}
+
+// Learns how the game numbers its saves from any new captures, or those of an earlier build.
+fn study_captures(edit catalog: Catalog) {
+  for at, capture in catalog.history.captures {
+    if capture.number > catalog.learner.studied {
+      catalog.learner.study(capture.number, catalog.history.replacements_in(at))
+    }
+  }
 }
 
 // Teaches the learner which of a burst's files really changed, and how. A burst that only removes
@@ -100,7 +112,9 @@ fn look_at(learner: Learner, source: io.Folder, name: Str) -> Sighting? {
 // the save that has just been copied.
 pub fn fail_if_joined(turn: Vault, source: io.Folder, names: [Text]) {
   var learner = copy turn.catalog.learner
-  for name, _ in game.list(source).files { learner.notice(name, turn.catalog.history.next_number) }
+  new = game.list(source).files.keys().filter(name => not learner.knows(name))
+  for name in new { learner.notice(name, turn.catalog.history.next_number) }
+  learner.adopt(new)
   if not Set.of(names).has_all(Set.of(learner.whole_slots_of(names))) { fail Moved {} }
 }
 
@@ -170,6 +184,7 @@ pub fn capture_slot(
   if not is_news { return none }
   number = turn.catalog.history.add(Clock.now(), files, :saved, is_settled, save)
   witness_others(edit turn.catalog.stillness, source, files, number)
+  study_captures(edit turn.catalog)
   turn.catalog.history.make_room(keep)
   turn.save()
   turn.catalog.history.find(number)

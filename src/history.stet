@@ -3,6 +3,7 @@
 // Slots change as they're learned, so the rules go file by file, and never name a slot.
 import json { Json }
 import ./contents { Contents, FileSet, Loss, Version }
+import ./numbering { Replacement }
 import ./saves { Cut, Finding, Saves }
 import ./stillness { Stillness }
 import ./succession
@@ -171,6 +172,22 @@ pub fn History.newest_versions(self, names: [Text]) -> FileSet {
   }
 
   files
+}
+
+// Returns the numbered saves that the game had replaced by the capture at `at`.
+pub fn History.replacements_in(self, at: Int) -> List<Replacement> {
+  capture = @captures[at]
+  if capture.origin is not :saved or capture.files.all((_, version) => version is not :absent) {
+    return []
+  }
+
+  var was = Map<Text, Contents>()
+  for name, _ in capture.files {
+    before = @captures[..at].last_where(earlier => earlier.files.has(name)) else continue
+    if before.contents_of(name) is some(held) { was[name] = held }
+  }
+
+  numbering.replacements(was, capture.files)
 }
 
 // Passes over the captures that were taken in the middle of a burst.

@@ -3414,3 +3414,13 @@ test "a numbered save that appears during a copy isn't left out of it" with scen
     }
   })
 }
+
+test "an earlier build's captures show how a slot's saves are numbered" with scenarios {
+  with_autosaves(() => {
+    make_vault_bare()
+    for _ in 2..=3 { remove_from_catalog(`,"succession":`, "}") }
+    remove_from_catalog(`,"studied":`, "3")
+    autosave(4)
+    expect output_of("capture /quest").lines().size == 1 and listed_as("trusted") == [1, 2, 3, 4]
+  })
+}

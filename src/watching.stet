@@ -196,7 +196,8 @@ fn Watcher.check_listing(edit self, now: MonotonicTime) {
 fn Watcher.take_turn(edit self, lessons: [List<Text>]) {
   var turn = Vault.open(@options.vault, @game_path)
   source = @open_folder()
-  _ = capturing.survey(edit turn, source)
+  has_missed_changes = @owed.has("") or @bursts.is_unsettled("")
+  _ = capturing.survey(edit turn, source, was_watched: not has_missed_changes)
   for burst in lessons {
     capturing.learn(edit turn, source, @whole_burst(burst, turn.catalog.learner))
   }
