@@ -130,12 +130,12 @@ The proofs are about one run of the program, and take the disk at its word. They
 **Restoring**
 
 A restore makes a plan, gets its copies ready and preserves the slot, and then replaces the files.
-- The plan puts back all that the capture has of the chosen slots. Otherwise it only removes newer files of those slots.
+- The plan puts back all that the capture has of the chosen slots. Otherwise it only removes newer files of those slots, and the journals of databases that the capture has or that are newer.
 - With `--only`, the plan has just the named files and any of their journals that are in the slot, as the capture has them. It goes ahead only if the capture has a copy of each named file.
 - The replacing starts only after the slot has been copied, pinned and saved in the catalog. It touches no save outside the plan, and is recorded as finished only once it has been through all of it.
 - The game's own folder is never removed for being empty.
 - *Checked on every restore:* each copy has its digest, and each named file is in a slot. Each file that's replaced is still as it was preserved, even after it has been moved away, and is then closed, where the system can tell.
-- *Only tested:* that getting ready and preserving change none of your files, that each copy lands under the right name, and undoing. So are matching the names that you type, refusing a log, which files count as newer, and which folders it has emptied.
+- *Only tested:* that getting ready and preserving change none of your files, that each copy lands under the right name, and undoing. So are matching the names that you type, refusing a log, which files count as newer or as journals, that those journals are removed, and which folders it has emptied.
 
 **Writing**
 - Nothing writes to a file except the `restore` command and the vault's own functions. That the vault's functions stay inside the vault isn't proved.
@@ -143,7 +143,7 @@ A restore makes a plan, gets its copies ready and preserves the slot, and then r
 The rules on pins and trust rely on each capture having a number of its own. That's checked whenever a catalog is read, and proved to stay so.
 
 ## What's only tested
-Learning slots and logs, the watcher's timing and which slots it captures, the list, finding a deleted folder's game, files and folders that can't be read, and everything that the disk does. The tests let a game write at each step of a capture and of a restore, run two commands at once, try kills, power cuts and a failing disk, damage each record in generated ways, play generated rhythms of writes that never rest, compare generated saves, restores and trust with a plain model of what's left behind, and check the rules after each step of generated mixes of play, crashes and commands, all on a simulated machine. The scripts in test/ use real files and real events.
+Learning slots and logs, keeping journals and numbered saves in the right slot, the watcher's timing and which slots it captures, the list, finding a deleted folder's game, files and folders that can't be read, and everything that the disk does. The tests let a game write at each step of a capture and of a restore, run two commands at once, try kills, power cuts and a failing disk, damage each record in generated ways, play generated rhythms of writes that never rest, compare generated saves, restores and trust with a plain model of what's left behind, and check the rules after each step of generated mixes of play, crashes and commands, all on a simulated machine. The scripts in test/ use real files and real events, and slow/world.sh times a world of 40,000 files.
 
 FAT and exFAT cards promise less than other disks. A power cut there can damage the vault, so keep it on another kind. On any disk, quit the game before a restore: if it saves in the very instant that its file is replaced, and the restore is killed or can't read that file just then, that save is lost.
 

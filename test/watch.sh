@@ -40,6 +40,34 @@ await 'SUSPICIOUS: world.sav is blank'
 test "$(cat game/hero.sav game/world.sav)" = "$(printf 'level 2\nlevel 2')"
 test "$(echo $(ls -A game))" = 'game.log hero.sav world.sav'
 
+# A game renames its last numbered folder, to remove it or to reuse it. Its last save isn't watched.
+write_folder() {
+  mkdir -p "numbered/save$1"
+  echo "level $1" | tee "numbered/save$1/a" > "numbered/save$1/b"
+}
+write_folder 1
+: > said
+timeout 300 "$PROGRAM" --vault vault watch numbered --settle 2s >> said 2>&1 &
+second_watcher=$!
+trap 'kill "$watcher" "$second_watcher"' EXIT
+await 'capture 1:'
+write_folder 2
+mv numbered/save1 numbered/old
+rm -r numbered/old
+await 'capture 2:'
+mv numbered/save2 numbered/save3
+write_folder 3
+await 'capture 3:'
+kill "$second_watcher"
+wait "$second_watcher" || true
+trap 'kill "$watcher"' EXIT
+mv numbered/save3 numbered/save4
+write_folder 4
+"$PROGRAM" --vault vault capture numbered --settle 50ms
+test "$("$PROGRAM" --vault vault list numbered | sed 1,2d | sed 's/.* //' | xargs)" = 'trusted trusted trusted trusted'
+"$PROGRAM" --vault vault restore numbered 1
+test "$(ls -A numbered)" = save1
+
 # An emulator rewrites its save many times in each settling time, until it's told to stop.
 mkdir emulator
 echo 'frame 1000' > emulator/game.srm
