@@ -102,6 +102,13 @@ pub fn plan(learner: Learner, capture: Capture, slots: [Slot]) -> Plan {
           or learner.is_newer_than(learner.owner_of(name), capture.number)))
   }
 
+  // A database is never put back beside a journal from another save.
+  claim every slot in slots {
+    every name in slot.files {
+      if capture.files.has(learner.owner_of(name)) { result.targets.has(name) }
+    }
+  }
+
   var made = Plan { slots: slots.map(slot => copy slot.files) }
   for at, slot in slots {
     // Without this, the proof takes a long search.
