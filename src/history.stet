@@ -596,6 +596,23 @@ pub fn History.add(
       }
     }
 
+    // Without these two, the proof takes a long search.
+    invariant every done, _ in files {
+      if not _rest.has(done)
+          and @last_good(done) is some(at)
+          and loss_since(@captures, at, done, files, since_good) is not none {
+        @pinned.has(@captures[at].number) and warnings.size > 0
+      }
+    }
+
+    invariant every done, _ in files {
+      if not _rest.has(done)
+          and @previous(done) is some(at)
+          and loss_since(@captures, at, done, files, since_previous) is not none {
+        @pinned.has(@captures[at].number) and warnings.size > 0
+      }
+    }
+
     invariant every warning in warnings { files.has(warning.file) }
     invariant if is_healthy { @pinned == old @pinned }
     invariant if is_healthy and warnings.size > 0 {
