@@ -1,33 +1,23 @@
 # Notes
 
-## Open questions about the spec
-- **Whose is an unwatched numbered save, if two slots number theirs alike?** Neither's, since a restore could then remove the other's save (rule 14). It stays unsorted, and the save that it replaced counts as vanished.
-- **Does a change to a journal alone sort its database into a slot?** No, since that would part it from the other unsorted files (rule 13). So while a game writes only to its databases' -wal files, those databases are captured and restored together, with any other unsorted files and whatever changes with the journals.
-
 ## Rules that must always hold
 1. A settled capture is never a mix of two saves. Any copy is thrown away and tried again if one of its files is seen to change meanwhile.
-2. When a file of my save suddenly shrinks, goes blank or vanishes, the capture before it is pinned, and it stays until I release it.
-3. A suspicious save never pushes out my last trusted one.
-4. Restoring never costs me what I have now: that's safely in the vault before any file is touched.
+2. When a file of my save suddenly shrinks, goes blank or vanishes with no sound successor, the new capture is suspicious, and the one before it is pinned. So is the last whole save before one that was cut short. A pinned capture stays until I release it.
+3. A suspicious or unsettled save never pushes out a trusted one.
+4. Unless I say so, a new capture isn't trusted if its save hadn't settled, or while a file of its slot is left behind, even after a restart or a kill.
 5. A capture in the list gives back exactly the bytes that were captured, even after a kill or a power cut. If a copy is damaged, the restore is refused.
-6. Only a restore writes in my game's folder, and only to the slot that I asked for.
-7. One damaged record in the vault never loses me a capture, or gives me a wrong one.
-8. A save that hadn't settled is never trusted unless I say so, and never pushes out a trusted one.
-9. While a file is left behind, no new capture of its slot is trusted unless I say so, even after a restart or a kill.
-10. The last whole save before one that was cut short stays until I release it.
-11. `--only` changes none of my files but those that I name, and a named database's journals.
-12. I can undo `--only` by restoring the capture that it preserved.
-13. A journal never parts files that would be captured together without it.
-14. Restoring one slot never removes another slot's save.
-15. A save that vanishes with no sound successor is suspicious, and pins the capture before it.
+6. One damaged record in the vault never loses me a capture, or gives me a wrong one.
+7. Restoring never costs me what I have now. That's safely in the vault before any file is touched, and I can undo `--only` by restoring the capture that it preserved.
+8. Only a restore writes in my game's folder, and only to the slot that I asked for, so it never removes another slot's save. `--only` changes none of my files but those that I name, and a named database's journals.
+9. A journal never parts files that would be captured together without it.
 
 ## Other rules
 ### Slots and logs
 - A file shares a slot with those that changed in at least half of its last five bursts. So slots that share an index file are one slot. A file that has changed only once joins just one slot.
 - Files that have never been seen to change are captured together, as "not sorted into slots yet". Only the watcher learns slots, apart from the numbered saves below, and not from a restore or from a burst that only removes files.
-- A sorted file that gives way to a numbered successor (see Suspicion) hands it its bursts. From then on, a new file whose name differs from the successor's only in the number that changed joins that slot, unless a watcher sees it appear. If several numbers changed at once, as in a date, any of those may differ. A watcher's first settling time counts as unwatched, and so does a burst in which Linux drops events.
+- A sorted file that gives way to a numbered successor (see Suspicion) hands it its bursts. From then on, a new file whose name differs from the successor's only in the number that changed joins that slot, unless a watcher sees it appear. If several numbers changed at once, as in a date, any of those may differ. A watcher's first settling time counts as unwatched, and so does a burst in which Linux drops events. If two slots number their saves alike, an unwatched one joins neither. It stays unsorted, and the save that it replaced counts as vanished.
 - A folder that's renamed or moved changes all of its files.
-- X-wal, X-shm and X-journal are always in X's slot, even if X isn't sorted yet.
+- X-wal, X-shm and X-journal are always in X's slot, even if X isn't sorted yet. A change to a journal alone doesn't sort its database into a slot.
 - When a file joins a slot, the slot's last trusted capture gains that file as it was then, if it's known to have been as in a trusted capture of its own at the time. Otherwise that capture stays without it, and so does one that a restore made.
 - A text file is a log if it's named \*.log, \*.log.\*, log.txt or \*_log.txt. So is one without "sav" in its name that has been appended to three times while no save changed, with no rewrite in between. It stays a log until it's marked otherwise. Logs are neither captured nor restored.
 - Links inside a game's folder aren't followed, and folders that can't be read are left out. Both are reported by `capture`, and when a watch starts. A file that can't be read stops its slot from being captured or restored, until it's marked as a log. So does a captured file whose folder can no longer be read. Neither counts as vanished.
