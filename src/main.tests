@@ -99,17 +99,32 @@ test "old captures make way, and their copies go with them" with scenarios {
 // So many that every command here ends first.
 const most_operations = 400
 
+// Runs `work`, and holds the program just before that file operation while `meanwhile` runs.
+// Returns both results. The second is none if the work ended first.
+fn pause_at<A, B>(
+  operation: Int,
+  work: concurrent fn() -> A,
+  meanwhile: concurrent fn(Int) -> B,
+) -> (A, B?) {
+  (done, interruption) = sim.pause_at_file_operation(operation, 1m, work, meanwhile)
+  if operation == most_operations { expect interruption is none }
+  (done, interruption)
+}
+
+// Repeats the test for each file operation that the program makes during `work`, with `meanwhile`
+// just before it.
+fn at_each_operation<A, B>(work: concurrent fn() -> A, meanwhile: concurrent fn() -> B) -> (A, B?) {
+  pause_at(each(1..=most_operations), work, _ => meanwhile())
+}
+
+// Runs a command, and kills it just before that file operation.
+fn kill_at(operation: Int, arguments: Str) {
+  _ = pause_at(operation, () => run_command(arguments), caller => sim.kill(caller))
+}
+
 test "a save during a capture is never mixed with the one before" with scenarios {
   with_game(() => {
-    operation = each(1..=most_operations)
-    (ran, saved) = sim.pause_at_file_operation(
-      operation,
-      1m,
-      () => run_command("capture /game"),
-      _ => save_level(2),
-    )
-
-    if operation == most_operations { expect saved is none }
+    (ran, _) = at_each_operation(() => run_command("capture /game"), () => save_level(2))
     expect ran == CommandResult { stdout: "capture 1: hero.sav, world.sav\n" }
     expect copies() is ["hero 1", "world 1"] | ["hero 2", "world 2"]
   })
@@ -117,18 +132,14 @@ test "a save during a capture is never mixed with the one before" with scenarios
 
 test "a save that adds a file during a capture isn't captured without it" with scenarios {
   with_game(() => {
-    operation = each(1..=most_operations)
-    (ran, saved) = sim.pause_at_file_operation(
-      operation,
-      1m,
+    (ran, _) = at_each_operation(
       () => run_command("capture /game"),
-      _ => {
+      () => {
         save_level(2)
         write_file("/game/pets.sav", "pets 2")
       },
     )
 
-    if operation == most_operations { expect saved is none }
     expect ran.exit_code == 0
     expect copies() is ["hero 1", "world 1"] | ["hero 2", "pets 2", "world 2"]
   })
@@ -207,18 +218,14 @@ test "whichever command copies a save, and whatever file that adds, no capture h
     _ = output_of("capture /game")
     save_level(2)
     (copier, newcomer) = (each(Copier.all), each(Newcomer.all))
-    operation = each(1..=most_operations)
-    (_, saved) = sim.pause_at_file_operation(
-      operation,
-      1m,
+    _ = at_each_operation(
       () => run_command(copier.arguments),
-      _ => {
+      () => {
         save_level(3)
         write_file("/game/{newcomer.path}", "new")
       },
     )
 
-    if operation == most_operations { expect saved is none }
     for made in saved_history().captures {
       if made.contents_of("world.sav") == contents.measure("world 3") {
         expect made.contents_of(newcomer.path) == contents.measure("new")
@@ -231,15 +238,7 @@ test "the watcher never mixes two saves, even if the game pauses between its fil
   with_game(() => {
     watcher = start_watching()
     save_level(2)
-    operation = each(1..=most_operations)
-    (_, began) = sim.pause_at_file_operation(
-      operation,
-      1m,
-      () => wait(4s),
-      _ => write_file("/game/hero.sav", "hero 3"),
-    )
-
-    if operation == most_operations { expect began is none }
+    (_, began) = at_each_operation(() => wait(4s), () => write_file("/game/hero.sav", "hero 3"))
     if began is none { return }
     write_file("/game/world.sav", "world 3")
     wait(10s)
@@ -538,12 +537,7 @@ test "whatever fails during a restore, nothing is lost, and a mix is owned up to
 fn interrupt_restore(arguments: Str = "1") {
   next_number = saved_history().next_number
   for operation in 1..=most_operations {
-    _ = sim.pause_at_file_operation(
-      operation,
-      1m,
-      () => run_command("restore /game {arguments}"),
-      caller => sim.kill(caller),
-    )
+    kill_at(operation, "restore /game {arguments}")
     past = saved_history()
     if past.next_number > next_number and not past.restoring.is_empty() { return }
   }
@@ -584,15 +578,10 @@ test "a save during a restore is never lost" with scenarios {
     _ = output_of("capture /game")
     save_level(2)
     number = each(1, 2)
-    operation = each(1..=most_operations)
-    (_, saved) = sim.pause_at_file_operation(
-      operation,
-      1m,
+    (_, saved) = at_each_operation(
       () => run_command("restore /game {number}"),
-      _ => write_file("/game/world.sav", "world 3"),
+      () => write_file("/game/world.sav", "world 3"),
     )
-
-    if operation == most_operations { expect saved is none }
     expect saved is none or read_file("/game/world.sav") == "world 3" or copies().has("world 3")
   })
 }
@@ -602,14 +591,10 @@ test "a save during a restore isn't lost on a disk that can't swap names" with s
     scenarios.main_host().edit_disk(disk => disk.supports_swaps = false)
     _ = output_of("capture /game")
     save_level(2)
-    operation = each(1..=most_operations)
-    (_, saved) = sim.pause_at_file_operation(
-      operation,
-      1m,
+    (_, saved) = at_each_operation(
       () => run_command("restore /game 1"),
-      _ => write_file("/game/world.sav", "world 3"),
+      () => write_file("/game/world.sav", "world 3"),
     )
-
     expect saved is none or read_file("/game/world.sav") == "world 3" or copies().has("world 3")
   })
 }
@@ -620,14 +605,10 @@ test "a restore doesn't take a file away from a game that has just opened it" wi
     scenarios.main_host().edit_disk(disk => disk.supports_swaps = can_swap)
     _ = output_of("capture /game")
     save_level(2)
-    operation = each(1..=most_operations)
-    (_, opened) = sim.pause_at_file_operation(
-      operation,
-      1m,
+    (_, opened) = at_each_operation(
       () => run_command("restore /game 1"),
-      _ => scenarios.main_host().run_function(() => io.open_to_write("/game/world.sav")),
+      () => scenarios.main_host().run_function(() => io.open_to_write("/game/world.sav")),
     )
-
     if opened is some(file) {
       scenarios.main_host().run_function(() => file.write_at(0, "world 3"))
       expect read_file("/game/world.sav") == "world 3"
@@ -1744,9 +1725,7 @@ test "a copy in a pause is thrown away if the game writes during it" with scenar
     watcher = start_watching()
     save_every(1s, 30)
     save_level(2)
-    operation = each(1..=most_operations)
-    (_, began) = sim.pause_at_file_operation(operation, 1m, () => wait(1s), _ => save_level(3))
-    if operation == most_operations { expect began is none }
+    _ = at_each_operation(() => wait(1s), () => save_level(3))
     wait(10s)
     expect news(watcher).any(line => line.ends_with(" - unsettled"))
     expect captured_levels() is [1, 2, 2] | [1, 2, 3] | [1, 3, 3]
@@ -2080,16 +2059,7 @@ test "so does one that's killed twice, and then run again" with scenarios {
   with_game(() => {
     staying = lay_out([(:deeper, :newer), (:other, :gone)])
     operation = each(1..=most_operations)
-    for _ in 0..2 {
-      (_, killed) = sim.pause_at_file_operation(
-        operation,
-        1m,
-        () => run_command("restore /game 2"),
-        caller => sim.kill(caller),
-      )
-      if operation == most_operations { expect killed is none }
-    }
-
+    for _ in 0..2 { kill_at(operation, "restore /game 2") }
     _ = output_of("restore /game 2")
     expect game_folders() == staying and staying == ["other"]
   })
@@ -2254,15 +2224,7 @@ test "a restore finds the save before it, and its own writes don't count, even i
   with_game(() => {
     _ = save_letters("abc", 1)
     write_letters("bc", 2)
-    operation = each(1..=most_operations)
-    (_, killed) = sim.pause_at_file_operation(
-      operation,
-      1m,
-      () => run_command("restore /quest 1"),
-      caller => sim.kill(caller),
-    )
-
-    if operation == most_operations { expect killed is none }
+    kill_at(each(1..=most_operations), "restore /quest 1")
     if not output_of("list").contains("preserved") { return }
     expect shown_as("written", 2) == "bc"
     is_unfinished = output_of("list").contains("didn't finish")
@@ -2939,15 +2901,10 @@ test "a save of another file during `--only` stays, and is captured" with scenar
   with_game(() => {
     _ = output_of("capture /game")
     save_level(2)
-    operation = each(1..=most_operations)
-    (_, saved) = sim.pause_at_file_operation(
-      operation,
-      1m,
+    (_, saved) = at_each_operation(
       () => run_command("restore /game 1 --only hero.sav"),
-      _ => write_file("/game/world.sav", "world 3"),
+      () => write_file("/game/world.sav", "world 3"),
     )
-
-    if operation == most_operations { expect saved is none }
     if saved is none { return }
     _ = output_of("capture /game")
     expect read_file("/game/world.sav") == "world 3" and copies().has("world 3")
@@ -3396,18 +3353,14 @@ test "a numbered save that appears during a copy isn't left out of it" with scen
   with_autosaves(() => {
     write_file("/quest/index.dat", "latest 104")
     wait(10s)
-    operation = each(1..=most_operations)
-    (_, saved) = sim.pause_at_file_operation(
-      operation,
-      1m,
+    _ = at_each_operation(
       () => run_command("capture /quest"),
-      _ => {
+      () => {
         write_file("/quest/auto-4.sav", "level 105")
         write_file("/quest/index.dat", "latest 105")
       },
     )
 
-    if operation == most_operations { expect saved is none }
     for made in saved_history("quest").captures {
       expect (made.contents_of("index.dat") == contents.measure("latest 105"))
         == made.files.has("auto-4.sav")
