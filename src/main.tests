@@ -6,7 +6,7 @@ import server/scenarios {
   CommandResult, HostProcess, read_file, remove_file, run_command, start_command, wait, write_file,
 }
 
-import ./contents { FileSet }
+import ./contents { FileSet, Version }
 import ./helpers { file_set }
 
 fn with_game(scene: fn()) {
@@ -369,7 +369,17 @@ test "a log that's named like one is never captured" with scenarios {
   })
 }
 
-fn game_files() -> (Text?, Text?) { (read_file("/game/hero.sav"), read_file("/game/world.sav")) }
+// Returns the text of each file below a folder, by its name there.
+fn files_in(folder: Str) -> Map<Text, Text> {
+  Map.of_pairs(scenarios.main_host().edit_disk(disk => disk.files.filter_map((path, bytes) => {
+    (copy try path.strip_prefix("{folder}/"), bytes.utf8_lossy())
+  })))
+}
+
+fn hero_and_world() -> (Text?, Text?) {
+  files = files_in("/game")
+  (files.get("hero.sav"), files.get("world.sav"))
+}
 
 test "a restore preserves what's there, even if it was never captured, so it can be undone"
     with scenarios {
@@ -378,10 +388,10 @@ test "a restore preserves what's there, even if it was never captured, so it can
     save_level(2)
     expect output_of("restore /game 1")
       == "preserved what was there as capture 2\nrestored capture 1: hero.sav, world.sav\n"
-    expect game_files() == ("hero 1", "world 1")
+    expect hero_and_world() == ("hero 1", "world 1")
     expect output_of("list").contains("trusted; pinned; preserved before a restore\n")
     _ = output_of("restore /game 2")
-    expect game_files() == ("hero 2", "world 2")
+    expect hero_and_world() == ("hero 2", "world 2")
     expect run_command("restore /game 9") == refusal("there's no capture 9")
   })
 }
@@ -399,7 +409,7 @@ test "one slot is restored beside a watcher, and the other keeps its progress" w
       == refusal("capture 1 spans 2 slots, so add --slot FILE or --all")
     _ = output_of("restore /game 1 --slot hero.sav")
     wait(2m)
-    expect game_files() == ("hero 1", "world 1") and read_file("/game/other.sav") == "other 2"
+    expect hero_and_world() == ("hero 1", "world 1") and read_file("/game/other.sav") == "other 2"
     expect news(watcher).size == 2 and watcher.stderr() == ""
   })
 }
@@ -433,7 +443,7 @@ test "a damaged copy stops the restore before it changes anything" with scenario
     save_level(2)
     edit_vault((_, bytes) => if bytes == "world 1" { copy "world ?".bytes } else { bytes })
     expect run_command("restore /game 1") == refusal("the vault's copy of world.sav is damaged")
-    expect game_files() == ("hero 2", "world 2")
+    expect hero_and_world() == ("hero 2", "world 2")
   })
 }
 
@@ -484,7 +494,7 @@ fn restore_each() -> List<(Text?, Text?)> {
   numbers = output_of("list /game").lines().filter_map(line => line.words().first()?.to_int())
   numbers.map(number => {
     _ = output_of("restore /game {number}")
-    game_files()
+    hero_and_world()
   })
 }
 
@@ -520,7 +530,7 @@ test "whatever fails during a restore, nothing is lost, and a mix is owned up to
     wait(10s)
     ran = simulate(() => run_command("restore /game 1"))
     scenarios.power_loss()
-    left = game_files()
+    left = hero_and_world()
     if ran.exit_code == 0 { expect left == ("hero 1", "world 1") }
     if left != ("hero 1", "world 1") and left != ("hero 2", "world 2") {
       expect output_of("list").contains("The restore of capture 1 didn't finish")
@@ -528,7 +538,8 @@ test "whatever fails during a restore, nothing is lost, and a mix is owned up to
     }
 
     _ = output_of("restore /game 1")
-    expect game_files() == ("hero 1", "world 1") and not output_of("list").contains("didn't finish")
+    expect hero_and_world() == ("hero 1", "world 1")
+      and not output_of("list").contains("didn't finish")
     expect restore_each().has(("hero 2", "world 2"))
   })
 }
@@ -668,7 +679,7 @@ test "a catalog that gives one number to two captures is refused" with scenarios
     edit_vault((_, bytes) => bytes.replace(`"number":2`, `"number":1`))
     ran = run_command(each("capture /game", "restore /game 1", "trust /game 1", "list"))
     expect ran.exit_code == 1 and ran.stderr.contains("its captures are misnumbered")
-    expect game_files() == ("hero 2", "world 2") and copies().size == 4
+    expect hero_and_world() == ("hero 2", "world 2") and copies().size == 4
   })
 }
 
@@ -787,7 +798,7 @@ test "a restore is refused if what's there can't be read, and so can't be preser
     ran = run_command("restore /game 1")
     expect ran.exit_code == 1 and ran.stderr.ends_with("access is denied\n")
     set_mode(path, full_access)
-    expect game_files() == ("hero 2", "world 2") and read_file("/game/locked/a.sav") == "a 2"
+    expect hero_and_world() == ("hero 2", "world 2") and read_file("/game/locked/a.sav") == "a 2"
     expect not output_of("list").contains("didn't finish")
   })
 }
@@ -862,7 +873,7 @@ test "however a game has rearranged its files, each capture can be restored to a
     for level, layout in layouts {
       remove_tree("/game")
       _ = output_of("restore /game {level + 1}")
-      expect game_files() == ("hero {level}", "world {level}")
+      expect hero_and_world() == ("hero {level}", "world {level}")
       if layout.path is some(path) { expect read_file(path) == "map {level}" }
     }
   })
@@ -872,7 +883,7 @@ test "however a game has rearranged its files, each capture can be restored to a
 fn restored_over_level_9(number: Int) -> (Text?, Text?) {
   save_level(9)
   _ = output_of("restore /game {number}")
-  game_files()
+  hero_and_world()
 }
 
 test "a file that joins a slot is added to its last good capture, if it was the same then"
@@ -1010,10 +1021,10 @@ test "a restore removes a file that has joined the slot since, and undoing it br
     wait(10s)
     watcher.signal(:kill)
     _ = output_of("restore /game 1")
-    expect game_files() == ("hero 1", "world 1") and read_file("/game/pets.sav") is none
+    expect hero_and_world() == ("hero 1", "world 1") and read_file("/game/pets.sav") is none
     expect read_file("/game/game.log") == "saved\n"
     _ = output_of("restore /game 3")
-    expect game_files() == ("hero 2", "world 2") and read_file("/game/pets.sav") == "pets 2"
+    expect hero_and_world() == ("hero 2", "world 2") and read_file("/game/pets.sav") == "pets 2"
   })
 }
 
@@ -1044,7 +1055,7 @@ test "a catalog that's cut short is refused, and neither it nor a copy is replac
       expect ran.exit_code == 1 and ran.stderr.contains("is damaged")
     }
 
-    expect copies() == ["hero 1", "world 1"] and game_files() == ("hero 2", "world 2")
+    expect copies() == ["hero 1", "world 1"] and hero_and_world() == ("hero 2", "world 2")
   })
 }
 
@@ -1167,9 +1178,19 @@ type Action =
 
 type Actions = List<Action> where it.size <= 14
 
-fn on_disk() -> FileSet {
-  texts = SaveFile.all.map(file => read_file("/game/{file.path}"))
-  file_set(SaveFile.all.map(file => (file.path, texts[Int(file)].map(text => text[..]))))
+// Returns /game's saves as a capture of all of them would have them.
+fn save_versions() -> FileSet {
+  files = files_in("/game")
+  Map.of(
+    SaveFile.all,
+    file => (
+      copy file.path,
+      match files.get(file.path) {
+        some(text) => Version.present(contents.measure(text))
+        none => Version.absent
+      },
+    ),
+  )
 }
 
 fn is_part_of(part: FileSet, whole: FileSet) -> Bool {
@@ -1184,16 +1205,16 @@ fn History.at_age(self, age: Age) -> Capture {
   }
 }
 
-fn History.has_pinned(self, name: Str, version: contents.Version) -> Bool {
+fn History.has_pinned(self, name: Str, version: Version) -> Bool {
   @captures.any(made => @pinned.has(made.number) and made.files.get(name) == version)
 }
 
 // Each file that the restore changed is as in the capture or is gone, and can be had back. What the
 // restore says of a file is true.
 fn restore_and_check(source: Capture, file: SaveFile) {
-  was = on_disk()
+  was = save_versions()
   ran = run_command("restore /game {source.number} --slot {file.path}")
-  now = on_disk()
+  now = save_versions()
   if ran.exit_code != 0 {
     expect ran.stderr.contains("isn't in any of") or ran.stderr.contains("has only logs")
     expect now == was
@@ -1219,20 +1240,20 @@ fn restore_only_and_check(
   is_undone: Bool,
   edit states: List<FileSet>,
 ) {
-  (was, past) = (on_disk(), saved_history())
+  (was, past) = (save_versions(), saved_history())
   ran = run_command("restore /game {source.number} --only {names.join(" --only ")}")
   if ran.exit_code != 0 {
     expect ran.stderr.contains("is a log") or names.any(name => source.contents_of(name) is none)
-    expect on_disk() == was
+    expect save_versions() == was
     return
   }
 
-  for name, version in on_disk() {
+  for name, version in save_versions() {
     expect version == if names.has(name) { source.files[name] } else { was[name] }
   }
 
   restored = saved_history().find(past.next_number + 1) else panic("the restore isn't listed")
-  expect is_part_of(restored.files, on_disk()) and names.all(name => restored.files.has(name))
+  expect is_part_of(restored.files, save_versions()) and names.all(name => restored.files.has(name))
   if restored.rest is :settled and not is_part_of(restored.files, source.files) {
     expect saved_history().captures.any(made => {
       made.number < restored.number
@@ -1242,9 +1263,9 @@ fn restore_only_and_check(
   }
 
   if not is_undone { return }
-  states.push(on_disk())
+  states.push(save_versions())
   _ = output_of("restore /game {past.next_number} --all")
-  expect on_disk() == was
+  expect save_versions() == was
 }
 
 // Adds to `states` any that the files only pass through.
@@ -1289,11 +1310,11 @@ fn play_out(actions: [Action]) {
     _ = output_of("capture /game")
     var watcher: HostProcess? = start_command("--keep 2 watch /game")
     wait(10s)
-    var states: List<FileSet> = [on_disk()]
+    var states: List<FileSet> = [save_versions()]
     for turn, action in actions {
       past = saved_history()
       action.perform(turn + 2, past, edit watcher, edit states)
-      state = on_disk()
+      state = save_versions()
       if action is not :play(_, _)
           | :crash(_, _)
           | :delete(_)
@@ -1303,7 +1324,7 @@ fn play_out(actions: [Action]) {
       }
 
       wait(10s)
-      expect on_disk() == state
+      expect save_versions() == state
       states.push(state)
       check_change(past, saved_history(), action)
       held = Set.of(copies().map(text => contents.measure(text)))
@@ -1386,7 +1407,7 @@ test "a name that's damaged in the catalog isn't restored as it stands" with sce
     _ = output_of("capture /game")
     garble_catalog("hero.sav", "herm.sav")
     ran = run_command("restore /game 1")
-    expect game_files() == ("hero 1", "world 1") and read_file("/game/herm.sav") is none
+    expect hero_and_world() == ("hero 1", "world 1") and read_file("/game/herm.sav") is none
     expect ran.exit_code == 0 and ran.stderr.contains("damaged")
   })
 }
@@ -1495,7 +1516,7 @@ test "damage to any one record is reported, costs nothing, and is repaired by th
     capture_a_loss()
     count = records_of("game").size
     expected = run_command(errand.arguments)
-    (listed, files, held) = (undated_list(), game_files(), copies())
+    (listed, files, held) = (undated_list(), hero_and_world(), copies())
   })
 
   for at in 0..count {
@@ -1506,7 +1527,7 @@ test "damage to any one record is reported, costs nothing, and is repaired by th
       expect ran.exit_code == 0 and ran.stdout == expected.stdout
       expect ran.stderr.lines() is [line] and line.contains("damaged")
       if not errand.changes_the_vault { _ = run_command("unpin /game 2") }
-      expect undated_list() == listed and game_files() == files
+      expect undated_list() == listed and hero_and_world() == files
       expect copies().filter(text => not text.starts_with("level")) == held
 
       // The repair has brought back the protection too.
@@ -1632,7 +1653,7 @@ fn play_restlessly(rhythm: Rhythm, time: Duration) -> List<FileSet> {
     beat = rhythm[states.size % rhythm.size]
     if beat.writes_hero { write_file("/game/hero.sav", "hero {100 + states.size}") }
     if beat.writes_world { write_file("/game/world.sav", "world {100 + states.size}") }
-    states.push(on_disk())
+    states.push(save_versions())
     wait(100ms * beat.gap)
     played += 100ms * beat.gap
   }
@@ -1668,18 +1689,27 @@ test "whatever its rhythm, a slot that doesn't rest is captured on time, and tru
     expect Clock.now() - last <= 60s
     wait(10s)
     past = saved_history()
-    expect past.at_age(:newest).is_trusted() and is_part_of(past.at_age(:newest).files, on_disk())
+    expect past.at_age(:newest).is_trusted()
+      and is_part_of(past.at_age(:newest).files, save_versions())
     expect past.pinned.is_empty() and watcher.stderr() == ""
   })
 }
 
-// Rewrites hero.sav and then world.sav, over and over.
-fn save_every(gap: Duration, count: Int) {
-  for level in 100..100 + count {
-    write_file("/game/hero.sav", "hero {level}")
-    wait(gap / 10)
-    write_file("/game/world.sav", "world {level}")
-    wait(gap - gap / 10)
+// Plays a game that saves that many times, a gap apart. It takes a tenth of the gap from one file
+// to the next. At the default gap, 35 saves last long enough to be captured in a pause.
+fn keep_saving(
+  count: Int,
+  gap: Duration = 1s,
+  paths: [Str] = ["/game/hero.sav", "/game/world.sav"],
+  first_level: Int = 500,
+) {
+  for level in first_level..first_level + count {
+    for at, path in paths {
+      if at > 0 { wait(gap / 10) }
+      write_file(path, "{path.cut_last('/').1?.trim_suffix(".sav") else path} {level}")
+    }
+
+    wait(gap - gap / 10 * (paths.size - 1))
   }
 }
 
@@ -1688,7 +1718,7 @@ test "files that are restless from the start stay in one slot, and each unrest i
   with_game(() => {
     watcher = start_watching()
     for _ in 0..2 {
-      save_every(1s, 35)
+      keep_saving(35)
       wait(10s)
     }
 
@@ -1707,7 +1737,7 @@ test "a restless slot isn't captured if it never pauses, or if it's as it was" w
   with_game(() => {
     watcher = start_watching()
     if each(false, true) {
-      save_every(250ms, 300)
+      keep_saving(300, gap: 250ms)
     } else {
       for _ in 0..75 {
         write_file("/game/hero.sav", "hero 1")
@@ -1723,7 +1753,7 @@ test "a copy in a pause is thrown away if the game writes during it" with scenar
   set_time_limit(120s)
   with_game(() => {
     watcher = start_watching()
-    save_every(1s, 30)
+    keep_saving(30)
     save_level(2)
     _ = at_each_operation(() => wait(1s), () => save_level(3))
     wait(10s)
@@ -1739,10 +1769,10 @@ test "a restless slot that can't be captured is tried again, and not at every pa
     vault_folder = copy records_of("game")[0].trim_suffix("/catalog.json")
     locked = system.any_path(each(vault_folder, "{vault_folder}/copies"))
     set_mode(locked, no_access)
-    save_every(1s, 100)
+    keep_saving(100)
     expect 1 <= watcher.stderr().lines().size <= 10
     set_mode(locked, full_access)
-    save_every(1s, 40)
+    keep_saving(40)
     expect news(watcher).last()?.ends_with("hero.sav, world.sav - unsettled") == true
   })
 }
@@ -1780,14 +1810,6 @@ type Saves = Int where 1 <= it <= 70
 type Delay = Int where 0 <= it <= 9
 type Interruptions = List<Interruption> where it.size <= 3
 
-fn keep_saving(edit level: Int, count: Int) {
-  for _ in 0..count {
-    level += 1
-    wait(1s)
-    save_level(level)
-  }
-}
-
 test "whatever the player does while a game keeps saving, none of its saves is trusted" (
   interruptions: Interruptions,
 ) with scenarios {
@@ -1796,15 +1818,18 @@ test "whatever the player does while a game keeps saving, none of its saves is t
     watcher = start_watching()
     _ = output_of("mark /game world.sav log")
     wait(1m)
-    var level = 100
-    for step in interruptions {
-      keep_saving(edit level, step.saves)
+    for at, step in interruptions {
+      level = 100 * (at + 1)
+      wait(1s)
+      keep_saving(step.saves - 1, first_level: level)
+      save_level(level + step.saves)
       wait(100ms * step.delay)
       if step.meddling is :watch_again { watcher.signal(:kill) }
       _ = start_command(step.meddling.arguments)
     }
 
-    keep_saving(edit level, 70)
+    wait(1s)
+    keep_saving(70)
 
     // A restore puts the first save back, and another restore may then preserve it.
     first = file_set([("hero.sav", "hero 1"), ("world.sav", "world 1")])
@@ -1872,7 +1897,7 @@ test "whenever `capture` is run during a save, it captures the whole of it, a se
     expect saved_history().captures is [_, made]
       and made.rest is :settled
       and 3s <= made.taken - ended <= 3.5s
-      and on_disk().all((name, version) => (made.files.get(name) else :absent) == version)
+      and save_versions().all((name, version) => (made.files.get(name) else :absent) == version)
   })
 }
 
@@ -1911,11 +1936,11 @@ test "a slot that doesn't rest is captured as unsettled, and holds up no other s
     set_apart(["a.db"])
     for name in ["a.db", "a.db-wal"] { write_file("/game/{name}", "level 1") }
     command = start_command("capture /game")
-    save_every(1s, 5)
+    keep_saving(5)
     expect command.stdout() == "capture 1: a.db, a.db-wal\n" and time_of("unpin /game 1") < 500ms
-    save_every(1s, 24)
+    keep_saving(24)
     expect command.exit_code() is none
-    save_every(1s, 3)
+    keep_saving(3)
     expect command.exit_code() == 0
     expect command.stdout().ends_with("capture 2: hero.sav, world.sav - unsettled\n")
     expect output_of("capture /game") == "capture 3: hero.sav, world.sav\n"
@@ -1925,7 +1950,7 @@ test "a slot that doesn't rest is captured as unsettled, and holds up no other s
 test "`capture` fails if a slot never pauses" with scenarios {
   with_game(() => {
     command = start_command("capture /game")
-    save_every(250ms, 250)
+    keep_saving(250, gap: 250ms)
     expect command.exit_code() == 1 and command.stdout() == "" and copies() == []
     expect command.stderr().contains("wasn't captured: the files changed during the copy")
   })
@@ -2233,26 +2258,12 @@ test "a restore finds the save before it, and its own writes don't count, even i
   })
 }
 
-fn watch_quest() -> HostProcess {
-  watcher = start_command("--keep 1 watch /quest")
-  wait(10s)
-  watcher
-}
-
-// Rewrites one file each second, for long enough that it's captured in a pause.
-fn keep_writing(letter: Str) {
-  for second in 500..535 {
-    write_file("/quest/{letter}.sav", "{letter} {second}")
-    wait(1s)
-  }
-}
-
 test "writes that were seen in pauses count toward the save that ends at rest" with scenarios {
   with_game(() => {
     write_letters("abc", 1)
-    _ = watch_quest()
+    _ = start_watching("/quest --keep 1")
     write_letters("abc", 2)
-    keep_writing("a")
+    keep_saving(35, paths: ["/quest/a.sav"])
     expect shown_as("written", 3) == "a"
     write_file("/quest/a.sav", "a 102")
     write_letters("b", 2)
@@ -2305,11 +2316,12 @@ test "a watcher keeps the set from before a kill, across restarts and any number
     with scenarios {
   with_game(() => {
     write_letters("abc", 1)
-    first = watch_quest()
+    first = start_watching("/quest --keep 1")
     for level in 2..=3 { write_letters("abc", level) }
     write_letters("a", 4)
     first.signal(:kill)
-    expect watch_quest().stdout() == "/quest: watching\n" and shown_as("left behind", 4) == "bc"
+    expect start_watching("/quest --keep 1").stdout() == "/quest: watching\n"
+      and shown_as("left behind", 4) == "bc"
     write_letters("b", 3)
     expect shown_as("left behind", 5) == "c" and listed_as("trusted") == [3]
     for level in 6..=30 { write_letters("abc", level) }
@@ -2348,10 +2360,10 @@ test "a world's regions don't leave each other behind" with scenarios {
 
 test "a save that only catches up isn't cut short, even if it was seen in a pause" with scenarios {
   with_habit(() => {
-    _ = watch_quest()
+    _ = start_watching("/quest --keep 1")
     write_letters("abc", 4)
     write_letters("ab", 5)
-    keep_writing("c")
+    keep_saving(35, paths: ["/quest/c.sav"])
     expect listed_as("unsettled") == [6]
     wait(10s)
     expect listed_as("trusted") == [4, 7]
@@ -2444,10 +2456,10 @@ test "a restore of several slots judges each one's save by itself" with scenario
 test "a cut-short save's own pauses don't push out the last whole one, even if that's suspicious"
     with scenarios {
   with_habit(() => {
-    _ = watch_quest()
+    _ = start_watching("/quest --keep 1")
     for letter in ["a", "b", "c"] { write_file("/quest/{letter}.sav", "new") }
     wait(10s)
-    keep_writing("a")
+    keep_saving(35, paths: ["/quest/a.sav"])
     expect listed_as("SUSPICIOUS") == [4, 5] and listed_as("pinned") == [3]
     wait(10s)
     expect listed_as("pinned") == [3, 4]
@@ -2457,7 +2469,7 @@ test "a cut-short save's own pauses don't push out the last whole one, even if t
 test "a cut-short save doesn't split its slot, even as the first burst that a watcher sees"
     with scenarios {
   with_habit(() => {
-    _ = watch_quest()
+    _ = start_watching("/quest --keep 1")
     if each(false, true) { write_file("/quest/b.tmp", "draft") }
     write_letters("a", 4)
     expect shown_as("left behind", 4) == "bc" and listed_as("pinned") == [3]
@@ -2467,7 +2479,7 @@ test "a cut-short save doesn't split its slot, even as the first burst that a wa
 test "nor does a save that writes some of the files that were left behind" with scenarios {
   with_habit(() => {
     _ = save_letters("a", 4)
-    _ = watch_quest()
+    _ = start_watching("/quest --keep 1")
     write_letters("b", 4)
     expect output_of("show /quest 5")
       == "a.sav: 5 B\nb.sav: 5 B, written\nc.sav: 5 B, left behind\n"
@@ -2664,7 +2676,7 @@ test "saves, restores and trust leave behind just what a plain model does" (even
 
 test "a save that's cut short is reported even if the player trusted a pause of it" with scenarios {
   with_habit(() => {
-    _ = watch_quest()
+    _ = start_watching("/quest --keep 1")
     for _ in 0..35 {
       write_file("/quest/a.sav", "a 104")
       wait(1s)
@@ -2734,7 +2746,7 @@ test "`--only` leaves a newer file, lists the whole slot, and is undone by what 
     expect output_of("restore /game 1 --only hero.sav")
       == "preserved what was there as capture 3\nrestored capture 1: hero.sav\n"
     wait(2m)
-    expect game_files() == ("hero 1", "world 2") and read_file("/game/pets.sav") == "pets 2"
+    expect hero_and_world() == ("hero 1", "world 2") and read_file("/game/pets.sav") == "pets 2"
     expect undated_list().last_items(4) == [
       "4 19 B unsettled; restored from 1",
       "3 19 B trusted; pinned; preserved before a restore",
@@ -2743,7 +2755,7 @@ test "`--only` leaves a newer file, lists the whole slot, and is undone by what 
     ]
     expect news(watcher).size == 1 and watcher.stderr() == ""
     _ = output_of("restore /game 3")
-    expect game_files() == ("hero 2", "world 2") and read_file("/game/pets.sav") == "pets 2"
+    expect hero_and_world() == ("hero 2", "world 2") and read_file("/game/pets.sav") == "pets 2"
   })
 }
 
@@ -2780,12 +2792,12 @@ test "a database brings its journals, and loses those that the capture doesn't h
       "restored capture 2: world.sav, world.sav-wal",
       "removed what that capture doesn't have: world.sav-journal, world.sav-shm",
     ]
-    expect game_files() == ("hero 2", "world 1") and journals() == ["wal 1", none, none]
+    expect hero_and_world() == ("hero 2", "world 1") and journals() == ["wal 1", none, none]
     expect read_file("/game/hero.sav-wal") == "wal 2"
     _ = output_of("restore /game 3")
-    expect game_files() == ("hero 2", "world 2") and journals() == ["new 2", "new 2", "new 2"]
+    expect hero_and_world() == ("hero 2", "world 2") and journals() == ["new 2", "new 2", "new 2"]
     _ = output_of("restore /game 2 --only world.sav-wal")
-    expect game_files() == ("hero 2", "world 2") and journals() == ["wal 1", "new 2", "new 2"]
+    expect hero_and_world() == ("hero 2", "world 2") and journals() == ["wal 1", "new 2", "new 2"]
   })
 }
 
@@ -2843,7 +2855,7 @@ test "`--only` is refused if the game has another file of the slot open" with sc
     _file = scenarios.main_host().run_function(() => io.open_to_write("/game/world.sav"))
     expect run_command("restore /game 1 --only hero.sav")
       == refusal(`"world.sav" is open for writing, so quit the game`)
-    expect game_files() == ("hero 2", "world 2")
+    expect hero_and_world() == ("hero 2", "world 2")
   })
 }
 
@@ -2927,11 +2939,11 @@ test "whatever fails during `--only`, no other file changes, and it can be finis
     scenarios.power_loss()
     expect read_file("/game/world.sav") == "world 2"
     if ran.exit_code != 0 { _ = output_of(command) }
-    expect game_files() == ("hero 1", "world 2") and read_file("/game/pets.sav") == "pets 1"
+    expect hero_and_world() == ("hero 1", "world 2") and read_file("/game/pets.sav") == "pets 1"
     expect not output_of("list").contains("didn't finish")
     expect not saved_history().at_age(:newest).is_trusted()
     _ = output_of("restore /game 2")
-    expect game_files() == ("hero 2", "world 2") and read_file("/game/pets.sav") == "pets 2"
+    expect hero_and_world() == ("hero 2", "world 2") and read_file("/game/pets.sav") == "pets 2"
   })
 }
 
@@ -3004,15 +3016,6 @@ test "following the list's advice finishes what was asked for, and changes no ot
   })
 }
 
-// Returns each of the files in a folder, with its text.
-fn files_in(top: Path) -> List<Text> {
-  scenarios.main_host()
-    .run_function(() => io.walk(top, _ => true))
-    .filter(entry => entry.stat.kind is :file)
-    .sorted_by(entry => entry.name[..])
-    .map(entry => "{entry.name}={read_file("{top.display()}/{entry.name}") else ""}")
-}
-
 test "a crash that leaves a journal is still cut short, and a restore removes the journal"
     with scenarios {
   with_game(() => {
@@ -3032,7 +3035,7 @@ test "a crash that leaves a journal is still cut short, and a restore removes th
       "restored capture 3: player.json, world.db",
       "removed what that capture doesn't have: world.db-journal",
     ]
-    expect files_in("quest") == ["player.json=level 3", "world.db=day 3"]
+    expect files_in("quest") == Map.of_pairs([("player.json", "level 3"), ("world.db", "day 3")])
   })
 }
 
@@ -3051,7 +3054,11 @@ test "a journal that's always there doesn't split a save" with scenarios {
       == "capture 2: {files} - SUSPICIOUS: player.json is blank. The last good capture is pinned.\n"
     expect output_of("--vault vault restore quest 1")
       == "preserved what was there as capture 3\nrestored capture 1: {files}\n"
-    expect files_in("quest") == ["player.json=level 1", "world.db=day 1", "world.db-wal=noon 1"]
+    expect files_in("quest") == Map.of_pairs([
+      ("player.json", "level 1"),
+      ("world.db", "day 1"),
+      ("world.db-wal", "noon 1"),
+    ])
   })
 }
 
@@ -3113,9 +3120,11 @@ test "a restore removes a journal only with its database, and no file that isn't
       wait(10s)
     }
 
-    was = files_in("/game").filter(file => file.starts_with("new"))
+    var expected = files_in("/game").filter((name, _) => name.starts_with("new"))
+    expected["hero.sav"] = "hero 1"
+    expected["world.sav"] = "world 1"
     _ = output_of("restore /game 1 --all")
-    expect files_in("/game") == ["hero.sav=hero 1"] + was + ["world.sav=world 1"]
+    expect files_in("/game") == expected
   })
 }
 
@@ -3153,7 +3162,8 @@ fn play_in_folders(clearings: [Clearing]) {
   expect listed_as("trusted") == List.filled_by(newest - oldest + 1, at => oldest + at)
   expect listed_as("pinned") == [] and slots_of("quest").size == 1
   _ = output_of("restore /quest {oldest}")
-  expect files_in("/quest") == ["a", "b"].map(name => "save{oldest}/{name}={name} {100 + oldest}")
+  expect files_in("/quest")
+    == Map.of(["a", "b"], name => ("save{oldest}/{name}", "{name} {100 + oldest}"))
 }
 
 test "renaming a numbered folder raises no alarm, and a restore removes the newer one"
@@ -3210,7 +3220,8 @@ test "a restore removes the numbered save of a crash that wasn't watched" with s
     if each(true, false) { _ = start_watching("/quest") }
     expect output_of("restore /quest 3")
       .ends_with("removed what that capture doesn't have: auto-4.sav\n")
-    expect files_in("/quest") == ["auto-3.sav=level 103", "index.dat=latest 103"]
+    expect files_in("/quest")
+      == Map.of_pairs([("auto-3.sav", "level 103"), ("index.dat", "latest 103")])
     expect listed_as("SUSPICIOUS").has(4)
       and saved_history("quest").has_pinned("auto-4.sav", :present(contents.measure("")))
   })
@@ -3268,7 +3279,7 @@ test "whoever finds each numbered save, it's whole and trusted, and a restore ch
   set_time_limit(120s)
   with_game(() => {
     for player in 1..=2 { series.save(player, 1) }
-    first = watch_quest()
+    first = start_watching("/quest --keep 1")
     for player in 1..=2 { series.save(player, 2) }
     first.signal(:kill)
 
@@ -3279,10 +3290,10 @@ test "whoever finds each numbered save, it's whole and trusted, and a restore ch
     var numbers = [2, 2]
     for (player, finder) in turns {
       next_number = saved_history("quest").next_number
-      var watcher = if finder is :watcher { watch_quest() } else { none }
+      var watcher = if finder is :watcher { start_watching("/quest --keep 1") } else { none }
       numbers[player - 1] += 1
       series.save(player, numbers[player - 1])
-      if finder is :next_watcher { watcher = watch_quest() }
+      if finder is :next_watcher { watcher = start_watching("/quest --keep 1") }
       if watcher is some(running) { running.signal(:kill) } else { _ = capture_quest() }
       made = saved_history("quest").at_age(:newest)
       expect made.number == next_number and made.is_trusted() and listed_as("pinned") == pinned
@@ -3292,10 +3303,10 @@ test "whoever finds each numbered save, it's whole and trusted, and a restore ch
     // Player 3 begins a game, and player 1 saves, with no watcher.
     for name in series.naming.files(3, numbers[0]) { write_file("/quest/{name}", "level 100") }
     series.save(1, numbers[0] + 1)
-    others = files_in("/quest").filter(file => not is_player_1s(file))
+    var expected = files_in("/quest").filter((name, _) => not is_player_1s(name))
+    for name, text in early.filter((name, _) => is_player_1s(name)) { expected[name] = text }
     _ = output_of("restore /quest 2")
-    expect files_in("/quest").sorted()
-      == (early.filter(file => is_player_1s(file)) + others).sorted()
+    expect files_in("/quest") == expected
   })
 }
 
