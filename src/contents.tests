@@ -6,7 +6,7 @@ test "a file is named by its SHA-256" {
   expect measure("abc").digest == "ba7816bf8f01cfea414140de5dae2223b00361a396177a9cb410ff61f20015ad"
 }
 
-test "it doesn't matter where the pieces are cut" (first: List<u8>, second: List<u8>) {
+test "a file measures the same wherever its pieces are cut" (first: List<u8>, second: List<u8>) {
   var meter = Meter.new()
   meter.add(first)
   meter.add(second)

@@ -57,7 +57,7 @@ test "whenever the game writes, the copy is the old save, the new one, or thrown
   expect outcomes.has(none) and outcomes.has(older)
 }
 
-test "files that the vault already has are read twice too" {
+test "a file is read twice even if the vault already has it" {
   older = file_set([("a", "a1"), ("b", "b1")])
   newer = file_set([("a", "a2"), ("b", "b2")])
   var vault = Vault.open("vault", "/game")

@@ -10,7 +10,7 @@ fn always_with(letters: Str, saves: Str) -> Text {
   habits.always_with(Set.of(names(letters))).keys().sorted().join("")
 }
 
-test "it takes three saves that wrote all of the files" {
+test "a habit takes three saves that wrote all of the files" {
   expect always_with("a", "abc abc") == ""
   expect always_with("a", "abc abc abc") == "abc"
   expect always_with("ab", "abc abc ac") == ""
@@ -46,7 +46,7 @@ type Times = Int where 1 <= it <= 12
 
 data Run { files: Files, was_cut_short: Bool, times: Times }
 
-test "it answers as if no save were ever forgotten" (runs: List<Run>, new: Files) {
+test "habits are found as if no save were ever forgotten" (runs: List<Run>, new: Files) {
   var habits = Habits.new(), all = List<Run>()
   for run in runs {
     for _ in 0..run.times {

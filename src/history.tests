@@ -152,7 +152,7 @@ test "a save that was only renamed to a backup has vanished" {
   expect history.summary() == "1* 2?"
 }
 
-test "so has one that was only renamed to a numbered backup" {
+test "a save that was only renamed to a numbered backup has vanished" {
   var history = History.new()
   history.save([("save.dat", "level 1")])
   history.save([("save.dat", none), ("save1.dat", "level 1")])
@@ -422,7 +422,7 @@ test "an unsettled save that's restored stays unsettled, until the game changes 
   expect history.summary() == "1 2~* 3* 4~ 5~ 6"
 }
 
-test "preserving what such a restore left doesn't make it trusted" {
+test "preserving an unsettled save that was restored doesn't make it trusted" {
   var history = history_of(["level 1"])
   history.save_unsettled("level 2")
   for number in [2, 1] {
@@ -496,7 +496,7 @@ test "one file that's put back beside a newer one is unsettled, until the game s
   expect history.summary() == "1* 2? 3?* 4~ 5"
 }
 
-test "it's trusted if a trusted capture has the slot just so" {
+test "putting back one file is trusted if a trusted capture has the slot just so" {
   var history = history_of_pairs([("level 1", "level 1"), ("level 1", "level 2"), ("", "level 2")])
   history.restore_only(each(1, 2), "a")
   expect history.captures[4].is_trusted()
@@ -552,7 +552,7 @@ test "later saves are compared with a file that's put back from a trusted captur
   expect history.summary() == expected
 }
 
-test "they aren't compared with one from an unsettled capture" {
+test "later saves aren't compared with a file that's put back from an unsettled capture" {
   var history = History.new()
   _ = history.add(Moment.epoch(), file_set([("a", "new"), ("b", "level 1")]), is_settled: false)
   history.save([("a", "a long adventure"), ("b", "level 2")])

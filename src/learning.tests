@@ -99,7 +99,7 @@ test "a large world is sorted quickly after many saves" {
   expect played(1, regions: 40_000, changed: 9_000, saves: 30, has_level: true).slots().size == 1
 }
 
-test "so are worlds of other shapes" {
+test "large worlds are sorted quickly, however many there are and however much of each changes" {
   set_time_limit(30s)
   (worlds, regions, changed, saves) =
     each((1, 20_000, 10_000, 20), (1, 20_000, 500, 200), (2, 10_000, 2_000, 40))

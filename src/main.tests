@@ -59,7 +59,7 @@ test "a save that's blank or gone pins the capture before it" with scenarios {
   })
 }
 
-test "mistakes are explained" with scenarios {
+test "a missing folder, a vault inside the game's or an unknown game is explained" with scenarios {
   with_game(() => {
     expect run_command("capture /none") == refusal(`"/none": no such file or folder`)
     expect run_command("--vault /game/vault capture /game")
@@ -1086,7 +1086,6 @@ fn set_apart(names: [Str]) {
 test "each slot that can't be captured is reported" with scenarios {
   with_game(() => {
     set_apart(["world.sav"])
-    write_file("/game/world.sav-wal", "world 2")
     set_mode("/game/hero.sav", no_access)
     set_mode("/game/world.sav", no_access)
     ran = run_command("capture /game")
@@ -1124,19 +1123,18 @@ test "every game is either listed or reported" (fates: Fates) with scenarios {
 
 test "every slot is either captured or reported" with scenarios {
   with_game(() => {
-    set_apart(["0.db", "1.db", "2.db"])
+    set_apart(["0.sav", "1.sav", "2.sav"])
     are_readable = [each(false, true), each(false, true), each(false, true)]
     for number, is_readable in are_readable {
-      write_file("/game/{number}.db", "level 1")
-      write_file("/game/{number}.db-wal", "level 2")
-      if not is_readable { set_mode("/game/{number}.db", no_access) }
+      write_file("/game/{number}.sav", "level 1")
+      if not is_readable { set_mode("/game/{number}.sav", no_access) }
     }
 
     ran = run_command("capture /game")
     expect ran.exit_code == if are_readable.has(false) { 1 } else { 0 }
     for number, is_readable in are_readable {
-      expect ran.stdout.contains("{number}.db") == is_readable
-      expect ran.stderr.contains("{number}.db") != is_readable
+      expect ran.stdout.contains("{number}.sav") == is_readable
+      expect ran.stderr.contains("{number}.sav") != is_readable
     }
   })
 }
@@ -1303,7 +1301,8 @@ fn Action.perform(
   }
 }
 
-// Checks the six rules in NOTES.md after each action, against what has been on the disk.
+// After each action, checks that only play or a restore has changed the game's files, that each
+// capture was once on the disk and has its copies, and that the pins are right.
 fn play_out(actions: [Action]) {
   with_game(() => {
     write_file("/game/maps/map.sav", "map 1")
@@ -1911,8 +1910,8 @@ fn time_of(arguments: Str) -> Duration {
 test "`capture` waits for what's left of the settling time, for all of the slots at once"
     with scenarios {
   with_game(() => {
-    set_apart(["a.db", "b.db"])
-    for name in ["a.db", "a.db-wal", "b.db", "b.db-wal"] { write_file("/game/{name}", "level 1") }
+    set_apart(["a.sav", "b.sav"])
+    for name in ["a.sav", "b.sav"] { write_file("/game/{name}", "level 1") }
     (age, option, left) = each((0s, "", 3s), (2s, "", 1s), (3s, "", 0s), (3s, "--settle 10s", 7s))
     wait(age)
     expect left - 100ms <= time_of("capture /game {option}") <= left + 500ms
@@ -1933,11 +1932,11 @@ test "a wrong clock costs `capture` one settling time at most" with scenarios {
 test "a slot that doesn't rest is captured as unsettled, and holds up no other slot or command"
     with scenarios {
   with_game(() => {
-    set_apart(["a.db"])
-    for name in ["a.db", "a.db-wal"] { write_file("/game/{name}", "level 1") }
+    set_apart(["a.sav"])
+    write_file("/game/a.sav", "level 1")
     command = start_command("capture /game")
     keep_saving(5)
-    expect command.stdout() == "capture 1: a.db, a.db-wal\n" and time_of("unpin /game 1") < 500ms
+    expect command.stdout() == "capture 1: a.sav\n" and time_of("unpin /game 1") < 500ms
     keep_saving(24)
     expect command.exit_code() is none
     keep_saving(3)
@@ -2079,7 +2078,8 @@ test "a restore removes the folders that it has emptied, and no others" (things:
   })
 }
 
-test "so does one that's killed twice, and then run again" with scenarios {
+test "a restore that's killed twice and then run again removes the folders that it emptied"
+    with scenarios {
   set_time_limit(120s)
   with_game(() => {
     staying = lay_out([(:deeper, :newer), (:other, :gone)])
@@ -2131,7 +2131,8 @@ test "a save that was captured while another was marked as a log isn't that one'
   })
 }
 
-test "a loss is captured, restored and then left alone, with either settling time" with scenarios {
+test "a loss is captured, restored and then left alone, with the default or a short settling time"
+    with scenarios {
   with_game(() => {
     expect output_of("capture /game --settle 50ms") == "capture 1: hero.sav, world.sav\n"
     write_file("/game/world.sav", "")
@@ -2384,7 +2385,7 @@ test "whatever fails as a cut-short save is captured, it isn't trusted, and the 
   })
 }
 
-test "trusting the newest capture ends the warnings, and trusting an older one doesn't"
+test "trusting the newest capture leaves nothing behind, and trusting an older one still does"
     with scenarios {
   with_habit(() => {
     _ = save_letters("a", 4)
@@ -2424,7 +2425,8 @@ test "a restore finds a cut-short save and ends its warnings, and undoing it bri
   })
 }
 
-test "a restore also ends the warning of a file that it leaves alone" with scenarios {
+test "a whole restore ends the `left behind` warning of a file that its capture lacks"
+    with scenarios {
   with_game(() => {
     for level, letters in ["a", "abc", "abc", "abc", "ac"] {
       write_letters(letters, level)
@@ -2476,7 +2478,8 @@ test "a cut-short save doesn't split its slot, even as the first burst that a wa
   })
 }
 
-test "nor does a save that writes some of the files that were left behind" with scenarios {
+test "a save that writes some of the files that were left behind doesn't split its slot"
+    with scenarios {
   with_habit(() => {
     _ = save_letters("a", 4)
     _ = start_watching("/quest --keep 1")
@@ -2707,7 +2710,7 @@ test "an earlier build's vault begins with no saves" with scenarios {
   })
 }
 
-test "one file of a slot is put back, and the others keep their progress" with scenarios {
+test "`--only` puts back one file of a slot, and the others keep their progress" with scenarios {
   with_game(() => {
     (capture, restore) =
       ("--vault vault capture quest --settle 50ms", "--vault vault restore quest")
@@ -2759,7 +2762,7 @@ test "`--only` leaves a newer file, lists the whole slot, and is undone by what 
   })
 }
 
-test "the names choose the slots, and are printed in order" with scenarios {
+test "the names given to `--only` choose the slots, and are printed in order" with scenarios {
   with_game(() => {
     write_letters("abcde", 1)
     _ = start_watching("/quest")
@@ -2779,7 +2782,7 @@ fn journals() -> List<Text?> {
   ["wal", "shm", "journal"].map(ending => read_file("/game/world.sav-{ending}"))
 }
 
-test "a database brings its journals, and loses those that the capture doesn't have"
+test "with `--only`, a database brings its journals, and loses those that the capture lacks"
     with scenarios {
   with_game(() => {
     set_apart(["world.sav"])
@@ -2801,7 +2804,7 @@ test "a database brings its journals, and loses those that the capture doesn't h
   })
 }
 
-test "a journal that's a log isn't preserved, so it's left" with scenarios {
+test "`--only` leaves a journal that's a log, since that isn't preserved" with scenarios {
   with_game(() => {
     _ = output_of("capture /game")
     write_file("/game/world.sav-journal", "day 1")
@@ -2811,7 +2814,7 @@ test "a journal that's a log isn't preserved, so it's left" with scenarios {
   })
 }
 
-test "a log, or a file that the capture has no copy of, is named, and nothing changes"
+test "`--only` names a log, or a file that the capture has no copy of, and changes nothing"
     with scenarios {
   with_game(() => {
     write_file("/game/game.log", "")
@@ -2838,7 +2841,7 @@ test "a log, or a file that the capture has no copy of, is named, and nothing ch
   })
 }
 
-test "a file that has only just turned out to be a log is refused too" with scenarios {
+test "`--only` refuses a file that has only just turned out to be a log" with scenarios {
   with_game(() => {
     write_file("/game/game.log", "")
     _ = output_of("capture /game")
@@ -2868,7 +2871,7 @@ test "a cut-short save pins what `--only` left before it" with scenarios {
   })
 }
 
-test "a name that can't be printed is given as `show` has it, unless that fits several"
+test "`--only` takes a name that can't be printed as `show` has it, unless that fits several"
     with scenarios {
   with_game(() => {
     names: List<Text> = ["a\u{1}", "b\u{1}", "b\u{2}"]
@@ -2882,7 +2885,7 @@ test "a name that can't be printed is given as `show` has it, unless that fits s
   })
 }
 
-test "a file that isn't named stays left behind, and one that is takes after its capture"
+test "a file that `--only` doesn't name stays left behind, and one that it names is as captured"
     with scenarios {
   with_habit(() => {
     write_letters("a", 4)
