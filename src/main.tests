@@ -1,15 +1,28 @@
 // These tests run the real main on a simulated machine, whose game has saved once.
 import file_details
-import json
-import sim
 import server/scenarios {
   CommandResult, HostProcess, read_file, remove_file, run_command, start_command, wait, write_file,
 }
-
-import ./contents { FileSet, Version }
+import ./contents { FileSet }
 import ./helpers { file_set }
+import ./end_to_end/helpers/disk {
+  SaveFile, bytes_at, files_in, full_access, hero_and_world, is_part_of, no_access, remove_tree,
+  save_versions, set_mode,
+}
+import ./end_to_end/helpers/games {
+  Gap, Letter, Letters, autosave, capture_a_loss, capture_quest, keep_saving, restore_each,
+  restored_over_level_9, save_letters, save_level, with_autosaves, with_habit, write_letters,
+}
+import ./end_to_end/helpers/running {
+  at_each_operation, interrupt_restore, keeps_changing, kill_at, listed_as, most_operations, news,
+  output_of, refusal, shown_as, start_watching, undated_list,
+}
+import ./end_to_end/helpers/vaults {
+  Age, capture_at, captured_levels, copies, edit_vault, has_pinned, make_vault_bare, records_of,
+  saved_history, set_apart, slots_of,
+}
 
-fn with_game(scene: fn()) {
+pub fn with_game(scene: fn()) {
   scenarios.run(
     main,
     autostart: false,
@@ -17,22 +30,6 @@ fn with_game(scene: fn()) {
     files: [("/game/hero.sav", "hero 1"), ("/game/world.sav", "world 1")],
     scene,
   )
-}
-
-// Runs a command that has to succeed, and returns what it printed.
-fn output_of(arguments: Str) -> Text {
-  ran = run_command(arguments)
-  expect ran.stderr == "" and ran.exit_code == 0
-  ran.stdout
-}
-
-fn refusal(message: Str) -> CommandResult {
-  CommandResult { exit_code: 1, stderr: "guardian: {message}\n" }
-}
-
-fn save_level(level: Int) {
-  write_file("/game/hero.sav", "hero {level}")
-  write_file("/game/world.sav", "world {level}")
 }
 
 test "a capture is listed with its date, and isn't repeated" with scenarios {
@@ -70,19 +67,6 @@ test "a missing folder, a vault inside the game's or an unknown game is explaine
   })
 }
 
-// Returns the text of each copy in the vault, sorted.
-fn copies() -> List<Text> {
-  scenarios.main_host()
-    .edit_disk(disk => {
-      disk.files.filter_map((path, bytes) => if path.contains("/copies/") {
-        bytes.utf8_lossy()
-      } else {
-        none
-      })
-    })
-    .sorted()
-}
-
 test "old captures make way, and their copies go with them" with scenarios {
   with_game(() => {
     for level in 1..=5 {
@@ -94,32 +78,6 @@ test "old captures make way, and their copies go with them" with scenarios {
       and copies() == ["hero 4", "hero 5", "world 4", "world 5"]
     expect run_command("--keep 0 capture /game").exit_code == 2
   })
-}
-
-// So many that every command here ends first.
-const most_operations = 400
-
-// Runs `work`, and holds the program just before that file operation while `meanwhile` runs.
-// Returns both results. The second is none if the work ended first.
-fn pause_at<A, B>(
-  operation: Int,
-  work: concurrent fn() -> A,
-  meanwhile: concurrent fn(Int) -> B,
-) -> (A, B?) {
-  (done, interruption) = sim.pause_at_file_operation(operation, 1m, work, meanwhile)
-  if operation == most_operations { expect interruption is none }
-  (done, interruption)
-}
-
-// Repeats the test for each file operation that the program makes during `work`, with `meanwhile`
-// just before it.
-fn at_each_operation<A, B>(work: concurrent fn() -> A, meanwhile: concurrent fn() -> B) -> (A, B?) {
-  pause_at(each(1..=most_operations), work, _ => meanwhile())
-}
-
-// Runs a command, and kills it just before that file operation.
-fn kill_at(operation: Int, arguments: Str) {
-  _ = pause_at(operation, () => run_command(arguments), caller => sim.kill(caller))
 }
 
 test "a save during a capture is never mixed with the one before" with scenarios {
@@ -143,25 +101,6 @@ test "a save that adds a file during a capture isn't captured without it" with s
     expect ran.exit_code == 0
     expect copies() is ["hero 1", "world 1"] | ["hero 2", "pets 2", "world 2"]
   })
-}
-
-// Starts a watcher, and lets it take its first capture.
-fn start_watching(arguments: Str = "/game") -> HostProcess {
-  watcher = start_command("watch {arguments}")
-  wait(10s)
-  watcher
-}
-
-// Returns what the watcher has said about /game since its first capture.
-fn news(watcher: HostProcess) -> List<Text> {
-  watcher.stdout()
-    .lines()
-    .filter_map(line => line.strip_prefix("/game: ").map(rest => copy rest))
-    .split_off(2)
-}
-
-fn keeps_changing(names: Str) -> Text {
-  "the save in {names} keeps changing, so it's copied in its pauses, and may be a mix"
 }
 
 test "a slow save is captured once, after it settles" with scenarios {
@@ -245,28 +184,6 @@ test "the watcher never mixes two saves, even if the game pauses between its fil
     watcher.signal(:kill)
     expect copies().has("hero 2") == copies().has("world 2")
     expect captured_levels() is [1, 3] | [1, 2, 3]
-  })
-}
-
-// Returns the catalog that a record holds.
-fn unsealed(record: [u8]) -> List<u8> {
-  copy record.cut_bytes(`"catalog":`).1?.strip_suffix("}") else panic("that isn't a record")
-}
-
-// Reads the spare, which is saved first.
-fn saved_catalog(name: Str) -> vault.Catalog {
-  saved = unsealed(bytes_at(records_of(name).last() else panic("there's no record")))
-  json.try_decode<vault.Catalog>(saved.utf8_lossy()) else panic("the catalog is damaged")
-}
-
-fn saved_history(name: Str = "game") -> History { saved_catalog(name).history }
-
-// Returns the level in each of the game's captures, or none for one that's a mix.
-fn captured_levels() -> List<Int?> {
-  saved_history().captures.map(made => {
-    List.filled_by(10, level => level).find_where(level => {
-      made.files == file_set([("hero.sav", "hero {level}"), ("world.sav", "world {level}")])
-    })
   })
 }
 
@@ -369,18 +286,6 @@ test "a log that's named like one is never captured" with scenarios {
   })
 }
 
-// Returns the text of each file below a folder, by its name there.
-fn files_in(folder: Str) -> Map<Text, Text> {
-  Map.of_pairs(scenarios.main_host().edit_disk(disk => disk.files.filter_map((path, bytes) => {
-    (copy try path.strip_prefix("{folder}/"), bytes.utf8_lossy())
-  })))
-}
-
-fn hero_and_world() -> (Text?, Text?) {
-  files = files_in("/game")
-  (files.get("hero.sav"), files.get("world.sav"))
-}
-
 test "a restore preserves what's there, even if it was never captured, so it can be undone"
     with scenarios {
   with_game(() => {
@@ -411,29 +316,6 @@ test "one slot is restored beside a watcher, and the other keeps its progress" w
     wait(2m)
     expect hero_and_world() == ("hero 1", "world 1") and read_file("/game/other.sav") == "other 2"
     expect news(watcher).size == 2 and watcher.stderr() == ""
-  })
-}
-
-fn edit_vault(change: nonblocking fn(Str, List<u8>) -> List<u8>?) {
-  scenarios.main_host().edit_disk(disk => {
-    for path in disk.files.keys().filter(path => path.starts_with("/home/")) {
-      if change(path, disk.files[path]) is some(bytes) {
-        disk.files[path] = bytes
-      } else {
-        _ = disk.files.swap_remove(path)
-      }
-    }
-  })
-}
-
-// Leaves the vault as a build from before checksums wrote it.
-fn make_vault_bare() {
-  edit_vault((path, bytes) => if path.ends_with("/spare.json") {
-    none
-  } else if path.ends_with("/catalog.json") {
-    unsealed(bytes)
-  } else {
-    bytes
   })
 }
 
@@ -489,15 +371,6 @@ test "the player's marks reach a watcher that's running" with scenarios {
   })
 }
 
-// Restores each capture in the list, and returns what that put in the game's folder.
-fn restore_each() -> List<(Text?, Text?)> {
-  numbers = output_of("list /game").lines().filter_map(line => line.words().first()?.to_int())
-  numbers.map(number => {
-    _ = output_of("restore /game {number}")
-    hero_and_world()
-  })
-}
-
 test "whatever fails during a capture, the list has a whole save that can be restored"
     with scenarios {
   with_game(() => {
@@ -542,18 +415,6 @@ test "whatever fails during a restore, nothing is lost, and a mix is owned up to
       and not output_of("list").contains("didn't finish")
     expect restore_each().has(("hero 2", "world 2"))
   })
-}
-
-// Kills a restore as soon as it has been recorded as begun.
-fn interrupt_restore(arguments: Str = "1") {
-  next_number = saved_history().next_number
-  for operation in 1..=most_operations {
-    kill_at(operation, "restore /game {arguments}")
-    past = saved_history()
-    if past.next_number > next_number and not past.restoring.is_empty() { return }
-  }
-
-  panic("no restore was left unfinished")
 }
 
 test "a restore that's run again is finished, even if one of its files has turned out to be a log"
@@ -682,14 +543,6 @@ test "a catalog that gives one number to two captures is refused" with scenarios
     expect hero_and_world() == ("hero 2", "world 2") and copies().size == 4
   })
 }
-
-// The fake disk enforces modes, which a real one doesn't for root.
-fn set_mode(path: Path, mode: Int) {
-  scenarios.main_host().run_function(() => file_details.chmod(path, mode))
-}
-
-const no_access = 0
-const full_access = 0x1c0
 
 test "a file that can't be read stops its slot, and isn't taken for lost, until it's marked as a log"
     with scenarios {
@@ -855,10 +708,6 @@ table Layout | path: Str? {
 
 type Layouts = List<Layout> where it.size <= 4
 
-fn remove_tree(path: Path) {
-  scenarios.main_host().run_function(() => io.remove_tree(path))
-}
-
 test "however a game has rearranged its files, each capture can be restored to an empty folder" (
   layouts: Layouts,
 ) with scenarios {
@@ -877,13 +726,6 @@ test "however a game has rearranged its files, each capture can be restored to a
       if layout.path is some(path) { expect read_file(path) == "map {level}" }
     }
   })
-}
-
-// Restores a capture over a later save, and returns what's then in the game's folder.
-fn restored_over_level_9(number: Int) -> (Text?, Text?) {
-  save_level(9)
-  _ = output_of("restore /game {number}")
-  hero_and_world()
 }
 
 test "a file that joins a slot is added to its last good capture, if it was the same then"
@@ -1070,19 +912,6 @@ test "one game's damaged catalog doesn't hide another's list" with scenarios {
   })
 }
 
-// Gives each of these files a slot, as if a watcher had seen it change, but captures nothing.
-fn set_apart(names: [Str]) {
-  scenarios.main_host().run_function(() => {
-    var turn = Vault.open("/home/ann/.local/share/guardian", "/game")
-    for name in names {
-      turn.catalog.learner.notice(name, 1)
-      turn.catalog.learner.learn_burst([name])
-    }
-
-    turn.close()
-  })
-}
-
 test "each slot that can't be captured is reported" with scenarios {
   with_game(() => {
     set_apart(["world.sav"])
@@ -1154,14 +983,6 @@ test "whatever fails as a loss is captured, the last good save ends up pinned" w
   })
 }
 
-table SaveFile | path: Str {
-  hero         | "hero.sav"
-  world        | "world.sav"
-  map          | "maps/map.sav"
-}
-
-type Age = newest | previous | oldest
-
 type Action =
   | play(SaveFile, SaveFile)
   | crash(written: SaveFile, blanked: SaveFile)
@@ -1175,37 +996,6 @@ type Action =
   | unpin(Age)
 
 type Actions = List<Action> where it.size <= 14
-
-// Returns /game's saves as a capture of all of them would have them.
-fn save_versions() -> FileSet {
-  files = files_in("/game")
-  Map.of(
-    SaveFile.all,
-    file => (
-      copy file.path,
-      match files.get(file.path) {
-        some(text) => Version.present(contents.measure(text))
-        none => Version.absent
-      },
-    ),
-  )
-}
-
-fn is_part_of(part: FileSet, whole: FileSet) -> Bool {
-  part.all((name, version) => whole.get(name) == version)
-}
-
-fn History.at_age(self, age: Age) -> Capture {
-  match age {
-    :newest => @captures[@captures.size - 1]
-    :previous => @captures[max(@captures.size - 2, 0)]
-    :oldest => @captures[0]
-  }
-}
-
-fn History.has_pinned(self, name: Str, version: Version) -> Bool {
-  @captures.any(made => @pinned.has(made.number) and made.files.get(name) == version)
-}
 
 // Each file that the restore changed is as in the capture or is gone, and can be had back. What the
 // restore says of a file is true.
@@ -1227,7 +1017,7 @@ fn restore_and_check(source: Capture, file: SaveFile) {
       == (version is :absent and was[name] is not :absent)
     if version == was[name] { continue }
     expect version == (source.files.get(name) else :absent)
-    expect saved_history().has_pinned(name, was[name])
+    expect has_pinned(saved_history(), name, was[name])
   }
 }
 
@@ -1292,12 +1082,17 @@ fn Action.perform(
       watcher = start_command("--keep 2 watch /game")
     }
     :capture => _ = output_of("--keep 2 capture /game")
-    :restore(age, file) => restore_and_check(past.at_age(age), file)
+    :restore(age, file) => restore_and_check(capture_at(past, age), file)
     :restore_only(age, first, second, is_undone) => {
-      restore_only_and_check(past.at_age(age), [first.path, second.path], is_undone, edit states)
+      restore_only_and_check(
+        capture_at(past, age),
+        [first.path, second.path],
+        is_undone,
+        edit states,
+      )
     }
-    :trust(age) => _ = output_of("trust /game {past.at_age(age).number}")
-    :unpin(age) => _ = output_of("unpin /game {past.at_age(age).number}")
+    :trust(age) => _ = output_of("trust /game {capture_at(past, age).number}")
+    :unpin(age) => _ = output_of("unpin /game {capture_at(past, age).number}")
   }
 }
 
@@ -1339,7 +1134,7 @@ fn play_out(actions: [Action]) {
 
 fn check_change(past: History, now: History, action: Action) {
   for was in past.captures {
-    is_released = action is :unpin(age) and past.at_age(age).number == was.number
+    is_released = action is :unpin(age) and capture_at(past, age).number == was.number
     if past.pinned.has(was.number) and not is_released {
       expect now.pinned.has(was.number)
       expect now.find(was.number) is some(kept) and is_part_of(was.files, kept.files)
@@ -1358,7 +1153,7 @@ fn check_change(past: History, now: History, action: Action) {
       if (good.contents_of(name)?.size else 0) > 0
           and (made.contents_of(name)?.size else 0) == 0
           and action is not :trust(_) | :restore(_, _) {
-        expect not made.is_trusted() and now.has_pinned(name, good.files[name])
+        expect not made.is_trusted() and has_pinned(now, name, good.files[name])
       }
     }
   }
@@ -1422,23 +1217,6 @@ test "a digest that's damaged in the catalog doesn't get the real copy removed" 
   })
 }
 
-// Returns the paths of a game's files in the vault that hold anything, apart from its copies.
-fn records_of(name: Str) -> List<Text> {
-  scenarios.main_host()
-    .edit_disk(disk => disk.files.filter_map((path, bytes) => {
-      is_record = path.contains("/guardian/{name}-") and not path.contains("/copies/")
-
-      // A save that was killed may have left a hidden draft.
-      if path.cut_last('/').1?.starts_with(".") == true { return none }
-      if is_record and not bytes.is_empty() { copy path } else { none }
-    }))
-    .sorted()
-}
-
-fn bytes_at(path: Str) -> List<u8> {
-  scenarios.read_file_bytes(path) else panic("there's no such file")
-}
-
 type Damage =
   | flip(at: u16, bit: u8)
   | cut(at: u16)
@@ -1483,23 +1261,6 @@ table Errand | arguments: Str             | changes_the_vault: Bool {
   trust      | "trust /game 2"            | true
   unpin      | "unpin /game 1"            | true
   mark       | "mark /game world.sav log" | true
-}
-
-// Leaves a pinned capture, a suspicious one, and a save that hasn't been captured.
-fn capture_a_loss() {
-  wait(10s)
-  _ = output_of("capture /game")
-  write_file("/game/hero.sav", "h")
-  _ = output_of("capture /game")
-  save_level(2)
-  wait(10s)
-}
-
-// Returns the list without the captures' dates and times.
-fn undated_list() -> List<Text> {
-  output_of("list /game").lines().map(line => {
-    line.words().filter(word => word.count(":") != 2 and word.count("-") != 2).join(" ")
-  })
 }
 
 // Runs a command after damage to each of the game's records in turn, and checks that it ends as it
@@ -1636,10 +1397,6 @@ test "a save that never rests is captured as unsettled, and that's pinned when i
   })
 }
 
-// The time between two writes, in tenths of a second. It's over a tenth of the settling time, and
-// under the whole of it.
-type Gap = Int where 6 <= it <= 29
-
 data Beat { writes_hero: Bool, writes_world: Bool, gap: Gap } where writes_hero or writes_world
 
 // A game writes these over and over.
@@ -1688,28 +1445,10 @@ test "whatever its rhythm, a slot that doesn't rest is captured on time, and tru
     expect Clock.now() - last <= 60s
     wait(10s)
     past = saved_history()
-    expect past.at_age(:newest).is_trusted()
-      and is_part_of(past.at_age(:newest).files, save_versions())
+    expect capture_at(past, :newest).is_trusted()
+      and is_part_of(capture_at(past, :newest).files, save_versions())
     expect past.pinned.is_empty() and watcher.stderr() == ""
   })
-}
-
-// Plays a game that saves that many times, a gap apart. It takes a tenth of the gap from one file
-// to the next. At the default gap, 35 saves last long enough to be captured in a pause.
-fn keep_saving(
-  count: Int,
-  gap: Duration = 1s,
-  paths: [Str] = ["/game/hero.sav", "/game/world.sav"],
-  first_level: Int = 500,
-) {
-  for level in first_level..first_level + count {
-    for at, path in paths {
-      if at > 0 { wait(gap / 10) }
-      write_file(path, "{path.cut_last('/').1?.trim_suffix(".sav") else path} {level}")
-    }
-
-    wait(gap - gap / 10 * (paths.size - 1))
-  }
 }
 
 test "files that are restless from the start stay in one slot, and each unrest is reported once"
@@ -1790,7 +1529,7 @@ test "a log that's marked as a save while it's being written isn't taken to have
 
     expect saved_history().captures[1..].all(made => not made.is_trusted())
     wait(10s)
-    expect saved_history().at_age(:newest).is_trusted() and watcher.stderr() == ""
+    expect capture_at(saved_history(), :newest).is_trusted() and watcher.stderr() == ""
   })
 }
 
@@ -2197,29 +1936,6 @@ test "`show` prints a capture's copies but no logs, beside a watcher or for a de
   })
 }
 
-// Writes a.sav, b.sav and so on in /quest, for each of the letters, and lets them rest.
-fn write_letters(letters: Str, level: Int) {
-  wait(1s)
-  for letter in letters.chars { write_file("/quest/{letter}.sav", "{letter} {100 + level}") }
-  wait(10s)
-}
-
-fn capture_quest() -> Text { output_of("--keep 1 capture /quest") }
-
-// Returns what `capture` says of the save.
-fn save_letters(letters: Str, level: Int) -> Text {
-  write_letters(letters, level)
-  capture_quest()
-}
-
-// Returns the first letter of each file that `show` says that of.
-fn shown_as(remark: Str, number: Int) -> Text {
-  output_of("show /quest {number}")
-    .lines()
-    .filter_map(line => if line.ends_with(", {remark}") { copy line[..1] } else { none })
-    .join("")
-}
-
 test "a file is written if it's new or rewritten, but not if only its mode changed" with scenarios {
   with_game(() => {
     _ = save_letters("abc", 1)
@@ -2297,20 +2013,6 @@ test "a save that's cut short is suspicious until its other files are written" w
     expect output_of("--vault vault --keep 1 restore quest 3")
       == "preserved what was there as capture 7\nrestored capture 3: {files}\n"
   })
-}
-
-// The game in /quest has written a.sav, b.sav and c.sav three times.
-fn with_habit(scene: fn()) {
-  with_game(() => {
-    for level in 1..=3 { _ = save_letters("abc", level) }
-    scene()
-  })
-}
-
-// Returns the numbers of /quest's captures whose row in the list has that word.
-fn listed_as(word: Str) -> List<Int> {
-  rows = output_of("list /quest").lines().filter(line => line.contains(word))
-  Set.of(rows.filter_map(row => row.words().first()?.to_int())).keys().sorted()
 }
 
 test "a watcher keeps the set from before a kill, across restarts and any number of saves"
@@ -2511,9 +2213,6 @@ test "marking a file as a log and back doesn't end its warning, unless the game 
   })
 }
 
-type Letter = a | b | c
-type Letters = abc | ab | ac | bc | a | b | c
-
 type Event =
   | save(Letters)
   | rewrite(Letters)  // with the same bytes
@@ -2544,10 +2243,6 @@ data Model {
   captures: List<ModelCapture> = [],
   must_stay: List<Int> = [],
 }
-
-fn Letters.list(self) -> List<Letter> { Letter.all.filter(file => @name.contains(file.name)) }
-
-fn Letters.covers(self, other: Letters) -> Bool { other.list().all(file => @list().has(file)) }
 
 fn has_file(behind: Behind, file: Letter) -> Bool { behind.any(((left, _)) => left == file) }
 
@@ -2619,14 +2314,14 @@ fn Model.play(edit self, event: Event, level: Int) {
       @capture()
     }
     :restore(age, after) => {
-      number = saved_history("quest").at_age(age).number
+      number = capture_at(saved_history("quest"), age).number
       @preserve(after, level)
       _ = output_of("restore /quest {number}")
       (@levels, @behind) = (@captures[number - 1].levels, @captures[number - 1].behind)
       @capture()
     }
     :restore_only(age, file, after) => {
-      number = saved_history("quest").at_age(age).number
+      number = capture_at(saved_history("quest"), age).number
       source = copy @captures[number - 1]
       if source.levels[Int(file)] is none { return }
       @preserve(after, level)
@@ -2637,7 +2332,7 @@ fn Model.play(edit self, event: Event, level: Int) {
       @capture()
     }
     :trust(age) => {
-      number = saved_history("quest").at_age(age).number
+      number = capture_at(saved_history("quest"), age).number
       _ = output_of("trust /quest {number}")
       if number == @captures.size { @behind.clear() }
       edit made = @captures[number - 1]
@@ -2944,7 +2639,7 @@ test "whatever fails during `--only`, no other file changes, and it can be finis
     if ran.exit_code != 0 { _ = output_of(command) }
     expect hero_and_world() == ("hero 1", "world 2") and read_file("/game/pets.sav") == "pets 1"
     expect not output_of("list").contains("didn't finish")
-    expect not saved_history().at_age(:newest).is_trusted()
+    expect not capture_at(saved_history(), :newest).is_trusted()
     _ = output_of("restore /game 2")
     expect hero_and_world() == ("hero 2", "world 2") and read_file("/game/pets.sav") == "pets 2"
   })
@@ -3063,10 +2758,6 @@ test "a journal that's always there doesn't split a save" with scenarios {
       ("world.db-wal", "noon 1"),
     ])
   })
-}
-
-fn slots_of(name: Str) -> List<List<Text>> {
-  saved_catalog(name).learner.slots().map(slot => copy slot.files)
 }
 
 data Sitting { written: Letters?, removed: Letter?, journaled: Letters?, is_watched: Bool }
@@ -3198,25 +2889,6 @@ test "a numbered folder that goes with no sound successor is suspicious, and pin
   })
 }
 
-// Writes the next numbered save and the index, and removes the last.
-fn autosave(number: Int) {
-  write_file("/quest/index.dat", "latest {100 + number}")
-  write_file("/quest/auto-{number}.sav", "level {100 + number}")
-  if number > 1 { remove_file("/quest/auto-{number - 1}.sav") }
-  wait(10s)
-}
-
-// A watcher has captured auto-1.sav, auto-2.sav and auto-3.sav, and has been stopped.
-fn with_autosaves(scene: fn()) {
-  with_game(() => {
-    autosave(1)
-    watcher = start_watching("/quest")
-    for number in 2..=3 { autosave(number) }
-    watcher.signal(:kill)
-    scene()
-  })
-}
-
 test "a restore removes the numbered save of a crash that wasn't watched" with scenarios {
   with_autosaves(() => {
     for name in ["index.dat", "auto-4.sav"] { write_file("/quest/{name}", "") }
@@ -3226,7 +2898,7 @@ test "a restore removes the numbered save of a crash that wasn't watched" with s
     expect files_in("/quest")
       == Map.of_pairs([("auto-3.sav", "level 103"), ("index.dat", "latest 103")])
     expect listed_as("SUSPICIOUS").has(4)
-      and saved_history("quest").has_pinned("auto-4.sav", :present(contents.measure("")))
+      and has_pinned(saved_history("quest"), "auto-4.sav", :present(contents.measure("")))
   })
 }
 
@@ -3298,7 +2970,7 @@ test "whoever finds each numbered save, it's whole and trusted, and a restore ch
       series.save(player, numbers[player - 1])
       if finder is :next_watcher { watcher = start_watching("/quest --keep 1") }
       if watcher is some(running) { running.signal(:kill) } else { _ = capture_quest() }
-      made = saved_history("quest").at_age(:newest)
+      made = capture_at(saved_history("quest"), :newest)
       expect made.number == next_number and made.is_trusted() and listed_as("pinned") == pinned
       expect made.files.count((_, version) => version is not :absent) * 2 == early.size
     }
