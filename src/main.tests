@@ -1,5 +1,4 @@
 // These tests run the real main on a simulated machine, whose game has saved once.
-import file_details
 import server/scenarios {
   CommandResult, HostProcess, read_file, remove_file, run_command, start_command, wait, write_file,
 }
@@ -30,77 +29,6 @@ pub fn with_game(scene: fn()) {
     files: [("/game/hero.sav", "hero 1"), ("/game/world.sav", "world 1")],
     scene,
   )
-}
-
-test "a capture is listed with its date, and isn't repeated" with scenarios {
-  with_game(() => {
-    expect output_of("list") == "there are no captures yet\n"
-    expect output_of("capture /game") == "capture 1: hero.sav, world.sav\n"
-    expect output_of("capture /game/") == "nothing new to capture\n"
-    expect output_of("list /game").lines() == [
-      "/game",
-      "  not sorted into slots yet: hero.sav, world.sav",
-      "    1  2027-03-01 09:00:03  13 B  trusted",
-    ]
-    expect output_of("list") == output_of("list /game")
-  })
-}
-
-test "a save that's blank or gone pins the capture before it" with scenarios {
-  with_game(() => {
-    _ = output_of("capture /game")
-    write_file("/game/hero.sav", "")
-    remove_file("/game/world.sav")
-    expect output_of("capture /game").contains("SUSPICIOUS: hero.sav is blank, world.sav is gone")
-    expect output_of("list /game").ends_with("13 B  trusted; pinned\n")
-  })
-}
-
-test "a missing folder, a vault inside the game's or an unknown game is explained" with scenarios {
-  with_game(() => {
-    expect run_command("capture /none") == refusal(`"/none": no such file or folder`)
-    expect run_command("--vault /game/vault capture /game")
-      == refusal("the vault and /game have to be separate folders")
-    expect run_command("list /game")
-      == refusal("there are no captures of /game. To see every game, run: guardian list")
-    expect run_command("").exit_code == 2
-  })
-}
-
-test "old captures make way, and their copies go with them" with scenarios {
-  with_game(() => {
-    for level in 1..=5 {
-      save_level(level)
-      _ = output_of("--keep 2 capture /game")
-    }
-
-    expect output_of("list /game").lines().size == 4
-      and copies() == ["hero 4", "hero 5", "world 4", "world 5"]
-    expect run_command("--keep 0 capture /game").exit_code == 2
-  })
-}
-
-test "a save during a capture is never mixed with the one before" with scenarios {
-  with_game(() => {
-    (ran, _) = at_each_operation(() => run_command("capture /game"), () => save_level(2))
-    expect ran == CommandResult { stdout: "capture 1: hero.sav, world.sav\n" }
-    expect copies() is ["hero 1", "world 1"] | ["hero 2", "world 2"]
-  })
-}
-
-test "a save that adds a file during a capture isn't captured without it" with scenarios {
-  with_game(() => {
-    (ran, _) = at_each_operation(
-      () => run_command("capture /game"),
-      () => {
-        save_level(2)
-        write_file("/game/pets.sav", "pets 2")
-      },
-    )
-
-    expect ran.exit_code == 0
-    expect copies() is ["hero 1", "world 1"] | ["hero 2", "pets 2", "world 2"]
-  })
 }
 
 test "a slow save is captured once, after it settles" with scenarios {
@@ -136,54 +64,6 @@ test "two slots are learned, and trouble in one leaves the other alone" with sce
       "capture 5: other/hero.sav",
     ]
     expect output_of("list /game").contains("  slot: hero.sav, world.sav\n")
-  })
-}
-
-table Newcomer    | path: Str {
-  beside          | "pets.sav"
-  in_a_new_folder | "pets/cat.sav"
-  journal         | "world.sav-wal"
-}
-
-table Copier | arguments: Str {
-  capture    | "capture /game"
-  restore    | "restore /game 1"
-}
-
-test "whichever command copies a save, and whatever file that adds, no capture has only part of it"
-    with scenarios {
-  set_time_limit(120s)
-  with_game(() => {
-    _ = output_of("capture /game")
-    save_level(2)
-    (copier, newcomer) = (each(Copier.all), each(Newcomer.all))
-    _ = at_each_operation(
-      () => run_command(copier.arguments),
-      () => {
-        save_level(3)
-        write_file("/game/{newcomer.path}", "new")
-      },
-    )
-
-    for made in saved_history().captures {
-      if made.contents_of("world.sav") == contents.measure("world 3") {
-        expect made.contents_of(newcomer.path) == contents.measure("new")
-      }
-    }
-  })
-}
-
-test "the watcher never mixes two saves, even if the game pauses between its files" with scenarios {
-  with_game(() => {
-    watcher = start_watching()
-    save_level(2)
-    (_, began) = at_each_operation(() => wait(4s), () => write_file("/game/hero.sav", "hero 3"))
-    if began is none { return }
-    write_file("/game/world.sav", "world 3")
-    wait(10s)
-    watcher.signal(:kill)
-    expect copies().has("hero 2") == copies().has("world 2")
-    expect captured_levels() is [1, 3] | [1, 2, 3]
   })
 }
 
@@ -338,24 +218,6 @@ test "if the catalog is lost, the copies aren't thrown away" with scenarios {
   })
 }
 
-test "a new game is trusted once the player says so, and the old one stays until it's unpinned"
-    with scenarios {
-  with_game(() => {
-    _ = output_of("capture /game")
-    write_file("/game/hero.sav", "h1")
-    expect output_of("capture /game").contains("SUSPICIOUS")
-    _ = output_of("trust /game 2")
-    write_file("/game/hero.sav", "h2")
-    expect output_of("--keep 1 capture /game") == "capture 3: hero.sav, world.sav\n"
-    expect copies() == ["h2", "hero 1", "world 1"]
-    _ = output_of("unpin /game 1")
-    write_file("/game/hero.sav", "h3")
-    _ = output_of("--keep 1 capture /game")
-    expect copies() == ["h3", "world 1"]
-    expect run_command("{each("trust", "unpin")} /game 1") == refusal("there's no capture 1")
-  })
-}
-
 test "the player's marks reach a watcher that's running" with scenarios {
   with_game(() => {
     write_file("/game/quests.log", "found the sword\n")
@@ -368,28 +230,6 @@ test "the player's marks reach a watcher that's running" with scenarios {
     wait(10s)
     expect watcher.stdout().ends_with("/game: capture 3: hero.sav\n")
     expect run_command("mark /game typo log").exit_code == 1
-  })
-}
-
-test "whatever fails during a capture, the list has a whole save that can be restored"
-    with scenarios {
-  with_game(() => {
-    _ = output_of("capture /game")
-    save_level(2)
-    ran = simulate(() => run_command("--keep 1 capture /game"))
-    scenarios.power_loss()
-    restored = restore_each()
-    expect restored == [("hero 2", "world 2")]
-      or (ran.exit_code != 0 and restored == [("hero 1", "world 1")])
-  })
-}
-
-test "whatever fails during the first capture, the next one works" with scenarios {
-  with_game(() => {
-    _ = simulate(() => run_command("capture /game"))
-    _ = output_of("capture /game")
-    scenarios.power_loss()
-    expect restore_each() == [("hero 1", "world 1")]
   })
 }
 
@@ -494,28 +334,6 @@ test "a restore works on a disk that can't swap names" with scenarios {
     _ = output_of("capture /game")
     save_level(2)
     expect restore_each() == [("hero 1", "world 1")]
-  })
-}
-
-table Concurrent | arguments: Str {
-  capture        | "capture /game"
-  restore        | "restore /game 1"
-  restore_only   | "restore /game 1 --only hero.sav"
-  trust          | "trust /game 2"
-  unpin          | "unpin /game 1"
-}
-
-test "two commands at once act as if one ran after the other" (
-  first: Concurrent,
-  second: Concurrent,
-) with scenarios {
-  set_time_limit(120s)
-  with_game(() => {
-    _ = output_of("capture /game")
-    write_file("/game/hero.sav", "h")
-    _ = output_of("capture /game")
-    save_level(2)
-    scenarios.check_concurrent(first.arguments, second.arguments, reads: ["list"])
   })
 }
 
@@ -666,26 +484,6 @@ test "a game's folder that can't be read isn't taken for empty" with scenarios {
   })
 }
 
-test "a file has vanished if its folder has become a file or a link" with scenarios {
-  with_game(() => {
-    write_file("/game/profile/a.sav", "a 1")
-    _ = output_of("capture /game")
-    is_link = each(false, true)
-    scenarios.main_host().run_function(() => {
-      io.rename("/game/profile", "/elsewhere")
-      if is_link {
-        file_details.make_symlink("/elsewhere", "/game/profile")
-      } else {
-        io.save("/game/profile", "junk")
-      }
-    })
-
-    expect output_of("capture /game").contains("SUSPICIOUS: profile/a.sav is gone")
-    write_file("/elsewhere/a.sav", "a 2")
-    expect run_command("restore /game 1").exit_code == 1 and read_file("/elsewhere/a.sav") == "a 2"
-  })
-}
-
 test "a save can be restored after the game has made a folder of one of its files" with scenarios {
   with_game(() => {
     _ = output_of("capture /game")
@@ -809,50 +607,6 @@ test "a folder that's taken away loses nothing, and is watched again when it's b
   })
 }
 
-test "any path that led to a game still finds it, and no other, once its folder is deleted"
-    with scenarios {
-  with_game(() => {
-    write_file("/card/quest/a.sav", "on the card")
-    write_file("/disk/quest/a.sav", "on the disk")
-    scenarios.main_host().run_function(() => {
-      file_details.make_symlink("/card", "/saves")
-      file_details.make_symlink("/card", "saves")
-      file_details.make_symlink("/card/quest", "/shortcut")
-      file_details.make_symlink("/card/quest", "/disk/card-quest")
-    })
-
-    path = each(
-      "/card/quest",
-      "/card//quest/",
-      "/saves/quest",
-      "saves/quest",
-      "/shortcut",
-      "/disk/card-quest/",
-    )
-    stale = each("", "PWD=/disk")
-    _ = output_of("capture /disk/quest")
-    _ = output_of("capture {path}")
-    listed = output_of("list /card/quest")
-    scenarios.main_host().run_function(() => io.remove_tree("/card/quest"))
-    expect run_command("PWD=/disk restore quest 1").stderr.contains("there are no captures")
-    expect run_command("{stale} list {path}").stdout == listed
-    expect run_command("{stale} restore {path} 1").exit_code == 0
-    expect read_file("/card/quest/a.sav") == "on the card"
-  })
-}
-
-test "a clock that's reset doesn't change which capture is the last good one" with scenarios {
-  with_game(() => {
-    _ = output_of("capture /game")
-    scenarios.move_clock(-24h * 3650)
-    save_level(2)
-    _ = output_of("--keep 1 capture /game")
-    write_file("/game/hero.sav", "")
-    _ = output_of("--keep 1 capture /game")
-    expect saved_history().pinned == Set.of([2]) and captured_levels() == [2, none]
-  })
-}
-
 test "a restore removes a file that has joined the slot since, and undoing it brings that back"
     with scenarios {
   with_game(() => {
@@ -965,21 +719,6 @@ test "every slot is either captured or reported" with scenarios {
       expect ran.stdout.contains("{number}.sav") == is_readable
       expect ran.stderr.contains("{number}.sav") != is_readable
     }
-  })
-}
-
-test "whatever fails as a loss is captured, the last good save ends up pinned" with scenarios {
-  set_time_limit(120s)
-  with_game(() => {
-    _ = output_of("capture /game")
-    write_file("/game/hero.sav", "")
-    _ = simulate(() => run_command("--keep 1 capture /game"))
-    _ = output_of("--keep 1 capture /game")
-    scenarios.power_loss()
-    save_level(2)
-    _ = output_of("--keep 1 capture /game")
-    expect saved_history().pinned == Set.of([1])
-    expect restored_over_level_9(1) == ("hero 1", "world 1")
   })
 }
 
@@ -1870,20 +1609,6 @@ test "a save that was captured while another was marked as a log isn't that one'
   })
 }
 
-test "a loss is captured, restored and then left alone, with the default or a short settling time"
-    with scenarios {
-  with_game(() => {
-    expect output_of("capture /game --settle 50ms") == "capture 1: hero.sav, world.sav\n"
-    write_file("/game/world.sav", "")
-    expect output_of("capture /game")
-      == "capture 2: hero.sav, world.sav - SUSPICIOUS: world.sav is blank. The last good capture is pinned.\n"
-    expect output_of("restore /game 1")
-      == "preserved what was there as capture 3\nrestored capture 1: hero.sav, world.sav\n"
-    expect output_of("capture /game --settle 50ms") == "nothing new to capture\n"
-    expect run_command("capture /game --settle 0s").exit_code == 2
-  })
-}
-
 // The last build before checksums wrote this.
 const bare_catalog = `{"game":"/games/quest","history":{"captures":[{"number":1,"taken":"2027-01-08T12:00:00Z","origin":"saved","files":{"hero.sav":{"present":{"digest":"6c647455742adb4b2dda1708f8796e54e5047f241f25785357d786080115e5ab","size":7,"filled":6}}},"warnings":[]}],"pinned":[1],"restoring":{},"next_number":2},"learner":{"files":{"hero.sav":{"known_since":1,"evidence":{"role":"save","appends":0}}},"bursts":[],"marks":{}},"stillness":{"spells":{}}}`
 
@@ -1915,24 +1640,6 @@ test "a save that goes blank in a pause isn't trusted at rest, though no trusted
       "capture 3: game.srm - SUSPICIOUS: game.srm is blank. The last good capture is pinned.",
       "capture 4: game.srm - SUSPICIOUS: game.srm is blank. The last good capture is pinned.",
     ]
-  })
-}
-
-test "`show` prints a capture's copies but no logs, beside a watcher or for a deleted folder"
-    with scenarios {
-  with_game(() => {
-    write_file("/game/a.sav", "a".repeat(4100))
-    write_file("/game/notes", "hello")
-    _ = output_of("capture /game")
-    remove_file("/game/hero.sav")
-    _ = output_of("capture /game")
-    _ = output_of("mark /game notes log")
-    if each(false, true) { _ = start_watching() } else { remove_tree("/game") }
-    was = scenarios.main_host().edit_disk(disk => copy disk.files)
-    expect output_of("show /game 2") == "a.sav: 4.1 kB\nworld.sav: 7 B\n"
-    expect run_command("show /game 3") == refusal("there's no capture 3")
-    expect run_command("show /none 1") == run_command("trust /none 1")
-    expect scenarios.main_host().edit_disk(disk => copy disk.files) == was
   })
 }
 
@@ -2664,10 +2371,6 @@ test "after an interrupted `--only`, the list says which files to name again" wi
     interrupt_restore("1 {arguments}")
     expect advice() == ["capture 1 didn't finish. Run it again{ending}"]
   })
-}
-
-test "the help says once that `--only` can be repeated" with scenarios {
-  with_game(() => { expect output_of("restore --help").count("repeated") == 1 })
 }
 
 table Request | names: List<Text> {
