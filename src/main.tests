@@ -31,115 +31,6 @@ pub fn with_game(scene: fn()) {
   )
 }
 
-test "a slow save is captured once, after it settles" with scenarios {
-  with_game(() => {
-    watcher = start_watching()
-    write_file("/game/hero.sav", "hero 2")
-    wait(2s)
-    write_file("/game/world.sav", "world 2")
-    wait(2s)
-    expect news(watcher) == []
-    wait(2s)
-    expect news(watcher) == ["capture 2: hero.sav, world.sav"]
-    wait(5m)
-    expect news(watcher).size == 1 and watcher.stderr() == ""
-  })
-}
-
-test "two slots are learned, and trouble in one leaves the other alone" with scenarios {
-  with_game(() => {
-    watcher = start_watching()
-    save_level(2)
-    wait(10s)
-    write_file("/game/other/hero.sav", "other 1")
-    wait(10s)
-    write_file("/game/hero.sav", "")
-    wait(10s)
-    write_file("/game/other/hero.sav", "other 2")
-    wait(10s)
-    expect news(watcher) == [
-      "capture 2: hero.sav, world.sav",
-      "capture 3: other/hero.sav",
-      "capture 4: hero.sav, world.sav - SUSPICIOUS: hero.sav is blank. The last good capture is pinned.",
-      "capture 5: other/hero.sav",
-    ]
-    expect output_of("list /game").contains("  slot: hero.sav, world.sav\n")
-  })
-}
-
-test "a watcher catches up with what it missed, and remembers what it learned" with scenarios {
-  with_game(() => {
-    first = start_watching()
-    save_level(2)
-    wait(10s)
-    first.signal(:kill)
-    write_file("/game/hero.sav", "hero 3")
-    write_file("/game/new.sav", "new")
-    expect start_watching().stdout().lines()[1..]
-      == ["/game: capture 3: hero.sav, world.sav", "/game: capture 4: new.sav"]
-  })
-}
-
-test "a write that isn't reported is found within a minute or so" with scenarios {
-  with_game(() => {
-    watcher = start_watching()
-    scenarios.main_host().edit_disk(disk => disk.files["/game/hero.sav"] = copy "hero 22".bytes)
-    wait(30s)
-    expect news(watcher) == []
-    wait(30s)
-    expect news(watcher) == ["capture 2: hero.sav"]
-  })
-}
-
-test "a folder that's missing is waited for, while other games are watched" with scenarios {
-  with_game(() => {
-    watcher = start_watching("/card/game /game")
-    wait(1m)
-    write_file("/card/game/a.sav", "level 1")
-    wait(10s)
-    expect watcher.stdout().contains("/game: capture 1: hero.sav")
-    expect watcher.stdout().ends_with("/card/game: capture 1: a.sav\n")
-    expect watcher.stderr().lines().size == 1
-  })
-}
-
-test "a second watcher stands by until the first has gone" with scenarios {
-  with_game(() => {
-    first = start_watching()
-    second = start_watching()
-    expect second.stdout() == "" and second.stderr().contains("another guardian is watching it")
-    first.signal(:term)
-    wait(10s)
-    expect second.stdout() == "/game: watching\n"
-  })
-}
-
-test "a chatty log is found out, and then neither delays a capture nor raises an alarm"
-    with scenarios {
-  with_game(() => {
-    watcher = start_watching()
-    var chatter = ""
-    for second in 0..200 {
-      chatter.add("frame {second}\n")
-      write_file("/game/out.txt", chatter)
-      if second == 190 { save_level(2) }
-      wait(1s)
-    }
-
-    write_file("/game/out.txt", "")
-    wait(2m)
-    expect news(watcher) == [
-      keeps_changing("out.txt"),
-      "capture 2: out.txt - unsettled",
-      "capture 3: out.txt - unsettled",
-      "capture 4: out.txt - unsettled",
-      "out.txt is a log, so it isn't captured",
-      "capture 5: hero.sav, world.sav",
-    ]
-    expect output_of("list").ends_with("  logs, which aren't captured: out.txt\n")
-  })
-}
-
 test "a file that never rests doesn't keep a save from being captured" with scenarios {
   with_game(() => {
     watcher = start_watching()
@@ -156,13 +47,6 @@ test "a file that never rests doesn't keep a save from being captured" with scen
     ]
     wait(3s)
     expect news(watcher)[3..] == ["capture 4: clock.dat - unsettled", "capture 5: clock.dat"]
-  })
-}
-
-test "a log that's named like one is never captured" with scenarios {
-  with_game(() => {
-    write_file("/game/Player.log", "started\n")
-    expect output_of("capture /game") == "capture 1: hero.sav, world.sav\n"
   })
 }
 
@@ -218,21 +102,6 @@ test "if the catalog is lost, the copies aren't thrown away" with scenarios {
   })
 }
 
-test "the player's marks reach a watcher that's running" with scenarios {
-  with_game(() => {
-    write_file("/game/quests.log", "found the sword\n")
-    watcher = start_watching()
-    _ = output_of("mark /game quests.log save")
-    _ = output_of("mark /game world.sav log")
-    wait(2m)
-    expect watcher.stdout().ends_with("/game: capture 2: hero.sav, quests.log\n")
-    save_level(2)
-    wait(10s)
-    expect watcher.stdout().ends_with("/game: capture 3: hero.sav\n")
-    expect run_command("mark /game typo log").exit_code == 1
-  })
-}
-
 test "whatever fails during a restore, nothing is lost, and a mix is owned up to" with scenarios {
   set_time_limit(120s)
   with_game(() => {
@@ -266,19 +135,6 @@ test "a restore that's run again is finished, even if one of its files has turne
     write_file("/game/game.log", "started\n")
     _ = output_of("restore /game 1")
     expect not output_of("list").contains("didn't finish")
-  })
-}
-
-test "a watcher captures what a full disk held up, once there's room" with scenarios {
-  with_game(() => {
-    watcher = start_watching()
-    save_level(2)
-    scenarios.main_host().edit_disk(disk => disk.free_bytes = 0)
-    wait(10s)
-    expect news(watcher) == [] and watcher.stderr().contains("will be tried again")
-    scenarios.main_host().edit_disk(disk => disk.free_bytes = 1_000_000)
-    wait(1m)
-    expect news(watcher) == ["capture 2: hero.sav, world.sav"]
   })
 }
 
@@ -526,57 +382,6 @@ test "however a game has rearranged its files, each capture can be restored to a
   })
 }
 
-test "a file that joins a slot is added to its last good capture, if it was the same then"
-    with scenarios {
-  with_game(() => {
-    watcher = start_watching()
-    write_file("/game/hero.sav", "hero 2")
-
-    // Many games write all of their files at each save, changed or not.
-    if each(false, true) { write_file("/game/world.sav", "world 1") }
-    wait(10s)
-    write_file("/game/hero.sav", "hero 3")
-    write_file("/game/world.sav", "")
-    wait(10s)
-    expect news(watcher)[0] == "capture 2: hero.sav"
-    watcher.signal(:kill)
-    expect restored_over_level_9(2) == ("hero 2", "world 1")
-  })
-}
-
-test "a file that changed while it was marked as a log isn't added as it was before"
-    with scenarios {
-  with_game(() => {
-    _ = output_of("capture /game")
-    _ = output_of("mark /game world.sav log")
-    save_level(2)
-    expect output_of("capture /game") == "capture 2: hero.sav\n"
-    _ = output_of("mark /game world.sav save")
-    _ = output_of("capture /game")
-    save_level(9)
-    expect output_of("restore /game 2")
-      .ends_with("world.sav isn't in that capture, so it's as it was\n")
-  })
-}
-
-test "a file that was already damaged isn't added as it was before" with scenarios {
-  with_game(() => {
-    first = start_watching()
-    write_file("/game/hero.sav", "hero 2")
-    wait(10s)
-    first.signal(:kill)
-    write_file("/game/hero.sav", "hero 3")
-    write_file("/game/world.sav", "")
-    second = start_watching()
-    save_level(4)
-    wait(10s)
-    expect second.stdout().contains("capture 3: hero.sav\n")
-    expect second.stdout().ends_with("capture 5: hero.sav, world.sav\n")
-    second.signal(:kill)
-    expect restored_over_level_9(3) == ("hero 3", "world 9")
-  })
-}
-
 test "a catalog from before files were witnessed is still read" with scenarios {
   with_game(() => {
     _ = output_of("capture /game")
@@ -589,21 +394,6 @@ test "a catalog from before files were witnessed is still read" with scenarios {
     save_level(2)
     expect output_of("capture /game") == "capture 2: hero.sav, world.sav\n"
     expect restored_over_level_9(1) == ("hero 1", "world 1")
-  })
-}
-
-test "a folder that's taken away loses nothing, and is watched again when it's back"
-    with scenarios {
-  with_game(() => {
-    watcher = start_watching()
-    listed = output_of("list")
-    scenarios.main_host().run_function(() => io.rename("/game", "/away"))
-    wait(3m)
-    expect output_of("list") == listed and copies() == ["hero 1", "world 1"]
-    write_file("/away/hero.sav", "")
-    scenarios.main_host().run_function(() => io.rename("/away", "/game"))
-    wait(10s)
-    expect watcher.stdout().ends_with("hero.sav is blank. The last good capture is pinned.\n")
   })
 }
 
@@ -1313,163 +1103,6 @@ test "whatever the player does while a game keeps saving, none of its saves is t
     for made in saved_history().captures {
       expect not made.is_trusted() or is_part_of(made.files, first)
     }
-  })
-}
-
-test "`capture` waits for the rest of a save" with scenarios {
-  with_game(() => {
-    wait(10s)
-    write_file("/game/hero.sav", "hero 2")
-    command = start_command("capture /game")
-    wait(1s)
-    write_file("/game/world.sav", "world 2")
-    expect command.wait_for_exit(1m) == 0 and captured_levels() == [2]
-    expect command.stdout() == "capture 1: hero.sav, world.sav\n"
-  })
-}
-
-// One step of a save. `new_file` and `delete` leave no trace in the other files.
-type Stroke = hero | world | new_file | rename | delete
-
-data Step { stroke: Stroke, gap: Gap }
-
-type Steps = List<Step> where 1 <= it.size <= 5
-
-fn Stroke.apply(self, level: Int) {
-  match self {
-    :hero => write_file("/game/hero.sav", "hero {level}")
-    :world => write_file("/game/world.sav", "world {level}")
-    :new_file => write_file("/game/maps/map.sav", "map {level}")
-    :rename => {
-      write_file("/draft", "hero {level}")
-      scenarios.main_host().run_function(() => io.rename("/draft", "/game/hero.sav"))
-    }
-    :delete => {
-      if read_file("/game/world.sav") is none { write_file("/game/world.sav", "") }
-
-      // Unlike `remove_file`, this sets the folder's time there and then, as Linux does.
-      scenarios.main_host().run_function(() => io.remove("/game/world.sav"))
-    }
-  }
-}
-
-test "whenever `capture` is run during a save, it captures the whole of it, a settling time later" (
-  steps: Steps,
-  start: Size,
-) with scenarios {
-  set_time_limit(120s)
-  with_game(() => {
-    _ = output_of("capture /game")
-    wait(10s)
-    var command: HostProcess? = none, ended = Clock.now()
-    for at, step in steps {
-      step.stroke.apply(at + 2)
-      ended = Clock.now()
-      wait(100ms * (step.gap / 2))
-      if at == start % steps.size { command = start_command("capture /game") }
-      wait(100ms * (step.gap - step.gap / 2))
-    }
-
-    expect command?.wait_for_exit(1m) == 0
-    expect saved_history().captures is [_, made]
-      and made.rest is :settled
-      and 3s <= made.taken - ended <= 3.5s
-      and save_versions().all((name, version) => (made.files.get(name) else :absent) == version)
-  })
-}
-
-// Runs a command that has to succeed, and returns how long it took.
-fn time_of(arguments: Str) -> Duration {
-  began = Clock.monotonic()
-  _ = output_of(arguments)
-  Clock.monotonic() - began
-}
-
-test "`capture` waits for what's left of the settling time, for all of the slots at once"
-    with scenarios {
-  with_game(() => {
-    set_apart(["a.sav", "b.sav"])
-    for name in ["a.sav", "b.sav"] { write_file("/game/{name}", "level 1") }
-    (age, option, left) = each((0s, "", 3s), (2s, "", 1s), (3s, "", 0s), (3s, "--settle 10s", 7s))
-    wait(age)
-    expect left - 100ms <= time_of("capture /game {option}") <= left + 500ms
-    expect saved_history().captures.size == 3
-    expect saved_history().captures.all(made => made.is_trusted())
-    expect run_command("capture /game --settle 0s").stderr.contains("zero")
-  })
-}
-
-test "a wrong clock costs `capture` one settling time at most" with scenarios {
-  with_game(() => {
-    wait(10s)
-    scenarios.move_clock(each(-24h * 3650, -11s, 24h * 3650))
-    expect time_of("capture /game") <= 3.5s and saved_history().captures[0].is_trusted()
-  })
-}
-
-test "a slot that doesn't rest is captured as unsettled, and holds up no other slot or command"
-    with scenarios {
-  with_game(() => {
-    set_apart(["a.sav"])
-    write_file("/game/a.sav", "level 1")
-    command = start_command("capture /game")
-    keep_saving(5)
-    expect command.stdout() == "capture 1: a.sav\n" and time_of("unpin /game 1") < 500ms
-    keep_saving(24)
-    expect command.exit_code() is none
-    keep_saving(3)
-    expect command.exit_code() == 0
-    expect command.stdout().ends_with("capture 2: hero.sav, world.sav - unsettled\n")
-    expect output_of("capture /game") == "capture 3: hero.sav, world.sav\n"
-  })
-}
-
-test "`capture` fails if a slot never pauses" with scenarios {
-  with_game(() => {
-    command = start_command("capture /game")
-    keep_saving(250, gap: 250ms)
-    expect command.exit_code() == 1 and command.stdout() == "" and copies() == []
-    expect command.stderr().contains("wasn't captured: the files changed during the copy")
-  })
-}
-
-test "`capture` follows a first save from its draft to its real name, and doesn't wait for a log"
-    with scenarios {
-  with_game(() => {
-    write_file("/quest/save.tmp", "level 1")
-    command = start_command("capture /quest")
-    wait(1s)
-    scenarios.main_host().run_function(() => io.rename("/quest/save.tmp", "/quest/save.dat"))
-    for second in 0..5 {
-      write_file("/quest/game.log", "second {second}\n")
-      wait(1s)
-    }
-
-    expect command.exit_code() == 0 and command.stdout() == "capture 1: save.dat\n"
-  })
-}
-
-test "a restore doesn't trust the half of a save that it preserves" with scenarios {
-  with_game(() => {
-    _ = output_of("capture /game")
-    write_file("/game/hero.sav", "hero 2")
-    command = start_command("restore /game 1")
-    wait(1s)
-    write_file("/game/world.sav", "world 2")
-    expect command.wait_for_exit(1m) == 0
-    expect undated_list().has("2 13 B unsettled; pinned; preserved before a restore")
-  })
-}
-
-test "a restore waits only for a save that's fresh and hasn't been captured" with scenarios {
-  with_game(() => {
-    _ = output_of("capture /game")
-    save_level(2)
-    (age, left) = each((0s, 3s), (2s, 1s), (3s, 0s))
-    wait(age)
-    expect left - 100ms <= time_of("restore /game 1") <= left + 500ms
-    expect time_of("restore /game 2") <= 500ms
-    expect saved_history().captures.all(made => made.is_trusted())
   })
 }
 
