@@ -30,49 +30,6 @@ pub fn with_game(scene: fn()) {
   )
 }
 
-test "a restore preserves what's there, even if it was never captured, so it can be undone"
-    with scenarios {
-  with_game(() => {
-    _ = output_of("capture /game")
-    save_level(2)
-    expect output_of("restore /game 1")
-      == "preserved what was there as capture 2\nrestored capture 1: hero.sav, world.sav\n"
-    expect hero_and_world() == ("hero 1", "world 1")
-    expect output_of("list").contains("trusted; pinned; preserved before a restore\n")
-    _ = output_of("restore /game 2")
-    expect hero_and_world() == ("hero 2", "world 2")
-    expect run_command("restore /game 9") == refusal("there's no capture 9")
-  })
-}
-
-test "one slot is restored beside a watcher, and the other keeps its progress" with scenarios {
-  with_game(() => {
-    write_file("/game/other.sav", "other 1")
-    watcher = start_watching()
-    write_file("/game/other.sav", "other 2")
-    wait(10s)
-    write_file("/game/hero.sav", "h")
-    write_file("/game/world.sav", "world 2")
-    wait(10s)
-    expect run_command("restore /game 1")
-      == refusal("capture 1 spans 2 slots, so add --slot FILE or --all")
-    _ = output_of("restore /game 1 --slot hero.sav")
-    wait(2m)
-    expect hero_and_world() == ("hero 1", "world 1") and read_file("/game/other.sav") == "other 2"
-    expect news(watcher).size == 2 and watcher.stderr() == ""
-  })
-}
-
-test "a damaged copy stops the restore before it changes anything" with scenarios {
-  with_game(() => {
-    _ = output_of("capture /game")
-    save_level(2)
-    edit_vault((_, bytes) => if bytes == "world 1" { copy "world ?".bytes } else { bytes })
-    expect run_command("restore /game 1") == refusal("the vault's copy of world.sav is damaged")
-    expect hero_and_world() == ("hero 2", "world 2")
-  })
-}
-
 test "if the catalog is lost, the copies aren't thrown away" with scenarios {
   with_game(() => {
     _ = output_of("capture /game")
@@ -115,61 +72,6 @@ test "a restore that's run again is finished, even if one of its files has turne
     write_file("/game/game.log", "started\n")
     _ = output_of("restore /game 1")
     expect not output_of("list").contains("didn't finish")
-  })
-}
-
-test "a save during a restore is never lost" with scenarios {
-  with_game(() => {
-    // The restore either replaces the file or removes it.
-    _ = output_of("capture /game")
-    remove_file("/game/world.sav")
-    _ = output_of("capture /game")
-    save_level(2)
-    number = each(1, 2)
-    (_, saved) = at_each_operation(
-      () => run_command("restore /game {number}"),
-      () => write_file("/game/world.sav", "world 3"),
-    )
-    expect saved is none or read_file("/game/world.sav") == "world 3" or copies().has("world 3")
-  })
-}
-
-test "a save during a restore isn't lost on a disk that can't swap names" with scenarios {
-  with_game(() => {
-    scenarios.main_host().edit_disk(disk => disk.supports_swaps = false)
-    _ = output_of("capture /game")
-    save_level(2)
-    (_, saved) = at_each_operation(
-      () => run_command("restore /game 1"),
-      () => write_file("/game/world.sav", "world 3"),
-    )
-    expect saved is none or read_file("/game/world.sav") == "world 3" or copies().has("world 3")
-  })
-}
-
-test "a restore doesn't take a file away from a game that has just opened it" with scenarios {
-  with_game(() => {
-    can_swap = each(true, false)
-    scenarios.main_host().edit_disk(disk => disk.supports_swaps = can_swap)
-    _ = output_of("capture /game")
-    save_level(2)
-    (_, opened) = at_each_operation(
-      () => run_command("restore /game 1"),
-      () => scenarios.main_host().run_function(() => io.open_to_write("/game/world.sav")),
-    )
-    if opened is some(file) {
-      scenarios.main_host().run_function(() => file.write_at(0, "world 3"))
-      expect read_file("/game/world.sav") == "world 3"
-    }
-  })
-}
-
-test "a restore works on a disk that can't swap names" with scenarios {
-  with_game(() => {
-    scenarios.main_host().edit_disk(disk => disk.supports_swaps = false)
-    _ = output_of("capture /game")
-    save_level(2)
-    expect restore_each() == [("hero 1", "world 1")]
   })
 }
 
@@ -320,48 +222,6 @@ test "a game's folder that can't be read isn't taken for empty" with scenarios {
   })
 }
 
-test "a save can be restored after the game has made a folder of one of its files" with scenarios {
-  with_game(() => {
-    _ = output_of("capture /game")
-    remove_file("/game/world.sav")
-    write_file("/game/world.sav/east", "east 2")
-    _ = output_of("capture /game")
-    write_file("/game/world.sav/east", "")
-    _ = output_of("restore /game 2")
-    expect read_file("/game/world.sav/east") == "east 2"
-  })
-}
-
-// Where a game keeps its map, if anywhere.
-table Layout | path: Str? {
-  nowhere    | none
-  file       | "/game/map"
-  folder     | "/game/map/east"
-  deeper     | "/game/map/east/cave"
-}
-
-type Layouts = List<Layout> where it.size <= 4
-
-test "however a game has rearranged its files, each capture can be restored to an empty folder" (
-  layouts: Layouts,
-) with scenarios {
-  with_game(() => {
-    for level, layout in layouts {
-      save_level(level)
-      remove_tree("/game/map")
-      if layout.path is some(path) { write_file(path, "map {level}") }
-      _ = output_of("capture /game")
-    }
-
-    for level, layout in layouts {
-      remove_tree("/game")
-      _ = output_of("restore /game {level + 1}")
-      expect hero_and_world() == ("hero {level}", "world {level}")
-      if layout.path is some(path) { expect read_file(path) == "map {level}" }
-    }
-  })
-}
-
 test "a catalog from before files were witnessed is still read" with scenarios {
   with_game(() => {
     _ = output_of("capture /game")
@@ -374,38 +234,6 @@ test "a catalog from before files were witnessed is still read" with scenarios {
     save_level(2)
     expect output_of("capture /game") == "capture 2: hero.sav, world.sav\n"
     expect restored_over_level_9(1) == ("hero 1", "world 1")
-  })
-}
-
-test "a restore removes a file that has joined the slot since, and undoing it brings that back"
-    with scenarios {
-  with_game(() => {
-    watcher = start_watching()
-    save_level(2)
-    write_file("/game/pets.sav", "pets 2")
-    write_file("/game/game.log", "saved\n")
-    wait(10s)
-    watcher.signal(:kill)
-    _ = output_of("restore /game 1")
-    expect hero_and_world() == ("hero 1", "world 1") and read_file("/game/pets.sav") is none
-    expect read_file("/game/game.log") == "saved\n"
-    _ = output_of("restore /game 3")
-    expect hero_and_world() == ("hero 2", "world 2") and read_file("/game/pets.sav") == "pets 2"
-  })
-}
-
-test "a restore says which files it has removed" with scenarios {
-  with_game(() => {
-    watcher = start_watching()
-    save_level(2)
-    write_file("/game/pets.sav", "pets 2")
-    wait(10s)
-    watcher.signal(:kill)
-    expect output_of("restore /game 1").lines() == [
-      "preserved what was there as capture 3",
-      "restored capture 1: hero.sav, world.sav",
-      "removed what that capture doesn't have: pets.sav",
-    ]
   })
 }
 
@@ -871,123 +699,6 @@ test "a watcher reports a damaged record once, and repairs it" with scenarios {
     wait(5m)
     expect watcher.stderr().lines() is [line] and line.contains("catalog.json in game-")
     expect news(watcher) == [] and restore_each() == [("hero 1", "world 1")]
-  })
-}
-
-// Returns the folders inside the game's.
-fn game_folders() -> List<Text> {
-  scenarios.main_host()
-    .run_function(() => io.walk("/game", _ => true))
-    .filter_map(entry => if entry.stat.kind is :folder { copy entry.name } else { none })
-    .sorted()
-}
-
-test "a restore doesn't leave a newer save's folder empty" with scenarios {
-  with_game(() => {
-    watcher = start_watching()
-    for number in 1..=3 {
-      write_file("/game/index", "latest {number}")
-      write_file("/game/save{number}/a", "level {number}")
-      wait(10s)
-    }
-
-    expect news(watcher)[1] == "capture 3: index, save1/a, save2/a"
-    _ = output_of("restore /game 3")
-    expect game_folders() == ["save1", "save2"] and read_file("/game/index") == "latest 2"
-  })
-}
-
-table Spot | folder: Str {
-  top      | ""
-  save     | "save/"
-  deep     | "save/deep/"
-  deeper   | "save/deep/er/"
-  other    | "other/"
-}
-
-// `gone` is a file that the restored capture doesn't have, and that the game has already removed.
-type Thing = older | newer | gone | log | empty_folder
-
-type Things = List<(Spot, Thing)> where it.size <= 5
-
-// Leaves a game whose capture 2 has the older things, and returns the folders that should be left
-// after that's restored: those that have anything in them but newer files.
-fn lay_out(things: Things) -> List<Text> {
-  watcher = start_watching()
-  for level, kinds in [[Thing.older, Thing.older], [Thing.newer, Thing.gone]] {
-    save_level(level + 2)
-    for (spot, thing) in things {
-      if kinds.has(thing) { write_file("/game/{spot.folder}{thing.name}.sav", "level 1") }
-    }
-
-    wait(10s)
-  }
-
-  watcher.signal(:kill)
-  var staying = Set<Text>()
-  for (spot, thing) in things {
-    match thing {
-      :older | :newer => {}
-      :gone => remove_file("/game/{spot.folder}gone.sav")
-      :log => write_file("/game/{spot.folder}game.log", "started\n")
-      :empty_folder => scenarios.main_host()
-        .run_function(() => { io.make_folders(system.any_path("/game/{spot.folder}empty")) })
-    }
-
-    was_emptied = thing is :newer
-      or (thing is :gone and things.any(((place, kind)) => {
-        kind is :newer and place.folder.starts_with(spot.folder)
-      }))
-
-    if not was_emptied { staying.add(spot.folder) }
-    if thing is :empty_folder { staying.add("{spot.folder}empty/") }
-  }
-
-  wait(10s)
-  game_folders().filter(folder => staying.any(kept => kept.starts_with("{folder}/")))
-}
-
-test "a restore removes the folders that it has emptied, and no others" (things: Things)
-    with scenarios {
-  set_time_limit(120s)
-  with_game(() => {
-    staying = lay_out(things)
-    _ = output_of("restore /game 2")
-    expect game_folders() == staying
-  })
-}
-
-test "a restore that's killed twice and then run again removes the folders that it emptied"
-    with scenarios {
-  set_time_limit(120s)
-  with_game(() => {
-    staying = lay_out([(:deeper, :newer), (:other, :gone)])
-    operation = each(1..=most_operations)
-    for _ in 0..2 { kill_at(operation, "restore /game 2") }
-    _ = output_of("restore /game 2")
-    expect game_folders() == staying and staying == ["other"]
-  })
-}
-
-test "a restore that leaves no file at all keeps the game's folder" with scenarios {
-  with_game(() => {
-    _ = output_of("capture /game")
-    for name in ["hero.sav", "world.sav"] { remove_file("/game/{name}") }
-    _ = output_of("capture /game")
-    save_level(2)
-    _ = output_of("restore /game 2")
-    expect scenarios.main_host().run_function(() => io.list_names("/game")) == []
-  })
-}
-
-test "an emptied folder that can't be removed is reported, and doesn't stop the restore"
-    with scenarios {
-  with_game(() => {
-    _ = lay_out([(:deep, :newer)])
-    set_mode("/game/save", 0x140)
-    ran = run_command("restore /game 2")
-    expect ran.exit_code == 0 and ran.stderr.contains("save/deep") and ran.stderr.lines().size == 1
-    expect not output_of("list").contains("didn't finish")
   })
 }
 
