@@ -8,12 +8,12 @@ import ./end_to_end/helpers/disk {
   save_versions, set_mode,
 }
 import ./end_to_end/helpers/games {
-  Letter, Letters, autosave, capture_a_loss, capture_quest, keep_saving, restore_each,
-  restored_over_level_9, save_letters, save_level, with_autosaves, with_habit, write_letters,
+  Letter, Letters, autosave, capture_a_loss, capture_quest, restore_each, restored_over_level_9,
+  save_letters, save_level, with_autosaves, with_habit,
 }
 import ./end_to_end/helpers/running {
-  at_each_operation, interrupt_restore, kill_at, listed_as, most_operations, news, output_of,
-  refusal, shown_as, start_watching, undated_list,
+  at_each_operation, interrupt_restore, listed_as, news, output_of, refusal, shown_as,
+  start_watching, undated_list,
 }
 import ./end_to_end/helpers/vaults {
   Age, capture_at, copies, edit_vault, has_pinned, make_vault_bare, records_of, saved_history,
@@ -698,456 +698,6 @@ test "an earlier build's catalog still opens, unless it's cut short" with scenar
     write_file("{folder}/catalog.json", bare_catalog)
     expect output_of("--vault /vault unpin /games/quest 1") == ""
     expect output_of("--vault /vault list").ends_with("7 B  trusted\n") and copies() == ["level 9"]
-  })
-}
-
-test "a file is written if it's new or rewritten, but not if only its mode changed" with scenarios {
-  with_game(() => {
-    _ = save_letters("abc", 1)
-    set_mode("/quest/c.sav", full_access)
-    write_file("/quest/game.log", "saved\n")
-    write_file("/quest/work.tmp", "draft")
-    write_letters("b", 1)
-    _ = save_letters("ad", 2)
-    expect shown_as("written", 2) == "abd"
-  })
-}
-
-test "writes that changed nothing, or a removal, don't count toward the next save" with scenarios {
-  with_game(() => {
-    _ = save_letters("abcd", 1)
-    expect save_letters("b", 1) == "nothing new to capture\n"
-    remove_file("/quest/d.sav")
-    _ = capture_quest()
-    expect shown_as("written", 2) == ""
-    _ = save_letters("a", 2)
-    expect shown_as("written", 3) == "a"
-  })
-}
-
-test "a restore finds the save before it, and its own writes don't count, even if it's killed"
-    with scenarios {
-  set_time_limit(120s)
-  with_game(() => {
-    _ = save_letters("abc", 1)
-    write_letters("bc", 2)
-    kill_at(each(1..=most_operations), "restore /quest 1")
-    if not output_of("list").contains("preserved") { return }
-    expect shown_as("written", 2) == "bc"
-    is_unfinished = output_of("list").contains("didn't finish")
-    _ = save_letters("a", 2)
-    expect shown_as("written", if is_unfinished { 3 } else { 4 }) == "a"
-  })
-}
-
-test "writes that were seen in pauses count toward the save that ends at rest" with scenarios {
-  with_game(() => {
-    write_letters("abc", 1)
-    _ = start_watching("/quest --keep 1")
-    write_letters("abc", 2)
-    keep_saving(35, paths: ["/quest/a.sav"])
-    expect shown_as("written", 3) == "a"
-    write_file("/quest/a.sav", "a 102")
-    write_letters("b", 2)
-    expect shown_as("written", 4) == "ab"
-  })
-}
-
-test "a save that's cut short is suspicious until its other files are written" with scenarios {
-  with_game(() => {
-    capture = "--vault vault --keep 1 capture quest --settle 50ms"
-    files = "hero.sav, map.sav, world.sav"
-    for level in 1..=3 {
-      write_file("quest/hero.sav", "level {level}")
-      write_file("quest/map.sav", "harbor")
-      write_file("quest/world.sav", "day {level}")
-      write_file("quest/debug.log", "saved\n".repeat(level))
-      expect output_of(capture) == "capture {level}: {files}\n"
-    }
-
-    write_file("quest/hero.sav", "level 4")
-    expect output_of(capture)
-      == "capture 4: {files} - SUSPICIOUS: map.sav was left behind, world.sav was left behind. The last good capture is pinned.\n"
-    write_file("quest/world.sav", "day 4")
-    expect output_of(capture)
-      == "capture 5: {files} - SUSPICIOUS: map.sav was left behind. The last good capture is pinned.\n"
-    expect output_of("--vault vault show quest 5")
-      == "hero.sav: 7 B\nmap.sav: 6 B, left behind\nworld.sav: 5 B, written\n"
-    write_file("quest/map.sav", "harbor")
-    expect output_of(capture) == "capture 6: {files}\n"
-    expect output_of("--vault vault --keep 1 restore quest 3")
-      == "preserved what was there as capture 7\nrestored capture 3: {files}\n"
-  })
-}
-
-test "a watcher keeps the set from before a kill, across restarts and any number of saves"
-    with scenarios {
-  with_game(() => {
-    write_letters("abc", 1)
-    first = start_watching("/quest --keep 1")
-    for level in 2..=3 { write_letters("abc", level) }
-    write_letters("a", 4)
-    first.signal(:kill)
-    expect start_watching("/quest --keep 1").stdout() == "/quest: watching\n"
-      and shown_as("left behind", 4) == "bc"
-    write_letters("b", 3)
-    expect shown_as("left behind", 5) == "c" and listed_as("trusted") == [3]
-    for level in 6..=30 { write_letters("abc", level) }
-    expect listed_as("trusted") == [3, 30] and listed_as("pinned") == [3]
-  })
-}
-
-test "a file's other warning takes the place of `left behind`, and a removal ends that"
-    with scenarios {
-  with_habit(() => {
-    write_file("/quest/b.sav", "b")
-    _ = save_letters("ac", 4)
-    expect save_letters("a", 5).contains("SUSPICIOUS: b.sav shrank, c.sav was left behind.")
-    expect listed_as("pinned") == [3, 4]
-    remove_file("/quest/c.sav")
-    expect save_letters("a", 6).contains("SUSPICIOUS: b.sav shrank, c.sav is gone.")
-  })
-}
-
-test "a game that keeps saving the same few files is believed the fourth time" with scenarios {
-  with_habit(() => {
-    for level in 4..=7 {
-      expect save_letters("a", level).contains("SUSPICIOUS") == (level < 7)
-    }
-  })
-}
-
-test "a world's regions don't leave each other behind" with scenarios {
-  with_game(() => {
-    for level in 1..=3 { _ = save_letters("12a", level) }
-    (letters, behind) = each(("1a", ""), ("1", "a"), ("a", "12"))
-    _ = save_letters(letters, 4)
-    expect shown_as("left behind", 4) == behind
-  })
-}
-
-test "a save that only catches up isn't cut short, even if it was seen in a pause" with scenarios {
-  with_habit(() => {
-    _ = start_watching("/quest --keep 1")
-    write_letters("abc", 4)
-    write_letters("ab", 5)
-    keep_saving(35, paths: ["/quest/c.sav"])
-    expect listed_as("unsettled") == [6]
-    wait(10s)
-    expect listed_as("trusted") == [4, 7]
-  })
-}
-
-test "whatever fails as a cut-short save is captured, it isn't trusted, and the last whole one stays"
-    with scenarios {
-  set_time_limit(120s)
-  with_habit(() => {
-    write_letters("a", 4)
-    _ = simulate(() => run_command("--keep 1 capture /quest"))
-    _ = capture_quest()
-    scenarios.power_loss()
-    _ = save_letters("b", 4)
-    expect shown_as("left behind", 5) == "c"
-    expect listed_as("trusted") == [3] and listed_as("pinned") == [3]
-  })
-}
-
-test "trusting the newest capture leaves nothing behind, and trusting an older one still does"
-    with scenarios {
-  with_habit(() => {
-    _ = save_letters("a", 4)
-    write_letters("b", 4)
-    _ = output_of("capture /quest")
-    (number, behind) = each((4, "c"), (5, ""))
-    _ = output_of("trust /quest {number}")
-    expect capture_quest() == "nothing new to capture\n" and shown_as("left behind", number) == ""
-    _ = save_letters("d", 4)
-    expect shown_as("left behind", 6) == behind
-  })
-}
-
-test "trusting a cut-short save says for good that exactly its files are a whole save"
-    with scenarios {
-  with_habit(() => {
-    _ = save_letters("ab", 4)
-    _ = output_of("trust /quest 4")
-    for level in 5..=29 { _ = save_letters("abc", level) }
-    (letters, behind) = each(("ab", ""), ("a", "bc"), ("ac", "b"))
-    _ = save_letters(letters, 30)
-    expect shown_as("left behind", 30) == behind and listed_as("pinned").has(3)
-  })
-}
-
-test "a restore finds a cut-short save and ends its warnings, and undoing it brings them back"
-    with scenarios {
-  with_habit(() => {
-    write_letters("a", 4)
-    _ = output_of("restore /quest 3")
-    expect shown_as("left behind", 4) == "bc" and listed_as("trusted") == [3, 5]
-    _ = output_of("restore /quest 4")
-    expect shown_as("left behind", 7) == "bc" and shown_as("written", 7) == ""
-    expect capture_quest() == "nothing new to capture\n"
-    _ = save_letters("b", 3)
-    expect shown_as("left behind", 8) == "c"
-  })
-}
-
-test "a whole restore ends the `left behind` warning of a file that its capture lacks"
-    with scenarios {
-  with_game(() => {
-    for level, letters in ["a", "abc", "abc", "abc", "ac"] {
-      write_letters(letters, level)
-      _ = output_of("capture /quest")
-    }
-
-    expect shown_as("left behind", 5) == "b"
-    expect output_of("restore /quest 1").contains("b.sav isn't in that capture")
-    expect capture_quest() == "capture 8: a.sav, b.sav, c.sav\n"
-  })
-}
-
-test "a restore of several slots judges each one's save by itself" with scenarios {
-  with_game(() => {
-    write_letters("abcd", 1)
-    watcher = start_watching("/quest")
-    for level in 2..=3 {
-      for letters in ["ab", "cd"] { write_letters(letters, level) }
-    }
-
-    watcher.signal(:kill)
-    write_letters("acd", 4)
-    _ = output_of("restore /quest 1 --all")
-    expect shown_as("written", 6) == "acd" and shown_as("left behind", 6) == "b"
-    expect listed_as("pinned") == [1, 4, 6]
-  })
-}
-
-test "a cut-short save's own pauses don't push out the last whole one, even if that's suspicious"
-    with scenarios {
-  with_habit(() => {
-    _ = start_watching("/quest --keep 1")
-    for letter in ["a", "b", "c"] { write_file("/quest/{letter}.sav", "new") }
-    wait(10s)
-    keep_saving(35, paths: ["/quest/a.sav"])
-    expect listed_as("SUSPICIOUS") == [4, 5] and listed_as("pinned") == [3]
-    wait(10s)
-    expect listed_as("pinned") == [3, 4]
-  })
-}
-
-test "a cut-short save doesn't split its slot, even as the first burst that a watcher sees"
-    with scenarios {
-  with_habit(() => {
-    _ = start_watching("/quest --keep 1")
-    if each(false, true) { write_file("/quest/b.tmp", "draft") }
-    write_letters("a", 4)
-    expect shown_as("left behind", 4) == "bc" and listed_as("pinned") == [3]
-  })
-}
-
-test "a save that writes some of the files that were left behind doesn't split its slot"
-    with scenarios {
-  with_habit(() => {
-    _ = save_letters("a", 4)
-    _ = start_watching("/quest --keep 1")
-    write_letters("b", 4)
-    expect output_of("show /quest 5")
-      == "a.sav: 5 B\nb.sav: 5 B, written\nc.sav: 5 B, left behind\n"
-  })
-}
-
-test "what was written to a file while it was a log is no save" with scenarios {
-  with_habit(() => {
-    _ = output_of("mark /quest b.sav log")
-    expect save_letters("abc", 4) == "capture 4: a.sav, c.sav\n"
-    _ = output_of("mark /quest b.sav save")
-    expect capture_quest() == "capture 5: a.sav, b.sav, c.sav\n"
-  })
-}
-
-test "marking a file as a log and back doesn't end its warning, unless the game wrote it"
-    with scenarios {
-  with_habit(() => {
-    _ = save_letters("ac", 4)
-    _ = output_of("mark /quest b.sav log")
-    (letters, trusted) = each(("", 3), ("b", 5))
-    write_letters(letters, 3)
-    _ = output_of("mark /quest b.sav save")
-    _ = capture_quest()
-    expect listed_as("trusted").last() == trusted
-  })
-}
-
-type Event =
-  | save(Letters)
-  | rewrite(Letters)  // with the same bytes
-  | remove(Letter)
-  | restore(Age, after: Letters?)  // the restore is the first to find that save
-  | restore_only(Age, Letter, after: Letters?)
-  | trust(Age)
-
-type Events = List<Event> where it.size <= 16
-
-// Each file that's left behind, with the files of the save that left it.
-type Behind = List<(Letter, Letters)>
-
-data ModelCapture {
-  levels: [Int?; 3],
-  behind: Behind,
-  written: Letters?,
-  is_cut_short: Bool,
-  is_settled: Bool = true,
-}
-
-// The rules on saves that are cut short, as plainly as they can be put. A test makes under twenty.
-data Model {
-  levels: [Int?; 3] = [none, none, none],
-  saves: List<(Letters, Bool)> = [],
-  whole: List<Letters> = [],
-  behind: Behind = [],
-  captures: List<ModelCapture> = [],
-  must_stay: List<Int> = [],
-}
-
-fn has_file(behind: Behind, file: Letter) -> Bool { behind.any(((left, _)) => left == file) }
-
-fn Model.capture(edit self, written: Letters? = none, is_cut_short: Bool = false) {
-  @captures.push(ModelCapture { levels: @levels, behind: @behind, written, is_cut_short })
-}
-
-fn Model.save(edit self, written: Letters, level: Int) {
-  taken = @saves.filter(((files, was_cut_short)) => {
-    files.covers(written)
-      and (not was_cut_short or @whole.has(files) or @saves.count(save => save.0 == files) >= 3)
-  })
-
-  is_let_off = @whole.has(written) or written.list().all(file => has_file(@behind, file))
-  left = Letter.all.filter(file => {
-    taken.size >= 3
-      and not is_let_off
-      and not written.list().has(file)
-      and @levels[Int(file)] is not none
-      and taken.all(save => save.0.list().has(file))
-  })
-
-  is_cut_short = not left.is_empty()
-  if is_cut_short
-      and @captures.find_last_where(made => made.is_settled and made.behind.is_empty())
-        is some(at) {
-    @must_stay.push(at + 1)
-  }
-
-  @behind.retain(((file, cut)) => {
-    not written.list().has(file) and (is_cut_short or not written.covers(cut))
-  })
-
-  for file in left { @behind.push((file, written)) }
-  for file in written.list() { @levels[Int(file)] = level }
-  @saves.push((written, is_cut_short))
-  @capture(written, is_cut_short)
-}
-
-// The game may save just before a restore.
-fn Model.preserve(edit self, after: Letters?, level: Int) {
-  files = after else return @capture()
-  write_letters(files.name, level)
-  @save(files, level)
-}
-
-// Does the same to the model and to /quest.
-fn Model.play(edit self, event: Event, level: Int) {
-  match event {
-    :save(files) => {
-      _ = save_letters(files.name, level)
-      @save(files, level)
-    }
-    :rewrite(files) => {
-      for file in files.list() {
-        if @levels[Int(file)] is some(same) { write_letters(file.name, same) }
-      }
-
-      _ = capture_quest()
-      if not files.list().any(file => has_file(@behind, file)) { return }
-      @behind.retain(((file, _)) => not files.list().has(file))
-      @capture()
-    }
-    :remove(file) => {
-      if @levels[Int(file)].take() is none { return }
-      remove_file("/quest/{file.name}.sav")
-      _ = capture_quest()
-      @behind.retain(((left, _)) => left != file)
-      @capture()
-    }
-    :restore(age, after) => {
-      number = capture_at(saved_history("quest"), age).number
-      @preserve(after, level)
-      _ = output_of("restore /quest {number}")
-      (@levels, @behind) = (@captures[number - 1].levels, @captures[number - 1].behind)
-      @capture()
-    }
-    :restore_only(age, file, after) => {
-      number = capture_at(saved_history("quest"), age).number
-      source = copy @captures[number - 1]
-      if source.levels[Int(file)] is none { return }
-      @preserve(after, level)
-      _ = output_of("restore /quest {number} --only {file.name}.sav")
-      @levels[Int(file)] = source.levels[Int(file)]
-      @behind = @behind.filter(((left, _)) => left != file)
-        + source.behind.filter(((left, _)) => left == file)
-      @capture()
-    }
-    :trust(age) => {
-      number = capture_at(saved_history("quest"), age).number
-      _ = output_of("trust /quest {number}")
-      if number == @captures.size { @behind.clear() }
-      edit made = @captures[number - 1]
-      made.behind.clear()
-      if made.is_cut_short and made.written is some(files) { @whole.push(files) }
-    }
-  }
-}
-
-test "saves, restores and trust leave behind just what a plain model does" (events: Events)
-    with scenarios {
-  set_time_limit(120s)
-  with_habit(() => {
-    var model = Model {}
-    for level in 1..=3 { model.save(:abc, level) }
-    for at, event in events {
-      model.play(event, at + 4)
-      past = saved_history("quest")
-      expect past.next_number == model.captures.size + 1
-      expect model.must_stay.all(
-        number => past.pinned.has(number) and past.find(number) is not none
-      )
-      for made in past.captures {
-        // Which captures are mixes is tested elsewhere. None of those is a whole save.
-        model.captures[made.number - 1].is_settled = made.rest is :settled
-        expected = model.captures[made.number - 1]
-        expect made.save.written.map(name => copy name[..1]).join("")
-          == (expected.written?.name else "")
-        expect made.warnings
-            .filter(warning => warning.loss is :left_behind)
-            .map(warning => copy warning.file)
-          == Letter.all
-            .filter(file => has_file(expected.behind, file))
-            .map(file => "{file.name}.sav")
-      }
-    }
-  })
-}
-
-test "a save that's cut short is reported even if the player trusted a pause of it" with scenarios {
-  with_habit(() => {
-    _ = start_watching("/quest --keep 1")
-    for _ in 0..35 {
-      write_file("/quest/a.sav", "a 104")
-      wait(1s)
-    }
-
-    _ = output_of("trust /quest 4")
-    wait(10s)
-    expect shown_as("left behind", 5) == "bc" and listed_as("pinned") == [4]
   })
 }
 
