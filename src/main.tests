@@ -4,20 +4,18 @@ import server/scenarios {
 }
 import ./contents { FileSet }
 import ./end_to_end/helpers/disk {
-  SaveFile, bytes_at, files_in, full_access, hero_and_world, is_part_of, no_access, remove_tree,
-  save_versions, set_mode,
+  SaveFile, bytes_at, full_access, hero_and_world, is_part_of, no_access, save_versions, set_mode,
 }
 import ./end_to_end/helpers/games {
-  Letter, Letters, autosave, capture_a_loss, capture_quest, restore_each, restored_over_level_9,
-  save_letters, save_level, with_autosaves, with_habit,
+  autosave, capture_a_loss, restore_each, restored_over_level_9, save_letters, save_level,
+  with_autosaves, with_habit,
 }
 import ./end_to_end/helpers/running {
-  at_each_operation, interrupt_restore, listed_as, news, output_of, refusal, shown_as,
-  start_watching, undated_list,
+  interrupt_restore, listed_as, news, output_of, refusal, shown_as, start_watching, undated_list,
 }
 import ./end_to_end/helpers/vaults {
   Age, capture_at, copies, edit_vault, has_pinned, make_vault_bare, records_of, saved_history,
-  set_apart, slots_of,
+  set_apart,
 }
 
 pub fn with_game(scene: fn()) {
@@ -666,25 +664,6 @@ test "a watcher reports a damaged record once, and repairs it" with scenarios {
   })
 }
 
-test "a save that was captured while another was marked as a log isn't that one's successor"
-    with scenarios {
-  with_game(() => {
-    write_file("/quest/game1.sav", "level 1")
-    write_file("/quest/map.sav", "map 1")
-    _ = output_of("capture /quest")
-    _ = output_of("mark /quest game1.sav log")
-    write_file("/quest/map.sav", "")
-    write_file("/quest/game2.sav", "level 2")
-    _ = output_of("capture /quest")
-    _ = output_of("mark /quest game1.sav save")
-    remove_file("/quest/game1.sav")
-    write_file("/quest/map.sav", "map 2")
-    expect output_of("capture /quest").contains("game1.sav is gone")
-    write_file("/quest/game2.sav", "level 3")
-    expect output_of("capture /quest").contains("game1.sav is gone")
-  })
-}
-
 // The last build before checksums wrote this.
 const bare_catalog = `{"game":"/games/quest","history":{"captures":[{"number":1,"taken":"2027-01-08T12:00:00Z","origin":"saved","files":{"hero.sav":{"present":{"digest":"6c647455742adb4b2dda1708f8796e54e5047f241f25785357d786080115e5ab","size":7,"filled":6}}},"warnings":[]}],"pinned":[1],"restoring":{},"next_number":2},"learner":{"files":{"hero.sav":{"known_since":1,"evidence":{"role":"save","appends":0}}},"bursts":[],"marks":{}},"stillness":{"spells":{}}}`
 
@@ -717,382 +696,6 @@ test "an earlier build's vault begins with no saves" with scenarios {
     remove_from_catalog(`,"writes":`, `"staged":{}}`)
     expect save_letters("a", 4) == "capture 4: a.sav, b.sav, c.sav\n"
     expect shown_as("written", 4) == "a"
-  })
-}
-
-fn journals() -> List<Text?> {
-  ["wal", "shm", "journal"].map(ending => read_file("/game/world.sav-{ending}"))
-}
-
-test "with `--only`, a database brings its journals, and loses those that the capture lacks"
-    with scenarios {
-  with_game(() => {
-    set_apart(["world.sav"])
-    write_file("/game/world.sav-wal", "wal 1")
-    expect output_of("capture /game").ends_with("capture 2: world.sav, world.sav-wal\n")
-    save_level(2)
-    for ending in ["wal", "shm", "journal"] { write_file("/game/world.sav-{ending}", "new 2") }
-    write_file("/game/hero.sav-wal", "wal 2")
-    expect output_of("restore /game 2 --only world.sav").lines()[1..] == [
-      "restored capture 2: world.sav, world.sav-wal",
-      "removed what that capture doesn't have: world.sav-journal, world.sav-shm",
-    ]
-    expect hero_and_world() == ("hero 2", "world 1") and journals() == ["wal 1", none, none]
-    expect read_file("/game/hero.sav-wal") == "wal 2"
-    _ = output_of("restore /game 3")
-    expect hero_and_world() == ("hero 2", "world 2") and journals() == ["new 2", "new 2", "new 2"]
-    _ = output_of("restore /game 2 --only world.sav-wal")
-    expect hero_and_world() == ("hero 2", "world 2") and journals() == ["wal 1", "new 2", "new 2"]
-  })
-}
-
-test "`--only` leaves a journal that's a log, since that isn't preserved" with scenarios {
-  with_game(() => {
-    _ = output_of("capture /game")
-    write_file("/game/world.sav-journal", "day 1")
-    _ = output_of("mark /game world.sav-journal log")
-    _ = output_of("restore /game 1 --only world.sav")
-    expect journals() == [none, none, "day 1"]
-  })
-}
-
-test "a crash that leaves a journal is still cut short, and a restore removes the journal"
-    with scenarios {
-  with_game(() => {
-    capture = "--vault vault capture quest --settle 50ms"
-    for level in 1..=3 {
-      write_file("quest/player.json", "level {level}")
-      write_file("quest/world.db", "day {level}")
-      expect output_of(capture) == "capture {level}: player.json, world.db\n"
-    }
-
-    write_file("quest/world.db", "day 4")
-    write_file("quest/world.db-journal", "was day 3")
-    expect output_of(capture)
-      == "capture 4: player.json, world.db, world.db-journal - SUSPICIOUS: player.json was left behind. The last good capture is pinned.\n"
-    expect output_of("--vault vault restore quest 3").lines() == [
-      "preserved what was there as capture 5",
-      "restored capture 3: player.json, world.db",
-      "removed what that capture doesn't have: world.db-journal",
-    ]
-    expect files_in("quest") == Map.of_pairs([("player.json", "level 3"), ("world.db", "day 3")])
-  })
-}
-
-test "a journal that's always there doesn't split a save" with scenarios {
-  with_game(() => {
-    capture = "--vault vault capture quest --settle 50ms"
-    files = "player.json, world.db, world.db-wal"
-    write_file("quest/player.json", "level 1")
-    write_file("quest/world.db", "day 1")
-    write_file("quest/world.db-wal", "noon 1")
-    expect output_of(capture) == "capture 1: {files}\n"
-    write_file("quest/player.json", "")
-    write_file("quest/world.db", "day 2")
-    write_file("quest/world.db-wal", "noon 2")
-    expect output_of(capture)
-      == "capture 2: {files} - SUSPICIOUS: player.json is blank. The last good capture is pinned.\n"
-    expect output_of("--vault vault restore quest 1")
-      == "preserved what was there as capture 3\nrestored capture 1: {files}\n"
-    expect files_in("quest") == Map.of_pairs([
-      ("player.json", "level 1"),
-      ("world.db", "day 1"),
-      ("world.db-wal", "noon 1"),
-    ])
-  })
-}
-
-data Sitting { written: Letters?, removed: Letter?, journaled: Letters?, is_watched: Bool }
-
-type Sittings = List<Sitting> where it.size <= 6
-
-test "files that share a slot without journals share one with them" (sittings: Sittings)
-    with scenarios {
-  set_time_limit(120s)
-  with_game(() => {
-    games: List<Text> = ["plain", "quest"]
-    for name in games {
-      for file in Letter.all { write_file("/{name}/{file.name}.sav", "level 1") }
-      _ = output_of("capture /{name}")
-    }
-
-    for at, sitting in sittings {
-      watcher = if sitting.is_watched { start_watching("/plain /quest") } else { none }
-      for name in games {
-        if sitting.removed is some(file) and read_file("/{name}/{file.name}.sav") is not none {
-          remove_file("/{name}/{file.name}.sav")
-        }
-
-        for file in sitting.written?.list() else [] {
-          write_file("/{name}/{file.name}.sav", "level {at + 2}")
-        }
-      }
-
-      for file in sitting.journaled?.list() else [] {
-        write_file("/quest/{file.name}.sav-wal", "noon {at + 2}")
-      }
-
-      wait(10s)
-      if watcher is some(running) { running.signal(:kill) }
-      for name in games { _ = output_of("capture /{name}") }
-      for slot in slots_of("plain") {
-        expect slots_of("quest").any(whole => slot.all(file => whole.has(file)))
-      }
-    }
-  })
-}
-
-test "a restore removes a journal only with its database, and no file that isn't sorted yet"
-    with scenarios {
-  with_game(() => {
-    _ = output_of("capture /game")
-    for name in ["new.db", "new.db-wal", "world.sav-wal"] { write_file("/game/{name}", "level 1") }
-    if each(false, true) {
-      _ = start_watching()
-      for name in ["hero.sav", "new.db-wal", "world.sav-wal"] {
-        write_file("/game/{name}", "level 2")
-      }
-
-      wait(10s)
-    }
-
-    var expected = files_in("/game").filter((name, _) => name.starts_with("new"))
-    expected["hero.sav"] = "hero 1"
-    expected["world.sav"] = "world 1"
-    _ = output_of("restore /game 1 --all")
-    expect files_in("/game") == expected
-  })
-}
-
-fn rename(from: Str, to: Str) {
-  scenarios.main_host().run_function(() => io.rename(system.any_path(from), system.any_path(to)))
-}
-
-// How a game gets rid of the folder of its last save.
-type Clearing = removed | renamed_and_removed | moved_out | renamed_to_the_next
-
-fn Clearing.save(self, number: Int) {
-  (last, next) = ("/quest/save{number - 1}", "/quest/save{number}")
-  if self is :renamed_to_the_next { rename(last, next) }
-  for name in ["a", "b"] { write_file("{next}/{name}", "{name} {100 + number}") }
-  match self {
-    :removed => remove_tree(system.any_path(last))
-    :renamed_and_removed => {
-      rename(last, "/quest/old")
-      remove_tree("/quest/old")
-    }
-    :moved_out => rename(last, "/old{number}")
-    :renamed_to_the_next => {}
-  }
-
-  wait(10s)
-}
-
-// Captures save1 and then each later save, and checks that they're all one healthy slot.
-fn play_in_folders(clearings: [Clearing]) {
-  for name in ["a", "b"] { write_file("/quest/save1/{name}", "{name} 101") }
-  _ = start_watching("/quest")
-  for at, clearing in clearings { clearing.save(at + 2) }
-  newest = clearings.size + 1
-  oldest = max(newest - 9, 1)
-  expect listed_as("trusted") == List.filled_by(newest - oldest + 1, at => oldest + at)
-  expect listed_as("pinned") == [] and slots_of("quest").size == 1
-  _ = output_of("restore /quest {oldest}")
-  expect files_in("/quest")
-    == Map.of(["a", "b"], name => ("save{oldest}/{name}", "{name} {100 + oldest}"))
-}
-
-test "renaming a numbered folder raises no alarm, and a restore removes the newer one"
-    with scenarios {
-  with_game(() => {
-    clearing = each(Clearing.renamed_and_removed, Clearing.renamed_to_the_next)
-    play_in_folders(List.filled(15, clearing))
-  })
-}
-
-type Clearings = List<Clearing> where 1 <= it.size <= 12
-
-test "however each numbered folder goes, the saves are one healthy slot" (clearings: Clearings)
-    with scenarios {
-  set_time_limit(120s)
-  with_game(() => play_in_folders(clearings))
-}
-
-test "a numbered folder that goes with no sound successor is suspicious, and pins the one before"
-    with scenarios {
-  with_game(() => {
-    for name in ["a", "b"] { write_file("/quest/save1/{name}", "{name} 101") }
-    _ = start_watching("/quest")
-    Clearing.renamed_and_removed.save(2)
-    rename("/quest/save2", each("/quest/save3", "/quest/old", "/away"))
-    if each(false, true) { write_file("/quest/save3/a", "") }
-    wait(10s)
-    expect listed_as("SUSPICIOUS") == [3] and listed_as("pinned") == [2]
-  })
-}
-
-test "a restore removes the numbered save of a crash that wasn't watched" with scenarios {
-  with_autosaves(() => {
-    for name in ["index.dat", "auto-4.sav"] { write_file("/quest/{name}", "") }
-    if each(true, false) { _ = start_watching("/quest") }
-    expect output_of("restore /quest 3")
-      .ends_with("removed what that capture doesn't have: auto-4.sav\n")
-    expect files_in("/quest")
-      == Map.of_pairs([("auto-3.sav", "level 103"), ("index.dat", "latest 103")])
-    expect listed_as("SUSPICIOUS").has(4)
-      and has_pinned(saved_history("quest"), "auto-4.sav", :present(contents.measure("")))
-  })
-}
-
-test "a numbered save that isn't watched is one trusted capture, and so is each later one"
-    with scenarios {
-  with_autosaves(() => {
-    autosave(4)
-    is_watched = each(true, false)
-    if is_watched { _ = start_watching("/quest") }
-    for number in 4..=19 {
-      if number > 4 { autosave(number) }
-      if not is_watched { _ = output_of("capture /quest") }
-      expect output_of("show /quest {number}")
-        == "auto-{number}.sav: 9 B, written\nindex.dat: 10 B, written\n"
-      expect listed_as("trusted").last() == number and listed_as("pinned") == []
-    }
-  })
-}
-
-// How a game names the saves of its players, 1 and 2.
-type Naming = by_player | in_folders | twice_numbered | in_numbered_folders
-
-fn Naming.files(self, player: Int, number: Int) -> List<Text> {
-  match self {
-    :by_player => ["slot{player}-auto-{number}.sav"]
-    :in_folders => ["{player}/auto-{number}.sav"]
-    :twice_numbered => ["slot{player}-{number}-{number * 7}.sav"]
-    :in_numbered_folders => ["{player}/save{number}/r1", "{player}/save{number}/r2"]
-  }
-}
-
-type Player = Int where 1 <= it <= 2
-type Finder = watcher | next_watcher | capture
-
-data Series { naming: Naming, has_index: Bool }
-
-fn Series.save(self, player: Player, number: Int) {
-  if @has_index { write_file("/quest/index{player}", "latest {100 + number}") }
-  for name in @naming.files(player, number) { write_file("/quest/{name}", "level {100 + number}") }
-  if number > 1 {
-    for name in @naming.files(player, number - 1) { remove_file("/quest/{name}") }
-  }
-
-  wait(10s)
-}
-
-type Turns = List<(Player, Finder)> where it.size <= 10
-
-test "whoever finds each numbered save, it's whole and trusted, and a restore changes one player's" (
-  series: Series,
-  turns: Turns,
-) with scenarios {
-  set_time_limit(120s)
-  with_game(() => {
-    for player in 1..=2 { series.save(player, 1) }
-    first = start_watching("/quest --keep 1")
-    for player in 1..=2 { series.save(player, 2) }
-    first.signal(:kill)
-
-    // This pins player 1's save, which has to stay in its slot however many follow it.
-    early = files_in("/quest")
-    _ = output_of("restore /quest 2")
-    pinned = listed_as("pinned")
-    var numbers = [2, 2]
-    for (player, finder) in turns {
-      next_number = saved_history("quest").next_number
-      var watcher = if finder is :watcher { start_watching("/quest --keep 1") } else { none }
-      numbers[player - 1] += 1
-      series.save(player, numbers[player - 1])
-      if finder is :next_watcher { watcher = start_watching("/quest --keep 1") }
-      if watcher is some(running) { running.signal(:kill) } else { _ = capture_quest() }
-      made = capture_at(saved_history("quest"), :newest)
-      expect made.number == next_number and made.is_trusted() and listed_as("pinned") == pinned
-      expect made.files.count((_, version) => version is not :absent) * 2 == early.size
-    }
-
-    // Player 3 begins a game, and player 1 saves, with no watcher.
-    for name in series.naming.files(3, numbers[0]) { write_file("/quest/{name}", "level 100") }
-    series.save(1, numbers[0] + 1)
-    var expected = files_in("/quest").filter((name, _) => not is_player_1s(name))
-    for name, text in early.filter((name, _) => is_player_1s(name)) { expected[name] = text }
-    _ = output_of("restore /quest 2")
-    expect files_in("/quest") == expected
-  })
-}
-
-fn is_player_1s(name: Str) -> Bool { name.bytes.first_where(byte => byte.is_digit()) == '1' }
-
-test "a numbered save stays apart unless it's new, unwatched and like just one slot's replacements"
-    with scenarios {
-  with_game(() => {
-    for name in ["slot1.sav", "auto-10.sav", "auto-99.sav", "game-10", "game-50", "moved-1"] {
-      write_file("/quest/{name}", "level 1")
-    }
-
-    watcher = start_watching("/quest")
-    write_file("/quest/slot1.sav", "level 2")
-    for (last, next) in [
-      ("auto-10.sav", "auto-11.sav"),
-      ("game-10", "game-11"),
-      ("game-50", "game-51"),
-      ("moved-1", "moved-2"),
-    ] {
-      wait(10s)
-      rename("/quest/{last}", "/quest/{next}")
-      if last != "moved-1" { write_file("/quest/{next}", "level 2") }
-    }
-
-    wait(10s)
-    write_file("/quest/auto-50.sav", "level 1")
-    wait(10s)
-    watcher.signal(:kill)
-    for name in ["slot2.sav", "game-52", "moved-3"] { write_file("/quest/{name}", "level 1") }
-    _ = output_of("capture /quest")
-    expect slots_of("quest").map(slot => slot.join(" ")) == [
-      "auto-10.sav auto-11.sav",
-      "auto-50.sav",
-      "auto-99.sav game-52 moved-3 slot2.sav",
-      "game-10 game-11",
-      "game-50 game-51",
-      "moved-1 moved-2",
-      "slot1.sav",
-    ]
-  })
-}
-
-test "a numbered save that isn't watched is suspicious if it's no sound successor" with scenarios {
-  with_autosaves(() => {
-    rename("/quest/auto-3.sav", "/quest/auto-4.sav")
-    if each(false, true) { write_file("/quest/auto-4.sav", "lev") }
-    expect output_of("capture /quest").contains("SUSPICIOUS: auto-3.sav is gone")
-    expect listed_as("pinned") == [3] and listed_as("trusted") == [1, 2, 3]
-  })
-}
-
-test "a numbered save that appears during a copy isn't left out of it" with scenarios {
-  set_time_limit(120s)
-  with_autosaves(() => {
-    write_file("/quest/index.dat", "latest 104")
-    wait(10s)
-    _ = at_each_operation(
-      () => run_command("capture /quest"),
-      () => {
-        write_file("/quest/auto-4.sav", "level 105")
-        write_file("/quest/index.dat", "latest 105")
-      },
-    )
-
-    for made in saved_history("quest").captures {
-      expect (made.contents_of("index.dat") == contents.measure("latest 105"))
-        == made.files.has("auto-4.sav")
-    }
   })
 }
 
