@@ -1,18 +1,7 @@
-// These tests run the real main on a simulated machine, whose game has saved once.
-import server/scenarios {
-  HostProcess, read_file, remove_file, run_command, start_command, wait, write_file,
-}
-import ./contents { FileSet }
-import ./end_to_end/helpers/disk { SaveFile, is_part_of, save_versions }
-import ./end_to_end/helpers/games {
-  autosave, capture_a_loss, restored_over_level_9, save_letters, save_level, with_autosaves,
-  with_habit,
-}
-import ./end_to_end/helpers/running { interrupt_restore, listed_as, output_of, shown_as }
-import ./end_to_end/helpers/vaults {
-  Age, capture_at, copies, edit_vault, has_pinned, make_vault_bare, records_of, saved_history,
-}
+// The tests in end_to_end/, a file for each subject, all begin here.
+import server/scenarios
 
+// Installs the real main on a simulated machine, whose game has saved once.
 pub fn with_game(scene: fn()) {
   scenarios.run(
     main,
@@ -21,286 +10,4 @@ pub fn with_game(scene: fn()) {
     files: [("/game/hero.sav", "hero 1"), ("/game/world.sav", "world 1")],
     scene,
   )
-}
-
-test "a catalog from before files were witnessed is still read" with scenarios {
-  with_game(() => {
-    _ = output_of("capture /game")
-    make_vault_bare()
-    edit_vault((_, bytes) => match bytes.cut_bytes(`,"stillness"`) {
-      (before, some(_)) => concat([before, "}"])
-      (_, none) => bytes
-    })
-
-    save_level(2)
-    expect output_of("capture /game") == "capture 2: hero.sav, world.sav\n"
-    expect restored_over_level_9(1) == ("hero 1", "world 1")
-  })
-}
-
-type Action =
-  | play(SaveFile, SaveFile)
-  | crash(written: SaveFile, blanked: SaveFile)
-  | delete(SaveFile)
-  | mark(SaveFile, Role)
-  | start_or_kill_watcher
-  | capture
-  | restore(Age, SaveFile)
-  | restore_only(Age, SaveFile, SaveFile, is_undone: Bool)
-  | trust(Age)
-  | unpin(Age)
-
-type Actions = List<Action> where it.size <= 14
-
-// Each file that the restore changed is as in the capture or is gone, and can be had back. What the
-// restore says of a file is true.
-fn restore_and_check(source: Capture, file: SaveFile) {
-  was = save_versions()
-  ran = run_command("restore /game {source.number} --slot {file.path}")
-  now = save_versions()
-  if ran.exit_code != 0 {
-    expect ran.stderr.contains("isn't in any of") or ran.stderr.contains("has only logs")
-    expect now == was
-    return
-  }
-
-  if source.files.has(file.path) { expect now[file.path] == source.files[file.path] }
-  for name, version in now {
-    mentions = ran.stdout.lines().filter(line => line.contains(name))
-    if mentions.any(line => line.starts_with("restored")) { expect version is :present(_) }
-    expect mentions.any(line => line.starts_with("removed"))
-      == (version is :absent and was[name] is not :absent)
-    if version == was[name] { continue }
-    expect version == (source.files.get(name) else :absent)
-    expect has_pinned(saved_history(), name, was[name])
-  }
-}
-
-// Just the named files change, that can be undone, and a new mix isn't taken to have settled.
-fn restore_only_and_check(
-  source: Capture,
-  names: [Str],
-  is_undone: Bool,
-  edit states: List<FileSet>,
-) {
-  (was, past) = (save_versions(), saved_history())
-  ran = run_command("restore /game {source.number} --only {names.join(" --only ")}")
-  if ran.exit_code != 0 {
-    expect ran.stderr.contains("is a log") or names.any(name => source.contents_of(name) is none)
-    expect save_versions() == was
-    return
-  }
-
-  for name, version in save_versions() {
-    expect version == if names.has(name) { source.files[name] } else { was[name] }
-  }
-
-  restored = saved_history().find(past.next_number + 1) else panic("the restore isn't listed")
-  expect is_part_of(restored.files, save_versions()) and names.all(name => restored.files.has(name))
-  if restored.rest is :settled and not is_part_of(restored.files, source.files) {
-    expect saved_history().captures.any(made => {
-      made.number < restored.number
-        and made.is_trusted()
-        and restored.files.all((name, _) => made.contents_of(name) == restored.contents_of(name))
-    })
-  }
-
-  if not is_undone { return }
-  states.push(save_versions())
-  _ = output_of("restore /game {past.next_number} --all")
-  expect save_versions() == was
-}
-
-// Adds to `states` any that the files only pass through.
-fn Action.perform(
-  self,
-  turn: Int,
-  past: History,
-  edit watcher: HostProcess?,
-  edit states: List<FileSet>,
-) {
-  match self {
-    :play(first, second) => for file in [first, second] {
-      write_file("/game/{file.path}", "{file.name} {turn}")
-    }
-    :crash(written, blanked) => {
-      write_file("/game/{written.path}", "{written.name} {turn}")
-      write_file("/game/{blanked.path}", "")
-    }
-    :delete(file) => if read_file("/game/{file.path}") is not none {
-      remove_file("/game/{file.path}")
-    }
-    :mark(file, role) => _ = output_of("mark /game {file.path} {role.name}")
-    :start_or_kill_watcher => if watcher.take() is some(running) {
-      running.signal(:kill)
-    } else {
-      watcher = start_command("--keep 2 watch /game")
-    }
-    :capture => _ = output_of("--keep 2 capture /game")
-    :restore(age, file) => restore_and_check(capture_at(past, age), file)
-    :restore_only(age, first, second, is_undone) => {
-      restore_only_and_check(
-        capture_at(past, age),
-        [first.path, second.path],
-        is_undone,
-        edit states,
-      )
-    }
-    :trust(age) => _ = output_of("trust /game {capture_at(past, age).number}")
-    :unpin(age) => _ = output_of("unpin /game {capture_at(past, age).number}")
-  }
-}
-
-// After each action, checks that only play or a restore has changed the game's files, that each
-// capture was once on the disk and has its copies, and that the pins are right.
-fn play_out(actions: [Action]) {
-  with_game(() => {
-    write_file("/game/maps/map.sav", "map 1")
-    _ = output_of("capture /game")
-    var watcher: HostProcess? = start_command("--keep 2 watch /game")
-    wait(10s)
-    var states: List<FileSet> = [save_versions()]
-    for turn, action in actions {
-      past = saved_history()
-      action.perform(turn + 2, past, edit watcher, edit states)
-      state = save_versions()
-      if action is not :play(_, _)
-          | :crash(_, _)
-          | :delete(_)
-          | :restore(_, _)
-          | :restore_only(_, _, _, _) {
-        expect state == states[states.size - 1]
-      }
-
-      wait(10s)
-      expect save_versions() == state
-      states.push(state)
-      check_change(past, saved_history(), action)
-      held = Set.of(copies().map(text => contents.measure(text)))
-      for made in saved_history().captures {
-        expect states.any(whole => is_part_of(made.files, whole))
-        expect made.files.all((_, version) => version is not :present(copied) or held.has(copied))
-      }
-    }
-
-    if watcher is some(running) { expect running.stderr() == "" }
-  })
-}
-
-fn check_change(past: History, now: History, action: Action) {
-  for was in past.captures {
-    is_released = action is :unpin(age) and capture_at(past, age).number == was.number
-    if past.pinned.has(was.number) and not is_released {
-      expect now.pinned.has(was.number)
-      expect now.find(was.number) is some(kept) and is_part_of(was.files, kept.files)
-    }
-  }
-
-  // If a new capture shows that a file has been lost, its last good version is pinned.
-  for made in now.captures.filter(
-    made => made.number >= past.next_number and made.origin is :saved
-  ) {
-    for name, _ in made.files {
-      good = past.captures.last_where(was => {
-        (was.is_trusted() and was.files.has(name)) or was.chosen.has(name)
-      }) else continue
-
-      if (good.contents_of(name)?.size else 0) > 0
-          and (made.contents_of(name)?.size else 0) == 0
-          and action is not :trust(_) | :restore(_, _) {
-        expect not made.is_trusted() and has_pinned(now, name, good.files[name])
-      }
-    }
-  }
-}
-
-test "whatever follows an interrupted restore, running it again finishes it" (actions: Actions)
-    with scenarios {
-  set_time_limit(120s)
-  with_game(() => {
-    write_file("/game/maps/map.sav", "map 1")
-    _ = output_of("capture /game")
-    interrupt_restore()
-    var watcher: HostProcess? = none, states = List<FileSet>()
-    for turn, action in actions {
-      action.perform(turn + 2, saved_history(), edit watcher, edit states)
-      wait(10s)
-    }
-
-    // The player may have unpinned the capture, or marked all of its files as logs.
-    ran = run_command("restore /game 1 --all")
-    if ran.stderr.contains("there's no capture 1") { return }
-    expect ran.exit_code == 0 or ran.stderr.contains("has only logs")
-    expect not output_of("list").contains("didn't finish")
-  })
-}
-
-test "the rules hold through any mix of play, crashes and commands" (actions: Actions)
-    with scenarios {
-  set_time_limit(120s)
-  play_out(actions)
-}
-
-test "a vault from before checksums opens quietly, and is protected from its next change on"
-    with scenarios {
-  set_time_limit(120s)
-  with_game(() => {
-    capture_a_loss()
-    listed = output_of("list")
-    make_vault_bare()
-    expect output_of("list") == listed
-
-    // A change that's interrupted doesn't look like damage.
-    _ = simulate(() => run_command("unpin /game 2"))
-    scenarios.power_loss()
-    expect output_of("list") == listed
-    _ = output_of("unpin /game 2")
-    remove_file(records_of("game")[each(0, 1)])
-    expect run_command("list").stdout == listed
-  })
-}
-
-// The last build before checksums wrote this.
-const bare_catalog = `{"game":"/games/quest","history":{"captures":[{"number":1,"taken":"2027-01-08T12:00:00Z","origin":"saved","files":{"hero.sav":{"present":{"digest":"6c647455742adb4b2dda1708f8796e54e5047f241f25785357d786080115e5ab","size":7,"filled":6}}},"warnings":[]}],"pinned":[1],"restoring":{},"next_number":2},"learner":{"files":{"hero.sav":{"known_since":1,"evidence":{"role":"save","appends":0}}},"bursts":[],"marks":{}},"stillness":{"spells":{}}}`
-
-test "an earlier build's catalog still opens, unless it's cut short" with scenarios {
-  with_game(() => {
-    folder = "/vault/quest-5b4df153a797"
-    write_file("{folder}/copies/{contents.measure("level 9").digest}", "level 9")
-    write_file("{folder}/catalog.json", bare_catalog.first_bytes(100))
-    ran = run_command("--vault /vault list")
-    expect ran.exit_code == 1 and ran.stdout == "" and ran.stderr.contains("damaged")
-    write_file("{folder}/catalog.json", bare_catalog)
-    expect output_of("--vault /vault unpin /games/quest 1") == ""
-    expect output_of("--vault /vault list").ends_with("7 B  trusted\n") and copies() == ["level 9"]
-  })
-}
-
-// Removes both pieces of text, and all that's between them.
-fn remove_from_catalog(first: Str, last: Str) {
-  edit_vault((_, bytes) => match bytes.cut_bytes(first) {
-    (before, some(rest)) => concat([before, rest.cut_bytes(last).1 else panic("it has no end")])
-    (_, none) => bytes
-  })
-}
-
-test "an earlier build's vault begins with no saves" with scenarios {
-  with_habit(() => {
-    make_vault_bare()
-    remove_from_catalog(`,"lost":`, `"cuts":[]`)
-    remove_from_catalog(`,"saves":`, `"caught_up":[]}`)
-    remove_from_catalog(`,"writes":`, `"staged":{}}`)
-    expect save_letters("a", 4) == "capture 4: a.sav, b.sav, c.sav\n"
-    expect shown_as("written", 4) == "a"
-  })
-}
-
-test "an earlier build's captures show how a slot's saves are numbered" with scenarios {
-  with_autosaves(() => {
-    make_vault_bare()
-    for _ in 2..=3 { remove_from_catalog(`,"succession":`, "}") }
-    remove_from_catalog(`,"studied":`, "3")
-    autosave(4)
-    expect output_of("capture /quest").lines().size == 1 and listed_as("trusted") == [1, 2, 3, 4]
-  })
 }
