@@ -107,3 +107,35 @@ test "two commands at once act as if one ran after the other" (
     scenarios.check_concurrent(first.arguments, second.arguments, reads: ["list"])
   })
 }
+
+test "a loss is trusted, a file is marked as a log, and a restore leaves that and a new one"
+    with scenarios {
+  with_game(() => {
+    capture = "--vault vault capture quest --settle 50ms"
+    write_file("quest/a.sav", "123456789")
+    write_file("quest/b.sav", "bag 1")
+    write_file("quest/c.sav", "cave 1")
+    write_file("quest/maps/d.sav", "dunes 1")
+    expect output_of(capture) == "capture 1: a.sav, b.sav, c.sav and 1 more\n"
+    write_file("quest/a.sav", "123456")
+    expect output_of(capture)
+      == "capture 2: a.sav, b.sav, c.sav and 1 more - SUSPICIOUS: a.sav shrank. The last good capture is pinned.\n"
+    expect output_of("--vault vault trust quest 2") == ""
+    expect output_of("--vault vault mark quest b.sav log") == ""
+    write_file("quest/a.sav", "abcde")
+    write_file("quest/b.sav", "")
+    expect output_of(capture) == "capture 3: a.sav, c.sav, maps/d.sav\n"
+    expect run_command("--vault vault restore quest 1 --only b.sav")
+      == refusal("b.sav is a log, so it isn't restored")
+    write_file("quest/new.sav", "new 1")
+    expect output_of("--vault vault restore quest 1").lines() == [
+      "preserved what was there as capture 4",
+      "restored capture 1: a.sav, c.sav, maps/d.sav",
+      "new.sav isn't in that capture, so it's as it was",
+    ]
+    expect ["a", "b", "new"].map(name => read_file("quest/{name}.sav"))
+      == ["123456789", "", "new 1"]
+    expect run_command("--vault quest/vault capture quest --settle 50ms")
+      == refusal("the vault and quest have to be separate folders")
+  })
+}

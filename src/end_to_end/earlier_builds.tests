@@ -87,3 +87,24 @@ test "an earlier build's captures show how a slot's saves are numbered" with sce
     expect output_of("capture /quest").lines().size == 1 and listed_as("trusted") == [1, 2, 3, 4]
   })
 }
+
+test "an interrupted `--only` is read from the two fields that every build has kept it in"
+    with scenarios {
+  with_game(() => {
+    write_file("/game/world.sav-wal", "wal 1")
+    _ = output_of("capture /game")
+    make_vault_bare()
+    edit_vault((_, bytes) => {
+      bytes
+        .replace(`"restoring":{}`, `"restoring":{"world.sav":1,"world.sav-wal":1}`)
+        .replace(`"named":[]`, `"named":["hero.sav","world.sav"]`)
+    })
+
+    // hero.sav is left over from a restore that finished. `unpin` saves the catalog again.
+    for _ in 0..2 {
+      expect output_of("list").lines().filter(line => line.contains("didn't finish"))
+        == ["  The restore of capture 1 didn't finish. Run it again with --only for: world.sav"]
+      _ = output_of("unpin /game 1")
+    }
+  })
+}

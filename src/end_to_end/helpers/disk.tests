@@ -25,16 +25,10 @@ pub table SaveFile | path: Str {
 // Returns /game's saves as a capture of all of them would have them.
 pub fn save_versions() -> FileSet {
   files = files_in("/game")
-  Map.of(
-    SaveFile.all,
-    file => (
-      copy file.path,
-      match files.get(file.path) {
-        some(text) => Version.present(contents.measure(text))
-        none => Version.absent
-      },
-    ),
-  )
+  Map.of(SaveFile.all, file => {
+    text = files.get(file.path) else return (copy file.path, Version.absent)
+    (copy file.path, Version.present(contents.measure(text)))
+  })
 }
 
 pub fn is_part_of(part: FileSet, whole: FileSet) -> Bool {
@@ -50,7 +44,6 @@ pub fn remove_tree(path: Path) {
 }
 
 pub const no_access = 0
-
 pub const full_access = 0x1c0
 
 // The fake disk enforces modes, which a real one doesn't for root.

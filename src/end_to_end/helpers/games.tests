@@ -59,7 +59,6 @@ pub fn restore_each() -> List<(Text?, Text?)> {
 }
 
 pub type Letter = a | b | c
-
 pub type Letters = abc | ab | ac | bc | a | b | c
 
 pub fn Letters.list(self) -> List<Letter> { Letter.all.filter(file => @name.contains(file.name)) }
