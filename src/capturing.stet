@@ -1,9 +1,10 @@
 // Captures a game's slots.
 import io
+import ./captures { Capture }
 import ./contents { FileSet }
 import ./copying { Moved }
 import ./game { Listing, Stamp }
-import ./history { Capture, History, Keep }
+import ./history { History, Keep }
 import ./learning { Learner }
 import ./logs { Sighting }
 import ./saves { Finding }

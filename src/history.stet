@@ -2,67 +2,14 @@
 //
 // Slots change as they're learned, so the rules go file by file, and never name a slot.
 import json { Json }
+import ./captures { Capture, Origin, Rest, Standard, Warning }
 import ./contents { Contents, FileSet, Loss, Version }
 import ./numbering { Replacement }
 import ./saves { Cut, Finding, Saves }
+import ./scratch
 import ./stillness { Stillness }
 import ./succession
 import ./writes { Writes }
-import ./scratch
-
-pub data Warning { file: Text, loss: Loss }
-
-pub type Origin = saved | before_restore | restored(from: Int)
-
-// Whether a save had settled. Any but a settled one may be a mix of two saves.
-pub type Rest =
-  | settled
-  | restless  // it was copied in a pause, and is captured again once it rests
-  | put_back  // a restore made it from an unsettled capture or two saves, so resting shows nothing
-
-pub data Capture {
-  number: Int,
-  taken: Moment,
-  origin: Origin,
-  files: FileSet,
-  warnings: List<Warning> = [],
-  rest: Rest = :settled,
-  // If the slot hadn't rested, what each file had before a loss since it last did.
-  lost: Map<Text, Contents> = Map(),
-  save: Finding = Finding {},
-  cuts: List<Cut> = [],  // its files that were left behind, even those that have another warning
-  chosen: Set<Text> = Set(),  // the files that were put back from a trusted capture, beside others
-}
-
-pub fn Capture.is_suspicious(self) -> Bool {
-  claim result == (@warnings.size > 0)
-
-  not @warnings.is_empty()
-}
-
-pub fn Capture.is_trusted(self) -> Bool {
-  claim result == (@warnings.size == 0 and @rest is :settled)
-
-  not @is_suspicious() and @rest is :settled
-}
-
-// Whether it has a version of the file that later ones can be held to.
-fn Capture.has_good(self, name: Str) -> Bool {
-  @files.has(name) and (@is_trusted() or @chosen.has(name))
-}
-
-// Whether it had settled with nothing left behind, even if it's suspicious.
-fn Capture.is_whole(self) -> Bool { @rest is :settled and @cuts.is_empty() }
-
-// Returns none if the file was absent, or isn't part of this capture.
-pub fn Capture.contents_of(self, name: Str) -> Contents? {
-  claim match result {
-    some(held) => @files.get(name) == :present(held)
-    none => not @files.has(name) or @files[name] is :absent
-  }
-
-  if @files.get(name) is some(:present(held)) { held } else { none }
-}
 
 // The oldest capture is first. The order never depends on the dates, since a handheld's clock may
 // be reset.
@@ -199,41 +146,17 @@ pub fn History.contents_at_last_rest(self, name: Str) -> Contents? {
   newest.contents_of(name)
 }
 
-// Returns the position of the newest trusted capture that the file is part of.
-pub fn History.last_trusted(self, name: Str) -> Int? {
+// Returns the position of the newest capture in which the file is up to that standard.
+pub fn History.last(self, standard: Standard, name: Str) -> Int? {
   claim if result is some(at) {
-    0 <= at < @captures.size and @captures[at].is_trusted() and @captures[at].files.has(name)
+    0 <= at < @captures.size and @captures[at].meets(standard, name)
   }
 
   claim every other, capture in @captures {
-    if capture.is_trusted() and capture.files.has(name) { result is some(at) and other <= at }
+    if capture.meets(standard, name) { result is some(at) and other <= at }
   }
 
-  @captures.find_last_where(capture => capture.is_trusted() and capture.files.has(name))
-}
-
-// Returns the position of the file's last trusted capture, unless the player has since put the file
-// back from a trusted one. The capture of that may be a mix, and so not be trusted as a whole.
-fn History.last_good(self, name: Str) -> Int? {
-  claim if result is some(at) { 0 <= at < @captures.size and @captures[at].has_good(name) }
-  claim every other, capture in @captures {
-    if capture.has_good(name) { result is some(at) and other <= at }
-  }
-
-  @captures.find_last_where(capture => capture.has_good(name))
-}
-
-// Returns the position of the newest whole capture that the file is part of.
-fn History.last_whole(self, name: Str) -> Int? {
-  claim if result is some(at) {
-    0 <= at < @captures.size and @captures[at].is_whole() and @captures[at].files.has(name)
-  }
-
-  claim every other, capture in @captures {
-    if capture.is_whole() and capture.files.has(name) { result is some(at) and other <= at }
-  }
-
-  @captures.find_last_where(capture => capture.is_whole() and capture.files.has(name))
+  @captures.find_last_where(capture => capture.meets(standard, name))
 }
 
 fn History.is_left_behind(self, name: Str) -> Bool { saves.is_left_behind(@saves.cuts, name) }
@@ -320,7 +243,7 @@ type Yardstick = previous | last_good
 fn History.position_of(self, name: Str, yardstick: Yardstick) -> Int? {
   match yardstick {
     :previous => @previous(name)
-    :last_good => @last_good(name)
+    :last_good => @last(:good, name)
   }
 }
 
@@ -460,24 +383,23 @@ fn History.holds_what_was_put_back(self, files: FileSet) -> Bool {
 pub fn History.judge_save(edit self, slot: FileSet, writes: Writes, is_settled: Bool) -> Finding {
   claim identical(@captures, old @captures)
 
-  // A save that's cut short pins each file's last trusted capture, and its last good and whole
-  // ones.
+  // A save that's cut short pins each file's last trusted, good and whole captures.
   claim if result.cut_short.is_empty() {
     @pinned == old @pinned
   } else {
     every name, _ in slot {
-      (if (old self).last_trusted(name) is some(at) { @pinned.has(@captures[at].number) })
-        and (if (old self).last_good(name) is some(at) { @pinned.has(@captures[at].number) })
-        and if (old self).last_whole(name) is some(at) { @pinned.has(@captures[at].number) }
+      every standard: Standard {
+        if (old self).last(standard, name) is some(at) { @pinned.has(@captures[at].number) }
+      }
     }
   }
 
   found = @saves.judge(slot, writes, is_settled)
   if found.cut_short.is_empty() { return found }
   for name, _ in slot {
-    if @last_trusted(name) is some(at) { @pinned.add(@captures[at].number) }
-    if @last_good(name) is some(at) { @pinned.add(@captures[at].number) }
-    if @last_whole(name) is some(at) { @pinned.add(@captures[at].number) }
+    for standard in Standard.all {
+      if @last(standard, name) is some(at) { @pinned.add(@captures[at].number) }
+    }
   }
 
   found
@@ -599,7 +521,7 @@ pub fn History.add(
     // Without these two, the proof takes a long search.
     invariant every done, _ in files {
       if not _rest.has(done)
-          and @last_good(done) is some(at)
+          and @last(:good, done) is some(at)
           and loss_since(@captures, at, done, files, since_good) is not none {
         @pinned.has(@captures[at].number) and warnings.size > 0
       }
@@ -620,7 +542,7 @@ pub fn History.add(
     }
 
     if @restoring.has(name) { warnings.push(Warning { file: name, loss: :half_restored }) }
-    if @last_good(name) is some(at)
+    if @last(:good, name) is some(at)
         and loss_since(@captures, at, name, files, since_good) is some(loss) {
       warnings.push(Warning { file: name, loss })
       @pinned.add(@captures[at].number)
@@ -666,7 +588,7 @@ fn warn_once(edit warnings: List<Warning>, file: Str, loss: Loss) {
 spec fn History.is_healthy(self, files: FileSet) -> Bool {
   @unrecovered(files).is_empty() and every name, now in files {
     every at, capture in @captures {
-      if (@previous(name) == at or @last_good(name) == at)
+      if (@previous(name) == at or @last(:good, name) == at)
           and capture.files.get(name) is some(:present(was)) {
         contents.loss(was, now) is none
       }
@@ -945,25 +867,13 @@ pub fn History.held_names(self) -> Set<Text> {
   names
 }
 
-fn History.is_last_trusted_copy(self, at: Int) -> Bool {
+// Whether the capture at `at` has some file's last copy that's up to that standard.
+fn History.has_last_copy(self, at: Int, standard: Standard) -> Bool {
   claim every name: Text {
-    if @last_trusted(name) == at and @captures[at].contents_of(name) is not none { result }
+    if @last(standard, name) == at and @captures[at].contents_of(name) is not none { result }
   }
 
-  @captures[at].files.any((name, version) => version is not :absent and @last_trusted(name) == at)
-}
-
-fn History.is_last_good_copy(self, at: Int) -> Bool {
-  @captures[at].files.any((name, version) => version is not :absent and @last_good(name) == at)
-}
-
-// A save that's still going on may turn out to be cut short, and then this capture is pinned.
-fn History.is_last_whole_copy(self, at: Int) -> Bool {
-  claim every name: Text {
-    if @last_whole(name) == at and @captures[at].contents_of(name) is not none { result }
-  }
-
-  @captures[at].files.any((name, version) => version is not :absent and @last_whole(name) == at)
+  @captures[at].files.any((name, version) => version is not :absent and @last(standard, name) == at)
 }
 
 // Makes room for the newest capture, by dropping old ones of its own kind, trusted or not.
@@ -987,17 +897,9 @@ pub fn History.make_room(edit self, keep: Keep) {
     }
   }
 
-  // Whatever was saved, each file's last trusted copy stays.
-  claim every name: Text {
-    if (old self).last_trusted(name) is some(at)
-        and (old @captures)[at].contents_of(name) is not none {
-      @has((old @captures)[at])
-    }
-  }
-
-  // So does its last whole one.
-  claim every name: Text {
-    if (old self).last_whole(name) is some(at)
+  // Whatever was saved, each file's last trusted, good and whole copies stay.
+  claim every name: Text, standard: Standard {
+    if (old self).last(standard, name) is some(at)
         and (old @captures)[at].contents_of(name) is not none {
       @has((old @captures)[at])
     }
@@ -1007,16 +909,8 @@ pub fn History.make_room(edit self, keep: Keep) {
   newest = @newest_numbers(is_trusted, keep)
   var kept = List<Capture>()
   for at, capture in @captures {
-    invariant every name: Text {
-      if @last_trusted(name) is some(last)
-          and last < at
-          and @captures[last].contents_of(name) is not none {
-        any one in kept { identical(one, @captures[last]) }
-      }
-    }
-
-    invariant every name: Text {
-      if @last_whole(name) is some(last)
+    invariant every name: Text, standard: Standard {
+      if @last(standard, name) is some(last)
           and last < at
           and @captures[last].contents_of(name) is not none {
         any one in kept { identical(one, @captures[last]) }
@@ -1026,9 +920,7 @@ pub fn History.make_room(edit self, keep: Keep) {
     if capture.is_trusted() != is_trusted
         or newest.has(capture.number)
         or @pinned.has(capture.number)
-        or @is_last_trusted_copy(at)
-        or @is_last_good_copy(at)
-        or @is_last_whole_copy(at) {
+        or Standard.all.any(standard => @has_last_copy(at, standard)) {
       kept.push(capture)
     }
   }

@@ -265,7 +265,7 @@ test "a long adventure can always be restored, and the newest save is always lis
   for (first, second) in bursts {
     history.save([(first.file, first.text), (second.file, second.text)])
     history.make_room(1)
-    at = history.last_trusted("a") else panic("nothing is trusted")
+    at = history.last(:trusted, "a") else panic("nothing is trusted")
     expect history.captures[at].contents_of("a") == contents.measure("a long adventure")
     expect history.find(history.next_number - 1) is not none
   }
@@ -302,7 +302,7 @@ test "a suspicious file isn't carried into a trusted capture" {
   var history = history_of(["level 1", ""])
   history.save([("b", "level 1")])
   history.widen(["a", "b"], seen_at(3, "a", ""))
-  expect history.last_trusted("a") == 0
+  expect history.last(:trusted, "a") == 0
 }
 
 test "a restore pins what it replaces, and a smaller save that's chosen is trusted" {

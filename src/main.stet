@@ -6,9 +6,10 @@ import system
 import tasks
 import zone
 import ./bursts { default_settle }
+import ./captures { Capture }
 import ./capturing
 import ./game
-import ./history { Capture, History, Keep }
+import ./history { History, Keep }
 import ./logs { Role }
 import ./planning { Choice }
 import ./restoring

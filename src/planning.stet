@@ -1,8 +1,8 @@
 // Works out which files a restore changes.
 import error
 import system
+import ./captures { Capture }
 import ./contents { FileSet }
-import ./history { Capture }
 import ./learning { Learner, Slot }
 
 // A capture may have been taken before its files were sorted into slots, and so span several.

@@ -2,11 +2,12 @@
 import error
 import io
 import ./bursts { default_settle }
+import ./captures { Capture }
 import ./capturing
 import ./contents { FileSet, Version }
 import ./copying
 import ./game { Stamp, staging_folder }
-import ./history { Capture, History }
+import ./history { History }
 import ./planning { Choice, Plan }
 import ./saves { Finding }
 import ./stillness { Look }

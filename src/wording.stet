@@ -3,7 +3,8 @@ import error
 import printf
 import unicode
 import zone { Zone }
-import ./history { Capture, History }
+import ./captures { Capture }
+import ./history { History }
 import ./learning { Learner, Slot }
 import ./planning
 import ./restoring { Restored }

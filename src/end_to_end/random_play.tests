@@ -2,8 +2,9 @@
 import server/scenarios {
   HostProcess, read_file, remove_file, run_command, start_command, wait, write_file,
 }
+import ../captures { Capture }
 import ../contents { FileSet }
-import ../history { Capture, History }
+import ../history { History }
 import ../logs { Role }
 import ../main { with_game }
 import ./helpers/disk { SaveFile, is_part_of, save_versions }

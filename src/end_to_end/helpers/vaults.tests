@@ -1,9 +1,10 @@
 // Looks inside the vault, and tampers with it.
 import json
 import server/scenarios
+import ../../captures { Capture }
 import ../../contents { Version }
 import ../../helpers { file_set }
-import ../../history { Capture, History }
+import ../../history { History }
 import ../../vault { Vault }
 import ./disk { bytes_at }
 
