@@ -1,8 +1,28 @@
 // One entry in a game's dated list, and how far it can be relied on.
+import json { Json }
 import ./contents { Contents, FileSet, Loss }
 import ./saves { Cut, Finding }
 
-pub data Warning { file: Text, loss: Loss }
+// Why a file makes its capture suspicious. The first four are losses, which show in its bytes.
+pub table Reason | phrase: Str {
+  vanished       | "is gone"
+  blank          | "is blank"
+  shrank         | "shrank"
+  partly_blank   | "is partly blank"
+  half_restored  | "is in an unfinished restore"
+  left_behind    | "was left behind"
+}
+
+pub table reason_for(loss: Loss) -> Reason {
+  :vanished     => :vanished
+  :blank        => :blank
+  :shrank       => :shrank
+  :partly_blank => :partly_blank
+}
+
+pub data Warning { file: Text, reason: Reason }
+
+pub Warning is Json { reason as "loss" }
 
 pub type Origin = saved | before_restore | restored(from: Int)
 

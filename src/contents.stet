@@ -43,16 +43,7 @@ pub fn measure(bytes: [u8]) -> Contents {
 // A torn write leaves zeros, and an emulator's erased cartridge is all 0xff.
 fn is_filler(byte: u8) -> Bool { byte is 0 | 0xff | ' ' | '\t' | '\r' | '\n' }
 
-pub table Loss  | phrase: Str {
-  vanished      | "is gone"
-  blank         | "is blank"
-  shrank        | "shrank"
-  partly_blank  | "is partly blank"
-  half_restored | "is in an unfinished restore"
-  left_behind   | "was left behind"
-}
-
-pub Loss is Json
+pub type Loss = vanished | blank | shrank | partly_blank
 
 // In a file with less in it than this, an ordinary change to a few numbers can zero a third of it.
 const least_to_be_partly_blank = 64

@@ -2,7 +2,7 @@
 //
 // Slots change as they're learned, so the rules go file by file, and never name a slot.
 import json { Json }
-import ./captures { Capture, Origin, Rest, Standard, Warning }
+import ./captures { Capture, Origin, Reason, Rest, Standard, Warning, reason_for }
 import ./contents { Contents, FileSet, Loss, Version }
 import ./numbering { Replacement }
 import ./saves { Cut, Finding, Saves }
@@ -541,24 +541,27 @@ pub fn History.add(
       any file, _ in files { @restoring.has(file) or saves.is_left_behind(cuts, file) }
     }
 
-    if @restoring.has(name) { warnings.push(Warning { file: name, loss: :half_restored }) }
+    if @restoring.has(name) {
+      warnings.push(Warning { file: name, reason: :half_restored })
+    }
+
     if @last(:good, name) is some(at)
         and loss_since(@captures, at, name, files, since_good) is some(loss) {
-      warnings.push(Warning { file: name, loss })
+      warnings.push(Warning { file: name, reason: reason_for(loss) })
       @pinned.add(@captures[at].number)
     }
 
     // The previous capture may be suspicious, and still be all there is of a new game.
     if @previous(name) is some(at)
         and loss_since(@captures, at, name, files, since_previous) is some(loss) {
-      warn_once(edit warnings, name, loss)
+      warn_once(edit warnings, name, reason_for(loss))
       @pinned.add(@captures[at].number)
     }
 
     if is_settled
         and unrecovered.get(name) is some(had)
         and contents.loss(had, files[name]) is some(loss) {
-      warn_once(edit warnings, name, loss)
+      warn_once(edit warnings, name, reason_for(loss))
     }
 
     if saves.is_left_behind(cuts, name) { warn_once(edit warnings, name, :left_behind) }
@@ -574,14 +577,14 @@ spec fn warns_of(warnings: [Warning], file: Str) -> Bool {
   any warning in warnings { warning.file == file }
 }
 
-fn warn_once(edit warnings: List<Warning>, file: Str, loss: Loss) {
+fn warn_once(edit warnings: List<Warning>, file: Str, reason: Reason) {
   claim warns_of(warnings, file)
   claim every warning in warnings { warning.file == file or (old warnings).has(warning) }
   claim every other: Text {
     if warns_of(old warnings, other) { warns_of(warnings, other) }
   }
 
-  if warnings.last()?.file != file { warnings.push(Warning { file, loss }) }
+  if warnings.last()?.file != file { warnings.push(Warning { file, reason }) }
 }
 
 // No file has lost anything since its previous capture, since its last good one or in a pause.
@@ -630,7 +633,7 @@ pub fn History.found_by_restore(self) -> Set<Text> {
     if capture.origin is not :before_restore { continue }
     found.add_all(open.filter(name => capture.contents_of(name) is not none))
     begun_earlier = Set.of(capture.warnings.filter_map(warning => {
-      if warning.loss is :half_restored { copy warning.file } else { none }
+      if warning.reason is :half_restored { copy warning.file } else { none }
     }))
 
     open.retain(name => not capture.files.has(name) or begun_earlier.has(name))
@@ -728,7 +731,7 @@ fn warnings_after_restore(found: [Warning], source: Capture, targets: FileSet) -
   }
 
   has_new_loss =
-    found.any(warning => targets.has(warning.file) and warning.loss is not :left_behind)
+    found.any(warning => targets.has(warning.file) and warning.reason is not :left_behind)
   if has_new_loss and not source.is_trusted() { return found }
   source.warnings.filter(warning => targets.has(warning.file))
     + found.filter(warning => not targets.has(warning.file))

@@ -23,7 +23,7 @@ fn history_of(saves: [Str]) -> History {
 test "shrinkage pins the capture before it" {
   history = history_of(["level 1", "level 2", "lev"])
   expect history.summary() == "1 2* 3?"
-  expect history.captures[2].warnings == [Warning { file: "a", loss: :shrank }]
+  expect history.captures[2].warnings == [Warning { file: "a", reason: :shrank }]
 }
 
 test "a damaged save stays suspicious until it has grown back, and the pin outlasts that" {
@@ -39,7 +39,7 @@ test "a file that's lost raises an alarm even if it has never been in a trusted 
   history.save([("a", ""), ("b", "level 1")])
   history.save([("a", "level 2"), ("b", "")])
   expect history.summary() == "1* 2?* 3?"
-  expect history.captures[2].warnings == [Warning { file: "b", loss: :blank }]
+  expect history.captures[2].warnings == [Warning { file: "b", reason: :blank }]
 }
 
 test "one bad file makes the whole capture suspicious, and leaves other slots alone" {
@@ -64,7 +64,7 @@ test "a save from another slot is no successor, however it's numbered" {
   names: [Str; 2] = each(["game1.sav", "game2.sav"], ["game2.sav", "game1.sav"])
   for name in names { history.save([(name, "level 1")]) }
   history.save([("game1.sav", none), ("game2.sav", "level 2")])
-  expect history.captures[2].warnings == [Warning { file: "game1.sav", loss: :vanished }]
+  expect history.captures[2].warnings == [Warning { file: "game1.sav", reason: :vanished }]
 }
 
 test "a numbered folder may have a file that's the same in every save" {
@@ -326,7 +326,7 @@ test "nothing is trusted while a restore is unfinished" {
   var history = history_of(["level 1", "level 2"])
   _ = history.begin_restore(Moment.epoch(), history.captures[1].files, 1, history.captures[0].files)
   history.save([("a", "level 1")])
-  expect history.captures[3].warnings == [Warning { file: "a", loss: :half_restored }]
+  expect history.captures[3].warnings == [Warning { file: "a", reason: :half_restored }]
 }
 
 test "restoring the mix that an unfinished restore left doesn't make it trusted" {
@@ -503,17 +503,17 @@ test "putting back one file is trusted if a trusted capture has the slot just so
 }
 
 test "putting back one file doesn't excuse another's loss" {
-  (now, loss) = each<(Str?, Loss)>(("", :blank), ("l", :shrank), (none, :vanished))
+  (now, reason) = each<(Str?, Reason)>(("", :blank), ("l", :shrank), (none, :vanished))
   var history = history_of_pairs([("level 1", "level 1"), ("", now)])
   history.restore_only(1, "a")
-  expect history.captures[3].warnings == [Warning { file: "b", loss }]
+  expect history.captures[3].warnings == [Warning { file: "b", reason }]
   history.restore_only(1, "b")
   expect history.summary() == "1* 2? 3?* 4? 5?* 6"
 }
 
 test "a file that's put back has its own warning, and not another's" {
   (name, warnings) =
-    each<(Str, List<Warning>)>(("a", [Warning { file: "a", loss: :blank }]), ("b", []))
+    each<(Str, List<Warning>)>(("a", [Warning { file: "a", reason: :blank }]), ("b", []))
   var history = history_of_pairs([("level 1", "level 1"), ("", "level 2"), ("level 3", "level 3")])
   history.restore_only(2, name)
   expect history.captures[4].warnings == warnings and not history.captures[4].is_trusted()
@@ -523,7 +523,7 @@ test "putting back one file doesn't finish the restore of another" {
   var history = history_of_pairs([("level 1", "level 1"), ("level 2", "level 2")])
   _ = history.begin_restore(Moment.epoch(), history.captures[1].files, 1, history.captures[0].files)
   history.restore_only(2, "a")
-  expect history.captures[4].warnings == [Warning { file: "b", loss: :half_restored }]
+  expect history.captures[4].warnings == [Warning { file: "b", reason: :half_restored }]
   expect history.restoring.keys() == ["b"]
 }
 

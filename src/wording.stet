@@ -22,7 +22,7 @@ fn abridged(items: [Text]) -> Text {
 }
 
 fn warnings_of(capture: Capture) -> Text {
-  abridged(capture.warnings.map(warning => "{warning.file} {warning.loss.phrase}"))
+  abridged(capture.warnings.map(warning => "{warning.file} {warning.reason.phrase}"))
 }
 
 // The game chose the names, so they may have control characters.
@@ -73,7 +73,7 @@ pub fn file_list(capture: Capture, learner: Learner) -> List<Text> {
   var remarks = Map<Text, Text>()
   for name in capture.save.written { remarks[name] = ", written" }
   for warning in capture.warnings {
-    if warning.loss is :left_behind { remarks[warning.file] = ", left behind" }
+    if warning.reason is :left_behind { remarks[warning.file] = ", left behind" }
   }
 
   var lines = List<Text>()

@@ -153,7 +153,7 @@ test "saves, restores and trust leave behind just what a plain model does" (even
         expect made.save.written.map(name => copy name[..1]).join("")
           == (expected.written?.name else "")
         expect made.warnings
-            .filter(warning => warning.loss is :left_behind)
+            .filter(warning => warning.reason is :left_behind)
             .map(warning => copy warning.file)
           == Letter.all
             .filter(file => has_file(expected.behind, file))
