@@ -1,0 +1,143 @@
+// Finds what a slot's files have lost since their earlier captures.
+part of history
+
+// Which of a file's captures a new version is compared with.
+type Yardstick = previous | last_good
+
+fn History.position_of(self, name: Str, yardstick: Yardstick) -> Int? {
+  match yardstick {
+    :previous => @previous(name)
+    :last_good => @last(:good, name)
+  }
+}
+
+// Returns the vanished files that each have a successor of their own. `was` has any that had
+// vanished before the yardstick, and still need one.
+fn History.succeeded(
+  self,
+  files: FileSet,
+  yardstick: Yardstick,
+  take was: Map<Text, Contents> = Map(),
+) -> Set<Text> {
+  for name, _ in files {
+    at = @position_of(name, yardstick) else continue
+    if @captures[at].contents_of(name) is some(held) { was[name] = held }
+  }
+
+  var names = Set<Text>()
+  for successor, name in succession.predecessors(was, files) {
+    at = @position_of(name, yardstick) else panic("a file that has vanished was captured")
+    if not is_from_another_slot(@captures, at, name, successor) { names.add(name) }
+  }
+
+  names
+}
+
+// A file that the capture at `at` doesn't have needn't be new, since slots can join.
+fn is_from_another_slot(captures: [Capture], at: Int, name: Str, other: Str) -> Bool {
+  for position, capture in reverse captures {
+    if capture.files.has(other) and (position <= at or not capture.files.has(name)) {
+      return capture.contents_of(other) is not none
+    }
+  }
+
+  false
+}
+
+// Returns what the file has lost since the capture at `at`.
+fn loss_since(
+  captures: [Capture],
+  at: Int,
+  name: Str,
+  files: FileSet,
+  succeeded: Set<Text>,
+) -> Loss? {
+  require 0 <= at < captures.size
+
+  // Only a scratch file, or one that has a successor, is let off.
+  claim if captures[at].files.get(name) is some(:present(was)) and files.get(name) is some(now) {
+    result == contents.loss(was, now)
+      or scratch.is_scratch(name, files)
+      or (now is :absent and succeeded.has(name))
+  }
+
+  was = try captures[at].contents_of(name)
+  now = try files.get(name)
+  if scratch.is_scratch(name, files) or (now is :absent and succeeded.has(name)) { return none }
+  contents.loss(was, now)
+}
+
+// Returns what each file had before a loss in a pause, unless it has recovered or has a successor.
+fn History.unrecovered(self, files: FileSet) -> Map<Text, Contents> {
+  claim every name, had in result {
+    files.get(name) is some(now)
+      and contents.loss(had, now) is not none
+      and @previous(name) is some(at)
+      and @captures[at].lost.get(name) == had
+  }
+
+  claim every name, now in files {
+    if now is :present(_)
+        and @previous(name) is some(at)
+        and @captures[at].lost.get(name) is some(had)
+        and contents.loss(had, now) is not none {
+      result.has(name)
+    }
+  }
+
+  var lost = Map<Text, Contents>()
+  for name, now in files {
+    if @previous(name) is some(at)
+        and @captures[at].lost.get(name) is some(had)
+        and contents.loss(had, now) is not none {
+      lost[name] = had
+    }
+  }
+
+  if lost.is_empty() { return lost }
+  var succeeded = @succeeded(files, :last_good)
+  late = @succeeded(files, :previous, copy lost)
+
+  // A new file can't also stand in for one that has only just vanished.
+  if late.has_all(@succeeded(files, :previous)) { succeeded.add_all(late) }
+  lost.filter((name, _) => not (files[name] is :absent and succeeded.has(name)))
+}
+
+// Adds the losses since the previous capture to the earlier ones.
+fn History.lost_so_far(
+  self,
+  files: FileSet,
+  succeeded: Set<Text>,
+  earlier: Map<Text, Contents>,
+) -> Map<Text, Contents> {
+  claim every name, had in earlier { result.get(name) == had }
+  claim every name, _ in files {
+    if @previous(name) is some(at)
+        and loss_since(@captures, at, name, files, succeeded) is not none {
+      result.has(name)
+    }
+  }
+
+  var lost = copy earlier
+  for name, _ in files {
+    at = @previous(name) else continue
+    had = @captures[at].contents_of(name) else continue
+    if not earlier.has(name) and loss_since(@captures, at, name, files, succeeded) is not none {
+      lost[name] = had
+    }
+  }
+
+  lost
+}
+
+// No file has lost anything since its previous capture, since its last good one or in a pause.
+spec fn History.is_healthy(self, files: FileSet) -> Bool {
+  @unrecovered(files).is_empty() and every name, now in files {
+    every at, capture in @captures {
+      if (@previous(name) == at or @last(:good, name) == at)
+          and capture.files.get(name) is some(:present(was)) {
+        contents.loss(was, now) is none
+      }
+    }
+  }
+}
