@@ -82,6 +82,7 @@ claim never uses History.add except [
   History.finish_restore,
 ]
 
+claim never uses History.append except [History.add]
 claim never uses History.make_room except [capturing.capture_slot]
 
 fn default_vault() -> Path {

@@ -1,8 +1,28 @@
 // Finds what a slot's files have lost since their earlier captures.
 part of history
 
-// Which of a file's captures a new version is compared with.
+// Which of a file's captures a new version is compared with. The last good one counts so that
+// writing a damaged save twice doesn't make it trusted. The previous one may be suspicious, and
+// still be all there is of a new game.
 type Yardstick = previous | last_good
+
+// A file's loss since the capture with this number, in which it `had` more.
+data Setback { loss: Loss, number: Int, had: Contents }
+
+// All that a slot's files have lost, by name.
+data Losses {
+  since_good: Map<Text, Setback>,
+  since_previous: Map<Text, Setback>,
+  in_pauses: Map<Text, Contents>,  // what each had before a loss in an earlier pause of this save
+}
+
+fn History.losses_in(self, files: FileSet) -> Losses {
+  Losses {
+    since_good: @setbacks(files, :last_good),
+    since_previous: @setbacks(files, :previous),
+    in_pauses: @unrecovered(files),
+  }
+}
 
 fn History.position_of(self, name: Str, yardstick: Yardstick) -> Int? {
   match yardstick {
@@ -42,6 +62,19 @@ fn is_from_another_slot(captures: [Capture], at: Int, name: Str, other: Str) -> 
   }
 
   false
+}
+
+fn History.setbacks(self, files: FileSet, yardstick: Yardstick) -> Map<Text, Setback> {
+  succeeded = @succeeded(files, yardstick)
+  var found = Map<Text, Setback>()
+  for name, _ in files {
+    at = @position_of(name, yardstick) else continue
+    had = @captures[at].contents_of(name) else continue
+    loss = loss_since(@captures, at, name, files, succeeded) else continue
+    found[name] = Setback { loss, number: @captures[at].number, had }
+  }
+
+  found
 }
 
 // Returns what the file has lost since the capture at `at`.
@@ -103,31 +136,25 @@ fn History.unrecovered(self, files: FileSet) -> Map<Text, Contents> {
   lost.filter((name, _) => not (files[name] is :absent and succeeded.has(name)))
 }
 
-// Adds the losses since the previous capture to the earlier ones.
-fn History.lost_so_far(
-  self,
-  files: FileSet,
-  succeeded: Set<Text>,
-  earlier: Map<Text, Contents>,
-) -> Map<Text, Contents> {
-  claim every name, had in earlier { result.get(name) == had }
-  claim every name, _ in files {
-    if @previous(name) is some(at)
-        and loss_since(@captures, at, name, files, succeeded) is not none {
-      result.has(name)
-    }
-  }
+// Returns what a capture in a pause has to remember: the losses in earlier pauses, and any new
+// ones.
+fn Losses.so_far(self) -> Map<Text, Contents> {
+  claim every name, had in @in_pauses { result.get(name) == had }
+  claim every name, _ in @since_previous { result.has(name) }
 
-  var lost = copy earlier
-  for name, _ in files {
-    at = @previous(name) else continue
-    had = @captures[at].contents_of(name) else continue
-    if not earlier.has(name) and loss_since(@captures, at, name, files, succeeded) is not none {
-      lost[name] = had
-    }
+  var lost = copy @in_pauses
+  for name, setback in @since_previous {
+    if not @in_pauses.has(name) { lost[name] = setback.had }
   }
 
   lost
+}
+
+// Returns the first loss that's held against a file. One in an earlier pause counts only at rest.
+fn Losses.of(self, name: Str, now: Version, is_settled: Bool) -> Loss? {
+  if @since_good.get(name) is some(setback) { return setback.loss }
+  if @since_previous.get(name) is some(setback) { return setback.loss }
+  if is_settled { contents.loss(try @in_pauses.get(name), now) } else { none }
 }
 
 // No file has lost anything since its previous capture, since its last good one or in a pause.
