@@ -76,13 +76,8 @@ claim never uses History.unpin except [unpin]
 claim never uses History.new except [Vault.open]
 
 // Nothing else adds a capture or drops one.
-claim never uses History.add except [
-  capturing.capture_slot,
-  History.begin_restore,
-  History.finish_restore,
-]
-
-claim never uses History.append except [History.add]
+claim never uses History.add except [capturing.capture_slot, History.begin_restore]
+claim never uses History.append except [History.add, History.finish_restore]
 claim never uses History.make_room except [capturing.capture_slot]
 
 fn default_vault() -> Path {

@@ -3,6 +3,7 @@ import error
 import system
 import ./captures { Capture }
 import ./contents { FileSet }
+import ./history { Extent }
 import ./learning { Learner, Slot }
 
 // A capture may have been taken before its files were sorted into slots, and so span several.
@@ -11,13 +12,14 @@ pub type Choice = the_only_slot | slot_of(file: Text) | every_slot | only(names:
 pub type Names = Set<Text> where it.size > 0
 
 pub data Plan {
-  members: List<Text> = [],      // all of the chosen slots' files, which are preserved first
-  slots: List<List<Text>> = [],  // the same files, slot by slot
-  targets: FileSet = Map(),
-  left_alone: List<Text> = [],  // members that existed at the time, but not as part of the slot
-  kept: List<Text> = [],        // members that the player didn't name
-  named: Set<Text> = Set(),     // those that the player did, if any
+  slots: List<List<Text>>,  // the chosen slots, whose files are all preserved first
+  targets: FileSet,         // the files to put back, and as `:absent`, those to remove
+  extent: Extent,
+  named: Set<Text> = Set(),  // the names that `--only` was given, for the list to repeat
 }
+
+// Returns all of the chosen slots' files.
+pub fn Plan.members(self) -> List<Text> { @slots.flat_map(slot => copy slot) }
 
 // Fails unless the capture can put back each of these files.
 pub fn check_names(learner: Learner, capture: Capture, names: Set<Text>) {
@@ -79,16 +81,18 @@ pub fn choose_slots(learner: Learner, capture: Capture, choice: Choice) -> List<
 }
 
 pub fn plan(learner: Learner, capture: Capture, slots: [Slot]) -> Plan {
+  claim result.extent is :whole(_)
+
   // Nothing is touched that's outside the chosen slots.
-  claim every name, _ in result.targets { result.members.has(name) }
-  claim every name in result.members {
+  claim every name, _ in result.targets { result.members().has(name) }
+  claim every name in result.members() {
     any slot in slots { slot.files.has(name) }
   }
 
   // All that the capture has of those slots is put back as it has it.
   claim every slot in slots {
     every name in slot.files {
-      result.members.has(name)
+      result.members().has(name)
         and if capture.files.has(name) { result.targets.get(name) == capture.files.get(name) }
     }
   }
@@ -109,29 +113,23 @@ pub fn plan(learner: Learner, capture: Capture, slots: [Slot]) -> Plan {
     }
   }
 
-  var made = Plan { slots: slots.map(slot => copy slot.files) }
-  for at, slot in slots {
-    // Without this, the proof takes a long search.
-    invariant every done in slots[..at] {
-      every name in done.files { made.members.has(name) }
-    }
-
+  var targets: FileSet = Map(), uncaptured = List<Text>()
+  for slot in slots {
     for name in slot.files {
-      made.members.push(name)
       owner = learner.owner_of(name)
       if capture.files.get(name) is some(version) {
-        made.targets[name] = version
+        targets[name] = version
       } else if capture.files.has(owner)
           or (slot.learned.has(owner) and learner.is_newer_than(owner, capture.number)) {
         // Beside the older files, it would make a mix of two saves.
-        made.targets[name] = :absent
+        targets[name] = :absent
       } else {
-        made.left_alone.push(name)
+        uncaptured.push(name)
       }
     }
   }
 
-  made
+  Plan { slots: slots.map(slot => copy slot.files), targets, extent: :whole(uncaptured) }
 }
 
 pub spec fn is_asked_for(name: Str, names: Set<Text>) -> Bool {
@@ -151,36 +149,36 @@ pub fn plan_only(capture: Capture, slots: [Slot], names: Set<Text>) -> Plan {
   // Nothing is touched but the named files and their journals, and those become as in the capture.
   claim every name, target in result.targets {
     is_asked_for(name, names)
-      and result.members.has(name)
+      and result.members().has(name)
       and target == (capture.files.get(name) else :absent)
   }
 
-  // All of the slots' files are preserved, each of those is put back, and the rest are kept.
+  // All of the slots' files are preserved, each of those is put back, and the rest are unnamed.
   claim every slot in slots {
     every name in slot.files {
-      result.members.has(name)
+      result.members().has(name)
         and result.targets.has(name) == is_asked_for(name, names)
-        and result.kept.has(name) != result.targets.has(name)
+        and result.extent.unnamed().has(name) != result.targets.has(name)
     }
   }
 
-  var made = Plan {
-    members: slots.flat_map(slot => copy slot.files),
-    slots: slots.map(slot => copy slot.files),
-    named: names,
-  }
+  // It's a partial restore only if some file isn't asked for.
+  claim result.extent == :whole([]) or not result.extent.unnamed().is_empty()
 
-  in_order = made.members.sorted()
+  var targets: FileSet = Map(), unnamed = List<Text>()
+  in_order = slots.flat_map(slot => copy slot.files).sorted()
   for at, name in in_order {
-    invariant every file in made.kept { not is_named(file, names) }
-    invariant every file in in_order[..at] { made.kept.has(file) or made.targets.has(file) }
+    invariant every file in unnamed { not is_named(file, names) }
+    invariant every file in in_order[..at] { unnamed.has(file) or targets.has(file) }
 
     if is_named(name, names) {
-      made.targets[name] = capture.files.get(name) else :absent
+      targets[name] = capture.files.get(name) else :absent
     } else {
-      made.kept.push(name)
+      unnamed.push(name)
     }
   }
 
-  made
+  // To name every file is to restore the whole of the slots, which makes no mix.
+  extent: Extent = if unnamed.is_empty() { :whole([]) } else { :partial(unnamed) }
+  Plan { slots: slots.map(slot => copy slot.files), targets, extent, named: names }
 }

@@ -13,10 +13,9 @@ fn plan_for(choice: Choice) -> Plan {
 
 test "a slot's newer file is removed, and one that the capture missed is left" {
   expect plan_for(:slot_of("older")) == Plan {
-    members: ["a", "newer", "older"],
     slots: [["a", "newer", "older"]],
     targets: file_set([("a", "1"), ("newer", none)]),
-    left_alone: ["older"],
+    extent: :whole(["older"]),
   }
 }
 

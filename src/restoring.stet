@@ -6,7 +6,7 @@ import ./captures { Capture }
 import ./capturing
 import ./contents { FileSet, Version }
 import ./copying
-import ./game { Stamp, staging_folder }
+import ./game { staging_folder }
 import ./history { History }
 import ./planning { Choice, Plan }
 import ./saves { Finding }
@@ -57,7 +57,7 @@ pub fn restore(edit turn: Vault, path: Path, source: Capture, choice: Choice) ->
     planning.plan(learner, source, slots)
   }
 
-  for name in plan.members { check_is_free(folder, name, plan.targets.get(name)) }
+  for name in plan.members() { check_is_free(folder, name, plan.targets.get(name)) }
 
   clear_staging(folder)
   preserved_as = carry_out(edit turn, folder, source, plan) catch e {
@@ -105,11 +105,9 @@ fn carry_out(edit turn: Vault, folder: io.Folder, source: Capture, plan: Plan) -
     every name, _ in plan.targets { replace_file(_, name, _, _, _) returned _ }
   }
 
-  // The files that are kept are listed as they were preserved, so the vault has their copies.
-  claim before History.finish_restore(_, _, _, _, _, others) {
-    last preserve returned (_, preserved)
-      and (every name in plan.kept { others.has(name) })
-      and every name, version in others { preserved.get(name) == version }
+  // The files that weren't named are listed as they were preserved, so the vault has their copies.
+  claim before History.finish_restore(_, _, _, _, extent, others) {
+    extent == plan.extent and last preserve returned (_, preserved) and identical(others, preserved)
   }
 
   stage(turn, folder, plan.targets)
@@ -130,8 +128,7 @@ fn carry_out(edit turn: Vault, folder: io.Folder, source: Capture, plan: Plan) -
   found = turn.catalog.history.found_by_restore()
   removed = plan.targets.keys().filter(name => plan.targets[name] is :absent and found.has(name))
   remove_emptied_folders(folder, removed)
-  kept = Map.of(plan.kept, name => (copy name, copy current[name]))
-  turn.catalog.history.finish_restore(Clock.now(), source, plan.targets, plan.left_alone, kept)
+  turn.catalog.history.finish_restore(Clock.now(), source, plan.targets, plan.extent, current)
   turn.save()
   preserved_as
 }
@@ -198,7 +195,7 @@ fn stage(turn: Vault, folder: io.Folder, targets: FileSet) {
 
 // Returns the number of the new capture, and what it holds.
 fn preserve(edit turn: Vault, folder: io.Folder, source: Capture, plan: Plan) -> (Int, FileSet) {
-  claim before copying.copy_slot(_, _, names) { names == plan.members }
+  claim before copying.copy_slot(_, _, names) { names == plan.members() }
   claim before History.begin_restore(_, _, current, _, targets, _, _, _) {
     last copying.copy_slot returned copied
       and identical(copied, current)
@@ -209,22 +206,23 @@ fn preserve(edit turn: Vault, folder: io.Folder, source: Capture, plan: Plan) ->
     not is_settled or History.has_settled_as returned true or Vigil.wait_for_rest returned true
   }
 
-  claim before History.begin_restore { capturing.fail_if_joined(_, _, plan.members) returned _ }
+  claim before History.begin_restore { capturing.fail_if_joined(_, _, plan.members()) returned _ }
   claim before Vault.save { History.begin_restore returned _ }
   claim if succeeds { Vault.save returned _ }
   claim if succeeds {
     last copying.copy_slot returned copied and identical(copied, result.1)
   }
 
-  var vigil = Vigil.begin(folder, plan.members, default_settle)
-  var current = copying.copy_slot(turn, folder, plan.members)
+  members = plan.members()
+  var vigil = Vigil.begin(folder, members, default_settle)
+  var current = copying.copy_slot(turn, folder, members)
   is_settled =
     turn.catalog.history.has_settled_as(current) or vigil.wait_for_rest(folder, default_settle)
 
   // The game is still saving, so that copy is out of date.
-  if not is_settled { current = copying.copy_slot(turn, folder, plan.members) }
-  capturing.fail_if_joined(turn, folder, plan.members)
-  save = find_saves(edit turn.catalog, plan, current, vigil.stamps, is_settled)
+  if not is_settled { current = copying.copy_slot(turn, folder, members) }
+  capturing.fail_if_joined(turn, folder, members)
+  save = find_saves(edit turn.catalog, plan.slots, current, vigil, is_settled)
   expect_staged(edit turn.catalog, folder, plan.targets)
   number = turn.catalog.history.begin_restore(
     Clock.now(),
@@ -242,17 +240,17 @@ fn preserve(edit turn: Vault, folder: io.Folder, source: Capture, plan: Plan) ->
 // A restore may be the first to come across a save, in any of its slots.
 fn find_saves(
   edit catalog: Catalog,
-  plan: Plan,
+  slots: [List<Text>],
   current: FileSet,
-  stamps: [Stamp?],
+  vigil: Vigil,
   is_settled: Bool,
 ) -> Finding {
-  for at, name in plan.members {
-    capturing.note(edit catalog, name, Look { version: current[name], stamp: stamps[at] })
+  for at, name in vigil.slot {
+    capturing.note(edit catalog, name, Look { version: current[name], stamp: vigil.stamps[at] })
   }
 
   var found = Finding {}
-  for slot in plan.slots {
+  for slot in slots {
     files = Map.of(slot, name => (copy name, copy current[name]))
     found.add(capturing.find_save(edit catalog, files, is_settled))
   }

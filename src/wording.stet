@@ -59,7 +59,7 @@ pub fn restored(number: Int, done: Restored) -> List<Text> {
     lines.push("removed what that capture doesn't have: {abridged(removed)}")
   }
 
-  for name in done.plan.left_alone {
+  for name in done.plan.extent.uncaptured() {
     lines.push("{name} isn't in that capture, so it's as it was")
   }
 

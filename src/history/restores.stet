@@ -1,6 +1,23 @@
 // Records a restore as it begins and as it finishes.
 part of history
 
+// How much of its slots a restore sets out to put back. Each case has the files that it won't
+// touch.
+pub type Extent =
+  // All that the capture has. It lacks these files, so the capture of the result leaves them out
+  // too.
+  | whole(uncaptured: List<Text>)
+  // Only some files. The player didn't name these, so they're in the result as they were preserved.
+  | partial(unnamed: List<Text>)
+
+pub fn Extent.uncaptured(self) -> [Text] {
+  if self is :whole(names) { names } else { [] }
+}
+
+pub fn Extent.unnamed(self) -> [Text] {
+  if self is :partial(names) { names } else { [] }
+}
+
 // Adds and pins what a slot holds before a restore, and returns its number. Until `finish_restore`
 // the files may be a mix of two saves, so no capture of them is trusted.
 pub fn History.begin_restore(
@@ -44,51 +61,49 @@ pub fn History.found_by_restore(self) -> Set<Text> {
   found
 }
 
+// Adds the capture of what a restore has left. `preserved` is what `begin_restore` was given.
+//
 // A trusted save that the player has chosen is the new yardstick, even if it's smaller. A
 // suspicious or unsettled one stays so, even if it shows no loss, as a mix of two saves doesn't.
-//
-// `kept` has the slot's other files as they were preserved, if only some were to be put back. The
-// source says nothing about those, so they're judged as in any capture.
+// The source says nothing about the files that weren't named, so they're judged as in any capture.
 pub fn History.finish_restore(
   edit self,
   now: Moment,
   source: Capture,
   targets: FileSet,
-  left_alone: [Text] = [],
-  kept: FileSet = Map(),
+  extent: Extent = :whole([]),
+  preserved: FileSet = Map(),
 ) {
   claim @captures.size == old @captures.size + 1
   claim identical(@captures[..@captures.size - 1], old @captures[..])
   claim every name: Text {
-    @captures[@captures.size - 1].files.get(name) == (targets.get(name) else kept.get(name))
+    @newest().files.get(name)
+      == (targets.get(name)
+        else if extent.unnamed().has(name) { preserved.get(name) } else { none })
   }
 
-  claim if source.is_trusted() and kept.is_empty() { @captures[@captures.size - 1].is_trusted() }
+  claim if source.is_trusted() and extent is :whole(_) { @newest().is_trusted() }
   claim every warning in source.warnings {
-    if targets.has(warning.file) { @captures[@captures.size - 1].is_suspicious() }
+    if targets.has(warning.file) { @newest().is_suspicious() }
   }
 
   // A mix that no trusted capture has doesn't count as settled.
-  claim if not kept.is_empty() and @captures[@captures.size - 1].rest is :settled {
+  claim if extent is :partial(_) and @newest().rest is :settled {
     any was in old @captures {
-      was.is_trusted() and every name, version in @captures[@captures.size - 1].files {
-        (was.files.get(name) else :absent) == version
-      }
+      was.is_trusted()
+        and every name, version in @newest().files { (was.files.get(name) else :absent) == version }
     }
   }
 
-  // Nor does a restore vouch for a file that it keeps.
-  claim every name, _ in kept {
+  // Nor does a restore vouch for a file that wasn't named.
+  claim every name in extent.unnamed() {
     if not targets.has(name) and (@is_left_behind(name) or @restoring.has(name)) {
-      @captures[@captures.size - 1].is_suspicious()
+      @newest().is_suspicious()
     }
   }
 
-  claim every name in @captures[@captures.size - 1].chosen {
-    source.is_trusted() and targets.has(name)
-  }
-
-  claim if source.rest is not :settled { @captures[@captures.size - 1].rest is :put_back }
+  claim every name in @newest().chosen { source.is_trusted() and targets.has(name) }
+  claim if source.rest is not :settled { @newest().rest is :put_back }
   claim every name: Text {
     @restoring.has(name) == ((old @restoring).has(name) and not targets.has(name))
   }
@@ -99,23 +114,38 @@ pub fn History.finish_restore(
       == if targets.has(name) {
         saves.is_left_behind(source.cuts, name)
       } else {
-        (old self).is_left_behind(name) and not left_alone.has(name)
+        (old self).is_left_behind(name) and not extent.uncaptured().has(name)
       }
   }
 
   @restoring.retain((name, _) => not targets.has(name))
-  @saves.put_back(Set.of(targets.keys() + left_alone), saves.within(source.cuts, targets))
-  var files = copy kept
+  @saves.put_back(Set.of(targets.keys() + extent.uncaptured()), saves.within(source.cuts, targets))
+  var files = Map.of(extent.unnamed(), name => (copy name, copy preserved[name]))
   for name, target in targets { files[name] = target }
-  is_mix = not kept.is_empty() and not @has_trusted_as(files)
-  lost = @unrecovered(files).filter((name, _) => not targets.has(name))
-  _ = @add(now, files, :restored(source.number))
-  edit restored = @captures[@captures.size - 1]
-  restored.rest = if source.rest is :settled and not is_mix { :settled } else { :put_back }
-  restored.lost = lost
-  if source.is_trusted() and not kept.is_empty() { restored.chosen = Set.of(targets.keys()) }
-  restored.warnings = warnings_after_restore(restored.warnings, source, targets)
-  if not kept.is_empty() { restored.warnings.sort_by(warning => warning.file[..]) }
+
+  losses = @losses_in(files)
+  var warnings =
+    warnings_after_restore(@warnings_on(files, losses, is_settled: true), source, targets)
+  var is_one_save = source.rest is :settled, chosen = Set<Text>()
+  if extent is :partial(_) {
+    warnings.sort_by(warning => warning.file[..])
+    is_one_save = is_one_save and @has_trusted_as(files)
+    if source.is_trusted() { chosen = Set.of(targets.keys()) }
+  }
+
+  restored = Capture {
+    number: @next_number,
+    taken: now,
+    origin: :restored(source.number),
+    warnings,
+    rest: if is_one_save { :settled } else { :put_back },
+    lost: losses.in_pauses.filter((name, _) => not targets.has(name)),
+    cuts: saves.within(@saves.cuts, files),
+    chosen,
+    files,
+  }
+
+  @append(restored, losses)
 }
 
 // `found` has the warnings that any capture of the files would get.

@@ -102,9 +102,9 @@ fn History.restore_only(edit self, number: Int, name: Str) {
   source = copy @find(number) else panic("there's no such capture")
   newest = copy @captures[@captures.size - 1]
   targets = source.files.filter((file, _) => file == name)
-  kept = newest.files.filter((file, _) => file != name)
+  unnamed = newest.files.keys().filter(file => file != name)
   _ = @begin_restore(Moment.epoch(), newest.files, number, targets, newest.rest is not :restless)
-  @finish_restore(Moment.epoch(), source, targets, kept: kept)
+  @finish_restore(Moment.epoch(), source, targets, :partial(unnamed), newest.files)
 }
 
 fn history_of_pairs(saves: [(Str?, Str?)]) -> History {
