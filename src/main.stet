@@ -11,7 +11,7 @@ import ./capturing
 import ./game
 import ./history { History, Keep }
 import ./logs { Role }
-import ./planning { Choice }
+import ./planning { Request }
 import ./restoring
 import ./vault { Catalog, Vault }
 import ./waiting
@@ -147,21 +147,18 @@ fn show(top: Path, folder: cli.File, number: Int) {
   for line in wording.file_list(shown, found.catalog.learner) { wording.print(line) }
 }
 
+fn Restore.request(self, source: Capture) -> Request {
+  if not @only.is_empty() { return :only(wording.real_names(source, @only)) }
+  if @slot is some(file) { return :slots(:slot_of(file)) }
+  :slots(if @all { :every_slot } else { :the_only_slot })
+}
+
 fn restore(top: Path, folder: cli.File, number: Int, options: Restore) {
   check_apart(top, folder)
   var turn = open_known(top, folder)
   source = find_capture(turn.catalog, number)
-  choice: Choice = if options.slot is some(file) {
-    :slot_of(file)
-  } else if options.all {
-    :every_slot
-  } else if not options.only.is_empty() {
-    :only(wording.real_names(source, options.only))
-  } else {
-    :the_only_slot
-  }
-
-  done = restoring.restore(edit turn, game.place_of(folder.path()), source, choice)
+  request = options.request(source)
+  done = restoring.restore(edit turn, game.place_of(folder.path()), source, request)
   for line in wording.restored(number, done) { wording.print(line) }
   turn.close()
 }

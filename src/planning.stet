@@ -6,8 +6,11 @@ import ./contents { FileSet }
 import ./history { Extent }
 import ./learning { Learner, Slot }
 
+// What the player asked to have put back.
+pub type Request = slots(Choice) | only(Names)
+
 // A capture may have been taken before its files were sorted into slots, and so span several.
-pub type Choice = the_only_slot | slot_of(file: Text) | every_slot | only(names: Names)
+pub type Choice = the_only_slot | slot_of(file: Text) | every_slot
 
 pub type Names = Set<Text> where it.size > 0
 
@@ -21,51 +24,50 @@ pub data Plan {
 // Returns all of the chosen slots' files.
 pub fn Plan.members(self) -> List<Text> { @slots.flat_map(slot => copy slot) }
 
-// Fails unless the capture can put back each of these files.
-pub fn check_names(learner: Learner, capture: Capture, names: Set<Text>) {
+pub fn plan(learner: Learner, capture: Capture, request: Request) -> Plan {
+  // The plan is for this capture, and for the slots that the request picks out.
   claim if succeeds {
-    every name in names { capture.contents_of(name) is not none }
-  }
-
-  logs = Set.of(learner.log_names())
-  var problems = List<Text>()
-  for name in names {
-    if logs.has(name) {
-      problems.push("{name} is a log, so it isn't restored")
-    } else if capture.contents_of(name) is none {
-      problems.push("capture {capture.number} has no copy of {name}")
+    match request {
+      :slots(choice) => any choose_slots(_, _, asked) returned chosen {
+        asked == choice and any plan_slots(_, planned, slots) returned made {
+          identical(planned, capture) and slots == chosen and identical(made, result)
+        }
+      }
+      :only(names) => any slots_of_names(_, _, asked) returned chosen {
+        asked == names and any plan_only(planned, slots, named) returned made {
+          identical(planned, capture)
+            and slots == chosen
+            and named == names
+            and identical(made, result)
+        }
+      }
     }
   }
 
-  if not problems.is_empty() {
-    fail error.other(system.unquoted_line(problems.join(", and ")))
+  match request {
+    :slots(choice) => plan_slots(learner, capture, choose_slots(learner, capture, choice))
+    :only(names) => plan_only(capture, slots_of_names(learner, capture, names), names)
   }
 }
 
-pub fn choose_slots(learner: Learner, capture: Capture, choice: Choice) -> List<Slot> {
+// Returns the slots that the capture has any file of.
+fn slots_in(learner: Learner, capture: Capture) -> List<Slot> {
+  slots = learner.slots().filter(slot => slot.files.any(name => capture.files.has(name)))
+  if slots.is_empty() { fail error.other("capture {capture.number} has only logs") }
+  slots
+}
+
+fn choose_slots(learner: Learner, capture: Capture, choice: Choice) -> List<Slot> {
   claim if succeeds and choice is :slot_of(file) {
     every slot in result { slot.files.has(file) }
   }
 
   claim if succeeds and choice is :the_only_slot | :slot_of(_) { result.size == 1 }
   claim if succeeds { result.size > 0 }
-  claim if succeeds and choice is :only(names) {
-    every name in names {
-      capture.contents_of(name) is not none and any slot in result { slot.files.has(name) }
-    }
-  }
 
-  if choice is :only(names) { check_names(learner, capture, names) }
-  slots = learner.slots().filter(slot => slot.files.any(name => capture.files.has(name)))
-  if slots.is_empty() { fail error.other("capture {capture.number} has only logs") }
+  slots = slots_in(learner, capture)
   match choice {
     :every_slot => slots
-    :only(names) => {
-      chosen = slots.filter(slot => slot.files.any(name => names.has(name)))
-      members = Set.of(chosen.flat_map(slot => copy slot.files))
-      if not members.has_all(names) { panic("a file that's captured and isn't a log has a slot") }
-      chosen
-    }
     :slot_of(file) => {
       slot = slots.first_where(slot => slot.files.has(file))
         else fail error.other("{file} isn't in any of capture {capture.number}'s slots")
@@ -80,7 +82,8 @@ pub fn choose_slots(learner: Learner, capture: Capture, choice: Choice) -> List<
   }
 }
 
-pub fn plan(learner: Learner, capture: Capture, slots: [Slot]) -> Plan {
+// Plans to put back all that the capture has of these slots.
+fn plan_slots(learner: Learner, capture: Capture, slots: [Slot]) -> Plan {
   claim result.extent is :whole(_)
 
   // Nothing is touched that's outside the chosen slots.
@@ -132,6 +135,42 @@ pub fn plan(learner: Learner, capture: Capture, slots: [Slot]) -> Plan {
   Plan { slots: slots.map(slot => copy slot.files), targets, extent: :whole(uncaptured) }
 }
 
+// Fails unless the capture can put back each of these files.
+pub fn check_names(learner: Learner, capture: Capture, names: Set<Text>) {
+  claim if succeeds {
+    every name in names { capture.contents_of(name) is not none }
+  }
+
+  logs = Set.of(learner.log_names())
+  var problems = List<Text>()
+  for name in names {
+    if logs.has(name) {
+      problems.push("{name} is a log, so it isn't restored")
+    } else if capture.contents_of(name) is none {
+      problems.push("capture {capture.number} has no copy of {name}")
+    }
+  }
+
+  if not problems.is_empty() {
+    fail error.other(system.unquoted_line(problems.join(", and ")))
+  }
+}
+
+fn slots_of_names(learner: Learner, capture: Capture, names: Names) -> List<Slot> {
+  claim if succeeds { result.size > 0 }
+  claim if succeeds {
+    every name in names {
+      capture.contents_of(name) is not none and any slot in result { slot.files.has(name) }
+    }
+  }
+
+  check_names(learner, capture, names)
+  chosen = slots_in(learner, capture).filter(slot => slot.files.any(name => names.has(name)))
+  members = Set.of(chosen.flat_map(slot => copy slot.files))
+  if not members.has_all(names) { panic("a file that's captured and isn't a log has a slot") }
+  chosen
+}
+
 pub spec fn is_asked_for(name: Str, names: Set<Text>) -> Bool {
   names.has(name) or any database in names {
     name == "{database}-wal" or name == "{database}-shm" or name == "{database}-journal"
@@ -145,7 +184,7 @@ pub fn is_named(name: Str, names: Set<Text>) -> Bool {
 }
 
 // Plans to put back just the named files of these slots, with their journals.
-pub fn plan_only(capture: Capture, slots: [Slot], names: Set<Text>) -> Plan {
+fn plan_only(capture: Capture, slots: [Slot], names: Set<Text>) -> Plan {
   // Nothing is touched but the named files and their journals, and those become as in the capture.
   claim every name, target in result.targets {
     is_asked_for(name, names)

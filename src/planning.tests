@@ -8,7 +8,7 @@ fn plan_for(choice: Choice) -> Plan {
   learner.learn_burst(["a", "older", "newer"])
   files = file_set([("a", "1"), ("b", "1"), ("c", none)])
   capture = Capture { number: 1, taken: Moment.epoch(), origin: :saved, files }
-  plan(learner, capture, choose_slots(learner, capture, choice))
+  plan(learner, capture, :slots(choice))
 }
 
 test "a slot's newer file is removed, and one that the capture missed is left" {

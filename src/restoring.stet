@@ -8,7 +8,7 @@ import ./contents { FileSet, Version }
 import ./copying
 import ./game { staging_folder }
 import ./history { History }
-import ./planning { Choice, Plan }
+import ./planning { Plan, Request }
 import ./saves { Finding }
 import ./stillness { Look }
 import ./vault { Catalog, Mismatch, Vault }
@@ -16,47 +16,28 @@ import ./vigils { Vigil }
 
 pub data Restored { plan: Plan, preserved: Capture }
 
-pub fn restore(edit turn: Vault, path: Path, source: Capture, choice: Choice) -> Restored {
-  // The plan is for this capture and the player's choice. Outside it, only staged files are
+pub fn restore(edit turn: Vault, path: Path, source: Capture, request: Request) -> Restored {
+  // The plan is for this capture and the player's request. Outside it, only staged files are
   // removed.
   claim before carry_out(_, _, _, followed) {
-    any planning.choose_slots(_, _, asked) returned chosen {
-      asked == choice
-        and if choice is :only(names) {
-          any planning.plan_only(planned, slots, named) returned made {
-            identical(planned, source)
-              and slots == chosen
-              and named == names
-              and identical(made, followed)
-          }
-        } else {
-          any planning.plan(_, planned, slots) returned made {
-            identical(planned, source) and slots == chosen and identical(made, followed)
-          }
-        }
+    any planning.plan(_, planned, asked) returned made {
+      identical(planned, source) and asked == request and identical(made, followed)
     }
   }
 
   // With `--only`, no file is replaced or removed but the named ones and their journals.
   claim before replace_file(_, name, _, _, _) {
-    if choice is :only(names) { planning.is_asked_for(name, names) }
+    if request is :only(names) { planning.is_asked_for(name, names) }
   }
 
   claim never uses io.Folder.remove_tree except [clear_staging, Vault.save]
   claim never uses files except [files.read, io.Folder.open_or_create, clear_staging, carry_out]
 
   // A wrong name mustn't even recreate the folder. The survey may then find another to be a log.
-  if choice is :only(names) { planning.check_names(turn.catalog.learner, source, names) }
+  if request is :only(names) { planning.check_names(turn.catalog.learner, source, names) }
   folder = io.Folder.open_or_create(path)
   _ = capturing.survey(edit turn, folder)
-  learner = turn.catalog.learner
-  slots = planning.choose_slots(learner, source, choice)
-  plan = if choice is :only(names) {
-    planning.plan_only(source, slots, names)
-  } else {
-    planning.plan(learner, source, slots)
-  }
-
+  plan = planning.plan(turn.catalog.learner, source, request)
   for name in plan.members() { check_is_free(folder, name, plan.targets.get(name)) }
 
   clear_staging(folder)
