@@ -177,7 +177,7 @@ pub spec fn is_asked_for(name: Str, names: Set<Text>) -> Bool {
   }
 }
 
-pub fn is_named(name: Str, names: Set<Text>) -> Bool {
+fn is_named(name: Str, names: Set<Text>) -> Bool {
   claim result == is_asked_for(name, names)
 
   names.has(name) or (learning.database_of(name) is some(database) and names.has(database))

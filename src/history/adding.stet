@@ -76,15 +76,15 @@ pub fn History.add(
   // A healthy save raises no alarm and pins nothing, whether or not it had settled.
   claim if was.is_healthy(added) {
     @pinned == was.pinned
-      and if every name, _ in added { not @restoring.has(name) and not @is_left_behind(name) } {
+      and if every name, _ in added { not @is_restoring(name) and not @is_left_behind(name) } {
         not @newest().is_suspicious()
       }
   }
 
   // Files that may be halfway through a restore are never trusted.
-  claim identical(@restoring, was.restoring)
+  claim identical(@unfinished, was.unfinished)
   claim every name, _ in added {
-    if @restoring.has(name) { warns_of(@newest().warnings, name) }
+    if @is_restoring(name) { warns_of(@newest().warnings, name) }
   }
 
   // Nor are files that are left behind, and their capture doesn't count as whole.
@@ -139,7 +139,7 @@ fn History.holds_what_was_put_back(self, files: FileSet) -> Bool {
 fn History.warnings_on(self, files: FileSet, losses: Losses, is_settled: Bool) -> List<Warning> {
   var warnings = List<Warning>()
   for file, now in files {
-    if @restoring.has(file) {
+    if @is_restoring(file) {
       warnings.push(Warning { file, reason: :half_restored })
       if losses.since_good.get(file) is some(setback) {
         warnings.push(Warning { file, reason: reason_for(setback.loss) })
