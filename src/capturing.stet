@@ -66,8 +66,8 @@ pub fn learn(edit turn: Vault, source: io.Folder, burst: [Text]) {
   if sightings.is_empty() { return }
   edit learner = turn.catalog.learner
   learner.weigh(sightings)
-  if sightings.all(seen => learner.owner_of(seen.name) != seen.name) {
-    changed.retain(name => learner.owner_of(name) != name)
+  if sightings.all(seen => learner.is_journal(seen.name)) {
+    changed.retain(name => learner.is_journal(name))
   }
 
   // If a cut-short save split its slot, the files that it left behind would go unnoticed.

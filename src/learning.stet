@@ -4,6 +4,7 @@ import json { Json }
 import ./bursts
 import ./contents { Contents }
 import ./grouping { Groups }
+import ./journals
 import ./logs { Evidence, Role, Sighting }
 import ./numbering { Pattern, Places, Replacement }
 
@@ -95,7 +96,7 @@ pub fn Learner.learn_burst(edit self, names: [Text]) {
 
 // A file that changes only once goes with the first that it can, which mustn't be a journal.
 fn journals_last(names: [Text]) -> List<Text> {
-  names.sorted_by(name => (database_of(name) is not none, name[..]))
+  names.sorted_by(name => (journals.database_of(name) is not none, name[..]))
 }
 
 // Learns a burst as if it also had those of the `tied` files that it would otherwise part from it.
@@ -193,18 +194,14 @@ fn Learner.drop_stale_bursts(edit self) {
   @bursts = in_use.keys().sorted().map(at => @bursts[at])
 }
 
-// SQLite replays these beside a database, whichever version of it they came from.
-const journal_endings: List<Text> = ["-wal", "-shm", "-journal"]
-
-// Returns the name that a file's database would have, if it's a journal.
-pub fn database_of(name: Str) -> Str? {
-  ending = try journal_endings.first_where(ending => name.ends_with(ending))
-  name.strip_suffix(ending)
+// Whether the file is a journal of one of the saves.
+pub fn Learner.is_journal(self, name: Str) -> Bool {
+  journals.database_of(name) is some(database) and @is_save(database)
 }
 
 // Returns the save that a file is a journal of, or else the file itself.
 pub fn Learner.owner_of(self, name: Str) -> Str {
-  if database_of(name) is some(database) and @is_save(database) { database } else { name }
+  if journals.database_of(name) is some(database) and @is_save(database) { database } else { name }
 }
 
 // Stands for the files that aren't sorted yet, since no file has this name.
@@ -217,7 +214,7 @@ pub fn Learner.slots(self) -> List<Slot> {
   var groups = Groups.new(@bursts, recent), learned = Set<Text>()
   names = @files.keys().filter(name => @is_save(name)).sorted()
   for name in names {
-    if @owner_of(name) != name {
+    if @is_journal(name) {
       groups.join(name, @owner_of(name))
     } else if recent.has(name) {
       learned.add(name)

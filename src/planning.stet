@@ -4,6 +4,7 @@ import system
 import ./captures { Capture }
 import ./contents { FileSet }
 import ./history { Extent }
+import ./journals
 import ./learning { Learner, Slot }
 
 // What the player asked to have put back.
@@ -180,7 +181,7 @@ pub spec fn is_asked_for(name: Str, names: Set<Text>) -> Bool {
 fn is_named(name: Str, names: Set<Text>) -> Bool {
   claim result == is_asked_for(name, names)
 
-  names.has(name) or (learning.database_of(name) is some(database) and names.has(database))
+  names.has(name) or (journals.database_of(name) is some(database) and names.has(database))
 }
 
 // Plans to put back just the named files of these slots, with their journals.

@@ -1,6 +1,6 @@
 // Recognizes the files that a game only works in, and that aren't part of a save.
 import ./contents { FileSet }
-import ./learning
+import ./journals
 
 // A game removes or empties these files in the normal course of things.
 const temporary_endings: List<Text> = [".tmp", ".temp", "~", ".lock", ".pid"]
@@ -13,5 +13,5 @@ pub fn is_scratch(name: Str, files: FileSet) -> Bool {
   }
 
   temporary_endings.any(ending => name.lower_ascii().ends_with(ending))
-    or (learning.database_of(name) is some(database) and files.has(database))
+    or (journals.database_of(name) is some(database) and files.has(database))
 }

@@ -1,7 +1,7 @@
 // Keeps track of the restores that have begun and haven't finished, file by file.
 import json { Json }
 import ./contents { FileSet }
-import ./learning
+import ./journals
 
 pub type Unfinished {
   // The files that a restore has begun to replace, each with the capture that it comes from.
@@ -24,7 +24,7 @@ pub type Asked =
 
 pub fn Unfinished.how_asked(self, name: Str) -> Asked {
   if @named.has(name) { return :by_name }
-  is_database_named = learning.database_of(name) is some(database) and @named.has(database)
+  is_database_named = journals.database_of(name) is some(database) and @named.has(database)
   if is_database_named { :with_its_database } else { :with_its_slot }
 }
 
@@ -44,6 +44,6 @@ pub fn Unfinished.end(edit self, names: Set<Text>) {
   claim every name: Text { @has(name) == ((old self).has(name) and not names.has(name)) }
 
   @sources.retain((name, _) => not names.has(name))
-  databases = Set.of(@sources.filter_map((name, _) => copy learning.database_of(name)))
+  databases = Set.of(@sources.filter_map((name, _) => copy journals.database_of(name)))
   @named.retain(name => @sources.has(name) or databases.has(name))
 }

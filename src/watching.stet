@@ -46,7 +46,7 @@ type Watcher {
   owed: Set<Text> = Set(),       // the paths that have settled, and whose slots aren't captured yet
   logs: Set<Text> = Set(),
   next_check: MonotonicTime,
-  next_study: MonotonicTime,
+  next_restless_look: MonotonicTime,
   next_review: MonotonicTime,
   retry_at: MonotonicTime? = none,
 }
@@ -83,7 +83,7 @@ fn watch_until_failure(path: Path, options: Options, on_start: fn()) {
     unrest: Unrest.new(options.settle),
     listed: listing.files,
     next_check: now + check_interval,
-    next_study: now,
+    next_restless_look: now,
     next_review: now,
   }
 
@@ -119,8 +119,8 @@ fn Watcher.step(edit self) {
   if is_check_due { @check_listing(now) }
 
   // Restless files may never settle, so they're looked at from time to time.
-  restless = if @next_study <= now { @bursts.restless_paths() } else { [] }
-  if not restless.is_empty() { @next_study = now + @bursts.patience() }
+  restless = if @next_restless_look <= now { @bursts.restless_paths() } else { [] }
+  if not restless.is_empty() { @next_restless_look = now + @bursts.patience() }
 
   settled = @bursts.take_settled(now)
   @owed.extend(settled.together + settled.apart)
