@@ -7,6 +7,7 @@ import ./game { Listing, Stamp }
 import ./history { History, Keep }
 import ./learning { Learner }
 import ./logs { Sighting }
+import ./numbered/succession
 import ./saves { Finding }
 import ./stillness { Look, Stillness }
 import ./vault { Catalog, Vault }
@@ -36,7 +37,7 @@ pub fn survey(edit turn: Vault, source: io.Folder, was_watched: Bool = false) ->
 fn study_captures(edit catalog: Catalog) {
   for at, capture in catalog.history.captures {
     if capture.number > catalog.learner.studied {
-      catalog.learner.study(capture.number, catalog.history.replacements_in(at))
+      catalog.learner.study(capture.number, succession.shown_by(catalog.history.captures, at))
     }
   }
 }

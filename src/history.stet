@@ -7,11 +7,10 @@ import format { Flat }
 import json { Json }
 import ./captures { Capture, Origin, Reason, Rest, Standard, Warning, reason_for }
 import ./contents { Contents, FileSet, Loss, Version }
-import ./numbering { Replacement }
+import ./numbered/succession
 import ./saves { Cut, Finding, Saves }
 import ./scratch
 import ./stillness { Stillness }
-import ./succession
 import ./unfinished { Unfinished }
 import ./writes { Writes }
 
@@ -121,22 +120,6 @@ pub fn History.newest_versions(self, names: [Text]) -> FileSet {
   }
 
   files
-}
-
-// Returns the numbered saves that the game had replaced by the capture at `at`.
-pub fn History.replacements_in(self, at: Int) -> List<Replacement> {
-  capture = @captures[at]
-  if capture.origin is not :saved or capture.files.all((_, version) => version is not :absent) {
-    return []
-  }
-
-  var was = Map<Text, Contents>()
-  for name, _ in capture.files {
-    before = @captures[..at].last_where(earlier => earlier.files.has(name)) else continue
-    if before.contents_of(name) is some(held) { was[name] = held }
-  }
-
-  numbering.replacements(was, capture.files)
 }
 
 // Passes over the captures that were taken in the middle of a burst.

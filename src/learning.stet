@@ -1,30 +1,32 @@
 // Learns which of a game's files make up a slot and which are logs, from the bursts in which they
 // changed.
+part numbered/series
+
 import json { Json }
 import ./bursts
 import ./contents { Contents }
 import ./grouping { Groups }
 import ./journals
 import ./logs { Evidence, Role, Sighting }
-import ./numbering { Pattern, Places, Replacement }
+import ./numbered/numbering { Pattern, Places }
+import ./numbered/succession { Succession }
 
 // How many of a file's latest bursts decide its slot, so that a coincidence wears off.
 const bursts_remembered = 5
 
-// A file has replaced another that differed in these of its numbers, as the capture `since` showed.
-data Succession { places: Places, since: Int }
-
 data FileNotes {
   known_since: Int,  // the number that the next capture had when the file was first seen
   evidence: Evidence,
-  succession: Succession? = none,
+  numbering: Numbering? = none,  // if it carries on a series of numbered saves
 }
+
+FileNotes is Json { numbering as "succession" }
 
 pub type Learner {
   files: Map<Text, FileNotes> = Map(),
   bursts: List<List<Text>> = [],
   marks: Map<Text, Role> = Map(),  // the player's word, which outweighs the evidence
-  pub readonly studied: Int = 0,   // the last capture whose replacements have been learned
+  pub readonly studied: Int = 0,   // the last capture whose successions have been learned
 }
 
 pub Learner is Json
@@ -105,74 +107,6 @@ pub fn Learner.learn_without_parting(edit self, names: [Text], tied: Set<Text>) 
   var trial = copy self
   trial.learn_burst(names)
   @learn_burst(names + tied.difference(Set.of(trial.whole_slots_of(names))).keys())
-}
-
-// Learns the replacements that a capture shows, among the files that are sorted into slots.
-pub fn Learner.study(edit self, capture: Int, replacements: [Replacement]) {
-  @studied = capture
-  if replacements.is_empty() { return }
-  recent = @recent_bursts()
-  var heirs = Map<Text, List<Text>>()
-  for Replacement { gone, new, places } in replacements {
-    if not (recent.has(gone) and recent.has(new)) { continue }
-    @files[new].succession = Succession { places, since: capture }
-    heirs.get_or_insert(gone, []).push(new)
-  }
-
-  @hand_down(heirs)
-}
-
-// Counts each file's heirs as having changed whenever it did. That keeps them in its slot, even
-// after the saves between them are forgotten.
-fn Learner.hand_down(edit self, heirs: Map<Text, List<Text>>) {
-  for edit burst in @bursts {
-    added = burst.flat_map(name => copy heirs.get(name) else [])
-    if not added.is_empty() { burst = journals_last(Set.of(burst + added).keys()) }
-  }
-
-  @drop_stale_bursts()
-}
-
-// The files that have replaced others, and whose names have one pattern.
-data Series { succession: Succession, members: List<Text> = [] }
-
-fn Learner.series(self) -> Map<Pattern, Series> {
-  var found = Map<Pattern, Series>()
-  for name, notes in @files {
-    succession = notes.succession else continue
-    if not @is_save(name) { continue }
-    pattern = numbering.pattern_of(name, succession.places)
-    edit series = found.get_or_insert(pattern, Series { succession })
-    series.succession.since = min(series.succession.since, succession.since)
-    series.members.push(name)
-  }
-
-  found
-}
-
-// Sorts those of these files that carry on one slot's numbered saves, and that nobody saw appear.
-pub fn Learner.adopt(edit self, unwatched: [Text]) {
-  series = @series()
-  if series.is_empty() { return }
-  numberings = Set.of(series.map((_, one) => copy one.succession.places)).keys()
-  recent = @recent_bursts()
-  newcomers = unwatched.filter(name => @is_save(name) and not recent.has(name)).group_by(name => {
-    numberings.map(places => numbering.pattern_of(name, places)).filter(pattern => {
-      series.get(pattern) is some(one) and @is_newer_than(name, one.succession.since)
-    })
-  })
-
-  if newcomers.all((patterns, _) => patterns.is_empty()) { return }
-  var groups = Groups.new(@bursts, recent), heirs = Map<Text, List<Text>>()
-  for patterns, names in newcomers {
-    // If two slots number their saves alike, it can't be told whose these are.
-    members = patterns.flat_map(pattern => copy series[pattern].members)
-    if Set.of(members.map(member => groups.group_of(member))).size != 1 { continue }
-    for name in names { @files[name].succession = series[patterns[0]].succession }
-    heirs.get_or_insert(members[members.size - 1], []).extend(names)
-  }
-
-  @hand_down(heirs)
 }
 
 // Returns the positions of each file's latest bursts, newest first.

@@ -2,8 +2,8 @@
 import json { Json }
 import ./contents { FileSet }
 import ./habits { Habits }
+import ./numbered/numbering { without_digits }
 import ./scratch
-import ./succession { without_digits }
 import ./writes { Writes }
 
 // What a capture found of the save that led to it. One that's preserved before a restore may span

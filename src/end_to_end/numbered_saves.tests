@@ -153,7 +153,7 @@ test "a save that was captured while another was marked as a log isn't that one'
   })
 }
 
-test "a numbered save stays apart unless it's new, unwatched and like just one slot's replacements"
+test "a numbered save stays apart unless it's new, unwatched and like just one slot's series"
     with scenarios {
   with_game(() => {
     for name in ["slot1.sav", "auto-10.sav", "auto-99.sav", "game-10", "game-50", "moved-1"] {

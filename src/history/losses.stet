@@ -31,37 +31,14 @@ fn History.position_of(self, name: Str, yardstick: Yardstick) -> Int? {
   }
 }
 
-// Returns the vanished files that each have a successor of their own. `was` has any that had
-// vanished before the yardstick, and still need one.
+// Returns the files that have vanished since the yardstick, and each have a successor of their own.
 fn History.succeeded(
   self,
   files: FileSet,
   yardstick: Yardstick,
-  take was: Map<Text, Contents> = Map(),
+  take gone_earlier: Map<Text, Contents> = Map(),
 ) -> Set<Text> {
-  for name, _ in files {
-    at = @position_of(name, yardstick) else continue
-    if @captures[at].contents_of(name) is some(held) { was[name] = held }
-  }
-
-  var names = Set<Text>()
-  for successor, name in succession.predecessors(was, files) {
-    at = @position_of(name, yardstick) else panic("a file that has vanished was captured")
-    if not is_from_another_slot(@captures, at, name, successor) { names.add(name) }
-  }
-
-  names
-}
-
-// A file that the capture at `at` doesn't have needn't be new, since slots can join.
-fn is_from_another_slot(captures: [Capture], at: Int, name: Str, other: Str) -> Bool {
-  for position, capture in reverse captures {
-    if capture.files.has(other) and (position <= at or not capture.files.has(name)) {
-      return capture.contents_of(other) is not none
-    }
-  }
-
-  false
+  succession.succeeded(@captures, files, gone_earlier, name => @position_of(name, yardstick))
 }
 
 fn History.setbacks(self, files: FileSet, yardstick: Yardstick) -> Map<Text, Setback> {

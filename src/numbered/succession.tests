@@ -4,8 +4,8 @@ fn patterns(gone: Str, new: Str) -> Text {
   var now: FileSet = Map()
   for name, _ in was { now[name] = :absent }
   for name in new.words() { now[name] = :present(contents.measure("level 2")) }
-  replacements(was, now)
-    .map(pair => pattern_of(pair.new, pair.places).replace("\u{0}", "#").utf8_lossy())
+  between(was, now)
+    .map(pair => pattern_of(pair.successor, pair.places).replace("\u{0}", "#").utf8_lossy())
     .join(" ")
 }
 
