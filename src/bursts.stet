@@ -2,10 +2,11 @@
 //
 // A file that never stops changing mustn't hold up the others, so after a while it counts as
 // restless, and leaves the burst.
+import ./paths { is_covered, missed_changes }
 
 type Activity { first: MonotonicTime, last: MonotonicTime }
 
-// A pending path is a file, a folder, or "" for the whole game.
+// A pending path is a file, a folder, or `missed_changes`.
 pub type Bursts { settle: Duration, pending: Map<Text, Activity> = Map() }
 
 pub fn Bursts.new(settle: Duration) -> Bursts { Bursts { settle } }
@@ -32,19 +33,9 @@ pub fn Bursts.restless_paths(self) -> List<Text> {
   @pending.filter_map((path, activity) => if @is_restless(activity) { copy path } else { none })
 }
 
-// Returns the file's own path and those of the folders above it.
-pub fn paths_covering(name: Str) -> List<Text> {
-  var paths: List<Text> = ["", name]
-  for at, byte in name.bytes {
-    if byte == '/' { paths.push(name.first_bytes(at)) }
-  }
+pub fn Bursts.is_unsettled(self, name: Str) -> Bool { is_covered(name, path => @pending.has(path)) }
 
-  paths
-}
-
-pub fn Bursts.is_unsettled(self, name: Str) -> Bool {
-  paths_covering(name).any(path => @pending.has(path))
-}
+pub fn Bursts.has_missed_changes(self) -> Bool { @pending.has(missed_changes) }
 
 // A burst ends when it has gone quiet. One that keeps finding new files to change, as a cache does,
 // is cut off once its oldest file has had time to settle.

@@ -3,13 +3,13 @@
 part numbered/series
 
 import json { Json }
-import ./bursts
 import ./contents { Contents }
 import ./grouping { Groups }
 import ./journals
 import ./logs { Evidence, Role, Sighting }
 import ./numbered/numbering { Pattern, Places }
 import ./numbered/succession { Succession }
+import ./paths { is_covered, missed_changes }
 
 // How many of a file's latest bursts decide its slot, so that a coincidence wears off.
 const bursts_remembered = 5
@@ -52,11 +52,11 @@ pub fn Learner.is_save(self, name: Str) -> Bool {
 }
 
 // Returns the saves that have these paths, or are in these folders. Linux reports a folder that has
-// moved, and not its files. The whole game's path only says that changes were missed.
+// moved, and not its files. Missed changes don't say which files changed.
 pub fn Learner.saves_at(self, paths: [Text]) -> List<Text> {
-  wanted = Set.of(paths.filter(path => path != ""))
+  wanted = Set.of(paths.filter(path => path != missed_changes))
   @files.keys().filter(name => {
-    @is_save(name) and bursts.paths_covering(name).any(path => wanted.has(path))
+    @is_save(name) and is_covered(name, path => wanted.has(path))
   })
 }
 

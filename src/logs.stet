@@ -2,6 +2,7 @@
 // saves.
 import json { Json }
 import ./contents { Contents }
+import ./paths { last_name }
 
 // What a look at a file found.
 pub data Sighting {
@@ -49,15 +50,10 @@ pub fn Evidence.weigh(edit self, seen: Sighting, is_beside_a_save: Bool) {
 
 pub fn Sighting.is_growing_text(self) -> Bool { @is_text and @was_appended }
 
-fn last_name(path: Str) -> Text {
-  (whole, last) = path.cut_last('/')
-  (last else whole).lower_ascii()
-}
-
-fn has_save_name(path: Str) -> Bool { last_name(path).contains("sav") }
+fn has_save_name(path: Str) -> Bool { last_name(path).lower_ascii().contains("sav") }
 
 pub fn has_log_name(path: Str) -> Bool {
-  name = last_name(path)
+  name = last_name(path).lower_ascii()
   name.ends_with(".log")
     or name.contains(".log.")
     or name == "log.txt"

@@ -8,6 +8,7 @@ import ./contents { FileSet, Version }
 import ./copying
 import ./game { staging_folder }
 import ./history { History }
+import ./paths { parent_of, paths_covering_any, whole_game }
 import ./planning { Plan, Request }
 import ./saves { Finding }
 import ./stillness { Look }
@@ -117,11 +118,11 @@ fn carry_out(edit turn: Vault, folder: io.Folder, source: Capture, plan: Plan) -
 // A game that loads its highest-numbered folder would otherwise find that one empty.
 fn remove_emptied_folders(folder: io.Folder, removed: [Text]) {
   claim never uses files except [io.Folder.remove_folder_if_empty]
-  claim before io.Folder.remove_folder_if_empty(_, path, _) { path != "" }
+  claim before io.Folder.remove_folder_if_empty(_, path, _) { path != whole_game }
 
-  above = Set.of(removed.flat_map(name => bursts.paths_covering(parent_of(name))))
+  above = paths_covering_any(removed.map(name => copy parent_of(name)))
   for path in reverse above.keys().sorted() {
-    if path == "" { continue }
+    if path == whole_game { continue }
 
     // The files are all in place, and running the restore again wouldn't help with a mount point.
     _ = folder.remove_folder_if_empty(path) catch e {
@@ -130,8 +131,6 @@ fn remove_emptied_folders(folder: io.Folder, removed: [Text]) {
     }
   }
 }
-
-fn parent_of(name: Str) -> Str { name[..name.find_last('/') else 0] }
 
 fn staged_name(name: Str) -> Text { "{staging_folder}/{contents.measure(name).digest}" }
 

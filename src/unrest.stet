@@ -2,6 +2,7 @@
 //
 // It goes by whole slots, since files that take turns can each rest while their slot never does.
 import ./bursts { patience_for, pause_for }
+import ./paths { paths_covering_any }
 
 // Writes with less than a settling time between each and the next.
 data Stretch { first: MonotonicTime, last: MonotonicTime }
@@ -36,10 +37,6 @@ pub fn Unrest.note(edit self, path: Str, now: MonotonicTime) {
   }
 }
 
-fn paths_of(slot: [Text]) -> Set<Text> {
-  Set.of(slot.flat_map(name => bursts.paths_covering(name)))
-}
-
 fn Unrest.latest_stretch(self, paths: Set<Text>) -> Stretch? {
   var all = List<Stretch>(), joined = List<Stretch>()
   for path in paths {
@@ -51,7 +48,7 @@ fn Unrest.latest_stretch(self, paths: Set<Text>) -> Stretch? {
 }
 
 pub fn Unrest.has_rested(self, slot: [Text], now: MonotonicTime) -> Bool {
-  stretch = @latest_stretch(paths_of(slot)) else return true
+  stretch = @latest_stretch(paths_covering_any(slot)) else return true
   stretch.last + @settle <= now
 }
 
@@ -64,7 +61,7 @@ pub fn Unrest.review(edit self, slots: [List<Text>], now: MonotonicTime) -> List
 
   var restless = List<Restless>(), new = List<List<Text>>()
   for slot in slots {
-    paths = paths_of(slot)
+    paths = paths_covering_any(slot)
     stretch = @latest_stretch(paths) else continue
     var entry = Restless { slot, paths, last_write: stretch.last, due: now }
     has_rested = stretch.last + @settle <= now

@@ -13,6 +13,7 @@ import ./contents { Contents }
 import ./game
 import ./history { History }
 import ./learning { Learner }
+import ./paths { last_name }
 import ./records { Record }
 import ./stillness { Stillness }
 import ./writes { Writes }
@@ -40,8 +41,6 @@ pub type Vault {
   damaged: List<Text>,
   pub catalog: Catalog,
 }
-
-fn last_name(game_path: Str) -> Str { game_path.cut_last('/').1 else "" }
 
 // The digest tells apart the many games whose folder is called "saves".
 fn folder_name(game_path: Str) -> Text {

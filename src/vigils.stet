@@ -4,6 +4,7 @@ import system { FileTime }
 import tasks
 import ./bursts
 import ./game { Stamp, stamps_of }
+import ./paths { paths_covering }
 
 pub type Vigil {
   pub readonly slot: List<Text>,
@@ -40,7 +41,7 @@ fn Vigil.latest_change(self, source: io.Folder) -> FileTime? {
     if stamp is some(found) {
       times.push(max(found.modified, found.changed))
     } else {
-      places.extend(bursts.paths_covering(@slot[at]))
+      places.extend(paths_covering(@slot[at]))
     }
   }
 

@@ -8,6 +8,7 @@ import ./bursts { patience_for, pause_for }
 import ./capturing
 import ./copying { Moved }
 import ./game
+import ./paths { is_covered }
 import ./vault { Vault }
 import ./vigils { Vigil }
 import ./watching { Options }
@@ -140,7 +141,7 @@ fn Waiter.wait_for_news(edit self, edit events: TreeWatch) {
     if tasks.is_canceled() { fail error.other("the capture was canceled") }
     changed = Set.of(changes.map(change => system.decode_file_name(change.name)))
     for edit vigil in @vigils {
-      if vigil.slot.any(name => bursts.paths_covering(name).any(path => changed.has(path))) {
+      if vigil.slot.any(name => is_covered(name, path => changed.has(path))) {
         vigil = Vigil.from_now(io.Folder.open_to_read(@path), vigil.slot)
       }
     }

@@ -11,6 +11,7 @@ import ./copying { Moved }
 import ./game
 import ./history { Keep }
 import ./learning { Learner }
+import ./paths { is_covered, missed_changes }
 import ./unrest { Unrest }
 import ./vault { Vault }
 import ./wording
@@ -95,7 +96,7 @@ fn watch_until_failure(path: Path, options: Options, on_start: fn()) {
   watcher.take_turn([])
 
   // The game may have saved while nobody was watching.
-  watcher.bursts.note("", Clock.monotonic())
+  watcher.bursts.note(missed_changes, Clock.monotonic())
   while not tasks.is_canceled() { watcher.step() }
 }
 
@@ -161,7 +162,7 @@ fn Watcher.take_events(edit self) -> Bool {
 fn Watcher.note(edit self, change: unix.Change) {
   match change.kind {
     :watch_ended => fail Gone {}
-    :events_lost => @note_path("")
+    :events_lost => @note_path(missed_changes)
     :metadata_changed | :unreadable => {}
     :created | :removed | :written | :closed_after_write | :moved_away | :moved_here => {
       @note_path(system.decode_file_name(change.name))
@@ -196,7 +197,7 @@ fn Watcher.check_listing(edit self, now: MonotonicTime) {
 fn Watcher.take_turn(edit self, lessons: [List<Text>]) {
   var turn = Vault.open(@options.vault, @game_path)
   source = @open_folder()
-  has_missed_changes = @owed.has("") or @bursts.is_unsettled("")
+  has_missed_changes = @owed.has(missed_changes) or @bursts.has_missed_changes()
   _ = capturing.survey(edit turn, source, was_watched: not has_missed_changes)
   for burst in lessons {
     capturing.learn(edit turn, source, @whole_burst(burst, turn.catalog.learner))
@@ -208,9 +209,8 @@ fn Watcher.take_turn(edit self, lessons: [List<Text>]) {
   now = Clock.monotonic()
   for slot in @unrest.ready(now) { @capture_in_pause(edit turn, source, slot, now) }
 
-  owed_slots = @slots.filter(slot => {
-    slot.any(name => bursts.paths_covering(name).any(path => @owed.has(path)))
-  })
+  owed_slots =
+    @slots.filter(slot => { slot.any(name => is_covered(name, path => @owed.has(path))) })
 
   var still_owed = Set<Text>()
   for slot in owed_slots {
