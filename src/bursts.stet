@@ -3,6 +3,7 @@
 // A file that never stops changing mustn't hold up the others, so after a while it counts as
 // restless, and leaves the burst.
 import ./paths { is_covered, missed_changes }
+import ./settling { patience_for }
 
 type Activity { first: MonotonicTime, last: MonotonicTime }
 
@@ -10,14 +11,6 @@ type Activity { first: MonotonicTime, last: MonotonicTime }
 pub type Bursts { settle: Duration, pending: Map<Text, Activity> = Map() }
 
 pub fn Bursts.new(settle: Duration) -> Bursts { Bursts { settle } }
-
-pub const default_settle = 3s
-
-// How long a file may keep changing before it's restless.
-pub fn patience_for(settle: Duration) -> Duration { settle * 10 }
-
-// How long a restless slot has to be quiet before it's copied.
-pub fn pause_for(settle: Duration) -> Duration { settle / 10 }
 
 pub fn Bursts.patience(self) -> Duration { patience_for(@settle) }
 

@@ -12,6 +12,9 @@ import ./saves { Finding }
 import ./stillness { Look, Stillness }
 import ./vault { Catalog, Vault }
 
+// What the player has set for `watch` or `capture`.
+pub data Options { vault: Path, settle: Duration, keep: Keep }
+
 // Brings the learner up to date with which files there are. One that has gone stays in its slot for
 // as long as a capture has a copy of it. If a watcher has seen every change, a new file is left for
 // its burst to sort.

@@ -5,7 +5,6 @@ import settings
 import system
 import tasks
 import zone
-import ./bursts { default_settle }
 import ./captures { Capture }
 import ./capturing
 import ./game
@@ -13,6 +12,7 @@ import ./history { History, Keep }
 import ./logs { Role }
 import ./planning { Request }
 import ./restoring
+import ./settling { default_settle }
 import ./vault { Catalog, Vault }
 import ./waiting
 import ./watching
@@ -93,13 +93,13 @@ fn check_apart(top: Path, folder: cli.File) {
   }
 }
 
-fn watch(folders: Folders, options: watching.Options) {
+fn watch(folders: Folders, options: capturing.Options) {
   for folder in folders { check_apart(options.vault, folder) }
   _ = tasks.map(folders, folder => watching.watch(folder.path(), options))
 }
 
 // Returns the exit code.
-fn capture(folder: cli.File, options: watching.Options) -> u8 {
+fn capture(folder: cli.File, options: capturing.Options) -> u8 {
   check_apart(options.vault, folder)
   waiting.capture(folder.path(), options)
 }
@@ -199,10 +199,10 @@ fn run(options: Guardian) -> u8 {
   top = options.vault?.path() else default_vault()
   match options.command {
     :watch(folders, Timing { settle }) => {
-      watch(folders, watching.Options { vault: top, settle, keep: options.keep })
+      watch(folders, capturing.Options { vault: top, settle, keep: options.keep })
     }
     :capture(folder, Timing { settle }) => {
-      return capture(folder, watching.Options { vault: top, settle, keep: options.keep })
+      return capture(folder, capturing.Options { vault: top, settle, keep: options.keep })
     }
     :list(folder) => return list(top, folder)
     :show(folder, number) => show(top, folder, number)

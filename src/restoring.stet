@@ -1,7 +1,6 @@
 // Puts a capture back. This is the only module that writes in a game's folder.
 import error
 import io
-import ./bursts { default_settle }
 import ./captures { Capture }
 import ./capturing
 import ./contents { FileSet, Version }
@@ -11,6 +10,7 @@ import ./history { History }
 import ./paths { parent_of, paths_covering_any, whole_game }
 import ./planning { Plan, Request }
 import ./saves { Finding }
+import ./settling { default_settle }
 import ./stillness { Look }
 import ./vault { Catalog, Mismatch, Vault }
 import ./vigils { Vigil }

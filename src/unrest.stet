@@ -1,8 +1,8 @@
 // Finds the slots that haven't rested for ten settling times, and the pauses to capture them in.
 //
 // It goes by whole slots, since files that take turns can each rest while their slot never does.
-import ./bursts { patience_for, pause_for }
 import ./paths { paths_covering_any }
+import ./settling { patience_for, pause_for }
 
 // Writes with less than a settling time between each and the next.
 data Stretch { first: MonotonicTime, last: MonotonicTime }

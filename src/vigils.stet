@@ -2,9 +2,9 @@
 import io
 import system { FileTime }
 import tasks
-import ./bursts
 import ./game { Stamp, stamps_of }
 import ./paths { paths_covering }
+import ./settling { pause_for }
 
 pub type Vigil {
   pub readonly slot: List<Text>,
@@ -76,7 +76,7 @@ pub fn Vigil.wait_for_rest(edit self, source: io.Folder, settle: Duration) -> Bo
     @look(source)
     if @stamps != stamps { return false }
     if @quiet_time() >= settle { return true }
-    delay = min(bursts.pause_for(settle), settle - @quiet_time())
+    delay = min(pause_for(settle), settle - @quiet_time())
     if tasks.sleep(delay) is not :woke { return false }
   }
 }

@@ -4,14 +4,13 @@ import file_watch { TreeWatch }
 import io
 import system
 import tasks
-import ./bursts { patience_for, pause_for }
-import ./capturing
+import ./capturing { Options }
 import ./copying { Moved }
 import ./game
 import ./paths { is_covered }
+import ./settling { patience_for, pause_for }
 import ./vault { Vault }
 import ./vigils { Vigil }
-import ./watching { Options }
 import ./wording
 
 type Verdict = wait | settled | unsettled | give_up

@@ -6,17 +6,15 @@ import system
 import tasks
 import unix
 import ./bursts { Bursts }
-import ./capturing
+import ./capturing { Options }
 import ./copying { Moved }
 import ./game
-import ./history { Keep }
 import ./learning { Learner }
 import ./paths { is_covered, missed_changes }
+import ./settling { pause_for }
 import ./unrest { Unrest }
 import ./vault { Vault }
 import ./wording
-
-pub data Options { vault: Path, settle: Duration, keep: Keep }
 
 // Linux doesn't report a write through a mapping, or a new mount, so the folder is also listed.
 const check_interval = 1m
@@ -104,7 +102,7 @@ fn Watcher.say(self, line: Str) { wording.print("{@game_path}: {line}") }
 
 // With a short settling time, waiting for all of `catch_up_time` would use up a pause.
 fn Watcher.least_wait(self) -> Duration {
-  max(min(catch_up_time, bursts.pause_for(@options.settle) / 4), 1ms)
+  max(min(catch_up_time, pause_for(@options.settle) / 4), 1ms)
 }
 
 fn Watcher.step(edit self) {
@@ -267,7 +265,7 @@ fn Watcher.capture_in_pause(
     not (@catch_up(@least_wait()) and @unrest.was_ready(slot, paused))
   }) catch e {
     match e {
-      Moved(_) => return @put_off(slot, bursts.pause_for(@options.settle))
+      Moved(_) => return @put_off(slot, pause_for(@options.settle))
       io.Error(cause) => @report_failure(slot, cause)
     }
 
