@@ -4,7 +4,7 @@ part numbered/series
 
 import json { Json }
 import ./contents { Contents }
-import ./grouping { Groups }
+import ./grouping
 import ./journals
 import ./logs { Evidence, Role, Sighting }
 import ./numbered/numbering { Pattern, Places }
@@ -145,7 +145,7 @@ const unsorted = ""
 // journal may join its database's slot to another, but takes no file out of either.
 pub fn Learner.slots(self) -> List<Slot> {
   recent = @recent_bursts()
-  var groups = Groups.new(@bursts, recent), learned = Set<Text>()
+  var groups = grouping.by_companions(@bursts, recent), learned = Set<Text>()
   names = @files.keys().filter(name => @is_save(name)).sorted()
   for name in names {
     if @is_journal(name) {

@@ -61,7 +61,7 @@ pub fn Learner.adopt(edit self, unwatched: [Text]) {
   })
 
   if newcomers.all((patterns, _) => patterns.is_empty()) { return }
-  var groups = Groups.new(@bursts, recent), successors = Map<Text, List<Text>>()
+  var groups = grouping.by_companions(@bursts, recent), successors = Map<Text, List<Text>>()
   for patterns, names in newcomers {
     // If two slots number their saves alike, it can't be told whose these are.
     members = patterns.flat_map(pattern => copy series[pattern].members)
