@@ -23,7 +23,17 @@ pub data Plan {
 }
 
 // Returns all of the chosen slots' files.
-pub fn Plan.members(self) -> List<Text> { @slots.flat_map(slot => copy slot) }
+pub fn Plan.members(self) -> List<Text> {
+  claim every slot in @slots {
+    every name in slot { result.has(name) }
+  }
+
+  claim every name in result {
+    any slot in @slots { slot.has(name) }
+  }
+
+  @slots.flat_map(slot => copy slot)
+}
 
 pub fn plan(learner: Learner, capture: Capture, request: Request) -> Plan {
   // The plan is for this capture, and for the slots that the request picks out.
@@ -83,6 +93,15 @@ fn choose_slots(learner: Learner, capture: Capture, choice: Choice) -> List<Slot
   }
 }
 
+fn names_by_slot(slots: [Slot]) -> List<List<Text>> {
+  claim every slot in slots { result.has(slot.files) }
+  claim every files in result {
+    any slot in slots { slot.files == files }
+  }
+
+  slots.map(slot => copy slot.files)
+}
+
 // Plans to put back all that the capture has of these slots.
 fn plan_slots(learner: Learner, capture: Capture, slots: [Slot]) -> Plan {
   claim result.extent is :whole(_)
@@ -118,7 +137,20 @@ fn plan_slots(learner: Learner, capture: Capture, slots: [Slot]) -> Plan {
   }
 
   var targets: FileSet = Map(), uncaptured = List<Text>()
-  for slot in slots {
+  for at, slot in slots {
+    invariant every name, _ in targets {
+      any done in slots { done.files.has(name) }
+    }
+
+    invariant every name, target in targets { target == (capture.files.get(name) else :absent) }
+    invariant every done in slots[..at] {
+      every name in done.files {
+        if capture.files.has(name) or capture.files.has(learner.owner_of(name)) {
+          targets.has(name)
+        }
+      }
+    }
+
     for name in slot.files {
       owner = learner.owner_of(name)
       if capture.files.get(name) is some(version) {
@@ -133,7 +165,7 @@ fn plan_slots(learner: Learner, capture: Capture, slots: [Slot]) -> Plan {
     }
   }
 
-  Plan { slots: slots.map(slot => copy slot.files), targets, extent: :whole(uncaptured) }
+  Plan { slots: names_by_slot(slots), targets, extent: :whole(uncaptured) }
 }
 
 // Fails unless the capture can put back each of these files.
@@ -208,6 +240,12 @@ fn plan_only(capture: Capture, slots: [Slot], names: Set<Text>) -> Plan {
   var targets: FileSet = Map(), unnamed = List<Text>()
   in_order = slots.flat_map(slot => copy slot.files).sorted()
   for at, name in in_order {
+    invariant every file, target in targets {
+      is_named(file, names)
+        and in_order.has(file)
+        and target == (capture.files.get(file) else :absent)
+    }
+
     invariant every file in unnamed { not is_named(file, names) }
     invariant every file in in_order[..at] { unnamed.has(file) or targets.has(file) }
 
@@ -220,5 +258,5 @@ fn plan_only(capture: Capture, slots: [Slot], names: Set<Text>) -> Plan {
 
   // To name every file is to restore the whole of the slots, which makes no mix.
   extent: Extent = if unnamed.is_empty() { :whole([]) } else { :partial(unnamed) }
-  Plan { slots: slots.map(slot => copy slot.files), targets, extent, named: names }
+  Plan { slots: names_by_slot(slots), targets, extent, named: names }
 }

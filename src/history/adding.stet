@@ -18,13 +18,19 @@ pub fn History.judge_save(edit self, slot: FileSet, writes: Writes, is_settled: 
 
   found = @saves.judge(slot, writes, is_settled)
   if found.cut_short.is_empty() { return found }
-  for name, _ in slot {
-    for standard in Standard.all {
-      if @last(standard, name) is some(at) { @pinned.add(@captures[at].number) }
-    }
+  for name, _ in slot { @pin_last_captures(name) }
+  found
+}
+
+fn History.pin_last_captures(edit self, name: Str) {
+  claim identical(self, History { ..old self, pinned: @pinned })
+  claim every standard: Standard {
+    if (old self).last(standard, name) is some(at) { @pinned.has(@captures[at].number) }
   }
 
-  found
+  for standard in Standard.all {
+    if @last(standard, name) is some(at) { @pinned.add(@captures[at].number) }
+  }
 }
 
 // Adds a capture, and returns its number.
@@ -95,6 +101,10 @@ pub fn History.add(
   }
 
   losses = @losses_in(files)
+  prove if @is_healthy(files) {
+    losses.since_good.is_empty() and losses.since_previous.is_empty()
+  }
+
   warnings = @warnings_on(files, losses, is_settled)
   rest = @rest_of(files, is_settled)
   lost = if is_settled { Map<Text, Contents>() } else { losses.so_far() }
@@ -109,6 +119,16 @@ spec fn History.newest(self) -> Capture { @captures[@captures.size - 1] }
 // Puts a capture at the end of the list, and pins the ones that its losses were measured against.
 fn History.append(edit self, take capture: Capture, losses: Losses) {
   proved require capture.number == @next_number
+  claim @captures.size == old @captures.size + 1 and identical(@newest(), old capture)
+  claim identical(@captures[..@captures.size - 1], old @captures[..])
+  claim identical(@unfinished, old @unfinished)
+  claim every _, setback in losses.since_good { @pinned.has(setback.number) }
+  claim every _, setback in losses.since_previous { @pinned.has(setback.number) }
+  claim every number in @pinned {
+    (old @pinned).has(number)
+      or (any _, setback in losses.since_good { setback.number == number })
+      or any _, setback in losses.since_previous { setback.number == number }
+  }
 
   for _, setback in losses.since_good { @pinned.add(setback.number) }
   for _, setback in losses.since_previous { @pinned.add(setback.number) }
@@ -137,6 +157,14 @@ fn History.holds_what_was_put_back(self, files: FileSet) -> Bool {
 // A file gets one warning, for the first reason that it has. But an unfinished restore doesn't hide
 // a loss since the file's last good capture, so then it gets both.
 fn History.warnings_on(self, files: FileSet, losses: Losses, is_settled: Bool) -> List<Warning> {
+  claim every file, now in files {
+    if @has_reason(file, now, losses, is_settled) { warns_of(result, file) }
+  }
+
+  claim every warning in result {
+    files.get(warning.file) is some(now) and @has_reason(warning.file, now, losses, is_settled)
+  }
+
   var warnings = List<Warning>()
   for file, now in files {
     if @is_restoring(file) {
@@ -152,6 +180,16 @@ fn History.warnings_on(self, files: FileSet, losses: Losses, is_settled: Bool) -
   }
 
   warnings
+}
+
+spec fn History.has_reason(
+  self,
+  file: Str,
+  now: Version,
+  losses: Losses,
+  is_settled: Bool,
+) -> Bool {
+  @is_restoring(file) or losses.of(file, now, is_settled) is not none or @is_left_behind(file)
 }
 
 spec fn warns_of(warnings: [Warning], file: Str) -> Bool {

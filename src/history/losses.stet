@@ -42,6 +42,20 @@ fn History.succeeded(
 }
 
 fn History.setbacks(self, files: FileSet, yardstick: Yardstick) -> Map<Text, Setback> {
+  claim every name, _ in files {
+    if @position_of(name, yardstick) is some(at)
+        and loss_since(@captures, at, name, files, @succeeded(files, yardstick)) is not none {
+      result.get(name) is some(setback) and setback.number == @captures[at].number
+    }
+  }
+
+  claim every name, _ in result {
+    files.get(name) is some(now)
+      and @position_of(name, yardstick) is some(at)
+      and @captures[at].files.get(name) is some(:present(was))
+      and contents.loss(was, now) is not none
+  }
+
   succeeded = @succeeded(files, yardstick)
   var found = Map<Text, Setback>()
   for name, _ in files {

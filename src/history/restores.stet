@@ -122,9 +122,7 @@ pub fn History.finish_restore(
 
   @unfinished.value.end(Set.of(targets.keys()))
   @saves.put_back(Set.of(targets.keys() + extent.uncaptured()), saves.within(source.cuts, targets))
-  var files = Map.of(extent.unnamed(), name => (copy name, copy preserved[name]))
-  for name, target in targets { files[name] = target }
-
+  files = files_after_restore(targets, extent.unnamed(), preserved)
   losses = @losses_in(files)
   var warnings =
     warnings_after_restore(@warnings_on(files, losses, is_settled: true), source, targets)
@@ -148,6 +146,19 @@ pub fn History.finish_restore(
   }
 
   @append(restored, losses)
+}
+
+fn files_after_restore(targets: FileSet, unnamed: [Text], preserved: FileSet) -> FileSet {
+  claim every name in unnamed { result.has(name) }
+  claim every name: Text {
+    result.get(name)
+      == (targets.get(name) else if unnamed.has(name) { preserved.get(name) } else { none })
+  }
+
+  var files: FileSet = Map()
+  for name in unnamed { files[name] = preserved[name] }
+  for name, target in targets { files[name] = target }
+  files
 }
 
 // `found` has the warnings that any capture of the files would get.
