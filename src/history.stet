@@ -1,17 +1,16 @@
 // A game's dated list of captures, and the rules on which are trusted, pinned and kept.
 //
 // Slots change as they're learned, so the rules go file by file, and never name a slot.
-part history/adding, history/losses, history/restores, history/room
+part history/adding, history/losses, history/restores, history/room, history/unfinished
 
-import format { Flat }
 import json { Json }
 import ./captures { Capture, Origin, Reason, Rest, Standard, Warning, reason_for }
 import ./contents { Contents, FileSet, Loss, Version }
+import ./journals
 import ./numbered/succession
 import ./saves { Cut, Finding, Saves }
 import ./scratch
 import ./stillness { Stillness }
-import ./unfinished { Unfinished }
 import ./writes { Writes }
 
 // The oldest capture is first. The order never depends on the dates, since a handheld's clock may
@@ -19,9 +18,11 @@ import ./writes { Writes }
 pub type History {
   pub readonly captures: List<Capture> = [],
   pub readonly pinned: Set<Int> = Set(),
+  // The files that a restore has begun to replace, each with the capture that it comes from.
+  pub readonly restoring: Map<Text, Int> = Map(),
   pub readonly next_number: Int = 1,
   pub readonly saves: Saves = Saves.new(),
-  unfinished: Flat<Unfinished> = Flat(Unfinished.new()),  // a catalog has its fields among these
+  named: Set<Text> = Set(),  // the names that `--only` was given for the files in `restoring`
 }
   // A number names one capture, and is never used again.
   claim every method {
@@ -46,7 +47,7 @@ pub type History {
 
   // Nothing else ends an unfinished restore.
   claim every method except [trust, finish_restore] {
-    every name, _ in (old self).restoring().sources { @is_restoring(name) }
+    every name, _ in old @restoring { @restoring.has(name) }
   }
 
   // Nothing else changes which files are left behind.
@@ -189,7 +190,7 @@ pub fn History.widen(edit self, slot: [Text], seen: Stillness) {
       if not (old @captures)[at].files.has(name) {
         slot.has(name)
           and seen.version_at(name, capture.number) == version
-          and not @is_restoring(name)
+          and not @restoring.has(name)
           and any earlier in 0..at {
             @captures[earlier].is_trusted() and @captures[earlier].files.get(name) == version
           }
@@ -202,7 +203,7 @@ pub fn History.widen(edit self, slot: [Text], seen: Stillness) {
   }) else return
 
   for name in slot {
-    if @captures[at].files.has(name) or @is_restoring(name) { continue }
+    if @captures[at].files.has(name) or @restoring.has(name) { continue }
     version = seen.version_at(name, @captures[at].number) else continue
     earlier = @captures[..at].last_where(capture => capture.files.has(name)) else continue
     if earlier.is_trusted() and earlier.files[name] == version {
@@ -230,8 +231,8 @@ pub fn History.trust(edit self, number: Int) {
     }
   }
 
-  claim every name, _ in (old self).restoring().sources {
-    @is_restoring(name)
+  claim every name, _ in old @restoring {
+    @restoring.has(name)
       or ((old self).previous(name) is some(at)
         and @captures[at].number == number
         and @captures[at].origin is :saved)
@@ -244,14 +245,18 @@ pub fn History.trust(edit self, number: Int) {
   }
 
   at = @captures.find_where(capture => capture.number == number) else return
-  newest_here = Set.of(@captures[at].files.keys().filter(name => @previous(name) == at))
-  @saves.release(newest_here)
+  @saves.release(Set.of(@captures[at].files.keys().filter(name => @previous(name) == at)))
   @saves.vouch_for(@captures[at].save)
   @captures[at].warnings.clear()
   @captures[at].rest = :settled
   @captures[at].lost = Map()
   @captures[at].cuts.clear()
-  if @captures[at].origin is :saved { @unfinished.value.end(newest_here) }
+  if @captures[at].origin is not :saved { return }
+  for name in @restoring.keys() {
+    if @previous(name) == at { _ = @restoring.swap_remove(name) }
+  }
+
+  @forget_finished_names()
 }
 
 pub fn History.unpin(edit self, number: Int) {

@@ -7,7 +7,6 @@ import ./captures { Capture }
 import ./history { History }
 import ./learning { Learner, Slot }
 import ./restoring { Restored }
-import ./unfinished { Unfinished }
 import ./vault { Catalog }
 
 const most_names_shown = 3
@@ -121,14 +120,14 @@ fn row(past: History, capture: Capture, slot: Slot, local: Zone) -> List<Text> {
 }
 
 // Returns a line for each restore that didn't finish, which says how to finish it.
-fn unfinished_restores(unfinished: Unfinished, learner: Learner) -> List<Text> {
+fn unfinished_restores(past: History, learner: Learner) -> List<Text> {
   // No restore would touch a file that has become a log, so that one isn't waiting for it.
-  waiting = unfinished.sources.filter((name, _) => learner.is_save(name))
+  waiting = past.restoring.filter((name, _) => learner.is_save(name))
   var lines = List<Text>()
   for source, files in waiting.keys().group_by(name => waiting[name]) {
     opening = "  The restore of capture {source} didn't finish. Run it again"
-    if files.any(name => unfinished.how_asked(name) is :with_its_slot) { lines.push("{opening}.") }
-    named = files.filter(name => unfinished.how_asked(name) is :by_name).sorted()
+    if files.any(name => past.how_asked(name) is :with_its_slot) { lines.push("{opening}.") }
+    named = files.filter(name => past.how_asked(name) is :by_name).sorted()
     if not named.is_empty() { lines.push("{opening} with --only for: {abridged(named)}") }
   }
 
@@ -138,7 +137,7 @@ fn unfinished_restores(unfinished: Unfinished, learner: Learner) -> List<Text> {
 // Returns the lines of a game's list: each slot, and then its captures with the newest first.
 pub fn dated_list(catalog: Catalog, local: Zone) -> List<Text> {
   var lines: List<Text> = [catalog.game]
-  lines.append(unfinished_restores(catalog.history.restoring(), catalog.learner))
+  lines.append(unfinished_restores(catalog.history, catalog.learner))
   for slot in catalog.learner.slots() {
     title = if slot.learned.is_empty() { "not sorted into slots yet" } else { "slot" }
     lines.push("  {title}: {abridged(slot.files)}")

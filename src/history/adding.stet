@@ -82,15 +82,15 @@ pub fn History.add(
   // A healthy save raises no alarm and pins nothing, whether or not it had settled.
   claim if was.is_healthy(added) {
     @pinned == was.pinned
-      and if every name, _ in added { not @is_restoring(name) and not @is_left_behind(name) } {
+      and if every name, _ in added { not @restoring.has(name) and not @is_left_behind(name) } {
         not @newest().is_suspicious()
       }
   }
 
   // Files that may be halfway through a restore are never trusted.
-  claim identical(@unfinished, was.unfinished)
+  claim identical(@restoring, was.restoring)
   claim every name, _ in added {
-    if @is_restoring(name) { warns_of(@newest().warnings, name) }
+    if @restoring.has(name) { warns_of(@newest().warnings, name) }
   }
 
   // Nor are files that are left behind, and their capture doesn't count as whole.
@@ -121,7 +121,7 @@ fn History.append(edit self, take capture: Capture, losses: Losses) {
   proved require capture.number == @next_number
   claim @captures.size == old @captures.size + 1 and identical(@newest(), old capture)
   claim identical(@captures[..@captures.size - 1], old @captures[..])
-  claim identical(@unfinished, old @unfinished)
+  claim identical(@restoring, old @restoring)
   claim every _, setback in losses.since_good { @pinned.has(setback.number) }
   claim every _, setback in losses.since_previous { @pinned.has(setback.number) }
   claim every number in @pinned {
@@ -167,7 +167,7 @@ fn History.warnings_on(self, files: FileSet, losses: Losses, is_settled: Bool) -
 
   var warnings = List<Warning>()
   for file, now in files {
-    if @is_restoring(file) {
+    if @restoring.has(file) {
       warnings.push(Warning { file, reason: :half_restored })
       if losses.since_good.get(file) is some(setback) {
         warnings.push(Warning { file, reason: reason_for(setback.loss) })
@@ -189,7 +189,7 @@ spec fn History.has_reason(
   losses: Losses,
   is_settled: Bool,
 ) -> Bool {
-  @is_restoring(file) or losses.of(file, now, is_settled) is not none or @is_left_behind(file)
+  @restoring.has(file) or losses.of(file, now, is_settled) is not none or @is_left_behind(file)
 }
 
 spec fn warns_of(warnings: [Warning], file: Str) -> Bool {

@@ -18,10 +18,6 @@ pub fn Extent.unnamed(self) -> [Text] {
   if self is :partial(names) { names } else { [] }
 }
 
-pub fn History.restoring(self) -> read Unfinished { @unfinished.value }
-
-fn History.is_restoring(self, name: Str) -> Bool { @unfinished.value.has(name) }
-
 // Adds and pins what a slot holds before a restore, and returns its number. Until `finish_restore`
 // the files may be a mix of two saves, so no capture of them is trusted.
 pub fn History.begin_restore(
@@ -37,19 +33,19 @@ pub fn History.begin_restore(
   claim if not is_settled { @captures.last() is some(new) and not new.is_trusted() }
   claim @pinned.has(result) and @pinned.has(source)
   claim @captures.last() is some(new) and new.number == result and identical(new.files, current)
-  claim every name, _ in targets { @is_restoring(name) }
+  claim every name, _ in targets { @restoring.has(name) }
 
   preserved = @add(now, current, :before_restore, is_settled, save)
   @pinned.add(preserved)
   @pinned.add(source)
-  @unfinished.value.begin(source, targets, named)
+  @start_restoring(source, targets, named)
   preserved
 }
 
 // Returns the files of an unfinished restore that were there when it began, or when it was run
 // again.
 pub fn History.found_by_restore(self) -> Set<Text> {
-  var open = Set.of(@restoring().sources.keys()), found = Set<Text>()
+  var open = Set.of(@restoring.keys()), found = Set<Text>()
   for capture in reverse @captures {
     if capture.origin is not :before_restore { continue }
     found.add_all(open.filter(name => capture.contents_of(name) is not none))
@@ -99,7 +95,7 @@ pub fn History.finish_restore(
 
   // Nor does a restore vouch for a file that wasn't named.
   claim every name in extent.unnamed() {
-    if not targets.has(name) and (@is_left_behind(name) or @is_restoring(name)) {
+    if not targets.has(name) and (@is_left_behind(name) or @restoring.has(name)) {
       @newest().is_suspicious()
     }
   }
@@ -107,7 +103,7 @@ pub fn History.finish_restore(
   claim every name in @newest().chosen { source.is_trusted() and targets.has(name) }
   claim if source.rest is not :settled { @newest().rest is :put_back }
   claim every name: Text {
-    @is_restoring(name) == ((old self).is_restoring(name) and not targets.has(name))
+    @restoring.has(name) == ((old @restoring).has(name) and not targets.has(name))
   }
 
   // Of the slot's files, just those that the capture left behind are left behind now.
@@ -120,7 +116,8 @@ pub fn History.finish_restore(
       }
   }
 
-  @unfinished.value.end(Set.of(targets.keys()))
+  @restoring.retain((name, _) => not targets.has(name))
+  @forget_finished_names()
   @saves.put_back(Set.of(targets.keys() + extent.uncaptured()), saves.within(source.cuts, targets))
   files = files_after_restore(targets, extent.unnamed(), preserved)
   losses = @losses_in(files)

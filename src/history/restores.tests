@@ -150,7 +150,7 @@ test "putting back one file doesn't finish the restore of another" {
   _ = history.begin_restore(Moment.epoch(), history.captures[1].files, 1, history.captures[0].files)
   history.restore_only(2, "a")
   expect history.captures[4].warnings == [Warning { file: "b", reason: :half_restored }]
-  expect history.restoring().sources.keys() == ["b"]
+  expect history.restoring.keys() == ["b"]
 }
 
 test "putting back one file doesn't forget another's loss in a pause" {

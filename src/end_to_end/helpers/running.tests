@@ -89,7 +89,7 @@ pub fn interrupt_restore(arguments: Str = "1") {
   for operation in 1..=most_operations {
     kill_at(operation, "restore /game {arguments}")
     past = saved_history()
-    if past.next_number > next_number and not past.restoring().sources.is_empty() { return }
+    if past.next_number > next_number and not past.restoring.is_empty() { return }
   }
 
   panic("no restore was left unfinished")
