@@ -118,7 +118,9 @@ fn carry_out(edit turn: Vault, folder: io.Folder, source: Capture, plan: Plan) -
 // A game that loads its highest-numbered folder would otherwise find that one empty.
 fn remove_emptied_folders(folder: io.Folder, removed: [Text]) {
   claim never uses files except [io.Folder.remove_folder_if_empty]
-  claim before io.Folder.remove_folder_if_empty(_, path, _) { path != whole_game }
+
+  // To io, an empty path is the game's own folder.
+  claim before io.Folder.remove_folder_if_empty(_, path, _) { path != "" }
 
   above = paths_covering_any(removed.map(name => copy parent_of(name)))
   for path in reverse above.keys().sorted() {

@@ -116,6 +116,18 @@ pub fn History.finish_restore(
       }
   }
 
+  // As in any capture, those keep it from counting as whole, and a loss pins what it's measured
+  // against.
+  claim every name, _ in @newest().files {
+    if @is_left_behind(name) { saves.is_left_behind(@newest().cuts, name) }
+  }
+
+  claim before History.append(_, added, pinned_for) {
+    any History.losses_in(_, judged) returned found {
+      identical(judged, added.files) and identical(found, pinned_for)
+    }
+  }
+
   @restoring.retain((name, _) => not targets.has(name))
   @forget_finished_names()
   @saves.put_back(Set.of(targets.keys() + extent.uncaptured()), saves.within(source.cuts, targets))
