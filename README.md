@@ -174,7 +174,7 @@ The compiler proves these rules for every input. The proofs are about one run of
 
 **Keeping**
 - Only the `unpin` command releases a pin, and a pinned capture stays in the vault with all of its files.
-- A file's last trusted capture is never dropped, if it has a copy of that file. But once a trusted capture shows the file as gone, as when a numbered save has taken its place, its older copies can be dropped unless they're pinned.
+- Making room never drops a file's last trusted capture, if that has a copy of it. But once a trusted capture shows the file as gone, as when a numbered save has taken its place, its older copies can be dropped unless they're pinned.
 - Making room for a new capture never drops that one, if it has a copy of anything. Making room for a suspicious or unsettled one drops no trusted one at all.
 
 **Capturing**
@@ -218,3 +218,18 @@ These rules hold because the program tests them each time, and stops if one is b
 - **The rest.** Only tests check the list, finding a deleted folder's game, what happens to files and folders that can't be read, and everything that the disk does.
 
 Most of the tests run the whole program on a simulated machine. They let a game write at each step of a capture and of a restore, run two commands at once, and try kills, power cuts, a failing disk and damaged records. Others play generated mixes of saves, crashes and commands, and check the rules, or compare with a plain model, after each step. The scripts in test/ use real files and real events, and one of them runs this page's examples. slow/world.sh times a world of 40,000 files.
+
+## Finding your way in the code
+Run `stet test --scripts` for the tests, and `stet prove` for the proofs. The modules are in src/, and most have their own tests beside them.
+
+| For | Start with |
+|-|-|
+| The commands, and what they print | main.stet and wording.stet |
+| When a save is captured | watching.stet for `watch`, and waiting.stet for `capture` |
+| How it's copied and stored | capturing.stet, copying.stet and vault.stet |
+| What's trusted, pinned and kept | captures.stet, history.stet and its parts in history/ |
+| Slots, logs and journals | learning.stet, grouping.stet, logs.stet and journals.stet |
+| Numbered saves | numbered/ |
+| Saves that are cut short | saves.stet, habits.stet and writes.stet |
+| Restores | planning.stet and restoring.stet |
+| Tests of the whole program | end_to_end/, which has a file for each subject |
